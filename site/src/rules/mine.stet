@@ -1,0 +1,104 @@
+// The mine as a shift finds it: its places, the passages that join them, and its machines.
+import json { Json }
+import ./cycle { Face, Stage }
+
+pub type PlaceId = distinct Int
+pub type PassageId = distinct Int
+pub type MachineId = distinct Int
+
+pub const map_width = 1000
+pub const map_height = 600
+
+pub type Name = Text where 1 <= it.size <= 60, "Enter a short name."
+pub type Meters = Int where 1 <= it <= 50_000, "A passage is from 1 to 50000 meters long."
+pub type Speed = Int where 1 <= it <= 1000, "Enter from 1 to 1000 meters a minute."
+pub type Delay = Int where 0 <= it <= 1440, "Enter from 0 to 1440 minutes."
+
+// Where a place is drawn. The map is a diagram, so this has no effect on any journey.
+pub data Spot { x: Int, y: Int } where 0 <= x <= map_width and 0 <= y <= map_height
+
+// A place with a face is a heading, which has room for one machine. Any other is a junction, where
+// machines can wait and pass each other.
+pub data Place { name: Name, spot: Spot, face: Face? = none }
+
+pub type Width = single | double | closed
+
+pub data Passage { a: PlaceId, b: PlaceId, meters: Meters, width: Width }
+
+pub fn Passage.touches(self, place: PlaceId) -> Bool { @a == place or @b == place }
+
+pub fn Passage.far_end(self, from: PlaceId) -> PlaceId {
+  if from == @a { @b } else { @a }
+}
+
+// A machine does one stage of the cycle. It can't move or work for the shift's first `delay`
+// minutes.
+pub data Machine { name: Name, stage: Stage, speed: Speed, place: PlaceId, delay: Delay = 0 }
+
+pub type LayoutError = no_such_place | same_ends | heading_taken | machine_there
+
+pub type Mine {
+  pub readonly places: Map<PlaceId, Place> = Map(),
+  pub readonly passages: Map<PassageId, Passage> = Map(),
+  pub readonly machines: Map<MachineId, Machine> = Map(),
+}
+  claim every _, passage in @passages {
+    @places.has(passage.a) and @places.has(passage.b) and passage.a != passage.b
+  }
+  claim every _, machine in @machines { @places.has(machine.place) }
+  // No two machines begin the shift in the same heading.
+  // allow(slow-guard): A mine has a handful of machines.
+  claim every one, first in @machines {
+    every other, second in @machines {
+      one == other or first.place != second.place or @places.get(first.place)?.face is none
+    }
+  }
+
+pub Mine is Json
+
+pub fn Mine.new() -> Mine { Mine {} }
+
+pub fn Mine.face(self, place: PlaceId) -> Face? { try (try @places.get(place)).face }
+
+pub fn Mine.is_heading(self, place: PlaceId) -> Bool { @places.get(place)?.face is not none }
+
+pub fn Mine.headings(self) -> List<PlaceId> { @places.keys().filter(id => @is_heading(id)) }
+
+pub fn Mine.junctions(self) -> List<PlaceId> { @places.keys().filter(id => not @is_heading(id)) }
+
+pub fn Mine.machines_for(self, stage: Stage) -> List<MachineId> {
+  @machines.keys().filter(id => @machines[id].stage == stage)
+}
+
+// Each of the next three functions adds something, or replaces what has that id.
+pub fn Mine.set_place(edit self, id: PlaceId, take place: Place) {
+  if place.face is not none and not @is_heading(id) {
+    if @machines.any((_, machine) => machine.place == id) { fail LayoutError.machine_there }
+  }
+
+  @places[id] = place
+}
+
+pub fn Mine.set_passage(edit self, id: PassageId, passage: Passage) {
+  if not (@places.has(passage.a) and @places.has(passage.b)) { fail LayoutError.no_such_place }
+  if passage.a == passage.b { fail LayoutError.same_ends }
+  @passages[id] = passage
+}
+
+pub fn Mine.set_machine(edit self, id: MachineId, take machine: Machine) {
+  if not @places.has(machine.place) { fail LayoutError.no_such_place }
+  is_shared = @machines.any((other, there) => other != id and there.place == machine.place)
+  if is_shared and @is_heading(machine.place) { fail LayoutError.heading_taken }
+  @machines[id] = machine
+}
+
+// The passages that lead to the place go with it.
+pub fn Mine.remove_place(edit self, id: PlaceId) {
+  if @machines.any((_, machine) => machine.place == id) { fail LayoutError.machine_there }
+  @passages.retain((_, passage) => not passage.touches(id))
+  @places.retain((other, _) => other != id)
+}
+
+pub fn Mine.remove_passage(edit self, id: PassageId) { @passages.retain((other, _) => other != id) }
+
+pub fn Mine.remove_machine(edit self, id: MachineId) { @machines.retain((other, _) => other != id) }
