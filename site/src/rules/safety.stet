@@ -1,0 +1,92 @@
+// What makes a list of steps safe. Nothing here runs: these are the definitions that every
+// Schedule is proved to meet, and they're kept apart from the code that has to meet them.
+import ./cycle { Face, Stage }
+import ./mine { MachineId, Mine, PassageId, PlaceId }
+import ./step { Step }
+
+pub spec fn place_after(mine: Mine, steps: [Step], machine: MachineId) -> PlaceId {
+  if steps.last_where(step => step.machine == machine) is some(last) { return last.to }
+  mine.machines[machine].place
+}
+
+pub spec fn is_job(step: Step, heading: PlaceId, stage: Stage) -> Bool {
+  step.to == heading and step.action == :work(stage)
+}
+
+// The job is the next in its heading's cycle, and is given all the time that it needs.
+pub spec fn is_in_turn(face: Face, earlier: [Step], job: Step, stage: Stage) -> Bool {
+  length = match stage {
+    :cut => face.lengths.cut
+    :secure => face.lengths.secure
+    :extend => face.lengths.extend
+  }
+
+  previous = earlier.last_where(step => step.is_job_at(job.to))
+    else return stage == face.due and job.end - job.start == length - face.minutes_done
+
+  job.end - job.start == length and match stage {
+    :cut => previous.action == :work(:extend)
+    :secure => previous.action == :work(:cut)
+    :extend => previous.action == :work(:secure)
+  }
+}
+
+// The drive follows an open passage from end to end, no faster than its machine can go.
+pub spec fn follows_passage(mine: Mine, drive: Step, id: PassageId) -> Bool {
+  passage = mine.passages.get(id) else return false
+  (passage.a == drive.from and passage.b == drive.to
+      or passage.b == drive.from and passage.a == drive.to)
+    and passage.width != :closed
+    and (drive.end - drive.start) * mine.machines[drive.machine].speed >= passage.meters
+}
+
+// The step starts where its machine was left, and is one that the machine can do there.
+pub spec fn is_possible(mine: Mine, earlier: [Step], step: Step) -> Bool {
+  machine = mine.machines.get(step.machine) else return false
+  if not machine.delay <= step.start < step.end { return false }
+  if step.from != place_after(mine, earlier, step.machine) { return false }
+
+  match step.action {
+    :drive(passage) => follows_passage(mine, step, passage)
+    :work(stage) => {
+      face = mine.face(step.to) else return false
+      step.from == step.to and stage == machine.stage and is_in_turn(face, earlier, step, stage)
+    }
+  }
+}
+
+pub spec fn share_a_heading(mine: Mine, one: Step, other: Step) -> Bool {
+  mine.is_heading(one.from) and (one.from == other.from or one.from == other.to)
+    or mine.is_heading(one.to) and (one.to == other.from or one.to == other.to)
+}
+
+pub spec fn share_a_single_passage(mine: Mine, one: Step, other: Step) -> Bool {
+  one.action is :drive(id)
+    and other.action == :drive(id)
+    and mine.passages.get(id)?.width == :single
+}
+
+// A machine, or a heading, takes its steps one after another. A single-width passage holds one
+// machine at a time, though a step that's planned later may use it first.
+pub spec fn keeps_clear(mine: Mine, earlier: Step, later: Step) -> Bool {
+  if earlier.machine == later.machine or share_a_heading(mine, earlier, later) {
+    return earlier.end <= later.start
+  }
+
+  if share_a_single_passage(mine, earlier, later) {
+    return earlier.end <= later.start or later.end <= earlier.start
+  }
+
+  true
+}
+
+// After these steps, no heading has two machines in it.
+pub spec fn has_room(mine: Mine, steps: [Step]) -> Bool {
+  every one, _ in mine.machines {
+    every other, _ in mine.machines {
+      one == other
+        or place_after(mine, steps, one) != place_after(mine, steps, other)
+        or not mine.is_heading(place_after(mine, steps, one))
+    }
+  }
+}

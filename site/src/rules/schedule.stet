@@ -1,0 +1,157 @@
+// Everything that the machines will do in a shift. Only `drive` and `work` can add a step, and they
+// choose its times themselves, so no route finder or handler can make a Schedule that's unsafe.
+import ./cycle { Stage }
+import ./mine { MachineId, Mine, PassageId, PlaceId }
+import ./safety
+import ./step { Step }
+
+// The steps are in the order that they were planned, which isn't always the order of their times.
+pub type Schedule { pub readonly mine: Mine, pub readonly steps: List<Step> }
+  claim every at in 0..@steps.size { safety.is_possible(@mine, @steps[..at], @steps[at]) }
+  claim every later in 0..@steps.size {
+    every earlier in 0..later { safety.keeps_clear(@mine, @steps[earlier], @steps[later]) }
+  }
+  claim every count in 0..=@steps.size { safety.has_room(@mine, @steps[..count]) }
+
+pub fn Schedule.new(take mine: Mine) -> Schedule { Schedule { mine, steps: [] } }
+
+// Where the machine is left once its steps are done.
+pub fn Schedule.place_of(self, machine: MachineId) -> PlaceId {
+  require @mine.machines.has(machine)
+
+  @steps.last_where(step => step.machine == machine)?.to else @mine.machines[machine].place
+}
+
+pub fn Schedule.machine_at(self, place: PlaceId) -> MachineId? {
+  for machine, _ in @mine.machines {
+    if @place_of(machine) == place { return machine }
+  }
+
+  none
+}
+
+pub fn Schedule.machine_free_at(self, machine: MachineId) -> Int {
+  require @mine.machines.has(machine)
+  claim result >= @mine.machines[machine].delay
+  claim every step in @steps { step.machine != machine or step.end <= result }
+
+  @steps.last_where(step => step.machine == machine)?.end else @mine.machines[machine].delay
+}
+
+// When the last step into, in or out of a heading ends. A junction is never busy.
+pub fn Schedule.place_free_at(self, place: PlaceId) -> Int {
+  claim if @mine.is_heading(place) {
+    every step in @steps { not step.touches(place) or step.end <= result }
+  }
+
+  if not @mine.is_heading(place) { return 0 }
+  @steps.last_where(step => step.touches(place))?.end else 0
+}
+
+pub fn Schedule.last_job_at(self, heading: PlaceId) -> Step? {
+  try @steps.last_where(step => step.is_job_at(heading))
+}
+
+// The job that the heading needs once its planned jobs are done. It's none for a junction.
+pub fn Schedule.due_at(self, heading: PlaceId) -> Stage? {
+  face = try @mine.face(heading)
+  last = @last_job_at(heading) else return face.due
+  (try last.stage()).next()
+}
+
+// The first time, from `earliest` on, that nothing else is in the passage for `minutes`.
+fn first_gap(steps: [Step], passage: PassageId, earliest: Int, minutes: Int) -> Int {
+  claim result >= earliest
+  claim every step in steps {
+    step.action != :drive(passage) or step.end <= result or result + minutes <= step.start
+  }
+
+  var start = earliest
+  loop {
+    in_the_way = steps.first_where(
+      step => step.end > start and step.start < start + minutes and step.action == :drive(passage)
+    ) else return start
+    start = in_the_way.end
+  }
+}
+
+// The first drive along a passage that's open to a machine which is at `from` by `earliest`.
+pub fn Schedule.first_drive(
+  self,
+  machine: MachineId,
+  from: PlaceId,
+  id: PassageId,
+  earliest: Int,
+) -> Step? {
+  require @mine.machines.has(machine)
+  claim if result is some(drive) {
+    drive.machine == machine
+      and drive.from == from
+      and drive.action == :drive(id)
+      and earliest <= drive.start < drive.end
+      and safety.follows_passage(@mine, drive, id)
+  }
+
+  claim if result is some(drive) {
+    every step in @steps {
+      step.machine == machine or safety.keeps_clear(@mine, step, drive)
+    }
+  }
+
+  passage = try @mine.passages.get(id)
+  if passage.width == :closed or not passage.touches(from) { return none }
+
+  to = passage.far_end(from)
+  minutes = passage.meters.ceil_div(@mine.machines[machine].speed)
+  ready = max(earliest, max(@place_free_at(from), @place_free_at(to)))
+  start = if passage.width == :single { first_gap(@steps, id, ready, minutes) } else { ready }
+  Step { machine, action: :drive(id), from, to, start, end: start + minutes }
+}
+
+fn Schedule.add(edit self, step: Step) {
+  proved require safety.is_possible(@mine, @steps, step)
+  proved require every earlier in @steps { safety.keeps_clear(@mine, earlier, step) }
+  proved require if step.from != step.to and @mine.is_heading(step.to) {
+    every other, _ in @mine.machines { safety.place_after(@mine, @steps, other) != step.to }
+  }
+
+  spec before = @steps
+  prove safety.has_room(@mine, before[..before.size])
+  @steps.push(step)
+  prove every machine, _ in @mine.machines {
+    safety.place_after(@mine, @steps, machine)
+      == if machine == step.machine { step.to } else { safety.place_after(@mine, before, machine) }
+  }
+
+  prove safety.has_room(@mine, @steps)
+}
+
+// Sends the machine along a passage as soon as it safely can go. Returns false if the passage is
+// closed, starts somewhere else, or leads to a heading that has a machine in it.
+pub fn Schedule.drive(edit self, machine: MachineId, passage: PassageId) -> Bool {
+  require @mine.machines.has(machine)
+
+  step =
+    @first_drive(machine, @place_of(machine), passage, @machine_free_at(machine)) else return false
+  if @mine.is_heading(step.to) and @machine_at(step.to) is not none { return false }
+  @add(step)
+  true
+}
+
+// Starts the machine's job where it stands. Returns none unless that's a heading whose next job is
+// one that this machine does.
+pub fn Schedule.work(edit self, machine: MachineId) -> Step? {
+  require @mine.machines.has(machine)
+
+  heading = @place_of(machine)
+  face = try @mine.face(heading)
+  stage = @mine.machines[machine].stage
+  if @due_at(heading) != stage { return none }
+
+  done = if @last_job_at(heading) is none { face.minutes_done } else { 0 }
+  start = max(@machine_free_at(machine), @place_free_at(heading))
+  end = start + face.lengths.of_stage(stage) - done
+  job = Step { machine, action: :work(stage), from: heading, to: heading, start, end }
+  @add(job)
+  job
+}
