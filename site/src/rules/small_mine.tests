@@ -5,7 +5,8 @@
 //
 // All three machines start at the Shop. The miner goes 10 m a minute, the bolter 25 and the rig 50.
 import ./cycle { Face, JobLengths }
-import ./mine { Machine, MachineId, Mine, Passage, PassageId, Place, PlaceId, Spot }
+import ./mine { Machine, MachineId, Mine, Passage, PassageId, Place, PlaceId, Spot, Width }
+import ./plan { Order, Plan, ShiftMinutes }
 
 pub const shop = PlaceId(1)
 pub const fork = PlaceId(2)
@@ -50,4 +51,15 @@ pub fn small_mine() -> Mine {
 pub fn moved(take built: Mine, machine: MachineId, place: PlaceId) -> Mine {
   built.set_machine(machine, Machine { ..built.machines[machine], place })
   built
+}
+
+pub fn with_width(take built: Mine, passage: PassageId, width: Width) -> Mine {
+  built.set_passage(passage, Passage { ..built.passages[passage], width })
+  built
+}
+
+pub fn planned(built: Mine, orders: [(MachineId, PlaceId)], minutes: ShiftMinutes = 480) -> Plan {
+  var so_far = Plan(built, minutes)
+  for (machine, heading) in orders { so_far = so_far.adding(Order { machine, heading }) }
+  so_far
 }

@@ -1,0 +1,87 @@
+// Turns a planner's orders into journeys and jobs.
+import ./cycle { Stage }
+import ./mine { MachineId, Mine, PassageId, PlaceId }
+import ./routes
+import ./schedule { Schedule }
+import ./step { Step }
+
+pub type ShiftMinutes = Int where 60 <= it <= 720, "A shift lasts from 60 to 720 minutes."
+
+// Sends a machine to do its stage of the cycle at a heading.
+pub data Order { machine: MachineId, heading: PlaceId }
+
+pub type Refusal = unknown | out_of_turn(due: Stage) | trapped(MachineId) | no_way_there | too_late
+
+// What came of one order. `making_way` is the drive out of any machine that was in the heading.
+pub data Assignment { making_way: List<Step>, journey: List<Step>, job: Step, stage: Stage }
+
+// A job may run on into the next shift, but it has to start in this one.
+pub type Plan { pub readonly schedule: Schedule, pub readonly minutes: ShiftMinutes }
+  claim every step in @schedule.steps { step.start < @minutes }
+
+pub fn Plan.new(take mine: Mine, minutes: ShiftMinutes) -> Plan {
+  Plan { schedule: Schedule(mine), minutes }
+}
+
+// This plan, with the order carried out as soon as it can be. What's already planned doesn't move.
+pub fn Plan.adding(self, order: Order) -> Plan {
+  machine = @schedule.mine.machines.get(order.machine) else fail Refusal.unknown
+  due = @schedule.due_at(order.heading) else fail Refusal.unknown
+  if machine.stage != due { fail Refusal.out_of_turn(due) }
+
+  var schedule = @schedule
+  if schedule.machine_at(order.heading) is some(other) and other != order.machine {
+    way_out = routes.quickest(schedule, other, place => not schedule.mine.is_heading(place))
+    follow(edit schedule, other, way_out else fail Refusal.trapped(other))
+  }
+
+  way_in = routes.quickest(schedule, order.machine, place => place == order.heading)
+  follow(edit schedule, order.machine, way_in else fail Refusal.no_way_there)
+  if schedule.work(order.machine) is none { panic("the machine is at a heading that needs it") }
+  if schedule.steps.any(step => step.start >= @minutes) { fail Refusal.too_late }
+  Plan { schedule, minutes: @minutes }
+}
+
+fn follow(edit schedule: Schedule, machine: MachineId, route: [PassageId]) {
+  for passage in route {
+    if not schedule.drive(machine, passage) { panic("a route can be driven") }
+  }
+}
+
+// The steps, grouped by the order that caused them. Each group ends with its job.
+pub fn Plan.assignments(self) -> List<Assignment> {
+  var found = List<Assignment>(), drives = List<Step>()
+  for step in @schedule.steps {
+    if step.stage() is some(stage) {
+      found.push(Assignment {
+        making_way: drives.filter(drive => drive.machine != step.machine),
+        journey: drives.filter(drive => drive.machine == step.machine),
+        job: step,
+        stage,
+      })
+
+      drives.clear()
+    } else {
+      drives.push(step)
+    }
+  }
+
+  found
+}
+
+pub fn Assignment.meters(self, mine: Mine) -> Int {
+  @journey.sum(drive => if drive.action is :drive(id) { Int(mine.passages[id].meters) } else { 0 })
+}
+
+// Every order whose machine does the job that its heading needs next. Some may still be refused.
+pub fn Plan.candidates(self) -> List<Order> {
+  var orders = List<Order>()
+  for heading, _ in @schedule.mine.places {
+    due = @schedule.due_at(heading) else continue
+    for id, machine in @schedule.mine.machines {
+      if machine.stage == due { orders.push(Order { machine: id, heading }) }
+    }
+  }
+
+  orders
+}

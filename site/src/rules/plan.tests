@@ -1,0 +1,67 @@
+import ./mine { Passage }
+import ./small_mine {
+  bolter, fork, main_road, miner, moved, north, north_road, planned, rig, shop, small_mine, south,
+  with_width,
+}
+
+fn job_times(plan: Plan) -> List<(Int, Int)> {
+  plan.assignments().map(it => (it.job.start, it.job.end))
+}
+
+test "a whole cycle, with each machine backing out for the next" {
+  plan = planned(small_mine(), [(miner, north), (bolter, north), (rig, north), (miner, north)])
+
+  // The miner is out at 80 and the bolter in at 82, then out at 114 and the rig in at 115.
+  expect job_times(plan) == [(15, 75), (82, 112), (115, 135), (141, 201)]
+  second = plan.assignments()[1]
+  expect second.making_way.map(it => (it.machine, it.to, it.start)) == [(miner, fork, 75)]
+  expect second.journey.map(it => (it.to, it.start, it.end)) == [(fork, 10, 14), (north, 80, 82)]
+  expect second.meters(plan.schedule.mine) == 150
+}
+
+test "a heading isn't cut again until it has been secured and extended" {
+  expect planned(small_mine(), [(miner, north), (miner, north)]) fails Refusal.out_of_turn(:secure)
+  expect planned(small_mine(), [(bolter, south), (miner, south)]) fails Refusal.out_of_turn(:extend)
+}
+
+test "a machine goes the long way round only if that beats waiting" {
+  meters = each(300, 400)
+  var mine = small_mine()
+  mine.set_passage(PassageId(9), Passage { a: shop, b: fork, meters, width: :single })
+
+  // By the main road, the bolter would wait for the miner and reach the fork at 14.
+  drive = planned(mine, [(miner, north), (bolter, south)]).assignments()[1].journey[0]
+  expect (drive.start, drive.end) == if meters == 300 { (0, 12) } else { (10, 14) }
+}
+
+test "a heading is never used as a way through" {
+  var mine = with_width(small_mine(), main_road, :closed)
+  mine.set_passage(PassageId(9), Passage { a: shop, b: north, meters: 10, width: :double })
+  expect planned(mine, [(bolter, south)]) fails Refusal.no_way_there
+}
+
+test "a machine that's already at the face starts at once" {
+  expect job_times(planned(moved(small_mine(), miner, north), [(miner, north)])) == [(0, 60)]
+}
+
+test "a machine that can't get out keeps the heading from the next" {
+  mine = with_width(moved(small_mine(), rig, north), north_road, :closed)
+  expect planned(mine, [(miner, north)]) fails Refusal.trapped(rig)
+}
+
+test "a job has to start before the shift ends" {
+  orders = [(miner, north), (bolter, north)]
+  expect planned(small_mine(), orders, minutes: 82) fails Refusal.too_late
+  expect job_times(planned(small_mine(), orders, minutes: 83))[1] == (82, 112)
+}
+
+test "an order needs a machine and a heading that exist" {
+  expect planned(small_mine(), [(miner, fork)]) fails Refusal.unknown
+  expect planned(small_mine(), [(MachineId(9), north)]) fails Refusal.unknown
+}
+
+test "the candidates pair each heading with the machines for its next job" {
+  orders = planned(small_mine(), [(bolter, south)]).candidates()
+  expect orders
+    == [Order { machine: miner, heading: north }, Order { machine: rig, heading: south }]
+}
