@@ -1,0 +1,95 @@
+// What a plan comes to by the end of its shift, and what it leaves for the next.
+import ./cycle { Face }
+import ./mine { Machine, Mine, Place, PlaceId }
+import ./plan { Order, Plan }
+import ./step { Step }
+
+// The tons that a step has cut between the start of the shift and `minute`.
+pub fn tons_by(mine: Mine, step: Step, minute: Int) -> Int {
+  if step.action != :work(:cut) { return 0 }
+  face = mine.face(step.to) else panic("a job is at a heading")
+  done_earlier = face.lengths.cut - step.minutes()
+  worked = (minute - step.start).clamp(0, step.minutes())
+  face.tons_after(done_earlier + worked) - face.tons_after(done_earlier)
+}
+
+pub fn tons_until(plan: Plan, minute: Int) -> Int {
+  plan.schedule.steps.sum(step => tons_by(plan.schedule.mine, step, minute))
+}
+
+pub fn tons(plan: Plan) -> Int { tons_until(plan, plan.minutes) }
+
+// A heading's face as the next shift will find it.
+pub fn face_at_end(plan: Plan, heading: PlaceId) -> Face {
+  require plan.schedule.mine.is_heading(heading)
+
+  // A change of shift skips no job, and credits none with more time than it has had.
+  claim if plan.schedule.last_job_at(heading) is some(job) and job.action is :work(stage) {
+    if job.end > plan.minutes {
+      result.due == stage
+        and result.lengths.of_stage(stage) - result.minutes_done == job.end - plan.minutes
+    } else {
+      result.due == stage.next() and result.minutes_done == 0
+    }
+  } else {
+    result == plan.schedule.mine.face(heading)
+  }
+
+  face = plan.schedule.mine.face(heading) else panic("it's a heading")
+  job = plan.schedule.last_job_at(heading) else return face
+  stage = job.stage() else panic("it's a job")
+  if job.end <= plan.minutes { return Face { ..face, due: stage.next(), minutes_done: 0 } }
+  Face { ..face, due: stage, minutes_done: face.lengths.of_stage(stage) - (job.end - plan.minutes) }
+}
+
+// What the next shift finds waiting at the faces, counted by the job that each one needs.
+pub data Outcome { tons: Int, to_cut: Int, to_secure: Int, to_extend: Int, tons_ready: Int }
+
+pub fn outcome_of(plan: Plan) -> Outcome {
+  faces = plan.schedule.mine.headings().map(heading => face_at_end(plan, heading))
+  Outcome {
+    tons: tons(plan),
+    to_cut: faces.count(face => face.due == :cut),
+    to_secure: faces.count(face => face.due == :secure),
+    to_extend: faces.count(face => face.due == :extend),
+    tons_ready: faces.sum(tons_ready),
+  }
+}
+
+// The tons that a miner could take from the face with no other work done first.
+pub fn tons_ready(face: Face) -> Int {
+  if face.due == :cut { face.tons - face.tons_after(face.minutes_done) } else { 0 }
+}
+
+// The jobs that are still running when the shift ends, as orders for the next.
+pub fn unfinished_orders(plan: Plan) -> List<Order> {
+  plan.schedule.steps
+    .filter(step => step.action is :work(_) and step.end > plan.minutes)
+    .map(job => Order { machine: job.machine, heading: job.to })
+}
+
+// No machine is ever between two places at the end, since every drive leads up to a job that starts
+// within the shift.
+pub fn mine_at_end(plan: Plan) -> Mine {
+  start = plan.schedule.mine
+  var next = Mine()
+  {
+    for id, place in start.places {
+      next.set_place(id, Place {
+        ..place,
+        face: if place.face is none { none } else { face_at_end(plan, id) },
+      })
+    }
+
+    for id, passage in start.passages { next.set_passage(id, passage) }
+
+    for id, machine in start.machines {
+      delay = max(machine.delay - plan.minutes, 0)
+      next.set_machine(id, Machine { ..machine, place: plan.schedule.place_of(id), delay })
+    }
+  } catch _ {
+    panic("a plan leaves at most one machine in each heading")
+  }
+
+  next
+}
