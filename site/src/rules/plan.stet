@@ -29,7 +29,7 @@ pub fn Plan.adding(self, order: Order) -> Plan {
   due = @schedule.due_at(order.heading) else fail Refusal.unknown
   if machine.stage != due { fail Refusal.out_of_turn(due) }
 
-  var schedule = @schedule
+  var schedule = copy @schedule
   if schedule.machine_at(order.heading) is some(other) and other != order.machine {
     way_out = routes.quickest(schedule, other, place => not schedule.mine.is_heading(place))
     follow(edit schedule, other, way_out else fail Refusal.trapped(other))
@@ -48,25 +48,31 @@ fn follow(edit schedule: Schedule, machine: MachineId, route: [PassageId]) {
   }
 }
 
-// The steps, grouped by the order that caused them. Each group ends with its job.
-pub fn Plan.assignments(self) -> List<Assignment> {
-  var found = List<Assignment>(), drives = List<Step>()
-  for step in @schedule.steps {
-    if step.stage() is some(stage) {
-      found.push(Assignment {
-        making_way: drives.filter(drive => drive.machine != step.machine),
-        journey: drives.filter(drive => drive.machine == step.machine),
-        job: step,
-        stage,
-      })
+// The order whose job is the step at this position. Its drives are the ones since the job before.
+fn assignment_ending_at(steps: [Step], at: Int) -> Assignment {
+  job = steps[at]
+  first = (steps[..at].find_last_where(step => step.action is :work(_)) else -1) + 1
+  Assignment {
+    making_way: steps[first..at].filter(drive => drive.machine != job.machine),
+    journey: steps[first..at].filter(drive => drive.machine == job.machine),
+    job,
+    stage: job.stage() else panic("an order ends with its job"),
+  }
+}
 
-      drives.clear()
-    } else {
-      drives.push(step)
-    }
+pub fn Plan.assignments(self) -> List<Assignment> {
+  var found = List<Assignment>()
+  for at, step in @schedule.steps {
+    if step.action is :work(_) { found.push(assignment_ending_at(@schedule.steps, at)) }
   }
 
   found
+}
+
+pub fn Plan.last_assignment(self) -> Assignment {
+  require not @schedule.steps.is_empty()
+
+  assignment_ending_at(@schedule.steps, @schedule.steps.size - 1)
 }
 
 pub fn Assignment.meters(self, mine: Mine) -> Int {

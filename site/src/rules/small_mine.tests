@@ -7,6 +7,8 @@
 import ./cycle { Face, JobLengths }
 import ./mine { Machine, MachineId, Mine, Passage, PassageId, Place, PlaceId, Spot, Width }
 import ./plan { Order, Plan, ShiftMinutes }
+import ./shift { Shift }
+import ./worksheet { Worksheet }
 
 pub const shop = PlaceId(1)
 pub const fork = PlaceId(2)
@@ -62,4 +64,13 @@ pub fn planned(built: Mine, orders: [(MachineId, PlaceId)], minutes: ShiftMinute
   var so_far = Plan(built, minutes)
   for (machine, heading) in orders { so_far = so_far.adding(Order { machine, heading }) }
   so_far
+}
+
+// A day shift in the small mine, from 06:00.
+pub fn sheet_of(orders: [(MachineId, PlaceId)], minutes: ShiftMinutes = 480) -> Worksheet {
+  Worksheet {
+    mine: small_mine(),
+    shift: Shift { starts_at: 6 * 60, minutes },
+    orders: orders.map(((machine, heading)) => Order { machine, heading }),
+  }
 }

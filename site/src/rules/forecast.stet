@@ -1,0 +1,48 @@
+// Compares the assignments that could be made next, by playing the shift out from each of them.
+import ./outcome { Outcome, outcome_of }
+import ./plan { Assignment, Order, Plan }
+
+// `outcome` is how the shift ends if this is chosen, and after it always the job that can start
+// soonest. It's a plan that could really be worked, though a better one may exist.
+pub data Choice { order: Order, assignment: Assignment, outcome: Outcome }
+
+// Lower is better: most tons, then most left ready to cut, then the earliest start.
+pub fn Choice.rank(self) -> (Int, Int, Int) {
+  (-@outcome.tons, -@outcome.tons_ready, @assignment.job.start)
+}
+
+// No job can start before its machine and its heading are free.
+fn earliest_hope(plan: Plan, order: Order) -> Int {
+  max(plan.schedule.machine_free_at(order.machine), plan.schedule.place_free_at(order.heading))
+}
+
+// The plan with one more job, the one that can start soonest. It's none if no more fit in the
+// shift.
+pub fn with_soonest(plan: Plan) -> Plan? {
+  var best: Plan? = none, best_start: Int = plan.minutes
+  for order in plan.candidates().sorted_by(order => earliest_hope(plan, order)) {
+    // Finding a route is the slow part, and none of the rest could win.
+    if earliest_hope(plan, order) >= best_start { break }
+
+    tried = plan.adding(order) catch _ { continue }
+    start = tried.last_assignment().job.start
+    if start < best_start { (best, best_start) = (tried, start) }
+  }
+
+  best
+}
+
+// Fails with the plan's Refusal if the order can't be carried out.
+pub fn weigh(plan: Plan, order: Order) -> Choice {
+  var played = plan.adding(order)
+  assignment = played.last_assignment()
+  while with_soonest(played) is some(further) { played = further }
+  Choice { order, assignment, outcome: outcome_of(played) }
+}
+
+pub fn best_first(choices: [Choice]) -> List<Choice> {
+  claim is_permutation(result, choices)
+  claim every at in 1..result.size { result[at - 1].outcome.tons >= result[at].outcome.tons }
+
+  choices.sorted_by(choice => choice.rank())
+}

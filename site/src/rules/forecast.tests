@@ -1,0 +1,36 @@
+import ./random_mine { random_plan }
+import ./small_mine { bolter, miner, north, planned, small_mine, south }
+
+fn choices(plan: Plan) -> List<Choice> {
+  best_first(plan.candidates().filter_map(order => some(weigh(plan, order)) catch _ { none }))
+}
+
+test "the forecast shows what it costs to let the bolter into the main road first" {
+  // The miner starts North at 15 if it leads, and at 19 if it follows. A cut is 5 tons a minute.
+  ranked = choices(planned(small_mine(), [], minutes: 60))
+  expect ranked.map(it => (it.order.machine, it.assignment.job.start, it.outcome.tons))
+    == [(miner, 15, 225), (bolter, 8, 205)]
+}
+
+test "nothing is offered once the shift is full" {
+  plan = planned(small_mine(), [(miner, north), (bolter, south)], minutes: 60)
+  expect choices(plan).is_empty() and with_soonest(plan) is none
+}
+
+test "the soonest job is the one that trying every candidate finds" (seed: u32) {
+  plan = random_plan(seed, 5)
+  starts = plan.candidates()
+    .filter_map(order => some(plan.adding(order).last_assignment().job.start) catch _ { none })
+  expect with_soonest(plan).map(it => it.last_assignment().job.start) == starts.min()
+}
+
+test "always taking the best choice yields at least the tons that were forecast" (seed: u32) {
+  var plan = random_plan(seed, 12), promised = 0
+  while choices(plan).first() is some(best) {
+    expect best.outcome.tons >= promised
+    promised = best.outcome.tons
+    plan = plan.adding(best.order)
+  }
+
+  expect outcome.tons(plan) >= promised
+}

@@ -1,0 +1,90 @@
+// All that the planner has entered, which is what's saved. Times and routes are never saved.
+// They're worked out again from the orders, so they follow any change to the mine.
+import json { Json }
+import ./mine { Mine, PlaceId }
+import ./outcome
+import ./plan { Assignment, Order, Plan, Refusal }
+import ./shift { Shift }
+
+// `card_order` is how the planner has arranged the board, and has no effect on the plan.
+pub data Worksheet {
+  mine: Mine,
+  shift: Shift,
+  orders: List<Order> = [],
+  card_order: List<PlaceId> = [],
+}
+
+pub Worksheet is Json
+
+// A change to the mine can leave an order stalled. It's kept, in case the change is reversed.
+pub type Progress = planned(Assignment) | stalled(Refusal)
+
+// `turn` counts the earlier orders for the same heading.
+pub data Entry { order: Order, turn: Int, progress: Progress }
+
+// The plan that the orders come to, and an entry for each of them.
+pub data Replay { plan: Plan, entries: List<Entry> }
+
+pub fn Worksheet.replay(self) -> Replay {
+  var plan = Plan(@mine, @shift.minutes), entries = List<Entry>()
+  for at, order in @orders {
+    progress = {
+      plan = plan.adding(order)
+      Progress.planned(plan.last_assignment())
+    } catch refusal {
+      Progress.stalled(refusal)
+    }
+
+    turn = @orders[..at].count(earlier => earlier.heading == order.heading)
+    entries.push(Entry { order, turn, progress })
+  }
+
+  Replay { plan, entries }
+}
+
+// The heading's later jobs were waiting on this one, so they go too, unless it was stalled anyway.
+pub fn Worksheet.cancel_order(edit self, at: Int) {
+  is_stalled = @replay().entries[at].progress is :stalled(_)
+  canceled = @orders.remove(at)
+  if is_stalled { return }
+  @orders = @orders[..at] + @orders[at..].filter(later => later.heading != canceled.heading)
+}
+
+pub data WouldStall { order: Order, refusal: Refusal }
+
+// An earlier order has the first claim on its machine and on the passages.
+pub fn Worksheet.move_order(edit self, from: Int, to: Int) {
+  claim if fails { @orders == old @orders }
+
+  var before = @replay().entries
+  before.insert(to, before.remove(from))
+  moved = Worksheet { ..self, orders: before.map(entry => entry.order) }
+  for at, entry in moved.replay().entries {
+    if entry.progress is :stalled(refusal) and before[at].progress is :planned(_) {
+      fail WouldStall { order: entry.order, refusal }
+    }
+  }
+
+  self = moved
+}
+
+// Drops the orders for machines and headings that have been removed.
+pub fn Worksheet.drop_unknown_orders(edit self) {
+  @orders =
+    @orders.filter(order => @mine.machines.has(order.machine) and @mine.is_heading(order.heading))
+}
+
+pub fn Worksheet.cards(self) -> List<PlaceId> {
+  @mine.headings().sorted_by(heading => @card_order.find(heading) else @card_order.size)
+}
+
+// The following shift, which begins by finishing the jobs that this one leaves running.
+pub fn Worksheet.next_shift(self) -> Worksheet {
+  plan = @replay().plan
+  Worksheet {
+    ..self,
+    mine: outcome.mine_at_end(plan),
+    shift: @shift.next(),
+    orders: outcome.unfinished_orders(plan),
+  }
+}
