@@ -1,0 +1,20 @@
+import ./small_mine { bolter, fork, miner, north, planned, shop, small_mine }
+
+test "a machine is held, drives, works and is then left idle" {
+  schedule = planned(small_mine(), [(miner, north), (bolter, north)]).schedule
+  expect machine_state(schedule, bolter, 9)
+    == MachineState { place: shop, activity: :held(schedule.steps[4]) }
+  expect machine_state(schedule, bolter, 10).activity is :driving(_)
+  expect machine_state(schedule, bolter, 14).place == fork
+  expect machine_state(schedule, bolter, 82).activity is :working(_)
+  expect machine_state(schedule, bolter, 112) == MachineState { place: north, activity: :idle }
+}
+
+test "a face moves on to its next stage as its job ends" {
+  schedule = planned(small_mine(), [(miner, north)]).schedule
+  expect face_state(schedule, north, 14) == FaceState { due: :cut, percent_done: 0 }
+  expect face_state(schedule, north, 30)
+    == FaceState { due: :cut, percent_done: 25, is_being_worked: true }
+  expect face_state(schedule, north, 75) == FaceState { due: :secure, percent_done: 0 }
+  expect face_state(schedule, fork, 30) is none
+}
