@@ -1,0 +1,43 @@
+.canvas {
+  display: block;
+  width: 100%;
+  background:
+    repeating-linear-gradient(176deg, #f4805e0d 0 14px, transparent 14px 37px, #fff1 37px 38px, transparent 38px 71px),
+    var(--rock);
+  user-select: none;
+  --floor: #56463e;
+  --wall: #0f0b09;
+}
+
+text { text-anchor: middle; fill: #f7efe9; font-size: 19px }
+text.leftward { text-anchor: end }
+text.rightward { text-anchor: start }
+.name { font-weight: 700 }
+.name.junction { fill: #cdbdb3; font-weight: 400; font-size: 17px }
+.length { fill: #a8968b; font-size: 15px }
+.state { fill: var(--stage); font-size: 17px }
+
+.wall { stroke: var(--wall); stroke-width: 26 }
+.floor { stroke: var(--floor); stroke-width: 18; transition: stroke 0.2s }
+.lanes { stroke: #a8968b; stroke-width: 2; stroke-dasharray: 10 10 }
+[data-width="double"] .wall { stroke-width: 50 }
+[data-width="double"] .floor { stroke-width: 42 }
+[data-width="closed"] .floor { stroke-dasharray: 5 9 }
+[data-width="closed"] .length { fill: #ff9d8c }
+.lit { --floor: #a5806a }
+
+.chamber { fill: var(--floor); transition: fill 0.2s }
+.face { fill: #2e2420; stroke: color-mix(in srgb, var(--stage) 45%, var(--rock)); stroke-width: 6 }
+.lit .face { fill: var(--floor) }
+.progress { fill: none; stroke: var(--stage); stroke-width: 6 }
+.tool { color: var(--stage); width: 26px; height: 26px }
+.glow { fill: var(--stage); opacity: 0; transition: opacity 0.3s }
+.worked .glow { opacity: 0.18 }
+
+.machine { pointer-events: none }
+.aside { transition: translate 0.2s }
+.machine rect { fill: var(--stage); stroke: var(--wall); stroke-width: 3 }
+.machine text { fill: var(--on-stage); font-size: 16px; font-weight: 700 }
+.held rect { stroke: #fff; stroke-dasharray: 5 4 }
+.resting rect { fill: var(--rock); stroke: var(--stage) }
+.resting text { fill: var(--stage) }

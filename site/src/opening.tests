@@ -1,0 +1,11 @@
+// Opens the page on a worksheet of the test's own.
+import json
+import test_tabs { BrowserTab, open_tab }
+import ./rules/worksheet { Worksheet }
+
+pub fn open_with(sheet: Worksheet) -> BrowserTab {
+  tab = open_tab("/")
+  tab.store(:local, "worksheet", json.encode(sheet))
+  tab.reload()
+  tab
+}

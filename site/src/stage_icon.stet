@@ -1,0 +1,13 @@
+// The picture that stands for each stage of the cycle.
+import icons { Icon }
+import ./rules/cycle { Stage }
+
+pub view StageIcon(stage: Stage, ...svg) {
+  live drawing = match stage {
+    :cut => icons.pickaxe
+    :secure => icons.shield_check
+    :extend => icons.fan
+  }
+
+  <Icon name={@drawing} .../>
+}
