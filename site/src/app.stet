@@ -1,5 +1,5 @@
 // A shift board for a potash mine, whose headings take turns with a few slow machines.
-import ./planning/live_map { LiveMap }
+import ./planning/screen { PlanningScreen }
 import ./state/desk
 
 view Page() {
@@ -11,6 +11,6 @@ view Page() {
         <p>"Shift {desk.shift.hours()}"</p>
       </hgroup>
     </header>
-    <main><LiveMap/></main>
+    <main><PlanningScreen/></main>
   </div>
 }

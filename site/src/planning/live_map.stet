@@ -1,18 +1,55 @@
 // The map of the mine at the minute that the planner is looking at.
+import icons { Icon }
 import extra/zoomable { Zoomable }
 import ../map/drawing { Canvas, MachineMark, PlaceMark, Tunnel }
+import ../rules/outcome
 import ../state/desk
+import ../state/playback
 
 pub view LiveMap() {
-  <Zoomable label="Map of the mine" class="map">
-    <Canvas role="img" aria-label="The tunnels and machines">
-      for id, passage in desk.mine.passages key id { <Tunnel mine={desk.mine} passage={passage}/> }
-      for id, _ in desk.mine.places key id {
-        <PlaceMark schedule={desk.plan.schedule} place={id} minute={0}/>
-      }
-      for id, _ in desk.mine.machines key id {
-        <MachineMark schedule={desk.plan.schedule} id={id} minute={0.0}/>
-      }
-    </Canvas>
-  </Zoomable>
+  live schedule = desk.plan.schedule
+
+  <section class="map dark" aria-label="The mine">
+    <Zoomable label="Map of the mine">
+      <Canvas role="img" aria-label="The tunnels and machines">
+        for id, passage in desk.mine.passages key id {
+          <Tunnel mine={desk.mine} passage={passage}/>
+        }
+        for id, _ in desk.mine.places key id {
+          <PlaceMark schedule={@schedule} place={id} minute={playback.minute}/>
+        }
+        for id, _ in desk.mine.machines key id {
+          <MachineMark schedule={@schedule} id={id} minute={playback.exact_minute}/>
+        }
+      </Canvas>
+    </Zoomable>
+    <Player/>
+  </section>
+}
+
+view Player() {
+  live clock = desk.shift.clock(playback.minute)
+
+  <div class="player">
+    <button
+      class="icon primary"
+      aria-label={if playback.is_playing { "Pause" } else { "Play the shift" }}
+      on.click={playback.toggle()}
+    >
+      <Icon name={if playback.is_playing { icons.pause } else { icons.play }}/>
+    </button>
+    <strong class="clock">{@clock}</strong>
+    <input
+      type="range"
+      aria-label="Time in the shift"
+      aria-valuetext={@clock}
+      min="0"
+      max={desk.shift.minutes}
+      value={playback.minute}
+      on.input={playback.go_to(value)}
+    />
+    <span class="so-far">
+      "{outcome.tons_until(desk.plan, playback.minute).with_commas()} t so far"
+    </span>
+  </div>
 }

@@ -1,6 +1,6 @@
-import test_tabs { css }
+import test_tabs { css, wait }
 import ../opening { open_with }
-import ../rules/small_mine { sheet_of }
+import ../rules/small_mine { bolter, miner, north, sheet_of, south }
 
 with test_tabs
 
@@ -10,4 +10,32 @@ test "the map shows each place, passage and machine" {
   expect tab.texts(css(".place .state")) == ["to cut", "to secure"]
   expect tab.texts(css(".tunnel")) == ["100 m", "50 m", "100 m"]
   expect tab.texts(css(".machine")) == ["M", "B", "R"]
+}
+
+test "the slider puts each machine where it will be at that minute" {
+  tab = open_with(sheet_of([(miner, north), (bolter, south)]))
+  tab.type("Time in the shift", "5")
+  expect tab.attribute(css(".machine[data-stage=cut]"), "transform") == "translate(300 300)"
+  expect tab.texts(css(".machine.held")) == ["B"]
+
+  tab.type("Time in the shift", "45")
+  expect tab.attribute(css(".machine[data-stage=cut]"), "transform") == "translate(500 100)"
+  expect tab.texts(css(".place .state")) == ["Cutting 50%", "Securing 67%"]
+  expect tab.texts(css(".clock, .so-far")) == ["06:45", "150 t so far"]
+}
+
+test "playing can be paused, stops at the shift's end, and then starts over" {
+  tab = open_with(sheet_of([(miner, north)], minutes: 60))
+  tab.click("Play the shift")
+  wait(1s)
+  tab.click("Pause")
+  paused = tab.texts(css(".clock"))
+  wait(1s)
+  expect paused != ["06:00"] and tab.texts(css(".clock")) == paused
+
+  tab.click("Play the shift")
+  wait(10s)
+  expect tab.texts(css(".clock, .so-far")) == ["07:00", "225 t so far"]
+  tab.click("Play the shift")
+  expect tab.texts(css(".clock")) == ["06:00"]
 }

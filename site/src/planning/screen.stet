@@ -1,0 +1,15 @@
+// The screen on which a shift is planned. The decisions are on one side, and what they come to on
+// the other.
+import ../figures { Figures }
+import ./live_map { LiveMap }
+
+pub view PlanningScreen() {
+  <div class="planning">
+    <div class="side">
+      <Figures/>
+    </div>
+    <div class="side watch">
+      <LiveMap/>
+    </div>
+  </div>
+}
