@@ -13,3 +13,4 @@
 hgroup { display: grid; gap: 0 }
 h1 { margin: 0; font-size: 1.15rem; line-height: 1.2 }
 hgroup p { margin: 0; color: var(--muted-foreground); font-size: 0.9rem }
+.tools { display: flex; align-items: center; gap: 0.25rem; margin-inline-start: auto }

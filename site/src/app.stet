@@ -1,16 +1,61 @@
 // A shift board for a potash mine, whose headings take turns with a few slow machines.
+import icons { Icon }
+import widgets/shortcuts
+import widgets/toasts
+import widgets/tooltips
 import ./planning/screen { PlanningScreen }
 import ./state/desk
 
+type Command = undo | redo
+
+const commands = [
+  shortcuts.Command { id: Command.undo, label: "Undo", keys: "mod+z" },
+  shortcuts.Command { id: Command.redo, label: "Redo", keys: "mod+shift+z" },
+]
+
+fn run(command: Command) {
+  match command {
+    :undo => desk.step_back()
+    :redo => desk.step_forward()
+  }
+}
+
 view Page() {
-  <div class="page">
+  var listener = shortcuts.Listener()
+
+  <div
+    class="page"
+    on.keydown={if @listener.press(event, commands) is some(command) { run(command) }}
+  >
     <header class="bar">
       <img src="/icon.svg" alt="" width="32" height="32"/>
       <hgroup>
         <h1>"Heading Cycle Board"</h1>
         <p>"Shift {desk.shift.hours()}"</p>
       </hgroup>
+      <div class="tools">
+        <button
+          class="ghost icon"
+          aria-label="Undo"
+          data-tip="Undo"
+          disabled={not desk.can_undo}
+          on.click={run(:undo)}
+        >
+          <Icon name={icons.undo_2}/>
+        </button>
+        <button
+          class="ghost icon"
+          aria-label="Redo"
+          data-tip="Redo"
+          disabled={not desk.can_redo}
+          on.click={run(:redo)}
+        >
+          <Icon name={icons.redo_2}/>
+        </button>
+      </div>
     </header>
     <main><PlanningScreen/></main>
+    <toasts.ToastList/>
+    <tooltips.Tooltips/>
   </div>
 }

@@ -1,12 +1,14 @@
 // The screen on which a shift is planned. The decisions are on one side, and what they come to on
 // the other.
 import ../figures { Figures }
+import ./board { Board }
 import ./live_map { LiveMap }
 
 pub view PlanningScreen() {
   <div class="planning">
     <div class="side">
       <Figures/>
+      <Board/>
     </div>
     <div class="side watch">
       <LiveMap/>

@@ -15,6 +15,8 @@ pub type Refusal = unknown | out_of_turn(due: Stage) | trapped(MachineId) | no_w
 // What came of one order. `making_way` is the drive out of any machine that was in the heading.
 pub data Assignment { making_way: List<Step>, journey: List<Step>, job: Step, stage: Stage }
 
+pub type Progress = planned(Assignment) | stalled(Refusal)
+
 // A job may run on into the next shift, but it has to start in this one.
 pub type Plan { pub readonly schedule: Schedule, pub readonly minutes: ShiftMinutes }
   claim every step in @schedule.steps { step.start < @minutes }
@@ -73,6 +75,11 @@ pub fn Plan.last_assignment(self) -> Assignment {
   require not @schedule.steps.is_empty()
 
   assignment_ending_at(@schedule.steps, @schedule.steps.size - 1)
+}
+
+// When the first of its machines moves, or the job starts if none has to.
+pub fn Assignment.sets_off_at(self) -> Int {
+  (@making_way + @journey).map(drive => drive.start).min() else @job.start
 }
 
 pub fn Assignment.meters(self, mine: Mine) -> Int {

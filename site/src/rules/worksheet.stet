@@ -3,7 +3,7 @@
 import json { Json }
 import ./mine { Mine, PlaceId }
 import ./outcome
-import ./plan { Assignment, Order, Plan, Refusal }
+import ./plan { Order, Plan, Progress, Refusal }
 import ./shift { Shift }
 
 // `card_order` is how the planner has arranged the board, and has no effect on the plan.
@@ -17,8 +17,6 @@ pub data Worksheet {
 pub Worksheet is Json
 
 // A change to the mine can leave an order stalled. It's kept, in case the change is reversed.
-pub type Progress = planned(Assignment) | stalled(Refusal)
-
 // `turn` counts the earlier orders for the same heading.
 pub data Entry { order: Order, turn: Int, progress: Progress }
 

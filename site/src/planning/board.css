@@ -1,0 +1,30 @@
+.hint { min-height: 1.5em; color: var(--muted-foreground) }
+.hint.active { color: var(--foreground); font-weight: 700 }
+.hint.refused { color: var(--destructive) }
+
+.stages { display: grid; grid-template-columns: repeat(3, minmax(0, 1fr)); gap: 0.5rem }
+.stage { display: flex; flex-direction: column; border-radius: 10px; background: color-mix(in srgb, var(--stage) 13%, var(--background)) }
+
+.stage h2 {
+  display: flex;
+  align-items: center;
+  gap: 0.4rem;
+  padding: 0.45rem 0.6rem;
+  border-radius: 10px 10px 0 0;
+  background: var(--stage);
+  color: var(--on-stage);
+  font-size: 1rem;
+  white-space: nowrap;
+}
+
+.stage h2 span { flex: 1 }
+.cards { flex: 1; min-height: 13rem; padding: 0.4rem; align-content: start; gap: 0.4rem }
+
+.cards :global(> li) {
+  align-items: start;
+  gap: 0;
+  padding: 0.4rem 0.5rem 0.5rem 0;
+  border-radius: var(--radius);
+  background: var(--card);
+  box-shadow: 0 1px 2px #0003;
+}

@@ -1,0 +1,100 @@
+import test_tabs { BrowserTab, css, wait }
+import ../opening { open_with }
+import ../rules/small_mine { bolter, miner, north, north_road, sheet_of, with_width }
+import ../rules/mine { Machine, MachineId }
+import ../rules/worksheet { Worksheet }
+
+with test_tabs
+
+fn columns(tab: BrowserTab) -> List<List<Text>> {
+  Stage.all.map(stage => tab.texts(css(".stage[data-stage={stage.name}] h3")))
+}
+
+fn drag_card(tab: BrowserTab, card: Str, stage: Stage) {
+  tab.drag(css(".heading-card h3", text: card), css(".stage[data-stage={stage.name}] .cards"))
+  wait(1s)
+}
+
+test "a card is dragged all the way round its cycle" {
+  tab = open_with(sheet_of([]))
+  expect columns(tab) == [["North 300 t"], ["South 500 t"], []]
+  drag_card(tab, "North 300 t", :secure)
+  drag_card(tab, "North 300 t", :extend)
+  drag_card(tab, "North 300 t", :cut)
+  expect columns(tab) == [["North 300 t"], ["South 500 t"], []]
+  expect tab.texts(css(".since")) == ["Extending until 08:15", "Waiting since 06:00"]
+  expect tab.texts(css(".figures .main dd")) == ["300 t"]
+}
+
+test "a card can't be dragged back to be cut before its cycle is complete" {
+  tab = open_with(sheet_of([(miner, north)]))
+  drag_card(tab, "North 300 t", :cut)
+  expect tab.is_visible("North needs its roof secured first.")
+  expect columns(tab) == [[], ["North 300 t", "South 500 t"], []] and tab.is_disabled("Undo")
+}
+
+test "a held card says what dropping it would do, and Escape plans nothing" {
+  tab = open_with(sheet_of([]))
+  tab.point_at(css(".heading-card h3", text: "North 300 t"), 10.0, 5.0)
+  tab.pointer_down()
+  tab.point_at(css(".stage[data-stage=secure] .cards"), 50.0, 50.0)
+  wait(1s)
+  expect tab.texts(css(".hint")) == ["Miner cuts North, 06:15–07:15."]
+  tab.press("escape")
+  tab.pointer_up()
+  expect columns(tab) == [["North 300 t"], ["South 500 t"], []] and tab.is_disabled("Undo")
+}
+
+test "a drop sends the machine that can start soonest" {
+  var sheet = sheet_of([])
+  sheet.mine.set_machine(MachineId(9), Machine {
+    ..sheet.mine.machines[miner],
+    name: "Quick",
+    speed: 50,
+  })
+
+  tab = open_with(sheet)
+  expect tab.texts(css(".offer")) == ["Miner 06:15", "Quick 06:03", "Bolter 06:08"]
+  drag_card(tab, "North 300 t", :secure)
+  expect tab.is_visible("Cutting until 07:03")
+}
+
+test "a drop is refused when the mine has no machine for the job" {
+  var sheet = sheet_of([])
+  sheet.mine.remove_machine(bolter)
+  tab = open_with(sheet)
+  drag_card(tab, "South 500 t", :extend)
+  expect tab.is_visible("There's no bolter. Add one under Mine.")
+}
+
+test "a machine's button sends it, and the map follows its journey" {
+  tab = open_with(sheet_of([]))
+  tab.click("Send Miner to North")
+  wait(5s)
+  expect tab.texts(css(".clock")) == ["06:15"]
+  tab.reload()
+  expect columns(tab) == [[], ["North 300 t", "South 500 t"], []]
+}
+
+test "a machine that has no route says so" {
+  tab = open_with(Worksheet {
+    ..sheet_of([]),
+    mine: with_width(sheet_of([]).mine, north_road, :closed),
+  })
+
+  expect tab.texts(css(".offer")) == ["Miner no route", "Bolter 06:08"]
+  tab.click("Send Miner to North")
+  expect tab.is_visible("Miner has no open route to North.") and tab.is_disabled("Undo")
+}
+
+test "an order can be undone and redone, until another tab changes the plan" {
+  tab = open_with(sheet_of([]))
+  tab.click("Send Bolter to South")
+  tab.press("ctrl+z")
+  expect columns(tab) == [["North 300 t"], ["South 500 t"], []]
+  tab.click("Redo")
+  expect columns(tab) == [["North 300 t"], [], ["South 500 t"]]
+
+  test_tabs.open_tab("/").click("Send Miner to North")
+  expect columns(tab) == [[], ["North 300 t"], ["South 500 t"]] and tab.is_disabled("Undo")
+}

@@ -1,0 +1,37 @@
+// Sentences that more than one screen uses.
+import ./rules/cycle { Stage }
+import ./rules/mine { MachineId, Mine, PlaceId }
+import ./rules/plan { Assignment, Order, Refusal }
+import ./rules/shift { Shift }
+
+// A row can be drawn once more just after its place or machine has been removed.
+pub fn place_name(mine: Mine, id: PlaceId) -> Text {
+  mine.places.get(id)?.name else "A removed place"
+}
+
+pub fn machine_name(mine: Mine, id: MachineId) -> Text {
+  mine.machines.get(id)?.name else "A removed machine"
+}
+
+pub table need(stage: Stage) -> Str {
+  :cut    => "has to be cut first"
+  :secure => "needs its roof secured first"
+  :extend => "needs its conveyor and air extended first"
+}
+
+pub fn explain(mine: Mine, order: Order, refusal: Refusal) -> Text {
+  machine = machine_name(mine, order.machine)
+  heading = place_name(mine, order.heading)
+  match refusal {
+    :unknown => "That machine or heading isn't in the mine."
+    :out_of_turn(due) => "{heading} {need(due)}."
+    :trapped(other) => "{machine_name(mine, other)} is in {heading}, and has no way out."
+    :no_way_there => "{machine} has no open route to {heading}."
+    :too_late => "{machine} couldn't start at {heading} before the shift ends."
+  }
+}
+
+pub fn describe(mine: Mine, shift: Shift, assignment: Assignment) -> Text {
+  job = assignment.job
+  "{machine_name(mine, job.machine)} {assignment.stage.name}s {place_name(mine, job.to)}, {shift.span(job.start, job.end)}"
+}
