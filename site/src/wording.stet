@@ -1,6 +1,7 @@
 // Sentences that more than one screen uses.
 import ./rules/cycle { Stage }
-import ./rules/mine { MachineId, Mine, PlaceId }
+import ./rules/itinerary { Leg }
+import ./rules/mine { MachineId, Mine, Passage, PlaceId }
 import ./rules/plan { Assignment, Order, Refusal }
 import ./rules/shift { Shift }
 
@@ -34,4 +35,21 @@ pub fn explain(mine: Mine, order: Order, refusal: Refusal) -> Text {
 pub fn describe(mine: Mine, shift: Shift, assignment: Assignment) -> Text {
   job = assignment.job
   "{machine_name(mine, job.machine)} {assignment.stage.name}s {place_name(mine, job.to)}, {shift.span(job.start, job.end)}"
+}
+
+pub fn instruction(mine: Mine, leg: Leg) -> Text {
+  match leg {
+    :waiting(wait) => {
+      reason = wait.for_machine.map(other => " for {machine_name(mine, other)}") else ""
+      "Wait at {place_name(mine, wait.place)}{reason}"
+    }
+    :doing(step) => match step.action {
+      :drive(_) => "Drive from {place_name(mine, step.from)} to {place_name(mine, step.to)}"
+      :work(stage) => "{stage.verb} {place_name(mine, step.to)}"
+    }
+  }
+}
+
+pub fn passage_name(mine: Mine, passage: Passage) -> Text {
+  "{place_name(mine, passage.a)} – {place_name(mine, passage.b)}"
 }

@@ -3,6 +3,7 @@
 import ../figures { Figures }
 import ./board { Board }
 import ./live_map { LiveMap }
+import ./timeline { Timeline }
 
 pub view PlanningScreen() {
   <div class="planning">
@@ -12,6 +13,7 @@ pub view PlanningScreen() {
     </div>
     <div class="side watch">
       <LiveMap/>
+      <Timeline/>
     </div>
   </div>
 }

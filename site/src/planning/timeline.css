@@ -1,0 +1,40 @@
+.chart { --row: 2rem; --axis: 1.4rem; display: grid; grid-template-columns: fit-content(34%) minmax(0, 1fr); gap: 0.6rem }
+.names { display: grid; grid-auto-rows: var(--row); align-items: center; padding-top: var(--axis); font-size: 0.93rem }
+.names span { overflow: hidden; text-overflow: ellipsis; white-space: nowrap }
+.tracks { position: relative; overflow: hidden; padding-top: var(--axis); cursor: pointer; container-type: inline-size }
+.track { position: relative; height: var(--row); border-top: 1px solid var(--border) }
+
+.hours span {
+  position: absolute;
+  inset-block: 0;
+  padding-left: 0.25rem;
+  border-left: 1px solid var(--border);
+  color: var(--muted-foreground);
+  font-size: 0.8rem;
+}
+
+@container (max-width: 480px) {
+  .hours span:nth-child(even) { color: transparent }
+}
+
+.cursor { position: absolute; inset-block: 1.1rem 0; width: 2px; margin-left: -1px; background: var(--foreground); pointer-events: none }
+
+.bar { position: absolute; top: 50%; translate: 0 -50% }
+[data-look="job"], [data-look="transit"] { height: 1.5rem; border-radius: 4px; background: var(--stage) }
+[data-look="drive"] { height: 0.4rem; background: var(--muted-foreground); box-shadow: inset -1px 0 var(--background) }
+[data-look="wait"] { height: 0.8rem; background: repeating-linear-gradient(135deg, var(--muted-foreground) 0 1px, transparent 1px 5px) }
+[data-look="out"] { height: 1.5rem; border-radius: 4px; background: var(--border) }
+
+.bar[data-look="job"] {
+  overflow: hidden;
+  color: var(--on-stage);
+  font-size: 0.78rem;
+  line-height: 1.5rem;
+  text-indent: 0.2rem;
+  white-space: nowrap;
+}
+
+.bar.runs-on { border-radius: 4px 0 0 4px; clip-path: polygon(0 0, calc(100% - 6px) 0, 100% 50%, calc(100% - 6px) 100%, 0 100%) }
+
+.legend { --stage: var(--cut); display: flex; align-items: center; gap: 0.3rem; color: var(--muted-foreground); font-size: 0.86rem }
+.legend i { width: 1.1rem; max-height: 0.8rem; margin-left: 0.4rem }

@@ -1,0 +1,89 @@
+// The shift from start to end, as a bar for each job, drive and wait.
+import widgets/tabs
+import ../state/desk
+import ../state/playback
+import ./lanes { Bar, Grouping, lanes }
+
+fn percent(minutes: Int) -> F64 { (100.0 * F64(minutes) / F64(desk.shift.minutes)).round_to(2) }
+
+pub view Timeline() {
+  var grouping = Grouping.machines
+  live shown = lanes(desk.plan.schedule, @grouping)
+
+  <section class="panel" aria-label="Timeline">
+    <header>
+      <tabs.Tabs
+        id="lanes"
+        aria-label="Timeline rows"
+        items={Grouping.all}
+        selected={@grouping}
+        on.select={@grouping = value}
+      >
+        view label(each) { {each.label} }
+      </tabs.Tabs>
+      <p class="legend" aria-hidden="true">
+        <i data-look="job"></i>
+        "Job"
+        <i data-look="drive"></i>
+        "Drive"
+        <i data-look="wait"></i>
+        "Wait"
+      </p>
+    </header>
+    <tabs.Panel id="lanes">
+      <div class="chart">
+        <div class="names">
+          for at, lane in @shown key at { <span>{lane.name}</span> }
+        </div>
+        <div
+          class="tracks"
+          on.click={playback.go_to(
+            (event.x / max(event.width, 1.0) * F64(desk.shift.minutes)).round().to_int_clamped()
+          )}
+        >
+          <Hours/>
+          for at, lane in @shown key at {
+            <div class="track" role="group" aria-label={lane.name}>
+              for index, bar in lane.bars key index { <BarMark bar={bar}/> }
+            </div>
+          }
+          <div
+            class="cursor"
+            style.left="{100.0 * playback.exact_minute / F64(desk.shift.minutes)}%"
+          ></div>
+        </div>
+      </div>
+      if @shown.is_empty() {
+        <p class="muted">"This mine has no {@grouping.label.lower_ascii()}."</p>
+      }
+    </tabs.Panel>
+  </section>
+}
+
+view Hours() {
+  live first = (-desk.shift.starts_at).floor_mod(60)
+
+  <div class="hours" aria-hidden="true">
+    for minute in @first..desk.shift.minutes by 60 {
+      <span style.left="{percent(minute)}%">{desk.shift.clock(minute)}</span>
+    }
+  </div>
+}
+
+view BarMark(bar: Bar) {
+  live detail = "{bar.detail}, {desk.shift.span(bar.start, bar.end)}"
+
+  <div
+    class="bar"
+    class.runs-on={bar.end > desk.shift.minutes}
+    role="img"
+    aria-label={@detail}
+    data-tip={@detail}
+    data-look={bar.look.name}
+    data-stage={bar.stage.name}
+    style.left="{percent(bar.start)}%"
+    style.width="{percent(min(bar.end, desk.shift.minutes) - bar.start)}%"
+  >
+    if bar.look == :job { {bar.label} }
+  </div>
+}

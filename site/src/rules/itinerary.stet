@@ -1,0 +1,52 @@
+// A machine's shift from its operator's seat: each wait, drive and job in turn.
+import ./mine { MachineId, PlaceId }
+import ./schedule { Schedule }
+import ./step { Step }
+
+// `for_machine` is the one that has to get out of the way.
+pub data Wait { place: PlaceId, start: Int, end: Int, for_machine: MachineId? }
+
+pub type Leg = waiting(Wait) | doing(Step)
+
+pub fn Leg.start(self) -> Int {
+  match self {
+    :waiting(wait) => wait.start
+    :doing(step) => step.start
+  }
+}
+
+pub fn Leg.end(self) -> Int {
+  match self {
+    :waiting(wait) => wait.end
+    :doing(step) => step.end
+  }
+}
+
+pub fn itinerary(schedule: Schedule, machine: MachineId) -> List<Leg> {
+  var legs = List<Leg>(), free_at: Int = schedule.mine.machines[machine].delay
+  for step in schedule.steps {
+    if step.machine != machine { continue }
+    if step.start > free_at {
+      legs.push(:waiting(Wait {
+        place: step.from,
+        start: free_at,
+        end: step.start,
+        for_machine: waited_for(schedule, step),
+      }))
+    }
+
+    legs.push(:doing(step))
+    free_at = step.end
+  }
+
+  legs
+}
+
+// A drive that's held up starts just as another leaves its passage or its heading.
+fn waited_for(schedule: Schedule, drive: Step) -> MachineId? {
+  is_entering = schedule.mine.is_heading(drive.to)
+  schedule.steps.first_where(
+    other => other.end == drive.start
+      and (other.action == drive.action or is_entering and other.touches(drive.to))
+  )?.machine
+}
