@@ -11,3 +11,7 @@ pub view StageIcon(stage: Stage, ...svg) {
 
   <Icon name={@drawing} .../>
 }
+
+pub view StageChip(stage: Stage) {
+  <span class="stage-chip" data-stage={stage.name}><StageIcon stage={stage}/></span>
+}

@@ -33,9 +33,8 @@ fn since(heading: PlaceId) -> Text {
 view OfferButton(offer: Offer) {
   live machine = machine_name(desk.mine, offer.order.machine)
 
-  // The card leaves at the first click of two, and the second would land on the card below it.
-  fn send(click_count: Int) {
-    if click_count > 1 { return }
+  // The button goes with its card, so the focus follows the card to its new column.
+  fn send() {
     heading = offer.order.heading
     dispatch.send(offer.order)
     Window.focus("card-{Int(heading)}")
@@ -45,7 +44,7 @@ view OfferButton(offer: Offer) {
     class="offer"
     class.stalled={offer.progress is :stalled(_)}
     aria-label="Send {@machine} to {place_name(desk.mine, offer.order.heading)}"
-    on.click={send(event.click_count)}
+    on.click={send()}
   >
     <span>{@machine}</span>
     " "

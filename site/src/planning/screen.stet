@@ -2,6 +2,7 @@
 // the other.
 import ../figures { Figures }
 import ./board { Board }
+import ./choices { Choices }
 import ./live_map { LiveMap }
 import ./timeline { Timeline }
 
@@ -10,6 +11,7 @@ pub view PlanningScreen() {
     <div class="side">
       <Figures/>
       <Board/>
+      <Choices/>
     </div>
     <div class="side watch">
       <LiveMap/>

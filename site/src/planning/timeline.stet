@@ -37,6 +37,7 @@ pub view Timeline() {
         </div>
         <div
           class="tracks"
+          role="presentation"
           on.click={playback.go_to(
             (event.x / max(event.width, 1.0) * F64(desk.shift.minutes)).round().to_int_clamped()
           )}

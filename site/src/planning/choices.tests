@@ -1,0 +1,65 @@
+import test_tabs { css, wait }
+import ../opening { open_with }
+import ../rules/example
+import ../rules/small_mine { miner, north, sheet_of }
+
+with test_tabs
+
+test "each choice shows its journey, its times and what the shift would come to" {
+  tab = open_with(sheet_of([], minutes: 60))
+  expect tab.texts(css(".choices td")) == [
+    "Cut North Miner, 150 m", "06:15–07:15", "225 t", "225 t best", "75 t", "Send",
+    "Secure South Bolter, 200 m", "06:08–06:48", "–", "205 t −20 t", "95 t", "Send",
+  ]
+}
+
+test "sending a choice plans it, and what's left is compared again" {
+  tab = open_with(sheet_of([], minutes: 60))
+  tab.click("Secure South with Bolter")
+  expect tab.texts(css(".choices .job")) == ["Cut North Miner, 150 m", "Extend South Rig, 200 m"]
+
+  // If the rig takes the main road next, the miner starts two minutes later still.
+  expect tab.texts(css(".choices .total")) == ["205 t best", "195 t −10 t"]
+}
+
+test "a double click sends one machine" {
+  tab = open_with(sheet_of([]))
+  tab.double_click("Cut North with Miner")
+  tab.click("Undo")
+  expect tab.is_disabled("Undo")
+}
+
+test "planning the rest fills the shift, as one step of Undo" {
+  tab = open_with(sheet_of([], minutes: 60))
+  tab.click("Plan the rest")
+  wait(1s)
+  expect tab.is_visible("Added 2 jobs, for 225 t in all.")
+  expect tab.is_visible("No other job can start in this shift.")
+    and tab.is_disabled("Plan the rest")
+  tab.click("Undo")
+  expect tab.texts(css(".figures .main dd")) == ["0 t"] and tab.is_disabled("Undo")
+}
+
+test "planning the rest gives way if the plan is changed meanwhile" {
+  tab = open_with(sheet_of([(miner, north)]))
+  tab.click("Plan the rest")
+  tab.click("Send Bolter to South")
+  wait(1s)
+  expect tab.is_visible("Planning stopped, because the plan was changed.")
+  expect tab.texts(css(".figures .main dd")) == ["300 t"]
+}
+
+test "planning the rest can be stopped, and then adds nothing" {
+  tab = open_with(sheet_of([]))
+  tab.click("Plan the rest")
+  tab.click("Stop planning (1)")
+  wait(1s)
+  expect tab.is_disabled("Undo") and tab.is_enabled("Plan the rest")
+}
+
+test "an empty mine says what's missing" {
+  tab = open_with(example.blank())
+  expect tab.is_visible(
+    "Add headings and machines under Mine, and their jobs will be compared here."
+  )
+}
