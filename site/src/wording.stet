@@ -53,3 +53,20 @@ pub fn instruction(mine: Mine, leg: Leg) -> Text {
 pub fn passage_name(mine: Mine, passage: Passage) -> Text {
   "{place_name(mine, passage.a)} – {place_name(mine, passage.b)}"
 }
+
+// "Miner 2" is M2, and "Big Bertha" is BB.
+pub fn initials(name: Str) -> Text {
+  var letters = ""
+  for word in name.words() {
+    if letters.char_count() >= 2 { break }
+    for letter in word.chars {
+      letters.push_char(letter)
+      if not letter.is_digit() or letters.char_count() == 3 { break }
+    }
+  }
+
+  letters.upper_ascii()
+}
+
+expect ["Miner 2", "big Bertha II", "Rig 12", "Ätna"].map(name => initials(name))
+  == ["M2", "BB", "R12", "Ä"]

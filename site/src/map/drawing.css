@@ -41,3 +41,11 @@ text.rightward { text-anchor: start }
 .held rect { stroke: #fff; stroke-dasharray: 5 4 }
 .resting rect { fill: var(--rock); stroke: var(--stage) }
 .resting text { fill: var(--stage) }
+
+.route line { stroke: var(--stage); stroke-width: 7; stroke-linecap: round; stroke-dasharray: 8 14 }
+
+@media (prefers-reduced-motion: no-preference) {
+  .route line { animation: march 0.6s linear infinite }
+}
+
+@keyframes march { to { stroke-dashoffset: -22 } }

@@ -1,8 +1,11 @@
 // The parts of a map, which the plan and the layout editor both draw.
+import ../rules/cycle { Stage }
 import ../rules/mine { MachineId, Mine, Passage, PlaceId }
 import ../rules/schedule { Schedule }
 import ../rules/snapshot { FaceState }
+import ../rules/step { Step }
 import ../stage_icon { StageIcon }
+import ../wording { initials }
 import ./geometry { Point, at_angle, open_angles, point_of }
 
 // The margin leaves room for the labels of places at the very edge.
@@ -32,6 +35,16 @@ pub view Tunnel(mine: Mine, passage: Passage, is_lit: Bool = false) {
         if passage.width == :closed { "closed" } else { "{passage.meters} m" }
       </text>
     </g>
+  </g>
+}
+
+// Marching dashes along a journey, in the direction of travel.
+pub view Route(mine: Mine, journey: [Step], stage: Stage) {
+  <g class="route" data-stage={stage.name}>
+    for at, drive in journey key at {
+      (from, to) = (point_of(mine, drive.from), point_of(mine, drive.to))
+      <line x1={from.x} y1={from.y} x2={to.x} y2={to.y}/>
+    }
   </g>
 }
 
@@ -131,20 +144,3 @@ fn offset(schedule: Schedule, id: MachineId, minute: Int) -> Point {
   slot = 1 + (parked.find(id) else 0)
   at_angle(open_angles(mine, state.place, slot + 1)[slot], 36.0)
 }
-
-// "Miner 2" is M2, and "Big Bertha" is BB.
-fn initials(name: Str) -> Text {
-  var letters = ""
-  for word in name.words() {
-    if letters.char_count() >= 2 { break }
-    for letter in word.chars {
-      letters.push_char(letter)
-      if not letter.is_digit() or letters.char_count() == 3 { break }
-    }
-  }
-
-  letters.upper_ascii()
-}
-
-expect ["Miner 2", "big Bertha II", "Rig 12", "Ätna"].map(name => initials(name))
-  == ["M2", "BB", "R12", "Ä"]

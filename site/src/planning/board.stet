@@ -8,6 +8,7 @@ import ../rules/offers { Drop }
 import ../stage_icon { StageIcon }
 import ../state/desk
 import ../state/dispatch
+import ../state/preview
 import ../wording { place_name }
 import ./card { Card }
 
@@ -67,6 +68,12 @@ pub view Board() {
     on.move: move_card(value),
   )
   live drop = @board.planned.map(move => drop_of(move)) else :stays
+
+  task preview_drop {
+    restart on @drop
+
+    preview.show(if @drop is :sends(offer) { offer.order } else { none })
+  }
 
   <section class="panel" aria-label="Cycle board">
     <p class="hint" class.active={@drop != :stays} class.refused={is_refused(@drop)}>

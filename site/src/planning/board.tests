@@ -40,8 +40,10 @@ test "a held card says what dropping it would do, and Escape plans nothing" {
   tab.point_at(css(".stage[data-stage=secure] .cards"), 50.0, 50.0)
   wait(1s)
   expect tab.texts(css(".hint")) == ["Miner cuts North, 06:15–07:15."]
+  expect tab.count(css(".route")) == 1
   tab.press("escape")
   tab.pointer_up()
+  expect tab.count(css(".route")) == 0
   expect columns(tab) == [["North 300 t"], ["South 500 t"], []] and tab.is_disabled("Undo")
 }
 

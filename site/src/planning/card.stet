@@ -3,6 +3,7 @@ import ../rules/mine { PlaceId }
 import ../rules/offers { Offer, offers_for }
 import ../state/desk
 import ../state/dispatch
+import ../state/preview
 import ../wording { machine_name, place_name }
 
 pub view Card(heading: PlaceId) {
@@ -23,6 +24,10 @@ pub view Card(heading: PlaceId) {
 // From when the heading needs the job whose column it's in.
 fn since(heading: PlaceId) -> Text {
   if desk.plan.schedule.last_job_at(heading) is some(job) and job.stage() is some(stage) {
+    if job.end > desk.shift.minutes {
+      return "Still {stage.doing.lower_ascii()} at {desk.shift.clock(desk.shift.minutes)}"
+    }
+
     return "{stage.doing} until {desk.shift.clock(job.end)}"
   }
 
@@ -45,6 +50,10 @@ view OfferButton(offer: Offer) {
     class.stalled={offer.progress is :stalled(_)}
     aria-label="Send {@machine} to {place_name(desk.mine, offer.order.heading)}"
     on.click={send()}
+    on.pointerenter={preview.show(offer.order)}
+    on.pointerleave={preview.show(none)}
+    on.focus={preview.show(offer.order)}
+    on.blur={preview.show(none)}
   >
     <span>{@machine}</span>
     " "

@@ -11,6 +11,7 @@ import ../stage_icon { StageChip }
 import ../state/advice
 import ../state/desk
 import ../state/dispatch
+import ../state/preview
 import ../wording { machine_name, place_name }
 
 data Row {
@@ -61,8 +62,7 @@ const columns = [
 
 pub view Choices() {
   var rows: List<Row>? = none
-  live table =
-    data_table.table(@rows, row => "{row.machine_id}-{row.heading_id}", columns, is_paged: false)
+  live table = data_table.table(@rows, row => "{row.machine_id}-{row.heading_id}", columns)
   live best = @rows?.first()
 
   task compare {
@@ -81,9 +81,24 @@ pub view Choices() {
     <p class="muted">
       "Each choice is played out to the end of the shift, by always starting the soonest job after it."
     </p>
-    <data_table.Table table={@table} label="Next assignments" empty={why_none()}>
-      view cell(row, field) { <Cell row={row} field={field} best={@best else row}/> }
+    <data_table.Table table={@table} label="Next assignments" empty={why_none()} cards={false}>
+      view row(index, row) {
+        <data_table.TableRow
+          table={@table}
+          index={index}
+          row={row}
+          on.pointerenter={preview.show(row.record.order())}
+          on.pointerleave={preview.show(none)}
+          on.focusin={preview.show(row.record.order())}
+          on.focusout={preview.show(none)}
+        >
+          view cell(record, field) {
+            <Cell row={record} field={field} best={@best else record}/>
+          }
+        </data_table.TableRow>
+      }
     </data_table.Table>
+    if @table.page_count > 1 { <data_table.Footer table={@table}/> }
   </section>
 }
 

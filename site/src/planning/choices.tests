@@ -63,3 +63,14 @@ test "an empty mine says what's missing" {
     "Add headings and machines under Mine, and their jobs will be compared here."
   )
 }
+
+test "pointing at a choice shows its route and its bars, without planning it" {
+  tab = open_with(sheet_of([]))
+  tab.hover(css(".choices strong", text: "Secure South"))
+  expect tab.count(css(".route line")) == 2
+    and tab.attribute(css(".route line:last-child"), "y2") == "500"
+  expect tab.name_of(css(".preview[data-look=job]")) == "Bolter: Secure South, 06:08–06:48"
+
+  tab.hover(css("h1"))
+  expect tab.count(css(".route, .preview")) == 0 and tab.is_disabled("Undo")
+}

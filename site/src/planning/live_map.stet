@@ -1,10 +1,11 @@
 // The map of the mine at the minute that the planner is looking at.
 import icons { Icon }
 import extra/zoomable { Zoomable }
-import ../map/drawing { Canvas, MachineMark, PlaceMark, Tunnel }
+import ../map/drawing { Canvas, MachineMark, PlaceMark, Route, Tunnel }
 import ../rules/outcome
 import ../state/desk
 import ../state/playback
+import ../state/preview
 
 pub view LiveMap() {
   live schedule = desk.plan.schedule
@@ -15,8 +16,16 @@ pub view LiveMap() {
         for id, passage in desk.mine.passages key id {
           <Tunnel mine={desk.mine} passage={passage}/>
         }
+        if preview.assignment is some(it) {
+          <Route mine={desk.mine} journey={it.journey} stage={it.stage}/>
+        }
         for id, _ in desk.mine.places key id {
-          <PlaceMark schedule={@schedule} place={id} minute={playback.minute}/>
+          <PlaceMark
+            schedule={@schedule}
+            place={id}
+            minute={playback.minute}
+            is_lit={preview.assignment?.job.to == id}
+          />
         }
         for id, _ in desk.mine.machines key id {
           <MachineMark schedule={@schedule} id={id} minute={playback.exact_minute}/>

@@ -32,7 +32,18 @@
   line-height: 1.5rem;
   text-indent: 0.2rem;
   white-space: nowrap;
+  container: bar / inline-size;
 }
+
+.initials { display: none }
+
+@container bar (max-width: 48px) {
+  .name { display: none }
+  .initials { display: inline }
+}
+
+.preview { opacity: 0.6 }
+.preview[data-look="job"], .preview[data-look="transit"] { outline: 2px dashed var(--foreground); outline-offset: -2px }
 
 .bar.runs-on { border-radius: 4px 0 0 4px; clip-path: polygon(0 0, calc(100% - 6px) 0, 100% 50%, calc(100% - 6px) 100%, 0 100%) }
 

@@ -2,13 +2,16 @@
 import widgets/tabs
 import ../state/desk
 import ../state/playback
+import ../state/preview
+import ../wording { initials }
 import ./lanes { Bar, Grouping, lanes }
 
 fn percent(minutes: Int) -> F64 { (100.0 * F64(minutes) / F64(desk.shift.minutes)).round_to(2) }
 
 pub view Timeline() {
   var grouping = Grouping.machines
-  live shown = lanes(desk.plan.schedule, @grouping)
+  live planned = lanes(desk.plan.schedule, @grouping)
+  live shown = if preview.plan is some(trial) { lanes(trial.schedule, @grouping) } else { @planned }
 
   <section class="panel" aria-label="Timeline">
     <header>
@@ -45,7 +48,9 @@ pub view Timeline() {
           <Hours/>
           for at, lane in @shown key at {
             <div class="track" role="group" aria-label={lane.name}>
-              for index, bar in lane.bars key index { <BarMark bar={bar}/> }
+              for index, bar in lane.bars key index {
+                <BarMark bar={bar} is_preview={index >= (@planned.get(at)?.bars.size else 0)}/>
+              }
             </div>
           }
           <div
@@ -71,11 +76,12 @@ view Hours() {
   </div>
 }
 
-view BarMark(bar: Bar) {
+view BarMark(bar: Bar, is_preview: Bool) {
   live detail = "{bar.detail}, {desk.shift.span(bar.start, bar.end)}"
 
   <div
     class="bar"
+    class.preview={is_preview}
     class.runs-on={bar.end > desk.shift.minutes}
     role="img"
     aria-label={@detail}
@@ -85,6 +91,8 @@ view BarMark(bar: Bar) {
     style.left="{percent(bar.start)}%"
     style.width="{percent(min(bar.end, desk.shift.minutes) - bar.start)}%"
   >
-    if bar.look == :job { {bar.label} }
+    if bar.look == :job {
+      <span class="name">{bar.label}</span> <span class="initials">{initials(bar.label)}</span>
+    }
   </div>
 }

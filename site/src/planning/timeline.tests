@@ -22,7 +22,9 @@ test "the timeline shows the same steps by machine, by heading and by narrow pas
   ]
 
   tab.click("Headings")
-  expect tab.texts(css(".bar[data-look=job]")) == ["Miner", "Bolter"] and bars(tab, 1).is_empty()
+
+  // The bolter's bar only has room for its initial.
+  expect tab.texts(css(".bar span")) == ["Miner", "B"] and bars(tab, 1).is_empty()
 
   tab.click("Narrow passages")
   expect tab.texts(css(".names span")) == ["Shop – Fork", "Fork – North", "Fork – South"]
