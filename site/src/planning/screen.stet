@@ -4,14 +4,17 @@ import ../figures { Figures }
 import ./board { Board }
 import ./choices { Choices }
 import ./live_map { LiveMap }
+import ./orders { Orders, StalledNotice }
 import ./timeline { Timeline }
 
 pub view PlanningScreen() {
   <div class="planning">
     <div class="side">
       <Figures/>
+      <StalledNotice/>
       <Board/>
       <Choices/>
+      <Orders/>
     </div>
     <div class="side watch">
       <LiveMap/>

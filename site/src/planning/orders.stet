@@ -1,0 +1,114 @@
+// The orders that have been given, which can be put in another order or canceled.
+import icons { Icon }
+import extra/sortable { Sortable }
+import widgets/toasts
+import ../rules/worksheet { Entry }
+import ../stage_icon { StageChip }
+import ../state/desk
+import ../state/playback
+import ../wording { explain, place_name }
+
+fn title(entry: Entry) -> Text {
+  verb = desk.mine.machines.get(entry.order.machine)?.stage.verb else "Work at"
+  "{verb} {place_name(desk.mine, entry.order.heading)}"
+}
+
+fn reorder(from: Int, to: Int) {
+  desk.change(sheet => sheet.move_order(from, to)) catch stall {
+    toasts.show(
+      "That order wouldn't work. {explain(desk.mine, stall.order, stall.refusal)}",
+      kind: :warning,
+    )
+  }
+}
+
+fn cancel(entry: Entry) {
+  at = desk.replay.entries.find(entry) else return
+  count_before = desk.sheet.orders.size
+  desk.change(sheet => sheet.cancel_order(at))
+  later = count_before - desk.sheet.orders.size - 1
+  if later > 0 {
+    toasts.show(
+      "Also canceled {later.with_noun("later job", "later jobs")} at {place_name(desk.mine, entry.order.heading)}."
+    )
+  }
+}
+
+pub view Orders() {
+  <section class="panel" aria-label="Planned jobs" tabindex="-1">
+    <header>
+      <h2>"Planned jobs"</h2>
+      <button
+        class="ghost"
+        disabled={desk.sheet.orders.is_empty()}
+        on.click={desk.change(sheet => sheet.orders.clear())}
+      >
+        "Clear the plan"
+      </button>
+    </header>
+    if desk.sheet.orders.is_empty() {
+      <p class="muted">
+        "Nothing is planned yet. Move a card on, or send one of the choices above."
+      </p>
+    } else {
+      <p class="muted">"A job higher up has first call on its machine and on the passages."</p>
+      <Sortable
+        items={desk.replay.entries}
+        id={entry => (entry.order.heading, entry.turn)}
+        name={entry => title(entry)}
+        label="Jobs in order"
+        class="orders"
+        on.move={reorder(value.from.index, value.to.index)}
+      >
+        view row(entry) { <OrderRow entry={entry}/> }
+      </Sortable>
+    }
+  </section>
+}
+
+view OrderRow(entry: Entry) {
+  machine = desk.mine.machines.get(entry.order.machine) else return
+
+  <div class="order">
+    <StageChip stage={machine.stage}/>
+    <div class="what">
+      <strong>{title(entry)}</strong>
+      " "
+      match entry.progress {
+        :planned(it) => <small>"{machine.name}, {desk.shift.span(it.job.start, it.job.end)}"</small>
+        :stalled(refusal) => <small class="danger">
+          "Not planned: {explain(desk.mine, entry.order, refusal)}"
+        </small>
+      }
+    </div>
+    if entry.progress is :planned(it) {
+      <button
+        class="ghost icon"
+        aria-label="Watch {title(entry)}"
+        data-tip="Watch the journey"
+        on.click={playback.show_journey(it.sets_off_at(), it.job.start)}
+      >
+        <Icon name={icons.route}/>
+      </button>
+    }
+    <button
+      class="ghost icon"
+      aria-label="Cancel {title(entry)}"
+      data-tip="Cancel"
+      on.click={cancel(entry)}
+    >
+      <Icon name={icons.x}/>
+    </button>
+  </div>
+}
+
+// Stalled orders add no tons, so the planner has to hear of them wherever the figures are shown.
+pub view StalledNotice() {
+  live count = desk.replay.entries.count(entry => entry.progress is :stalled(_))
+
+  if @count > 0 {
+    <p class="alert warning" role="status">
+      "Left out of the figures: {@count.with_noun("job", "jobs")} that can no longer be done. See Planned jobs."
+    </p>
+  }
+}
