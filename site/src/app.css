@@ -14,3 +14,13 @@ hgroup { display: grid; gap: 0 }
 h1 { margin: 0; font-size: 1.15rem; line-height: 1.2 }
 hgroup p { margin: 0; color: var(--muted-foreground); font-size: 0.9rem }
 .tools { display: flex; align-items: center; gap: 0.25rem; margin-inline-start: auto }
+.screens { margin-inline-start: 1.5rem; border: 0; box-shadow: none; font-size: 1.05rem }
+
+@media (max-width: 640px) {
+  .page { padding-inline: 0.75rem }
+  .screens { order: 1; width: 100%; margin: 0 }
+}
+
+@media print {
+  .bar { display: none }
+}

@@ -1,10 +1,18 @@
 // A shift board for a potash mine, whose headings take turns with a few slow machines.
 import icons { Icon }
+import widgets/dialog
 import widgets/shortcuts
+import widgets/tabs
 import widgets/toasts
 import widgets/tooltips
-import ./planning/screen { PlanningScreen }
+import ./handover/handover { HandoverScreen }
+import ./planning/planning { PlanningScreen }
 import ./state/desk
+
+table Screen | label: Str {
+  plan | "Plan"
+  handover | "Handover"
+}
 
 type Command = undo | redo
 
@@ -21,6 +29,7 @@ fn run(command: Command) {
 }
 
 view Page() {
+  var screen = Screen.plan
   var listener = shortcuts.Listener()
 
   <div
@@ -33,6 +42,9 @@ view Page() {
         <h1>"Heading Cycle Board"</h1>
         <p>"Shift {desk.shift.hours()}"</p>
       </hgroup>
+      <tabs.Tabs id="screens" class="screens" aria-label="Screens" items={Screen.all} selected={@screen} on.select={@screen = value}>
+        view label(each) { {each.label} }
+      </tabs.Tabs>
       <div class="tools">
         <button
           class="ghost icon"
@@ -54,7 +66,15 @@ view Page() {
         </button>
       </div>
     </header>
-    <main><PlanningScreen/></main>
+    <main>
+      <tabs.Panel id="screens">
+        match @screen {
+          :plan => <PlanningScreen/>
+          :handover => <HandoverScreen on.next_shift={@screen = :plan}/>
+        }
+      </tabs.Panel>
+    </main>
+    <dialog.ConfirmDialog/>
     <toasts.ToastList/>
     <tooltips.Tooltips/>
   </div>

@@ -19,6 +19,10 @@ pub fn tons_until(plan: Plan, minute: Int) -> Int {
 
 pub fn tons(plan: Plan) -> Int { tons_until(plan, plan.minutes) }
 
+pub fn tons_from(plan: Plan, heading: PlaceId) -> Int {
+  plan.schedule.steps.filter(step => step.is_job_at(heading)).sum(job => tons_by(plan.schedule.mine, job, plan.minutes))
+}
+
 // A heading's face as the next shift will find it.
 pub fn face_at_end(plan: Plan, heading: PlaceId) -> Face {
   require plan.schedule.mine.is_heading(heading)

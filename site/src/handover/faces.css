@@ -1,0 +1,1 @@
+.due { display: inline-flex; align-items: center; gap: 0.5rem }

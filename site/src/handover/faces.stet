@@ -1,0 +1,56 @@
+// What each heading gave this shift, and what it needs from the next.
+import extra/data_table
+import fields
+import ../rules/cycle { Stage }
+import ../rules/mine { PlaceId }
+import ../rules/outcome
+import ../stage_icon { StageChip }
+import ../state/desk
+import ../wording { machine_name, place_name }
+
+data Row { id: Int, heading: Text, tons: Int, due: Stage, minutes: Int, is_begun: Bool, ready: Int, machine: Text }
+
+Row is fields.Fields
+
+fn row_of(heading: PlaceId) -> Row {
+  face = outcome.face_at_end(desk.plan, heading)
+  schedule = desk.plan.schedule
+  Row {
+    id: Int(heading),
+    heading: place_name(desk.mine, heading),
+    tons: outcome.tons_from(desk.plan, heading),
+    due: face.due,
+    minutes: face.lengths.of_stage(face.due) - face.minutes_done,
+    is_begun: face.minutes_done > 0,
+    ready: outcome.tons_ready(face),
+    machine: schedule.machine_at(heading).map(id => machine_name(desk.mine, id)) else "–",
+  }
+}
+
+const columns = [
+  data_table.column("heading", "Heading"),
+  data_table.column("tons", "Cut this shift", numeric: true),
+  data_table.column("due", "Next job", width: 260),
+  data_table.column("ready", "Ready to cut", numeric: true),
+  data_table.column("machine", "Machine there"),
+]
+
+pub view FacesTable() {
+  live rows = desk.plan.schedule.mine.headings().map(heading => row_of(heading))
+  live table = data_table.table(@rows, row => "{row.id}", columns, is_paged: false)
+
+  <data_table.Table table={@table} label="Headings at the end of the shift" empty="This mine has no headings yet." class="faces">
+    view cell(row, field) {
+      match field {
+        "heading" => <strong>{row.heading}</strong>
+        "tons" => "{row.tons.with_commas()} t"
+        "due" => <span class="due">
+          <StageChip stage={row.due}/>
+          if row.is_begun { "Finish {row.due.doing.lower_ascii()}, {row.minutes} min left" } else { "{row.due.verb}, {row.minutes} min" }
+        </span>
+        "ready" => if row.due == :cut { "{row.ready.with_commas()} t" } else { "–" }
+        else => "{row.machine}"
+      }
+    }
+  </data_table.Table>
+}

@@ -1,0 +1,58 @@
+import test_tabs { BrowserTab, css }
+import ../opening { open_with }
+import ../rules/small_mine { bolter, miner, north, rig, sheet_of, south }
+
+with test_tabs
+
+// The miner has done 55 of its 60 minutes when this shift ends, and the rig 6 of its 25.
+fn open_handover() -> BrowserTab {
+  tab = open_with(sheet_of([(miner, north), (bolter, south), (rig, south)], minutes: 70))
+  tab.click("Handover")
+  tab
+}
+
+test "the sheet gives each heading's tons, and the work that's left there" {
+  tab = open_handover()
+  expect tab.texts(css(".figures dd")) == ["275 t", "1 heading 25 t", "0", "1"]
+  expect tab.texts(css(".faces td")) == [
+    "North", "275 t", "Finish cutting, 5 min left", "25 t", "Miner",
+    "South", "0 t", "Finish extending, 19 min left", "–", "Rig",
+  ]
+}
+
+test "a run sheet has every wait, drive and job, and where the machine is left" {
+  tab = open_handover()
+  expect tab.texts(css(".run-sheet:nth-child(2) li")) == [
+    "06:00–06:10 Wait at Shop for Miner",
+    "06:10–06:14 Drive from Shop to Fork narrow",
+    "06:14–06:18 Drive from Fork to South narrow",
+    "06:18–06:58 Secure South",
+    "06:58–07:02 Drive from South to Fork narrow",
+  ]
+  expect tab.texts(css(".run-sheet:nth-child(1) .job"))
+    == ["06:15–07:15 Cut North into the next shift"]
+  expect tab.texts(css(".run-sheet p"))
+    == ["Ends the shift at North.", "Ends the shift at Fork.", "Ends the shift at South."]
+}
+
+test "a printout has the sheet, and none of the page's buttons" {
+  tab = open_handover()
+  expect tab.is_visible("Print") and tab.is_visible("Undo")
+  tab.set_printing(true)
+  expect tab.is_visible("Handover for the 06:00–07:10 shift")
+  expect not tab.is_visible("Print") and not tab.is_visible("Undo")
+}
+
+test "the next shift picks up the unfinished jobs, once the planner has agreed" {
+  tab = open_handover()
+  tab.click("Start the next shift")
+  tab.click("Cancel")
+  expect tab.is_visible("Shift 06:00–07:10")
+
+  tab.click("Start the next shift")
+  tab.click("Start the shift")
+  expect tab.is_visible("Shift 07:10–08:20")
+  expect tab.texts(css(".what"))
+    == ["Cut North Miner, 07:10–07:15", "Extend South Rig, 07:10–07:29"]
+  expect tab.texts(css(".figures .main dd")) == ["25 t"]
+}
