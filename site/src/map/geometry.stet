@@ -8,6 +8,8 @@ pub fn point_of(mine: Mine, place: PlaceId) -> Point {
   Point { x: F64(spot.x), y: F64(spot.y) }
 }
 
+pub fn Point.plus(self, other: Point) -> Point { Point { x: @x + other.x, y: @y + other.y } }
+
 pub fn Point.toward(self, other: Point, share: F64) -> Point {
   Point { x: @x + (other.x - @x) * share, y: @y + (other.y - @y) * share }
 }
