@@ -7,11 +7,13 @@ import widgets/toasts
 import widgets/tooltips
 import ./handover/handover { HandoverScreen }
 import ./planning/planning { PlanningScreen }
+import ./setup/setup { SetupScreen }
 import ./state/desk
 
 table Screen | label: Str {
-  plan | "Plan"
-  handover | "Handover"
+  plan       | "Plan"
+  mine       | "Mine"
+  handover   | "Handover"
 }
 
 type Command = undo | redo
@@ -42,7 +44,14 @@ view Page() {
         <h1>"Heading Cycle Board"</h1>
         <p>"Shift {desk.shift.hours()}"</p>
       </hgroup>
-      <tabs.Tabs id="screens" class="screens" aria-label="Screens" items={Screen.all} selected={@screen} on.select={@screen = value}>
+      <tabs.Tabs
+        id="screens"
+        class="screens"
+        aria-label="Screens"
+        items={Screen.all}
+        selected={@screen}
+        on.select={@screen = value}
+      >
         view label(each) { {each.label} }
       </tabs.Tabs>
       <div class="tools">
@@ -70,6 +79,7 @@ view Page() {
       <tabs.Panel id="screens">
         match @screen {
           :plan => <PlanningScreen/>
+          :mine => <SetupScreen/>
           :handover => <HandoverScreen on.next_shift={@screen = :plan}/>
         }
       </tabs.Panel>

@@ -9,3 +9,9 @@ pub fn open_with(sheet: Worksheet) -> BrowserTab {
   tab.reload()
   tab
 }
+
+pub fn open_setup(sheet: Worksheet) -> BrowserTab {
+  tab = open_with(sheet)
+  tab.click("Mine")
+  tab
+}

@@ -1,6 +1,6 @@
 // What each heading gave this shift, and what it needs from the next.
-import extra/data_table
 import fields
+import extra/data_table
 import ../rules/cycle { Stage }
 import ../rules/mine { PlaceId }
 import ../rules/outcome
@@ -8,7 +8,16 @@ import ../stage_icon { StageChip }
 import ../state/desk
 import ../wording { machine_name, place_name }
 
-data Row { id: Int, heading: Text, tons: Int, due: Stage, minutes: Int, is_begun: Bool, ready: Int, machine: Text }
+data Row {
+  id: Int,
+  heading: Text,
+  tons: Int,
+  due: Stage,
+  minutes: Int,
+  is_begun: Bool,
+  ready: Int,
+  machine: Text,
+}
 
 Row is fields.Fields
 
@@ -39,14 +48,23 @@ pub view FacesTable() {
   live rows = desk.plan.schedule.mine.headings().map(heading => row_of(heading))
   live table = data_table.table(@rows, row => "{row.id}", columns, is_paged: false)
 
-  <data_table.Table table={@table} label="Headings at the end of the shift" empty="This mine has no headings yet." class="faces">
+  <data_table.Table
+    table={@table}
+    label="Headings at the end of the shift"
+    empty="This mine has no headings yet."
+    class="faces"
+  >
     view cell(row, field) {
       match field {
         "heading" => <strong>{row.heading}</strong>
         "tons" => "{row.tons.with_commas()} t"
         "due" => <span class="due">
           <StageChip stage={row.due}/>
-          if row.is_begun { "Finish {row.due.doing.lower_ascii()}, {row.minutes} min left" } else { "{row.due.verb}, {row.minutes} min" }
+          if row.is_begun {
+            "Finish {row.due.doing.lower_ascii()}, {row.minutes} min left"
+          } else {
+            "{row.due.verb}, {row.minutes} min"
+          }
         </span>
         "ready" => if row.due == :cut { "{row.ready.with_commas()} t" } else { "–" }
         else => "{row.machine}"

@@ -11,6 +11,7 @@ fn is_narrow(leg: Leg) -> Bool {
 
 pub view RunSheet(id: MachineId) {
   machine = desk.mine.machines.get(id) else return
+
   <div class="run-sheet">
     <h4><StageChip stage={machine.stage}/> {machine.name}</h4>
     <ol>

@@ -20,7 +20,9 @@ pub fn tons_until(plan: Plan, minute: Int) -> Int {
 pub fn tons(plan: Plan) -> Int { tons_until(plan, plan.minutes) }
 
 pub fn tons_from(plan: Plan, heading: PlaceId) -> Int {
-  plan.schedule.steps.filter(step => step.is_job_at(heading)).sum(job => tons_by(plan.schedule.mine, job, plan.minutes))
+  plan.schedule.steps
+    .filter(step => step.is_job_at(heading))
+    .sum(job => tons_by(plan.schedule.mine, job, plan.minutes))
 }
 
 // A heading's face as the next shift will find it.

@@ -1,0 +1,64 @@
+import test_tabs { BrowserTab, css, role }
+import ../opening { open_setup }
+import ../rules/small_mine { bolter, miner, north, sheet_of, south }
+
+with test_tabs
+
+fn pick(tab: BrowserTab, name: Str) { tab.press_in(role(:button, name), "enter") }
+
+fn enter(tab: BrowserTab, field: Str, text: Str) {
+  tab.type(field, text)
+  tab.press("enter")
+}
+
+test "changing a passage changes the times of the plan" {
+  tab = open_setup(sheet_of([(miner, north), (bolter, south)]))
+  pick(tab, "Shop – Fork")
+  enter(tab, "Length in meters", "200")
+  tab.type("Width", "double")
+  tab.click("Plan")
+  expect tab.texts(css(".what"))
+    == ["Cut North Miner, 06:25–07:25", "Secure South Bolter, 06:12–06:52"]
+}
+
+test "a length that makes no sense isn't saved" {
+  tab = open_setup(sheet_of([]))
+  pick(tab, "Shop – Fork")
+  enter(tab, "Length in meters", each("0", "", "far"))
+  expect tab.texts(css(".tunnel"))[0] == "100 m" and tab.is_disabled("Undo")
+}
+
+test "a junction is added, joined up and given a heading" {
+  tab = open_setup(sheet_of([]))
+  pick(tab, "Fork")
+  tab.click("Add a junction from here")
+  enter(tab, "Name", " East bay ")
+  tab.click("Add a heading from here")
+  tab.click("Add a passage to…")
+  tab.click(role(:menuitem, "Shop"))
+  expect tab.texts(css("aside h2")) == ["East bay – Shop"]
+  expect tab.texts(css(".tunnel"))[3..] == ["160 m", "160 m", "560 m"]
+  tab.click("Plan")
+  expect tab.is_visible("Send Miner to Heading 1")
+}
+
+test "a name that's blank or taken is turned down" {
+  tab = open_setup(sheet_of([]))
+  pick(tab, "Fork")
+  enter(tab, "Name", "north")
+  expect tab.is_visible("Something else is already called north.") and tab.value("Name") == "Fork"
+  enter(tab, "Name", "  ")
+  expect tab.is_visible("Enter a short name.") and tab.is_disabled("Undo")
+}
+
+test "a removed heading takes its jobs with it, and a place with a machine stays" {
+  tab = open_setup(sheet_of([(miner, north), (bolter, south)]))
+  pick(tab, "Shop")
+  tab.click("Remove Shop")
+  expect tab.is_visible("A machine starts the shift there. Move it first.")
+  pick(tab, "North")
+  tab.click("Remove North")
+  expect tab.texts(css("aside h2")) == ["Tunnel layout"]
+  tab.click("Plan")
+  expect tab.texts(css(".what")) == ["Secure South Bolter, 06:08–06:48"]
+}
