@@ -15,3 +15,8 @@ pub fn open_setup(sheet: Worksheet) -> BrowserTab {
   tab.click("Mine")
   tab
 }
+
+pub fn enter(tab: BrowserTab, field: Str, text: Str) {
+  tab.type(field, text)
+  tab.press("enter")
+}

@@ -31,6 +31,14 @@ pub fn JobLengths.of_stage(self, stage: Stage) -> JobMinutes {
   }
 }
 
+pub fn JobLengths.changing(self, stage: Stage, minutes: JobMinutes) -> JobLengths {
+  match stage {
+    :cut => JobLengths { ..self, cut: minutes }
+    :secure => JobLengths { ..self, secure: minutes }
+    :extend => JobLengths { ..self, extend: minutes }
+  }
+}
+
 // The working end of a heading, as the shift finds it. `due` is the job that it needs first, and an
 // earlier shift may have done some of that.
 pub data Face { lengths: JobLengths, tons: Tons, due: Stage, minutes_done: MinutesDone = 0 }

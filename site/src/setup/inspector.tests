@@ -1,15 +1,10 @@
 import test_tabs { BrowserTab, css, role }
-import ../opening { open_setup }
+import ../opening { enter, open_setup }
 import ../rules/small_mine { bolter, miner, north, sheet_of, south }
 
 with test_tabs
 
 fn pick(tab: BrowserTab, name: Str) { tab.press_in(role(:button, name), "enter") }
-
-fn enter(tab: BrowserTab, field: Str, text: Str) {
-  tab.type(field, text)
-  tab.press("enter")
-}
 
 test "changing a passage changes the times of the plan" {
   tab = open_setup(sheet_of([(miner, north), (bolter, south)]))

@@ -1,0 +1,78 @@
+import test_tabs { css, role }
+import ../opening { enter, open_setup }
+import ../rules/example
+import ../rules/small_mine { bolter, miner, north, sheet_of, south }
+
+with test_tabs
+
+test "job lengths, tons and work already done all reach the plan" {
+  tab = open_setup(sheet_of([(miner, north), (bolter, south)]))
+  enter(tab, "Minutes to cut North", "100")
+  enter(tab, "Tons from a cut of North", "1000")
+  enter(tab, "Minutes already done at North", "25")
+  enter(tab, "Minutes to secure South", "50")
+  tab.click("Plan")
+  expect tab.texts(css(".what"))
+    == ["Cut North Miner, 06:15–07:30", "Secure South Bolter, 06:18–07:08"]
+  expect tab.texts(css(".figures .main dd")) == ["750 t"]
+}
+
+test "a waiting job can't have all of its minutes done, and a new first job has none" {
+  tab = open_setup(sheet_of([]))
+  enter(tab, "Minutes already done at North", "60")
+  expect tab.is_visible("A job of 60 minutes can't have 60 done and still be waiting.")
+  enter(tab, "Minutes already done at North", "40")
+  enter(tab, "Minutes to cut North", "30")
+  expect tab.value("Minutes to cut North") == "60"
+  tab.type("First job at North", "extend")
+  expect tab.value("Minutes already done at North") == "0"
+}
+
+test "a machine's name, place, speed and late start all reach the plan" {
+  tab = open_setup(sheet_of([(miner, north)]))
+  tab.type("Where Miner starts", "Fork")
+  enter(tab, "Speed of Miner", "5")
+  enter(tab, "Minutes that Miner is out", "30")
+  enter(tab, "Name of Miner", "Bertha")
+  tab.click("Plan")
+  expect tab.texts(css(".what")) == ["Cut North Bertha, 06:40–07:40"]
+}
+
+test "two machines can't start in one heading" {
+  tab = open_setup(sheet_of([]))
+  tab.type("Where Miner starts", "North")
+  tab.type("Where Rig starts", "North")
+  expect tab.is_visible("A heading has room for only one machine.")
+  expect tab.value("Where Rig starts") == tab.value("Where Bolter starts")
+}
+
+test "a machine that's added after one was removed doesn't inherit its jobs" {
+  tab = open_setup(sheet_of([(miner, north)]))
+  tab.click("Remove Miner")
+  tab.click("Add a miner")
+  tab.click("Plan")
+  expect tab.count(css(".what")) == 0 and tab.is_visible("Send Miner 1 to North")
+}
+
+test "the shift can be moved and shortened" {
+  tab = open_setup(sheet_of([(miner, north)]))
+  enter(tab, "Starts at", "23:30")
+  enter(tab, "Minutes long", "60")
+  tab.click("Plan")
+  expect tab.is_visible("Shift 23:30–00:30") and tab.texts(css(".figures .main dd")) == ["225 t"]
+}
+
+test "a mine is built up from nothing at all" {
+  tab = open_setup(example.blank())
+  tab.press_in(role(:button, "Workshop"), "enter")
+  tab.click("Remove Workshop")
+  tab.click("Add a miner")
+  expect tab.is_visible("That needs a junction, and the mine has none.")
+
+  tab.click("Add a junction")
+  tab.click("Add a heading from here")
+  tab.click("Add a miner")
+  tab.click("Plan")
+  tab.click("Send Miner 1 to Heading 1")
+  expect tab.texts(css(".what")) == ["Cut Heading 1 Miner 1, 06:14–07:34"]
+}
