@@ -18,9 +18,14 @@ hgroup p { margin: 0; color: var(--muted-foreground); font-size: 0.9rem }
 
 @media (max-width: 640px) {
   .page { padding-inline: 0.75rem }
-  .screens { order: 1; width: 100%; margin: 0 }
+  hgroup { width: calc(100% - 4rem) }
+  .bar { column-gap: 0.5rem }
+  .screens { margin: 0; font-size: 1rem }
+  .tools { gap: 0 }
 }
 
 @media print {
   .bar { display: none }
 }
+
+.alert { margin-bottom: 1rem }

@@ -5,6 +5,7 @@ import widgets/shortcuts
 import widgets/tabs
 import widgets/toasts
 import widgets/tooltips
+import ./files { FileButtons }
 import ./handover/handover { HandoverScreen }
 import ./planning/planning { PlanningScreen }
 import ./setup/setup { SetupScreen }
@@ -73,8 +74,14 @@ view Page() {
         >
           <Icon name={icons.redo_2}/>
         </button>
+        <FileButtons on.empty_mine={@screen = :mine}/>
       </div>
     </header>
+    if desk.is_unreadable {
+      <p class="alert warning" role="alert">
+        "What this browser had saved couldn't be read, so this is the example mine."
+      </p>
+    }
     <main>
       <tabs.Panel id="screens">
         match @screen {

@@ -2,5 +2,9 @@
 .figures div { display: grid }
 dt { color: var(--muted-foreground); font-size: 0.9rem; font-weight: 400 }
 dd { margin: 0; font-size: 1.5rem; font-weight: 700; line-height: 1.25 }
-dd small { color: var(--muted-foreground); font-size: 1rem; font-weight: 400 }
+dd small { white-space: nowrap; color: var(--muted-foreground); font-size: 1rem; font-weight: 400 }
 .main dd { min-width: 9rem; color: var(--primary-text); font-size: 2.4rem; line-height: 1 }
+
+@media (max-width: 600px) {
+  .figures { display: grid; grid-template-columns: repeat(2, minmax(0, 1fr)); gap: 0.5rem }
+}

@@ -1,8 +1,7 @@
 // The sheet that's printed for the crews and for the next shift.
 import icons { Icon }
 import widgets/dialog
-import ../figures { Figures }
-import ../planning/orders { StalledNotice }
+import ../figures { Figures, StalledNotice }
 import ../state/desk
 import ../state/playback
 import ./faces { FacesTable }

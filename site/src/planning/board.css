@@ -28,3 +28,9 @@
   background: var(--card);
   box-shadow: 0 1px 2px #0003;
 }
+
+@media (max-width: 600px) {
+  .hint { min-height: 3em }
+  .stages { grid-template-columns: minmax(0, 1fr) }
+  .cards { min-height: 3.5rem }
+}

@@ -23,7 +23,3 @@ h3 small { flex: none; color: var(--muted-foreground); font-weight: 400 }
 .offer small { color: inherit; font-weight: 400 }
 .offer:hover { background: var(--stage); color: var(--on-stage) }
 .offer.stalled { background: var(--well); color: var(--muted-foreground) }
-
-@media (max-width: 600px) {
-  h3, .offer { flex-wrap: wrap; column-gap: 0.25rem; row-gap: 0 }
-}

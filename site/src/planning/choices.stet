@@ -81,7 +81,7 @@ pub view Choices() {
     <p class="muted">
       "Each choice is played out to the end of the shift, by always starting the soonest job after it."
     </p>
-    <data_table.Table table={@table} label="Next assignments" empty={why_none()} cards={false}>
+    <data_table.Table table={@table} label="Next assignments" empty={why_none()}>
       view row(index, row) {
         <data_table.TableRow
           table={@table}

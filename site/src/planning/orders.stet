@@ -101,14 +101,3 @@ view OrderRow(entry: Entry) {
     </button>
   </div>
 }
-
-// Stalled orders add no tons, so the planner has to hear of them wherever the figures are shown.
-pub view StalledNotice() {
-  live count = desk.replay.entries.count(entry => entry.progress is :stalled(_))
-
-  if @count > 0 {
-    <p class="alert warning" role="status">
-      "Left out of the figures: {@count.with_noun("job", "jobs")} that can no longer be done. See Planned jobs."
-    </p>
-  }
-}

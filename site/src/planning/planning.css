@@ -1,5 +1,5 @@
 .planning { display: grid; grid-template-columns: repeat(2, minmax(0, 1fr)); align-items: start; gap: 1.5rem }
-.side { display: grid; grid-template-columns: minmax(0, 1fr); gap: 1.25rem }
+.side, .details { display: grid; grid-template-columns: minmax(0, 1fr); gap: 1.25rem }
 .watch { gap: 0.75rem }
 
 /* The map and the timeline stay in view while the planner works down the other side. */
@@ -8,5 +8,7 @@
 }
 
 @media (max-width: 1000px) {
-  .planning { grid-template-columns: minmax(0, 1fr) }
+  .planning { grid-template-columns: minmax(0, 1fr); gap: 1.25rem }
+  .side { display: contents }
+  .details { order: 1 }
 }

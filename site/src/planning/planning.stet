@@ -1,10 +1,10 @@
 // The screen on which a shift is planned. The decisions are on one side, and what they come to on
 // the other.
-import ../figures { Figures }
+import ../figures { Figures, StalledNotice }
 import ./board { Board }
 import ./choices { Choices }
 import ./live_map { LiveMap }
-import ./orders { Orders, StalledNotice }
+import ./orders { Orders }
 import ./timeline { Timeline }
 
 pub view PlanningScreen() {
@@ -13,8 +13,7 @@ pub view PlanningScreen() {
       <Figures/>
       <StalledNotice/>
       <Board/>
-      <Choices/>
-      <Orders/>
+      <div class="details"><Choices/><Orders/></div>
     </div>
     <div class="side watch">
       <LiveMap/>

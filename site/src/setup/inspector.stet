@@ -69,7 +69,7 @@ view PlaceFields(id: PlaceId) {
       }
     </menus.Menu>
   }
-  <button class="danger" on.click={change_mine(site => site.remove_place(id))}>
+  <button class="ghost danger" on.click={change_mine(site => site.remove_place(id))}>
     "Remove {place_name(desk.mine, id)}"
   </button>
 }
@@ -94,7 +94,7 @@ view PassageFields(id: PassageId) {
       for width in Width.all { <option value={width.name}>{describe(width)}</option> }
     </select>
   </label>
-  <button class="danger" on.click={change_mine(site => site.remove_passage(id))}>
+  <button class="ghost danger" on.click={change_mine(site => site.remove_passage(id))}>
     "Remove this passage"
   </button>
 }

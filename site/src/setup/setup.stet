@@ -1,5 +1,6 @@
 // The screen on which the planner enters the mine as the shift will find it.
 import time
+import ../figures { StalledNotice }
 import ../state/desk
 import ./headings { HeadingsTable }
 import ./machines { MachinesTable }
@@ -12,6 +13,7 @@ pub view SetupScreen() {
       <LayoutMap/>
       <div class="stack"><ShiftFields/><Inspector/></div>
     </div>
+    <StalledNotice/>
     <HeadingsTable/>
     <MachinesTable/>
   </div>

@@ -16,6 +16,7 @@ pub live shift = @sheet.shift
 pub live replay = @sheet.replay()
 pub live plan = @replay.plan
 pub live totals = outcome.outcome_of(@plan)
+pub live is_unreadable = @saved.is_unreadable
 pub live can_undo = @history.can_undo()
 pub live can_redo = @history.can_redo()
 

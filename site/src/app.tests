@@ -1,0 +1,58 @@
+import json
+import test_tabs { css, open_tab }
+import ./opening { open_with }
+import ./rules/small_mine { bolter, miner, north, sheet_of, south }
+
+with test_tabs
+
+test "a first visit shows the example, with each machine's first job" {
+  tab = open_tab("/")
+  expect tab.texts(css(".what")) == [
+    "Cut North 1 Miner 1, 06:20–07:30",
+    "Cut East 1 Miner 2, 06:22–08:02",
+    "Secure North 2 Bolter 1, 06:23–07:28",
+    "Extend East 2 Rig 1, 06:21–07:01",
+  ]
+  expect tab.texts(css(".figures dd")) == ["1,100 t", "2 headings 1,020 t", "3", "1"]
+}
+
+test "the planner is told if what was saved can't be read" {
+  tab = open_tab("/")
+  tab.store(:local, "worksheet", "damaged")
+  tab.reload()
+  expect tab.is_visible(
+    "What this browser had saved couldn't be read, so this is the example mine."
+  )
+}
+
+test "two tabs that give orders in turn keep both" {
+  first = open_with(sheet_of([]))
+  second = open_tab("/")
+  first.click("Send Miner to North")
+  second.click("Send Bolter to South")
+  expect first.texts(css(".what strong")) == ["Cut North", "Secure South"]
+}
+
+test "an order from a tab that hasn't yet heard of a change is judged against the newer plan" {
+  tab = open_with(sheet_of([]))
+  tab.store(:local, "worksheet", json.encode(sheet_of([(miner, north)])), is_heard: false)
+  tab.click("Send Miner to North")
+  expect tab.is_visible("North needs its roof secured first.")
+  expect tab.texts(css(".what strong")) == ["Cut North"]
+}
+
+test "every screen fits a phone" {
+  tab = open_tab("/")
+  tab.resize(390, 800)
+  for screen in ["Mine", "Handover", "Plan"] {
+    tab.click(screen)
+    expect not tab.overflows_horizontally(css("html"))
+  }
+}
+
+test "clicking and typing at random breaks nothing" {
+  set_time_limit(120s)
+  tab = open_with(sheet_of([(miner, north), (bolter, south)], minutes: 180))
+  tab.click(each("Plan", "Mine"))
+  tab.run_random_steps(60)
+}
