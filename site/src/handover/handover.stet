@@ -18,7 +18,7 @@ pub view HandoverScreen(on.next_shift) {
 
     // Another tab may have started it while the question was open.
     if not is_sure or desk.sheet != sheet { return }
-    desk.change(it => it = it.next_shift())
+    desk.change(it => it = sheet.next_shift())
     playback.go_to(0)
     await on.next_shift()
   }

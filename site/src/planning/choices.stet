@@ -69,7 +69,7 @@ pub view Choices() {
     restart on desk.plan
 
     @rows = none
-    choices = await advice.ranked_choices(desk.plan)
+    choices = await advice.ranked_choices(desk.plan, desk.plan.candidates())
     @rows = choices.map(choice => row_of(choice))
   }
 

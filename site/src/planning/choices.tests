@@ -1,9 +1,15 @@
 import test_tabs { css, wait }
 import ../opening { open_with }
 import ../rules/example
+import ../rules/random_mine { large_mine }
+import ../rules/worksheet { Worksheet }
 import ../rules/small_mine { miner, north, sheet_of }
 
 with test_tabs
+
+fn tons_in(text: Str) -> Int {
+  text.replace(",", "").replace(" t", "").to_int() else panic("it's a weight")
+}
 
 test "each choice shows its journey, its times and what the shift would come to" {
   tab = open_with(sheet_of([], minutes: 60))
@@ -73,4 +79,14 @@ test "pointing at a choice shows its route and its bars, without planning it" {
 
   tab.hover(css("h1"))
   expect tab.count(css(".route, .preview")) == 0 and tab.is_disabled("Undo")
+}
+
+test "a large mine is compared, and planned for at least the best forecast" {
+  set_time_limit(120s)
+  tab = open_with(Worksheet { ..sheet_of([], minutes: 240), mine: large_mine() })
+  wait(1s)
+  promised = tons_in(tab.texts(css(".choices .total strong"))[0])
+  tab.click("Plan the rest")
+  expect test_tabs.becomes_true(60s, () => tab.is_enabled("Undo"))
+  expect tons_in(tab.texts(css(".figures .main dd"))[0]) >= promised > 0
 }

@@ -32,6 +32,19 @@ pub fn with_soonest(plan: Plan) -> Plan? {
   best
 }
 
+// The few orders that can start soonest. The first is the one that `with_soonest` takes, so the
+// best of them is never worse than what the last forecast promised.
+pub fn shortlist(plan: Plan, count: Size) -> List<Order> {
+  var starts = List<(Int, Order)>()
+  for order in plan.candidates().sorted_by(order => earliest_hope(plan, order)) {
+    tried = plan.adding(order) catch _ { continue }
+    starts.push((tried.last_assignment().job.start, order))
+  }
+
+  starts.sort_by(((start, _)) => start)
+  starts.first_items(count).map(((_, order)) => order)
+}
+
 // Fails with the plan's Refusal if the order can't be carried out.
 pub fn weigh(plan: Plan, order: Order) -> Choice {
   var played = plan.adding(order)

@@ -34,3 +34,9 @@ test "always taking the best choice yields at least the tons that were forecast"
 
   expect outcome.tons(plan) >= promised
 }
+
+test "a shortlist starts with the soonest job, so keeping to it keeps the forecast" (seed: u32) {
+  plan = random_plan(seed, 5)
+  first = shortlist(plan, 2).first().map(order => plan.adding(order))
+  expect first == with_soonest(plan) and shortlist(plan, 2).size == min(choices(plan).size, 2)
+}

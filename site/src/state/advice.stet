@@ -7,13 +7,14 @@ import ../rules/plan { Order, Plan }
 import ./desk
 
 const longest_stretch = 40ms
+const shortlist_size = 8
 
 // The orders that `plan_the_rest` has chosen so far.
 pub var proposed = List<Order>()
 
-pub fn ranked_choices(plan: Plan) -> List<Choice> {
+pub fn ranked_choices(plan: Plan, orders: [Order]) -> List<Choice> {
   var choices = List<Choice>(), rested_at = Clock.monotonic()
-  for order in plan.candidates() {
+  for order in orders {
     if Clock.monotonic() - rested_at > longest_stretch {
       await sleep(1ms)
       rested_at = Clock.monotonic()
@@ -33,7 +34,14 @@ pub action plan_the_rest() {
   var plan = copy desk.plan
   @proposed = []
   loop {
-    choices = await ranked_choices(plan)
+    // The first choice is the table's best. After that, weighing them all would take too long.
+    orders = if @proposed.is_empty() {
+      plan.candidates()
+    } else {
+      forecast.shortlist(plan, shortlist_size)
+    }
+
+    choices = await ranked_choices(plan, orders)
     best = choices.first() else break
     plan = plan.adding(best.order) catch _ { panic("a choice can be carried out") }
     @proposed.push(best.order)
