@@ -54,19 +54,24 @@ pub fn passage_name(mine: Mine, passage: Passage) -> Text {
   "{place_name(mine, passage.a)} – {place_name(mine, passage.b)}"
 }
 
-// "Miner 2" is M2, and "Big Bertha" is BB.
+// "Big Bertha" is BB. A number at the end is kept, since it's what tells two machines apart.
 pub fn initials(name: Str) -> Text {
-  var letters = ""
-  for word in name.words() {
-    if letters.char_count() >= 2 { break }
-    for letter in word.chars {
-      letters.push_char(letter)
-      if not letter.is_digit() or letters.char_count() == 3 { break }
+  words = name.words().list()
+  first = first_letter(words.first() else return "")
+  if words.size == 1 { return first }
+  last = words[words.size - 1]
+  first
+    + if last.to_int() is some(number) and 0 <= number < 100 {
+      "{number}"
+    } else {
+      first_letter(last)
     }
-  }
-
-  letters.upper_ascii()
 }
 
-expect ["Miner 2", "big Bertha II", "Rig 12", "Ätna"].map(name => initials(name))
-  == ["M2", "BB", "R12", "Ä"]
+fn first_letter(word: Str) -> Text {
+  for letter in word.chars { return "{letter}".upper_ascii() }
+  ""
+}
+
+expect ["Service rig 2", "big Bertha", "Rig 12", "Ätna"].map(name => initials(name))
+  == ["S2", "BB", "R12", "Ä"]

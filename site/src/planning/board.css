@@ -29,6 +29,12 @@
   box-shadow: 0 1px 2px #0003;
 }
 
+/* A long column scrolls, so that the comparison below the board stays in reach. */
+@media screen and (min-width: 601px) {
+  .cards { max-height: max(28rem, 55dvh); overflow-y: auto }
+  .cards :global(> li) { flex: none }
+}
+
 @media (max-width: 600px) {
   .hint { min-height: 3em }
   .stages { grid-template-columns: minmax(0, 1fr) }

@@ -100,3 +100,20 @@ test "an order can be undone and redone, until another tab changes the plan" {
   test_tabs.open_tab("/").click("Send Miner to North")
   expect columns(tab) == [[], ["North 300 t"], ["South 500 t"]] and tab.is_disabled("Undo")
 }
+
+test "a card whose job can't start in this shift is left for the next, and won't move" {
+  tab = open_with(sheet_of([(miner, north)], minutes: 60))
+  expect tab.texts(css(".since")) == ["Still cutting at 07:00", "Waiting since 06:00"]
+  expect tab.texts(css(".offers")) == ["Left for the next shift", "Bolter 06:18"]
+  drag_card(tab, "North 300 t", :extend)
+  expect tab.is_visible("Bolter couldn't start at North before the shift ends.")
+}
+
+test "cards can be arranged within a column, which plans nothing" {
+  tab = open_with(sheet_of([(miner, north)]))
+  tab.press_in("Move South", "space")
+  tab.press("up")
+  tab.press("space")
+  tab.reload()
+  expect columns(tab) == [[], ["South 500 t", "North 300 t"], []] and tab.count(css(".what")) == 1
+}

@@ -1,7 +1,8 @@
 .heading-card { display: grid; flex: 1; grid-template-columns: minmax(0, 1fr); gap: 0.1rem; min-width: 0; outline: none }
 h3 { display: flex; justify-content: space-between; align-items: baseline; gap: 0.5rem; margin: 0; font-size: 1rem; overflow-wrap: anywhere }
 h3 small { flex: none; color: var(--muted-foreground); font-weight: 400 }
-.since { color: var(--muted-foreground); font-size: 0.86rem }
+.note { font-style: italic }
+.since, .note { color: var(--muted-foreground); font-size: 0.86rem }
 .offers { display: flex; flex-wrap: wrap; gap: 0.25rem; margin-top: 0.25rem }
 
 .offer {

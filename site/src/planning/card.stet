@@ -15,8 +15,13 @@ pub view Card(heading: PlaceId) {
     <h3>{place_name(desk.mine, heading)} <small>"{face.tons.with_commas()} t"</small></h3>
     <p class="since">{since(heading)}</p>
     <div class="offers">
-      for offer in @offers key offer.order.machine { <OfferButton offer={offer}/> }
-      if @offers.is_empty() { <p class="since">"No machine can do this job."</p> }
+      if @offers.is_empty() {
+        <p class="note">"No machine can do this job."</p>
+      } else if @offers.all(offer => offer.progress is :stalled(:too_late)) {
+        <p class="note">"Left for the next shift"</p>
+      } else {
+        for offer in @offers key offer.order.machine { <OfferButton offer={offer}/> }
+      }
     </div>
   </div>
 }
