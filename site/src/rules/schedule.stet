@@ -108,6 +108,7 @@ pub fn Schedule.first_drive(
   Step { machine, action: :drive(id), from, to, start, end: start + minutes }
 }
 
+// This is the one place where a step is added, and each caller has to prove that its step is safe.
 fn Schedule.add(edit self, step: Step) {
   proved require safety.is_possible(@mine, @steps, step)
   proved require every earlier in @steps { safety.keeps_clear(@mine, earlier, step) }
@@ -130,6 +131,15 @@ fn Schedule.add(edit self, step: Step) {
 // closed, starts somewhere else, or leads to a heading that has a machine in it.
 pub fn Schedule.drive(edit self, machine: MachineId, passage: PassageId) -> Bool {
   require @mine.machines.has(machine)
+  spec from = old @place_of(machine)
+  claim result
+    == (@mine.passages.get(passage) is some(way)
+      and way.width != :closed
+      and way.touches(from)
+      and not (@mine.is_heading(way.far_end(from))
+        and (old self).machine_at(way.far_end(from)) is not none))
+  claim @mine == old @mine and @steps.size == old @steps.size + if result { 1 } else { 0 }
+  claim @steps[..old @steps.size] == old @steps
 
   step =
     @first_drive(machine, @place_of(machine), passage, @machine_free_at(machine)) else return false
@@ -142,6 +152,9 @@ pub fn Schedule.drive(edit self, machine: MachineId, passage: PassageId) -> Bool
 // one that this machine does.
 pub fn Schedule.work(edit self, machine: MachineId) -> Step? {
   require @mine.machines.has(machine)
+  claim (result is not none) == old (@due_at(@place_of(machine)) == @mine.machines[machine].stage)
+  claim @mine == old @mine
+  claim if result is some(job) { @steps == old @steps + [job] } else { @steps == old @steps }
 
   heading = @place_of(machine)
   face = try @mine.face(heading)
