@@ -33,13 +33,14 @@ pub proof fn no_second_cut_too_soon(schedule: Schedule, heading: PlaceId, first:
   steps = schedule.steps
   prove safety.is_possible(schedule.mine, steps[..again], steps[again])
   if steps[..again].find_last_where(step => step.is_job_at(heading)) is some(extend) {
+    // The heading's job before a cut is an extension, so it can't be the first cut.
     prove first < extend and is_job(steps[extend], heading, :extend)
     prove safety.keeps_clear(schedule.mine, steps[extend], steps[again])
     prove safety.is_possible(schedule.mine, steps[..extend], steps[extend])
     if steps[..extend].find_last_where(step => step.is_job_at(heading)) is some(secure) {
+      // Likewise, the job before that one secured the roof.
       prove first < secure and is_job(steps[secure], heading, :secure)
       prove safety.keeps_clear(schedule.mine, steps[secure], steps[again])
-      prove is_extended_before(steps, secure, again)
     }
   }
 }
@@ -94,8 +95,6 @@ pub proof fn no_meeting_at_a_face(schedule: Schedule, entry: Int, other: Machine
     step.from != heading or step.end <= schedule.steps[entry].start
   }
 
-  prove safety.is_possible(schedule.mine, schedule.steps[..entry], schedule.steps[entry])
-  prove safety.has_room(schedule.mine, schedule.steps[..entry + 1])
   prove safety.place_after(
     schedule.mine,
     schedule.steps[..entry + 1],
