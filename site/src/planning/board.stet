@@ -72,7 +72,7 @@ pub view Board() {
   task preview_drop {
     restart on @drop
 
-    preview.show(if @drop is :sends(offer) { offer.order } else { none })
+    preview.hold(if @drop is :sends(offer) { offer.order } else { none })
   }
 
   <section class="panel" aria-label="Cycle board">

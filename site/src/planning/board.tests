@@ -117,3 +117,13 @@ test "cards can be arranged within a column, which plans nothing" {
   tab.reload()
   expect columns(tab) == [[], ["South 500 t", "North 300 t"], []] and tab.count(css(".what")) == 1
 }
+
+test "a card that's dragged across the buttons of others keeps its own preview" {
+  tab = test_tabs.open_tab("/")
+  tab.point_at(css(".heading-card h3", text: "South 1 380 t"), 10.0, 5.0)
+  tab.pointer_down()
+  tab.point_at(css(".stage[data-stage=secure] .cards"), 50.0, 60.0)
+  wait(1s)
+  expect tab.count(css(".route line")) == 4
+  expect tab.name_of(css(".preview[data-look=job]")) == "Miner 1: Cut South 1, 08:10–09:20"
+}

@@ -2,20 +2,25 @@
 import ../rules/plan { Order, Plan }
 import ./desk
 
-var order: Order? = none
+var pointed_at: Order? = none
+
+// A held card comes first, since the pointer crosses other cards' buttons as it's dragged.
+var held: Order? = none
 
 // The plan as it would be with that order.
-pub live plan: Plan? = trial(desk.plan, @order)
+pub live plan: Plan? = trial(desk.plan, if @held is none { @pointed_at } else { @held })
 pub live assignment = @plan.map(it => it.last_assignment())
 
 // A button that's removed from under the pointer never hears it leave.
 task forget {
   restart on desk.plan
 
-  @order = none
+  @pointed_at = none
 }
 
-pub fn show(shown: Order?) { @order = shown }
+pub fn show(order: Order?) { @pointed_at = order }
+
+pub fn hold(order: Order?) { @held = order }
 
 fn trial(base: Plan, tried: Order?) -> Plan? {
   given = try tried
