@@ -1,6 +1,6 @@
 import test_tabs { BrowserTab, css }
 import ../opening { open_with }
-import ../rules/small_mine { bolter, miner, north, rig, sheet_of, south }
+import ../rules/small_mine { bolter, main_road, miner, north, rig, sheet_of, south, with_width }
 
 with test_tabs
 
@@ -55,4 +55,25 @@ test "the next shift picks up the unfinished jobs, once the planner has agreed" 
   expect tab.texts(css(".what"))
     == ["Cut North Miner, 07:10–07:15", "Extend South Rig, 07:10–07:29"]
   expect tab.texts(css(".figures .main dd")) == ["25 t"]
+}
+
+test "a drive along a double-width passage isn't marked as narrow" {
+  var sheet = sheet_of([(miner, north)])
+  sheet.mine = with_width(sheet.mine, main_road, :double)
+  tab = open_with(sheet)
+  tab.click("Handover")
+  expect tab.texts(css(".run-sheet li span"))
+    == ["Drive from Shop to Fork", "Drive from Fork to North narrow", "Cut North"]
+}
+
+test "two tabs that both start the next shift start it once, and keep what was done since" {
+  (tab, other) = (open_handover(), test_tabs.open_tab("/"))
+  other.click("Handover")
+  tab.click("Start the next shift")
+  other.click("Start the next shift")
+  other.click("Start the shift")
+  other.click("Cancel Cut North")
+  tab.click("Start the shift")
+  expect tab.is_visible("Shift 07:10–08:20")
+    and other.texts(css(".what strong")) == ["Extend South"]
 }

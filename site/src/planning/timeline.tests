@@ -1,7 +1,7 @@
 import test_tabs { BrowserTab, css }
 import ../opening { open_with }
 import ../rules/mine { Machine }
-import ../rules/small_mine { bolter, miner, north, rig, sheet_of }
+import ../rules/small_mine { bolter, main_road, miner, north, rig, sheet_of, with_width }
 
 with test_tabs
 
@@ -54,4 +54,12 @@ test "the hours are marked on the hour, and a late machine is shown as out of se
   tab = open_with(sheet)
   expect tab.texts(css(".hours span")) == ["00:00", "01:00"]
   expect bars(tab, 2) == ["Rig: Out of service, 23:30–00:15"]
+}
+
+test "a double-width passage isn't among the narrow ones" {
+  var sheet = sheet_of([])
+  sheet.mine = with_width(sheet.mine, main_road, :double)
+  tab = open_with(sheet)
+  tab.click("Narrow passages")
+  expect tab.texts(css(".names span")) == ["Fork – North", "Fork – South"]
 }

@@ -40,3 +40,13 @@ test "a shortlist starts with the soonest job, so keeping to it keeps the foreca
   first = shortlist(plan, 2).first().map(order => plan.adding(order))
   expect first == with_soonest(plan) and shortlist(plan, 2).size == min(choices(plan).size, 2)
 }
+
+test "of two choices with the same tons, the one that leaves more ready to cut is better" {
+  choice = choices(planned(small_mine(), []))[0]
+  fuller = Choice {
+    ..choice,
+    outcome: Outcome { ..choice.outcome, tons_ready: choice.outcome.tons_ready + 1 },
+  }
+
+  expect best_first([choice, fuller]) == [fuller, choice]
+}

@@ -1,3 +1,4 @@
+import ./outcome
 import ./small_mine { bolter, fork, miner, north, planned, shop, small_mine }
 
 test "a machine is held, drives, works and is then left idle" {
@@ -17,4 +18,10 @@ test "a face moves on to its next stage as its job ends" {
     == FaceState { due: :cut, percent_done: 25, is_being_worked: true }
   expect face_state(schedule, north, 75) == FaceState { due: :secure, percent_done: 0 }
   expect face_state(schedule, fork, 30) is none
+}
+
+test "a face that the last shift left part cut shows how far it got" {
+  mine = outcome.mine_at_end(planned(small_mine(), [(miner, north)], minutes: 60))
+  expect face_state(Schedule(mine), north, 0) == FaceState { due: :cut, percent_done: 75 }
+  expect face_state(planned(mine, [(miner, north)]).schedule, north, 3)?.percent_done == 80
 }
