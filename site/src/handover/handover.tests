@@ -1,6 +1,9 @@
 import test_tabs { BrowserTab, css }
 import ../opening { open_with }
-import ../rules/small_mine { bolter, main_road, miner, north, rig, sheet_of, south, with_width }
+import ../rules/mine { Machine }
+import ../rules/small_mine {
+  bolter, main_road, miner, north, north_road, rig, sheet_of, south, with_width,
+}
 
 with test_tabs
 
@@ -33,6 +36,42 @@ test "a run sheet has every wait, drive and job, and where the machine is left" 
     == ["06:15–07:15 Cut North into the next shift"]
   expect tab.texts(css(".run-sheet p"))
     == ["Ends the shift at North.", "Ends the shift at Fork.", "Ends the shift at South."]
+}
+
+test "a run sheet begins with the time that its machine is out of service, on paper too" {
+  var sheet = sheet_of([(miner, north)])
+  sheet.mine.set_machine(miner, Machine { ..sheet.mine.machines[miner], delay: 1 })
+  sheet.mine.set_machine(rig, Machine { ..sheet.mine.machines[rig], delay: 45 })
+  tab = open_with(sheet)
+  tab.click("Handover")
+  tab.set_printing(each(false, true))
+  expect tab.texts(css(".run-sheet h4")) == ["Miner", "Bolter", "Rig"]
+  expect tab.texts(css(".run-sheet li")) == [
+    "06:00–06:01 Out of service",
+    "06:01–06:11 Drive from Shop to Fork narrow",
+    "06:11–06:16 Drive from Fork to North narrow",
+    "06:16–07:16 Cut North",
+    "06:00–06:45 Out of service",
+  ]
+}
+
+test "each screen, and the printout, says how many jobs are left out of the figures" {
+  var sheet = sheet_of([(miner, north), (bolter, south), (bolter, north)])
+  sheet.mine = with_width(sheet.mine, north_road, :closed)
+  notice = "Left out of the figures: 2 jobs that can no longer be done. See Planned jobs."
+  tab = open_with(sheet)
+  for screen in ["Mine", "Plan", "Handover"] {
+    tab.click(screen)
+    expect tab.texts(css(".alert")) == [notice]
+  }
+
+  tab.set_printing(true)
+  expect tab.is_visible(notice)
+    and tab.texts(css(".run-sheet .job")) == ["06:08–06:48 Secure South"]
+}
+
+test "a sheet with nothing left out has no such notice" {
+  expect open_handover().count(css(".alert")) == 0
 }
 
 test "a printout has the sheet, and none of the page's buttons" {

@@ -53,9 +53,19 @@ pub fn weigh(plan: Plan, order: Order) -> Choice {
   Choice { order, assignment, outcome: outcome_of(played) }
 }
 
+// Most tons, then most left ready to cut, then who starts first.
+spec fn is_no_worse(one: Choice, other: Choice) -> Bool {
+  if one.outcome.tons != other.outcome.tons { return one.outcome.tons > other.outcome.tons }
+  if one.outcome.tons_ready != other.outcome.tons_ready {
+    return one.outcome.tons_ready > other.outcome.tons_ready
+  }
+
+  one.assignment.job.start <= other.assignment.job.start
+}
+
 pub fn best_first(choices: [Choice]) -> List<Choice> {
   claim is_permutation(result, choices)
-  claim every at in 1..result.size { result[at - 1].outcome.tons >= result[at].outcome.tons }
+  claim every at in 1..result.size { is_no_worse(result[at - 1], result[at]) }
 
   choices.sorted_by(choice => choice.rank())
 }

@@ -1,5 +1,5 @@
 import ./random_mine { random_plan }
-import ./small_mine { bolter, miner, north, planned, small_mine, south }
+import ./small_mine { bolter, miner, north, planned, rig, small_mine, south }
 
 fn choices(plan: Plan) -> List<Choice> {
   best_first(plan.candidates().filter_map(order => some(weigh(plan, order)) catch _ { none }))
@@ -49,4 +49,13 @@ test "of two choices with the same tons, the one that leaves more ready to cut i
   }
 
   expect best_first([choice, fuller]) == [fuller, choice]
+}
+
+test "of two choices that come to the same, the one that starts first is better" {
+  // There's time for both jobs whichever goes first, and then the bolter can start at 8.
+  var mine = small_mine()
+  mine.remove_machine(rig)
+  ranked = choices(planned(mine, []))
+  expect ranked.map(it => (it.order.machine, it.assignment.job.start)) == [(bolter, 8), (miner, 15)]
+  expect ranked[0].outcome == ranked[1].outcome
 }
