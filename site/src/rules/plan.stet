@@ -2,6 +2,7 @@
 import ./cycle { Stage }
 import ./mine { MachineId, Mine, PassageId, PlaceId }
 import ./routes
+import ./safety
 import ./schedule { Schedule }
 import ./step { Step }
 
@@ -20,13 +21,41 @@ pub type Progress = planned(Assignment) | stalled(Refusal)
 // A job may run on into the next shift, but it has to start in this one.
 pub type Plan { pub readonly schedule: Schedule, pub readonly minutes: ShiftMinutes }
   claim every step in @schedule.steps { step.start < @minutes }
+  // No machine is between two places when the shift ends.
+  claim every step in @schedule.steps { step.action is :work(_) or step.end < @minutes }
 
 pub fn Plan.new(take mine: Mine, minutes: ShiftMinutes) -> Plan {
   Plan { schedule: Schedule(mine), minutes }
 }
 
+// These steps end with the job that was ordered. The rest are drives, by its machine or by one that
+// was standing in its heading.
+spec fn carries_out(before: Schedule, order: Order, added: [Step]) -> Bool {
+  job = added.last() else return false
+  job.machine == order.machine
+    and safety.is_job(job, order.heading, before.mine.machines[order.machine].stage)
+    and every drive in added[..added.size - 1] {
+      drive.action is :drive(_)
+        and (drive.machine == order.machine
+          or safety.place_after(before.mine, before.steps, drive.machine) == order.heading)
+    }
+}
+
 // This plan, with the order carried out as soon as it can be. What's already planned doesn't move.
 pub fn Plan.adding(self, order: Order) -> Plan {
+  claim if succeeds {
+    identical(result.schedule.mine, @schedule.mine) and result.minutes == @minutes
+  }
+
+  claim if succeeds { result.schedule.steps.size > @schedule.steps.size }
+  claim if succeeds {
+    result.schedule.steps[..@schedule.steps.size] == @schedule.steps
+  }
+
+  claim if succeeds {
+    carries_out(@schedule, order, result.schedule.steps[@schedule.steps.size..])
+  }
+
   machine = @schedule.mine.machines.get(order.machine) else fail Refusal.unknown
   due = @schedule.due_at(order.heading) else fail Refusal.unknown
   if machine.stage != due { fail Refusal.out_of_turn(due) }
@@ -45,6 +74,18 @@ pub fn Plan.adding(self, order: Order) -> Plan {
 }
 
 fn follow(edit schedule: Schedule, machine: MachineId, route: [PassageId]) {
+  require schedule.mine.machines.has(machine)
+  spec before = old schedule.steps
+  claim identical(schedule.mine, old schedule.mine)
+  claim schedule.steps.size == before.size + route.size and schedule.steps[..before.size] == before
+  claim every at in 0..route.size {
+    schedule.steps[before.size + at].machine == machine
+      and schedule.steps[before.size + at].action == :drive(route[at])
+  }
+
+  claim schedule.place_of(machine)
+    == routes.end_of(schedule.mine, old schedule.place_of(machine), route)
+
   for passage in route {
     if not schedule.drive(machine, passage) { panic("a route can be driven") }
   }

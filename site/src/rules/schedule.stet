@@ -18,11 +18,18 @@ pub fn Schedule.new(take mine: Mine) -> Schedule { Schedule { mine, steps: [] } 
 // Where the machine is left once its steps are done.
 pub fn Schedule.place_of(self, machine: MachineId) -> PlaceId {
   require @mine.machines.has(machine)
+  claim result == safety.place_after(@mine, @steps, machine)
 
   @steps.last_where(step => step.machine == machine)?.to else @mine.machines[machine].place
 }
 
 pub fn Schedule.machine_at(self, place: PlaceId) -> MachineId? {
+  claim if result is some(machine) {
+    @mine.machines.has(machine) and safety.place_after(@mine, @steps, machine) == place
+  } else {
+    every machine, _ in @mine.machines { safety.place_after(@mine, @steps, machine) != place }
+  }
+
   for machine, _ in @mine.machines {
     if @place_of(machine) == place { return machine }
   }
@@ -138,8 +145,11 @@ pub fn Schedule.drive(edit self, machine: MachineId, passage: PassageId) -> Bool
       and way.touches(from)
       and not (@mine.is_heading(way.far_end(from))
         and (old self).machine_at(way.far_end(from)) is not none))
-  claim @mine == old @mine and @steps.size == old @steps.size + if result { 1 } else { 0 }
+  claim identical(@mine, old @mine) and @steps.size == old @steps.size + if result { 1 } else { 0 }
   claim @steps[..old @steps.size] == old @steps
+  claim if result {
+    @steps[old @steps.size].machine == machine and @steps[old @steps.size].action == :drive(passage)
+  }
 
   step =
     @first_drive(machine, @place_of(machine), passage, @machine_free_at(machine)) else return false
@@ -153,8 +163,11 @@ pub fn Schedule.drive(edit self, machine: MachineId, passage: PassageId) -> Bool
 pub fn Schedule.work(edit self, machine: MachineId) -> Step? {
   require @mine.machines.has(machine)
   claim (result is not none) == old (@due_at(@place_of(machine)) == @mine.machines[machine].stage)
-  claim @mine == old @mine
+  claim identical(@mine, old @mine)
   claim if result is some(job) { @steps == old @steps + [job] } else { @steps == old @steps }
+  claim if result is some(job) {
+    job.machine == machine and job.action is :work(_) and job.to == old @place_of(machine)
+  }
 
   heading = @place_of(machine)
   face = try @mine.face(heading)
