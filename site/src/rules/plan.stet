@@ -114,6 +114,8 @@ pub fn Plan.assignments(self) -> List<Assignment> {
 
 pub fn Plan.last_assignment(self) -> Assignment {
   require not @schedule.steps.is_empty()
+  claim result.job == @schedule.steps[@schedule.steps.size - 1]
+    and result.job.action == :work(result.stage)
 
   assignment_ending_at(@schedule.steps, @schedule.steps.size - 1)
 }

@@ -1,4 +1,5 @@
 import ./mine { Passage }
+import ./random_mine { random_plan }
 import ./small_mine {
   bolter, fork, main_road, miner, moved, north, north_road, planned, rig, shop, small_mine, south,
   with_width,
@@ -64,4 +65,39 @@ test "the candidates pair each heading with the machines for its next job" {
   orders = planned(small_mine(), [(bolter, south)]).candidates()
   expect orders
     == [Order { machine: miner, heading: north }, Order { machine: rig, heading: south }]
+}
+
+// The places that open passages lead to from `origin`, going on only from junctions.
+fn within_reach(mine: Mine, origin: PlaceId) -> List<PlaceId> {
+  var found: List<PlaceId> = [origin]
+  for _ in 0..mine.places.size {
+    for _, passage in mine.passages {
+      for (from, to) in [(passage.a, passage.b), (passage.b, passage.a)] {
+        is_way_on = found.has(from) and (from == origin or mine.places[from].face is none)
+        if is_way_on and passage.width != :closed and not found.has(to) { found.push(to) }
+      }
+    }
+  }
+
+  found
+}
+
+// The proofs would all hold of a plan that refused everything.
+test "an order that's in turn is only refused if there's no way, or no time" (seed: u32) {
+  plan = random_plan(seed, 8)
+  (schedule, mine) = (plan.schedule, plan.schedule.mine)
+  longer = planned(mine, plan.assignments().map(it => (it.job.machine, it.job.to)), minutes: 720)
+  for order in plan.candidates() {
+    if schedule.machine_at(order.heading) is some(other)
+        and other != order.machine
+        and within_reach(mine, order.heading).all(place => mine.places[place].face is not none) {
+      expect plan.adding(order) fails Refusal.trapped(other)
+    } else if not within_reach(mine, schedule.place_of(order.machine)).has(order.heading) {
+      expect plan.adding(order) fails Refusal.no_way_there
+    } else if longer.adding(order).last_assignment().job.start >= plan.minutes {
+      expect plan.adding(order) fails Refusal.too_late
+    } else {
+      expect plan.adding(order).schedule == longer.adding(order).schedule
+    }
+  }
 }

@@ -3,7 +3,9 @@
 import random
 import ./cycle { Face, JobLengths, Stage }
 import ./mine { Machine, MachineId, Mine, Passage, PassageId, Place, PlaceId, Spot, Width }
-import ./plan { Plan }
+import ./plan { Order, Plan }
+import ./shift { Shift }
+import ./worksheet { Worksheet }
 
 const widths = [Width.single, :single, :single, :single, :single, :double, :double, :closed]
 
@@ -71,6 +73,22 @@ pub fn random_plan(seed: u32, tries: Int) -> Plan {
   }
 
   so_far
+}
+
+// A worksheet with the orders of such a plan, and a few more slipped in that may well stall.
+pub fn random_sheet(seed: u32, tries: Int) -> Worksheet {
+  plan = random_plan(seed, tries)
+  mine = plan.schedule.mine
+  var dice = random.new(seed)
+  var orders = plan.assignments().map(it => Order { machine: it.job.machine, heading: it.job.to })
+  for _ in 0..dice.below(3) {
+    orders.insert(dice.below(orders.size + 1), Order {
+      machine: mine.machines.key_at(dice.below(mine.machines.size)),
+      heading: mine.headings()[dice.below(mine.headings().size)],
+    })
+  }
+
+  Worksheet { mine, shift: Shift { starts_at: 0, minutes: plan.minutes }, orders }
 }
 
 // Two roads of eight junctions with a crosscut at each, sixteen headings, and nine machines.

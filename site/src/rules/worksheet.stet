@@ -5,6 +5,7 @@ import ./mine { Mine, PlaceId }
 import ./outcome
 import ./plan { Order, Plan, Progress, Refusal }
 import ./shift { Shift }
+import ./step { Step }
 
 // `card_order` is how the planner has arranged the board, and has no effect on the plan.
 pub data Worksheet {
@@ -23,7 +24,23 @@ pub data Entry { order: Order, turn: Int, progress: Progress }
 // The plan that the orders come to, and an entry for each of them.
 pub data Replay { plan: Plan, entries: List<Entry> }
 
+spec fn planned_jobs(entries: [Entry]) -> [Step] {
+  entries.flat_map(entry => if entry.progress is :planned(it) { [it.job] } else { [] })
+}
+
 pub fn Worksheet.replay(self) -> Replay {
+  claim identical(result.plan.schedule.mine, @mine) and result.plan.minutes == @shift.minutes
+  claim result.entries.map(entry => entry.order) == @orders
+
+  // The plan's jobs are those that are listed as planned, and each is the one that was ordered.
+  claim result.plan.schedule.steps.filter(step => step.action is :work(_))
+    == planned_jobs(result.entries)
+  claim every entry in result.entries {
+    if entry.progress is :planned(it) {
+      it.job.machine == entry.order.machine and it.job.to == entry.order.heading
+    }
+  }
+
   var plan = Plan(@mine, @shift.minutes), entries = List<Entry>()
   for at, order in @orders {
     progress = {
@@ -42,10 +59,20 @@ pub fn Worksheet.replay(self) -> Replay {
 
 // The heading's later jobs were waiting on this one, so they go too, unless it was stalled anyway.
 pub fn Worksheet.cancel_order(edit self, at: Int) {
+  require 0 <= at < @orders.size
+  spec later = (old @orders)[at + 1..]
+  spec elsewhere = later.filter(order => order.heading != old @orders[at].heading)
+  claim identical(self, Worksheet { ..old self, orders: @orders })
+  claim if (old self).replay() returns replay {
+    @orders
+      == (old @orders)[..at]
+        + if replay.entries[at].progress is :stalled(_) { later } else { elsewhere }
+  }
+
   is_stalled = @replay().entries[at].progress is :stalled(_)
   canceled = @orders.remove(at)
   if is_stalled { return }
-  @orders = @orders[..at] + @orders[at..].filter(later => later.heading != canceled.heading)
+  @orders = @orders[..at] + @orders[at..].filter(order => order.heading != canceled.heading)
 }
 
 pub data WouldStall { order: Order, refusal: Refusal }
@@ -53,6 +80,10 @@ pub data WouldStall { order: Order, refusal: Refusal }
 // An earlier order has the first claim on its machine and on the passages.
 pub fn Worksheet.move_order(edit self, from: Int, to: Int) {
   claim if fails { @orders == old @orders }
+  claim identical(self, Worksheet { ..old self, orders: @orders })
+  claim if succeeds {
+    @orders[to] == old @orders[from] and @orders.without(to) == (old @orders).without(from)
+  }
 
   var before = @replay().entries
   before.insert(to, before.remove(from))

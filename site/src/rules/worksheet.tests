@@ -1,3 +1,4 @@
+import ./random_mine { random_sheet }
 import ./small_mine { bolter, miner, north, north_road, rig, sheet_of, south, with_width }
 
 fn pairs(sheet: Worksheet) -> List<(mine.MachineId, PlaceId)> {
@@ -16,6 +17,12 @@ test "closing a passage stalls the orders behind it, and the others move up" {
   expect starts(sheet) == [none, 8, none]
   expect sheet.replay().entries[2]
     == Entry { order: sheet.orders[2], turn: 1, progress: :stalled(:out_of_turn(:cut)) }
+}
+
+test "an order that's added to a worksheet leaves every earlier entry as it was" (seed: u32) {
+  var sheet = random_sheet(seed, 12)
+  all = sheet.replay().entries
+  while sheet.orders.pop() is not none { expect sheet.replay().entries == all[..sheet.orders.size] }
 }
 
 test "canceling a job cancels what follows it at that heading, and nothing else" {
