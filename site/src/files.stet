@@ -7,6 +7,8 @@ import widgets/dialog
 import widgets/menus
 import widgets/toasts
 import ./rules/example
+import ./rules/mine { LayoutError }
+import ./rules/unchecked { UncheckedMine }
 import ./rules/worksheet { Worksheet }
 import ./state/desk
 import ./state/playback
@@ -26,10 +28,38 @@ fn replace_sheet(question: Str, take sheet: Worksheet) -> Bool {
   true
 }
 
+// A file's mine is looked at by itself first, so that the planner can be told what to put right.
+// That goes for an old file too, which would otherwise be mended without a word.
+fn unchecked_mine_in(text: Str) -> UncheckedMine? {
+  {
+    document = json.parse(text)
+    var parts = document.at("mine").tree()
+    _ = parts.remove("stet_version")
+    some(parts.root().decode<UncheckedMine>())
+  } catch _ {
+    none
+  }
+}
+
+fn describe_fault(error: LayoutError) -> Text {
+  match error {
+    :blank_name => "A place or a machine in it has no name."
+    :name_taken(name) => "Two things in it are called {name}."
+    :already_joined => "Two of its passages join the same two places."
+    else => "Its layout isn't possible."
+  }
+}
+
 action open_file(file: File) {
   skip if running
 
   text = await Files.read_text(file) else ""
+  if unchecked_mine_in(text) is some(site) {
+    site.check() catch error {
+      return toasts.show("That plan can't be opened. {describe_fault(error)}", kind: :error)
+    }
+  }
+
   sheet = json.try_decode<Worksheet>(text)
     else return toasts.show("That isn't a plan that was saved from this page.", kind: :error)
 

@@ -1,5 +1,6 @@
 import test_tabs { BrowserTab, css, open_tab }
 import ./opening { open_with }
+import ./rules/example
 import ./rules/small_mine { miner, north, sheet_of }
 
 with test_tabs
@@ -26,6 +27,53 @@ test "a file that isn't a valid plan changes nothing" {
   open_plan(tab, each("tons", json.encode(sheet_of([])).replace(`"speed":10`, `"speed":0`)).bytes)
   expect tab.is_visible("That isn't a plan that was saved from this page.")
     and tab.is_disabled("Undo")
+}
+
+fn as_first_version(text: Str) -> Text {
+  expect text.contains(`"stet_version":2,`)
+  text.replace(`"stet_version":2,`, "")
+}
+
+// The example's file, with one thing in it changed by hand.
+fn edited_example(from: Str, to: Str) -> Text {
+  text = json.encode(example.panel())
+  expect text.contains(from)
+  text.replace(from, to)
+}
+
+test "a file with a name or a passage that a run sheet couldn't tell apart is refused" {
+  (from, to, fault) = each(
+    ("East 1", "North 1", "Two things in it are called North 1."),
+    ("Miner 2", "miner 1", "Two things in it are called miner 1."),
+    ("Rig 1", "Workshop", "Two things in it are called Workshop."),
+    ("East 1", " ", "A place or a machine in it has no name."),
+    (`"a":4,"b":5`, `"a":4,"b":2`, "Two of its passages join the same two places."),
+  )
+
+  tab = open_with(sheet_of([]))
+  text = edited_example(from, to)
+  for contents in [text, as_first_version(text)] {
+    tab.reload()
+    open_plan(tab, contents.bytes)
+    expect tab.is_visible("That plan can't be opened. {fault}")
+    expect not tab.is_visible("Open this plan?") and tab.is_disabled("Undo")
+  }
+}
+
+test "a file from before the names were checked still opens" {
+  tab = open_with(sheet_of([]))
+  open_plan(tab, as_first_version(edited_example("East 1", "East 9")).bytes)
+  expect tab.is_visible("Open this plan?")
+  tab.click("Replace")
+  expect tab.texts(css(".what"))[1] == "Cut East 9 Miner 2, 06:22–08:02"
+}
+
+test "a browser that had already saved such a file keeps its plan, with the names told apart" {
+  tab = open_tab("/")
+  tab.store(:local, "worksheet", as_first_version(edited_example("East 1", "North 1")))
+  tab.reload()
+  expect tab.texts(css(".what"))[..2]
+    == ["Cut North 1 Miner 1, 06:20–07:30", "Cut North 1 (2) Miner 2, 06:22–08:02"]
 }
 
 test "starting an empty mine asks first, opens the editor, and can be undone" {

@@ -1,6 +1,8 @@
 // The mine as a shift finds it: its places, the passages that join them, and its machines.
 import json { Json }
 import ./cycle { Face, Stage }
+import ./names { are_alike, is_blank }
+import ./unchecked { UncheckedMine }
 
 pub type PlaceId = distinct Int
 pub type PassageId = distinct Int
@@ -27,6 +29,12 @@ pub data Passage { a: PlaceId, b: PlaceId, meters: Meters, width: Width }
 
 pub fn Passage.touches(self, place: PlaceId) -> Bool { @a == place or @b == place }
 
+pub fn Passage.joins(self, one: PlaceId, other: PlaceId) -> Bool {
+  claim result == ((@a, @b) == (one, other) or (@b, @a) == (one, other))
+
+  @a == one and @b == other or @a == other and @b == one
+}
+
 pub fn Passage.far_end(self, from: PlaceId) -> PlaceId {
   if from == @a { @b } else { @a }
 }
@@ -35,7 +43,14 @@ pub fn Passage.far_end(self, from: PlaceId) -> PlaceId {
 // minutes.
 pub data Machine { name: Name, stage: Stage, speed: Speed, place: PlaceId, delay: Delay = 0 }
 
-pub type LayoutError = no_such_place | same_ends | heading_taken | machine_there
+pub type LayoutError =
+  | no_such_place
+  | same_ends
+  | heading_taken
+  | machine_there
+  | blank_name
+  | name_taken(Name)
+  | already_joined
 
 pub type Mine {
   pub readonly places: Map<PlaceId, Place> = Map(),
@@ -53,8 +68,31 @@ pub type Mine {
       one == other or first.place != second.place or @places.get(first.place)?.face is none
     }
   }
+  // A run sheet names places and machines, so each needs a name that nothing else has.
+  claim every _, place in @places { not is_blank(place.name) }
+  claim every _, machine in @machines { not is_blank(machine.name) }
+  // allow(slow-guard): A mine has a few dozen places at most.
+  claim every one, first in @places {
+    every other, second in @places { one == other or not are_alike(first.name, second.name) }
+  }
+  // allow(slow-guard): As above.
+  claim every one, first in @machines {
+    every other, second in @machines { one == other or not are_alike(first.name, second.name) }
+  }
+  // allow(slow-guard): As above.
+  claim every _, place in @places {
+    every _, machine in @machines { not are_alike(place.name, machine.name) }
+  }
+  // A run sheet gives a passage by its two ends, so no other may have the same two.
+  // allow(slow-guard): As above.
+  claim every one, first in @passages {
+    every other, second in @passages { one == other or not first.joins(second.a, second.b) }
+  }
 
-pub Mine is Json
+pub Mine is Json {
+  version = 2
+  fn upgrade(take old: UncheckedMine) -> Mine { old.mended() }
+}
 
 pub fn Mine.new() -> Mine { Mine {} }
 
@@ -70,8 +108,21 @@ pub fn Mine.machines_for(self, stage: Stage) -> List<MachineId> {
   @machines.keys().filter(id => @machines[id].stage == stage)
 }
 
+// The two exceptions are for what's being renamed, which may keep its name.
+pub fn Mine.is_name_taken(
+  self,
+  name: Str,
+  except_place: PlaceId? = none,
+  except_machine: MachineId? = none,
+) -> Bool {
+  @places.any((id, place) => id != except_place and are_alike(place.name, name))
+    or @machines.any((id, machine) => id != except_machine and are_alike(name, machine.name))
+}
+
 // Each of the next three functions adds something, or replaces what has that id.
 pub fn Mine.set_place(edit self, id: PlaceId, take place: Place) {
+  if is_blank(place.name) { fail LayoutError.blank_name }
+  if @is_name_taken(place.name, except_place: id) { fail LayoutError.name_taken(place.name) }
   if place.face is not none and not @is_heading(id) {
     if @machines.any((_, machine) => machine.place == id) { fail LayoutError.machine_there }
   }
@@ -82,10 +133,16 @@ pub fn Mine.set_place(edit self, id: PlaceId, take place: Place) {
 pub fn Mine.set_passage(edit self, id: PassageId, passage: Passage) {
   if not (@places.has(passage.a) and @places.has(passage.b)) { fail LayoutError.no_such_place }
   if passage.a == passage.b { fail LayoutError.same_ends }
+  if @passages.any((other, there) => other != id and there.joins(passage.a, passage.b)) {
+    fail LayoutError.already_joined
+  }
+
   @passages[id] = passage
 }
 
 pub fn Mine.set_machine(edit self, id: MachineId, take machine: Machine) {
+  if is_blank(machine.name) { fail LayoutError.blank_name }
+  if @is_name_taken(machine.name, except_machine: id) { fail LayoutError.name_taken(machine.name) }
   if not @places.has(machine.place) { fail LayoutError.no_such_place }
   is_shared = @machines.any((other, there) => other != id and there.place == machine.place)
   if is_shared and @is_heading(machine.place) { fail LayoutError.heading_taken }

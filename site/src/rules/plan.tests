@@ -1,4 +1,4 @@
-import ./mine { Passage }
+import ./mine { Passage, Place, Spot }
 import ./random_mine { random_plan }
 import ./small_mine {
   bolter, fork, main_road, miner, moved, north, north_road, planned, rig, shop, small_mine, south,
@@ -27,12 +27,16 @@ test "a heading isn't cut again until it has been secured and extended" {
 
 test "a machine goes the long way round only if that beats waiting" {
   meters = each(300, 400)
+  bend = PlaceId(9)
   var mine = small_mine()
-  mine.set_passage(PassageId(9), Passage { a: shop, b: fork, meters, width: :single })
+  mine.set_place(bend, Place { name: "Bend", spot: Spot { x: 300, y: 400 } })
+  mine.set_passage(PassageId(8), Passage { a: shop, b: bend, meters: meters / 2, width: :single })
+  mine.set_passage(PassageId(9), Passage { a: bend, b: fork, meters: meters / 2, width: :single })
 
   // By the main road, the bolter would wait for the miner and reach the fork at 14.
-  drive = planned(mine, [(miner, north), (bolter, south)]).assignments()[1].journey[0]
-  expect (drive.start, drive.end) == if meters == 300 { (0, 12) } else { (10, 14) }
+  journey = planned(mine, [(miner, north), (bolter, south)]).assignments()[1].journey
+  at_fork = journey.first_where(drive => drive.to == fork)?.end
+  expect (journey[0].start, at_fork) == if meters == 300 { (0, some(12)) } else { (10, some(14)) }
 }
 
 test "a heading is never used as a way through" {

@@ -36,7 +36,7 @@ pub fn random_mine(seed: u32) -> Mine {
   }
 
   // Each place is joined to an earlier junction, and then a few more passages make loops.
-  for number in 1..places + dice.below(4) {
+  for number in 1..places + dice.below(6) {
     a = PlaceId(if number < places { number } else { dice.below(places) })
     b = PlaceId(dice.below(min(number, junctions)))
     if a == b { continue }
@@ -45,7 +45,9 @@ pub fn random_mine(seed: u32) -> Mine {
       b,
       meters: 1 + dice.below(200),
       width: widths[dice.below(widths.size)],
-    })
+    }) catch :already_joined {
+      continue
+    }
   }
 
   for number in 0..3 + dice.below(4) {

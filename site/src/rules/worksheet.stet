@@ -15,7 +15,7 @@ pub data Worksheet {
   card_order: List<PlaceId> = [],
 }
 
-pub Worksheet is Json
+pub Worksheet is Json { is_saved = true }
 
 // A change to the mine can leave an order stalled. It's kept, in case the change is reversed.
 // `turn` counts the earlier orders for the same heading.

@@ -1,5 +1,4 @@
 // Adds things to a mine with a name, a spot and sizes that are ready to be corrected.
-import unicode
 import ../map/geometry { Point, at_angle, open_angles, point_of }
 import ../rules/cycle { Face, JobLengths, Stage }
 import ../rules/mine { Machine, MachineId, Mine, Name, Passage, PassageId, Place, PlaceId, Spot }
@@ -27,13 +26,6 @@ pub fn spot_near(point: Point) -> Spot {
   }
 }
 
-// A run sheet names places and machines, so no two may sound alike.
-pub fn is_name_taken(site: Mine, name: Str) -> Bool {
-  key = unicode.name_key(name)
-  site.places.any((_, place) => unicode.name_key(place.name) == key)
-    or site.machines.any((_, machine) => unicode.name_key(machine.name) == key)
-}
-
 fn first_number(is_taken: fn(Int) -> Bool) -> Int {
   var number = 1
   while is_taken(number) { number += 1 }
@@ -41,7 +33,7 @@ fn first_number(is_taken: fn(Int) -> Bool) -> Int {
 }
 
 fn fresh_name(site: Mine, kind: Str) -> Name {
-  "{kind} {first_number(number => is_name_taken(site, "{kind} {number}"))}"
+  "{kind} {first_number(number => site.is_name_taken("{kind} {number}"))}"
 }
 
 // Of the open directions from a junction, the one that ends farthest from any other place.

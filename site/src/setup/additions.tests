@@ -21,8 +21,8 @@ test "a place can only be joined to a junction that it isn't joined to" {
 }
 
 test "a name is taken whatever its case" {
-  expect is_name_taken(small_mine(), "NORTH") and is_name_taken(small_mine(), "rig")
-  expect not is_name_taken(small_mine(), "North 2")
+  expect small_mine().is_name_taken("NORTH") and small_mine().is_name_taken("rig")
+  expect not small_mine().is_name_taken("North 2")
 }
 
 expect spot_near(Point { x: -30.0, y: 9000.0 }) == Spot { x: 0, y: 600 }

@@ -1,3 +1,4 @@
+import json
 import test_tabs { BrowserTab, css, role }
 import ../opening { enter, open_setup }
 import ../rules/small_mine { bolter, miner, north, sheet_of, south }
@@ -44,6 +45,16 @@ test "a name that's blank or taken is turned down" {
   expect tab.is_visible("Something else is already called north.") and tab.value("Name") == "Fork"
   enter(tab, "Name", "  ")
   expect tab.is_visible("Enter a short name.") and tab.is_disabled("Undo")
+}
+
+test "a name that another tab has just used is turned down, though this one hasn't heard" {
+  tab = open_setup(sheet_of([]))
+  pick(tab, "Fork")
+  newer = json.encode(sheet_of([])).replace("South", "Crosscut")
+  tab.store(:local, "worksheet", newer, is_heard: false)
+  enter(tab, "Name", "Crosscut")
+  expect tab.is_visible("Something else is already called Crosscut.")
+    and tab.value("Name") == "Fork"
 }
 
 test "a removed heading takes its jobs with it, and a place with a machine stays" {

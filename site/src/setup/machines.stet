@@ -50,7 +50,7 @@ view Cell(id: MachineId, field: Str) {
   fn save(machine: Machine) { change_mine(site => site.set_machine(id, machine)) }
 
   fn rename(machine: Machine, typed: Str) {
-    name = edits.checked_name(typed, machine.name) else return
+    name = edits.checked_name(typed) else return
     save(Machine { ..machine, name })
   }
 
