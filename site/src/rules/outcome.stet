@@ -1,7 +1,10 @@
 // What a plan comes to by the end of its shift, and what it leaves for the next.
+import ./carryover
 import ./cycle { Face }
-import ./mine { Machine, Mine, Place, PlaceId }
+import ./mine { Machine, MachineId, Mine, PassageId, Place, PlaceId }
+import ./names { is_blank }
 import ./plan { Order, Plan }
+import ./schedule { has_a_place_of_its_own }
 import ./step { Step }
 
 // The tons that a step has cut between the start of the shift and `minute`.
@@ -41,6 +44,9 @@ pub fn face_at_end(plan: Plan, heading: PlaceId) -> Face {
     result == plan.schedule.mine.face(heading)
   }
 
+  claim plan.schedule.mine.face(heading) is some(found)
+    and carryover.is_face_left(found, plan.schedule.steps, heading, plan.minutes, result)
+
   face = plan.schedule.mine.face(heading) else panic("it's a heading")
   job = plan.schedule.last_job_at(heading) else return face
   stage = job.stage() else panic("it's a job")
@@ -74,22 +80,65 @@ pub fn unfinished_orders(plan: Plan) -> List<Order> {
     .map(job => Order { machine: job.machine, heading: job.to })
 }
 
-// No machine is ever between two places at the end, since every drive leads up to a job that starts
-// within the shift.
 pub fn mine_at_end(plan: Plan) -> Mine {
+  claim carryover.is_handed_on(plan, result)
+  claim never panics
+
   start = plan.schedule.mine
   var next = Mine()
   {
     for id, place in start.places {
+      invariant next.passages.is_empty() and next.machines.is_empty()
+      invariant every it: PlaceId {
+        next.places.has(it) == (start.places.has(it) and not _rest.has(it))
+      }
+
+      invariant every it, left in next.places {
+        carryover.is_place_left(plan, it, start.places[it], left)
+      }
+
+      prove not is_blank(place.name)
+      prove not next.is_name_taken(place.name, except_place: id)
       next.set_place(id, Place {
         ..place,
         face: if place.face is none { none } else { face_at_end(plan, id) },
       })
     }
 
-    for id, passage in start.passages { next.set_passage(id, passage) }
+    for id, passage in start.passages {
+      invariant every it: PassageId {
+        next.passages.get(it) == if _rest.has(it) { none } else { start.passages.get(it) }
+      }
+
+      prove next.places.has(passage.a) and next.places.has(passage.b)
+      prove every _, other in next.passages { not other.joins(passage.a, passage.b) }
+      next.set_passage(id, passage)
+    }
 
     for id, machine in start.machines {
+      invariant every it: MachineId {
+        next.machines.has(it) == (start.machines.has(it) and not _rest.has(it))
+      }
+
+      invariant every it, left in next.machines {
+        carryover.is_machine_left(plan, it, start.machines[it], left)
+      }
+
+      proof has_a_place_of_its_own(plan.schedule, id)
+      prove every other, it in next.machines {
+        other != id and it.name == start.machines[other].name
+      }
+
+      prove every other, it in next.places { it.name == start.places[other].name }
+      prove not next.is_name_taken(machine.name, except_machine: id)
+      prove not is_blank(machine.name)
+      prove next.places.has(plan.schedule.place_of(id))
+      prove next.is_heading(plan.schedule.place_of(id))
+        == start.is_heading(plan.schedule.place_of(id))
+      prove if next.is_heading(plan.schedule.place_of(id)) {
+        every _, other in next.machines { other.place != plan.schedule.place_of(id) }
+      }
+
       delay = max(machine.delay - plan.minutes, 0)
       next.set_machine(id, Machine { ..machine, place: plan.schedule.place_of(id), delay })
     }

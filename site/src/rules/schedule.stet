@@ -12,6 +12,7 @@ pub type Schedule { pub readonly mine: Mine, pub readonly steps: List<Step> }
     every earlier in 0..later { safety.keeps_clear(@mine, @steps[earlier], @steps[later]) }
   }
   claim every count in 0..=@steps.size { safety.has_room(@mine, @steps[..count]) }
+  claim safety.has_room(@mine, @steps)
 
 pub fn Schedule.new(take mine: Mine) -> Schedule { Schedule { mine, steps: [] } }
 
@@ -21,6 +22,20 @@ pub fn Schedule.place_of(self, machine: MachineId) -> PlaceId {
   claim result == safety.place_after(@mine, @steps, machine)
 
   @steps.last_where(step => step.machine == machine)?.to else @mine.machines[machine].place
+}
+
+// A machine is left somewhere in the mine, and alone if that's a heading.
+pub proof fn has_a_place_of_its_own(schedule: Schedule, machine: MachineId) {
+  require schedule.mine.machines.has(machine)
+  spec place = safety.place_after(schedule.mine, schedule.steps, machine)
+  claim schedule.mine.places.has(place)
+  claim if schedule.mine.is_heading(place) {
+    every other, _ in schedule.mine.machines { other == machine or safety.place_after(schedule.mine, schedule.steps, other) != place }
+  }
+
+  if schedule.steps.find_last_where(step => step.machine == machine) is some(at) {
+    prove safety.is_possible(schedule.mine, schedule.steps[..at], schedule.steps[at])
+  }
 }
 
 pub fn Schedule.machine_at(self, place: PlaceId) -> MachineId? {
@@ -124,7 +139,6 @@ fn Schedule.add(edit self, step: Step) {
   }
 
   spec before = @steps
-  prove safety.has_room(@mine, before[..before.size])
   @steps.push(step)
   prove every machine, _ in @mine.machines {
     safety.place_after(@mine, @steps, machine)

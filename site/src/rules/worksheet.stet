@@ -1,6 +1,7 @@
 // All that the planner has entered, which is what's saved. Times and routes are never saved.
 // They're worked out again from the orders, so they follow any change to the mine.
 import json { Json }
+import ./carryover
 import ./mine { Mine, PlaceId }
 import ./outcome
 import ./plan { Order, Plan, Progress, Refusal }
@@ -109,6 +110,17 @@ pub fn Worksheet.cards(self) -> List<PlaceId> {
 
 // The following shift, which begins by finishing the jobs that this one leaves running.
 pub fn Worksheet.next_shift(self) -> Worksheet {
+  claim if @replay() returns replay { carryover.is_handed_on(replay.plan, result.mine) }
+  claim if @replay() returns replay {
+    result.orders
+      == replay.plan.schedule.steps
+        .filter(step => step.action is :work(_) and step.end > @shift.minutes)
+        .map(job => Order { machine: job.machine, heading: job.to })
+  }
+
+  claim result.shift.minutes == @shift.minutes
+    and result.shift.starts_at == (@shift.starts_at + @shift.minutes) % (24 * 60)
+
   plan = @replay().plan
   Worksheet {
     ..self,

@@ -1,0 +1,53 @@
+// What the next shift has to be handed. Nothing here runs, and as with safety.stet, it's kept apart
+// from the code that has to meet it.
+import ./cycle { Face, Stage }
+import ./mine { Machine, MachineId, Mine, Place, PlaceId }
+import ./plan { Plan }
+import ./safety
+import ./step { Step }
+
+pub spec fn length_of(face: Face, stage: Stage) -> Int {
+  match stage {
+    :cut => face.lengths.cut
+    :secure => face.lengths.secure
+    :extend => face.lengths.extend
+  }
+}
+
+// These steps, stopped at `minute`, turn `found` into `left`. No job is skipped, and none is
+// credited with more time than it has had.
+pub spec fn is_face_left(found: Face, steps: [Step], heading: PlaceId, minute: Int, left: Face) -> Bool {
+  job = steps.last_where(step => step.is_job_at(heading)) else return left == found
+  if left.lengths != found.lengths or left.tons != found.tons { return false }
+  if job.end > minute {
+    return job.action == :work(left.due) and length_of(found, left.due) - left.minutes_done == job.end - minute
+  }
+
+  left.minutes_done == 0 and match left.due {
+    :cut => job.action == :work(:extend)
+    :secure => job.action == :work(:cut)
+    :extend => job.action == :work(:secure)
+  }
+}
+
+pub spec fn is_place_left(plan: Plan, id: PlaceId, found: Place, left: Place) -> Bool {
+  if left.name != found.name or left.spot != found.spot { return false }
+  face = found.face else return left.face is none
+  left.face is some(it) and is_face_left(face, plan.schedule.steps, id, plan.minutes, it)
+}
+
+pub spec fn is_machine_left(plan: Plan, id: MachineId, found: Machine, left: Machine) -> Bool {
+  (left.name, left.stage, left.speed) == (found.name, found.stage, found.speed)
+    and left.place == safety.place_after(plan.schedule.mine, plan.schedule.steps, id)
+    and left.delay == max(found.delay - plan.minutes, 0)
+}
+
+// `next` is the same mine, with each face and each machine as the plan leaves it.
+pub spec fn is_handed_on(plan: Plan, next: Mine) -> Bool {
+  found = plan.schedule.mine
+  next.passages == found.passages
+    and (every id, _ in next.places { found.places.has(id) })
+    and (every id, _ in next.machines { found.machines.has(id) })
+    and (every id, place in found.places { next.places.get(id) is some(left) and is_place_left(plan, id, place, left) })
+    and (every id, machine in found.machines { next.machines.get(id) is some(left) and is_machine_left(plan, id, machine, left) })
+}
