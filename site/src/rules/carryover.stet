@@ -16,11 +16,18 @@ pub spec fn length_of(face: Face, stage: Stage) -> Int {
 
 // These steps, stopped at `minute`, turn `found` into `left`. No job is skipped, and none is
 // credited with more time than it has had.
-pub spec fn is_face_left(found: Face, steps: [Step], heading: PlaceId, minute: Int, left: Face) -> Bool {
+pub spec fn is_face_left(
+  found: Face,
+  steps: [Step],
+  heading: PlaceId,
+  minute: Int,
+  left: Face,
+) -> Bool {
   job = steps.last_where(step => step.is_job_at(heading)) else return left == found
   if left.lengths != found.lengths or left.tons != found.tons { return false }
   if job.end > minute {
-    return job.action == :work(left.due) and length_of(found, left.due) - left.minutes_done == job.end - minute
+    return job.action == :work(left.due)
+      and length_of(found, left.due) - left.minutes_done == job.end - minute
   }
 
   left.minutes_done == 0 and match left.due {
@@ -48,6 +55,10 @@ pub spec fn is_handed_on(plan: Plan, next: Mine) -> Bool {
   next.passages == found.passages
     and (every id, _ in next.places { found.places.has(id) })
     and (every id, _ in next.machines { found.machines.has(id) })
-    and (every id, place in found.places { next.places.get(id) is some(left) and is_place_left(plan, id, place, left) })
-    and (every id, machine in found.machines { next.machines.get(id) is some(left) and is_machine_left(plan, id, machine, left) })
+    and (every id, place in found.places {
+      next.places.get(id) is some(left) and is_place_left(plan, id, place, left)
+    })
+    and (every id, machine in found.machines {
+      next.machines.get(id) is some(left) and is_machine_left(plan, id, machine, left)
+    })
 }

@@ -1,6 +1,9 @@
 // The harms that the brief rules out, put as a planner would put them, and proved of every
-// Schedule.
-import ./mine { MachineId, PassageId, PlaceId }
+// Schedule and of every change of shift.
+import ./carryover { is_handed_on }
+import ./cycle { Stage }
+import ./mine { MachineId, Mine, PassageId, PlaceId }
+import ./plan { Plan }
 import ./safety { is_job }
 import ./schedule { Schedule }
 import ./step { Step }
@@ -64,6 +67,77 @@ pub proof fn no_first_cut_too_soon(schedule: Schedule, heading: PlaceId, cut: In
       prove is_extended_before(steps, secure, cut)
     }
   }
+}
+
+// Some step after the one at `after` does this job, and finishes it within the shift.
+spec fn is_finished(plan: Plan, heading: PlaceId, stage: Stage, after: Int) -> Bool {
+  steps = plan.schedule.steps
+  any at in after + 1..steps.size {
+    is_job(steps[at], heading, stage) and steps[at].end <= plan.minutes
+  }
+}
+
+// The heading's roof is bare after the step at `after`, or from the start of the shift if
+// that's -1.
+spec fn is_bare(plan: Plan, heading: PlaceId, after: Int) -> Bool {
+  if after == -1 { return plan.schedule.mine.face(heading)?.due == :secure }
+  plan.schedule.steps.get(after) is some(cut)
+    and is_job(cut, heading, :cut)
+    and cut.end <= plan.minutes
+}
+
+// A change of shift forgets no job that a heading is owed. The next shift's cuts wait for whatever
+// is handed on, by `no_first_cut_too_soon`, so the rule holds over any number of shifts.
+pub proof fn no_job_lost_at_handover(plan: Plan, next: Mine, heading: PlaceId, after: Int) {
+  require is_handed_on(plan, next) and is_bare(plan, heading, after)
+
+  spec due = next.face(heading)?.due
+  claim due == :secure or is_finished(plan, heading, :secure, after)
+  claim due == :secure or due == :extend or is_finished(plan, heading, :extend, after)
+
+  (mine, steps) = (plan.schedule.mine, plan.schedule.steps)
+  if after >= 0 { prove safety.is_possible(mine, steps[..after], steps[after]) }
+  if steps.find_last_where(step => step.is_job_at(heading)) is some(last) {
+    prove safety.is_possible(mine, steps[..last], steps[last])
+    if steps[..last].find_last_where(step => step.is_job_at(heading)) is some(before) {
+      prove safety.keeps_clear(mine, steps[before], steps[last])
+      prove safety.is_possible(mine, steps[..before], steps[before])
+      if steps[..before].find_last_where(step => step.is_job_at(heading)) is some(earlier) {
+        prove safety.keeps_clear(mine, steps[earlier], steps[last])
+      }
+    }
+  }
+}
+
+// The same goes for a heading that began the shift secured, but not yet extended.
+pub proof fn no_extension_lost_at_handover(plan: Plan, next: Mine, heading: PlaceId) {
+  require is_handed_on(plan, next) and plan.schedule.mine.face(heading)?.due == :extend
+  claim next.face(heading)?.due == :extend or is_finished(plan, heading, :extend, -1)
+
+  (mine, steps) = (plan.schedule.mine, plan.schedule.steps)
+  if steps.find_where(step => step.is_job_at(heading)) is some(first)
+      and steps.find_last_where(step => step.is_job_at(heading)) is some(last) {
+    prove safety.is_possible(mine, steps[..first], steps[first])
+    if first < last { prove safety.keeps_clear(mine, steps[first], steps[last]) }
+  }
+}
+
+// So a heading that one shift has cut isn't cut by the next until its cycle is complete.
+pub proof fn no_cut_too_soon_next_shift(
+  plan: Plan,
+  later: Schedule,
+  heading: PlaceId,
+  first: Int,
+  again: Int,
+) {
+  require is_handed_on(plan, later.mine) and first >= 0 and is_bare(plan, heading, first)
+  require 0 <= again < later.steps.size and is_job(later.steps[again], heading, :cut)
+  claim is_secured_and_extended_before(later.steps, -1, again)
+    or is_finished(plan, heading, :secure, first)
+      and (is_finished(plan, heading, :extend, first) or is_extended_before(later.steps, -1, again))
+
+  no_job_lost_at_handover(plan, later.mine, heading, first)
+  no_first_cut_too_soon(later, heading, again)
 }
 
 // Two machines never meet in a single-width passage, since it never has two in it.

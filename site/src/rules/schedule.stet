@@ -27,10 +27,13 @@ pub fn Schedule.place_of(self, machine: MachineId) -> PlaceId {
 // A machine is left somewhere in the mine, and alone if that's a heading.
 pub proof fn has_a_place_of_its_own(schedule: Schedule, machine: MachineId) {
   require schedule.mine.machines.has(machine)
+
   spec place = safety.place_after(schedule.mine, schedule.steps, machine)
   claim schedule.mine.places.has(place)
   claim if schedule.mine.is_heading(place) {
-    every other, _ in schedule.mine.machines { other == machine or safety.place_after(schedule.mine, schedule.steps, other) != place }
+    every other, _ in schedule.mine.machines {
+      other == machine or safety.place_after(schedule.mine, schedule.steps, other) != place
+    }
   }
 
   if schedule.steps.find_last_where(step => step.machine == machine) is some(at) {
