@@ -1,6 +1,7 @@
 import test_tabs { BrowserTab, css }
 import ../opening { open_with }
-import ../rules/mine { Machine }
+import ../rules/cycle { Face, JobLengths }
+import ../rules/mine { Machine, Place }
 import ../rules/small_mine {
   bolter, main_road, miner, north, north_road, rig, sheet_of, south, with_width,
 }
@@ -94,6 +95,27 @@ test "the next shift picks up the unfinished jobs, once the planner has agreed" 
   expect tab.texts(css(".what"))
     == ["Cut North Miner, 07:10–07:15", "Extend South Rig, 07:10–07:29"]
   expect tab.texts(css(".figures .main dd")) == ["25 t"]
+}
+
+test "a cut that three shifts share adds up to its tons, and then has to be secured" {
+  // The cut runs for 45, 60 and 25 of its 130 minutes. Each rounded down alone, they'd lose a ton.
+  var sheet = sheet_of([(miner, north)], minutes: 60)
+  face = Face { lengths: JobLengths { cut: 130, secure: 30, extend: 20 }, tons: 400, due: :cut }
+  sheet.mine.set_place(north, Place { ..sheet.mine.places[north], face })
+  tab = open_with(sheet)
+  for (cut, due, ready) in [
+    ("138 t", "Finish cutting, 85 min left", "262 t"),
+    ("185 t", "Finish cutting, 25 min left", "77 t"),
+    ("77 t", "Secure, 30 min", "–"),
+  ] {
+    tab.click("Handover")
+    expect tab.texts(css(".faces td"))[..5] == ["North", cut, due, ready, "Miner"]
+    expect tab.texts(css(".figures .main dd")) == [cut]
+    tab.click("Start the next shift")
+    tab.click("Start the shift")
+  }
+
+  expect tab.is_visible("Send Bolter to North") and not tab.is_visible("Send Miner to North")
 }
 
 test "a drive along a double-width passage isn't marked as narrow" {

@@ -100,7 +100,11 @@ pub fn Mine.face(self, place: PlaceId) -> Face? { try (try @places.get(place)).f
 
 pub fn Mine.is_heading(self, place: PlaceId) -> Bool { @places.get(place)?.face is not none }
 
-pub fn Mine.headings(self) -> List<PlaceId> { @places.keys().filter(id => @is_heading(id)) }
+pub fn Mine.headings(self) -> List<PlaceId> {
+  claim every id: PlaceId { result.has(id) == (@places.get(id) is some(place) and place.face is not none) }
+
+  @places.keys().filter(id => @is_heading(id))
+}
 
 pub fn Mine.junctions(self) -> List<PlaceId> { @places.keys().filter(id => not @is_heading(id)) }
 

@@ -6,9 +6,14 @@ import ./names { is_blank }
 import ./plan { Order, Plan }
 import ./schedule { has_a_place_of_its_own }
 import ./step { Step }
+import ./tonnage
 
 // The tons that a step has cut between the start of the shift and `minute`.
 pub fn tons_by(mine: Mine, step: Step, minute: Int) -> Int {
+  require step.start < step.end
+  claim result == tonnage.cut_by(mine, step, minute)
+  claim 0 <= result <= (mine.face(step.to)?.tons else 0)
+
   if step.action != :work(:cut) { return 0 }
   face = mine.face(step.to) else panic("a job is at a heading")
   done_earlier = face.lengths.cut - step.minutes()
@@ -17,12 +22,20 @@ pub fn tons_by(mine: Mine, step: Step, minute: Int) -> Int {
 }
 
 pub fn tons_until(plan: Plan, minute: Int) -> Int {
+  claim result == plan.schedule.steps.sum(step => tonnage.cut_by(plan.schedule.mine, step, minute))
+
   plan.schedule.steps.sum(step => tons_by(plan.schedule.mine, step, minute))
 }
 
-pub fn tons(plan: Plan) -> Int { tons_until(plan, plan.minutes) }
+pub fn tons(plan: Plan) -> Int {
+  claim result == tonnage.from_mine(plan)
+
+  tons_until(plan, plan.minutes)
+}
 
 pub fn tons_from(plan: Plan, heading: PlaceId) -> Int {
+  claim result == tonnage.from_heading(plan, heading)
+
   plan.schedule.steps
     .filter(step => step.is_job_at(heading))
     .sum(job => tons_by(plan.schedule.mine, job, plan.minutes))
@@ -57,8 +70,38 @@ pub fn face_at_end(plan: Plan, heading: PlaceId) -> Face {
 // What the next shift finds waiting at the faces, counted by the job that each one needs.
 pub data Outcome { tons: Int, to_cut: Int, to_secure: Int, to_extend: Int, tons_ready: Int }
 
+spec fn is_waiting_in(next: Mine, headings: [PlaceId], outcome: Outcome) -> Bool {
+  outcome.to_cut == headings.count(id => next.face(id)?.due == :cut)
+    and outcome.to_secure == headings.count(id => next.face(id)?.due == :secure)
+    and outcome.to_extend == headings.count(id => next.face(id)?.due == :extend)
+    and outcome.tons_ready
+      == headings.sum(id => if next.face(id) is some(face) { tonnage.ready(face) } else { 0 })
+}
+
 pub fn outcome_of(plan: Plan) -> Outcome {
+  claim result.tons == tonnage.from_mine(plan)
+  claim every next: Mine {
+    if carryover.is_handed_on(plan, next) {
+      is_waiting_in(next, plan.schedule.mine.headings(), result)
+    }
+  }
+
   faces = plan.schedule.mine.headings().map(heading => face_at_end(plan, heading))
+  spec headings = plan.schedule.mine.headings()
+  prove every next: Mine {
+    if carryover.is_handed_on(plan, next) {
+      every at in 0..headings.size { next.face(headings[at]) == faces[at] }
+    }
+  }
+
+  prove faces.sum(tons_ready) == faces.sum(face => tonnage.ready(face))
+  prove every next: Mine {
+    if carryover.is_handed_on(plan, next) {
+      faces.sum(face => tonnage.ready(face))
+        == headings.sum(id => if next.face(id) is some(face) { tonnage.ready(face) } else { 0 })
+    }
+  }
+
   Outcome {
     tons: tons(plan),
     to_cut: faces.count(face => face.due == :cut),
@@ -70,6 +113,8 @@ pub fn outcome_of(plan: Plan) -> Outcome {
 
 // The tons that a miner could take from the face with no other work done first.
 pub fn tons_ready(face: Face) -> Int {
+  claim result == tonnage.ready(face)
+
   if face.due == :cut { face.tons - face.tons_after(face.minutes_done) } else { 0 }
 }
 

@@ -58,6 +58,16 @@ test "the next shift starts when this one ends, with the unfinished jobs" {
   expect pairs(next) == [(miner, north)] and starts(next) == [0]
 }
 
+test "each job that's left running goes on at the next shift's first minute, to its end" (
+  seed: u32,
+) {
+  var sheet = random_sheet(seed, 20)
+  sheet.shift.minutes = 60
+  running = sheet.replay().plan.assignments().map(it => it.job).filter(job => job.end > 60)
+  expect sheet.next_shift().replay().plan.schedule.steps
+    == running.map(job => Step { ..job, start: 0, end: job.end - 60 })
+}
+
 test "cards that haven't been arranged come last" {
   expect Worksheet { ..sheet_of([]), card_order: [PlaceId(9), south] }.cards() == [south, north]
 }
