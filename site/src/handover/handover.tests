@@ -1,3 +1,4 @@
+import json
 import test_tabs { BrowserTab, css }
 import ../opening { open_with }
 import ../rules/cycle { Face, JobLengths }
@@ -137,4 +138,13 @@ test "two tabs that both start the next shift start it once, and keep what was d
   tab.click("Start the shift")
   expect tab.is_visible("Shift 07:10–08:20")
     and other.texts(css(".what strong")) == ["Extend South"]
+}
+
+test "the next shift isn't started from a plan that another tab has changed, though unheard" {
+  tab = open_handover()
+  tab.click("Start the next shift")
+  tab.store(:local, "worksheet", json.encode(sheet_of([(bolter, south)])), is_heard: false)
+  tab.click("Start the shift")
+  expect tab.is_visible("Shift 06:00–14:00")
+    and tab.texts(css(".run-sheet .job")) == ["06:08–06:48 Secure South"]
 }

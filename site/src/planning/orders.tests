@@ -1,3 +1,4 @@
+import json
 import test_tabs { BrowserTab, css, wait }
 import ../opening { open_with }
 import ../rules/small_mine { bolter, miner, north, north_road, rig, sheet_of, south, with_width }
@@ -54,4 +55,12 @@ test "a planned journey can be watched again" {
   tab.click("Watch Secure South")
   wait(3s)
   expect tab.texts(css(".clock")) == ["06:18"]
+}
+
+test "a tab that hasn't heard of a change doesn't cancel or move another job by mistake" {
+  tab = open_with(sheet_of([(miner, north), (bolter, south)]))
+  newer = sheet_of([(bolter, south), (miner, north)])
+  tab.store(:local, "worksheet", json.encode(newer), is_heard: false)
+  if each(true, false) { tab.click("Cancel Cut North") } else { move_up(tab, "Secure South") }
+  expect tab.texts(css(".what strong")) == ["Secure South", "Cut North"]
 }

@@ -46,7 +46,7 @@ pub action plan_the_rest() {
     plan = plan.adding(best.order) catch _ { panic("a choice can be carried out") }
     @proposed.push(best.order)
     await sleep(1ms)
-    if desk.sheet != sheet {
+    if not desk.is_still(sheet) {
       return toasts.show("Planning stopped, because the plan was changed.")
     }
   }

@@ -20,6 +20,13 @@ pub live is_unreadable = @saved.is_unreadable
 pub live can_undo = @history.can_undo()
 pub live can_redo = @history.can_redo()
 
+// False if the worksheet has changed since it was `seen`, even in a tab that this one hasn't yet
+// heard from.
+pub fn is_still(seen: Worksheet) -> Bool {
+  @saved.read_again()
+  @sheet == seen
+}
+
 // Makes a change as one step of Undo. If it fails, nothing is saved.
 pub fn change<E>(make_change: fn(edit Worksheet) fails E) fails E {
   @saved.read_again()
