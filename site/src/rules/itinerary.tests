@@ -13,3 +13,21 @@ test "an itinerary has no gaps, and each wait is for another machine" (seed: u32
     expect minute == schedule.machine_free_at(id)
   }
 }
+
+test "a wait names a machine that was in the passage or the heading ahead until then" (seed: u32) {
+  schedule = random_plan(seed, 20).schedule
+  for id, _ in schedule.mine.machines {
+    legs = itinerary(schedule, id)
+    for at, leg in legs {
+      :waiting(wait) = leg else continue
+      :doing(next) = legs[at + 1] else panic("a wait leads up to a step")
+      expect wait.place == next.from
+      expect schedule.steps.any(
+        step => step.machine == wait.for_machine
+          and step.end == wait.end
+          and (step.action == next.action
+            or step.from == next.to and schedule.mine.is_heading(next.to))
+      )
+    }
+  }
+}

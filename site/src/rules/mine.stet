@@ -101,7 +101,9 @@ pub fn Mine.face(self, place: PlaceId) -> Face? { try (try @places.get(place)).f
 pub fn Mine.is_heading(self, place: PlaceId) -> Bool { @places.get(place)?.face is not none }
 
 pub fn Mine.headings(self) -> List<PlaceId> {
-  claim every id: PlaceId { result.has(id) == (@places.get(id) is some(place) and place.face is not none) }
+  claim every id: PlaceId {
+    result.has(id) == (@places.get(id) is some(place) and place.face is not none)
+  }
 
   @places.keys().filter(id => @is_heading(id))
 }

@@ -1,4 +1,4 @@
-import ./mine { Passage, Place, Spot }
+import ./mine { Machine, Passage, Place, Spot }
 import ./random_mine { random_plan }
 import ./small_mine {
   bolter, fork, main_road, miner, moved, north, north_road, planned, rig, shop, small_mine, south,
@@ -37,6 +37,23 @@ test "a machine goes the long way round only if that beats waiting" {
   journey = planned(mine, [(miner, north), (bolter, south)]).assignments()[1].journey
   at_fork = journey.first_where(drive => drive.to == fork)?.end
   expect (journey[0].start, at_fork) == if meters == 300 { (0, some(12)) } else { (10, some(14)) }
+}
+
+test "of two routes that arrive together, the shorter is taken" {
+  bend = PlaceId(9)
+  var mine = small_mine()
+  mine.set_place(bend, Place { name: "Bend", spot: Spot { x: 300, y: 400 } })
+  mine.set_passage(PassageId(8), Passage { a: shop, b: bend, meters: 45, width: :single })
+  mine.set_passage(PassageId(9), Passage { a: bend, b: fork, meters: 45, width: :single })
+  cut = planned(mine, [(miner, north)]).last_assignment()
+  expect cut.job.start == 15 and cut.meters(mine) == 140
+}
+
+test "an assignment begins when the machine in the way backs out, if that comes first" {
+  var mine = small_mine()
+  mine.set_machine(bolter, Machine { ..mine.machines[bolter], delay: 100 })
+  plan = planned(mine, [(miner, north), (bolter, north)])
+  expect plan.assignments().map(it => it.sets_off_at()) == [0, 75]
 }
 
 test "a heading is never used as a way through" {

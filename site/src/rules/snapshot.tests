@@ -1,3 +1,4 @@
+import ./mine { Machine }
 import ./outcome
 import ./small_mine { bolter, fork, miner, north, planned, shop, small_mine }
 
@@ -9,6 +10,15 @@ test "a machine is held, drives, works and is then left idle" {
   expect machine_state(schedule, bolter, 14).place == fork
   expect machine_state(schedule, bolter, 82).activity is :working(_)
   expect machine_state(schedule, bolter, 112) == MachineState { place: north, activity: :idle }
+}
+
+test "a machine is out of service until its delay is over" {
+  var mine = small_mine()
+  mine.set_machine(miner, Machine { ..mine.machines[miner], delay: 30 })
+  schedule = planned(mine, [(miner, north)]).schedule
+  expect machine_state(schedule, miner, 29)
+    == MachineState { place: shop, activity: :out_of_service }
+  expect machine_state(schedule, miner, 30).activity is :driving(_)
 }
 
 test "a face moves on to its next stage as its job ends" {

@@ -17,7 +17,9 @@ pub spec fn already_cut(face: Face) -> Int {
   if face.due == :cut { yielded(face, face.lengths.cut - face.minutes_done) } else { 0 }
 }
 
-pub spec fn ready(face: Face) -> Int { if face.due == :cut { face.tons - already_cut(face) } else { 0 } }
+pub spec fn ready(face: Face) -> Int {
+  if face.due == :cut { face.tons - already_cut(face) } else { 0 }
+}
 
 pub spec fn cut_by(mine: Mine, step: Step, minute: Int) -> Int {
   if step.action != :work(:cut) or minute <= step.start { return 0 }
@@ -41,14 +43,23 @@ spec fn finished_cuts(steps: [Step], heading: PlaceId, minute: Int) -> Int {
   steps.count(step => is_job(step, heading, :cut) and step.end <= minute)
 }
 
-// No ton is lost or counted twice. A heading yields its tons for each cut that's finished, less what
-// earlier shifts took of the first, and plus what's taken of one that's left running. One shift's
-// `left` is the next one's `found`, so a cut adds up to just its tons however many shifts share it.
-pub proof fn every_ton_is_counted_once(plan: Plan, next: Mine, heading: PlaceId, found: Face, left: Face) {
+// No ton is lost or counted twice. A heading yields its tons for each cut that's finished, less
+// what earlier shifts took of the first, and plus what's taken of one that's left running. One
+// shift's `left` is the next one's `found`, so a cut adds up to just its tons however many shifts
+// share it.
+pub proof fn every_ton_is_counted_once(
+  plan: Plan,
+  next: Mine,
+  heading: PlaceId,
+  found: Face,
+  left: Face,
+) {
   require carryover.is_handed_on(plan, next)
   require plan.schedule.mine.face(heading) == found and next.face(heading) == left
   claim from_heading(plan, heading)
-    == found.tons * finished_cuts(plan.schedule.steps, heading, plan.minutes) - already_cut(found) + already_cut(left)
+    == found.tons * finished_cuts(plan.schedule.steps, heading, plan.minutes)
+      - already_cut(found)
+      + already_cut(left)
 
   steps = plan.schedule.steps
   counted_once_so_far(plan, heading, found, steps.size)
@@ -65,9 +76,12 @@ spec fn part_cut(found: Face, steps: [Step], heading: PlaceId, minute: Int) -> I
 
 proof fn counted_once_so_far(plan: Plan, heading: PlaceId, found: Face, count: Int) {
   require plan.schedule.mine.face(heading) == found and 0 <= count <= plan.schedule.steps.size
+
   spec steps = plan.schedule.steps[..count]
   claim steps.sum(step => cut_at(plan, step, heading))
-    == found.tons * finished_cuts(steps, heading, plan.minutes) - already_cut(found) + part_cut(found, steps, heading, plan.minutes)
+    == found.tons * finished_cuts(steps, heading, plan.minutes)
+      - already_cut(found)
+      + part_cut(found, steps, heading, plan.minutes)
 
   if count == 0 { return }
   counted_once_so_far(plan, heading, found, count - 1)
@@ -75,13 +89,16 @@ proof fn counted_once_so_far(plan: Plan, heading: PlaceId, found: Face, count: I
   prove steps == earlier + [newest]
   prove safety.is_possible(plan.schedule.mine, earlier, newest)
   prove yielded(found, 0) == found.tons and yielded(found, found.lengths.cut) == 0
-  if newest.is_job_at(heading) and earlier.find_last_where(step => step.is_job_at(heading)) is some(at) {
+  if newest.is_job_at(heading)
+      and earlier.find_last_where(step => step.is_job_at(heading)) is some(at) {
     prove safety.keeps_clear(plan.schedule.mine, earlier[at], newest)
     prove part_cut(found, earlier, heading, plan.minutes) == 0
   }
 
-  prove cut_at(plan, newest, heading) == (if is_job(newest, heading, :cut) and newest.end <= plan.minutes { found.tons } else { 0 })
-    - part_cut(found, earlier, heading, plan.minutes) + part_cut(found, steps, heading, plan.minutes)
+  prove cut_at(plan, newest, heading)
+    == (if is_job(newest, heading, :cut) and newest.end <= plan.minutes { found.tons } else { 0 })
+      - part_cut(found, earlier, heading, plan.minutes)
+      + part_cut(found, steps, heading, plan.minutes)
 }
 
 // The handover's column of tons adds up to the figure at its top.
@@ -90,10 +107,19 @@ pub proof fn headings_add_up(plan: Plan) {
 
   (mine, steps) = (plan.schedule.mine, plan.schedule.steps)
   headings = mine.headings()
-  prove every step in steps { cut_by(mine, step, plan.minutes) == headings.sum(heading => cut_at(plan, step, heading)) } by {
+  prove every step in steps {
+    cut_by(mine, step, plan.minutes) == headings.sum(heading => cut_at(plan, step, heading))
+  } by {
     if headings.find(step.to) is some(at) {
       sum_differs_at(headings, at, heading => cut_at(plan, step, heading), _ => 0)
     }
   }
-  sum_by_rows_or_columns(steps, headings, (step, heading) => cut_at(plan, step, heading), step => cut_by(mine, step, plan.minutes), heading => from_heading(plan, heading))
+
+  sum_by_rows_or_columns(
+    steps,
+    headings,
+    (step, heading) => cut_at(plan, step, heading),
+    step => cut_by(mine, step, plan.minutes),
+    heading => from_heading(plan, heading),
+  )
 }

@@ -45,6 +45,18 @@ test "an order that's moved up gets the passage first, but can't jump its cycle"
   expect sheet.move_order(2, 0) fails WouldStall { refusal: :out_of_turn(:cut), .. }
 }
 
+test "an order can't be moved up if that would push another out of the shift" {
+  var sheet = sheet_of([(miner, north), (bolter, north), (bolter, south)], minutes: 83)
+  expect sheet.move_order(2, 0) fails WouldStall { refusal: :too_late, .. }
+  expect starts(sheet) == [15, 82, none]
+}
+
+test "an order that was stalled anyway doesn't stop others from being moved" {
+  var sheet = sheet_of([(rig, north), (miner, north), (bolter, south)])
+  sheet.move_order(2, 1)
+  expect starts(sheet) == [none, 8, 19]
+}
+
 test "a removed machine takes its orders with it" {
   var sheet = sheet_of([(miner, north), (bolter, south)])
   sheet.mine.remove_machine(miner)
