@@ -1,6 +1,7 @@
 import test_tabs { BrowserTab, css, open_tab }
 import ./opening { open_with }
 import ./rules/example
+import ./rules/mine { MachineId }
 import ./rules/small_mine { miner, north, sheet_of }
 
 with test_tabs
@@ -74,6 +75,22 @@ test "a browser that had already saved such a file keeps its plan, with the name
   tab.reload()
   expect tab.texts(css(".what"))[..2]
     == ["Cut North 1 Miner 1, 06:20–07:30", "Cut North 1 (2) Miner 2, 06:22–08:02"]
+}
+
+test "a file's orders for a machine that it doesn't have are dropped" {
+  tab = open_with(sheet_of([]))
+  open_plan(tab, json.encode(sheet_of([(MachineId(9), north), (miner, north)])).bytes)
+  tab.click("Replace")
+  expect tab.texts(css(".what")) == ["Cut North Miner, 06:15–07:15"]
+    and tab.count(css(".alert")) == 0
+}
+
+test "the example can be loaded again" {
+  tab = open_with(sheet_of([]))
+  tab.click("New")
+  tab.click("The example")
+  tab.click("Replace")
+  expect tab.texts(css(".figures .main dd")) == ["1,100 t"]
 }
 
 test "starting an empty mine asks first, opens the editor, and can be undone" {

@@ -1,8 +1,9 @@
 import json
 import test_tabs { BrowserTab, css }
 import ../opening { open_with }
-import ../rules/cycle { Face, JobLengths }
+import ../rules/cycle { Face, JobLengths, Stage }
 import ../rules/mine { Machine, Place }
+import ../rules/plan { ShiftMinutes }
 import ../rules/small_mine {
   bolter, main_road, miner, north, north_road, rig, sheet_of, south, with_width,
 }
@@ -23,6 +24,29 @@ test "the sheet gives each heading's tons, and the work that's left there" {
     "North", "275 t", "Finish cutting, 5 min left", "25 t", "Miner",
     "South", "0 t", "Finish extending, 19 min left", "–", "Rig",
   ]
+}
+
+test "a job that ends with the shift is finished, and one that has had a minute is begun" {
+  (minutes, job, next) = each(
+    (ShiftMinutes(75), "06:15–07:15 Cut North", "Secure, 30 min"),
+    (ShiftMinutes(74), "06:15–07:15 Cut North into the next shift", "Finish cutting, 1 min left"),
+    (ShiftMinutes(83), "06:15–07:15 Cut North", "Finish securing, 29 min left"),
+  )
+
+  tab = open_with(sheet_of([(miner, north), (bolter, north)], minutes: minutes))
+  tab.click("Handover")
+  expect tab.texts(css(".run-sheet .job"))[0] == job and tab.texts(css(".faces td"))[2] == next
+}
+
+test "a heading that nothing reached is shown as the shift found it, with no machine" {
+  tab = open_with(sheet_of([]))
+  tab.click("Handover")
+  expect tab.is_visible("Work left for the 14:00–22:00 shift")
+  expect tab.texts(css(".faces td")) == [
+    "North", "0 t", "Cut, 60 min", "300 t", "–",
+    "South", "0 t", "Secure, 40 min", "–", "–",
+  ]
+  expect Stage.all.map(stage => tab.count(css(".faces [data-stage={stage.name}]"))) == [1, 1, 0]
 }
 
 test "a run sheet has every wait, drive and job, and where the machine is left" {
@@ -86,7 +110,11 @@ test "a printout has the sheet, and none of the page's buttons" {
 
 test "the next shift picks up the unfinished jobs, once the planner has agreed" {
   tab = open_handover()
+  tab.click("Plan")
+  tab.type("Time in the shift", "30")
+  tab.click("Handover")
   tab.click("Start the next shift")
+  expect tab.is_visible("Start the 07:10–08:20 shift?")
   tab.click("Cancel")
   expect tab.is_visible("Shift 06:00–07:10")
 
@@ -96,6 +124,8 @@ test "the next shift picks up the unfinished jobs, once the planner has agreed" 
   expect tab.texts(css(".what"))
     == ["Cut North Miner, 07:10–07:15", "Extend South Rig, 07:10–07:29"]
   expect tab.texts(css(".figures .main dd")) == ["25 t"]
+  expect tab.texts(css(".clock")) == ["07:10"]
+  expect tab.texts(css(".since")) == ["Extending until 07:29", "Cutting until 07:15"]
 }
 
 test "a cut that three shifts share adds up to its tons, and then has to be secured" {

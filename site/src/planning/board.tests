@@ -1,6 +1,6 @@
 import test_tabs { BrowserTab, css, wait }
 import ../opening { open_with }
-import ../rules/small_mine { bolter, miner, north, north_road, sheet_of, with_width }
+import ../rules/small_mine { bolter, miner, moved, north, north_road, rig, sheet_of, with_width }
 import ../rules/mine { Machine, MachineId }
 import ../rules/worksheet { Worksheet }
 
@@ -107,6 +107,33 @@ test "a card whose job can't start in this shift is left for the next, and won't
   expect tab.texts(css(".offers")) == ["Left for the next shift", "Bolter 06:18"]
   drag_card(tab, "North 300 t", :extend)
   expect tab.is_visible("Bolter couldn't start at North before the shift ends.")
+}
+
+test "a card keeps its buttons while any machine can start in time" {
+  var sheet = sheet_of([])
+  sheet.mine.set_machine(MachineId(9), Machine {
+    ..sheet.mine.machines[miner],
+    name: "Late",
+    delay: 500,
+  })
+
+  expect open_with(sheet).texts(css(".offer")) == ["Miner 06:15", "Late too late", "Bolter 06:08"]
+}
+
+test "a card shows a job that ends just as the shift does, and one that the last shift began" {
+  tab = open_with(sheet_of([(miner, north)], minutes: 75))
+  expect tab.texts(css(".since"))[0] == "Cutting until 07:15"
+
+  next = sheet_of([(miner, north)], minutes: 60).next_shift()
+  expect open_with(Worksheet { ..next, orders: [] }).texts(css(".since"))[0]
+    == "45 min already done"
+}
+
+test "a machine that's trapped in a heading is named" {
+  mine = with_width(moved(sheet_of([]).mine, rig, north), north_road, :closed)
+  tab = open_with(Worksheet { ..sheet_of([]), mine })
+  tab.click("Send Miner to North")
+  expect tab.is_visible("Rig is in North, and has no way out.")
 }
 
 test "cards can be arranged within a column, which plans nothing" {

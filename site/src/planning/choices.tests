@@ -1,9 +1,10 @@
+import json
 import test_tabs { css, wait }
 import ../opening { open_with }
 import ../rules/example
 import ../rules/random_mine { large_mine }
 import ../rules/worksheet { Worksheet }
-import ../rules/small_mine { miner, north, sheet_of }
+import ../rules/small_mine { bolter, miner, north, rig, sheet_of, south }
 
 with test_tabs
 
@@ -26,6 +27,14 @@ test "sending a choice plans it, and what's left is compared again" {
 
   // If the rig takes the main road next, the miner starts two minutes later still.
   expect tab.texts(css(".choices .total")) == ["205 t best", "195 t −10 t"]
+}
+
+test "of two choices with the same tons, only the one that starts first is marked as best" {
+  var sheet = sheet_of([])
+  sheet.mine.remove_machine(rig)
+  tab = open_with(sheet)
+  expect tab.texts(css(".choices .job strong")) == ["Secure South", "Cut North"]
+  expect tab.texts(css(".choices .total")) == ["300 t best", "300 t same"]
 }
 
 test "a double click sends one machine" {
@@ -53,6 +62,15 @@ test "planning the rest gives way if the plan is changed meanwhile" {
   wait(1s)
   expect tab.is_visible("Planning stopped, because the plan was changed.")
   expect tab.texts(css(".figures .main dd")) == ["300 t"]
+}
+
+test "planning the rest gives way to a change in another tab that hasn't been heard" {
+  tab = open_with(sheet_of([(miner, north)]))
+  tab.click("Plan the rest")
+  tab.store(:local, "worksheet", json.encode(sheet_of([(bolter, south)])), is_heard: false)
+  wait(1s)
+  expect tab.is_visible("Planning stopped, because the plan was changed.")
+  expect tab.texts(css(".what strong")) == ["Secure South"]
 }
 
 test "planning the rest can be stopped, and then adds nothing" {

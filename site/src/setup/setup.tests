@@ -1,7 +1,7 @@
 import test_tabs { css, role }
 import ../opening { enter, open_setup }
 import ../rules/example
-import ../rules/small_mine { bolter, miner, north, sheet_of, south }
+import ../rules/small_mine { bolter, miner, north, rig, sheet_of, south }
 
 with test_tabs
 
@@ -15,6 +15,14 @@ test "job lengths, tons and work already done all reach the plan" {
   expect tab.texts(css(".what"))
     == ["Cut North Miner, 06:15–07:30", "Secure South Bolter, 06:18–07:08"]
   expect tab.texts(css(".figures .main dd")) == ["750 t"]
+}
+
+test "the minutes to extend reach the plan, and change no other job" {
+  tab = open_setup(sheet_of([(bolter, south), (rig, south)]))
+  enter(tab, "Minutes to extend South", "15")
+  tab.click("Plan")
+  expect tab.texts(css(".what"))
+    == ["Secure South Bolter, 06:08–06:48", "Extend South Rig, 06:54–07:09"]
 }
 
 test "a waiting job can't have all of its minutes done, and a new first job has none" {
