@@ -2,7 +2,6 @@
 import ./carryover
 import ./cycle { Face }
 import ./mine { Machine, MachineId, Mine, PassageId, Place, PlaceId }
-import ./names { is_blank }
 import ./plan { Order, Plan }
 import ./schedule { has_a_place_of_its_own }
 import ./step { Step }
@@ -142,8 +141,6 @@ pub fn mine_at_end(plan: Plan) -> Mine {
         carryover.is_place_left(plan, it, start.places[it], left)
       }
 
-      prove not is_blank(place.name)
-      prove not next.is_name_taken(place.name, except_place: id)
       next.set_place(id, Place {
         ..place,
         face: if place.face is none { none } else { face_at_end(plan, id) },
@@ -155,8 +152,6 @@ pub fn mine_at_end(plan: Plan) -> Mine {
         next.passages.get(it) == if _rest.has(it) { none } else { start.passages.get(it) }
       }
 
-      prove next.places.has(passage.a) and next.places.has(passage.b)
-      prove every _, other in next.passages { not other.joins(passage.a, passage.b) }
       next.set_passage(id, passage)
     }
 
@@ -170,16 +165,7 @@ pub fn mine_at_end(plan: Plan) -> Mine {
       }
 
       proof has_a_place_of_its_own(plan.schedule, id)
-      prove every other, it in next.machines {
-        other != id and it.name == start.machines[other].name
-      }
-
-      prove every other, it in next.places { it.name == start.places[other].name }
       prove not next.is_name_taken(machine.name, except_machine: id)
-      prove not is_blank(machine.name)
-      prove next.places.has(plan.schedule.place_of(id))
-      prove next.is_heading(plan.schedule.place_of(id))
-        == start.is_heading(plan.schedule.place_of(id))
       prove if next.is_heading(plan.schedule.place_of(id)) {
         every _, other in next.machines { other.place != plan.schedule.place_of(id) }
       }

@@ -35,10 +35,6 @@ pub proof fn has_a_place_of_its_own(schedule: Schedule, machine: MachineId) {
       other == machine or safety.place_after(schedule.mine, schedule.steps, other) != place
     }
   }
-
-  if schedule.steps.find_last_where(step => step.machine == machine) is some(at) {
-    prove safety.is_possible(schedule.mine, schedule.steps[..at], schedule.steps[at])
-  }
 }
 
 pub fn Schedule.machine_at(self, place: PlaceId) -> MachineId? {
@@ -147,8 +143,6 @@ fn Schedule.add(edit self, step: Step) {
     safety.place_after(@mine, @steps, machine)
       == if machine == step.machine { step.to } else { safety.place_after(@mine, before, machine) }
   }
-
-  prove safety.has_room(@mine, @steps)
 }
 
 // Sends the machine along a passage as soon as it safely can go. Returns false if the passage is

@@ -63,7 +63,6 @@ pub proof fn every_ton_is_counted_once(
 
   steps = plan.schedule.steps
   counted_once_so_far(plan, heading, found, steps.size)
-  prove steps[..steps.size] == steps
   prove carryover.is_face_left(found, steps, heading, plan.minutes, left)
   prove already_cut(left) == part_cut(found, steps, heading, plan.minutes)
 }
@@ -74,6 +73,7 @@ spec fn part_cut(found: Face, steps: [Step], heading: PlaceId, minute: Int) -> I
   if job.action == :work(:cut) and job.end > minute { yielded(found, job.end - minute) } else { 0 }
 }
 
+// The same, by induction on the plan's first `count` steps.
 proof fn counted_once_so_far(plan: Plan, heading: PlaceId, found: Face, count: Int) {
   require plan.schedule.mine.face(heading) == found and 0 <= count <= plan.schedule.steps.size
 
@@ -86,12 +86,13 @@ proof fn counted_once_so_far(plan: Plan, heading: PlaceId, found: Face, count: I
   if count == 0 { return }
   counted_once_so_far(plan, heading, found, count - 1)
   (earlier, newest) = (plan.schedule.steps[..count - 1], plan.schedule.steps[count - 1])
-  prove steps == earlier + [newest]
   prove safety.is_possible(plan.schedule.mine, earlier, newest)
   prove yielded(found, 0) == found.tons and yielded(found, found.lengths.cut) == 0
   if newest.is_job_at(heading)
       and earlier.find_last_where(step => step.is_job_at(heading)) is some(at) {
     prove safety.keeps_clear(plan.schedule.mine, earlier[at], newest)
+
+    // The heading's job before this one ended within the shift, so it left no cut unfinished.
     prove part_cut(found, earlier, heading, plan.minutes) == 0
   }
 
