@@ -1,7 +1,7 @@
 import json
 import test_tabs { BrowserTab, css, role }
 import ../opening { enter, open_setup }
-import ../rules/small_mine { bolter, miner, north, sheet_of, south }
+import ../rules/small_mine { bolter, main_road, miner, north, sheet_of, south, with_width }
 
 with test_tabs
 
@@ -55,6 +55,16 @@ test "a name that another tab has just used is turned down, though this one hasn
   enter(tab, "Name", "Crosscut")
   expect tab.is_visible("Something else is already called Crosscut.")
     and tab.value("Name") == "Fork"
+}
+
+test "a passage that another tab has narrowed isn't widened again by a change to its length" {
+  var wide = sheet_of([])
+  wide.mine = with_width(wide.mine, main_road, :double)
+  tab = open_setup(wide)
+  pick(tab, "Shop – Fork")
+  tab.store(:local, "worksheet", json.encode(sheet_of([])), is_heard: false)
+  enter(tab, "Length in meters", "200")
+  expect tab.value("Width") == "single"
 }
 
 test "a removed heading takes its jobs with it, and a place with a machine stays" {
