@@ -1,0 +1,91 @@
+import json
+import test_tabs { BrowserTab, css, role, wait }
+import ../opening { open_with }
+import ../rules/small_mine { bolter, miner, north, sheet_of, south }
+import ../rules/worksheet { Worksheet }
+
+with test_tabs
+
+// Something that's done on the page, once a part of the layout has been picked if it needs one.
+type Gesture = press(Text) | confirm(Text, Text) | fill(Text, Text) | keys(Text, Text)
+data Change { screen: Text, picked: Text? = none, gesture: Gesture }
+
+fn on_plan(gesture: Gesture) -> Change { Change { screen: "Plan", gesture } }
+
+fn on_mine(gesture: Gesture, picked: Text? = none) -> Change {
+  Change { screen: "Mine", picked, gesture }
+}
+
+fn every_change() -> List<Change> {
+  [
+    on_plan(:press("Send Bolter to North")),
+    on_plan(:press("Extend South with Rig")),
+    on_plan(:press("Plan the rest")),
+    on_plan(:press("Cancel Secure South")),
+    on_plan(:press("Clear the plan")),
+    on_plan(:keys("Move Secure South", "space up space")),
+    on_plan(:keys("Move North", "space right space")),
+    on_mine(:fill("Starts at", "07:00")),
+    on_mine(:fill("Minutes long", "300")),
+    on_mine(:fill("Name of North", "East")),
+    on_mine(:fill("Minutes to cut North", "90")),
+    on_mine(:fill("Tons from a cut of North", "900")),
+    on_mine(:fill("First job at North", "extend")),
+    on_mine(:fill("Minutes already done at North", "5")),
+    on_mine(:fill("Name of Rig", "Bertha")),
+    on_mine(:fill("Where Rig starts", "Fork")),
+    on_mine(:fill("Speed of Rig", "5")),
+    on_mine(:fill("Minutes that Rig is out", "5")),
+    on_mine(:press("Remove Rig")),
+    on_mine(:press("Add a miner")),
+    on_mine(:keys(role(:button, "Fork"), "up")),
+    on_mine(:fill("Name", "Crosscut"), picked: "Fork"),
+    on_mine(:press("Add a heading from here"), picked: "Fork"),
+    on_mine(:press("Add a junction from here"), picked: "Fork"),
+    on_mine(:press("Remove Fork"), picked: "Fork"),
+    on_mine(:fill("Length in meters", "200"), picked: "Shop – Fork"),
+    on_mine(:fill("Width", "double"), picked: "Shop – Fork"),
+    on_mine(:press("Remove this passage"), picked: "Shop – Fork"),
+    Change { screen: "Handover", gesture: :confirm("Start the next shift", "Start the shift") },
+  ]
+}
+
+fn make(tab: BrowserTab, gesture: Gesture) {
+  match gesture {
+    :press(button) => tab.click(button)
+    :confirm(button, answer) => {
+      tab.click(button)
+      tab.click(answer)
+    }
+    :fill(field, text) => {
+      tab.type(field, text)
+      tab.focus("Save to a file")
+    }
+    :keys(target, keys) => {
+      tab.focus(target)
+      for key in keys.words() { tab.press(key) }
+    }
+  }
+
+  wait(1s)
+}
+
+test "a change is saved only from a page that shows the newest save, or else the planner is told" {
+  set_time_limit(120s)
+  changes = every_change()
+  change = changes[each(0..changes.size)]
+  shown = sheet_of([(miner, north), (bolter, south)], minutes: 120)
+  tab = open_with(shown)
+  tab.click(change.screen)
+  if change.picked is some(part) { tab.press_in(role(:button, part), "enter") }
+
+  newer = json.encode(Worksheet { ..shown, card_order: [south] })
+  tab.store(:local, "worksheet", newer, is_heard: false)
+  make(tab, change.gesture)
+  expect tab.stored(:local, "worksheet") == newer
+  expect tab.has_text(css("body"), "because the plan was changed")
+
+  // The page has caught up now, so the same thing works the second time.
+  make(tab, change.gesture)
+  expect tab.stored(:local, "worksheet") != newer
+}
