@@ -33,11 +33,11 @@ test "two tabs that give orders in turn keep both" {
   expect first.texts(css(".what strong")) == ["Cut North", "Secure South"]
 }
 
-test "an order from a tab that hasn't yet heard of a change is judged against the newer plan" {
+test "an order from a tab that hasn't yet heard of a change is turned down" {
   tab = open_with(sheet_of([]))
   tab.store(:local, "worksheet", json.encode(sheet_of([(miner, north)])), is_heard: false)
   tab.click("Send Miner to North")
-  expect tab.is_visible("North needs its roof secured first.")
+  expect tab.is_visible("That wasn't done, because the plan was changed in another tab.")
   expect tab.texts(css(".what strong")) == ["Cut North"]
 }
 

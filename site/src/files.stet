@@ -13,7 +13,7 @@ import ./rules/worksheet { Worksheet }
 import ./state/desk
 import ./state/playback
 
-// Returns false if the planner would rather keep what's there.
+// Returns false if what's there is kept.
 fn replace_sheet(question: Str, take sheet: Worksheet) -> Bool {
   is_sure = await dialog.confirm(
     question,
@@ -23,7 +23,7 @@ fn replace_sheet(question: Str, take sheet: Worksheet) -> Bool {
   if not is_sure { return false }
 
   sheet.drop_unknown_orders()
-  desk.change(it => it = copy sheet)
+  if not desk.change(it => it = copy sheet) { return false }
   playback.go_to(0)
   true
 }

@@ -85,6 +85,15 @@ test "a file's orders for a machine that it doesn't have are dropped" {
     and tab.count(css(".alert")) == 0
 }
 
+test "a page that's behind another tab doesn't replace a plan that it never showed" {
+  tab = open_with(sheet_of([]))
+  tab.store(:local, "worksheet", json.encode(sheet_of([(miner, north)])), is_heard: false)
+  tab.click("New")
+  tab.click("An empty mine")
+  tab.click("Replace")
+  expect tab.texts(css(".what strong")) == ["Cut North"]
+}
+
 test "the example can be loaded again" {
   tab = open_with(sheet_of([]))
   tab.click("New")

@@ -17,8 +17,7 @@ pub view HandoverScreen(on.next_shift) {
     )
 
     // Another tab may have started it while the question was open.
-    if not is_sure or not desk.is_still(sheet) { return }
-    desk.change(it => it = sheet.next_shift())
+    if not is_sure or not desk.change_from(sheet, it => it = sheet.next_shift()) { return }
     playback.go_to(0)
     await on.next_shift()
   }

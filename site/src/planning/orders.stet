@@ -13,14 +13,7 @@ fn title(entry: Entry) -> Text {
   "{verb} {place_name(desk.mine, entry.order.heading)}"
 }
 
-// A job is known by its position, which another tab's change may have given to some other job.
-fn is_list_current() -> Bool {
-  shown = copy desk.sheet
-  desk.is_still(shown)
-}
-
 fn reorder(from: Int, to: Int) {
-  if not is_list_current() { return }
   desk.change(sheet => sheet.move_order(from, to)) catch stall {
     toasts.show(
       "That order wouldn't work. {explain(desk.mine, stall.order, stall.refusal)}",
@@ -30,10 +23,9 @@ fn reorder(from: Int, to: Int) {
 }
 
 fn cancel(entry: Entry) {
-  if not is_list_current() { return }
   at = desk.replay.entries.find(entry) else return
   count_before = desk.sheet.orders.size
-  desk.change(sheet => sheet.cancel_order(at))
+  if not desk.change(sheet => sheet.cancel_order(at)) { return }
   later = count_before - desk.sheet.orders.size - 1
   if later > 0 {
     toasts.show(

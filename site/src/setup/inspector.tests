@@ -53,6 +53,9 @@ test "a name that another tab has just used is turned down, though this one hasn
   newer = json.encode(sheet_of([])).replace("South", "Crosscut")
   tab.store(:local, "worksheet", newer, is_heard: false)
   enter(tab, "Name", "Crosscut")
+  expect tab.is_visible("That wasn't done, because the plan was changed in another tab.")
+    and tab.value("Name") == "Fork"
+  enter(tab, "Name", "Crosscut")
   expect tab.is_visible("Something else is already called Crosscut.")
     and tab.value("Name") == "Fork"
 }

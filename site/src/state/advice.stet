@@ -51,7 +51,7 @@ pub action plan_the_rest() {
     }
   }
 
-  desk.change(it => it.orders.extend(@proposed))
+  if not desk.change_from(sheet, it => it.orders.extend(@proposed)) { return }
   toasts.show(
     "Added {@proposed.size.with_noun("job", "jobs")}, for {outcome.tons(plan).with_commas()} t in all.",
     kind: :success,

@@ -1,6 +1,7 @@
 // The worksheet that's open, which is saved in the browser, and the plan that it comes to.
 import storage
 import extra/undo
+import widgets/toasts
 import ../rules/example
 import ../rules/outcome
 import ../rules/worksheet { Worksheet }
@@ -28,13 +29,29 @@ pub fn is_still(seen: Worksheet) -> Bool {
 }
 
 // Makes a change as one step of Undo. If it fails, nothing is saved.
-pub fn change<E>(make_change: fn(edit Worksheet) fails E) fails E {
-  @saved.read_again()
+//
+// A handler's values and ids come from the worksheet that the planner had `seen`, and may mean
+// something else in a newer one. So if there's a newer one, this says so and returns false.
+pub fn change_from<E>(seen: Worksheet, make_change: fn(edit Worksheet) fails E) -> Bool fails E {
+  if not is_still(seen) {
+    toasts.show("That wasn't done, because the plan was changed in another tab.", kind: :warning)
+    return false
+  }
+
   var next = copy @sheet
   make_change(edit next)
-  if next == @sheet { return }
-  @history.record(@sheet)
-  @saved.set(next)
+  if next != @sheet {
+    @history.record(@sheet)
+    @saved.set(next)
+  }
+
+  true
+}
+
+// The same, for the worksheet that the page is showing.
+pub fn change<E>(make_change: fn(edit Worksheet) fails E) -> ignorable Bool fails E {
+  shown = copy @sheet
+  change_from(shown, make_change)
 }
 
 pub fn step_back() {

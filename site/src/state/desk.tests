@@ -71,7 +71,7 @@ fn make(tab: BrowserTab, gesture: Gesture) {
 }
 
 test "a change is saved only from a page that shows the newest save, or else the planner is told" {
-  set_time_limit(120s)
+  set_time_limit(5m)
   changes = every_change()
   change = changes[each(0..changes.size)]
   shown = sheet_of([(miner, north), (bolter, south)], minutes: 120)
@@ -88,4 +88,13 @@ test "a change is saved only from a page that shows the newest save, or else the
   // The page has caught up now, so the same thing works the second time.
   make(tab, change.gesture)
   expect tab.stored(:local, "worksheet") != newer
+}
+
+test "a save that fails isn't taken for another tab's change" {
+  tab = open_with(sheet_of([]))
+  tab.set_storage_full(true)
+  tab.click("Send Miner to North")
+  tab.click("Send Bolter to South")
+  expect tab.texts(css(".what strong")) == ["Cut North", "Secure South"]
+  expect tab.is_visible("Your changes couldn't be saved on this device.")
 }

@@ -8,15 +8,15 @@ import ./playback
 
 // A dragged card also takes a new place on the board, in the same step of Undo.
 pub fn send(order: Order, card_order: [PlaceId]? = none) {
-  desk.change(sheet => {
-    // This is the newest worksheet, which another tab may have changed since the page was drawn.
-    _ = sheet.replay().plan.adding(order)
+  is_sent = desk.change(sheet => {
+    _ = desk.plan.adding(order)
     sheet.orders.push(order)
     if card_order is some(cards) { sheet.card_order = cards.list() }
   }) catch refusal {
     return toasts.show(wording.explain(desk.mine, order, refusal), kind: :warning)
   }
 
+  if not is_sent { return }
   assignment = desk.plan.last_assignment()
   playback.show_journey(assignment.sets_off_at(), assignment.job.start)
 }
