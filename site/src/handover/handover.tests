@@ -108,6 +108,17 @@ test "a printout has the sheet, and none of the page's buttons" {
   expect not tab.is_visible("Print") and not tab.is_visible("Undo")
 }
 
+test "a long name with no spaces doesn't push the printout off the paper" {
+  var sheet = sheet_of([(miner, north)])
+  name: mine.Name = "Panel_7_South_West_Crosscut_14_Entry_3_Left"
+  sheet.mine.set_place(north, Place { ..sheet.mine.places[north], name })
+  tab = open_with(sheet)
+  tab.click("Handover")
+  tab.resize(680, 1000)
+  tab.set_printing(true)
+  expect not tab.overflows_horizontally(css("html, .run-sheet"))
+}
+
 test "the next shift picks up the unfinished jobs, once the planner has agreed" {
   tab = open_handover()
   tab.click("Plan")

@@ -61,6 +61,16 @@ test "a drop sends the machine that can start soonest" {
   expect tab.is_visible("Cutting until 07:03")
 }
 
+test "a card's buttons show the whole of each machine's name" {
+  var sheet = sheet_of([])
+  first = Machine { ..sheet.mine.machines[miner], name: "Continuous miner 1" }
+  sheet.mine.set_machine(miner, first)
+  sheet.mine.set_machine(MachineId(9), Machine { ..first, name: "Continuous miner 2" })
+  tab = open_with(sheet)
+  expect tab.texts(css(".offer span"))[..2] == ["Continuous miner 1", "Continuous miner 2"]
+  expect not tab.overflows_horizontally(css(".offer, .offer span"))
+}
+
 test "a drop is refused when the mine has no machine for the job" {
   var sheet = sheet_of([])
   sheet.mine.remove_machine(bolter)
