@@ -1,7 +1,11 @@
 import json
-import test_tabs { css, open_tab }
+import test_tabs { BrowserTab, css, open_tab, role }
 import ./opening { open_with }
+import ./rules/example
+import ./rules/mine { Machine, Place }
+import ./rules/shift { Shift }
 import ./rules/small_mine { bolter, miner, north, sheet_of, south }
+import ./rules/worksheet { Worksheet }
 
 with test_tabs
 
@@ -48,6 +52,51 @@ test "every screen fits a phone" {
     tab.click(screen)
     expect not tab.overflows_horizontally(css("html"))
   }
+}
+
+// The example, with each name made of the stem and then the number that tells it from the others.
+fn named_after(stem: Str) -> Worksheet {
+  var sheet = example.panel()
+  for id, place in copy sheet.mine.places {
+    sheet.mine.set_place(id, Place { ..place, name: "{stem}{10 + Int(id)}" })
+  }
+
+  for id, machine in copy sheet.mine.machines {
+    sheet.mine.set_machine(id, Machine { ..machine, name: "{stem}{Int(id)}" })
+  }
+
+  Worksheet { ..sheet, shift: Shift { ..sheet.shift, minutes: 180 } }
+}
+
+// This leaves out fields and tables, which scroll, and the labels on the map and on the bars.
+fn expect_all_text_shows(tab: BrowserTab) {
+  for tag in ["h2", "h3", "h4", "p", "li", "span", "button"] {
+    expect not tab.overflows_horizontally(css("html, {tag}:not(.tracks *, th *, .sr-only)"))
+  }
+}
+
+test "no name in a card, a list or a button is cut off, on any screen or on paper" {
+  set_time_limit(5m)
+  stem = each("Service rig ", "Panel 7 south west crosscut 14 entry number ", "W".repeat(58))
+  tab = open_with(named_after(stem))
+  for width in [390, 1024, 1280] {
+    tab.resize(width, 800)
+    tab.click("Plan")
+    for rows in ["Machines", "Headings", "Narrow passages"] {
+      tab.click(rows)
+      expect_all_text_shows(tab)
+    }
+
+    tab.click("Mine")
+    tab.press_in(role(:button, "{stem}11"), "enter")
+    expect_all_text_shows(tab)
+    tab.click("Handover")
+    expect_all_text_shows(tab)
+  }
+
+  tab.resize(680, 1000)
+  tab.set_printing(true)
+  expect_all_text_shows(tab)
 }
 
 test "clicking and typing at random breaks nothing" {
