@@ -56,7 +56,7 @@ pub view FacesTable() {
   >
     view cell(row, field) {
       match field {
-        "heading" => <strong>{row.heading}</strong>
+        "heading" => <strong class="name">{row.heading}</strong>
         "tons" => "{row.tons.with_commas()} t"
         "due" => <span class="due">
           <StageChip stage={row.due}/>
@@ -67,7 +67,7 @@ pub view FacesTable() {
           }
         </span>
         "ready" => if row.due == :cut { "{row.ready.with_commas()} t" } else { "–" }
-        else => "{row.machine}"
+        else => <span class="name">{row.machine}</span>
       }
     }
   </data_table.Table>

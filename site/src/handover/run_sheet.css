@@ -1,4 +1,4 @@
-.run-sheet { break-inside: avoid }
+.run-sheet { break-inside: avoid; overflow-wrap: anywhere }
 h4 { display: flex; align-items: center; gap: 0.5rem; margin: 0 0 0.4rem; font-size: 1rem }
 ol { margin: 0; padding: 0; list-style: none }
 li { display: flex; gap: 0.75rem; margin: 0; padding: 0.1rem 0.3rem; border-top: 1px solid var(--border); font-size: 0.93em }

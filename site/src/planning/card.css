@@ -20,7 +20,7 @@ h3 small { flex: none; color: var(--muted-foreground); font-weight: 400 }
   font-size: 0.9rem;
 }
 
-.offer span { overflow: hidden; text-overflow: ellipsis }
+.offer span { overflow-wrap: anywhere; text-align: start; white-space: normal }
 .offer small { color: inherit; font-weight: 400 }
 .offer:hover { background: var(--stage); color: var(--on-stage) }
 .offer.stalled { background: var(--well); color: var(--muted-foreground) }

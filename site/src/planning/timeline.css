@@ -1,8 +1,18 @@
-.chart { --row: 2rem; --axis: 1.4rem; display: grid; grid-template-columns: fit-content(34%) minmax(0, 1fr); gap: 0.6rem }
-.names { display: grid; grid-auto-rows: var(--row); align-items: center; padding-top: var(--axis); font-size: 0.93rem }
-.names span { overflow: hidden; text-overflow: ellipsis; white-space: nowrap }
-.tracks { position: relative; overflow: hidden; padding-top: var(--axis); cursor: pointer; container-type: inline-size }
-.track { position: relative; height: var(--row); border-top: 1px solid var(--border) }
+.chart {
+  display: grid;
+  grid-template: 1.4rem / fit-content(34%) minmax(0, 1fr);
+  grid-auto-rows: minmax(2rem, auto);
+  column-gap: 0.6rem;
+}
+
+/* The two columns share their rows, so a track grows with a name that wraps. The first row is the hours'. */
+.names, .tracks { display: grid; grid-template-rows: subgrid }
+.names::before, .tracks::before { content: "" }
+.names { align-items: center; font-size: 0.93rem }
+.names span { padding-block: 0.15rem; line-height: 1.15; overflow-wrap: anywhere }
+.tracks { position: relative; overflow: hidden; cursor: pointer }
+.track { position: relative; border-top: 1px solid var(--border) }
+.hours { position: absolute; inset: 0; container-type: inline-size }
 
 .hours span {
   position: absolute;

@@ -35,11 +35,12 @@ pub view Timeline() {
     </header>
     <tabs.Panel id="lanes">
       <div class="chart">
-        <div class="names">
+        <div class="names" style.grid-row="span {1 + @shown.size}">
           for at, lane in @shown key at { <span>{lane.name}</span> }
         </div>
         <div
           class="tracks"
+          style.grid-row="span {1 + @shown.size}"
           role="presentation"
           on.click={playback.go_to(
             (event.x / max(event.width, 1.0) * F64(desk.shift.minutes)).round().to_int_clamped()
