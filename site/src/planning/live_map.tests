@@ -1,6 +1,7 @@
 import test_tabs { css, wait }
 import ../opening { open_with }
-import ../rules/small_mine { bolter, miner, north, sheet_of, south }
+import ../rules/mine { Machine }
+import ../rules/small_mine { bolter, miner, north, rig, sheet_of, south }
 
 with test_tabs
 
@@ -10,6 +11,15 @@ test "the map shows each place, passage and machine" {
   expect tab.texts(css(".place .state")) == ["to cut", "to secure"]
   expect tab.texts(css(".tunnel")) == ["100 m", "50 m", "100 m"]
   expect tab.texts(css(".machine")) == ["M", "B", "R"]
+}
+
+test "a machine's mark has its whole fleet number" {
+  var sheet = sheet_of([])
+  for (id, name) in [(miner, "CM1"), (bolter, "CM-02"), (rig, "Rig 201")] {
+    sheet.mine.set_machine(id, Machine { ..sheet.mine.machines[id], name })
+  }
+
+  expect open_with(sheet).texts(css(".machine")) == ["C1", "C02", "R201"]
 }
 
 test "the slider puts each machine where it will be at that minute" {
