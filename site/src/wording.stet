@@ -75,3 +75,8 @@ fn first_letter(word: Str) -> Text {
 
 expect ["Service rig 2", "big Bertha", "Rig 12", "Ätna"].map(name => initials(name))
   == ["S2", "BB", "R12", "Ä"]
+
+test "names that differ in the number at their end have different initials" (one: u16, other: u16) {
+  stem = each("", "CM", "CM-", "Miner ", "Service rig ", "Panel 7 north ", "Ätna #")
+  expect (initials("{stem}{one}") == initials("{stem}{other}")) == (one == other)
+}
