@@ -56,16 +56,11 @@ pub fn passage_name(mine: Mine, passage: Passage) -> Text {
 
 // "Big Bertha" is BB. A number at the end is kept, since it's what tells two machines apart.
 pub fn initials(name: Str) -> Text {
-  words = name.words().list()
-  first = first_letter(words.first() else return "")
-  if words.size == 1 { return first }
-  last = words[words.size - 1]
-  first
-    + if last.to_int() is some(number) and 0 <= number < 100 {
-      "{number}"
-    } else {
-      first_letter(last)
-    }
+  number_at = (name.bytes.find_last_where(byte => not byte.is_digit()) else -1) + 1
+  (words, number) = (name[..number_at].words().list(), name[number_at..])
+  first = first_letter(words.first() else return number)
+  if words.size == 1 or not number.is_empty() { return first + number }
+  first + first_letter(words[words.size - 1])
 }
 
 fn first_letter(word: Str) -> Text {

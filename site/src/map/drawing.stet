@@ -103,6 +103,8 @@ pub view MachineMark(schedule: Schedule, id: MachineId, minute: F64) {
   live state = snapshot.machine_state(schedule, id, minute.floor().to_int_clamped())
   live here = position(schedule.mine, @state, minute)
   live aside = offset(schedule, id, minute.floor().to_int_clamped())
+  live label = initials(@machine.name)
+  live half_width = max(19, 4 + 5 * @label.char_count())
 
   <g
     class="machine"
@@ -112,8 +114,8 @@ pub view MachineMark(schedule: Schedule, id: MachineId, minute: F64) {
     transform="translate({@here.x} {@here.y})"
   >
     <g class="aside" style.translate="{@aside.x}px {@aside.y}px">
-      <rect x="-19" y="-14" width="38" height="28" rx="8"/>
-      <text y="6">{initials(@machine.name)}</text>
+      <rect x={-@half_width} y="-14" width={2 * @half_width} height="28" rx="8"/>
+      <text y="6">{@label}</text>
     </g>
   </g>
 }
