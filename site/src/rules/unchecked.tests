@@ -35,3 +35,11 @@ test "mending numbers a name that's blank or taken, and keeps the first of two p
   expect mended.places.values().map(it => it.name) == ["Shop", "Unnamed (2)", "North", "north (2)"]
   expect mended.machines[miner].name == "North (3)" and mended.passages == small_mine().passages
 }
+
+test "mending doesn't give one heading the name that another already has" {
+  var saved = unchecked_of(small_mine())
+  saved.places[fork].name = "North"
+  saved.places[south].name = "North (2)"
+  expect saved.mended().places.values().map(it => it.name)
+    == ["Shop", "North", "North (3)", "North (2)"]
+}
