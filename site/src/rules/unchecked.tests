@@ -43,3 +43,29 @@ test "mending doesn't give one heading the name that another already has" {
   expect saved.mended().places.values().map(it => it.name)
     == ["Shop", "North", "North (3)", "North (2)"]
 }
+
+table Sample | text: Str {
+  plain      | "North"
+  alike      | " north"
+  second     | "North (2)"
+  third      | "north (3)"
+  twice      | "North (2) (2)"
+  blank      | " "
+  unnamed    | "Unnamed (2)"
+}
+
+test "after mending, a name that was saved still means the first thing that had it" (
+  samples: [Sample; 7],
+) {
+  var saved = unchecked_of(small_mine())
+  for at, id in saved.places.keys() { saved.places[id].name = samples[at].text }
+  for at, id in saved.machines.keys() { saved.machines[id].name = samples[4 + at].text }
+
+  mended = saved.mended()
+  after = mended.places.values().map(it => it.name) + mended.machines.values().map(it => it.name)
+  for sample in samples {
+    if names.is_blank(sample.text) { continue }
+    expect after.find_where(name => names.are_alike(name, sample.text))
+      == samples.find_where(other => names.are_alike(other.text, sample.text))
+  }
+}
