@@ -37,7 +37,7 @@ pub fn UncheckedMine.mended(self) -> Mine {
 
   var built = Mine()
   for id, place in @places {
-    built.set_place(id, Place { ..place, name: usable(built, place.name) }) catch _ { continue }
+    built.set_place(id, Place { ..place, name: @usable(built, place.name) }) catch _ { continue }
   }
 
   for id, passage in @passages {
@@ -45,7 +45,7 @@ pub fn UncheckedMine.mended(self) -> Mine {
   }
 
   for id, machine in @machines {
-    built.set_machine(id, Machine { ..machine, name: usable(built, machine.name) }) catch _ {
+    built.set_machine(id, Machine { ..machine, name: @usable(built, machine.name) }) catch _ {
       continue
     }
   }
@@ -53,14 +53,20 @@ pub fn UncheckedMine.mended(self) -> Mine {
   built
 }
 
-fn usable(built: Mine, name: Name) -> Name {
+fn UncheckedMine.has_name(self, name: Str) -> Bool {
+  @places.any((_, place) => names.are_alike(place.name, name))
+    or @machines.any((_, machine) => names.are_alike(machine.name, name))
+}
+
+// A numbered name mustn't be one that was saved, since crews know something else by that.
+fn UncheckedMine.usable(self, built: Mine, name: Name) -> Name {
   if not names.is_blank(name) and not built.is_name_taken(name) { return name }
 
   // One of these numbers has to be free, and the stem leaves room for it in a Name.
   stem = if names.is_blank(name) { "Unnamed" } else { name.first_bytes(36) }
-  for number in 2..=2 + built.places.size + built.machines.size {
+  for number in 2..=2 + 2 * (@places.size + @machines.size) {
     numbered = Name.of("{stem} ({number})") else continue
-    if not built.is_name_taken(numbered) { return numbered }
+    if not built.is_name_taken(numbered) and not @has_name(numbered) { return numbered }
   }
 
   name
