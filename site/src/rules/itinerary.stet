@@ -23,6 +23,10 @@ pub fn Leg.end(self) -> Int {
 }
 
 pub fn itinerary(schedule: Schedule, machine: MachineId) -> List<Leg> {
+  // Crews work from this and not from the Schedule, so it's only safe if it has the same steps.
+  claim result.flat_map(leg => if leg is :doing(step) { [step] } else { [] })
+    == schedule.steps.filter(step => step.machine == machine)
+
   var legs = List<Leg>(), free_at: Int = schedule.mine.machines[machine].delay
   for step in schedule.steps {
     if step.machine != machine { continue }
