@@ -1,6 +1,7 @@
 import json
 import test_tabs { BrowserTab, css }
 import ../opening { open_with }
+import ../rules/bent_mine { bent_mine, crossing }
 import ../rules/cycle { Face, JobLengths, Stage }
 import ../rules/mine { Machine, Place }
 import ../rules/plan { ShiftMinutes }
@@ -62,6 +63,24 @@ test "a run sheet has every wait, drive and job, and where the machine is left" 
     == ["06:15–07:15 Cut North into the next shift"]
   expect tab.texts(css(".run-sheet p"))
     == ["Ends the shift at North.", "Ends the shift at Fork.", "Ends the shift at South."]
+}
+
+test "a machine waits short of a bend for one that's coming the other way" {
+  tab = open_with(crossing(bent_mine()))
+  tab.click("Handover")
+  expect tab.texts(css(".run-sheet:nth-child(1) li")) == [
+    "06:00–06:10 Drive from East to Corner narrow",
+    "06:10–06:20 Drive from Corner to West narrow",
+    "06:20–06:25 Drive from West to W1 narrow",
+    "06:25–07:25 Cut W1",
+  ]
+  expect tab.texts(css(".run-sheet:nth-child(2) li")) == [
+    "06:00–06:20 Wait at West for Miner",
+    "06:20–06:30 Drive from West to Corner narrow",
+    "06:30–06:40 Drive from Corner to East narrow",
+    "06:40–06:45 Drive from East to E1 narrow",
+    "06:45–07:15 Secure E1",
+  ]
 }
 
 test "a run sheet begins with the time that its machine is out of service, on paper too" {
