@@ -110,6 +110,22 @@ pub fn Mine.headings(self) -> List<PlaceId> {
 
 pub fn Mine.junctions(self) -> List<PlaceId> { @places.keys().filter(id => not @is_heading(id)) }
 
+pub fn Mine.passages_at(self, place: PlaceId) -> List<PassageId> {
+  claim every id: PassageId {
+    result.has(id) == (@passages.get(id) is some(it) and (it.a == place or it.b == place))
+  }
+
+  @passages.keys().filter(id => @passages[id].touches(place))
+}
+
+// A bend is only a corner in a narrow road, so machines can't wait or pass there. A third passage
+// gives room to pull aside, even if it's closed.
+pub fn Mine.is_bend(self, id: PlaceId) -> Bool {
+  place = @places.get(id) else return false
+  own = @passages_at(id)
+  place.face is none and own.size == 2 and own.all(passage => @passages[passage].width == :single)
+}
+
 pub fn Mine.machines_for(self, stage: Stage) -> List<MachineId> {
   @machines.keys().filter(id => @machines[id].stage == stage)
 }

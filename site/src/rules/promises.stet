@@ -156,6 +156,57 @@ pub proof fn no_meeting_head_on(
     and is_under_way(schedule.steps[other], minute))
 }
 
+// The same goes for a stretch, however many bends it has.
+pub proof fn no_meeting_in_a_stretch(
+  schedule: Schedule,
+  passage: PassageId,
+  further: PassageId,
+  one: Int,
+  other: Int,
+  minute: Int,
+) {
+  require 0 <= one < other < schedule.steps.size
+  require schedule.mine.passages.get(further)?.width == :single
+  require safety.are_in_one_stretch(schedule.mine, passage, further)
+  require schedule.steps[one].action == :drive(passage)
+    and schedule.steps[other].action == :drive(further)
+  claim not (is_under_way(schedule.steps[one], minute)
+    and is_under_way(schedule.steps[other], minute))
+}
+
+// A machine that reaches a bend drives on in the same minute. So once it has entered a stretch, it
+// has a drive under way there until it leaves.
+pub proof fn no_halt_at_a_bend(plan: Plan, arrival: Int) {
+  require 0 <= arrival < plan.schedule.steps.size
+  require plan.schedule.mine.is_bend(plan.schedule.steps[arrival].to)
+
+  spec steps = plan.schedule.steps
+  claim any next in arrival + 1..steps.size {
+    steps[next].machine == steps[arrival].machine
+      and steps[next].action is :drive(_)
+      and steps[next].from == steps[arrival].to
+      and steps[next].start == steps[arrival].end
+  }
+}
+
+// Nobody drives in a stretch while a machine that began the shift at one of its bends is still
+// standing there.
+pub proof fn no_meeting_at_a_bend(
+  schedule: Schedule,
+  parked: MachineId,
+  passage: PassageId,
+  further: PassageId,
+  at: Int,
+) {
+  require 0 <= at < schedule.steps.size and schedule.mine.machines.has(parked)
+  require safety.is_bend_of(schedule.mine, schedule.mine.machines[parked].place, passage)
+  require safety.are_in_one_stretch(schedule.mine, passage, further)
+  require schedule.steps[at].action == :drive(further) and schedule.steps[at].machine != parked
+  claim any step in schedule.steps[..at] {
+    step.machine == parked and step.end <= schedule.steps[at].start
+  }
+}
+
 // Nor does a machine meet one that's standing at the end of a passage. Whichever was in the heading
 // before has finished driving out by the time that the next starts in.
 pub proof fn no_meeting_at_a_face(schedule: Schedule, entry: Int, other: MachineId) {

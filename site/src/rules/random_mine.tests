@@ -50,12 +50,21 @@ pub fn random_mine(seed: u32) -> Mine {
     }
   }
 
+  // A few passages get a corner, which is a bend if they're single-width.
+  for number in places..places + dice.below(4) {
+    id = copy built.passages.key_at(dice.below(built.passages.size))
+    (passage, corner) = (copy built.passages[id], PlaceId(number))
+    built.set_place(corner, Place { name: "Place {number}", spot: Spot { x: 0, y: 0 } })
+    built.set_passage(id, Passage { ..passage, b: corner })
+    built.set_passage(PassageId(100 + number), Passage { ..passage, a: corner, meters: 1 + dice.below(100) })
+  }
+
   for number in 0..3 + dice.below(4) {
     machine = Machine {
       name: "Machine {number}",
       stage: Stage.all[number % 3],
       speed: 5 + dice.below(30),
-      place: PlaceId(dice.below(places)),
+      place: PlaceId(dice.below(if dice.below(3) == 0 { built.places.size } else { places })),
       delay: dice.below(2) * dice.below(40),
     }
 
@@ -63,6 +72,38 @@ pub fn random_mine(seed: u32) -> Mine {
   }
 
   built
+}
+
+// This and `stretch_of` are plain models, which share no code with the planner.
+pub fn is_a_bend(mine: Mine, id: PlaceId) -> Bool {
+  own = mine.passages.values().filter(passage => passage.a == id or passage.b == id)
+  mine.places[id].face is none and own.map(passage => passage.width) == [:single, :single]
+}
+
+// The passage, and all those that bends join it to.
+pub fn stretch_of(mine: Mine, first: PassageId) -> List<PassageId> {
+  var found: List<PassageId> = [first], at = 0
+  while at < found.size {
+    known = mine.passages[found[at]]
+    for end in [known.a, known.b] {
+      for id, passage in mine.passages {
+        if passage.touches(end) and not found.has(id) and is_a_bend(mine, end) { found.push(id) }
+      }
+    }
+
+    at += 1
+  }
+
+  found
+}
+
+// The passages that a machine would hold by standing at this place.
+pub fn held_from(mine: Mine, place: PlaceId) -> List<PassageId> {
+  for id, passage in mine.passages {
+    if passage.touches(place) and is_a_bend(mine, place) { return stretch_of(mine, id) }
+  }
+
+  []
 }
 
 // A plan of up to `tries` orders that were picked blindly.

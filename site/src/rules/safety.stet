@@ -55,6 +55,26 @@ pub spec fn is_possible(mine: Mine, earlier: [Step], step: Step) -> Bool {
   }
 }
 
+// Each of these passages meets the next at a bend.
+pub spec fn is_chain(mine: Mine, chain: [PassageId]) -> Bool {
+  every at in 1..chain.size {
+    any bend, _ in mine.places {
+      is_bend_of(mine, bend, chain[at - 1]) and is_bend_of(mine, bend, chain[at])
+    }
+  }
+}
+
+pub spec fn is_bend_of(mine: Mine, place: PlaceId, id: PassageId) -> Bool {
+  mine.is_bend(place) and mine.passages.get(id) is some(passage) and passage.touches(place)
+}
+
+// The two are the same passage, or have only bends between them.
+pub spec fn are_in_one_stretch(mine: Mine, one: PassageId, other: PassageId) -> Bool {
+  any chain: List<PassageId> {
+    chain.first() == one and chain.last() == other and is_chain(mine, chain)
+  }
+}
+
 pub spec fn share_a_heading(mine: Mine, one: Step, other: Step) -> Bool {
   mine.is_heading(one.from) and (one.from == other.from or one.from == other.to)
     or mine.is_heading(one.to) and (one.to == other.from or one.to == other.to)
