@@ -1,5 +1,6 @@
 import test_tabs { BrowserTab, css, wait }
 import ../opening { open_with }
+import ../rules/bent_mine { bent_mine, corner, e1 }
 import ../rules/small_mine { bolter, miner, moved, north, north_road, rig, sheet_of, with_width }
 import ../rules/mine { Machine, MachineId }
 import ../rules/worksheet { Worksheet }
@@ -163,4 +164,19 @@ test "a card that's dragged across the buttons of others keeps its own preview" 
   wait(1s)
   expect tab.count(css(".route line")) == 4
   expect tab.name_of(css(".preview[data-look=job]")) == "Miner 1: Cut South 1, 08:10–09:20"
+}
+
+test "a machine that starts at a bend is named until it has been sent out of the way" {
+  tab = open_with(Worksheet { ..sheet_of([]), mine: moved(bent_mine(), miner, corner) })
+  tab.click("Send Bolter to E1")
+  expect tab.is_visible("Miner starts at a bend, and blocks the way until it has driven out.")
+  expect tab.is_disabled("Undo")
+  tab.click("Send Miner to W1")
+  tab.click("Send Bolter to E1")
+  expect tab.texts(css(".what")) == ["Cut W1 Miner, 06:15–07:15", "Secure E1 Bolter, 06:35–07:05"]
+}
+
+test "an order that was given before a machine was put at a bend is flagged with its name" {
+  tab = open_with(Worksheet { ..sheet_of([(bolter, e1)]), mine: moved(bent_mine(), miner, corner) })
+  expect tab.has_text(css(".what"), "Miner starts at a bend")
 }

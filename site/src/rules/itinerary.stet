@@ -46,11 +46,20 @@ pub fn itinerary(schedule: Schedule, machine: MachineId) -> List<Leg> {
   legs
 }
 
-// A drive that's held up starts just as another leaves its passage or its heading.
+// A drive that's held up starts just as another leaves its stretch, or else so as to start into the
+// heading at the far end just as another has left that.
 fn waited_for(schedule: Schedule, drive: Step) -> MachineId? {
-  is_entering = schedule.mine.is_heading(drive.to)
-  schedule.steps.first_where(
-    other => other.end == drive.start
-      and (other.action == drive.action or is_entering and other.touches(drive.to))
-  )?.machine
+  :drive(passage) = drive.action else return none
+  last = try schedule.steps.first_where(
+    step => step.machine == drive.machine
+      and step.start >= drive.start
+      and not schedule.stretches.has_bend_at(step.to)
+  )
+
+  is_entering = schedule.mine.is_heading(last.to)
+  schedule.steps.first_where(other => {
+    is_in_stretch = other.action is :drive(theirs) and schedule.stretches.joins(theirs, passage)
+    is_in_stretch and other.end == drive.start
+      or is_entering and other.touches(last.to) and other.end == last.start
+  })?.machine
 }

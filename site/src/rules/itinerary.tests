@@ -1,4 +1,4 @@
-import ./random_mine { random_plan }
+import ./random_mine { is_a_bend, random_plan, stretch_of }
 
 test "an itinerary has no gaps, and each wait is for another machine" (seed: u32) {
   schedule = random_plan(seed, 20).schedule
@@ -14,7 +14,7 @@ test "an itinerary has no gaps, and each wait is for another machine" (seed: u32
   }
 }
 
-test "a wait names a machine that was in the passage or the heading ahead until then" (seed: u32) {
+test "a wait names a machine that was in the stretch or the heading ahead until then" (seed: u32) {
   schedule = random_plan(seed, 20).schedule
   for id, _ in schedule.mine.machines {
     legs = itinerary(schedule, id)
@@ -22,12 +22,17 @@ test "a wait names a machine that was in the passage or the heading ahead until 
       :waiting(wait) = leg else continue
       :doing(next) = legs[at + 1] else panic("a wait leads up to a step")
       expect wait.place == next.from
-      expect schedule.steps.any(
-        step => step.machine == wait.for_machine
-          and step.end == wait.end
-          and (step.action == next.action
-            or step.from == next.to and schedule.mine.is_heading(next.to))
+      :drive(passage) = next.action else panic("only a drive is held up")
+      some(:doing(last)) = legs[at..].first_where(
+        it => it is :doing(step) and not is_a_bend(schedule.mine, step.to)
+      ) else panic("a machine leaves the stretch")
+      theirs = schedule.steps.filter(step => step.machine == wait.for_machine)
+      stretch = stretch_of(schedule.mine, passage)
+      expect theirs.any(
+        step => step.end == wait.end and step.action is :drive(it) and stretch.has(it)
       )
+        or schedule.mine.is_heading(last.to)
+          and theirs.any(step => step.end == last.start and step.from == last.to)
     }
   }
 }

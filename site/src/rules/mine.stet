@@ -20,7 +20,7 @@ pub type Delay = Int where 0 <= it <= 1440, "Enter from 0 to 1440 minutes."
 pub data Spot { x: Int, y: Int } where 0 <= x <= map_width and 0 <= y <= map_height
 
 // A place with a face is a heading, which has room for one machine. Any other is a junction, where
-// machines can wait and pass each other.
+// machines can wait and pass each other unless it's a bend.
 pub data Place { name: Name, spot: Spot, face: Face? = none }
 
 pub type Width = single | double | closed

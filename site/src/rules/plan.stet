@@ -11,7 +11,15 @@ pub type ShiftMinutes = Int where 60 <= it <= 720, "A shift lasts from 60 to 720
 // Sends a machine to do its stage of the cycle at a heading.
 pub data Order { machine: MachineId, heading: PlaceId }
 
-pub type Refusal = unknown | out_of_turn(due: Stage) | trapped(MachineId) | no_way_there | too_late
+// The machine that's `trapped` is in the heading, and the one that has `blocked` the way is at a
+// bend.
+pub type Refusal =
+  | unknown
+  | out_of_turn(due: Stage)
+  | trapped(MachineId)
+  | blocked(MachineId)
+  | no_way_there
+  | too_late
 
 // What came of one order. `making_way` is the drive out of any machine that was in the heading.
 pub data Assignment { making_way: List<Step>, journey: List<Step>, job: Step, stage: Stage }
@@ -23,6 +31,7 @@ pub type Plan { pub readonly schedule: Schedule, pub readonly minutes: ShiftMinu
   claim every step in @schedule.steps { step.start < @minutes }
   // No machine is between two places when the shift ends.
   claim every step in @schedule.steps { step.action is :work(_) or step.end < @minutes }
+  claim safety.stop_at_no_bend(@schedule.mine, @schedule.steps)
 
 pub fn Plan.new(take mine: Mine, minutes: ShiftMinutes) -> Plan {
   Plan { schedule: Schedule(mine), minutes }
@@ -62,15 +71,37 @@ pub fn Plan.adding(self, order: Order) -> Plan {
 
   var schedule = copy @schedule
   if schedule.machine_at(order.heading) is some(other) and other != order.machine {
-    way_out = routes.quickest(schedule, other, place => not schedule.mine.is_heading(place))
+    way_out = route_for(
+      schedule,
+      other,
+      place => not schedule.mine.is_heading(place) and not schedule.stretches.has_bend_at(place),
+    )
     follow(edit schedule, other, way_out else fail Refusal.trapped(other))
   }
 
-  way_in = routes.quickest(schedule, order.machine, place => place == order.heading)
+  way_in = route_for(schedule, order.machine, place => place == order.heading)
   follow(edit schedule, order.machine, way_in else fail Refusal.no_way_there)
   if schedule.work(order.machine) is none { panic("the machine is at a heading that needs it") }
-  if schedule.steps.any(step => step.start >= @minutes) { fail Refusal.too_late }
+  if schedule.steps.any(step => is_too_late(step, @minutes)) { fail Refusal.too_late }
   Plan { schedule, minutes: @minutes }
+}
+
+fn is_too_late(step: Step, minutes: Int) -> Bool {
+  step.start >= minutes or step.end >= minutes and step.action is :drive(_)
+}
+
+// Fails if there would be a route but for a machine that's parked at a bend.
+fn route_for(
+  schedule: Schedule,
+  machine: MachineId,
+  is_goal: fn(PlaceId) -> Bool,
+) -> List<PassageId>? {
+  route = routes.quickest(schedule, machine, is_goal)
+  if route is none and routes.blocker(schedule, machine, is_goal) is some(other) {
+    fail Refusal.blocked(other)
+  }
+
+  route
 }
 
 fn follow(edit schedule: Schedule, machine: MachineId, route: [PassageId]) {

@@ -1,5 +1,5 @@
 import ./mine { Machine, Passage, Place, Spot }
-import ./random_mine { random_plan }
+import ./random_mine { held_from, is_a_bend, random_plan }
 import ./small_mine {
   bolter, fork, main_road, miner, moved, north, north_road, planned, rig, shop, small_mine, south,
   with_width,
@@ -25,10 +25,18 @@ test "a heading isn't cut again until it has been secured and extended" {
   expect planned(small_mine(), [(bolter, south), (miner, south)]) fails Refusal.out_of_turn(:extend)
 }
 
+// A second road would otherwise make a bend of the Shop, where all three machines start.
+fn with_roomy_shop() -> Mine {
+  var mine = small_mine()
+  mine.set_place(PlaceId(7), Place { name: "Store", spot: Spot { x: 100, y: 100 } })
+  mine.set_passage(PassageId(7), Passage { a: shop, b: PlaceId(7), meters: 10, width: :closed })
+  mine
+}
+
 test "a machine goes the long way round only if that beats waiting" {
   meters = each(300, 400)
   bend = PlaceId(9)
-  var mine = small_mine()
+  var mine = with_roomy_shop()
   mine.set_place(bend, Place { name: "Bend", spot: Spot { x: 300, y: 400 } })
   mine.set_passage(PassageId(8), Passage { a: shop, b: bend, meters: meters / 2, width: :single })
   mine.set_passage(PassageId(9), Passage { a: bend, b: fork, meters: meters / 2, width: :single })
@@ -41,7 +49,7 @@ test "a machine goes the long way round only if that beats waiting" {
 
 test "of two routes that arrive together, the shorter is taken" {
   bend = PlaceId(9)
-  var mine = small_mine()
+  var mine = with_roomy_shop()
   mine.set_place(bend, Place { name: "Bend", spot: Spot { x: 300, y: 400 } })
   mine.set_passage(PassageId(8), Passage { a: shop, b: bend, meters: 45, width: :single })
   mine.set_passage(PassageId(9), Passage { a: bend, b: fork, meters: 45, width: :single })
@@ -89,10 +97,11 @@ test "the candidates pair each heading with the machines for its next job" {
 }
 
 // The places that open passages lead to from `origin`, going on only from junctions.
-fn within_reach(mine: Mine, origin: PlaceId) -> List<PlaceId> {
+fn within_reach(mine: Mine, origin: PlaceId, shut: [PassageId]) -> List<PlaceId> {
   var found: List<PlaceId> = [origin]
   for _ in 0..mine.places.size {
-    for _, passage in mine.passages {
+    for id, passage in mine.passages {
+      if shut.has(id) { continue }
       for (from, to) in [(passage.a, passage.b), (passage.b, passage.a)] {
         is_way_on = found.has(from) and (from == origin or mine.places[from].face is none)
         if is_way_on and passage.width != :closed and not found.has(to) { found.push(to) }
@@ -103,18 +112,45 @@ fn within_reach(mine: Mine, origin: PlaceId) -> List<PlaceId> {
   found
 }
 
+fn parked_machines(schedule: Schedule) -> List<MachineId> {
+  schedule.mine.machines.keys().filter(id => is_a_bend(schedule.mine, schedule.place_of(id)))
+}
+
+// Whether the machine could get to one of the goals, if just those that are `parked` held a
+// stretch.
+fn has_way(schedule: Schedule, machine: MachineId, goals: [PlaceId], parked: [MachineId]) -> Bool {
+  shut = parked
+    .filter(id => id != machine)
+    .flat_map(id => held_from(schedule.mine, schedule.place_of(id)))
+  within_reach(schedule.mine, schedule.place_of(machine), shut).any(place => goals.has(place))
+}
+
+// The machine that's named has to be one that makes a difference.
+fn expect_blocked(plan: Plan, order: Order, mover: MachineId, goals: [PlaceId]) {
+  parked = parked_machines(plan.schedule)
+  var count = 0
+  while has_way(plan.schedule, mover, goals, parked[..count + 1]) { count += 1 }
+  named = parked[count]
+  expect plan.adding(order) fails Refusal.blocked(named)
+}
+
 // The proofs would all hold of a plan that refused everything.
 test "an order that's in turn is only refused if there's no way, or no time" (seed: u32) {
   plan = random_plan(seed, 8)
   (schedule, mine) = (plan.schedule, plan.schedule.mine)
   longer = planned(mine, plan.assignments().map(it => (it.job.machine, it.job.to)), minutes: 720)
+  parked = parked_machines(schedule)
+  stops = mine.junctions().filter(place => not is_a_bend(mine, place))
   for order in plan.candidates() {
-    if schedule.machine_at(order.heading) is some(other)
-        and other != order.machine
-        and within_reach(mine, order.heading).all(place => mine.places[place].face is not none) {
-      expect plan.adding(order) fails Refusal.trapped(other)
-    } else if not within_reach(mine, schedule.place_of(order.machine)).has(order.heading) {
+    occupant = schedule.machine_at(order.heading) else order.machine
+    if occupant != order.machine and not has_way(schedule, occupant, stops, []) {
+      expect plan.adding(order) fails Refusal.trapped(occupant)
+    } else if occupant != order.machine and not has_way(schedule, occupant, stops, parked) {
+      expect_blocked(plan, order, occupant, stops)
+    } else if not has_way(schedule, order.machine, [order.heading], []) {
       expect plan.adding(order) fails Refusal.no_way_there
+    } else if not has_way(schedule, order.machine, [order.heading], parked) {
+      expect_blocked(plan, order, order.machine, [order.heading])
     } else if longer.adding(order).last_assignment().job.start >= plan.minutes {
       expect plan.adding(order) fails Refusal.too_late
     } else {

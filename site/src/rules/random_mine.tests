@@ -56,7 +56,11 @@ pub fn random_mine(seed: u32) -> Mine {
     (passage, corner) = (copy built.passages[id], PlaceId(number))
     built.set_place(corner, Place { name: "Place {number}", spot: Spot { x: 0, y: 0 } })
     built.set_passage(id, Passage { ..passage, b: corner })
-    built.set_passage(PassageId(100 + number), Passage { ..passage, a: corner, meters: 1 + dice.below(100) })
+    built.set_passage(PassageId(100 + number), Passage {
+      ..passage,
+      a: corner,
+      meters: 1 + dice.below(100),
+    })
   }
 
   for number in 0..3 + dice.below(4) {

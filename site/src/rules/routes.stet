@@ -15,9 +15,30 @@ pub spec fn end_of(mine: Mine, origin: PlaceId, route: [PassageId]) -> PlaceId {
   if end_of(mine, origin, route[..route.size - 1]) == passage.a { passage.b } else { passage.a }
 }
 
+// Goes on from `here` along a passage, and round any bends, to the next place that a machine can
+// stop at. There has to be one, which a ring of bends hasn't.
+fn through_stretch(
+  schedule: Schedule,
+  machine: MachineId,
+  here: PlaceId,
+  first: PassageId,
+  arrival: Arrival,
+) -> (PlaceId, Arrival)? {
+  var place = here, way = copy arrival, id = first
+  loop {
+    drive = try schedule.first_drive(machine, place, id, way.minute)
+    place = drive.to
+    way.minute = drive.end
+    way.meters += schedule.mine.passages[id].meters
+    way.passages.push(id)
+    id = schedule.stretches.onward(place, id) else return (place, way)
+  }
+}
+
 // The route that arrives first at a place which `is_goal` accepts, counting the time spent waiting
 // for narrow passages. This is Dijkstra's search, which stays exact when times depend on traffic,
-// because a machine can always wait at a junction and so never gains by getting there later.
+// because a machine can always wait at a junction and so never gains by getting there later. It
+// can't wait at a bend, so the search takes each stretch whole, and a bend is never the goal.
 pub fn quickest(
   schedule: Schedule,
   machine: MachineId,
@@ -27,24 +48,12 @@ pub fn quickest(
     is_goal(end_of(schedule.mine, schedule.place_of(machine), route))
   }
 
-  // A machine that's only looking for a junction stops at the first.
-  spec is_any_junction = every place, _ in schedule.mine.places {
-    schedule.mine.is_heading(place) or is_goal(place)
-  }
-
-  claim if result is some(route) and is_any_junction { route.size <= 1 }
-
-  origin = schedule.place_of(machine)
+  (origin, speed) = (schedule.place_of(machine), schedule.mine.machines[machine].speed)
   var reached = Map<PlaceId, Arrival>(), settled = Set<PlaceId>()
   reached[origin] = Arrival { minute: schedule.machine_free_at(machine), meters: 0, passages: [] }
 
   loop {
     invariant every place, way in reached { end_of(schedule.mine, origin, way.passages) == place }
-    invariant if is_any_junction {
-      every place, way in reached {
-        way.passages.is_empty() or way.passages.size == 1 and is_goal(place)
-      }
-    }
 
     here = copy try reached.keys().min_by(place => reached[place].rank())
     arrival = reached.swap_remove(here) else panic("the place was just found")
@@ -53,23 +62,54 @@ pub fn quickest(
 
     for id, passage in schedule.mine.passages {
       invariant every place, way in reached { end_of(schedule.mine, origin, way.passages) == place }
-      invariant if is_any_junction {
-        every place, way in reached {
-          way.passages.is_empty() or way.passages.size == 1 and is_goal(place)
-        }
-      }
 
       if not passage.touches(here) { continue }
-      there = passage.far_end(here)
-      if settled.has(there) { continue }
+      exit = schedule.run_from(here, id, speed).exit
+      if settled.has(exit) { continue }
 
       // A heading is never a way through.
-      if schedule.mine.is_heading(there) and not is_goal(there) { continue }
+      if schedule.mine.is_heading(exit) and not is_goal(exit) { continue }
 
-      drive = schedule.first_drive(machine, here, id, arrival.minute) else continue
-      meters = arrival.meters + passage.meters
-      if reached.get(there) is some(best) and best.rank() <= (drive.end, meters) { continue }
-      reached[there] = Arrival { minute: drive.end, meters, passages: arrival.passages + [id] }
+      (there, way) = through_stretch(schedule, machine, here, id, arrival) else continue
+      if reached.get(there) is some(best) and best.rank() <= way.rank() { continue }
+      reached[there] = way
     }
   }
+}
+
+// Whether open passages lead to a goal, keeping out of the stretches that have these bends.
+fn is_within_reach(
+  schedule: Schedule,
+  origin: PlaceId,
+  is_goal: fn(PlaceId) -> Bool,
+  shut: [PlaceId],
+) -> Bool {
+  var ahead: List<PlaceId> = [origin], seen = Set.of([origin])
+  while ahead.pop() is some(here) {
+    for id, passage in schedule.mine.passages {
+      if passage.width == :closed or not passage.touches(here) { continue }
+      there = passage.far_end(here)
+      if seen.has(there) or shut.any(bend => schedule.stretches.is_within(bend, id)) { continue }
+      if is_goal(there) { return true }
+      seen.add(there)
+      if not schedule.mine.is_heading(there) { ahead.push(there) }
+    }
+  }
+
+  false
+}
+
+// The machine that's parked at a bend and leaves this one no way, if that's why it has none. Their
+// stretches are shut one by one, so as not to blame a machine that there's a way round.
+pub fn blocker(schedule: Schedule, machine: MachineId, is_goal: fn(PlaceId) -> Bool) -> MachineId? {
+  origin = schedule.place_of(machine)
+  var shut = List<PlaceId>()
+  if not is_within_reach(schedule, origin, is_goal, shut) { return none }
+  for other, parked in schedule.mine.machines {
+    if other == machine or not schedule.is_parked(other) { continue }
+    shut.push(parked.place)
+    if not is_within_reach(schedule, origin, is_goal, shut) { return other }
+  }
+
+  none
 }

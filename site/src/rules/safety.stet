@@ -9,6 +9,11 @@ pub spec fn place_after(mine: Mine, steps: [Step], machine: MachineId) -> PlaceI
   mine.machines[machine].place
 }
 
+pub spec fn free_after(mine: Mine, steps: [Step], machine: MachineId) -> Int {
+  if steps.last_where(step => step.machine == machine) is some(last) { return last.end }
+  mine.machines[machine].delay
+}
+
 pub spec fn is_job(step: Step, heading: PlaceId, stage: Stage) -> Bool {
   step.to == heading and step.action == :work(stage)
 }
@@ -75,25 +80,52 @@ pub spec fn are_in_one_stretch(mine: Mine, one: PassageId, other: PassageId) -> 
   }
 }
 
+pub spec fn is_bend_in_stretch(mine: Mine, place: PlaceId, passage: PassageId) -> Bool {
+  any own: PassageId { is_bend_of(mine, place, own) and are_in_one_stretch(mine, own, passage) }
+}
+
+// A step from a bend starts the minute that its machine is free, so nobody waits there.
+pub spec fn goes_straight_on(mine: Mine, earlier: [Step], step: Step) -> Bool {
+  if mine.is_bend(step.from) { step.start == free_after(mine, earlier, step.machine) }
+}
+
+// A machine that starts the shift at a bend has to set off before another drives in its stretch.
+pub spec fn gives_way(mine: Mine, earlier: [Step], step: Step) -> Bool {
+  :drive(passage) = step.action else return true
+  every other, parked in mine.machines {
+    if other != step.machine and is_bend_in_stretch(mine, parked.place, passage) {
+      any move in earlier { move.machine == other and move.end <= step.start }
+    }
+  }
+}
+
+// These steps leave no machine at a bend, unless it began there and hasn't moved.
+pub spec fn stop_at_no_bend(mine: Mine, steps: [Step]) -> Bool {
+  every machine: MachineId {
+    if steps.last_where(step => step.machine == machine) is some(last) { not mine.is_bend(last.to) }
+  }
+}
+
 pub spec fn share_a_heading(mine: Mine, one: Step, other: Step) -> Bool {
   mine.is_heading(one.from) and (one.from == other.from or one.from == other.to)
     or mine.is_heading(one.to) and (one.to == other.from or one.to == other.to)
 }
 
-pub spec fn share_a_single_passage(mine: Mine, one: Step, other: Step) -> Bool {
-  one.action is :drive(id)
-    and other.action == :drive(id)
-    and mine.passages.get(id)?.width == :single
+pub spec fn share_a_stretch(mine: Mine, one: Step, other: Step) -> Bool {
+  one.action is :drive(first)
+    and other.action is :drive(second)
+    and mine.passages.get(second)?.width == :single
+    and (first == second or are_in_one_stretch(mine, first, second))
 }
 
-// A machine, or a heading, takes its steps one after another. A single-width passage holds one
-// machine at a time, though a step that's planned later may use it first.
+// A machine, or a heading, takes its steps one after another. A single-width passage or stretch
+// holds one machine at a time, though a step that's planned later may use it first.
 pub spec fn keeps_clear(mine: Mine, earlier: Step, later: Step) -> Bool {
   if earlier.machine == later.machine or share_a_heading(mine, earlier, later) {
     return earlier.end <= later.start
   }
 
-  if share_a_single_passage(mine, earlier, later) {
+  if share_a_stretch(mine, earlier, later) {
     return earlier.end <= later.start or later.end <= earlier.start
   }
 

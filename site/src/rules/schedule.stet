@@ -1,20 +1,30 @@
 // Everything that the machines will do in a shift. Only `drive` and `work` can add a step, and they
 // choose its times themselves, so no route finder or handler can make a Schedule that's unsafe.
 import ./cycle { Stage }
-import ./mine { MachineId, Mine, PassageId, PlaceId }
+import ./mine { MachineId, Mine, PassageId, PlaceId, Speed }
 import ./safety
 import ./step { Step }
+import ./stretches { Stretches, describe }
 
 // The steps are in the order that they were planned, which isn't always the order of their times.
-pub type Schedule { pub readonly mine: Mine, pub readonly steps: List<Step> }
+pub type Schedule {
+  pub readonly mine: Mine,
+  pub readonly stretches: Stretches,
+  pub readonly steps: List<Step>,
+}
+  claim describe(@stretches, @mine)
   claim every at in 0..@steps.size { safety.is_possible(@mine, @steps[..at], @steps[at]) }
   claim every later in 0..@steps.size {
     every earlier in 0..later { safety.keeps_clear(@mine, @steps[earlier], @steps[later]) }
   }
   claim every count in 0..=@steps.size { safety.has_room(@mine, @steps[..count]) }
   claim safety.has_room(@mine, @steps)
+  claim every at in 0..@steps.size { safety.goes_straight_on(@mine, @steps[..at], @steps[at]) }
+  claim every at in 0..@steps.size { safety.gives_way(@mine, @steps[..at], @steps[at]) }
 
-pub fn Schedule.new(take mine: Mine) -> Schedule { Schedule { mine, steps: [] } }
+pub fn Schedule.new(take mine: Mine) -> Schedule {
+  Schedule { stretches: Stretches(mine), mine, steps: [] }
+}
 
 // Where the machine is left once its steps are done.
 pub fn Schedule.place_of(self, machine: MachineId) -> PlaceId {
@@ -53,6 +63,7 @@ pub fn Schedule.machine_at(self, place: PlaceId) -> MachineId? {
 
 pub fn Schedule.machine_free_at(self, machine: MachineId) -> Int {
   require @mine.machines.has(machine)
+  claim result == safety.free_after(@mine, @steps, machine)
   claim result >= @mine.machines[machine].delay
   claim every step in @steps { step.machine != machine or step.end <= result }
 
@@ -80,23 +91,72 @@ pub fn Schedule.due_at(self, heading: PlaceId) -> Stage? {
   (try last.stage()).next()
 }
 
-// The first time, from `earliest` on, that nothing else is in the passage for `minutes`.
-fn first_gap(steps: [Step], passage: PassageId, earliest: Int, minutes: Int) -> Int {
+// Whether the machine began the shift at a bend, and has been given no drive away from it.
+pub fn Schedule.is_parked(self, machine: MachineId) -> Bool {
+  require @mine.machines.has(machine)
+
+  @stretches.has_bend_at(@mine.machines[machine].place)
+    and not @steps.any(step => step.machine == machine)
+}
+
+// When the other machines that began the shift in the passage's stretch have all made their first
+// drive. It's none if one of them is still parked there.
+fn Schedule.released_at(self, machine: MachineId, passage: PassageId) -> Int? {
+  var minute = 0
+  for other, parked in @mine.machines {
+    if other == machine or not @stretches.is_within(parked.place, passage) { continue }
+    first = try @steps.first_where(step => step.machine == other)
+    minute = max(minute, first.end)
+  }
+
+  minute
+}
+
+// A drive, with those that have to follow it round any bends. It takes `minutes` in all, and the
+// last passage is entered after `lead` of them.
+pub data Run { exit: PlaceId, lead: Int, minutes: Int }
+
+pub fn Schedule.run_from(self, from: PlaceId, first: PassageId, speed: Speed) -> Run {
+  claim result.minutes >= @mine.passages[first].meters.ceil_div(speed)
+
+  var run = Run { exit: from, lead: 0, minutes: 0 }, id = first
+  loop {
+    passage = @mine.passages[id]
+    run = Run {
+      exit: passage.far_end(run.exit),
+      lead: run.minutes,
+      minutes: run.minutes + passage.meters.ceil_div(speed),
+    }
+
+    // A ring of bends has no other end.
+    if run.exit == from { return run }
+    id = @stretches.onward(run.exit, id) else return run
+  }
+}
+
+// The first time, from `earliest` on, that nothing drives in the passage's stretch for `minutes`.
+fn Schedule.first_gap(self, passage: PassageId, earliest: Int, minutes: Int) -> Int {
   claim result >= earliest
-  claim every step in steps {
-    step.action != :drive(passage) or step.end <= result or result + minutes <= step.start
+  claim every step in @steps {
+    if step.action is :drive(other) and @stretches.joins(other, passage) {
+      step.end <= result or result + minutes <= step.start
+    }
   }
 
   var start = earliest
   loop {
-    in_the_way = steps.first_where(
-      step => step.end > start and step.start < start + minutes and step.action == :drive(passage)
+    in_the_way = @steps.first_where(
+      step => step.end > start
+        and step.start < start + minutes
+        and step.action is :drive(other)
+        and @stretches.joins(other, passage)
     ) else return start
     start = in_the_way.end
   }
 }
 
-// The first drive along a passage that's open to a machine which is at `from` by `earliest`.
+// The first drive along a passage that's open to a machine which is at `from` by `earliest`. It
+// enters a stretch only when it can go right through, and leaves a bend at once or not at all.
 pub fn Schedule.first_drive(
   self,
   machine: MachineId,
@@ -119,14 +179,23 @@ pub fn Schedule.first_drive(
     }
   }
 
+  claim if result is some(drive) { safety.gives_way(@mine, @steps, drive) }
+  claim if result is some(drive) and @mine.is_bend(from) { drive.start == earliest }
+
   passage = try @mine.passages.get(id)
   if passage.width == :closed or not passage.touches(from) { return none }
 
   to = passage.far_end(from)
-  minutes = passage.meters.ceil_div(@mine.machines[machine].speed)
-  ready = max(earliest, max(@place_free_at(from), @place_free_at(to)))
-  start = if passage.width == :single { first_gap(@steps, id, ready, minutes) } else { ready }
-  Step { machine, action: :drive(id), from, to, start, end: start + minutes }
+  speed = @mine.machines[machine].speed
+  var start = max(earliest, max(@place_free_at(from), @place_free_at(to)))
+  if passage.width == :single {
+    run = @run_from(from, id, speed)
+    if run.exit != to { start = max(start, @place_free_at(run.exit) - run.lead) }
+    start = @first_gap(id, max(start, try @released_at(machine, id)), run.minutes)
+  }
+
+  if start > earliest and @stretches.has_bend_at(from) { return none }
+  Step { machine, action: :drive(id), from, to, start, end: start + passage.meters.ceil_div(speed) }
 }
 
 // This is the one place where a step is added, and each caller has to prove that its step is safe.
@@ -146,16 +215,25 @@ fn Schedule.add(edit self, step: Step) {
 }
 
 // Sends the machine along a passage as soon as it safely can go. Returns false if the passage is
-// closed, starts somewhere else, or leads to a heading that has a machine in it.
+// closed, starts somewhere else, or leads to a heading that has a machine in it. So it does if
+// another machine is parked in the stretch, or if this one would have to wait at a bend.
 pub fn Schedule.drive(edit self, machine: MachineId, passage: PassageId) -> Bool {
   require @mine.machines.has(machine)
   spec from = old @place_of(machine)
-  claim result
-    == (@mine.passages.get(passage) is some(way)
-      and way.width != :closed
-      and way.touches(from)
-      and not (@mine.is_heading(way.far_end(from))
-        and (old self).machine_at(way.far_end(from)) is not none))
+  spec before = old self
+  spec is_open = before.mine.passages.get(passage) is some(way)
+    and way.width != :closed
+    and way.touches(from)
+    and not (before.mine.is_heading(way.far_end(from))
+      and before.machine_at(way.far_end(from)) is not none)
+  spec is_held = any other, parked in before.mine.machines {
+    other != machine
+      and before.is_parked(other)
+      and before.stretches.is_within(parked.place, passage)
+  }
+
+  claim if result { is_open }
+  claim if is_open and not is_held and not @mine.is_bend(from) { result }
   claim identical(@mine, old @mine) and @steps.size == old @steps.size + if result { 1 } else { 0 }
   claim @steps[..old @steps.size] == old @steps
   claim if result {
