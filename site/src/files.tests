@@ -1,7 +1,8 @@
 import test_tabs { BrowserTab, css, open_tab }
 import ./opening { open_with }
+import ./rules/bent_mine { bent_mine, corner, crossing }
 import ./rules/example
-import ./rules/mine { MachineId }
+import ./rules/mine { MachineId, Place }
 import ./rules/small_mine { miner, north, sheet_of }
 
 with test_tabs
@@ -21,6 +22,27 @@ test "a plan that's saved to a file opens in another browser" {
   open_plan(other, saved.body)
   other.click("Replace")
   expect other.texts(css(".what")) == ["Cut North Miner, 06:15–07:15"]
+}
+
+test "a passing bay is saved in a file" {
+  var mine = bent_mine()
+  mine.set_place(corner, Place { ..mine.places[corner], is_bay: true })
+  tab = open_with(crossing(mine))
+  tab.click("Save to a file")
+  other = open_tab("/", browser: "office")
+  open_plan(other, tab.downloads()[0].body)
+  other.click("Replace")
+  expect other.texts(css(".what"))[1] == "Secure E1 Bolter, 06:25–06:55"
+}
+
+test "a save from before there were passing bays opens with none" {
+  text = json.encode(crossing(bent_mine())).replace(`,"is_bay":false`, "")
+  expect not text.contains("is_bay")
+  tab = open_tab("/")
+  tab.store(:local, "worksheet", each(text, as_first_version(text)))
+  tab.reload()
+  expect tab.texts(css(".room")) == ["bend"]
+  expect tab.texts(css(".what"))[1] == "Secure E1 Bolter, 06:45–07:15"
 }
 
 test "a file that isn't a valid plan changes nothing" {

@@ -27,7 +27,8 @@ pub fn explain(mine: Mine, order: Order, refusal: Refusal) -> Text {
     :unknown => "That machine or heading isn't in the mine."
     :out_of_turn(due) => "{heading} {need(due)}."
     :trapped(other) => "{machine_name(mine, other)} is in {heading}, and has no way out."
-    :blocked(other) => "{machine_name(mine, other)} starts at a bend, and blocks the way until it has driven out."
+    :blocked(other) =>
+      "{machine_name(mine, other)} starts at a bend, and blocks the way until it has driven out."
     :no_way_there => "{machine} has no open route to {heading}."
     :too_late => "{machine} couldn't start at {heading} before the shift ends."
   }

@@ -10,10 +10,11 @@
 }
 
 text { text-anchor: middle; fill: #f7efe9; font-size: 19px }
-text.leftward { text-anchor: end }
-text.rightward { text-anchor: start }
+.leftward text { text-anchor: end }
+.rightward text { text-anchor: start }
 .name { font-weight: 700 }
 .name.junction { fill: #cdbdb3; font-weight: 400; font-size: 17px }
+.room { fill: #cdbdb3; font-size: 15px; font-style: italic }
 .length { fill: #a8968b; font-size: 15px }
 .state { fill: var(--stage); font-size: 17px }
 
@@ -27,6 +28,8 @@ text.rightward { text-anchor: start }
 .lit { --floor: #a5806a }
 
 .chamber { fill: var(--floor); transition: fill 0.2s }
+/* The unseen stroke makes a bend as easy to pick as a chamber. */
+.bend { stroke: transparent; stroke-width: 38 }
 .face { fill: #2e2420; stroke: color-mix(in srgb, var(--stage) 45%, var(--rock)); stroke-width: 6 }
 .lit .face { fill: var(--floor) }
 .progress { fill: none; stroke: var(--stage); stroke-width: 6 }

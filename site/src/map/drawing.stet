@@ -57,16 +57,28 @@ pub view PlaceMark(schedule: Schedule, place: PlaceId, minute: Int, is_lit: Bool
     if snapshot.face_state(schedule, place, minute) is some(face) {
       <HeadingMark name={@name} face={face} is_label_below={0.0 < @angle < 180.0}/>
     } else {
-      label = at_angle(@angle, 42.0)
-      <circle class="chamber" r="28"/>
-      <text
-        class="name junction"
-        class.leftward={label.x < -15.0}
-        class.rightward={label.x > 15.0}
-        x={label.x}
-        y={label.y * 1.1 + 6.0}
-      >
-        {@name}
+      <JunctionMark
+        name={@name}
+        angle={@angle}
+        is_bend={schedule.stretches.has_bend_at(place)}
+        is_bay={schedule.mine.places[place].is_bay}
+      />
+    }
+  </g>
+}
+
+// A place where machines can pass is a chamber, and a bend is no wider than its passages.
+view JunctionMark(name: Str, angle: F64, is_bend: Bool, is_bay: Bool) {
+  live label = at_angle(angle, 42.0)
+  live has_note = is_bend or is_bay
+  live top = @label.y * 1.1 + if @has_note and @label.y < 0.0 { -11.0 } else { 6.0 }
+
+  <circle class="chamber" class.bend={is_bend} r={if is_bend { 9 } else { 28 }}/>
+  <g class.leftward={@label.x < -15.0} class.rightward={@label.x > 15.0}>
+    <text class="name junction" x={@label.x} y={@top}>{name}</text>
+    if @has_note {
+      <text class="room" x={@label.x} y={@top + 17.0}>
+        if is_bend { "bend" } else { "passing bay" }
       </text>
     }
   </g>
@@ -126,7 +138,7 @@ fn position(mine: Mine, state: snapshot.MachineState, minute: F64) -> Point {
   point_of(mine, drive.from).toward(point_of(mine, drive.to), share)
 }
 
-// A machine keeps to the right in a double-width passage, and pulls out of the way at a junction.
+// A machine keeps to the right in a double-width passage, and pulls aside where there's room.
 fn offset(schedule: Schedule, id: MachineId, minute: Int) -> Point {
   mine = schedule.mine
   state = snapshot.machine_state(schedule, id, minute)
@@ -136,7 +148,10 @@ fn offset(schedule: Schedule, id: MachineId, minute: Int) -> Point {
     return at_angle(bearing + 90.0, if is_wide { 15.0 } else { 0.0 })
   }
 
-  if mine.is_heading(state.place) { return Point { x: 0.0, y: 0.0 } }
+  if mine.is_heading(state.place) or schedule.stretches.has_bend_at(state.place) {
+    return Point { x: 0.0, y: 0.0 }
+  }
+
   parked = mine.machines.keys().filter(other => {
     theirs = snapshot.machine_state(schedule, other, minute)
     theirs.place == state.place and theirs.activity is not :driving(_)

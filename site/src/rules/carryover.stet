@@ -38,7 +38,10 @@ pub spec fn is_face_left(
 }
 
 pub spec fn is_place_left(plan: Plan, id: PlaceId, found: Place, left: Place) -> Bool {
-  if left.name != found.name or left.spot != found.spot { return false }
+  if left.name != found.name or left.spot != found.spot or left.is_bay != found.is_bay {
+    return false
+  }
+
   face = found.face else return left.face is none
   left.face is some(it) and is_face_left(face, plan.schedule.steps, id, plan.minutes, it)
 }

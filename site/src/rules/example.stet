@@ -82,8 +82,10 @@ pub fn panel() -> Worksheet {
   Worksheet { mine: build(places, passages, machines), shift: day_shift, orders }
 }
 
+// New machines all start at the Workshop, so it mustn't turn into a bend as the mine is drawn.
 pub fn blank() -> Worksheet {
-  Worksheet { mine: build([junction("Workshop", 200, 300)], [], []), shift: day_shift }
+  workshop = Place { ..junction("Workshop", 200, 300), is_bay: true }
+  Worksheet { mine: build([workshop], [], []), shift: day_shift }
 }
 
 expect panel().replay().entries.all(entry => entry.progress is :planned(_))

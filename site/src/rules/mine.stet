@@ -20,8 +20,8 @@ pub type Delay = Int where 0 <= it <= 1440, "Enter from 0 to 1440 minutes."
 pub data Spot { x: Int, y: Int } where 0 <= x <= map_width and 0 <= y <= map_height
 
 // A place with a face is a heading, which has room for one machine. Any other is a junction, where
-// machines can wait and pass each other unless it's a bend.
-pub data Place { name: Name, spot: Spot, face: Face? = none }
+// machines can wait and pass each other unless it's a bend. One that has a passing bay never is.
+pub data Place { name: Name, spot: Spot, face: Face? = none, is_bay: Bool = false }
 
 pub type Width = single | double | closed
 
@@ -122,8 +122,9 @@ pub fn Mine.passages_at(self, place: PlaceId) -> List<PassageId> {
 // gives room to pull aside, even if it's closed.
 pub fn Mine.is_bend(self, id: PlaceId) -> Bool {
   place = @places.get(id) else return false
+  if place.face is not none or place.is_bay { return false }
   own = @passages_at(id)
-  place.face is none and own.size == 2 and own.all(passage => @passages[passage].width == :single)
+  own.size == 2 and own.all(passage => @passages[passage].width == :single)
 }
 
 pub fn Mine.machines_for(self, stage: Stage) -> List<MachineId> {

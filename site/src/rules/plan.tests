@@ -28,8 +28,7 @@ test "a heading isn't cut again until it has been secured and extended" {
 // A second road would otherwise make a bend of the Shop, where all three machines start.
 fn with_roomy_shop() -> Mine {
   var mine = small_mine()
-  mine.set_place(PlaceId(7), Place { name: "Store", spot: Spot { x: 100, y: 100 } })
-  mine.set_passage(PassageId(7), Passage { a: shop, b: PlaceId(7), meters: 10, width: :closed })
+  mine.set_place(shop, Place { ..mine.places[shop], is_bay: true })
   mine
 }
 

@@ -50,11 +50,16 @@ pub fn random_mine(seed: u32) -> Mine {
     }
   }
 
-  // A few passages get a corner, which is a bend if they're single-width.
+  // A few passages get a corner, which is a bend if they're single-width and it has no bay.
   for number in places..places + dice.below(4) {
     id = copy built.passages.key_at(dice.below(built.passages.size))
     (passage, corner) = (copy built.passages[id], PlaceId(number))
-    built.set_place(corner, Place { name: "Place {number}", spot: Spot { x: 0, y: 0 } })
+    built.set_place(corner, Place {
+      name: "Place {number}",
+      spot: Spot { x: 0, y: 0 },
+      is_bay: dice.below(5) == 0,
+    })
+
     built.set_passage(id, Passage { ..passage, b: corner })
     built.set_passage(PassageId(100 + number), Passage {
       ..passage,
@@ -81,7 +86,9 @@ pub fn random_mine(seed: u32) -> Mine {
 // This and `stretch_of` are plain models, which share no code with the planner.
 pub fn is_a_bend(mine: Mine, id: PlaceId) -> Bool {
   own = mine.passages.values().filter(passage => passage.a == id or passage.b == id)
-  mine.places[id].face is none and own.map(passage => passage.width) == [:single, :single]
+  mine.places[id].face is none
+    and not mine.places[id].is_bay
+    and own.map(passage => passage.width) == [:single, :single]
 }
 
 // The passage, and all those that bends join it to.

@@ -81,7 +81,9 @@ pub spec fn are_in_one_stretch(mine: Mine, one: PassageId, other: PassageId) -> 
 }
 
 pub spec fn is_bend_in_stretch(mine: Mine, place: PlaceId, passage: PassageId) -> Bool {
-  any own: PassageId { is_bend_of(mine, place, own) and are_in_one_stretch(mine, own, passage) }
+  any own: PassageId {
+    is_bend_of(mine, place, own) and are_in_one_stretch(mine, own, passage)
+  }
 }
 
 // A step from a bend starts the minute that its machine is free, so nobody waits there.

@@ -1,7 +1,7 @@
 // The fields for whatever is selected on the layout map.
 import icons { Icon }
 import widgets/menus
-import ../rules/mine { Passage, PassageId, PlaceId, Width }
+import ../rules/mine { Passage, PassageId, Place, PlaceId, Width }
 import ../state/desk
 import ../wording { passage_name, place_name }
 import ./additions
@@ -27,7 +27,7 @@ view Help() {
   <h2>"Tunnel layout"</h2>
   <p>"Pick a junction to drive new tunnels from it, or a passage to set its length and width."</p>
   <p class="muted">
-    "Machines can wait and pass each other at a junction. A heading has room for one."
+    "Machines can wait and pass each other at a junction, but not at a bend, which only joins two single-width passages. A heading has room for one."
   </p>
   <p class="muted">"Drag a place to tidy the map. Journeys go by the lengths that you enter."</p>
   if desk.mine.junctions().is_empty() {
@@ -41,6 +41,10 @@ view PlaceFields(id: PlaceId) {
   live is_heading = desk.mine.is_heading(id)
   live joinable = additions.joinable(desk.mine, id)
 
+  fn set_bay(is_bay: Bool) {
+    change_mine(site => site.set_place(id, Place { ..site.places[id], is_bay }))
+  }
+
   <h2>
     if @is_heading { "Heading" } else { "Junction" }
   </h2>
@@ -50,6 +54,17 @@ view PlaceFields(id: PlaceId) {
   if @is_heading {
     <p class="muted">"Its job lengths and tons are in the table of headings."</p>
   } else {
+    <label>
+      <input
+        type="checkbox"
+        checked={desk.mine.places.get(id)?.is_bay == true}
+        on.change={set_bay(checked)}
+      />
+      "Passing bay"
+    </label>
+    if desk.mine.is_bend(id) {
+      <p class="muted">"This is a bend, so machines can't wait or pass here."</p>
+    }
     <button on.click={change_mine(site => _ = additions.add_heading(edit site, id))}>
       <Icon name={icons.pickaxe}/> "Add a heading from here"
     </button>

@@ -1,6 +1,8 @@
 import json
 import test_tabs { BrowserTab, css, role }
 import ../opening { enter, open_setup }
+import ../rules/bent_mine { bent_mine, crossing }
+import ../rules/example
 import ../rules/small_mine { bolter, main_road, miner, north, sheet_of, south, with_width }
 
 with test_tabs
@@ -80,4 +82,46 @@ test "a removed heading takes its jobs with it, and a place with a machine stays
   expect tab.texts(css("aside h2")) == ["Tunnel layout"]
   tab.click("Plan")
   expect tab.texts(css(".what")) == ["Secure South Bolter, 06:08–06:48"]
+}
+
+test "machines pass at a bend that's marked as a bay, which lasts a reload and a shift" {
+  tab = open_setup(crossing(bent_mine()))
+  pick(tab, "Corner")
+  warning = "This is a bend, so machines can't wait or pass here."
+  expect tab.is_visible(warning) and tab.texts(css(".room")) == ["bend"]
+  expect tab.count(css(".chamber.bend")) == 1
+  tab.click("Passing bay")
+  expect not tab.is_visible(warning) and tab.count(css(".chamber.bend")) == 0
+
+  tab.reload()
+  expect tab.texts(css(".what")) == ["Cut W1 Miner, 06:25–07:25", "Secure E1 Bolter, 06:25–06:55"]
+  tab.click("Handover")
+  tab.click("Start the next shift")
+  tab.click("Start the shift")
+  expect tab.is_visible("Shift 14:00–22:00") and tab.texts(css(".room")) == ["passing bay"]
+
+  tab.click("Mine")
+  pick(tab, "Corner")
+  expect tab.is_checked("Passing bay")
+  tab.click("Passing bay")
+  tab.click("Plan")
+  expect tab.texts(css(".room")) == ["bend"]
+}
+
+test "a new mine's Workshop is a bay, so its machines aren't stuck between two headings" {
+  tab = open_setup(example.blank())
+  pick(tab, "Workshop")
+  expect tab.is_checked("Passing bay")
+  for button in [
+    "Add a heading from here",
+    "Add a miner",
+    "Add a heading from here",
+    "Add a bolter",
+  ] {
+    tab.click(button)
+  }
+
+  tab.click("Plan")
+  tab.click("Send Miner 1 to Heading 2")
+  expect tab.texts(css(".what")) == ["Cut Heading 2 Miner 1, 06:14–07:34"]
 }

@@ -40,6 +40,7 @@ fn every_change() -> List<Change> {
     on_mine(:press("Add a miner")),
     on_mine(:keys(role(:button, "Fork"), "up")),
     on_mine(:fill("Name", "Crosscut"), picked: "Fork"),
+    on_mine(:press("Passing bay"), picked: "Fork"),
     on_mine(:press("Add a heading from here"), picked: "Fork"),
     on_mine(:press("Add a junction from here"), picked: "Fork"),
     on_mine(:press("Remove Fork"), picked: "Fork"),
