@@ -1,6 +1,6 @@
 // What a plan comes to by the end of its shift, and what it leaves for the next.
 import ./carryover
-import ./cycle { Face }
+import ./cycle { Face, Stage }
 import ./mine { Machine, MachineId, Mine, PassageId, Place, PlaceId }
 import ./plan { Order, Plan }
 import ./schedule { has_a_place_of_its_own }
@@ -85,11 +85,34 @@ pub fn outcome_of(plan: Plan) -> Outcome {
     }
   }
 
-  faces = plan.schedule.mine.headings().map(heading => face_at_end(plan, heading))
-  spec headings = plan.schedule.mine.headings()
+  headings = plan.schedule.mine.headings()
+  var faces = List<Face>()
+  for count, heading in headings {
+    invariant faces.size == count and every at in 0..count {
+      plan.schedule.mine.face(headings[at]) is some(found)
+        and carryover.is_face_left(
+          found,
+          plan.schedule.steps,
+          headings[at],
+          plan.minutes,
+          faces[at],
+        )
+    }
+
+    faces.push(face_at_end(plan, heading))
+  }
+
   prove every next: Mine {
     if carryover.is_handed_on(plan, next) {
       every at in 0..headings.size { next.face(headings[at]) == faces[at] }
+    }
+  }
+
+  prove every next: Mine {
+    every stage: Stage {
+      if carryover.is_handed_on(plan, next) {
+        faces.count(face => face.due == stage) == headings.count(id => next.face(id)?.due == stage)
+      }
     }
   }
 

@@ -24,8 +24,15 @@ fn through_stretch(
   first: PassageId,
   arrival: Arrival,
 ) -> (PlaceId, Arrival)? {
+  require schedule.mine.machines.has(machine)
+  spec origin = schedule.place_of(machine)
+  proved require end_of(schedule.mine, origin, arrival.passages) == here
+  claim if result is some((there, way)) { end_of(schedule.mine, origin, way.passages) == there }
+
   var place = here, way = copy arrival, id = first
   loop {
+    invariant end_of(schedule.mine, origin, way.passages) == place
+
     drive = try schedule.first_drive(machine, place, id, way.minute)
     place = drive.to
     way.minute = drive.end
@@ -64,7 +71,8 @@ pub fn quickest(
       invariant every place, way in reached { end_of(schedule.mine, origin, way.passages) == place }
 
       if not passage.touches(here) { continue }
-      exit = schedule.run_from(here, id, speed).exit
+      var exit = passage.far_end(here)
+      if schedule.stretches.has_bend_at(exit) { exit = schedule.run_from(here, id, speed).exit }
       if settled.has(exit) { continue }
 
       // A heading is never a way through.

@@ -75,6 +75,7 @@ pub spec fn is_bend_of(mine: Mine, place: PlaceId, id: PassageId) -> Bool {
 
 // The two are the same passage, or have only bends between them.
 pub spec fn are_in_one_stretch(mine: Mine, one: PassageId, other: PassageId) -> Bool {
+  opaque
   any chain: List<PassageId> {
     chain.first() == one and chain.last() == other and is_chain(mine, chain)
   }
@@ -88,11 +89,13 @@ pub spec fn is_bend_in_stretch(mine: Mine, place: PlaceId, passage: PassageId) -
 
 // A step from a bend starts the minute that its machine is free, so nobody waits there.
 pub spec fn goes_straight_on(mine: Mine, earlier: [Step], step: Step) -> Bool {
+  opaque
   if mine.is_bend(step.from) { step.start == free_after(mine, earlier, step.machine) }
 }
 
 // A machine that starts the shift at a bend has to set off before another drives in its stretch.
 pub spec fn gives_way(mine: Mine, earlier: [Step], step: Step) -> Bool {
+  opaque
   :drive(passage) = step.action else return true
   every other, parked in mine.machines {
     if other != step.machine and is_bend_in_stretch(mine, parked.place, passage) {
@@ -103,6 +106,7 @@ pub spec fn gives_way(mine: Mine, earlier: [Step], step: Step) -> Bool {
 
 // These steps leave no machine at a bend, unless it began there and hasn't moved.
 pub spec fn stop_at_no_bend(mine: Mine, steps: [Step]) -> Bool {
+  opaque
   every machine: MachineId {
     if steps.last_where(step => step.machine == machine) is some(last) { not mine.is_bend(last.to) }
   }

@@ -23,6 +23,8 @@ pub type Schedule {
   claim every at in 0..@steps.size { safety.gives_way(@mine, @steps[..at], @steps[at]) }
 
 pub fn Schedule.new(take mine: Mine) -> Schedule {
+  claim identical(result.mine, mine) and result.steps.is_empty()
+
   Schedule { stretches: Stretches(mine), mine, steps: [] }
 }
 
@@ -102,6 +104,17 @@ pub fn Schedule.is_parked(self, machine: MachineId) -> Bool {
 // When the other machines that began the shift in the passage's stretch have all made their first
 // drive. It's none if one of them is still parked there.
 fn Schedule.released_at(self, machine: MachineId, passage: PassageId) -> Int? {
+  claim (result is none) == any other, parked in @mine.machines {
+    other != machine and @stretches.is_within(parked.place, passage) and @is_parked(other)
+  }
+
+  claim every other, parked in @mine.machines {
+    if result is some(minute) and other != machine and @stretches.is_within(parked.place, passage) {
+      any step in @steps { step.machine == other and step.end <= minute }
+    }
+  }
+
+  if not @stretches.has_bends() { return 0 }
   var minute = 0
   for other, parked in @mine.machines {
     if other == machine or not @stretches.is_within(parked.place, passage) { continue }
@@ -117,10 +130,14 @@ fn Schedule.released_at(self, machine: MachineId, passage: PassageId) -> Int? {
 pub data Run { exit: PlaceId, lead: Int, minutes: Int }
 
 pub fn Schedule.run_from(self, from: PlaceId, first: PassageId, speed: Speed) -> Run {
+  require @mine.passages.has(first)
   claim result.minutes >= @mine.passages[first].meters.ceil_div(speed)
 
   var run = Run { exit: from, lead: 0, minutes: 0 }, id = first
   loop {
+    invariant id == first and run.minutes == 0
+      or run.minutes >= @mine.passages[first].meters.ceil_div(speed)
+
     passage = @mine.passages[id]
     run = Run {
       exit: passage.far_end(run.exit),
@@ -187,21 +204,28 @@ pub fn Schedule.first_drive(
 
   to = passage.far_end(from)
   speed = @mine.machines[machine].speed
-  var start = max(earliest, max(@place_free_at(from), @place_free_at(to)))
-  if passage.width == :single {
+  minutes = passage.meters.ceil_div(speed)
+  released = try @released_at(machine, id)
+  ready = max(max(earliest, released), max(@place_free_at(from), @place_free_at(to)))
+  start = if @stretches.has_bend_at(to) {
     run = @run_from(from, id, speed)
-    if run.exit != to { start = max(start, @place_free_at(run.exit) - run.lead) }
-    start = @first_gap(id, max(start, try @released_at(machine, id)), run.minutes)
+    @first_gap(id, max(ready, @place_free_at(run.exit) - run.lead), run.minutes)
+  } else if passage.width == :single {
+    @first_gap(id, ready, minutes)
+  } else {
+    ready
   }
 
   if start > earliest and @stretches.has_bend_at(from) { return none }
-  Step { machine, action: :drive(id), from, to, start, end: start + passage.meters.ceil_div(speed) }
+  Step { machine, action: :drive(id), from, to, start, end: start + minutes }
 }
 
 // This is the one place where a step is added, and each caller has to prove that its step is safe.
 fn Schedule.add(edit self, step: Step) {
   proved require safety.is_possible(@mine, @steps, step)
   proved require every earlier in @steps { safety.keeps_clear(@mine, earlier, step) }
+  proved require safety.goes_straight_on(@mine, @steps, step)
+  proved require safety.gives_way(@mine, @steps, step)
   proved require if step.from != step.to and @mine.is_heading(step.to) {
     every other, _ in @mine.machines { safety.place_after(@mine, @steps, other) != step.to }
   }
