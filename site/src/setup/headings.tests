@@ -1,4 +1,6 @@
 import test_tabs { css, open_tab }
+import ../opening { open_setup }
+import ../rules/small_mine { north, sheet_of }
 
 with test_tabs
 
@@ -15,4 +17,40 @@ test "skipping an unsecured heading on to its cut asks first" {
   expect tab.value("First job at North 2") == "cut" and tab.count(css("dialog")) == 0
   tab.click("Undo")
   expect tab.value("First job at North 2") == "secure" and tab.is_disabled("Undo")
+}
+
+table taken_as_done(from: Stage, to: Stage) -> Str? {
+  :cut    | :extend => "cutting and securing"
+  :secure | :extend => "securing"
+  :secure | :cut    => "securing and extending"
+  :extend | :cut    => "extending"
+  _       | _       => none
+}
+
+test "any change of the first job, except to securing, is saved only after a yes" {
+  set_time_limit(5m)
+  from = Stage.all[each(0..3)]
+  to = each(from.next(), from.next().next())
+  var sheet = sheet_of([])
+  face = Face { ..(try sheet.mine.face(north)), due: from, minutes_done: 5 }
+  sheet.mine.set_place(north, Place { ..sheet.mine.places[north], face })
+  tab = open_setup(sheet)
+  saved = tab.stored(:local, "worksheet")
+
+  tab.type("First job at North", to.name)
+  if taken_as_done(from, to) is some(jobs) {
+    for by_key in [true, false] {
+      expect tab.is_visible("Take {jobs} as done at North?")
+      if by_key { tab.press("escape") } else { tab.click("Cancel") }
+      expect tab.stored(:local, "worksheet") == saved and tab.is_disabled("Undo")
+      expect tab.value("First job at North") == from.name
+      tab.type("First job at North", to.name)
+    }
+
+    tab.click("Take as done")
+  }
+
+  expect tab.count(css("dialog")) == 0 and tab.stored(:local, "worksheet") != saved
+  expect tab.value("First job at North") == to.name
+  expect tab.value("Minutes already done at North") == "0"
 }
