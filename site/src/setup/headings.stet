@@ -1,10 +1,12 @@
 // The table of each heading's job lengths, its tons and where it is in its cycle.
 import fields
 import extra/data_table
+import widgets/dialog
 import widgets/toasts
 import ../rules/cycle { Face, JobLengths, MinutesDone, Stage }
 import ../rules/mine { Place, PlaceId }
 import ../state/desk
+import ../wording { place_name }
 import ./edits
 
 data Row { id: Int, name: Text }
@@ -36,6 +38,35 @@ fn save_times(id: PlaceId, face: Face, lengths: JobLengths, minutes_done: Minute
   }
 
   save(id, Face { ..face, lengths, minutes_done })
+}
+
+// The jobs that a heading goes through to get from needing one to needing another.
+fn jobs_between(from: Stage, to: Stage) -> Text {
+  jobs: List<Stage> = if from.next() == to { [from] } else { [from, from.next()] }
+  jobs.map(job => job.doing.lower_ascii()).join(" and ")
+}
+
+// Securing needs no question, since the roof and the services are then both done before any cut.
+fn change_first_job(id: PlaceId, face: Face, due: Stage) {
+  claim before desk.change_from(_, _) { due == :secure or dialog.confirm returned true }
+
+  if due == face.due { return }
+  sheet = copy desk.sheet
+  name = place_name(sheet.mine, id)
+  is_sure = due == :secure
+    or await dialog.confirm(
+      "Take {jobs_between(face.due, due)} as done at {name}?",
+      detail: "The plan will go straight to {due.doing.lower_ascii()} there.",
+      accept: "Take as done",
+      is_destructive: true,
+    )
+  if not is_sure { return }
+
+  // The answer was about this worksheet, which another tab may have changed meanwhile.
+  place = Place { ..sheet.mine.places[id], face: Face { ..face, due, minutes_done: 0 } }
+  _ = desk.change_from(sheet, it => it.mine.set_place(id, place)) catch _ {
+    panic("a heading can need any job")
+  }
 }
 
 pub view HeadingsTable() {
@@ -85,7 +116,7 @@ view Cell(id: PlaceId, name: Str, field: Str) {
     "due" => <select
       aria-label="First job at {name}"
       value={face.due}
-      on.change={save(id, Face { ..face, due: value, minutes_done: 0 })}
+      on.change={await change_first_job(id, face, value)}
     >
       for stage in Stage.all { <option value={stage.name}>{stage.doing}</option> }
     </select>

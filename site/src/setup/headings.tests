@@ -54,3 +54,15 @@ test "any change of the first job, except to securing, is saved only after a yes
   expect tab.value("First job at North") == to.name
   expect tab.value("Minutes already done at North") == "0"
 }
+
+test "a yes doesn't cover a job that another tab has added since the question" {
+  (tab, other) = (open_tab("/"), open_tab("/"))
+  tab.click("Mine")
+  other.click("Mine")
+  tab.type("First job at East 2", "cut")
+  expect tab.is_visible("Take extending as done at East 2?")
+  other.type("First job at East 2", "secure")
+  tab.click("Take as done")
+  expect tab.value("First job at East 2") == "secure"
+  expect tab.is_visible("That wasn't done, because the plan was changed in another tab.")
+}

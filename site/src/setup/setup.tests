@@ -33,6 +33,7 @@ test "a waiting job can't have all of its minutes done, and a new first job has 
   enter(tab, "Minutes to cut North", "30")
   expect tab.value("Minutes to cut North") == "60"
   tab.type("First job at North", "extend")
+  tab.click("Take as done")
   expect tab.value("Minutes already done at North") == "0"
 }
 

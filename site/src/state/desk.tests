@@ -7,7 +7,7 @@ import ../rules/worksheet { Worksheet }
 with test_tabs
 
 // Something that's done on the page, once a part of the layout has been picked if it needs one.
-type Gesture = press(Text) | confirm(Text, Text) | fill(Text, Text) | keys(Text, Text)
+type Gesture = press(Text) | confirm(Text, Text) | fill(Text, Text) | fill_and_confirm(Text, Text, Text) | keys(Text, Text)
 data Change { screen: Text, picked: Text? = none, gesture: Gesture }
 
 fn on_plan(gesture: Gesture) -> Change { Change { screen: "Plan", gesture } }
@@ -30,7 +30,8 @@ fn every_change() -> List<Change> {
     on_mine(:fill("Name of North", "East")),
     on_mine(:fill("Minutes to cut North", "90")),
     on_mine(:fill("Tons from a cut of North", "900")),
-    on_mine(:fill("First job at North", "extend")),
+    on_mine(:fill("First job at North", "secure")),
+    on_mine(:fill_and_confirm("First job at North", "extend", "Take as done")),
     on_mine(:fill("Minutes already done at North", "5")),
     on_mine(:fill("Name of Rig", "Bertha")),
     on_mine(:fill("Where Rig starts", "Fork")),
@@ -61,6 +62,10 @@ fn make(tab: BrowserTab, gesture: Gesture) {
     :fill(field, text) => {
       tab.type(field, text)
       tab.focus("Save to a file")
+    }
+    :fill_and_confirm(field, text, answer) => {
+      tab.type(field, text)
+      tab.click(answer)
     }
     :keys(target, keys) => {
       tab.focus(target)
