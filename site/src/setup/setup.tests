@@ -85,3 +85,15 @@ test "a mine is built up from nothing at all" {
   tab.click("Send Miner 1 to Heading 1")
   expect tab.texts(css(".what")) == ["Cut Heading 1 Miner 1, 06:14–07:34"]
 }
+
+test "a number that's refused gets the range that its field accepts" {
+  tab = open_setup(example.panel())
+  for (field, typed, range) in [
+    ("Minutes to cut North 1", "9", "10 to 1440"),
+    ("Minutes long", "721", "60 to 720"),
+    ("Speed of Miner 1", "7.5", "1 to 1000"),
+  ] {
+    enter(tab, field, typed)
+    expect tab.is_visible("{field}: enter a whole number from {range}.") and tab.is_disabled("Undo")
+  }
+}
