@@ -97,3 +97,46 @@ test "a number that's refused gets the range that its field accepts" {
     expect tab.is_visible("{field}: enter a whole number from {range}.") and tab.is_disabled("Undo")
   }
 }
+
+const number_fields: List<(Text, Int, Int)> = [
+  ("Minutes long", 60, 720),
+  ("Length in meters", 1, 50_000),
+  ("Minutes to cut North", 10, 1440),
+  ("Minutes to secure North", 10, 1440),
+  ("Minutes to extend North", 10, 1440),
+  ("Tons from a cut of North", 1, 100_000),
+  ("Minutes already done at North", 0, 59),
+  ("Speed of Miner", 1, 1000),
+  ("Minutes that Miner is out", 0, 1440),
+]
+
+test "every number field says what it accepts, and accepts just that" {
+  set_time_limit(5m)
+  var sheet = sheet_of([])
+  sheet.mine.remove_place(south)
+  for machine in [bolter, rig] { sheet.mine.remove_machine(machine) }
+  tab = open_setup(sheet)
+  tab.press_in(role(:button, "Shop – Fork"), "enter")
+  expect tab.count(css("input[inputmode], input[type=number]")) == number_fields.size
+
+  (field, least, most) = number_fields[each(0..number_fields.size)]
+  shown = tab.value(field)
+  message = "{field}: enter a whole number from {least} to {most}."
+  for typed in ["{least - 1}", "{most + 1}", "{least}.5", "far", "", "9".repeat(30)] {
+    expect not tab.is_visible(message)
+    enter(tab, field, typed)
+    tab.focus("Save to a file")
+    expect tab.is_visible(message) and not tab.has_text(css("body"), "isn't valid")
+    expect tab.value(field) == shown and tab.is_disabled("Undo")
+    tab.click("Dismiss")
+  }
+
+  for number in [most, least] {
+    saved = tab.stored(:local, "worksheet")
+    enter(tab, field, number.with_commas())
+    expect tab.stored(:local, "worksheet") != saved and not tab.is_visible(message)
+  }
+
+  tab.click("Undo")
+  expect tab.value(field) == "{most}"
+}
