@@ -2,12 +2,12 @@
 import fields
 import extra/data_table
 import widgets/dialog
-import widgets/toasts
-import ../rules/cycle { Face, JobLengths, MinutesDone, Stage }
+import ../rules/cycle { Face, Stage }
 import ../rules/mine { Place, PlaceId }
 import ../state/desk
 import ../wording { place_name }
 import ./edits
+import ./number_field { NumberField }
 
 data Row { id: Int, name: Text }
 Row is fields.Fields
@@ -25,19 +25,6 @@ const columns = [
 
 fn save(id: PlaceId, face: Face) {
   edits.change_mine(site => site.set_place(id, Place { ..site.places[id], face }))
-}
-
-// A job that has had all its minutes would be over, so the two have to be checked together.
-fn save_times(id: PlaceId, face: Face, lengths: JobLengths, minutes_done: MinutesDone) {
-  length = lengths.of_stage(face.due)
-  if minutes_done >= length {
-    return toasts.show(
-      "A job of {length} minutes can't have {minutes_done} done and still be waiting.",
-      kind: :warning,
-    )
-  }
-
-  save(id, Face { ..face, lengths, minutes_done })
 }
 
 // The jobs that a heading goes through to get from needing one to needing another.
@@ -92,11 +79,15 @@ view Cell(id: PlaceId, name: Str, field: Str) {
   face = desk.mine.face(id) else return
 
   if Stage.from_name(field) is some(stage) {
-    <input
-      inputmode="numeric"
-      aria-label="Minutes to {stage.name} {name}"
-      value={face.lengths.of_stage(stage)}
-      on.change={save_times(id, face, face.lengths.changing(stage, value), face.minutes_done)}
+    // A job that has had all its minutes would be over, so its length has to be more than that.
+    done = if stage == face.due { face.minutes_done } else { 0 }
+    <NumberField
+      label="Minutes to {stage.name} {name}"
+      number={face.lengths.of_stage(stage)}
+      least={max(10, done + 1)}
+      most={1440}
+      reason={if done >= 10 { "The job already has {done} minutes done." } else { "" }}
+      on.enter={save(id, Face { ..face, lengths: face.lengths.changing(stage, value) })}
     />
     return
   }
@@ -107,11 +98,12 @@ view Cell(id: PlaceId, name: Str, field: Str) {
       value={name}
       on.change={edits.rename_place(id, value)}
     />
-    "tons" => <input
-      inputmode="numeric"
-      aria-label="Tons from a cut of {name}"
-      value={face.tons}
-      on.change={save(id, Face { ..face, tons: value })}
+    "tons" => <NumberField
+      label="Tons from a cut of {name}"
+      number={face.tons}
+      least={1}
+      most={100_000}
+      on.enter={save(id, Face { ..face, tons: value })}
     />
     "due" => <select
       aria-label="First job at {name}"
@@ -120,11 +112,12 @@ view Cell(id: PlaceId, name: Str, field: Str) {
     >
       for stage in Stage.all { <option value={stage.name}>{stage.doing}</option> }
     </select>
-    else => <input
-      inputmode="numeric"
-      aria-label="Minutes already done at {name}"
-      value={face.minutes_done}
-      on.change={save_times(id, face, face.lengths, value)}
+    else => <NumberField
+      label="Minutes already done at {name}"
+      number={face.minutes_done}
+      least={0}
+      most={face.lengths.of_stage(face.due) - 1}
+      on.enter={save(id, Face { ..face, minutes_done: value })}
     />
   }
 }

@@ -6,6 +6,7 @@ import ../state/desk
 import ../wording { passage_name, place_name }
 import ./additions
 import ./edits { change_mine, select }
+import ./number_field { NumberField }
 
 table describe(width: Width) -> Str {
   :single => "Single: one machine at a time"
@@ -97,10 +98,12 @@ view PassageFields(id: PassageId) {
   <h2>{passage_name(desk.mine, passage)}</h2>
   <label>
     "Length in meters"
-    <input
-      inputmode="numeric"
-      value={passage.meters}
-      on.change={save(Passage { ..passage, meters: value })}
+    <NumberField
+      label="Length in meters"
+      number={passage.meters}
+      least={1}
+      most={50_000}
+      on.enter={save(Passage { ..passage, meters: value })}
     />
   </label>
   <label>

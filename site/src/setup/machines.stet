@@ -8,6 +8,7 @@ import ../stage_icon { StageChip }
 import ../state/desk
 import ./additions
 import ./edits { change_mine }
+import ./number_field { NumberField }
 
 data Row { id: Int, name: Text }
 Row is fields.Fields
@@ -74,17 +75,19 @@ view Cell(id: MachineId, field: Str) {
         <option value="{Int(place_id)}">{place.name}</option>
       }
     </select>
-    "speed" => <input
-      inputmode="numeric"
-      aria-label="Speed of {machine.name}"
-      value={machine.speed}
-      on.change={save(Machine { ..machine, speed: value })}
+    "speed" => <NumberField
+      label="Speed of {machine.name}"
+      number={machine.speed}
+      least={1}
+      most={1000}
+      on.enter={save(Machine { ..machine, speed: value })}
     />
-    "delay" => <input
-      inputmode="numeric"
-      aria-label="Minutes that {machine.name} is out"
-      value={machine.delay}
-      on.change={save(Machine { ..machine, delay: value })}
+    "delay" => <NumberField
+      label="Minutes that {machine.name} is out"
+      number={machine.delay}
+      least={0}
+      most={1440}
+      on.enter={save(Machine { ..machine, delay: value })}
     />
     else => <button
       class="ghost icon"

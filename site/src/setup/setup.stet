@@ -6,6 +6,7 @@ import ./headings { HeadingsTable }
 import ./machines { MachinesTable }
 import ./inspector { Inspector }
 import ./layout_map { LayoutMap }
+import ./number_field { NumberField }
 
 pub view SetupScreen() {
   <div class="setup">
@@ -32,10 +33,12 @@ view ShiftFields() {
     <label>"Starts at" <input type="time" value={@starts_at} on.change={set_start(value)}/></label>
     <label>
       "Minutes long"
-      <input
-        inputmode="numeric"
-        value={desk.shift.minutes}
-        on.change={desk.change(sheet => sheet.shift.minutes = value)}
+      <NumberField
+        label="Minutes long"
+        number={desk.shift.minutes}
+        least={60}
+        most={720}
+        on.enter={desk.change(sheet => sheet.shift.minutes = value)}
       />
     </label>
   </section>

@@ -28,10 +28,13 @@ test "the minutes to extend reach the plan, and change no other job" {
 test "a waiting job can't have all of its minutes done, and a new first job has none" {
   tab = open_setup(sheet_of([]))
   enter(tab, "Minutes already done at North", "60")
-  expect tab.is_visible("A job of 60 minutes can't have 60 done and still be waiting.")
+  expect tab.is_visible("Minutes already done at North: enter a whole number from 0 to 59.")
   enter(tab, "Minutes already done at North", "40")
   enter(tab, "Minutes to cut North", "30")
   expect tab.value("Minutes to cut North") == "60"
+  expect tab.is_visible(
+    "Minutes to cut North: enter a whole number from 41 to 1440. The job already has 40 minutes done."
+  )
   tab.type("First job at North", "extend")
   tab.click("Take as done")
   expect tab.value("Minutes already done at North") == "0"

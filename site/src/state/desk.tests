@@ -7,7 +7,13 @@ import ../rules/worksheet { Worksheet }
 with test_tabs
 
 // Something that's done on the page, once a part of the layout has been picked if it needs one.
-type Gesture = press(Text) | confirm(Text, Text) | fill(Text, Text) | fill_and_confirm(Text, Text, Text) | keys(Text, Text)
+type Gesture =
+  | press(Text)
+  | confirm(Text, Text)
+  | fill(Text, Text)
+  | fill_and_confirm(Text, Text, Text)
+  | keys(Text, Text)
+
 data Change { screen: Text, picked: Text? = none, gesture: Gesture }
 
 fn on_plan(gesture: Gesture) -> Change { Change { screen: "Plan", gesture } }
