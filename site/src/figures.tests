@@ -1,4 +1,4 @@
-import test_tabs { css }
+import test_tabs { becomes_true, css, open_tab }
 import ./opening { open_with }
 import ./rules/random_mine { large_mine }
 import ./rules/small_mine { bolter, miner, north, rig, sheet_of, south }
@@ -12,4 +12,21 @@ test "the figures give the tons, and what's left for the next shift" with test_t
 test "each stage has its own count of the headings that are left" with test_tabs {
   tab = open_with(Worksheet { ..sheet_of([], minutes: 60), mine: large_mine() })
   expect tab.texts(css(".figures dd")) == ["0 t", "6 headings 3,075 t", "5", "5"]
+}
+
+test "the example's figures say which of their jobs are still running" with test_tabs {
+  set_time_limit(120s)
+  tab = open_tab("/")
+  expect tab.count(css(".chamber")) == 6 and tab.count(css(".chamber.bend")) == 0
+  tab.click("Plan the rest")
+  expect becomes_true(60s, () => tab.texts(css(".figures .main dd")) == ["4,256 t"])
+  expect ["cut", "secure", "extend"].map(it => tab.count(css(".stage[data-stage={it}] h3")))
+    == [2, 4, 0]
+  for screen in ["Handover", "Plan"] {
+    tab.click(screen)
+    expect tab.texts(css(".figures dd"))[1..]
+      == ["2 headings 684 t 1 still running", "3", "1 1 still running"]
+  }
+
+  expect tab.texts(css(".stage .count")) == ["2", "4", "0"]
 }

@@ -1,6 +1,7 @@
 import test_tabs { BrowserTab, css, wait }
 import ../opening { open_with }
 import ../rules/bent_mine { bent_mine, corner, e1 }
+import ../rules/random_mine { large_mine }
 import ../rules/small_mine { bolter, miner, moved, north, north_road, rig, sheet_of, with_width }
 import ../rules/mine { Machine, MachineId }
 import ../rules/worksheet { Worksheet }
@@ -179,4 +180,15 @@ test "a machine that starts at a bend is named until it has been sent out of the
 test "an order that was given before a machine was put at a bend is flagged with its name" {
   tab = open_with(Worksheet { ..sheet_of([(bolter, e1)]), mine: moved(bent_mine(), miner, corner) })
   expect tab.has_text(css(".what"), "Miner starts at a bend")
+}
+
+fn open_large_mine() -> BrowserTab {
+  open_with(Worksheet { ..sheet_of([], minutes: 60), mine: large_mine() })
+}
+
+test "a long column gives its count, and says that it has more to scroll to" {
+  tab = open_large_mine()
+  tab.resize(1440, 900)
+  expect tab.texts(css(".stage .count")) == ["6", "5", "5"]
+  expect tab.texts(css(".stage .more")) == ["3 more below", "2 more below", "2 more below"]
 }

@@ -1,7 +1,9 @@
 import test_tabs { css, wait }
 import ../opening { open_with }
-import ../rules/mine { Machine }
+import ../rules/mine { Machine, Place, Spot }
+import ../rules/random_mine { large_mine }
 import ../rules/small_mine { bolter, miner, north, rig, sheet_of, south }
+import ../rules/worksheet { Worksheet }
 
 with test_tabs
 
@@ -48,4 +50,28 @@ test "playing can be paused, stops at the shift's end, and then starts over" {
   expect tab.texts(css(".clock, .so-far")) == ["07:00", "225 t so far"]
   tab.click("Play the shift")
   expect tab.texts(css(".clock")) == ["06:00"]
+}
+
+// Sixteen headings in two rows, which end `inset` from the map's corners.
+fn out_to_the_corners(inset: Int) -> Worksheet {
+  var mine = large_mine()
+  for at, id in mine.headings() {
+    spot = Spot {
+      x: inset + at / 2 * (1000 - 2 * inset) / 7,
+      y: inset + at % 2 * (600 - 2 * inset),
+    }
+
+    mine.set_place(id, Place { ..mine.places[id], spot })
+  }
+
+  Worksheet { ..sheet_of([], minutes: 60), mine }
+}
+
+test "no button covers the name of a heading in the map's corner" {
+  tab = open_with(out_to_the_corners(each(60, 30, 0)))
+  tab.resize(1440, 900)
+  buttons = tab.bounding_boxes(css(".map button"))
+  for name in tab.bounding_boxes(css(".heading .name")) {
+    expect not buttons.any(button => button.overlaps(name))
+  }
 }
