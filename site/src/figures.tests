@@ -1,6 +1,7 @@
 import test_tabs { becomes_true, css, open_tab }
 import ./opening { open_with }
-import ./rules/random_mine { large_mine }
+import ./rules/cycle { Stage }
+import ./rules/random_mine { large_mine, random_sheet }
 import ./rules/small_mine { bolter, miner, north, rig, sheet_of, south }
 import ./rules/worksheet { Worksheet }
 
@@ -29,4 +30,26 @@ test "the example's figures say which of their jobs are still running" with test
   }
 
   expect tab.texts(css(".stage .count")) == ["2", "4", "0"]
+}
+
+// A card moves on when its job is planned, and a figure only when the job is over.
+test "the jobs that are still running are all that a figure and its column differ by"
+    with test_tabs {
+  set_time_limit(5m)
+  var sheet = random_sheet(u32(each(0..8)), 12)
+  sheet.shift.minutes = 60
+  jobs = sheet.replay().plan.assignments().filter(it => it.job.end > 60)
+  tab = open_with(sheet)
+  for at, stage in Stage.all {
+    running = jobs.count(it => it.stage == stage)
+    cards = tab.count(css(".stage[data-stage={stage.name}] h3"))
+    left = cards + running - jobs.count(it => it.stage.next() == stage)
+    figure = tab.texts(css(".figures dd"))[at + 1]
+    expect figure.cut(' ').0 == "{left}"
+    expect if running == 0 {
+      not figure.contains("running")
+    } else {
+      figure.ends_with(" {running} still running")
+    }
+  }
 }

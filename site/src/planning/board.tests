@@ -192,3 +192,37 @@ test "a long column gives its count, and says that it has more to scroll to" {
   expect tab.texts(css(".stage .count")) == ["6", "5", "5"]
   expect tab.texts(css(".stage .more")) == ["3 more below", "2 more below", "2 more below"]
 }
+
+fn expect_hidden_cards_are_counted(tab: BrowserTab) {
+  wait(1s)
+  for stage in Stage.all {
+    column = ".stage[data-stage={stage.name}]"
+    frame = tab.bounding_box(css("{column} .cards"))
+    cards = tab.bounding_boxes(css("{column} .cards > li"))
+    above = cards.count(card => card.y < frame.y - 1.0)
+    below = cards.count(card => card.y + card.height > frame.y + frame.height + 1.0)
+    expect tab.texts(css("{column} .count")) == ["{cards.size}"]
+    expect tab.texts(css("{column} .more"))
+      == [(above, "above"), (below, "below")]
+        .filter(((count, _)) => count > 0)
+        .map(((count, side)) => "{count} more {side}")
+  }
+}
+
+test "a column counts the cards that are out of sight, as it's scrolled, resized and changed" {
+  set_time_limit(120s)
+  tab = open_large_mine()
+  for (width, height) in [(1440, 2000), (390, 800), (1024, 700), (1440, 900)] {
+    tab.resize(width, height)
+    expect_hidden_cards_are_counted(tab)
+  }
+
+  for distance in [60.0, 2000.0] {
+    tab.scroll_by(css(".stage[data-stage=cut] .cards"), 0.0, distance)
+    expect_hidden_cards_are_counted(tab)
+  }
+
+  tab.click("Send Miner 3 to Room 15")
+  expect_hidden_cards_are_counted(tab)
+  expect tab.texts(css(".stage .count")) == ["5", "6", "5"]
+}

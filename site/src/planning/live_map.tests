@@ -75,3 +75,16 @@ test "no button covers the name of a heading in the map's corner" {
     expect not buttons.any(button => button.overlaps(name))
   }
 }
+
+test "no button is over any part of the map, and no heading's name is above or below it" {
+  set_time_limit(120s)
+  tab = open_with(out_to_the_corners(0))
+  for width in [390, 800, 1024, 1440] {
+    tab.resize(width, 900)
+    frame = tab.bounding_box(css(".zoomable-frame"))
+    expect not tab.bounding_boxes(css(".map button")).any(button => button.overlaps(frame))
+    for name in tab.bounding_boxes(css(".heading .name")) {
+      expect frame.y <= name.y and name.y + name.height <= frame.y + frame.height
+    }
+  }
+}
