@@ -53,3 +53,11 @@ test "the jobs that are still running are all that a figure and its column diffe
     }
   }
 }
+
+test "a job isn't running if it ends with the shift, or is part done and not planned"
+    with test_tabs {
+  expect open_with(sheet_of([(miner, north)], minutes: 75)).texts(css(".figures dd"))
+    == ["300 t", "0 headings 0 t", "2", "0"]
+  next = Worksheet { ..sheet_of([(miner, north)], minutes: 60).next_shift(), orders: [] }
+  expect open_with(next).texts(css(".figures dd")) == ["0 t", "1 heading 75 t", "1", "0"]
+}

@@ -20,7 +20,8 @@ fn open_handover() -> BrowserTab {
 
 test "the sheet gives each heading's tons, and the work that's left there" {
   tab = open_handover()
-  expect tab.texts(css(".figures dd")) == ["275 t", "1 heading 25 t", "0", "1"]
+  expect tab.texts(css(".figures dd"))
+    == ["275 t", "1 heading 25 t 1 still running", "0", "1 1 still running"]
   expect tab.texts(css(".faces td")) == [
     "North", "275 t", "Finish cutting, 5 min left", "25 t", "Miner",
     "South", "0 t", "Finish extending, 19 min left", "–", "Rig",

@@ -140,6 +140,12 @@ pub fn tons_ready(face: Face) -> Int {
   if face.due == :cut { face.tons - face.tons_after(face.minutes_done) } else { 0 }
 }
 
+// How many of a stage's jobs a machine is still at when the shift ends. One that an earlier shift
+// began doesn't count, unless this one has taken it up.
+pub fn still_running(plan: Plan, stage: Stage) -> Int {
+  plan.schedule.steps.count(step => step.action == :work(stage) and step.end > plan.minutes)
+}
+
 // The jobs that are still running when the shift ends, as orders for the next.
 pub fn unfinished_orders(plan: Plan) -> List<Order> {
   plan.schedule.steps
