@@ -17,8 +17,8 @@
   white-space: nowrap;
 }
 
-.stage h2 span { flex: 1 }
-.cards { flex: 1; min-height: 13rem; padding: 0.4rem; align-content: start; gap: 0.4rem }
+.count { margin-inline-end: auto; padding-inline: 0.5rem; border-radius: 1rem; background: #fff8 }
+.cards { position: relative; flex: 1; min-height: 13rem; padding: 0.4rem; align-content: start; gap: 0.4rem }
 
 .cards :global(> li) {
   align-items: start;

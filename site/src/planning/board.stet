@@ -11,6 +11,7 @@ import ../state/dispatch
 import ../state/preview
 import ../wording { place_name }
 import ./card { Card }
+import ./out_of_sight { OutOfSight }
 
 table title(stage: Stage) -> Str {
   :cut    => "To cut"
@@ -89,11 +90,14 @@ pub view Board() {
           <h2>
             <StageIcon stage={stage}/>
             <span>{title(stage)}</span>
+            <span class="count">"{@columns[at].size}"</span>
             <Icon name={if stage == :extend { icons.undo_2 } else { icons.arrow_right }}/>
           </h2>
-          <sortable.Column board={@board} index={at} label={title(stage)} class="cards">
-            view row(heading) { <Card heading={heading}/> }
-          </sortable.Column>
+          <OutOfSight>
+            <sortable.Column board={@board} index={at} label={title(stage)} class="cards">
+              view row(heading) { <Card heading={heading}/> }
+            </sortable.Column>
+          </OutOfSight>
         </div>
       }
     </div>
