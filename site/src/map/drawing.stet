@@ -12,6 +12,9 @@ import ./geometry { Point, at_angle, open_angles, point_of }
 pub const margin = 40
 pub const view_width = mine.map_width + 2 * margin
 
+// How far above or below its middle a heading's label goes.
+const label_reach = 80.0
+
 pub view Canvas(children: view(), ...svg) {
   <svg class="canvas" viewBox="{-margin} {-margin} {view_width} {mine.map_height + 2 * margin}" ...>
     children()
@@ -55,7 +58,13 @@ pub view PlaceMark(schedule: Schedule, place: PlaceId, minute: Int, is_lit: Bool
 
   <g class="place" class.lit={is_lit} transform="translate({@here.x} {@here.y})">
     if snapshot.face_state(schedule, place, minute) is some(face) {
-      <HeadingMark name={@name} face={face} is_label_below={0.0 < @angle < 180.0}/>
+      has_room_below = @here.y + label_reach <= F64(mine.map_height + margin)
+      has_room_above = @here.y - label_reach >= F64(-margin)
+      <HeadingMark
+        name={@name}
+        face={face}
+        is_label_below={has_room_below and (0.0 < @angle < 180.0 or not has_room_above)}
+      />
     } else {
       <JunctionMark
         name={@name}
