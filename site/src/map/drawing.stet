@@ -157,14 +157,15 @@ fn offset(schedule: Schedule, id: MachineId, minute: Int) -> Point {
     return at_angle(bearing + 90.0, if is_wide { 15.0 } else { 0.0 })
   }
 
-  if mine.is_heading(state.place) or schedule.stretches.has_bend_at(state.place) {
-    return Point { x: 0.0, y: 0.0 }
-  }
-
+  if mine.is_heading(state.place) { return Point { x: 0.0, y: 0.0 } }
   parked = mine.machines.keys().filter(other => {
     theirs = snapshot.machine_state(schedule, other, minute)
     theirs.place == state.place and theirs.activity is not :driving(_)
   })
+
+  // If several were entered at one bend, they're spread out all the same, so that each can be seen.
+  is_bend = schedule.stretches.has_bend_at(state.place)
+  if is_bend and parked.size == 1 { return Point { x: 0.0, y: 0.0 } }
 
   // The most open direction has the junction's name in it.
   slot = 1 + (parked.find(id) else 0)

@@ -1,8 +1,9 @@
 import test_tabs { css, wait }
 import ../opening { open_with }
+import ../rules/bent_mine { bent_mine, corner }
 import ../rules/mine { Machine, Place, Spot }
 import ../rules/random_mine { large_mine }
-import ../rules/small_mine { bolter, miner, north, rig, sheet_of, south }
+import ../rules/small_mine { bolter, miner, moved, north, rig, sheet_of, south }
 import ../rules/worksheet { Worksheet }
 
 with test_tabs
@@ -87,4 +88,10 @@ test "no button is over any part of the map, and no heading's name is above or b
       expect frame.y <= name.y and name.y + name.height <= frame.y + frame.height
     }
   }
+}
+
+test "two machines that start at one bend can both be seen" {
+  mine = moved(moved(bent_mine(), miner, corner), bolter, corner)
+  marks = open_with(Worksheet { ..sheet_of([]), mine }).bounding_boxes(css(".machine text"))
+  expect not marks[0].overlaps(marks[1])
 }
