@@ -7,9 +7,12 @@ import widgets/toasts
 import widgets/tooltips
 import ./files { FileButtons }
 import ./handover/handover { HandoverScreen }
+import ./handover/printer { BrowserPrinter, Printer }
 import ./planning/planning { PlanningScreen }
 import ./setup/setup { SetupScreen }
 import ./state/desk
+
+with Printer = BrowserPrinter {}
 
 table Screen | label: Str {
   plan       | "Plan"

@@ -5,6 +5,7 @@ import ../figures { Figures, StalledNotice }
 import ../state/desk
 import ../state/playback
 import ./faces { FacesTable }
+import ./printer { Printer }
 import ./run_sheet { RunSheet }
 
 pub view HandoverScreen(on.next_shift) {
@@ -27,7 +28,7 @@ pub view HandoverScreen(on.next_shift) {
       <h2>"Handover for the {desk.shift.hours()} shift"</h2>
       <div class="row buttons">
         <button on.click={await start_next_shift()}>"Start the next shift"</button>
-        <button class="primary" on.click={Window.print()}>
+        <button class="primary" on.click={Printer.open_dialog()}>
           <Icon name={icons.printer}/> "Print"
         </button>
       </div>

@@ -128,6 +128,19 @@ test "a printout has the sheet, and none of the page's buttons" {
   expect not tab.is_visible("Print") and not tab.is_visible("Undo")
 }
 
+type FakePrinter {}
+
+FakePrinter is Printer {
+  fn open_dialog(self) {}
+}
+
+test "Print asks for the browser's dialog" with Printer = FakePrinter {} {
+  tab = open_handover()
+  expect Printer.open_dialog.calls.size == 0
+  tab.click("Print")
+  expect Printer.open_dialog.calls.size == 1
+}
+
 test "a long name with no spaces doesn't push the printout off the paper" {
   var sheet = sheet_of([(miner, north)])
   name: mine.Name = "Panel_7_South_West_Crosscut_14_Entry_3_Left"
