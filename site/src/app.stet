@@ -9,10 +9,14 @@ import ./files { FileButtons }
 import ./handover/handover { HandoverScreen }
 import ./handover/printer { BrowserPrinter, Printer }
 import ./planning/planning { PlanningScreen }
+import ./setup/headings { save_first_job }
 import ./setup/setup { SetupScreen }
 import ./state/desk
 
 with Printer = BrowserPrinter {}
+
+// No change of a heading's first job skips securing or extending without the planner's yes.
+claim before save_first_job(_, _, _, due) { due == :secure or dialog.confirm returned true }
 
 table Screen | label: Str {
   plan       | "Plan"

@@ -4,6 +4,7 @@ import extra/data_table
 import widgets/dialog
 import ../rules/cycle { Face, Stage }
 import ../rules/mine { Place, PlaceId }
+import ../rules/worksheet { Worksheet }
 import ../state/desk
 import ../wording { place_name }
 import ./edits
@@ -33,27 +34,26 @@ fn jobs_between(from: Stage, to: Stage) -> Text {
   jobs.map(job => job.doing.lower_ascii()).join(" and ")
 }
 
+// A yes is about the worksheet that was `seen`, which another tab may have changed since.
+pub fn save_first_job(seen: Worksheet, id: PlaceId, face: Face, due: Stage) {
+  place = Place { ..seen.mine.places[id], face: Face { ..face, due, minutes_done: 0 } }
+  _ = desk.change_from(seen, sheet => sheet.mine.set_place(id, place)) catch _ {
+    panic("a heading can need any job")
+  }
+}
+
 // Securing needs no question, since the roof and the services are then both done before any cut.
 fn change_first_job(id: PlaceId, face: Face, due: Stage) {
-  claim before desk.change_from(_, _) { due == :secure or dialog.confirm returned true }
-
   if due == face.due { return }
-  sheet = copy desk.sheet
-  name = place_name(sheet.mine, id)
+  seen = copy desk.sheet
   is_sure = due == :secure
     or await dialog.confirm(
-      "Take {jobs_between(face.due, due)} as done at {name}?",
+      "Take {jobs_between(face.due, due)} as done at {place_name(seen.mine, id)}?",
       detail: "The plan will go straight to {due.doing.lower_ascii()} there.",
       accept: "Take as done",
       is_destructive: true,
     )
-  if not is_sure { return }
-
-  // The answer was about this worksheet, which another tab may have changed meanwhile.
-  place = Place { ..sheet.mine.places[id], face: Face { ..face, due, minutes_done: 0 } }
-  _ = desk.change_from(sheet, it => it.mine.set_place(id, place)) catch _ {
-    panic("a heading can need any job")
-  }
+  if is_sure { save_first_job(seen, id, face, due) }
 }
 
 pub view HeadingsTable() {
