@@ -117,7 +117,18 @@ fn follow(edit schedule: Schedule, machine: MachineId, route: [PassageId]) {
   claim schedule.place_of(machine)
     == routes.end_of(schedule.mine, old schedule.place_of(machine), route)
 
+  claim if safety.stop_at_no_bend(schedule.mine, before)
+      and not schedule.mine.is_bend(schedule.place_of(machine)) {
+    safety.stop_at_no_bend(schedule.mine, schedule.steps)
+  }
+
   for passage in route {
+    invariant every other: MachineId {
+      other == machine
+        or schedule.steps.last_where(step => step.machine == other)
+          == before.last_where(step => step.machine == other)
+    }
+
     if not schedule.drive(machine, passage) { panic("a route can be driven") }
   }
 }

@@ -282,6 +282,8 @@ pub fn Schedule.work(edit self, machine: MachineId) -> Step? {
     job.machine == machine and job.action is :work(_) and job.to == old @place_of(machine)
   }
 
+  claim if safety.stop_at_no_bend(@mine, old @steps) { safety.stop_at_no_bend(@mine, @steps) }
+
   heading = @place_of(machine)
   face = try @mine.face(heading)
   stage = @mine.machines[machine].stage
