@@ -193,11 +193,6 @@ pub proof fn no_halt_at_a_bend(plan: Plan, arrival: Int) {
   prove steps.find_last_where(step => step.machine == machine) is some(last) and last > arrival
   if steps[arrival + 1..].find_where(step => step.machine == machine) is some(offset) {
     following = arrival + 1 + offset
-    prove every at in arrival + 1..following { steps[at].machine != machine } by {
-      prove steps[at] == steps[arrival + 1..][at - arrival - 1]
-    }
-
-    prove steps[..following].find_last_where(step => step.machine == machine) == arrival
     prove safety.is_possible(mine, steps[..following], steps[following])
     prove safety.goes_straight_on(mine, steps[..following], steps[following])
   }

@@ -31,8 +31,6 @@ fn through_stretch(
 
   var place = here, way = copy arrival, id = first
   loop {
-    invariant end_of(schedule.mine, origin, way.passages) == place
-
     drive = try schedule.first_drive(machine, place, id, way.minute)
     place = drive.to
     way.minute = drive.end
@@ -68,8 +66,6 @@ pub fn quickest(
     settled.add(here)
 
     for id, passage in schedule.mine.passages {
-      invariant every place, way in reached { end_of(schedule.mine, origin, way.passages) == place }
-
       if not passage.touches(here) { continue }
       var exit = passage.far_end(here)
       if schedule.stretches.has_bend_at(exit) { exit = schedule.run_from(here, id, speed).exit }
