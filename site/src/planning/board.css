@@ -35,6 +35,11 @@
   .cards :global(> li) { flex: none }
 }
 
+/* Beside the map in a small window, a column has room for its count or its arrow, but not both. */
+@media (min-width: 1001px) and (max-width: 1150px) {
+  .stage h2 :global(> svg:last-child) { display: none }
+}
+
 @media (max-width: 600px) {
   .hint { min-height: 3em }
   .stages { grid-template-columns: minmax(0, 1fr) }
