@@ -45,7 +45,7 @@ fn row_of(choice: Choice) -> Row {
     meters: assignment.meters(desk.mine),
     start: assignment.job.start,
     end: assignment.job.end,
-    cuts: outcome.tons_by(desk.mine, assignment.job, desk.shift.minutes),
+    cuts: outcome.tons_by(desk.plan.schedule, assignment.job, desk.shift.minutes),
     forecast: choice.outcome.tons,
     ready: choice.outcome.tons_ready,
   }

@@ -7,6 +7,7 @@
 // W1 and W2 need cutting, and E1 and E2 securing. The miner starts at East, and the bolter and the
 // rig at West. All three go 10 m a minute.
 import ./cycle { Face, JobLengths, Stage }
+import ./downtime { DownMinutes, Downtime, MinuteOfShift, Subject }
 import ./mine { Machine, MachineId, Meters, Mine, Name, Passage, PassageId, Place, PlaceId, Spot }
 import ./small_mine { bolter, miner, rig, sheet_of }
 import ./worksheet { Worksheet }
@@ -18,6 +19,9 @@ pub const w1 = PlaceId(4)
 pub const w2 = PlaceId(5)
 pub const e1 = PlaceId(6)
 pub const e2 = PlaceId(7)
+
+pub const east_road = PassageId(2)
+pub const w1_road = PassageId(3)
 
 fn heading(name: Name, x: Int, y: Int, due: Stage) -> Place {
   lengths = JobLengths { cut: 60, secure: 30, extend: 20 }
@@ -38,8 +42,8 @@ pub fn bent_mine() -> Mine {
   built.set_place(e1, heading("E1", 900, 200, :secure))
   built.set_place(e2, heading("E2", 900, 500, :secure))
   built.set_passage(PassageId(1), narrow(west, corner, 100))
-  built.set_passage(PassageId(2), narrow(corner, east, 100))
-  built.set_passage(PassageId(3), narrow(west, w1, 50))
+  built.set_passage(east_road, narrow(corner, east, 100))
+  built.set_passage(w1_road, narrow(west, w1, 50))
   built.set_passage(PassageId(4), narrow(west, w2, 50))
   built.set_passage(PassageId(5), narrow(east, e1, 50))
   built.set_passage(PassageId(6), narrow(east, e2, 50))
@@ -52,4 +56,8 @@ pub fn bent_mine() -> Mine {
 // A day shift from 06:00, in which the miner and the bolter are sent toward each other.
 pub fn crossing(mine: Mine) -> Worksheet {
   Worksheet { ..sheet_of([(miner, w1), (bolter, e1)]), mine }
+}
+
+pub fn down(subject: Subject, start: MinuteOfShift, minutes: DownMinutes) -> Downtime {
+  Downtime { subject, start, minutes }
 }

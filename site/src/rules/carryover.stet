@@ -4,7 +4,7 @@ import ./cycle { Face, Stage }
 import ./mine { Machine, MachineId, Mine, Place, PlaceId }
 import ./plan { Plan }
 import ./safety
-import ./step { Step }
+import ./schedule { Schedule }
 
 pub spec fn length_of(face: Face, stage: Stage) -> Int {
   match stage {
@@ -14,20 +14,21 @@ pub spec fn length_of(face: Face, stage: Stage) -> Int {
   }
 }
 
-// These steps, stopped at `minute`, turn `found` into `left`. No job is skipped, and none is
+// The schedule, cut off at `minute`, turn `found` into `left`. No job is skipped, and none is
 // credited with more time than it has had.
 pub spec fn is_face_left(
   found: Face,
-  steps: [Step],
+  schedule: Schedule,
   heading: PlaceId,
   minute: Int,
   left: Face,
 ) -> Bool {
-  job = steps.last_where(step => step.is_job_at(heading)) else return left == found
+  job = schedule.steps.last_where(step => step.is_job_at(heading)) else return left == found
   if left.lengths != found.lengths or left.tons != found.tons { return false }
   if job.end > minute {
     return job.action == :work(left.due)
-      and length_of(found, left.due) - left.minutes_done == job.end - minute
+      and length_of(found, left.due) - left.minutes_done
+        == safety.minutes_left(schedule.downtime, job, minute)
   }
 
   left.minutes_done == 0 and match left.due {
@@ -43,7 +44,7 @@ pub spec fn is_place_left(plan: Plan, id: PlaceId, found: Place, left: Place) ->
   }
 
   face = found.face else return left.face is none
-  left.face is some(it) and is_face_left(face, plan.schedule.steps, id, plan.minutes, it)
+  left.face is some(it) and is_face_left(face, plan.schedule, id, plan.minutes, it)
 }
 
 pub spec fn is_machine_left(plan: Plan, id: MachineId, found: Machine, left: Machine) -> Bool {

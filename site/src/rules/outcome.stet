@@ -3,27 +3,28 @@ import ./carryover
 import ./cycle { Face, Stage }
 import ./mine { Machine, MachineId, Mine, PassageId, Place, PlaceId }
 import ./plan { Order, Plan }
-import ./schedule { has_a_place_of_its_own }
+import ./safety
+import ./schedule { Schedule, has_a_place_of_its_own }
 import ./step { Step }
 import ./tonnage
 
 // The tons that a step has cut between the start of the shift and `minute`.
-pub fn tons_by(mine: Mine, step: Step, minute: Int) -> Int {
+pub fn tons_by(schedule: Schedule, step: Step, minute: Int) -> Int {
   require step.start < step.end
-  claim result == tonnage.cut_by(mine, step, minute)
-  claim 0 <= result <= (mine.face(step.to)?.tons else 0)
+  claim result == tonnage.cut_by(schedule, step, minute)
+  claim 0 <= result <= (schedule.mine.face(step.to)?.tons else 0)
 
   if step.action != :work(:cut) { return 0 }
-  face = mine.face(step.to) else panic("a job is at a heading")
-  done_earlier = face.lengths.cut - step.minutes()
-  worked = (minute - step.start).clamp(0, step.minutes())
-  face.tons_after(done_earlier + worked) - face.tons_after(done_earlier)
+  face = schedule.mine.face(step.to) else panic("a job is at a heading")
+  done_earlier = face.lengths.cut - schedule.minutes_left(step, step.start)
+  done = face.lengths.cut - schedule.minutes_left(step, minute)
+  face.tons_after(done) - face.tons_after(done_earlier)
 }
 
 pub fn tons_until(plan: Plan, minute: Int) -> Int {
-  claim result == plan.schedule.steps.sum(step => tonnage.cut_by(plan.schedule.mine, step, minute))
+  claim result == plan.schedule.steps.sum(step => tonnage.cut_by(plan.schedule, step, minute))
 
-  plan.schedule.steps.sum(step => tons_by(plan.schedule.mine, step, minute))
+  plan.schedule.steps.sum(step => tons_by(plan.schedule, step, minute))
 }
 
 pub fn tons(plan: Plan) -> Int {
@@ -37,7 +38,7 @@ pub fn tons_from(plan: Plan, heading: PlaceId) -> Int {
 
   plan.schedule.steps
     .filter(step => step.is_job_at(heading))
-    .sum(job => tons_by(plan.schedule.mine, job, plan.minutes))
+    .sum(job => tons_by(plan.schedule, job, plan.minutes))
 }
 
 // A heading's face as the next shift will find it.
@@ -48,7 +49,8 @@ pub fn face_at_end(plan: Plan, heading: PlaceId) -> Face {
   claim if plan.schedule.last_job_at(heading) is some(job) and job.action is :work(stage) {
     if job.end > plan.minutes {
       result.due == stage
-        and result.lengths.of_stage(stage) - result.minutes_done == job.end - plan.minutes
+        and result.lengths.of_stage(stage) - result.minutes_done
+          == safety.minutes_left(plan.schedule.downtime, job, plan.minutes)
     } else {
       result.due == stage.next() and result.minutes_done == 0
     }
@@ -57,13 +59,14 @@ pub fn face_at_end(plan: Plan, heading: PlaceId) -> Face {
   }
 
   claim plan.schedule.mine.face(heading) is some(found)
-    and carryover.is_face_left(found, plan.schedule.steps, heading, plan.minutes, result)
+    and carryover.is_face_left(found, plan.schedule, heading, plan.minutes, result)
 
   face = plan.schedule.mine.face(heading) else panic("it's a heading")
   job = plan.schedule.last_job_at(heading) else return face
   stage = job.stage() else panic("it's a job")
   if job.end <= plan.minutes { return Face { ..face, due: stage.next(), minutes_done: 0 } }
-  Face { ..face, due: stage, minutes_done: face.lengths.of_stage(stage) - (job.end - plan.minutes) }
+  left = plan.schedule.minutes_left(job, plan.minutes)
+  Face { ..face, due: stage, minutes_done: face.lengths.of_stage(stage) - left }
 }
 
 // What the next shift finds waiting at the faces, counted by the job that each one needs.
@@ -90,13 +93,7 @@ pub fn outcome_of(plan: Plan) -> Outcome {
   for count, heading in headings {
     invariant faces.size == count and every at in 0..count {
       plan.schedule.mine.face(headings[at]) is some(found)
-        and carryover.is_face_left(
-          found,
-          plan.schedule.steps,
-          headings[at],
-          plan.minutes,
-          faces[at],
-        )
+        and carryover.is_face_left(found, plan.schedule, headings[at], plan.minutes, faces[at])
     }
 
     faces.push(face_at_end(plan, heading))

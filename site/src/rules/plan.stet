@@ -1,5 +1,6 @@
 // Turns a planner's orders into journeys and jobs.
 import ./cycle { Stage }
+import ./downtime { Downtime }
 import ./mine { MachineId, Mine, PassageId, PlaceId }
 import ./routes
 import ./safety
@@ -33,8 +34,8 @@ pub type Plan { pub readonly schedule: Schedule, pub readonly minutes: ShiftMinu
   claim every step in @schedule.steps { step.action is :work(_) or step.end < @minutes }
   claim safety.stop_at_no_bend(@schedule.mine, @schedule.steps)
 
-pub fn Plan.new(take mine: Mine, minutes: ShiftMinutes) -> Plan {
-  Plan { schedule: Schedule(mine), minutes }
+pub fn Plan.new(take mine: Mine, minutes: ShiftMinutes, downtime: [Downtime] = []) -> Plan {
+  Plan { schedule: Schedule(mine, downtime.filter(it => it.is_in_shift(minutes))), minutes }
 }
 
 // These steps end with the job that was ordered. The rest are drives, by its machine or by one that
@@ -56,6 +57,7 @@ pub fn Plan.adding(self, order: Order) -> Plan {
     identical(result.schedule.mine, @schedule.mine) and result.minutes == @minutes
   }
 
+  claim if succeeds { result.schedule.downtime == @schedule.downtime }
   claim if succeeds { result.schedule.steps.size > @schedule.steps.size }
   claim if succeeds {
     result.schedule.steps[..@schedule.steps.size] == @schedule.steps
@@ -107,7 +109,7 @@ fn route_for(
 fn follow(edit schedule: Schedule, machine: MachineId, route: [PassageId]) {
   require schedule.mine.machines.has(machine)
   spec before = old schedule.steps
-  claim identical(schedule.mine, old schedule.mine)
+  claim identical(schedule.mine, old schedule.mine) and schedule.downtime == old schedule.downtime
   claim schedule.steps.size == before.size + route.size and schedule.steps[..before.size] == before
   claim every at in 0..route.size {
     schedule.steps[before.size + at].machine == machine

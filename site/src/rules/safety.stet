@@ -1,6 +1,7 @@
 // What makes a list of steps safe. Nothing here runs: these are the definitions that every
 // Schedule is proved to meet, and they're kept apart from the code that has to meet them.
 import ./cycle { Face, Stage }
+import ./downtime { Downtime }
 import ./mine { MachineId, Mine, PassageId, PlaceId }
 import ./step { Step }
 
@@ -18,18 +19,54 @@ pub spec fn is_job(step: Step, heading: PlaceId, stage: Stage) -> Bool {
   step.to == heading and step.action == :work(stage)
 }
 
-// The job is the next in its heading's cycle, and is given all the time that it needs.
-pub spec fn is_in_turn(face: Face, earlier: [Step], job: Step, stage: Stage) -> Bool {
+pub spec fn is_stop_for(it: Downtime, machine: MachineId) -> Bool {
+  match it.subject {
+    :all_machines => true
+    :machine(one) => one == machine
+    :passage(_) => false
+  }
+}
+
+pub spec fn is_stopped(downtime: [Downtime], machine: MachineId, minute: Int) -> Bool {
+  any it in downtime {
+    is_stop_for(it, machine) and it.start <= minute < it.start + it.minutes
+  }
+}
+
+// How many of the minutes from `from` up to `to` the machine isn't stopped for.
+pub spec fn working_minutes(downtime: [Downtime], machine: MachineId, from: Int, to: Int) -> Int {
+  claim 0 <= result <= max(to - from, 0)
+
+  if to <= from { return 0 }
+  working_minutes(downtime, machine, from, to - 1)
+    + if is_stopped(downtime, machine, to - 1) { 0 } else { 1 }
+}
+
+// The minutes that a job still has to be worked for, once it's `minute`.
+pub spec fn minutes_left(downtime: [Downtime], job: Step, minute: Int) -> Int {
+  working_minutes(downtime, job.machine, max(job.start, minute), job.end)
+}
+
+// A job is worked for just the minutes that it needs, and neither starts nor ends in a stop.
+pub spec fn gets_its_minutes(mine: Mine, downtime: [Downtime], earlier: [Step], job: Step) -> Bool {
+  :work(stage) = job.action else return true
+  face = mine.face(job.to) else return false
   length = match stage {
     :cut => face.lengths.cut
     :secure => face.lengths.secure
     :extend => face.lengths.extend
   }
 
-  previous = earlier.last_where(step => step.is_job_at(job.to))
-    else return stage == face.due and job.end - job.start == length - face.minutes_done
+  is_first = earlier.last_where(step => step.is_job_at(job.to)) is none
+  minutes_left(downtime, job, job.start) == length - (if is_first { face.minutes_done } else { 0 })
+    and not is_stopped(downtime, job.machine, job.start)
+    and not is_stopped(downtime, job.machine, job.end - 1)
+}
 
-  job.end - job.start == length and match stage {
+// The job is the next in its heading's cycle.
+pub spec fn is_in_turn(face: Face, earlier: [Step], job: Step, stage: Stage) -> Bool {
+  previous = earlier.last_where(step => step.is_job_at(job.to)) else return stage == face.due
+  match stage {
     :cut => previous.action == :work(:extend)
     :secure => previous.action == :work(:cut)
     :extend => previous.action == :work(:secure)

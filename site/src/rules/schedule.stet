@@ -1,6 +1,7 @@
 // Everything that the machines will do in a shift. Only `drive` and `work` can add a step, and they
 // choose its times themselves, so no route finder or handler can make a Schedule that's unsafe.
 import ./cycle { Stage }
+import ./downtime { Downtime }
 import ./mine { MachineId, Mine, PassageId, PlaceId, Speed }
 import ./safety
 import ./step { Step }
@@ -9,6 +10,7 @@ import ./stretches { Stretches, describe }
 // The steps are in the order that they were planned, which isn't always the order of their times.
 pub type Schedule {
   pub readonly mine: Mine,
+  pub readonly downtime: List<Downtime>,
   pub readonly stretches: Stretches,
   pub readonly steps: List<Step>,
 }
@@ -21,11 +23,37 @@ pub type Schedule {
   claim safety.has_room(@mine, @steps)
   claim every at in 0..@steps.size { safety.goes_straight_on(@mine, @steps[..at], @steps[at]) }
   claim every at in 0..@steps.size { safety.gives_way(@mine, @steps[..at], @steps[at]) }
+  claim every at in 0..@steps.size {
+    safety.gets_its_minutes(@mine, @downtime, @steps[..at], @steps[at])
+  }
 
-pub fn Schedule.new(take mine: Mine) -> Schedule {
-  claim identical(result.mine, mine) and result.steps.is_empty()
+pub fn Schedule.new(take mine: Mine, take downtime: List<Downtime> = []) -> Schedule {
+  claim identical(result.mine, mine) and result.downtime == downtime and result.steps.is_empty()
 
-  Schedule { stretches: Stretches(mine), mine, steps: [] }
+  Schedule { stretches: Stretches(mine), mine, downtime, steps: [] }
+}
+
+pub fn Schedule.is_stopped(self, machine: MachineId, minute: Int) -> Bool {
+  claim result == safety.is_stopped(@downtime, machine, minute)
+
+  @downtime.any(it => it.covers(minute) and it.stops(machine))
+}
+
+pub fn Schedule.working_minutes(self, machine: MachineId, from: Int, to: Int) -> Int {
+  claim result == safety.working_minutes(@downtime, machine, from, to)
+
+  var count = 0
+  for minute in from..to {
+    if not @is_stopped(machine, minute) { count += 1 }
+  }
+
+  count
+}
+
+pub fn Schedule.minutes_left(self, job: Step, minute: Int) -> Int {
+  claim result == safety.minutes_left(@downtime, job, minute)
+
+  @working_minutes(job.machine, max(job.start, minute), job.end)
 }
 
 // Where the machine is left once its steps are done.
@@ -226,6 +254,7 @@ fn Schedule.add(edit self, step: Step) {
   proved require every earlier in @steps { safety.keeps_clear(@mine, earlier, step) }
   proved require safety.goes_straight_on(@mine, @steps, step)
   proved require safety.gives_way(@mine, @steps, step)
+  proved require safety.gets_its_minutes(@mine, @downtime, @steps, step)
   proved require if step.from != step.to and @mine.is_heading(step.to) {
     every other, _ in @mine.machines { safety.place_after(@mine, @steps, other) != step.to }
   }
@@ -258,6 +287,7 @@ pub fn Schedule.drive(edit self, machine: MachineId, passage: PassageId) -> Bool
 
   claim if result { is_open }
   claim if is_open and not is_held and not @mine.is_bend(from) { result }
+  claim @downtime == old @downtime
   claim identical(@mine, old @mine) and @steps.size == old @steps.size + if result { 1 } else { 0 }
   claim @steps[..old @steps.size] == old @steps
   claim if result {
@@ -271,12 +301,27 @@ pub fn Schedule.drive(edit self, machine: MachineId, passage: PassageId) -> Bool
   true
 }
 
+// When a machine that begins at `start` has worked for this many minutes.
+fn Schedule.finish_time(self, machine: MachineId, start: Int, minutes: Int) -> Int {
+  require minutes > 0
+  claim safety.working_minutes(@downtime, machine, start, result) == minutes
+  claim not safety.is_stopped(@downtime, machine, result - 1)
+
+  var end = start, worked = 0
+  while worked < minutes {
+    if not @is_stopped(machine, end) { worked += 1 }
+    end += 1
+  }
+
+  end
+}
+
 // Starts the machine's job where it stands. Returns none unless that's a heading whose next job is
 // one that this machine does.
 pub fn Schedule.work(edit self, machine: MachineId) -> Step? {
   require @mine.machines.has(machine)
   claim (result is not none) == old (@due_at(@place_of(machine)) == @mine.machines[machine].stage)
-  claim identical(@mine, old @mine)
+  claim identical(@mine, old @mine) and @downtime == old @downtime
   claim if result is some(job) { @steps == old @steps + [job] } else { @steps == old @steps }
   claim if result is some(job) {
     job.machine == machine and job.action is :work(_) and job.to == old @place_of(machine)
@@ -290,8 +335,9 @@ pub fn Schedule.work(edit self, machine: MachineId) -> Step? {
   if @due_at(heading) != stage { return none }
 
   done = if @last_job_at(heading) is none { face.minutes_done } else { 0 }
-  start = max(@machine_free_at(machine), @place_free_at(heading))
-  end = start + face.lengths.of_stage(stage) - done
+  var start = max(@machine_free_at(machine), @place_free_at(heading))
+  while @is_stopped(machine, start) { start += 1 }
+  end = @finish_time(machine, start, face.lengths.of_stage(stage) - done)
   job = Step { machine, action: :work(stage), from: heading, to: heading, start, end }
   @add(job)
   job

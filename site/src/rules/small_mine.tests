@@ -5,6 +5,7 @@
 //
 // All three machines start at the Shop. The miner goes 10 m a minute, the bolter 25 and the rig 50.
 import ./cycle { Face, JobLengths }
+import ./downtime { Downtime }
 import ./mine { Machine, MachineId, Mine, Passage, PassageId, Place, PlaceId, Spot, Width }
 import ./plan { Order, Plan, ShiftMinutes }
 import ./shift { Shift }
@@ -60,8 +61,13 @@ pub fn with_width(take built: Mine, passage: PassageId, width: Width) -> Mine {
   built
 }
 
-pub fn planned(built: Mine, orders: [(MachineId, PlaceId)], minutes: ShiftMinutes = 480) -> Plan {
-  var so_far = Plan(built, minutes)
+pub fn planned(
+  built: Mine,
+  orders: [(MachineId, PlaceId)],
+  minutes: ShiftMinutes = 480,
+  downtime: [Downtime] = [],
+) -> Plan {
+  var so_far = Plan(built, minutes, downtime)
   for (machine, heading) in orders { so_far = so_far.adding(Order { machine, heading }) }
   so_far
 }

@@ -4,7 +4,8 @@ import ./mine { MachineId, PassageId, PlaceId }
 
 pub type Action = drive(PassageId) | work(Stage)
 
-// Times are minutes since the shift began. A job's `from` and `to` are both its heading.
+// Times are minutes since the shift began. A job's `from` and `to` are both its heading, and it
+// pauses for any stops between its `start` and its `end`.
 pub data Step {
   machine: MachineId,
   action: Action,

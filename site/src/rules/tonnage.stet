@@ -4,7 +4,8 @@ import ./carryover
 import ./cycle { Face }
 import ./mine { Mine, PlaceId }
 import ./plan { Plan }
-import ./safety { is_job }
+import ./safety { is_job, minutes_left }
+import ./schedule { Schedule }
 import ./step { Step }
 
 // What a cut has yielded when it has this many minutes to go, rounded down.
@@ -21,14 +22,15 @@ pub spec fn ready(face: Face) -> Int {
   if face.due == :cut { face.tons - already_cut(face) } else { 0 }
 }
 
-pub spec fn cut_by(mine: Mine, step: Step, minute: Int) -> Int {
+pub spec fn cut_by(schedule: Schedule, step: Step, minute: Int) -> Int {
   if step.action != :work(:cut) or minute <= step.start { return 0 }
-  face = mine.face(step.to) else return 0
-  yielded(face, max(step.end - minute, 0)) - yielded(face, step.end - step.start)
+  face = schedule.mine.face(step.to) else return 0
+  yielded(face, minutes_left(schedule.downtime, step, minute))
+    - yielded(face, minutes_left(schedule.downtime, step, step.start))
 }
 
 pub spec fn cut_at(plan: Plan, step: Step, heading: PlaceId) -> Int {
-  if step.to == heading { cut_by(plan.schedule.mine, step, plan.minutes) } else { 0 }
+  if step.to == heading { cut_by(plan.schedule, step, plan.minutes) } else { 0 }
 }
 
 pub spec fn from_heading(plan: Plan, heading: PlaceId) -> Int {
@@ -36,7 +38,7 @@ pub spec fn from_heading(plan: Plan, heading: PlaceId) -> Int {
 }
 
 pub spec fn from_mine(plan: Plan) -> Int {
-  plan.schedule.steps.sum(step => cut_by(plan.schedule.mine, step, plan.minutes))
+  plan.schedule.steps.sum(step => cut_by(plan.schedule, step, plan.minutes))
 }
 
 spec fn finished_cuts(steps: [Step], heading: PlaceId, minute: Int) -> Int {
@@ -63,14 +65,15 @@ pub proof fn every_ton_is_counted_once(
 
   steps = plan.schedule.steps
   counted_once_so_far(plan, heading, found, steps.size)
-  prove carryover.is_face_left(found, steps, heading, plan.minutes, left)
-  prove already_cut(left) == part_cut(found, steps, heading, plan.minutes)
+  prove carryover.is_face_left(found, plan.schedule, heading, plan.minutes, left)
+  prove already_cut(left) == part_cut(plan, found, steps, heading)
 }
 
-// What has been taken of the cut that these steps leave unfinished at `minute`.
-spec fn part_cut(found: Face, steps: [Step], heading: PlaceId, minute: Int) -> Int {
+// What has been taken of the cut that these steps leave unfinished at the shift's end.
+spec fn part_cut(plan: Plan, found: Face, steps: [Step], heading: PlaceId) -> Int {
   job = steps.last_where(step => step.is_job_at(heading)) else return already_cut(found)
-  if job.action == :work(:cut) and job.end > minute { yielded(found, job.end - minute) } else { 0 }
+  if job.action != :work(:cut) or job.end <= plan.minutes { return 0 }
+  yielded(found, minutes_left(plan.schedule.downtime, job, plan.minutes))
 }
 
 // The same, by induction on the plan's first `count` steps.
@@ -81,7 +84,7 @@ proof fn counted_once_so_far(plan: Plan, heading: PlaceId, found: Face, count: I
   claim steps.sum(step => cut_at(plan, step, heading))
     == found.tons * finished_cuts(steps, heading, plan.minutes)
       - already_cut(found)
-      + part_cut(found, steps, heading, plan.minutes)
+      + part_cut(plan, found, steps, heading)
 
   if count == 0 { return }
   counted_once_so_far(plan, heading, found, count - 1)
@@ -93,13 +96,13 @@ proof fn counted_once_so_far(plan: Plan, heading: PlaceId, found: Face, count: I
     prove safety.keeps_clear(plan.schedule.mine, earlier[at], newest)
 
     // The heading's job before this one ended within the shift, so it left no cut unfinished.
-    prove part_cut(found, earlier, heading, plan.minutes) == 0
+    prove part_cut(plan, found, earlier, heading) == 0
   }
 
   prove cut_at(plan, newest, heading)
     == (if is_job(newest, heading, :cut) and newest.end <= plan.minutes { found.tons } else { 0 })
-      - part_cut(found, earlier, heading, plan.minutes)
-      + part_cut(found, steps, heading, plan.minutes)
+      - part_cut(plan, found, earlier, heading)
+      + part_cut(plan, found, steps, heading)
 }
 
 // The handover's column of tons adds up to the figure at its top.
@@ -109,7 +112,8 @@ pub proof fn headings_add_up(plan: Plan) {
   (mine, steps) = (plan.schedule.mine, plan.schedule.steps)
   headings = mine.headings()
   prove every step in steps {
-    cut_by(mine, step, plan.minutes) == headings.sum(heading => cut_at(plan, step, heading))
+    cut_by(plan.schedule, step, plan.minutes)
+      == headings.sum(heading => cut_at(plan, step, heading))
   } by {
     if headings.find(step.to) is some(at) {
       sum_differs_at(headings, at, heading => cut_at(plan, step, heading), _ => 0)
@@ -120,7 +124,7 @@ pub proof fn headings_add_up(plan: Plan) {
     steps,
     headings,
     (step, heading) => cut_at(plan, step, heading),
-    step => cut_by(mine, step, plan.minutes),
+    step => cut_by(plan.schedule, step, plan.minutes),
     heading => from_heading(plan, heading),
   )
 }
