@@ -194,7 +194,12 @@ pub proof fn no_halt_at_a_bend(plan: Plan, arrival: Int) {
   if steps[arrival + 1..].find_where(step => step.machine == machine) is some(offset) {
     following = arrival + 1 + offset
     prove safety.is_possible(mine, steps[..following], steps[following])
-    prove safety.goes_straight_on(mine, steps[..following], steps[following])
+    prove safety.goes_straight_on(
+      mine,
+      plan.schedule.downtime,
+      steps[..following],
+      steps[following],
+    )
   }
 }
 

@@ -41,9 +41,10 @@ fn through_stretch(
 }
 
 // The route that arrives first at a place which `is_goal` accepts, counting the time spent waiting
-// for narrow passages. This is Dijkstra's search, which stays exact when times depend on traffic,
-// because a machine can always wait at a junction and so never gains by getting there later. It
-// can't wait at a bend, so the search takes each stretch whole, and a bend is never the goal.
+// for narrow passages, stops and closures. This is Dijkstra's search, which stays exact when times
+// depend on those, because a machine can always wait at a junction and so never gains by getting
+// there later. It can't wait at a bend, so the search takes each stretch whole, and a bend is never
+// the goal.
 pub fn quickest(
   schedule: Schedule,
   machine: MachineId,

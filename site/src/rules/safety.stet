@@ -124,10 +124,37 @@ pub spec fn is_bend_in_stretch(mine: Mine, place: PlaceId, passage: PassageId) -
   }
 }
 
-// A step from a bend starts the minute that its machine is free, so nobody waits there.
-pub spec fn goes_straight_on(mine: Mine, earlier: [Step], step: Step) -> Bool {
+// It's a closure of this passage, or of another in its stretch.
+pub spec fn is_closure_for(mine: Mine, it: Downtime, passage: PassageId) -> Bool {
+  it.subject is :passage(closed)
+    and (closed == passage or are_in_one_stretch(mine, closed, passage))
+}
+
+// A drive shares no minute with a stop of its machine, or with a closure where it goes.
+pub spec fn avoids_downtime(mine: Mine, downtime: [Downtime], step: Step) -> Bool {
   opaque
-  if mine.is_bend(step.from) { step.start == free_after(mine, earlier, step.machine) }
+  :drive(passage) = step.action else return true
+  every it in downtime {
+    if is_stop_for(it, step.machine) or is_closure_for(mine, it, passage) {
+      step.end <= it.start or it.start + it.minutes <= step.start
+    }
+  }
+}
+
+// A step from a bend starts the minute that its machine is free, so nobody waits there. Only one
+// that began the shift there may leave later, as a stop or a closure ends.
+pub spec fn goes_straight_on(
+  mine: Mine,
+  downtime: [Downtime],
+  earlier: [Step],
+  step: Step,
+) -> Bool {
+  opaque
+  if mine.is_bend(step.from) {
+    step.start == free_after(mine, earlier, step.machine)
+      or (every move in earlier { move.machine != step.machine })
+        and (any it in downtime { step.start == it.start + it.minutes })
+  }
 }
 
 // A machine that starts the shift at a bend has to set off before another drives in its stretch.

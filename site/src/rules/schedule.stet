@@ -21,11 +21,14 @@ pub type Schedule {
   }
   claim every count in 0..=@steps.size { safety.has_room(@mine, @steps[..count]) }
   claim safety.has_room(@mine, @steps)
-  claim every at in 0..@steps.size { safety.goes_straight_on(@mine, @steps[..at], @steps[at]) }
+  claim every at in 0..@steps.size {
+    safety.goes_straight_on(@mine, @downtime, @steps[..at], @steps[at])
+  }
   claim every at in 0..@steps.size { safety.gives_way(@mine, @steps[..at], @steps[at]) }
   claim every at in 0..@steps.size {
     safety.gets_its_minutes(@mine, @downtime, @steps[..at], @steps[at])
   }
+  claim every step in @steps { safety.avoids_downtime(@mine, @downtime, step) }
 
 pub fn Schedule.new(take mine: Mine, take downtime: List<Downtime> = []) -> Schedule {
   claim identical(result.mine, mine) and result.downtime == downtime and result.steps.is_empty()
@@ -179,9 +182,52 @@ pub fn Schedule.run_from(self, from: PlaceId, first: PassageId, speed: Speed) ->
   }
 }
 
-// The first time, from `earliest` on, that nothing drives in the passage's stretch for `minutes`.
-fn Schedule.first_gap(self, passage: PassageId, earliest: Int, minutes: Int) -> Int {
+// Closing one passage closes its whole stretch.
+pub fn Schedule.closes(self, it: Downtime, passage: PassageId) -> Bool {
+  it.subject is :passage(closed) and @stretches.joins(closed, passage)
+}
+
+pub fn Schedule.keeps_out(self, it: Downtime, machine: MachineId, passage: PassageId) -> Bool {
+  it.stops(machine) or @closes(it, passage)
+}
+
+// The first time, from `earliest` on, that the machine isn't stopped and the passage isn't closed
+// for `minutes`.
+fn Schedule.first_opening(
+  self,
+  machine: MachineId,
+  passage: PassageId,
+  earliest: Int,
+  minutes: Int,
+) -> Int {
   claim result >= earliest
+  claim result == earliest or any it in @downtime { result == it.end() }
+  claim every it in @downtime {
+    if @keeps_out(it, machine, passage) { it.end() <= result or result + minutes <= it.start }
+  }
+
+  var start = earliest
+  loop {
+    in_the_way = @downtime.first_where(
+      it => it.end() > start and it.start < start + minutes and @keeps_out(it, machine, passage)
+    ) else return start
+    start = in_the_way.end()
+  }
+}
+
+// The first such opening in which nothing else drives in the passage's stretch.
+fn Schedule.first_gap(
+  self,
+  machine: MachineId,
+  passage: PassageId,
+  earliest: Int,
+  minutes: Int,
+) -> Int {
+  claim result >= earliest
+  claim every it in @downtime {
+    if @keeps_out(it, machine, passage) { it.end() <= result or result + minutes <= it.start }
+  }
+
   claim every step in @steps {
     if step.action is :drive(other) and @stretches.joins(other, passage) {
       step.end <= result or result + minutes <= step.start
@@ -190,6 +236,7 @@ fn Schedule.first_gap(self, passage: PassageId, earliest: Int, minutes: Int) -> 
 
   var start = earliest
   loop {
+    start = @first_opening(machine, passage, start, minutes)
     in_the_way = @steps.first_where(
       step => step.end > start
         and step.start < start + minutes
@@ -201,7 +248,8 @@ fn Schedule.first_gap(self, passage: PassageId, earliest: Int, minutes: Int) -> 
 }
 
 // The first drive along a passage that's open to a machine which is at `from` by `earliest`. It
-// enters a stretch only when it can go right through, and leaves a bend at once or not at all.
+// enters a stretch only when it can go right through, and leaves a bend at once or not at all,
+// unless it's parked there and has to sit out a stop or a closure.
 pub fn Schedule.first_drive(
   self,
   machine: MachineId,
@@ -225,7 +273,11 @@ pub fn Schedule.first_drive(
   }
 
   claim if result is some(drive) { safety.gives_way(@mine, @steps, drive) }
-  claim if result is some(drive) and @mine.is_bend(from) { drive.start == earliest }
+  claim if result is some(drive) { safety.avoids_downtime(@mine, @downtime, drive) }
+  claim if result is some(drive) and @mine.is_bend(from) {
+    drive.start == earliest
+      or @is_parked(machine) and any it in @downtime { drive.start == it.end() }
+  }
 
   passage = try @mine.passages.get(id)
   if passage.width == :closed or not passage.touches(from) { return none }
@@ -235,16 +287,23 @@ pub fn Schedule.first_drive(
   minutes = passage.meters.ceil_div(speed)
   released = try @released_at(machine, id)
   ready = max(max(earliest, released), max(@place_free_at(from), @place_free_at(to)))
+  var through = minutes
   start = if @stretches.has_bend_at(to) {
     run = @run_from(from, id, speed)
-    @first_gap(id, max(ready, @place_free_at(run.exit) - run.lead), run.minutes)
+    through = run.minutes
+    @first_gap(machine, id, max(ready, @place_free_at(run.exit) - run.lead), through)
   } else if passage.width == :single {
-    @first_gap(id, ready, minutes)
+    @first_gap(machine, id, ready, through)
   } else {
-    ready
+    @first_opening(machine, id, ready, through)
   }
 
-  if start > earliest and @stretches.has_bend_at(from) { return none }
+  if start > earliest and @stretches.has_bend_at(from) {
+    if not @is_parked(machine) or start != @first_opening(machine, id, earliest, through) {
+      return none
+    }
+  }
+
   Step { machine, action: :drive(id), from, to, start, end: start + minutes }
 }
 
@@ -252,9 +311,10 @@ pub fn Schedule.first_drive(
 fn Schedule.add(edit self, step: Step) {
   proved require safety.is_possible(@mine, @steps, step)
   proved require every earlier in @steps { safety.keeps_clear(@mine, earlier, step) }
-  proved require safety.goes_straight_on(@mine, @steps, step)
+  proved require safety.goes_straight_on(@mine, @downtime, @steps, step)
   proved require safety.gives_way(@mine, @steps, step)
   proved require safety.gets_its_minutes(@mine, @downtime, @steps, step)
+  proved require safety.avoids_downtime(@mine, @downtime, step)
   proved require if step.from != step.to and @mine.is_heading(step.to) {
     every other, _ in @mine.machines { safety.place_after(@mine, @steps, other) != step.to }
   }
