@@ -22,7 +22,7 @@ fn replace_sheet(question: Str, take sheet: Worksheet) -> Bool {
   )
   if not is_sure { return false }
 
-  sheet.drop_unknown_orders()
+  sheet.drop_unknown()
   if not desk.change(it => it = copy sheet) { return false }
   playback.go_to(0)
   true

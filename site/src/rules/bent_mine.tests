@@ -9,6 +9,7 @@
 import ./cycle { Face, JobLengths, Stage }
 import ./downtime { DownMinutes, Downtime, MinuteOfShift, Subject }
 import ./mine { Machine, MachineId, Meters, Mine, Name, Passage, PassageId, Place, PlaceId, Spot }
+import ./plan { ShiftMinutes }
 import ./small_mine { bolter, miner, rig, sheet_of }
 import ./worksheet { Worksheet }
 
@@ -51,6 +52,20 @@ pub fn bent_mine() -> Mine {
   built.set_machine(bolter, Machine { name: "Bolter", stage: :secure, speed: 10, place: west })
   built.set_machine(rig, Machine { name: "Rig", stage: :extend, speed: 10, place: west })
   built
+}
+
+pub fn bent_sheet(
+  orders: [(MachineId, PlaceId)],
+  downtime: [Downtime],
+  minutes: ShiftMinutes = 480,
+) -> Worksheet {
+  Worksheet { ..sheet_of(orders, minutes: minutes), mine: bent_mine(), downtime }
+}
+
+// An hour's shift, with a break at 06:25 in every shift, and a service that runs past the end.
+pub fn interrupted_hour() -> Worksheet {
+  tea = Downtime { ..down(:all_machines, 25, 5), reason: "Tea", is_every_shift: true }
+  bent_sheet([(miner, w1)], [tea, down(:machine(miner), 45, 30)], minutes: 60)
 }
 
 // A day shift from 06:00, in which the miner and the bolter are sent toward each other.

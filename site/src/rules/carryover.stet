@@ -1,6 +1,7 @@
 // What the next shift has to be handed. Nothing here runs, and as with safety.stet, it's kept apart
 // from the code that has to meet it.
 import ./cycle { Face, Stage }
+import ./downtime { Downtime }
 import ./mine { Machine, MachineId, Mine, Place, PlaceId }
 import ./plan { Plan }
 import ./safety
@@ -64,5 +65,35 @@ pub spec fn is_handed_on(plan: Plan, next: Mine) -> Bool {
     })
     and (every id, machine in found.machines {
       next.machines.get(id) is some(left) and is_machine_left(plan, id, machine, left)
+    })
+}
+
+spec fn runs_past(it: Downtime, shift_end: Int) -> Bool {
+  it.start < shift_end < it.start + it.minutes
+}
+
+spec fn is_rest_of(it: Downtime, shift_end: Int, rest: Downtime) -> Bool {
+  runs_past(it, shift_end)
+    and (rest.subject, rest.reason) == (it.subject, it.reason)
+    and rest.start == 0
+    and rest.minutes == it.start + it.minutes - shift_end
+    and not rest.is_every_shift
+}
+
+// `next` has the rest of each stop or closure that runs past the end, each that's for every shift,
+// and nothing else.
+pub spec fn is_downtime_handed_on(found: [Downtime], shift_end: Int, next: [Downtime]) -> Bool {
+  (every it in found {
+    if runs_past(it, shift_end) {
+      any rest in next { is_rest_of(it, shift_end, rest) }
+    }
+  })
+    and (every it in found {
+      if it.is_every_shift { next.has(it) }
+    })
+    and (every left in next {
+      any it in found {
+        is_rest_of(it, shift_end, left) or it.is_every_shift and left == it
+      }
     })
 }

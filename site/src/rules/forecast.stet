@@ -19,10 +19,10 @@ fn earliest_hope(plan: Plan, order: Order) -> Int {
 // The plan with one more job, the one that can start soonest. It's none if no more fit in the
 // shift.
 pub fn with_soonest(plan: Plan) -> Plan? {
-  var best: Plan? = none, best_start: Int = plan.minutes
+  var best: Plan? = none, best_start = Int.max_value()
   for order in plan.candidates().sorted_by(order => earliest_hope(plan, order)) {
     // Finding a route is the slow part, and none of the rest could win.
-    if earliest_hope(plan, order) >= best_start { break }
+    if earliest_hope(plan, order) >= min(best_start, plan.minutes) { break }
 
     tried = plan.adding(order) catch _ { continue }
     start = tried.last_assignment().job.start

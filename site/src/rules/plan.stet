@@ -27,9 +27,12 @@ pub data Assignment { making_way: List<Step>, journey: List<Step>, job: Step, st
 
 pub type Progress = planned(Assignment) | stalled(Refusal)
 
-// A job may run on into the next shift, but it has to start in this one.
+// A job may run on into the next shift, but it has to start in this one, unless it's paused for all
+// of it.
 pub type Plan { pub readonly schedule: Schedule, pub readonly minutes: ShiftMinutes }
-  claim every step in @schedule.steps { step.start < @minutes }
+  claim every at in 0..@schedule.steps.size {
+    @schedule.steps[at].start < @minutes or is_paused_throughout(@schedule, at, @minutes)
+  }
   // No machine is between two places when the shift ends.
   claim every step in @schedule.steps { step.action is :work(_) or step.end < @minutes }
   claim safety.stop_at_no_bend(@schedule.mine, @schedule.steps)
@@ -84,12 +87,28 @@ pub fn Plan.adding(self, order: Order) -> Plan {
   way_in = route_for(schedule, order.machine, place => place == order.heading)
   follow(edit schedule, order.machine, way_in else fail Refusal.no_way_there)
   if schedule.work(order.machine) is none { panic("the machine is at a heading that needs it") }
-  if schedule.steps.any(step => is_too_late(step, @minutes)) { fail Refusal.too_late }
+  for at in 0..schedule.steps.size {
+    if is_too_late(schedule, at, @minutes) { fail Refusal.too_late }
+  }
+
   Plan { schedule, minutes: @minutes }
 }
 
-fn is_too_late(step: Step, minutes: Int) -> Bool {
-  step.start >= minutes or step.end >= minutes and step.action is :drive(_)
+fn is_too_late(schedule: Schedule, at: Int, minutes: Int) -> Bool {
+  step = schedule.steps[at]
+  if step.action is :drive(_) { return step.end >= minutes }
+  step.start >= minutes and not is_paused_throughout(schedule, at, minutes)
+}
+
+// The step is the rest of a job that was under way as the shift began, and its machine is stopped
+// for the whole shift. Refusing it would leave no order to hand on.
+fn is_paused_throughout(schedule: Schedule, at: Int, minutes: Int) -> Bool {
+  job = schedule.steps[at]
+  job.action is :work(_)
+    and schedule.mine.face(job.to) is some(face)
+    and face.minutes_done > 0
+    and not schedule.steps[..at].any(earlier => earlier.touches(job.to))
+    and schedule.working_minutes(job.machine, 0, minutes) == 0
 }
 
 // Fails if there would be a route but for a machine that's parked at a bend.

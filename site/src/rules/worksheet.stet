@@ -2,6 +2,7 @@
 // They're worked out again from the orders, so they follow any change to the mine.
 import json { Json }
 import ./carryover
+import ./downtime { Downtime }
 import ./mine { Mine, PlaceId }
 import ./outcome
 import ./plan { Order, Plan, Progress, Refusal }
@@ -14,6 +15,7 @@ pub data Worksheet {
   shift: Shift,
   orders: List<Order> = [],
   card_order: List<PlaceId> = [],
+  downtime: List<Downtime> = [],
 }
 
 pub Worksheet is Json { is_saved = true }
@@ -31,6 +33,7 @@ spec fn planned_jobs(entries: [Entry]) -> [Step] {
 
 pub fn Worksheet.replay(self) -> Replay {
   claim identical(result.plan.schedule.mine, @mine) and result.plan.minutes == @shift.minutes
+  claim result.plan.schedule.downtime == @downtime.filter(it => it.start < @shift.minutes)
   claim result.entries.map(entry => entry.order) == @orders
 
   // The plan's jobs are those that are listed as planned, and each is the one that was ordered.
@@ -42,7 +45,7 @@ pub fn Worksheet.replay(self) -> Replay {
     }
   }
 
-  var plan = Plan(@mine, @shift.minutes), entries = List<Entry>()
+  var plan = Plan(@mine, @shift.minutes, @downtime), entries = List<Entry>()
   for at, order in @orders {
     progress = {
       plan = plan.adding(order)
@@ -98,8 +101,9 @@ pub fn Worksheet.move_order(edit self, from: Int, to: Int) {
   self = moved
 }
 
-// Drops the orders for machines and headings that have been removed.
-pub fn Worksheet.drop_unknown_orders(edit self) {
+// Drops the orders, stops and closures for machines, headings and passages that have been removed.
+pub fn Worksheet.drop_unknown(edit self) {
+  @downtime = @downtime.filter(it => it.belongs_in(@mine))
   @orders =
     @orders.filter(order => @mine.machines.has(order.machine) and @mine.is_heading(order.heading))
 }
@@ -118,6 +122,7 @@ pub fn Worksheet.next_shift(self) -> Worksheet {
         .map(job => Order { machine: job.machine, heading: job.to })
   }
 
+  claim carryover.is_downtime_handed_on(@downtime, @shift.minutes, result.downtime)
   claim result.shift.minutes == @shift.minutes
     and result.shift.starts_at == (@shift.starts_at + @shift.minutes) % (24 * 60)
 
@@ -127,5 +132,6 @@ pub fn Worksheet.next_shift(self) -> Worksheet {
     mine: outcome.mine_at_end(plan),
     shift: @shift.next(),
     orders: outcome.unfinished_orders(plan),
+    downtime: downtime.for_next_shift(@downtime, @shift.minutes),
   }
 }

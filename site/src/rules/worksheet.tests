@@ -1,3 +1,4 @@
+import ./bent_mine { bent_sheet, down, east, east_road, interrupted_hour, w1, w1_road, w2 }
 import ./random_mine { random_sheet }
 import ./small_mine { bolter, miner, north, north_road, rig, sheet_of, south, with_width }
 
@@ -60,7 +61,7 @@ test "an order that was stalled anyway doesn't stop others from being moved" {
 test "a removed machine takes its orders with it" {
   var sheet = sheet_of([(miner, north), (bolter, south)])
   sheet.mine.remove_machine(miner)
-  sheet.drop_unknown_orders()
+  sheet.drop_unknown()
   expect pairs(sheet) == [(bolter, south)]
 }
 
@@ -82,4 +83,62 @@ test "each job that's left running goes on at the next shift's first minute, to 
 
 test "cards that haven't been arranged come last" {
   expect Worksheet { ..sheet_of([]), card_order: [PlaceId(9), south] }.cards() == [south, north]
+}
+
+fn spans(sheet: Worksheet) -> List<Text> {
+  sheet.downtime.map(it => sheet.shift.span(it.start, it.end()))
+}
+
+test "what's left of a stop opens the next shift, and one for every shift comes back" {
+  first = interrupted_hour()
+  second = first.next_shift()
+  third = second.next_shift()
+  expect spans(second) == ["07:00–07:15", "07:25–07:30"] and spans(third) == ["08:25–08:30"]
+  expect second.downtime[0] == down(:machine(miner), 0, 15)
+  expect [first, second, third].map(it => outcome.tons(it.replay().plan)) == [75, 200, 25]
+  expect third.replay().plan.last_assignment().job.end == 5
+}
+
+test "a closure for every shift that runs over is handed on twice, once as a one-off" {
+  closure = Downtime { ..down(:passage(east_road), 50, 20), reason: "Belt", is_every_shift: true }
+  rest = Downtime { ..down(:passage(east_road), 0, 10), reason: "Belt" }
+  next = bent_sheet([], [closure, down(:all_machines, 50, 10)], minutes: 60).next_shift()
+  expect next.downtime == [rest, closure] and next.next_shift().downtime == [rest, closure]
+}
+
+test "a stop that's ignored leaves nothing over, and only comes back if it's for every shift" {
+  meal = Downtime { ..down(:all_machines, 60, 30), is_every_shift: true }
+  next = bent_sheet([], [meal, down(:all_machines, 60, 90)], minutes: 60).next_shift()
+  expect next.downtime == [meal] and next.replay().plan.schedule.downtime.is_empty()
+}
+
+test "a job that's paused for whole shifts is still running, and goes on afterwards" {
+  var sheet = bent_sheet([(miner, w1)], [down(:machine(miner), 45, 150)], minutes: 60)
+  for (tons, running) in [(100, 1), (0, 1), (0, 1), (200, 0)] {
+    plan = sheet.replay().plan
+    expect outcome.tons(plan) == tons and outcome.still_running(plan, :cut) == running
+    sheet = sheet.next_shift()
+  }
+
+  expect sheet.mine.face(w1)?.due == :secure and sheet.orders.is_empty()
+}
+
+test "a job that hasn't been begun is flagged if its machine is stopped for the whole shift" {
+  var sheet = bent_sheet([(miner, w2)], [down(:machine(miner), 0, 480)])
+  sheet.mine = small_mine.moved(sheet.mine, miner, w2)
+  expect sheet.replay().entries[0].progress == :stalled(:too_late)
+}
+
+test "a removed machine, passage or place takes its stops or closures with it" {
+  kept = [down(:all_machines, 0, 5), down(:machine(rig), 0, 5), down(:passage(w1_road), 0, 5)]
+  var sheet = bent_sheet([], kept + [down(:machine(miner), 0, 5), down(:passage(east_road), 0, 5)])
+  sheet.mine.remove_machine(miner)
+  if each(true, false) {
+    sheet.mine.remove_passage(east_road)
+  } else {
+    sheet.mine.remove_place(east)
+  }
+
+  sheet.drop_unknown()
+  expect sheet.downtime == kept
 }

@@ -25,7 +25,7 @@ fn explain(error: LayoutError) -> Text {
 pub fn change_mine(make_change: fn(edit Mine) fails LayoutError) {
   desk.change(sheet => {
     make_change(edit sheet.mine)
-    sheet.drop_unknown_orders()
+    sheet.drop_unknown()
   }) catch error {
     toasts.show(explain(error), kind: :warning)
   }
