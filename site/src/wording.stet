@@ -1,9 +1,11 @@
 // Sentences that more than one screen uses.
 import ./rules/cycle { Stage }
+import ./rules/downtime { Downtime, Subject }
 import ./rules/itinerary { Leg }
 import ./rules/mine { MachineId, Mine, Passage, PlaceId }
 import ./rules/plan { Assignment, Order, Refusal }
 import ./rules/shift { Shift }
+import ./rules/waits { Cause }
 
 // A row can be drawn once more just after its place or machine has been removed.
 pub fn place_name(mine: Mine, id: PlaceId) -> Text {
@@ -42,13 +44,34 @@ pub fn describe(mine: Mine, shift: Shift, assignment: Assignment) -> Text {
 pub fn instruction(mine: Mine, leg: Leg) -> Text {
   match leg {
     :waiting(wait) => {
-      reason = wait.for_machine.map(other => " for {machine_name(mine, other)}") else ""
+      reason = wait.cause.map(cause => " for {awaited(mine, cause)}") else ""
       "Wait at {place_name(mine, wait.place)}{reason}"
     }
     :doing(step) => match step.action {
       :drive(_) => "Drive from {place_name(mine, step.from)} to {place_name(mine, step.to)}"
       :work(stage) => "{stage.verb} {place_name(mine, step.to)}"
     }
+    :stopped(place, stop) => with_reason("Stop at {place_name(mine, place)}", stop)
+  }
+}
+
+fn awaited(mine: Mine, cause: Cause) -> Text {
+  match cause {
+    :machine(other) => machine_name(mine, other)
+    :downtime(it) if it.subject is :passage(_) => "the closure of {subject_name(mine, it.subject)}"
+    :downtime(_) => "its stop"
+  }
+}
+
+pub fn with_reason(words: Str, it: Downtime) -> Text {
+  if it.reason.is_empty() { words } else { "{words}: {it.reason}" }
+}
+
+pub fn subject_name(mine: Mine, subject: Subject) -> Text {
+  match subject {
+    :all_machines => "All machines"
+    :machine(id) => machine_name(mine, id)
+    :passage(id) => mine.passages.get(id).map(it => passage_name(mine, it)) else "A removed passage"
   }
 }
 

@@ -1,13 +1,17 @@
 import json
 import test_tabs { BrowserTab, css }
 import ../opening { open_with }
-import ../rules/bent_mine { bent_mine, crossing }
+import ../rules/bent_mine {
+  bent_mine, bent_sheet, crossing, down, e1, east_road, interrupted_hour, w1, w1_road,
+}
 import ../rules/cycle { Face, JobLengths, Stage }
+import ../rules/downtime { Downtime }
 import ../rules/mine { Machine, Place }
 import ../rules/plan { ShiftMinutes }
 import ../rules/small_mine {
   bolter, main_road, miner, north, north_road, rig, sheet_of, south, with_width,
 }
+import ../rules/worksheet { Worksheet }
 
 with test_tabs
 
@@ -221,4 +225,63 @@ test "the next shift isn't started from a plan that another tab has changed, tho
   tab.click("Start the shift")
   expect tab.is_visible("Shift 06:00–14:00")
     and tab.texts(css(".run-sheet .job")) == ["06:08–06:48 Secure South"]
+}
+
+// The lines of the first two run sheets, which are the miner's and the bolter's.
+fn run_sheets(sheet: Worksheet) -> (List<Text>, List<Text>) {
+  tab = open_with(sheet)
+  tab.click("Handover")
+  (tab.texts(css(".run-sheet:nth-child(1) li")), tab.texts(css(".run-sheet:nth-child(2) li")))
+}
+
+test "a run sheet has each stop with its place and reason, between the parts of a paused job" {
+  picks = Downtime { ..down(:machine(miner), 60, 30), reason: "Picks" }
+  orders = [(miner, w1), (bolter, w1)]
+  expect run_sheets(bent_sheet(orders, [picks])).0[3..] == [
+    "06:25–07:00 Cut W1",
+    "07:00–07:30 Stop at W1: Picks",
+    "07:30–07:55 Cut W1 continued",
+    "07:55–08:00 Drive from W1 to West narrow",
+  ]
+
+  (cutting, securing) = run_sheets(bent_sheet(orders, [down(:all_machines, 80, 20), picks]))
+  expect cutting[4..7]
+    == ["07:00–07:30 Stop at W1: Picks", "07:20–07:40 Stop at W1", "07:40–08:05 Cut W1 continued"]
+  expect securing == [
+    "06:00–07:20 Wait at West for Miner",
+    "07:20–07:40 Stop at West",
+    "07:40–08:10 Wait at West for Miner",
+    "08:10–08:15 Drive from West to W1 narrow",
+    "08:15–08:45 Secure W1",
+  ]
+}
+
+test "a wait says when it's for a stop or a closure, and doesn't blame who went through meanwhile" {
+  crossed = [(miner, w1), (bolter, e1)]
+  expect run_sheets(bent_sheet(crossed, [down(:machine(miner), 15, 30)])).0[..3] == [
+    "06:00–06:15 Wait at East for its stop",
+    "06:15–06:45 Stop at East",
+    "06:45–06:55 Drive from East to Corner narrow",
+  ]
+
+  (cutting, securing) = run_sheets(bent_sheet(crossed, [down(:passage(east_road), 15, 45)]))
+  expect cutting[0] == "06:00–07:00 Wait at East for the closure of Corner – East"
+  expect securing[..2] == [
+    "06:00–07:00 Wait at West for the closure of Corner – East",
+    "07:00–07:20 Wait at West for Miner",
+  ]
+
+  behind = bent_sheet([(miner, w1), (bolter, w1)], [down(:passage(w1_road), 60, 60)])
+  expect run_sheets(behind).0[4] == "07:25–08:00 Wait at W1 for the closure of West – W1"
+}
+
+test "a run sheet has a stop that comes after the last job, and one that runs past the end" {
+  (cutting, idle) = run_sheets(interrupted_hour())
+  expect cutting[3..] == [
+    "06:25–06:30 Stop at W1: Tea",
+    "06:30–06:45 Cut W1",
+    "06:45–07:15 Stop at W1 into the next shift",
+    "07:15–08:00 Cut W1 continued after this shift",
+  ]
+  expect idle == ["06:25–06:30 Stop at West: Tea"]
 }

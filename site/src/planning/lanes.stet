@@ -60,6 +60,7 @@ fn machine_bars(schedule: Schedule, id: MachineId) -> List<Bar> {
 fn bar_for(mine: Mine, machine: MachineId, leg: Leg) -> Bar {
   (look, label) = match leg {
     :waiting(_) => (Look.wait, "")
+    :stopped(_, _) => (Look.out, "")
     :doing(step) =>
       (if step.action is :work(_) { Look.job } else { Look.drive }, place_name(mine, step.to))
   }

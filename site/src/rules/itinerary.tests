@@ -6,7 +6,7 @@ test "an itinerary has no gaps, and each wait is for another machine" (seed: u32
     var minute: Int = machine.delay
     for leg in itinerary(schedule, id) {
       expect leg.start() == minute
-      if leg is :waiting(wait) { expect wait.for_machine is some(other) and other != id }
+      if leg is :waiting(wait) { expect wait.cause is some(:machine(other)) and other != id }
       minute = leg.end()
     }
 
@@ -26,7 +26,7 @@ test "a wait names a machine that was in the stretch or the heading ahead until 
       some(:doing(last)) = legs[at..].first_where(
         it => it is :doing(step) and not is_a_bend(schedule.mine, step.to)
       ) else panic("a machine leaves the stretch")
-      theirs = schedule.steps.filter(step => step.machine == wait.for_machine)
+      theirs = schedule.steps.filter(step => wait.cause == :machine(step.machine))
       stretch = stretch_of(schedule.mine, passage)
       expect theirs.any(
         step => step.end == wait.end and step.action is :drive(it) and stretch.has(it)
