@@ -18,14 +18,14 @@ test "nothing is offered once the shift is full" {
 }
 
 test "the soonest job is the one that trying every candidate finds" (seed: u32) {
-  plan = random_plan(seed, 5)
+  plan = random_plan(seed, 5, has_downtime: each(false, true))
   starts = plan.candidates()
     .filter_map(order => some(plan.adding(order).last_assignment().job.start) catch _ { none })
   expect with_soonest(plan).map(it => it.last_assignment().job.start) == starts.min()
 }
 
 test "always taking the best choice yields at least the tons that were forecast" (seed: u32) {
-  var plan = random_plan(seed, 12), promised = 0
+  var plan = random_plan(seed, 12, has_downtime: each(false, true)), promised = 0
   while choices(plan).first() is some(best) {
     expect best.outcome.tons >= promised
     promised = best.outcome.tons

@@ -1,4 +1,4 @@
-import ./random_mine { is_a_bend, random_plan, stretch_of }
+import ./random_mine { is_a_bend, is_stopped_at, random_plan, stretch_of }
 
 test "an itinerary has no gaps, and each wait is for another machine" (seed: u32) {
   schedule = random_plan(seed, 20).schedule
@@ -33,6 +33,51 @@ test "a wait names a machine that was in the stretch or the heading ahead until 
       )
         or schedule.mine.is_heading(last.to)
           and theirs.any(step => step.end == last.start and step.from == last.to)
+    }
+  }
+}
+
+test "with stops, an itinerary accounts for each minute once, and is in order" (seed: u32) {
+  schedule = random_plan(seed, 20, has_downtime: true).schedule
+  for id, machine in schedule.mine.machines {
+    legs = itinerary(schedule, id)
+    expect legs == legs.sorted_by(leg => leg.start())
+    var place = machine.place
+    for leg in legs {
+      match leg {
+        :waiting(wait) => expect wait.place == place
+        :stopped(there, stop) => expect there == place and stop.stops(id)
+        :doing(step) => place = step.to
+      }
+    }
+
+    for minute in machine.delay..schedule.machine_free_at(id) {
+      now = legs.filter(leg => leg.start() <= minute < leg.end())
+      others = now.count(leg => leg is not :stopped(_, _))
+      is_stopped = is_stopped_at(schedule.downtime, id, minute)
+      expect (now.size > others, others) == (is_stopped, if is_stopped { 0 } else { 1 })
+    }
+  }
+}
+
+test "a wait is only put down to a stop or a closure that the drive would run into" (seed: u32) {
+  schedule = random_plan(seed, 20, has_downtime: true).schedule
+  for id, _ in schedule.mine.machines {
+    legs = itinerary(schedule, id)
+    for at, leg in legs {
+      :waiting(wait) = leg else continue
+      steps = legs[at..].filter_map(it => if it is :doing(step) { some(step) } else { none })
+      :drive(passage) = steps[0].action else panic("only a drive is held up")
+      through = steps.filter(it => not is_a_bend(schedule.mine, it.to))[0].end - steps[0].start
+      cause = wait.cause else panic("every wait has a cause")
+      match cause {
+        :machine(other) => expect other != id
+        :downtime(it) => {
+          expect it.start < wait.start + through and wait.end <= it.end()
+          expect it.stops(id)
+            or it.subject is :passage(closed) and stretch_of(schedule.mine, passage).has(closed)
+        }
+      }
     }
   }
 }

@@ -1,5 +1,5 @@
 import ./mine { MachineId }
-import ./random_mine { random_plan }
+import ./random_mine { is_shut_at, is_stopped_at, random_plan, stretch_of }
 import ./small_mine { bolter, fork, miner, north, planned, rig, small_mine, south }
 
 test "with nothing planned, the next shift finds what this one did" {
@@ -60,8 +60,8 @@ fn Walk.work_a_minute(edit self, job: Step) {
 }
 
 test "playing a plan a minute at a time breaks no rule, and ends as the outcome says" (seed: u32) {
-  plan = random_plan(seed, 25)
-  mine = plan.schedule.mine
+  plan = random_plan(seed, 25, has_downtime: each(false, true))
+  (mine, downtime) = (plan.schedule.mine, plan.schedule.downtime)
   var walk = Walk {}
   for id in mine.headings() { walk.faces[id] = mine.face(id) else panic("it's a heading") }
   for id, machine in mine.machines { walk.places[id] = machine.place }
@@ -75,13 +75,22 @@ test "playing a plan a minute at a time breaks no rule, and ends as the outcome 
         expect walk.places.all((other, place) => other == step.machine or place != step.to)
       }
 
+      if step.action is :drive(id) {
+        expect not is_stopped_at(downtime, step.machine, minute)
+        expect not is_shut_at(downtime, stretch_of(mine, id), minute)
+      }
+
       if step.action is :drive(id) and mine.passages[id].width != :double {
         expect now.count(other => other.action == step.action) == 1
       }
     }
 
+    expect tons_until(plan, minute) == walk.tons
     for step in now {
-      if step.action is :work(_) { walk.work_a_minute(step) }
+      if step.action is :work(_) and not is_stopped_at(downtime, step.machine, minute) {
+        walk.work_a_minute(step)
+      }
+
       if step.end == minute + 1 { walk.places[step.machine] = step.to }
     }
   }

@@ -1,5 +1,5 @@
 import ./mine { Machine, Passage, Place, Spot }
-import ./random_mine { held_from, is_a_bend, random_plan }
+import ./random_mine { held_from, is_a_bend, minutes_in_service, random_plan }
 import ./small_mine {
   bolter, fork, main_road, miner, moved, north, north_road, planned, rig, shop, small_mine, south,
   with_width,
@@ -133,11 +133,29 @@ fn expect_blocked(plan: Plan, order: Order, mover: MachineId, goals: [PlaceId]) 
   expect plan.adding(order) fails Refusal.blocked(named)
 }
 
+fn is_resumed_after_a_whole_shift(plan: Plan, order: Order) -> Bool {
+  schedule = plan.schedule
+  schedule.mine.machines[order.machine].place == order.heading
+    and (schedule.mine.face(order.heading)?.minutes_done else 0) > 0
+    and minutes_in_service(schedule.downtime, order.machine, plan.minutes) == 0
+}
+
+// A long stop or closure can push the job out of even the longer shift.
+fn starts_too_late(longer: Plan, order: Order, minutes: Int) -> Bool {
+  tried = longer.adding(order) catch :too_late { return not longer.schedule.downtime.is_empty() }
+  tried.last_assignment().job.start >= minutes
+}
+
 // The proofs would all hold of a plan that refused everything.
 test "an order that's in turn is only refused if there's no way, or no time" (seed: u32) {
-  plan = random_plan(seed, 8)
+  plan = random_plan(seed, 8, has_downtime: each(false, true))
   (schedule, mine) = (plan.schedule, plan.schedule.mine)
-  longer = planned(mine, plan.assignments().map(it => (it.job.machine, it.job.to)), minutes: 720)
+  longer = planned(
+    mine,
+    plan.assignments().map(it => (it.job.machine, it.job.to)),
+    minutes: 720,
+    downtime: schedule.downtime,
+  )
   parked = parked_machines(schedule)
   stops = mine.junctions().filter(place => not is_a_bend(mine, place))
   for order in plan.candidates() {
@@ -150,7 +168,9 @@ test "an order that's in turn is only refused if there's no way, or no time" (se
       expect plan.adding(order) fails Refusal.no_way_there
     } else if not has_way(schedule, order.machine, [order.heading], parked) {
       expect_blocked(plan, order, order.machine, [order.heading])
-    } else if longer.adding(order).last_assignment().job.start >= plan.minutes {
+    } else if is_resumed_after_a_whole_shift(plan, order) {
+      expect plan.adding(order).last_assignment().journey.is_empty()
+    } else if starts_too_late(longer, order, plan.minutes) {
       expect plan.adding(order) fails Refusal.too_late
     } else {
       expect plan.adding(order).schedule == longer.adding(order).schedule

@@ -14,7 +14,7 @@ fn held_at(schedule: Schedule, machine: MachineId, minute: Int) -> List<PassageI
 }
 
 test "at no minute does a machine drive in a stretch that has another in it" (seed: u32) {
-  schedule = random_plan(seed, 25).schedule
+  schedule = random_plan(seed, 25, has_downtime: each(false, true)).schedule
   for step in schedule.steps {
     :drive(passage) = step.action else continue
     for other, _ in schedule.mine.machines {
@@ -32,5 +32,16 @@ test "no run sheet has a wait at a bend, or ends with a drive to one" (seed: u32
     legs = itinerary(schedule, id)
     expect not legs.any(leg => leg is :waiting(wait) and is_a_bend(schedule.mine, wait.place))
     if legs.last() is some(:doing(step)) { expect not is_a_bend(schedule.mine, step.to) }
+  }
+}
+
+test "a machine only waits or stops at a bend if it hasn't yet moved" (seed: u32) {
+  schedule = random_plan(seed, 25, has_downtime: true).schedule
+  for id, _ in schedule.mine.machines {
+    legs = itinerary(schedule, id)
+    for leg in legs[(legs.find_where(it => it is :doing(_)) else legs.size)..] {
+      if leg is :waiting(wait) { expect not is_a_bend(schedule.mine, wait.place) }
+      if leg is :stopped(place, _) { expect not is_a_bend(schedule.mine, place) }
+    }
   }
 }

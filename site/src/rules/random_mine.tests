@@ -2,6 +2,7 @@
 // want the same passage.
 import random
 import ./cycle { Face, JobLengths, Stage }
+import ./downtime { Downtime, Subject }
 import ./mine { Machine, MachineId, Mine, Passage, PassageId, Place, PlaceId, Spot, Width }
 import ./plan { Order, Plan }
 import ./shift { Shift }
@@ -117,9 +118,49 @@ pub fn held_from(mine: Mine, place: PlaceId) -> List<PassageId> {
   []
 }
 
+// Stops and closures for a shift of 240 minutes. Most come early, while machines are on the move,
+// and a few outlast the shift.
+fn random_downtime(seed: u32, mine: Mine) -> List<Downtime> {
+  var dice = random.new(seed ^ 0x5eed)
+  List.filled_by(1 + dice.below(8), _ => {
+    subject: Subject = match dice.below(5) {
+      0 => :all_machines
+      1 | 2 => :machine(mine.machines.key_at(dice.below(mine.machines.size)))
+      else => :passage(mine.passages.key_at(dice.below(mine.passages.size)))
+    }
+
+    Downtime {
+      subject,
+      start: dice.below([1, 30, 90, 240][dice.below(4)]),
+      minutes: 1 + dice.below(if dice.below(10) == 0 { 600 } else { 40 }),
+      is_every_shift: dice.below(4) == 0,
+    }
+  })
+}
+
+// The next three are plain models too.
+pub fn is_stopped_at(downtime: [Downtime], machine: MachineId, minute: Int) -> Bool {
+  downtime.any(
+    it => [Subject.all_machines, :machine(machine)].has(it.subject)
+      and 0 <= minute - it.start < it.minutes
+  )
+}
+
+pub fn minutes_in_service(downtime: [Downtime], machine: MachineId, until: Int) -> Int {
+  List.filled_by(until, minute => is_stopped_at(downtime, machine, minute)).count(it => not it)
+}
+
+pub fn is_shut_at(downtime: [Downtime], stretch: [PassageId], minute: Int) -> Bool {
+  downtime.any(
+    it => it.subject is :passage(id) and stretch.has(id) and 0 <= minute - it.start < it.minutes
+  )
+}
+
 // A plan of up to `tries` orders that were picked blindly.
-pub fn random_plan(seed: u32, tries: Int) -> Plan {
-  var dice = random.new(seed), so_far = Plan(random_mine(seed), 240)
+pub fn random_plan(seed: u32, tries: Int, has_downtime: Bool = false) -> Plan {
+  mine = random_mine(seed)
+  var dice = random.new(seed)
+  var so_far = Plan(mine, 240, if has_downtime { random_downtime(seed, mine) } else { [] })
   for _ in 0..tries {
     orders = so_far.candidates()
     if orders.is_empty() { break }
@@ -130,8 +171,8 @@ pub fn random_plan(seed: u32, tries: Int) -> Plan {
 }
 
 // A worksheet with the orders of such a plan, and a few more slipped in that may well stall.
-pub fn random_sheet(seed: u32, tries: Int) -> Worksheet {
-  plan = random_plan(seed, tries)
+pub fn random_sheet(seed: u32, tries: Int, has_downtime: Bool = false) -> Worksheet {
+  plan = random_plan(seed, tries, has_downtime)
   mine = plan.schedule.mine
   var dice = random.new(seed)
   var orders = plan.assignments().map(it => Order { machine: it.job.machine, heading: it.job.to })
@@ -142,7 +183,12 @@ pub fn random_sheet(seed: u32, tries: Int) -> Worksheet {
     })
   }
 
-  Worksheet { mine, shift: Shift { starts_at: 0, minutes: plan.minutes }, orders }
+  Worksheet {
+    mine,
+    shift: Shift { starts_at: 0, minutes: plan.minutes },
+    orders,
+    downtime: plan.schedule.downtime,
+  }
 }
 
 // Two roads of eight junctions with a crosscut at each, sixteen headings, and nine machines.

@@ -1,4 +1,4 @@
-import ./random_mine { is_a_bend, random_plan }
+import ./random_mine { held_from, is_a_bend, is_shut_at, is_stopped_at, random_plan, stretch_of }
 
 // Tries every route that doesn't double back, by really driving it. A machine that starts at a bend
 // may pass it again, since it can't wait there.
@@ -29,7 +29,7 @@ fn soonest_by_any_route(
 }
 
 test "no route arrives sooner than the quickest, and one is found if there is one" (seed: u32) {
-  schedule = random_plan(seed, 6).schedule
+  schedule = random_plan(seed, 6, has_downtime: each(false, true)).schedule
   machine = MachineId(0)
   for goal, _ in schedule.mine.places {
     if schedule.mine.is_heading(goal) and schedule.machine_at(goal) is not none { continue }
@@ -43,5 +43,84 @@ test "no route arrives sooner than the quickest, and one is found if there is on
     var driven = copy schedule
     for passage in route { expect driven.drive(machine, passage) }
     expect driven.place_of(machine) == goal and driven.machine_free_at(machine) == soonest
+  }
+}
+
+// The first minute from `ready` at which the machine could set off and be `minutes` in the stretch.
+// This and `arrivals` go by the rules alone, a minute at a time, and never ask the Schedule.
+fn first_chance(
+  schedule: Schedule,
+  machine: MachineId,
+  first: PassageId,
+  ready: Int,
+  minutes: Int,
+) -> Int? {
+  mine = schedule.mine
+  stretch = stretch_of(mine, first)
+  var start = ready
+  for other, parked in mine.machines {
+    if other != machine and held_from(mine, parked.place).has(first) {
+      start = max(start, (try schedule.steps.first_where(step => step.machine == other)).end)
+    }
+  }
+
+  traffic = schedule.steps.filter(
+    step => step.action is :drive(id) and stretch.has(id) and mine.passages[id].width == :single
+  )
+
+  var minute = start
+  while minute < start + minutes {
+    is_barred = is_stopped_at(schedule.downtime, machine, minute)
+      or is_shut_at(schedule.downtime, stretch, minute)
+      or traffic.any(step => step.start <= minute < step.end)
+    minute += 1
+    if is_barred { start = minute }
+  }
+
+  start
+}
+
+// How soon the machine could be at each junction that isn't a bend.
+fn arrivals(schedule: Schedule, machine: MachineId) -> Map<PlaceId, Int> {
+  mine = schedule.mine
+  origin = schedule.place_of(machine)
+  var soonest = Map<PlaceId, Int>(), ahead: List<PlaceId> = [origin]
+  soonest[origin] = schedule.machine_free_at(machine)
+  while ahead.pop() is some(here) {
+    for first in mine.passages_at(here) {
+      if mine.passages[first].width == :closed { continue }
+      var there = here, id = first, minutes = 0
+      loop {
+        minutes += mine.passages[id].meters.ceil_div(mine.machines[machine].speed)
+        there = mine.passages[id].far_end(there)
+        if there == here or not is_a_bend(mine, there) { break }
+        id = mine.passages_at(there).filter(other => other != id)[0]
+      }
+
+      if there == here or mine.is_heading(there) { continue }
+      start = first_chance(schedule, machine, first, soonest[here], minutes) else continue
+      if soonest.get(there) is some(best) and best <= start + minutes { continue }
+      soonest[there] = start + minutes
+      ahead.push(there)
+    }
+  }
+
+  soonest
+}
+
+test "a machine arrives just as soon as the traffic, its stops and the closures allow" (seed: u32) {
+  schedule = random_plan(seed, each(0, 6), has_downtime: true).schedule
+  for machine, _ in schedule.mine.machines {
+    soonest = arrivals(schedule, machine)
+    for goal in schedule.mine.junctions() {
+      if is_a_bend(schedule.mine, goal) { continue }
+      arrival = quickest(schedule, machine, place => place == goal).map(route => {
+        var driven = copy schedule
+        for passage in route { expect driven.drive(machine, passage) }
+        driven.machine_free_at(machine)
+      })
+
+      expect arrival == soonest.get(goal)
+    }
   }
 }

@@ -1,5 +1,5 @@
 import ./bent_mine { bent_sheet, down, east, east_road, interrupted_hour, w1, w1_road, w2 }
-import ./random_mine { random_sheet }
+import ./random_mine { minutes_in_service, random_sheet }
 import ./small_mine { bolter, miner, north, north_road, rig, sheet_of, south, with_width }
 
 fn pairs(sheet: Worksheet) -> List<(mine.MachineId, PlaceId)> {
@@ -21,7 +21,7 @@ test "closing a passage stalls the orders behind it, and the others move up" {
 }
 
 test "an order that's added to a worksheet leaves every earlier entry as it was" (seed: u32) {
-  var sheet = random_sheet(seed, 12)
+  var sheet = random_sheet(seed, 12, has_downtime: each(false, true))
   all = sheet.replay().entries
   while sheet.orders.pop() is not none { expect sheet.replay().entries == all[..sheet.orders.size] }
 }
@@ -141,4 +141,31 @@ test "a removed machine, passage or place takes its stops or closures with it" {
 
   sheet.drop_unknown()
   expect sheet.downtime == kept
+}
+
+test "however stops and shifts split a job, it gets all its minutes and its tons" (seed: u32) {
+  var sheet = random_sheet(seed, 20, has_downtime: true)
+  sheet.shift.minutes = 60
+  first = sheet.replay().plan
+  for job in first.assignments().map(it => it.job).filter(it => it.end > 60) {
+    face = outcome.face_at_end(first, job.to)
+    var left = face.lengths.of_stage(face.due) - face.minutes_done, tons = 0
+    var later = sheet.next_shift()
+
+    // A stop that's for every shift may never let the job finish.
+    for _ in 0..12 {
+      if left <= 0 { break }
+      plan = later.replay().plan
+      left -= minutes_in_service(later.downtime, job.machine, 60)
+      tons += outcome.tons_from(plan, job.to)
+      later = later.next_shift()
+      expect later.orders.has(Order { machine: job.machine, heading: job.to }) == (left > 0)
+      now = later.mine.face(job.to) else panic("it's a heading")
+      if left > 0 {
+        expect now.due == face.due and now.lengths.of_stage(now.due) - now.minutes_done == left
+      } else {
+        expect now.due == face.due.next() and tons == outcome.tons_ready(face)
+      }
+    }
+  }
 }
