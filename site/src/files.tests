@@ -1,6 +1,6 @@
 import test_tabs { BrowserTab, css, open_tab }
 import ./opening { open_with }
-import ./rules/bent_mine { bent_mine, corner, crossing }
+import ./rules/bent_mine { bent_mine, corner, crossing, down, east_road, interrupted_hour }
 import ./rules/example
 import ./rules/mine { MachineId, Place }
 import ./rules/small_mine { miner, north, sheet_of }
@@ -43,6 +43,29 @@ test "a save from before there were passing bays opens with none" {
   tab.reload()
   expect tab.texts(css(".room")) == ["bend"]
   expect tab.texts(css(".what"))[1] == "Secure E1 Bolter, 06:45–07:15"
+}
+
+test "stops and closures are saved in a file, which loses only those for things that it lacks" {
+  var sheet = interrupted_hour()
+  sheet.downtime.push(down(:passage(east_road), 300, 60))
+  kept = json.encode(sheet)
+  sheet.downtime.push(down(:machine(MachineId(9)), 0, 60))
+  tab = open_with(sheet)
+  tab.click("Save to a file")
+  other = open_tab("/", browser: "office")
+  open_plan(other, tab.downloads()[0].body)
+  other.click("Replace")
+  expect other.texts(css(".what")) == ["Cut W1 Miner, 06:30–08:00"]
+  expect other.stored(:local, "worksheet") == kept
+}
+
+test "a save from before there were stops opens with none" {
+  text = json.encode(crossing(bent_mine())).replace(`,"downtime":[]`, "")
+  expect not text.contains("downtime")
+  tab = open_tab("/")
+  tab.store(:local, "worksheet", each(text, as_first_version(text)))
+  tab.reload()
+  expect tab.texts(css(".what small")) == ["Miner, 06:25–07:25", "Bolter, 06:45–07:15"]
 }
 
 test "a file that isn't a valid plan changes nothing" {

@@ -58,7 +58,7 @@ pub fn instruction(mine: Mine, leg: Leg) -> Text {
 fn awaited(mine: Mine, cause: Cause) -> Text {
   match cause {
     :machine(other) => machine_name(mine, other)
-    :downtime(it) if it.subject is :passage(_) => "the closure of {subject_name(mine, it.subject)}"
+    :downtime(it) if it.is_closure() => "the closure of {subject_name(mine, it.subject)}"
     :downtime(_) => "its stop"
   }
 }

@@ -21,6 +21,8 @@ pub fn Downtime.end(self) -> Int { @start + @minutes }
 
 pub fn Downtime.covers(self, minute: Int) -> Bool { @start <= minute < @end() }
 
+pub fn Downtime.is_closure(self) -> Bool { @subject is :passage(_) }
+
 pub fn Downtime.stops(self, machine: MachineId) -> Bool {
   @subject == :all_machines or @subject == :machine(machine)
 }

@@ -12,6 +12,18 @@ pub Shift is Json
 // The time of day, `minute` minutes into the shift.
 pub fn Shift.clock(self, minute: Int) -> Text { time_of_day(@starts_at + minute) }
 
+// How far into the shift a time of day is. It's none if that's outside the shift.
+pub fn Shift.minute_at(self, time: MinuteOfDay) -> Int? {
+  claim every minute in 0..@minutes {
+    (result == minute) == ((@starts_at + minute) % minutes_a_day == time)
+  }
+
+  claim if result is some(minute) { 0 <= minute < @minutes }
+
+  minute = (time - @starts_at).floor_mod(minutes_a_day)
+  if minute < @minutes { minute } else { none }
+}
+
 pub fn Shift.span(self, start: Int, end: Int) -> Text { "{@clock(start)}–{@clock(end)}" }
 
 pub fn Shift.hours(self) -> Text { @span(0, @minutes) }
@@ -28,5 +40,6 @@ pub fn time_of_day(minute: Int) -> Text {
 test "a night shift's clock goes past midnight" {
   night = Shift { starts_at: 22 * 60, minutes: 480 }
   expect night.hours() == "22:00–06:00" and night.clock(125) == "00:05"
+  expect night.minute_at(5) == 125 and night.minute_at(6 * 60) is none
   expect night.next().hours() == "06:00–14:00"
 }

@@ -2,6 +2,7 @@
 import time
 import ../figures { StalledNotice }
 import ../state/desk
+import ./downtime { DowntimeTable }
 import ./headings { HeadingsTable }
 import ./machines { MachinesTable }
 import ./inspector { Inspector }
@@ -17,6 +18,7 @@ pub view SetupScreen() {
     <StalledNotice/>
     <HeadingsTable/>
     <MachinesTable/>
+    <DowntimeTable/>
   </div>
 }
 
