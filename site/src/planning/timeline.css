@@ -34,6 +34,8 @@
 [data-look="drive"] { height: 0.4rem; background: var(--muted-foreground); box-shadow: inset -1px 0 var(--background) }
 [data-look="wait"] { height: 0.8rem; background: repeating-linear-gradient(135deg, var(--muted-foreground) 0 1px, transparent 1px 5px) }
 [data-look="out"] { height: 1.5rem; border-radius: 4px; background: var(--border) }
+[data-look="stop"] { height: 1.5rem; background: linear-gradient(90deg, var(--background) 2px, transparent 2px 4px, var(--background) 4px) center / 6px 40% no-repeat, var(--foreground) }
+[data-look="closure"] { height: 1.5rem; background: repeating-linear-gradient(135deg, #c62828 0 5px, #fff 5px 8px) }
 
 .bar[data-look="job"] {
   overflow: hidden;
@@ -57,5 +59,5 @@
 
 .bar.runs-on { border-radius: 4px 0 0 4px; clip-path: polygon(0 0, calc(100% - 6px) 0, 100% 50%, calc(100% - 6px) 100%, 0 100%) }
 
-.legend { --stage: var(--cut); display: flex; align-items: center; gap: 0.3rem; color: var(--muted-foreground); font-size: 0.86rem }
+.legend { --stage: var(--cut); display: flex; flex-wrap: wrap; align-items: center; gap: 0.3rem; color: var(--muted-foreground); font-size: 0.86rem }
 .legend i { width: 1.1rem; max-height: 0.8rem; margin-left: 0.4rem }

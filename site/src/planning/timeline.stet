@@ -1,4 +1,4 @@
-// The shift from start to end, as a bar for each job, drive and wait.
+// The shift from start to end, as a bar for each job, drive, wait, stop and closure.
 import widgets/tabs
 import ../state/desk
 import ../state/playback
@@ -31,6 +31,10 @@ pub view Timeline() {
         "Drive"
         <i data-look="wait"></i>
         "Wait"
+        <i data-look="stop"></i>
+        "Stop"
+        <i data-look="closure"></i>
+        "Closure"
       </p>
     </header>
     <tabs.Panel id="lanes">
@@ -50,7 +54,9 @@ pub view Timeline() {
           for at, lane in @shown key at {
             <div class="track" role="group" aria-label={lane.name}>
               for index, bar in lane.bars key index {
-                <BarMark bar={bar} is_preview={index >= (@planned.get(at)?.bars.size else 0)}/>
+                // The rest of a paused job can be wholly after the shift.
+                if bar.start >= desk.shift.minutes { continue }
+                <BarMark bar={bar} is_preview={@planned.get(at)?.bars.has(bar) != true}/>
               }
             </div>
           }
@@ -88,7 +94,7 @@ view BarMark(bar: Bar, is_preview: Bool) {
     aria-label={@detail}
     data-tip={@detail}
     data-look={bar.look.name}
-    data-stage={bar.stage.name}
+    data-stage={bar.stage?.name}
     style.left="{percent(bar.start)}%"
     style.width="{percent(min(bar.end, desk.shift.minutes) - bar.start)}%"
   >

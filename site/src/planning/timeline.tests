@@ -1,5 +1,7 @@
 import test_tabs { BrowserTab, css }
 import ../opening { open_with }
+import ../rules/bent_mine { bent_sheet, down, east_road, interrupted_hour, w1 }
+import ../rules/downtime { Downtime }
 import ../rules/mine { Machine }
 import ../rules/small_mine { bolter, main_road, miner, north, rig, sheet_of, with_width }
 
@@ -62,4 +64,47 @@ test "a double-width passage isn't among the narrow ones" {
   tab = open_with(sheet)
   tab.click("Narrow passages")
   expect tab.texts(css(".names span")) == ["Fork – North", "Fork – South"]
+}
+
+fn looks(tab: BrowserTab, lane: Int) -> List<Text> {
+  selector = ".track:nth-child({lane + 2}) .bar"
+  List.filled_by(
+    tab.count(css(selector)),
+    at => tab.attribute(css("{selector}:nth-child({at + 1})"), "data-look") else "",
+  )
+}
+
+test "stops and closures are told from waits, and a closure is on all of its stretch" {
+  closure = Downtime { ..down(:passage(east_road), 15, 45), reason: "Belt" }
+  tab = open_with(bent_sheet([(miner, w1)], [closure, down(:machine(miner), 100, 30)]))
+  closed = "Closure of Corner – East: Belt, 06:15–07:00"
+  expect tab.texts(css(".names span")) == ["Miner", "Bolter", "Rig", "Corner – East"]
+  expect looks(tab, 0) == ["wait", "drive", "drive", "drive", "job", "stop", "job"]
+  expect bars(tab, 0)[0] == "Miner: Wait at East for the closure of Corner – East, 06:00–07:00"
+  expect bars(tab, 3) == [closed] and looks(tab, 3) == ["closure"]
+
+  tab.click("Headings")
+  expect bars(tab, 0)[1..] == [
+    "Miner: Cut W1, 07:25–07:40",
+    "Miner: Cut W1, 08:10–08:55",
+    "Miner: Stop at W1, 07:40–08:10",
+  ]
+
+  tab.click("Narrow passages")
+  expect [0, 1, 2].map(lane => bars(tab, lane).has(closed)) == [true, true, false]
+}
+
+test "the part of a paused job that's after the shift has no bar" {
+  tab = open_with(interrupted_hour())
+  expect looks(tab, 0)[3..] == ["stop", "job", "stop"]
+  expect tab.name_of(css(".bar.runs-on")) == "Miner: Stop at W1, 06:45–07:15"
+}
+
+test "a preview marks the bars that it adds, though a stop comes after them" {
+  tab = open_with(
+    bent_sheet([(miner, w1)], [down(:machine(miner), 400, 30), down(:passage(east_road), 400, 5)])
+  )
+  tab.hover("Send Miner to W2")
+  expect tab.name_of(css(".preview[data-look=job]")) == "Miner: Cut W2, 07:35–08:35"
+  expect tab.count(css(".preview[data-look=closure]")) == 0
 }
