@@ -24,7 +24,8 @@ text { text-anchor: middle; fill: #f7efe9; font-size: 19px }
 [data-width="double"] .wall { stroke-width: 50 }
 [data-width="double"] .floor { stroke-width: 42 }
 [data-width="closed"] .floor { stroke-dasharray: 5 9 }
-[data-width="closed"] .length { fill: #ff9d8c }
+.shut .floor { stroke: #e5484d; stroke-dasharray: 12 8 }
+[data-width="closed"] .length, .shut .length { fill: #ff9d8c }
 .lit { --floor: #a5806a }
 
 .chamber { fill: var(--floor); transition: fill 0.2s }
@@ -44,6 +45,8 @@ text { text-anchor: middle; fill: #f7efe9; font-size: 19px }
 .held rect { stroke: #fff; stroke-dasharray: 5 4 }
 .resting rect { fill: var(--rock); stroke: var(--stage) }
 .resting text { fill: var(--stage) }
+.stopped circle { fill: #fff }
+.stopped path { stroke: var(--wall); stroke-width: 4 }
 
 .route line { stroke: var(--stage); stroke-width: 7; stroke-linecap: round; stroke-dasharray: 8 14 }
 

@@ -21,13 +21,14 @@ pub view Canvas(children: view(), ...svg) {
   </svg>
 }
 
-pub view Tunnel(mine: Mine, passage: Passage, is_lit: Bool = false) {
+// `is_shut` is for a closure, which is in force at the minute that's shown.
+pub view Tunnel(mine: Mine, passage: Passage, is_lit: Bool = false, is_shut: Bool = false) {
   live a = point_of(mine, passage.a)
   live b = point_of(mine, passage.b)
   live middle = @a.toward(@b, 0.5)
   live slope = (@a.angle_to(@b) + 90.0).floor_mod(180.0) - 90.0
 
-  <g class="tunnel" class.lit={is_lit} data-width={passage.width.name}>
+  <g class="tunnel" class.lit={is_lit} class.shut={is_shut} data-width={passage.width.name}>
     <line class="wall" x1={@a.x} y1={@a.y} x2={@b.x} y2={@b.y}/>
     <line class="floor" x1={@a.x} y1={@a.y} x2={@b.x} y2={@b.y}/>
     if passage.width == :double {
@@ -35,7 +36,7 @@ pub view Tunnel(mine: Mine, passage: Passage, is_lit: Bool = false) {
     }
     <g transform="translate({@middle.x} {@middle.y}) rotate({@slope})">
       <text class="length" y={if passage.width == :double { -30 } else { -19 }}>
-        if passage.width == :closed { "closed" } else { "{passage.meters} m" }
+        if passage.width == :closed or is_shut { "closed" } else { "{passage.meters} m" }
       </text>
     </g>
   </g>
@@ -111,6 +112,8 @@ view HeadingMark(name: Str, face: FaceState, is_label_below: Bool) {
     <text class="state" y={@top + 21}>
       if face.is_being_worked {
         "{face.due.doing} {face.percent_done}%"
+      } else if face.is_paused {
+        "Paused at {face.percent_done}%"
       } else {
         "to {face.due.name}"
       }
@@ -129,7 +132,7 @@ pub view MachineMark(schedule: Schedule, id: MachineId, minute: F64) {
 
   <g
     class="machine"
-    class.resting={@state.activity is :idle | :out_of_service}
+    class.resting={@state.activity is :idle | :out_of_service | :stopped}
     class.held={@state.activity is :held(_)}
     data-stage={@machine.stage.name}
     transform="translate({@here.x} {@here.y})"
@@ -137,6 +140,12 @@ pub view MachineMark(schedule: Schedule, id: MachineId, minute: F64) {
     <g class="aside" style.translate="{@aside.x}px {@aside.y}px">
       <rect x={-@half_width} y="-14" width={2 * @half_width} height="28" rx="8"/>
       <text y="6">{@label}</text>
+      if @state.activity == :stopped {
+        <g class="stopped" transform="translate({@half_width} -14)">
+          <circle r="12"/>
+          <path d="M-3.5 -6v12M3.5 -6v12"/>
+        </g>
+      }
     </g>
   </g>
 }

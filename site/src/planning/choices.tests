@@ -1,6 +1,7 @@
 import json
 import test_tabs { css, wait }
 import ../opening { open_with }
+import ../rules/bent_mine { interrupted_hour }
 import ../rules/example
 import ../rules/random_mine { large_mine }
 import ../rules/worksheet { Worksheet }
@@ -107,4 +108,14 @@ test "a large mine is compared, and planned for at least the best forecast" {
   tab.click("Plan the rest")
   expect test_tabs.becomes_true(60s, () => tab.is_enabled("Undo"))
   expect tons_in(tab.texts(css(".figures .main dd"))[0]) >= promised > 0
+}
+
+test "the cards, the choices and Plan the rest all allow for stops" {
+  tab = open_with(Worksheet { ..interrupted_hour(), orders: [] })
+  wait(1s)
+  expect tab.texts(css("[aria-label='Send Miner to W1']")) == ["Miner 06:30"]
+  expect tab.texts(css(".choices tbody tr:first-child td"))[..4]
+    == ["Cut W1 Miner, 250 m", "06:30–08:00", "75 t", "75 t best"]
+  tab.click("Plan the rest")
+  expect test_tabs.becomes_true(60s, () => tab.texts(css(".figures .main dd")) == ["75 t"])
 }

@@ -3,6 +3,7 @@ import icons { Icon }
 import extra/zoomable { Zoomable }
 import ../map/drawing { Canvas, MachineMark, PlaceMark, Route, Tunnel }
 import ../rules/outcome
+import ../rules/snapshot
 import ../state/desk
 import ../state/playback
 import ../state/preview
@@ -14,7 +15,11 @@ pub view LiveMap() {
     <Zoomable label="Map of the mine">
       <Canvas role="img" aria-label="The tunnels and machines">
         for id, passage in desk.mine.passages key id {
-          <Tunnel mine={desk.mine} passage={passage}/>
+          <Tunnel
+            mine={desk.mine}
+            passage={passage}
+            is_shut={snapshot.is_closed(@schedule, id, playback.minute)}
+          />
         }
         if preview.assignment is some(it) {
           <Route mine={desk.mine} journey={it.journey} stage={it.stage}/>

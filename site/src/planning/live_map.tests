@@ -1,6 +1,6 @@
 import test_tabs { css, wait }
 import ../opening { open_with }
-import ../rules/bent_mine { bent_mine, corner }
+import ../rules/bent_mine { bent_mine, bent_sheet, corner, down, east_road, w1 }
 import ../rules/mine { Machine, Place, Spot }
 import ../rules/random_mine { large_mine }
 import ../rules/small_mine { bolter, miner, moved, north, rig, sheet_of, south }
@@ -94,4 +94,24 @@ test "two machines that start at one bend can both be seen" {
   mine = moved(moved(bent_mine(), miner, corner), bolter, corner)
   marks = open_with(Worksheet { ..sheet_of([]), mine }).bounding_boxes(css(".machine text"))
   expect not marks[0].overlaps(marks[1])
+}
+
+test "the map marks a stopped machine and a closed stretch, and counts no tons in a stop" {
+  downtime = [down(:machine(miner), 60, 30), down(:passage(east_road), 70, 30)]
+  tab = open_with(bent_sheet([(miner, w1), (bolter, w1)], downtime))
+  for (minute, tons, face, stopped, closed) in [
+    ("59", "170 t so far", "Cutting 56%", 0, 0),
+    ("60", "175 t so far", "Paused at 58%", 1, 0),
+    ("89", "175 t so far", "Paused at 58%", 1, 2),
+    ("90", "175 t so far", "Cutting 58%", 0, 2),
+    ("100", "225 t so far", "Cutting 75%", 0, 0),
+  ] {
+    tab.type("Time in the shift", minute)
+    expect tab.texts(css(".so-far")) == [tons] and tab.texts(css(".place .state"))[0] == face
+    expect tab.count(css(".stopped")) == stopped == tab.count(css("[data-stage=cut] .stopped"))
+    expect tab.count(css(".shut")) == closed
+    expect tab.texts(css(".tunnel"))[..2].count(it => it == "closed") == closed
+  }
+
+  expect tab.texts(css(".figures .main dd")) == ["300 t"]
 }
