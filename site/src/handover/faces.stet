@@ -57,7 +57,7 @@ pub view FacesTable() {
     view cell(row, field) {
       match field {
         "heading" => <strong class="name">{row.heading}</strong>
-        "tons" => "{row.tons.with_commas()} t"
+        "tons" => <span>"{row.tons.with_commas()} t"</span>
         "due" => <span class="due">
           <StageChip stage={row.due}/>
           if row.is_begun {
@@ -66,7 +66,9 @@ pub view FacesTable() {
             "{row.due.verb}, {row.minutes} min"
           }
         </span>
-        "ready" => if row.due == :cut { "{row.ready.with_commas()} t" } else { "–" }
+        "ready" => <span>
+          if row.due == :cut { "{row.ready.with_commas()} t" } else { "–" }
+        </span>
         else => <span class="name">{row.machine}</span>
       }
     }

@@ -12,5 +12,7 @@ p { margin: 0 0 0.75rem; break-after: avoid }
 @media print {
   .sheet { font-size: 10pt }
   .buttons { display: none }
+  /* On paper, a title's sorting arrow comes after it, and would push it off the tons below. */
+  .sheet :global(th svg) { display: none }
   .run-sheets { grid-template-columns: repeat(2, minmax(0, 1fr)) }
 }

@@ -132,6 +132,24 @@ test "a printout has the sheet, and none of the page's buttons" {
   expect not tab.is_visible("Print") and not tab.is_visible("Undo")
 }
 
+test "on paper, the tons end where their column's title does, even if it's the one sorted by" {
+  set_time_limit(120s)
+  tab = open_handover()
+  if each(false, true) { tab.click("Cut this shift") }
+  tab.set_printing(true)
+  for width in [680, 1000] {
+    tab.resize(width, 1000)
+    for column in [2, 4] {
+      title = tab.bounding_box(css(".faces th:nth-child({column}) button > span"))
+      cells = tab.bounding_boxes(css(".faces td:nth-child({column}) span"))
+      expect cells.size == 2
+      for tons in cells {
+        expect (tons.x + tons.width).is_near(title.x + title.width, 1.0)
+      }
+    }
+  }
+}
+
 type FakePrinter {}
 
 FakePrinter is Printer {
