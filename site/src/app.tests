@@ -1,8 +1,10 @@
 import json
 import test_tabs { BrowserTab, css, open_tab, role }
 import ./opening { open_with }
+import ./rules/bent_mine { down, east_road, interrupted_hour }
+import ./rules/downtime { Downtime }
 import ./rules/example
-import ./rules/mine { Machine, Place }
+import ./rules/mine { Machine, MachineId, PassageId, Place }
 import ./rules/shift { Shift }
 import ./rules/small_mine { bolter, miner, north, sheet_of, south }
 import ./rules/worksheet { Worksheet }
@@ -65,6 +67,13 @@ fn named_after(stem: Str) -> Worksheet {
     sheet.mine.set_machine(id, Machine { ..machine, name: "{stem}{Int(id)}" })
   }
 
+  // A reason can be any length.
+  reason = stem.repeat(3)
+  sheet.downtime = [
+    Downtime { subject: :machine(MachineId(0)), start: 60, minutes: 30, reason },
+    Downtime { subject: :passage(PassageId(1)), start: 0, minutes: 30, reason },
+  ]
+
   Worksheet { ..sheet, shift: Shift { ..sheet.shift, minutes: 180 } }
 }
 
@@ -102,6 +111,15 @@ test "no name in a card, a list or a button is cut off, on any screen or on pape
 test "clicking and typing at random breaks nothing" {
   set_time_limit(120s)
   tab = open_with(sheet_of([(miner, north), (bolter, south)], minutes: 180))
+  tab.click(each("Plan", "Mine"))
+  tab.run_random_steps(60)
+}
+
+test "clicking and typing at random breaks nothing in a mine with stops and closures" {
+  set_time_limit(120s)
+  var sheet = interrupted_hour()
+  sheet.downtime.push(down(:passage(east_road), 5, 10))
+  tab = open_with(sheet)
   tab.click(each("Plan", "Mine"))
   tab.run_random_steps(60)
 }

@@ -4,6 +4,7 @@ import widgets/dialog
 import ../figures { Figures, StalledNotice }
 import ../state/desk
 import ../state/playback
+import ./downtime_list { DowntimeList }
 import ./faces { FacesTable }
 import ./printer { Printer }
 import ./run_sheet { RunSheet }
@@ -38,6 +39,10 @@ pub view HandoverScreen(on.next_shift) {
     <section>
       <h3>"Work left for the {desk.shift.next().hours()} shift"</h3>
       <FacesTable/>
+    </section>
+    <section>
+      <h3>"Stops and closures"</h3>
+      <DowntimeList/>
     </section>
     <section>
       <h3>"Run sheets"</h3>

@@ -303,3 +303,52 @@ test "a run sheet has a stop that comes after the last job, and one that runs pa
   ]
   expect idle == ["06:25–06:30 Stop at West: Tea"]
 }
+
+test "the sheet lists this shift's stops and closures in order, and what runs on into the next" {
+  var sheet = interrupted_hour()
+  sheet.downtime.push(down(:machine(rig), 60, 10))
+  sheet.downtime.push(Downtime { ..down(:passage(east_road), 40, 30), is_every_shift: true })
+  sheet.downtime.push(Downtime { ..down(:machine(bolter), 50, 10), reason: "Fuel" })
+  tab = open_with(sheet)
+  tab.click("Handover")
+  tab.set_printing(each(false, true))
+  expect tab.texts(css(".downtime td")) == [
+    "All machines stopped", "06:25–06:30", "Tea", "Again 07:25–07:30",
+    "Corner – East closed", "06:40–07:10", "–", "Runs on 07:00–07:10. Again 07:40–08:10",
+    "Miner stopped", "06:45–07:15", "–", "Runs on 07:00–07:15",
+    "Bolter stopped", "06:50–07:00", "Fuel", "–",
+  ]
+  expect not tab.is_visible("This shift has none.")
+}
+
+test "a sheet with no stops or closures says so" {
+  expect open_handover().is_visible("This shift has none.")
+}
+
+test "a cut that stops and shifts both split gets all its minutes and its tons" {
+  set_time_limit(120s)
+  tab = open_with(interrupted_hour())
+  for (job, figures, due, stops) in [
+    (
+      "06:30–08:00",
+      "75 t, 2 headings 525 t 1 still running",
+      "Finish cutting, 45 min left",
+      "06:25–06:30 06:45–07:15",
+    ),
+    (
+      "07:15–08:05",
+      "200 t, 2 headings 325 t 1 still running",
+      "Finish cutting, 5 min left",
+      "07:00–07:15 07:25–07:30",
+    ),
+    ("08:00–08:05", "25 t, 1 heading 300 t", "Secure, 30 min", "08:25–08:30"),
+  ] {
+    expect tab.texts(css(".what")) == ["Cut W1 Miner, {job}"]
+    tab.click("Handover")
+    expect tab.texts(css(".figures dd"))[..2].join(", ") == figures
+      and tab.texts(css(".faces td"))[2] == due
+    expect tab.texts(css(".downtime td:nth-child(2)")).join(" ") == stops
+    tab.click("Start the next shift")
+    tab.click("Start the shift")
+  }
+}
