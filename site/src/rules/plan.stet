@@ -31,11 +31,20 @@ pub type Progress = planned(Assignment) | stalled(Refusal)
 // of it.
 pub type Plan { pub readonly schedule: Schedule, pub readonly minutes: ShiftMinutes }
   claim every at in 0..@schedule.steps.size {
-    @schedule.steps[at].start < @minutes or is_paused_throughout(@schedule, at, @minutes)
+    @schedule.steps[at].start < @minutes or is_left_paused(@schedule, at, @minutes)
   }
   // No machine is between two places when the shift ends.
   claim every step in @schedule.steps { step.action is :work(_) or step.end < @minutes }
   claim safety.stop_at_no_bend(@schedule.mine, @schedule.steps)
+
+// The step takes up a job that an earlier shift began, and its machine has no minute to give it.
+spec fn is_left_paused(schedule: Schedule, at: Int, minutes: Int) -> Bool {
+  job = schedule.steps[at]
+  job.action is :work(_)
+    and (schedule.mine.face(job.to)?.minutes_done else 0) > 0
+    and (every earlier in schedule.steps[..at] { earlier.from != job.to and earlier.to != job.to })
+    and safety.working_minutes(schedule.downtime, job.machine, 0, minutes) == 0
+}
 
 pub fn Plan.new(take mine: Mine, minutes: ShiftMinutes, downtime: [Downtime] = []) -> Plan {
   Plan { schedule: Schedule(mine, downtime.filter(it => it.is_in_shift(minutes))), minutes }

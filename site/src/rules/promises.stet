@@ -1,7 +1,8 @@
 // The harms that the brief rules out, put as a planner would put them, and proved of every
 // Schedule and of every change of shift.
 import ./carryover { is_handed_on }
-import ./cycle { Stage }
+import ./cycle { Face, Stage }
+import ./downtime { Downtime }
 import ./mine { MachineId, Mine, PassageId, PlaceId }
 import ./plan { Plan }
 import ./safety { is_job }
@@ -100,6 +101,8 @@ pub proof fn no_job_lost_at_handover(plan: Plan, next: Mine, heading: PlaceId, a
   if steps.find_last_where(step => step.is_job_at(heading)) is some(last) {
     prove safety.is_possible(mine, steps[..last], steps[last])
     if steps[..last].find_last_where(step => step.is_job_at(heading)) is some(before) {
+      // Only a heading's first job can be paused for the whole shift.
+      prove steps[..last][before].touches(heading) and steps[last].start < plan.minutes
       prove safety.keeps_clear(mine, steps[before], steps[last])
       prove safety.is_possible(mine, steps[..before], steps[before])
       if steps[..before].find_last_where(step => step.is_job_at(heading)) is some(earlier) {
@@ -250,4 +253,75 @@ pub proof fn no_job_before_arrival(schedule: Schedule, at: Int) {
   spec job = schedule.steps[at]
   claim safety.place_after(schedule.mine, schedule.steps[..at], job.machine) == job.to
   claim every step in schedule.steps[..at] { step.machine != job.machine or step.end <= job.start }
+}
+
+spec fn is_in_force(it: Downtime, minute: Int) -> Bool {
+  it.start <= minute < it.start + it.minutes
+}
+
+// No machine drives during a stop that's for it, so none is caught in a passage.
+pub proof fn no_drive_during_a_stop(schedule: Schedule, at: Int, stop: Downtime, minute: Int) {
+  require 0 <= at < schedule.steps.size and schedule.steps[at].action is :drive(_)
+  require schedule.downtime.has(stop)
+  require stop.subject == :all_machines or stop.subject == :machine(schedule.steps[at].machine)
+  claim not (is_under_way(schedule.steps[at], minute) and is_in_force(stop, minute))
+}
+
+// Nobody drives in a passage while it's closed, or while any other in its stretch is.
+pub proof fn no_drive_during_a_closure(
+  schedule: Schedule,
+  at: Int,
+  closure: Downtime,
+  closed: PassageId,
+  passage: PassageId,
+  minute: Int,
+) {
+  require 0 <= at < schedule.steps.size and schedule.steps[at].action == :drive(passage)
+  require schedule.downtime.has(closure) and closure.subject == :passage(closed)
+  require closed == passage or safety.are_in_one_stretch(schedule.mine, closed, passage)
+  claim not (is_under_way(schedule.steps[at], minute) and is_in_force(closure, minute))
+}
+
+// A machine that has driven to a bend isn't stopped in the minute that it spends there.
+pub proof fn no_stop_at_a_bend(plan: Plan, arrival: Int) {
+  require 0 <= arrival < plan.schedule.steps.size
+  require plan.schedule.mine.is_bend(plan.schedule.steps[arrival].to)
+
+  spec step = plan.schedule.steps[arrival]
+  claim not safety.is_stopped(plan.schedule.downtime, step.machine, step.end)
+
+  no_halt_at_a_bend(plan, arrival)
+}
+
+// A job's minutes before the shift's end and those that it hands on add up to all that it needs.
+pub proof fn no_minute_lost_at_handover(plan: Plan, next: Mine, job: Step, left: Face) {
+  require is_handed_on(plan, next) and next.face(job.to) == left
+  require plan.schedule.steps.last_where(step => step.is_job_at(job.to)) == job
+  require job.end > plan.minutes
+
+  spec downtime = plan.schedule.downtime
+  claim job.action == :work(left.due)
+  claim safety.working_minutes(downtime, job.machine, job.start, plan.minutes)
+      + (carryover.length_of(left, left.due) - left.minutes_done)
+    == safety.working_minutes(downtime, job.machine, job.start, job.end)
+
+  if job.start < plan.minutes {
+    safety.minutes_add_up(downtime, job.machine, job.start, plan.minutes, job.end)
+  }
+}
+
+// A machine that a stop holds past the shift's end is stopped for those minutes of the next.
+pub proof fn no_stop_lost_at_handover(
+  found: [Downtime],
+  shift_end: Int,
+  next: [Downtime],
+  machine: MachineId,
+  minute: Int,
+) {
+  require carryover.is_downtime_handed_on(found, shift_end, next) and minute >= 0
+  require any it in found {
+    it.start < shift_end and safety.is_stop_for(it, machine) and is_in_force(it, shift_end + minute)
+  }
+
+  claim safety.is_stopped(next, machine, minute)
 }

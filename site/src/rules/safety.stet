@@ -35,11 +35,28 @@ pub spec fn is_stopped(downtime: [Downtime], machine: MachineId, minute: Int) ->
 
 // How many of the minutes from `from` up to `to` the machine isn't stopped for.
 pub spec fn working_minutes(downtime: [Downtime], machine: MachineId, from: Int, to: Int) -> Int {
+  decreases max(to - from, 0)
   claim 0 <= result <= max(to - from, 0)
 
   if to <= from { return 0 }
   working_minutes(downtime, machine, from, to - 1)
     + if is_stopped(downtime, machine, to - 1) { 0 } else { 1 }
+}
+
+pub proof fn minutes_add_up(
+  downtime: [Downtime],
+  machine: MachineId,
+  from: Int,
+  middle: Int,
+  to: Int,
+) {
+  require from <= middle <= to
+  decreases to - middle
+  claim working_minutes(downtime, machine, from, to)
+    == working_minutes(downtime, machine, from, middle)
+      + working_minutes(downtime, machine, middle, to)
+
+  if middle < to { minutes_add_up(downtime, machine, from, middle, to - 1) }
 }
 
 // The minutes that a job still has to be worked for, once it's `minute`.
