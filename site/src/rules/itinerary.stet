@@ -76,8 +76,6 @@ fn legs_for(schedule: Schedule, at: Int, free_at: Int) -> List<Leg> {
     invariant steps_in(legs).is_empty()
 
     for (start, end) in between_stops(schedule, step.machine, wait.start, wait.end) {
-      invariant steps_in(legs).is_empty()
-
       legs.push(:waiting(Wait { ..wait, start, end }))
     }
   }
@@ -115,7 +113,6 @@ fn between_stops(schedule: Schedule, machine: MachineId, from: Int, to: Int) -> 
   var spells = List<(Int, Int)>(), start = from
   for minute in from..to {
     invariant from <= start <= minute and every spell in spells { spell.1 < start }
-    invariant every at in 1..spells.size { spells[at - 1].1 < spells[at].0 }
     invariant every it in start..minute { not safety.is_stopped(schedule.downtime, machine, it) }
     invariant every it: Int {
       is_in_a_spell(spells, it)

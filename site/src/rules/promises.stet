@@ -196,7 +196,6 @@ pub proof fn no_halt_at_a_bend(plan: Plan, arrival: Int) {
   prove steps.find_last_where(step => step.machine == machine) is some(last) and last > arrival
   if steps[arrival + 1..].find_where(step => step.machine == machine) is some(offset) {
     following = arrival + 1 + offset
-    prove safety.is_possible(mine, steps[..following], steps[following])
     prove safety.goes_straight_on(
       mine,
       plan.schedule.downtime,

@@ -48,8 +48,6 @@ pub fn Schedule.working_minutes(self, machine: MachineId, from: Int, to: Int) ->
 
   var count = 0
   for minute in from..to {
-    invariant count == safety.working_minutes(@downtime, machine, from, minute)
-
     if not @is_stopped(machine, minute) { count += 1 }
   }
 
@@ -372,10 +370,6 @@ fn Schedule.finish_time(self, machine: MachineId, start: Int, minutes: Int) -> I
 
   var end = start, worked = 0
   while worked < minutes {
-    invariant end >= start and worked <= minutes
-    invariant worked == safety.working_minutes(@downtime, machine, start, end)
-    invariant worked < minutes or not safety.is_stopped(@downtime, machine, end - 1)
-
     if not @is_stopped(machine, end) { worked += 1 }
     end += 1
   }

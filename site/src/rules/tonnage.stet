@@ -66,7 +66,6 @@ pub proof fn every_ton_is_counted_once(
   steps = plan.schedule.steps
   counted_once_so_far(plan, heading, found, steps.size)
   prove carryover.is_face_left(found, plan.schedule, heading, plan.minutes, left)
-  prove already_cut(left) == part_cut(plan, found, steps, heading)
 }
 
 // What has been taken of the cut that these steps leave unfinished at the shift's end.

@@ -47,6 +47,9 @@ pub fn Worksheet.replay(self) -> Replay {
 
   var plan = Plan(@mine, @shift.minutes, @downtime), entries = List<Entry>()
   for at, order in @orders {
+    // The prover only finds this by a long search.
+    invariant plan.schedule.steps.filter(step => step.action is :work(_)) == planned_jobs(entries)
+
     progress = {
       plan = plan.adding(order)
       Progress.planned(plan.last_assignment())
