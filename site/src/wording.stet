@@ -24,7 +24,7 @@ pub table need(stage: Stage) -> Str {
 
 pub fn explain(mine: Mine, order: Order, refusal: Refusal) -> Text {
   machine = machine_name(mine, order.machine)
-  heading = place_name(mine, order.heading)
+  heading = place_name(mine, order.place)
   match refusal {
     :unknown => "That machine or heading isn't in the mine."
     :out_of_turn(due) => "{heading} {need(due)}."

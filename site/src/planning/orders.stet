@@ -10,7 +10,7 @@ import ../wording { explain, place_name }
 
 fn title(entry: Entry) -> Text {
   verb = desk.mine.machines.get(entry.order.machine)?.stage.verb else "Work at"
-  "{verb} {place_name(desk.mine, entry.order.heading)}"
+  "{verb} {place_name(desk.mine, entry.order.place)}"
 }
 
 fn reorder(from: Int, to: Int) {
@@ -29,7 +29,7 @@ fn cancel(entry: Entry) {
   later = count_before - desk.sheet.orders.size - 1
   if later > 0 {
     toasts.show(
-      "Also canceled {later.with_noun("later job", "later jobs")} at {place_name(desk.mine, entry.order.heading)}."
+      "Also canceled {later.with_noun("later job", "later jobs")} at {place_name(desk.mine, entry.order.place)}."
     )
   }
 }
@@ -54,7 +54,7 @@ pub view Orders() {
       <p class="muted">"A job higher up has first call on its machine and on the passages."</p>
       <Sortable
         items={desk.replay.entries}
-        id={entry => (entry.order.heading, entry.turn)}
+        id={entry => (entry.order.place, entry.turn)}
         name={entry => title(entry)}
         label="Jobs in order"
         class="orders"

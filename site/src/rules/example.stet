@@ -76,7 +76,7 @@ fn build(all_places: [Place], all_passages: [Passage], all_machines: [Machine]) 
 pub fn panel() -> Worksheet {
   orders = [(0, 6), (1, 8), (2, 7), (3, 9)].map(((machine, place)) => Order {
     machine: MachineId(machine),
-    heading: PlaceId(place),
+    place: PlaceId(place),
   })
 
   Worksheet { mine: build(places, passages, machines), shift: day_shift, orders }

@@ -13,7 +13,7 @@ pub fn Choice.rank(self) -> (Int, Int, Int) {
 
 // No job can start before its machine and its heading are free.
 fn earliest_hope(plan: Plan, order: Order) -> Int {
-  max(plan.schedule.machine_free_at(order.machine), plan.schedule.place_free_at(order.heading))
+  max(plan.schedule.machine_free_at(order.machine), plan.schedule.place_free_at(order.place))
 }
 
 // The plan with one more job, the one that can start soonest. It's none if no more fit in the

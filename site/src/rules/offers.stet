@@ -6,7 +6,7 @@ import ./plan { Order, Plan, Progress }
 pub data Offer { order: Order, progress: Progress }
 
 pub fn offers_for(plan: Plan, heading: PlaceId) -> List<Offer> {
-  plan.candidates().filter(order => order.heading == heading).map(order => {
+  plan.candidates().filter(order => order.place == heading).map(order => {
     progress = Progress.planned(plan.adding(order).last_assignment()) catch refusal {
       Progress.stalled(refusal)
     }

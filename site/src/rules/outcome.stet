@@ -147,7 +147,7 @@ pub fn still_running(plan: Plan, stage: Stage) -> Int {
 pub fn unfinished_orders(plan: Plan) -> List<Order> {
   plan.schedule.steps
     .filter(step => step.action is :work(_) and step.end > plan.minutes)
-    .map(job => Order { machine: job.machine, heading: job.to })
+    .map(job => Order { machine: job.machine, place: job.to })
 }
 
 pub fn mine_at_end(plan: Plan) -> Mine {

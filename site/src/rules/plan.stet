@@ -1,4 +1,5 @@
 // Turns a planner's orders into journeys and jobs.
+import json { Json }
 import ./cycle { Stage }
 import ./downtime { Downtime }
 import ./mine { MachineId, Mine, PassageId, PlaceId }
@@ -10,7 +11,8 @@ import ./step { Step }
 pub type ShiftMinutes = Int where 60 <= it <= 720, "A shift lasts from 60 to 720 minutes."
 
 // Sends a machine to do its stage of the cycle at a heading.
-pub data Order { machine: MachineId, heading: PlaceId }
+pub data Order { machine: MachineId, place: PlaceId }
+pub Order is Json { place as "heading" }
 
 // The machine that's `trapped` is in the heading, and the one that has `blocked` the way is at a
 // bend.
@@ -55,11 +57,11 @@ pub fn Plan.new(take mine: Mine, minutes: ShiftMinutes, downtime: [Downtime] = [
 spec fn carries_out(before: Schedule, order: Order, added: [Step]) -> Bool {
   job = added.last() else return false
   job.machine == order.machine
-    and safety.is_job(job, order.heading, before.mine.machines[order.machine].stage)
+    and safety.is_job(job, order.place, before.mine.machines[order.machine].stage)
     and every drive in added[..added.size - 1] {
       drive.action is :drive(_)
         and (drive.machine == order.machine
-          or safety.place_after(before.mine, before.steps, drive.machine) == order.heading)
+          or safety.place_after(before.mine, before.steps, drive.machine) == order.place)
     }
 }
 
@@ -80,11 +82,11 @@ pub fn Plan.adding(self, order: Order) -> Plan {
   }
 
   machine = @schedule.mine.machines.get(order.machine) else fail Refusal.unknown
-  due = @schedule.due_at(order.heading) else fail Refusal.unknown
+  due = @schedule.due_at(order.place) else fail Refusal.unknown
   if machine.stage != due { fail Refusal.out_of_turn(due) }
 
   var schedule = copy @schedule
-  if schedule.machine_at(order.heading) is some(other) and other != order.machine {
+  if schedule.machine_at(order.place) is some(other) and other != order.machine {
     way_out = route_for(
       schedule,
       other,
@@ -93,7 +95,7 @@ pub fn Plan.adding(self, order: Order) -> Plan {
     follow(edit schedule, other, way_out else fail Refusal.trapped(other))
   }
 
-  way_in = route_for(schedule, order.machine, place => place == order.heading)
+  way_in = route_for(schedule, order.machine, place => place == order.place)
   follow(edit schedule, order.machine, way_in else fail Refusal.no_way_there)
   if schedule.work(order.machine) is none { panic("the machine is at a heading that needs it") }
   for at in 0..schedule.steps.size {
@@ -207,7 +209,7 @@ pub fn Plan.candidates(self) -> List<Order> {
   for heading, _ in @schedule.mine.places {
     due = @schedule.due_at(heading) else continue
     for id, machine in @schedule.mine.machines {
-      if machine.stage == due { orders.push(Order { machine: id, heading }) }
+      if machine.stage == due { orders.push(Order { machine: id, place: heading }) }
     }
   }
 

@@ -1,3 +1,4 @@
+import json
 import ./mine { Machine, Passage, Place, Spot }
 import ./random_mine { held_from, is_a_bend, minutes_in_service, random_plan }
 import ./small_mine {
@@ -91,8 +92,7 @@ test "an order needs a machine and a heading that exist" {
 
 test "the candidates pair each heading with the machines for its next job" {
   orders = planned(small_mine(), [(bolter, south)]).candidates()
-  expect orders
-    == [Order { machine: miner, heading: north }, Order { machine: rig, heading: south }]
+  expect orders == [Order { machine: miner, place: north }, Order { machine: rig, place: south }]
 }
 
 // The places that open passages lead to from `origin`, going on only from junctions.
@@ -135,8 +135,8 @@ fn expect_blocked(plan: Plan, order: Order, mover: MachineId, goals: [PlaceId]) 
 
 fn is_resumed_after_a_whole_shift(plan: Plan, order: Order) -> Bool {
   schedule = plan.schedule
-  schedule.mine.machines[order.machine].place == order.heading
-    and (schedule.mine.face(order.heading)?.minutes_done else 0) > 0
+  schedule.mine.machines[order.machine].place == order.place
+    and (schedule.mine.face(order.place)?.minutes_done else 0) > 0
     and minutes_in_service(schedule.downtime, order.machine, plan.minutes) == 0
 }
 
@@ -159,15 +159,15 @@ test "an order that's in turn is only refused if there's no way, or no time" (se
   parked = parked_machines(schedule)
   stops = mine.junctions().filter(place => not is_a_bend(mine, place))
   for order in plan.candidates() {
-    occupant = schedule.machine_at(order.heading) else order.machine
+    occupant = schedule.machine_at(order.place) else order.machine
     if occupant != order.machine and not has_way(schedule, occupant, stops, []) {
       expect plan.adding(order) fails Refusal.trapped(occupant)
     } else if occupant != order.machine and not has_way(schedule, occupant, stops, parked) {
       expect_blocked(plan, order, occupant, stops)
-    } else if not has_way(schedule, order.machine, [order.heading], []) {
+    } else if not has_way(schedule, order.machine, [order.place], []) {
       expect plan.adding(order) fails Refusal.no_way_there
-    } else if not has_way(schedule, order.machine, [order.heading], parked) {
-      expect_blocked(plan, order, order.machine, [order.heading])
+    } else if not has_way(schedule, order.machine, [order.place], parked) {
+      expect_blocked(plan, order, order.machine, [order.place])
     } else if is_resumed_after_a_whole_shift(plan, order) {
       expect plan.adding(order).last_assignment().journey.is_empty()
     } else if starts_too_late(longer, order, plan.minutes) {
@@ -176,4 +176,8 @@ test "an order that's in turn is only refused if there's no way, or no time" (se
       expect plan.adding(order).schedule == longer.adding(order).schedule
     }
   }
+}
+
+test "an order that an earlier version saved, with a heading, is still read" {
+  expect json.decode<Order>(`{"machine":1,"heading":3}`) == Order { machine: miner, place: north }
 }

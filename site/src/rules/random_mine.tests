@@ -175,11 +175,11 @@ pub fn random_sheet(seed: u32, tries: Int, has_downtime: Bool = false) -> Worksh
   plan = random_plan(seed, tries, has_downtime)
   mine = plan.schedule.mine
   var dice = random.new(seed)
-  var orders = plan.assignments().map(it => Order { machine: it.job.machine, heading: it.job.to })
+  var orders = plan.assignments().map(it => Order { machine: it.job.machine, place: it.job.to })
   for _ in 0..dice.below(3) {
     orders.insert(dice.below(orders.size + 1), Order {
       machine: mine.machines.key_at(dice.below(mine.machines.size)),
-      heading: mine.headings()[dice.below(mine.headings().size)],
+      place: mine.headings()[dice.below(mine.headings().size)],
     })
   }
 

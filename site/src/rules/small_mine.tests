@@ -68,7 +68,7 @@ pub fn planned(
   downtime: [Downtime] = [],
 ) -> Plan {
   var so_far = Plan(built, minutes, downtime)
-  for (machine, heading) in orders { so_far = so_far.adding(Order { machine, heading }) }
+  for (machine, heading) in orders { so_far = so_far.adding(Order { machine, place: heading }) }
   so_far
 }
 
@@ -77,6 +77,6 @@ pub fn sheet_of(orders: [(MachineId, PlaceId)], minutes: ShiftMinutes = 480) -> 
   Worksheet {
     mine: small_mine(),
     shift: Shift { starts_at: 6 * 60, minutes },
-    orders: orders.map(((machine, heading)) => Order { machine, heading }),
+    orders: orders.map(((machine, heading)) => Order { machine, place: heading }),
   }
 }

@@ -41,7 +41,7 @@ pub fn Worksheet.replay(self) -> Replay {
     == planned_jobs(result.entries)
   claim every entry in result.entries {
     if entry.progress is :planned(it) {
-      it.job.machine == entry.order.machine and it.job.to == entry.order.heading
+      it.job.machine == entry.order.machine and it.job.to == entry.order.place
     }
   }
 
@@ -57,7 +57,7 @@ pub fn Worksheet.replay(self) -> Replay {
       Progress.stalled(refusal)
     }
 
-    turn = @orders[..at].count(earlier => earlier.heading == order.heading)
+    turn = @orders[..at].count(earlier => earlier.place == order.place)
     entries.push(Entry { order, turn, progress })
   }
 
@@ -68,7 +68,7 @@ pub fn Worksheet.replay(self) -> Replay {
 pub fn Worksheet.cancel_order(edit self, at: Int) {
   require 0 <= at < @orders.size
   spec later = (old @orders)[at + 1..]
-  spec elsewhere = later.filter(order => order.heading != old @orders[at].heading)
+  spec elsewhere = later.filter(order => order.place != old @orders[at].place)
   claim identical(self, Worksheet { ..old self, orders: @orders })
   claim if (old self).replay() returns replay {
     @orders
@@ -79,7 +79,7 @@ pub fn Worksheet.cancel_order(edit self, at: Int) {
   is_stalled = @replay().entries[at].progress is :stalled(_)
   canceled = @orders.remove(at)
   if is_stalled { return }
-  @orders = @orders[..at] + @orders[at..].filter(order => order.heading != canceled.heading)
+  @orders = @orders[..at] + @orders[at..].filter(order => order.place != canceled.place)
 }
 
 pub data WouldStall { order: Order, refusal: Refusal }
@@ -108,7 +108,7 @@ pub fn Worksheet.move_order(edit self, from: Int, to: Int) {
 pub fn Worksheet.drop_unknown(edit self) {
   @downtime = @downtime.filter(it => it.belongs_in(@mine))
   @orders =
-    @orders.filter(order => @mine.machines.has(order.machine) and @mine.is_heading(order.heading))
+    @orders.filter(order => @mine.machines.has(order.machine) and @mine.is_heading(order.place))
 }
 
 pub fn Worksheet.cards(self) -> List<PlaceId> {
@@ -122,7 +122,7 @@ pub fn Worksheet.next_shift(self) -> Worksheet {
     result.orders
       == replay.plan.schedule.steps
         .filter(step => step.action is :work(_) and step.end > @shift.minutes)
-        .map(job => Order { machine: job.machine, heading: job.to })
+        .map(job => Order { machine: job.machine, place: job.to })
   }
 
   claim carryover.is_downtime_handed_on(@downtime, @shift.minutes, result.downtime)

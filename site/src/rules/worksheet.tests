@@ -3,7 +3,7 @@ import ./random_mine { minutes_in_service, random_sheet }
 import ./small_mine { bolter, miner, north, north_road, rig, sheet_of, south, with_width }
 
 fn pairs(sheet: Worksheet) -> List<(mine.MachineId, PlaceId)> {
-  sheet.orders.map(order => (order.machine, order.heading))
+  sheet.orders.map(order => (order.machine, order.place))
 }
 
 fn starts(sheet: Worksheet) -> List<Int?> {
@@ -159,7 +159,7 @@ test "however stops and shifts split a job, it gets all its minutes and its tons
       left -= minutes_in_service(later.downtime, job.machine, 60)
       tons += outcome.tons_from(plan, job.to)
       later = later.next_shift()
-      expect later.orders.has(Order { machine: job.machine, heading: job.to }) == (left > 0)
+      expect later.orders.has(Order { machine: job.machine, place: job.to }) == (left > 0)
       now = later.mine.face(job.to) else panic("it's a heading")
       if left > 0 {
         expect now.due == face.due and now.lengths.of_stage(now.due) - now.minutes_done == left
