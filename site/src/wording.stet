@@ -24,15 +24,19 @@ pub table need(stage: Stage) -> Str {
 
 pub fn explain(mine: Mine, order: Order, refusal: Refusal) -> Text {
   machine = machine_name(mine, order.machine)
-  heading = place_name(mine, order.place)
+  place = place_name(mine, order.place)
   match refusal {
+    :unknown if order.is_move => "That machine or junction isn't in the mine."
     :unknown => "That machine or heading isn't in the mine."
-    :out_of_turn(due) => "{heading} {need(due)}."
-    :trapped(other) => "{machine_name(mine, other)} is in {heading}, and has no way out."
+    :out_of_turn(due) => "{place} {need(due)}."
+    :trapped(other) => "{machine_name(mine, other)} is in {place}, and has no way out."
     :blocked(other) =>
       "{machine_name(mine, other)} starts at a bend, and blocks the way until it has driven out."
-    :no_way_there => "{machine} has no open route to {heading}."
-    :too_late => "{machine} couldn't start at {heading} before the shift ends."
+    :no_way_there => "{machine} has no open route to {place}."
+    :too_late if order.is_move => "{machine} couldn't reach {place} by the end of the shift."
+    :too_late => "{machine} couldn't start at {place} before the shift ends."
+    :already_there => "{machine} would already be at {place}."
+    :to_a_bend => "{place} is a bend, so {machine} can't stay there."
   }
 }
 

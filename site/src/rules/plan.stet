@@ -10,12 +10,17 @@ import ./step { Step }
 
 pub type ShiftMinutes = Int where 60 <= it <= 720, "A shift lasts from 60 to 720 minutes."
 
-// Sends a machine to do its stage of the cycle at a heading.
-pub data Order { machine: MachineId, place: PlaceId }
+// Sends a machine to do its stage of the cycle at a heading, or if it's a move, to stay at a
+// junction.
+pub data Order { machine: MachineId, place: PlaceId, is_move: Bool = false }
 pub Order is Json { place as "heading" }
 
+pub fn Order.belongs_in(self, mine: Mine) -> Bool {
+  mine.machines.has(@machine) and mine.places.has(@place) and mine.is_heading(@place) != @is_move
+}
+
 // The machine that's `trapped` is in the heading, and the one that has `blocked` the way is at a
-// bend.
+// bend. The last two are only for a move.
 pub type Refusal =
   | unknown
   | out_of_turn(due: Stage)
@@ -23,20 +28,29 @@ pub type Refusal =
   | blocked(MachineId)
   | no_way_there
   | too_late
+  | already_there
+  | to_a_bend
 
-// What came of one order. `making_way` is the drive out of any machine that was in the heading.
+// What came of an order for a job. `making_way` is the drive out of any machine that was in the
+// heading.
 pub data Assignment { making_way: List<Step>, journey: List<Step>, job: Step, stage: Stage }
+
+pub data Move { journey: List<Step> }
 
 pub type Progress = planned(Assignment) | stalled(Refusal)
 
 // A job may run on into the next shift, but it has to start in this one, unless it's paused for all
-// of it.
-pub type Plan { pub readonly schedule: Schedule, pub readonly minutes: ShiftMinutes }
+// of it. `firsts` has the position of each order's first step.
+pub type Plan {
+  pub readonly schedule: Schedule,
+  pub readonly minutes: ShiftMinutes,
+  firsts: List<Int> = [],
+}
   claim every at in 0..@schedule.steps.size {
     @schedule.steps[at].start < @minutes or is_left_paused(@schedule, at, @minutes)
   }
   // No machine is between two places when the shift ends.
-  claim every step in @schedule.steps { step.action is :work(_) or step.end < @minutes }
+  claim every step in @schedule.steps { step.action is :work(_) or step.end <= @minutes }
   claim safety.stop_at_no_bend(@schedule.mine, @schedule.steps)
 
 // The step takes up a job that an earlier shift began, and its machine has no minute to give it.
@@ -53,16 +67,25 @@ pub fn Plan.new(take mine: Mine, minutes: ShiftMinutes, downtime: [Downtime] = [
 }
 
 // These steps end with the job that was ordered. The rest are drives, by its machine or by one that
-// was standing in its heading.
-spec fn carries_out(before: Schedule, order: Order, added: [Step]) -> Bool {
+// was standing in its heading, and they're over before the shift is.
+spec fn carries_out_job(before: Schedule, order: Order, added: [Step], minutes: Int) -> Bool {
   job = added.last() else return false
   job.machine == order.machine
     and safety.is_job(job, order.place, before.mine.machines[order.machine].stage)
     and every drive in added[..added.size - 1] {
       drive.action is :drive(_)
+        and drive.end < minutes
         and (drive.machine == order.machine
           or safety.place_after(before.mine, before.steps, drive.machine) == order.place)
     }
+}
+
+// These steps are all drives by the machine, and take it to the junction from somewhere else.
+spec fn carries_out_move(before: Schedule, order: Order, added: [Step]) -> Bool {
+  added.last()?.to == order.place
+    and not before.mine.is_heading(order.place)
+    and safety.place_after(before.mine, before.steps, order.machine) != order.place
+    and every drive in added { drive.action is :drive(_) and drive.machine == order.machine }
 }
 
 // This plan, with the order carried out as soon as it can be. What's already planned doesn't move.
@@ -77,15 +100,29 @@ pub fn Plan.adding(self, order: Order) -> Plan {
     result.schedule.steps[..@schedule.steps.size] == @schedule.steps
   }
 
-  claim if succeeds {
-    carries_out(@schedule, order, result.schedule.steps[@schedule.steps.size..])
+  claim if succeeds and not order.is_move {
+    carries_out_job(@schedule, order, result.schedule.steps[@schedule.steps.size..], @minutes)
   }
 
-  machine = @schedule.mine.machines.get(order.machine) else fail Refusal.unknown
-  due = @schedule.due_at(order.place) else fail Refusal.unknown
-  if machine.stage != due { fail Refusal.out_of_turn(due) }
+  claim if succeeds and order.is_move {
+    carries_out_move(@schedule, order, result.schedule.steps[@schedule.steps.size..])
+  }
 
   var schedule = copy @schedule
+  if order.is_move { add_move(edit schedule, order) } else { add_job(edit schedule, order) }
+  first = @schedule.steps.size
+  for at in first..schedule.steps.size {
+    if is_too_late(schedule, at, @minutes, order.is_move) { fail Refusal.too_late }
+  }
+
+  Plan { schedule, minutes: @minutes, firsts: @firsts + [first] }
+}
+
+fn add_job(edit schedule: Schedule, order: Order) {
+  machine = schedule.mine.machines.get(order.machine) else fail Refusal.unknown
+  due = schedule.due_at(order.place) else fail Refusal.unknown
+  if machine.stage != due { fail Refusal.out_of_turn(due) }
+
   if schedule.machine_at(order.place) is some(other) and other != order.machine {
     way_out = route_for(
       schedule,
@@ -98,15 +135,21 @@ pub fn Plan.adding(self, order: Order) -> Plan {
   way_in = route_for(schedule, order.machine, place => place == order.place)
   follow(edit schedule, order.machine, way_in else fail Refusal.no_way_there)
   if schedule.work(order.machine) is none { panic("the machine is at a heading that needs it") }
-  for at in 0..schedule.steps.size {
-    if is_too_late(schedule, at, @minutes) { fail Refusal.too_late }
-  }
-
-  Plan { schedule, minutes: @minutes }
 }
 
-fn is_too_late(schedule: Schedule, at: Int, minutes: Int) -> Bool {
+fn add_move(edit schedule: Schedule, order: Order) {
+  if not order.belongs_in(schedule.mine) { fail Refusal.unknown }
+  if schedule.place_of(order.machine) == order.place { fail Refusal.already_there }
+  if schedule.stretches.has_bend_at(order.place) { fail Refusal.to_a_bend }
+
+  route = route_for(schedule, order.machine, place => place == order.place)
+  follow(edit schedule, order.machine, route else fail Refusal.no_way_there)
+}
+
+// A move may arrive just as the shift ends, since no job has to start after it.
+fn is_too_late(schedule: Schedule, at: Int, minutes: Int, is_move: Bool) -> Bool {
   step = schedule.steps[at]
+  if is_move { return step.end > minutes }
   if step.action is :drive(_) { return step.end >= minutes }
   step.start >= minutes and not is_paused_throughout(schedule, at, minutes)
 }
@@ -165,34 +208,44 @@ fn follow(edit schedule: Schedule, machine: MachineId, route: [PassageId]) {
   }
 }
 
-// The order whose job is the step at this position. Its drives are the ones since the job before.
-fn assignment_ending_at(steps: [Step], at: Int) -> Assignment {
-  job = steps[at]
-  first = (steps[..at].find_last_where(step => step.action is :work(_)) else -1) + 1
+// What came of the order that added these steps.
+fn assignment_of(steps: [Step]) -> Assignment {
+  (drives, job) = (steps[..steps.size - 1], steps[steps.size - 1])
   Assignment {
-    making_way: steps[first..at].filter(drive => drive.machine != job.machine),
-    journey: steps[first..at].filter(drive => drive.machine == job.machine),
+    making_way: drives.filter(drive => drive.machine != job.machine),
+    journey: drives.filter(drive => drive.machine == job.machine),
     job,
-    stage: job.stage() else panic("an order ends with its job"),
+    stage: job.stage() else panic("the order was for a job"),
   }
 }
 
 pub fn Plan.assignments(self) -> List<Assignment> {
   var found = List<Assignment>()
-  for at, step in @schedule.steps {
-    if step.action is :work(_) { found.push(assignment_ending_at(@schedule.steps, at)) }
+  for at, first in @firsts {
+    steps = @schedule.steps[first..(@firsts.get(at + 1) else @schedule.steps.size)]
+    if steps[steps.size - 1].action is :work(_) { found.push(assignment_of(steps)) }
   }
 
   found
 }
 
+fn Plan.last_steps(self) -> [Step] { @schedule.steps[@firsts[@firsts.size - 1]..] }
+
+// The latest order has to have been for a job.
 pub fn Plan.last_assignment(self) -> Assignment {
   require not @schedule.steps.is_empty()
   claim result.job == @schedule.steps[@schedule.steps.size - 1]
     and result.job.action == :work(result.stage)
 
-  assignment_ending_at(@schedule.steps, @schedule.steps.size - 1)
+  assignment_of(@last_steps())
 }
+
+// The latest order has to have been a move.
+pub fn Plan.last_move(self) -> Move { Move { journey: @last_steps() } }
+
+pub fn Move.sets_off_at(self) -> Int { @journey[0].start }
+
+pub fn Move.arrives_at(self) -> Int { @journey[@journey.size - 1].end }
 
 // When the first of its machines moves, or the job starts if none has to.
 pub fn Assignment.sets_off_at(self) -> Int {
@@ -205,6 +258,8 @@ pub fn Assignment.meters(self, mine: Mine) -> Int {
 
 // Every order whose machine does the job that its heading needs next. Some may still be refused.
 pub fn Plan.candidates(self) -> List<Order> {
+  claim every order in result { not order.is_move }
+
   var orders = List<Order>()
   for heading, _ in @schedule.mine.places {
     due = @schedule.due_at(heading) else continue

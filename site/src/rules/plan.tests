@@ -1,9 +1,10 @@
 import json
+import ./bent_mine { bent_mine, corner, down, e1, east, west }
 import ./mine { Machine, Passage, Place, Spot }
 import ./random_mine { held_from, is_a_bend, minutes_in_service, random_plan }
 import ./small_mine {
-  bolter, fork, main_road, miner, moved, north, north_road, planned, rig, shop, small_mine, south,
-  with_width,
+  bolter, fork, main_road, miner, move, moved, north, north_road, planned, rig, shop, small_mine,
+  south, with_width,
 }
 
 fn job_times(plan: Plan) -> List<(Int, Int)> {
@@ -93,6 +94,63 @@ test "an order needs a machine and a heading that exist" {
 test "the candidates pair each heading with the machines for its next job" {
   orders = planned(small_mine(), [(bolter, south)]).candidates()
   expect orders == [Order { machine: miner, place: north }, Order { machine: rig, place: south }]
+}
+
+fn drives(steps: [Step]) -> List<(PlaceId, Int, Int)> { steps.map(it => (it.to, it.start, it.end)) }
+
+test "a move sets off once its machine's job is over, and the next journey starts where it ends" {
+  away =
+    planned(small_mine(), [(miner, north), (bolter, south), (rig, south)]).adding(move(miner, shop))
+  expect drives(away.last_move().journey) == [(fork, 75, 80), (shop, 80, 90)]
+
+  // The move's drives are no part of the next job's journey, whichever machine that's for.
+  plan = away.adding(Order { machine: miner, place: south })
+  expect drives(plan.last_assignment().journey) == [(fork, 90, 100), (south, 100, 110)]
+  expect plan.assignments() == away.assignments() + [plan.last_assignment()]
+  secure = away.adding(Order { machine: bolter, place: north }).last_assignment()
+  expect secure.making_way.is_empty() and drives(secure.journey) == [(north, 80, 82)]
+}
+
+test "a move to where the machine would be is refused, even if it only backed out to there" {
+  plan = planned(small_mine(), [(miner, north), (bolter, north)])
+  expect plan.adding(move(rig, shop)) fails Refusal.already_there
+  expect plan.adding(move(miner, fork)) fails Refusal.already_there
+  expect plan.adding(move(rig, fork)).adding(move(rig, fork)) fails Refusal.already_there
+  expect plan.adding(move(miner, shop)).last_move().arrives_at() == 90
+}
+
+test "a move needs a machine, a junction that isn't a bend, and an open way" {
+  plan = planned(with_width(small_mine(), main_road, :closed), [])
+  for order in [move(MachineId(9), fork), move(miner, PlaceId(9)), move(miner, north)] {
+    expect plan.adding(order) fails Refusal.unknown
+  }
+
+  expect plan.adding(move(miner, fork)) fails Refusal.no_way_there
+  expect planned(bent_mine(), []).adding(move(miner, corner)) fails Refusal.to_a_bend
+}
+
+test "a machine that starts at a bend blocks a move, until it has been moved itself" {
+  plan = planned(moved(bent_mine(), rig, corner), [])
+  expect plan.adding(move(bolter, east)) fails Refusal.blocked(rig)
+  cleared = plan.adding(move(rig, west))
+  expect drives(cleared.adding(move(bolter, east)).last_move().journey)
+    == [(corner, 10, 20), (east, 20, 30)]
+  expect cleared.adding(Order { machine: bolter, place: e1 }).last_assignment().job.start == 35
+}
+
+test "a move can arrive just as the shift ends, but no later, and other jobs can follow it" {
+  expect planned(small_mine(), [(miner, north)], minutes: 89)
+    .adding(move(miner, shop)) fails Refusal.too_late
+  plan = planned(small_mine(), [(miner, north)], minutes: 90).adding(move(miner, shop))
+  expect plan.last_move().arrives_at() == 90
+  expect job_times(plan.adding(Order { machine: bolter, place: south }))[1] == (18, 58)
+}
+
+test "a machine can't be moved after a job that's still running, or while it's stopped all shift" {
+  expect planned(small_mine(), [(miner, north)], minutes: 60)
+    .adding(move(miner, fork)) fails Refusal.too_late
+  expect planned(small_mine(), [], downtime: [down(:machine(rig), 0, 480)])
+    .adding(move(rig, fork)) fails Refusal.too_late
 }
 
 // The places that open passages lead to from `origin`, going on only from junctions.

@@ -72,6 +72,10 @@ pub fn planned(
   so_far
 }
 
+pub fn move(machine: MachineId, junction: PlaceId) -> Order {
+  Order { machine, place: junction, is_move: true }
+}
+
 // A day shift in the small mine, from 06:00.
 pub fn sheet_of(orders: [(MachineId, PlaceId)], minutes: ShiftMinutes = 480) -> Worksheet {
   Worksheet {
