@@ -1,6 +1,7 @@
 // The figures that sum up the plan, for the top of the board and of the handover sheet.
 import ./rules/cycle { Stage }
 import ./rules/outcome
+import ./rules/worksheet { Entry }
 import ./state/desk
 
 pub view Figures() {
@@ -35,11 +36,20 @@ view Running(stage: Stage) {
 
 // Stalled orders add no tons, so the planner has to hear of them wherever the figures are shown.
 pub view StalledNotice() {
-  live count = desk.replay.entries.count(entry => entry.progress is :stalled(_))
+  live stalled = desk.replay.entries.filter(entry => entry.progress is :stalled(_))
 
-  if @count > 0 {
+  if not @stalled.is_empty() {
     <p class="alert warning" role="status">
-      "Left out of the figures: {@count.with_noun("job", "jobs")} that can no longer be done. See Planned jobs."
+      "Left out of the figures: {jobs_and_moves(@stalled)} that can no longer be done. See Planned jobs."
     </p>
   }
+}
+
+fn jobs_and_moves(entries: [Entry]) -> Text {
+  moves = entries.count(entry => entry.order.is_move)
+  jobs = entries.size - moves
+  var counts = List<Text>()
+  if jobs > 0 { counts.push(jobs.with_noun("job", "jobs")) }
+  if moves > 0 { counts.push(moves.with_noun("move", "moves")) }
+  counts.join(" and ")
 }

@@ -12,6 +12,9 @@ pub view StageIcon(stage: Stage, ...svg) {
   <Icon name={@drawing} .../>
 }
 
-pub view StageChip(stage: Stage) {
-  <span class="stage-chip" data-stage={stage.name}><StageIcon stage={stage}/></span>
+// A move has its machine's color, but not the picture of its job.
+pub view StageChip(stage: Stage, is_move: Bool = false) {
+  <span class="stage-chip" data-stage={stage.name}>
+    if is_move { <Icon name={icons.map_pin}/> } else { <StageIcon stage={stage}/> }
+  </span>
 }

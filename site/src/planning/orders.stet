@@ -5,12 +5,19 @@ import widgets/toasts
 import ../rules/worksheet { Entry }
 import ../stage_icon { StageChip }
 import ../state/desk
-import ../state/playback
-import ../wording { explain, place_name }
+import ../state/dispatch
+import ../wording { explain, machine_name, place_name }
 
 fn title(entry: Entry) -> Text {
+  if entry.order.is_move { return "Move to {place_name(desk.mine, entry.order.place)}" }
   verb = desk.mine.machines.get(entry.order.machine)?.stage.verb else "Work at"
   "{verb} {place_name(desk.mine, entry.order.place)}"
+}
+
+// What a row's buttons call it. Several machines are often moved to one junction.
+fn label(entry: Entry) -> Text {
+  if not entry.order.is_move { return title(entry) }
+  "{title(entry)}, {machine_name(desk.mine, entry.order.machine)}"
 }
 
 fn reorder(from: Int, to: Int) {
@@ -54,8 +61,8 @@ pub view Orders() {
       <p class="muted">"A job higher up has first call on its machine and on the passages."</p>
       <Sortable
         items={desk.replay.entries}
-        id={entry => (entry.order.place, entry.turn)}
-        name={entry => title(entry)}
+        id={entry => (entry.order, entry.turn)}
+        name={entry => label(entry)}
         label="Jobs in order"
         class="orders"
         on.move={reorder(value.from.index, value.to.index)}
@@ -70,30 +77,33 @@ view OrderRow(entry: Entry) {
   machine = desk.mine.machines.get(entry.order.machine) else return
 
   <div class="order">
-    <StageChip stage={machine.stage}/>
+    <StageChip stage={machine.stage} is_move={entry.order.is_move}/>
     <div class="what">
       <strong>{title(entry)}</strong>
       " "
       match entry.progress {
         :planned(it) => <small>"{machine.name}, {desk.shift.span(it.job.start, it.job.end)}"</small>
+        :moved(it) => <small>
+          "{machine.name}, {desk.shift.span(it.sets_off_at(), it.arrives_at())}"
+        </small>
         :stalled(refusal) => <small class="danger">
           "Not planned: {explain(desk.mine, entry.order, refusal)}"
         </small>
       }
     </div>
-    if entry.progress is :planned(it) {
+    if entry.progress is not :stalled(_) {
       <button
         class="ghost icon"
-        aria-label="Watch {title(entry)}"
+        aria-label="Watch {label(entry)}"
         data-tip="Watch the journey"
-        on.click={playback.show_journey(it.sets_off_at(), it.job.start)}
+        on.click={dispatch.watch(entry.progress)}
       >
         <Icon name={icons.route}/>
       </button>
     }
     <button
       class="ghost icon"
-      aria-label="Cancel {title(entry)}"
+      aria-label="Cancel {label(entry)}"
       data-tip="Cancel"
       on.click={cancel(entry)}
     >

@@ -1,7 +1,10 @@
 import json
 import test_tabs { BrowserTab, css, wait }
 import ../opening { open_with }
-import ../rules/small_mine { bolter, miner, north, north_road, rig, sheet_of, south, with_width }
+import ../rules/small_mine {
+  bolter, followed_by, fork, main_road, miner, move, north, north_road, rig, sheet_of, shop, south,
+  with_width,
+}
 
 with test_tabs
 
@@ -63,4 +66,52 @@ test "a tab that hasn't heard of a change doesn't cancel or move another job by 
   tab.store(:local, "worksheet", json.encode(newer), is_heard: false)
   if each(true, false) { tab.click("Cancel Cut North") } else { move_up(tab, "Secure South") }
   expect tab.texts(css(".what strong")) == ["Secure South", "Cut North"]
+}
+
+test "a move is listed from when it sets off, and can be watched, canceled and brought back" {
+  tab = open_with(followed_by(sheet_of([(miner, north)]), [move(bolter, fork), move(rig, fork)]))
+  listed: List<Text> = [
+    "Cut North Miner, 06:15–07:15",
+    "Move to Fork Bolter, 06:10–06:14",
+    "Move to Fork Rig, 06:14–06:16",
+  ]
+
+  expect tab.texts(css(".what")) == listed
+  tab.click("Watch Move to Fork, Bolter")
+  expect tab.texts(css(".clock")) == ["06:10"]
+  wait(3s)
+  expect tab.texts(css(".clock")) == ["06:14"]
+
+  tab.click("Cancel Move to Fork, Bolter")
+  expect tab.texts(css(".what")) == [listed[0], "Move to Fork Rig, 06:10–06:12"]
+  tab.click("Undo")
+  expect tab.texts(css(".what")) == listed
+}
+
+test "a move that's moved up keeps the focus, and isn't put where it couldn't be made" {
+  tab = open_with(followed_by(sheet_of([]), [move(miner, fork), move(rig, fork), move(rig, shop)]))
+  move_up(tab, "Move to Fork, Rig")
+  listed: List<Text> = ["Rig, 06:00–06:02", "Miner, 06:02–06:12", "Rig, 06:12–06:14"]
+  expect tab.texts(css(".what small")) == listed and tab.is_focused("Move Move to Fork, Rig")
+  move_up(tab, "Move to Shop, Rig")
+  move_up(tab, "Move to Shop, Rig")
+  expect tab.is_visible("That order wouldn't work. Rig would already be at Shop.")
+  expect tab.texts(css(".what strong")) == ["Move to Fork", "Move to Shop", "Move to Fork"]
+}
+
+test "a move that can no longer be made is flagged, and counted apart from the jobs" {
+  var sheet = followed_by(sheet_of([(miner, north)]), [move(rig, fork), move(bolter, shop)])
+  sheet.mine = with_width(sheet.mine, main_road, :closed)
+  tab = open_with(sheet)
+  expect tab.texts(css(".what"))[1..] == [
+    "Move to Fork Not planned: Rig has no open route to Fork.",
+    "Move to Shop Not planned: Bolter would already be at Shop.",
+  ]
+  expect tab.is_visible(
+    "Left out of the figures: 1 job and 2 moves that can no longer be done. See Planned jobs."
+  )
+  tab.click("Cancel Cut North")
+  expect tab.is_visible(
+    "Left out of the figures: 2 moves that can no longer be done. See Planned jobs."
+  )
 }

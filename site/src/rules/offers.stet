@@ -1,14 +1,16 @@
 // What each machine could do for a heading, and what it means to drop the heading's card somewhere.
 import ./cycle { Stage }
 import ./mine { PlaceId }
-import ./plan { Order, Plan, Progress }
+import ./plan { Assignment, Order, Plan, Refusal }
 
-pub data Offer { order: Order, progress: Progress }
+pub type Prospect = planned(Assignment) | stalled(Refusal)
+
+pub data Offer { order: Order, progress: Prospect }
 
 pub fn offers_for(plan: Plan, heading: PlaceId) -> List<Offer> {
   plan.candidates().filter(order => order.place == heading).map(order => {
-    progress = Progress.planned(plan.adding(order).last_assignment()) catch refusal {
-      Progress.stalled(refusal)
+    progress = Prospect.planned(plan.adding(order).last_assignment()) catch refusal {
+      Prospect.stalled(refusal)
     }
 
     Offer { order, progress }

@@ -37,8 +37,6 @@ pub data Assignment { making_way: List<Step>, journey: List<Step>, job: Step, st
 
 pub data Move { journey: List<Step> }
 
-pub type Progress = planned(Assignment) | stalled(Refusal)
-
 // A job may run on into the next shift, but it has to start in this one, unless it's paused for all
 // of it. `firsts` has the position of each order's first step.
 pub type Plan {
@@ -115,7 +113,7 @@ pub fn Plan.adding(self, order: Order) -> Plan {
     if is_too_late(schedule, at, @minutes, order.is_move) { fail Refusal.too_late }
   }
 
-  Plan { schedule, minutes: @minutes, firsts: @firsts + [first] }
+  Plan { schedule, minutes: @minutes, firsts: (copy @firsts) + [first] }
 }
 
 fn add_job(edit schedule: Schedule, order: Order) {

@@ -84,3 +84,8 @@ pub fn sheet_of(orders: [(MachineId, PlaceId)], minutes: ShiftMinutes = 480) -> 
     orders: orders.map(((machine, heading)) => Order { machine, place: heading }),
   }
 }
+
+pub fn followed_by(take sheet: Worksheet, orders: [Order]) -> Worksheet {
+  sheet.orders.extend(orders)
+  sheet
+}

@@ -5,7 +5,7 @@ import ./carryover
 import ./downtime { Downtime }
 import ./mine { Mine, PlaceId }
 import ./outcome
-import ./plan { Order, Plan, Progress, Refusal }
+import ./plan { Assignment, Move, Order, Plan, Refusal }
 import ./shift { Shift }
 import ./step { Step }
 
@@ -20,8 +20,10 @@ pub data Worksheet {
 
 pub Worksheet is Json { is_saved = true }
 
+pub type Progress = planned(Assignment) | moved(Move) | stalled(Refusal)
+
 // A change to the mine can leave an order stalled. It's kept, in case the change is reversed.
-// `turn` counts the earlier orders for the same heading.
+// `turn` counts the earlier orders that are just the same.
 pub data Entry { order: Order, turn: Int, progress: Progress }
 
 // The plan that the orders come to, and an entry for each of them.
@@ -52,34 +54,44 @@ pub fn Worksheet.replay(self) -> Replay {
 
     progress = {
       plan = plan.adding(order)
-      Progress.planned(plan.last_assignment())
+      if order.is_move {
+        Progress.moved(plan.last_move())
+      } else {
+        Progress.planned(plan.last_assignment())
+      }
     } catch refusal {
       Progress.stalled(refusal)
     }
 
-    turn = @orders[..at].count(earlier => earlier.place == order.place)
+    turn = @orders[..at].count(earlier => earlier == order)
     entries.push(Entry { order, turn, progress })
   }
 
   Replay { plan, entries }
 }
 
-// The heading's later jobs were waiting on this one, so they go too, unless it was stalled anyway.
+// A heading's later jobs were waiting on this one, so they go too, unless it was stalled anyway. A
+// move takes nothing with it, and goes with nothing.
 pub fn Worksheet.cancel_order(edit self, at: Int) {
   require 0 <= at < @orders.size
   spec later = (old @orders)[at + 1..]
-  spec elsewhere = later.filter(order => order.place != old @orders[at].place)
+  spec elsewhere = later.filter(order => order.is_move or order.place != old @orders[at].place)
   claim identical(self, Worksheet { ..old self, orders: @orders })
   claim if (old self).replay() returns replay {
     @orders
       == (old @orders)[..at]
-        + if replay.entries[at].progress is :stalled(_) { later } else { elsewhere }
+        + if old @orders[at].is_move or replay.entries[at].progress is :stalled(_) {
+          later
+        } else {
+          elsewhere
+        }
   }
 
   is_stalled = @replay().entries[at].progress is :stalled(_)
   canceled = @orders.remove(at)
-  if is_stalled { return }
-  @orders = @orders[..at] + @orders[at..].filter(order => order.place != canceled.place)
+  if is_stalled or canceled.is_move { return }
+  @orders =
+    @orders[..at] + @orders[at..].filter(order => order.is_move or order.place != canceled.place)
 }
 
 pub data WouldStall { order: Order, refusal: Refusal }
@@ -96,7 +108,7 @@ pub fn Worksheet.move_order(edit self, from: Int, to: Int) {
   before.insert(to, before.remove(from))
   moved = Worksheet { ..self, orders: before.map(entry => entry.order) }
   for at, entry in moved.replay().entries {
-    if entry.progress is :stalled(refusal) and before[at].progress is :planned(_) {
+    if entry.progress is :stalled(refusal) and before[at].progress is not :stalled(_) {
       fail WouldStall { order: entry.order, refusal }
     }
   }
@@ -104,11 +116,10 @@ pub fn Worksheet.move_order(edit self, from: Int, to: Int) {
   self = moved
 }
 
-// Drops the orders, stops and closures for machines, headings and passages that have been removed.
+// Drops the orders, stops and closures for machines, places and passages that have been removed.
 pub fn Worksheet.drop_unknown(edit self) {
   @downtime = @downtime.filter(it => it.belongs_in(@mine))
-  @orders =
-    @orders.filter(order => @mine.machines.has(order.machine) and @mine.is_heading(order.place))
+  @orders = @orders.filter(order => order.belongs_in(@mine))
 }
 
 pub fn Worksheet.cards(self) -> List<PlaceId> {

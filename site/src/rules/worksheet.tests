@@ -1,6 +1,8 @@
 import ./bent_mine { bent_sheet, down, east, east_road, interrupted_hour, w1, w1_road, w2 }
 import ./random_mine { minutes_in_service, random_sheet }
-import ./small_mine { bolter, miner, north, north_road, rig, sheet_of, south, with_width }
+import ./small_mine {
+  bolter, followed_by, fork, miner, move, north, north_road, rig, sheet_of, shop, south, with_width,
+}
 
 fn pairs(sheet: Worksheet) -> List<(mine.MachineId, PlaceId)> {
   sheet.orders.map(order => (order.machine, order.place))
@@ -17,7 +19,7 @@ test "closing a passage stalls the orders behind it, and the others move up" {
   sheet.mine = with_width(sheet.mine, north_road, :closed)
   expect starts(sheet) == [none, 8, none]
   expect sheet.replay().entries[2]
-    == Entry { order: sheet.orders[2], turn: 1, progress: :stalled(:out_of_turn(:cut)) }
+    == Entry { order: sheet.orders[2], turn: 0, progress: :stalled(:out_of_turn(:cut)) }
 }
 
 test "an order that's added to a worksheet leaves every earlier entry as it was" (seed: u32) {
@@ -63,6 +65,46 @@ test "a removed machine takes its orders with it" {
   sheet.mine.remove_machine(miner)
   sheet.drop_unknown()
   expect pairs(sheet) == [(bolter, south)]
+}
+
+test "canceling a move cancels nothing else, and canceling a job cancels no move" {
+  moves = [move(rig, fork), move(rig, shop), move(rig, fork), move(miner, fork)]
+  var sheet =
+    followed_by(sheet_of([(miner, north)]), moves + [Order { machine: bolter, place: north }])
+  expect sheet.replay().entries.map(entry => entry.turn) == [0, 0, 0, 1, 0, 0]
+  sheet.cancel_order(1)
+  expect sheet.orders[1..4] == moves[1..] and sheet.orders.size == 5
+  expect sheet.replay().entries[1].progress == :stalled(:already_there)
+  sheet.cancel_order(0)
+  expect sheet.orders == moves[1..]
+}
+
+test "orders can't be put in an order that would stall a move" {
+  var sheet = followed_by(sheet_of([(miner, north)]), [move(miner, shop)])
+  (from, to) = each((1, 0), (0, 1))
+  expect sheet.move_order(from, to) fails WouldStall { refusal: :already_there, .. }
+}
+
+test "a removed machine or junction takes its moves with it, and no others" {
+  var sheet = followed_by(sheet_of([]), [move(rig, fork), move(rig, shop), move(miner, shop)])
+  sheet.mine.remove_machine(miner)
+  sheet.drop_unknown()
+  expect sheet.orders == [move(rig, fork), move(rig, shop)]
+  sheet.mine.remove_place(fork)
+  sheet.drop_unknown()
+  expect sheet.orders == [move(rig, shop)]
+}
+
+test "a job that's paused for a whole shift stays planned, and its machine's move is flagged" {
+  var sheet = bent_sheet([(miner, w1)], [down(:machine(miner), 45, 150)], minutes: 60).next_shift()
+  at = each(0, 1)
+  sheet.orders.insert(at, move(miner, east))
+  sheet.orders.push(move(rig, east))
+  expect sheet.replay().entries[at].progress == :stalled(:too_late)
+  expect sheet.replay().entries[1 - at].progress is :planned(_)
+  next = sheet.next_shift()
+  expect pairs(next) == [(miner, w1)]
+  expect (next.mine.machines[miner].place, next.mine.machines[rig].place) == (w1, east)
 }
 
 test "the next shift starts when this one ends, with the unfinished jobs" {

@@ -2,6 +2,7 @@
 import widgets/toasts
 import ../rules/mine { PlaceId }
 import ../rules/plan { Order }
+import ../rules/worksheet { Progress }
 import ../wording
 import ./desk
 import ./playback
@@ -16,7 +17,14 @@ pub fn send(order: Order, card_order: [PlaceId]? = none) {
     return toasts.show(wording.explain(desk.mine, order, refusal), kind: :warning)
   }
 
-  if not is_sent { return }
-  assignment = desk.plan.last_assignment()
-  playback.show_journey(assignment.sets_off_at(), assignment.job.start)
+  if is_sent and desk.replay.entries.last() is some(entry) { watch(entry.progress) }
+}
+
+// Plays an order's journey on the map.
+pub fn watch(progress: Progress) {
+  match progress {
+    :planned(it) => playback.show_journey(it.sets_off_at(), it.job.start)
+    :moved(it) => playback.show_journey(it.sets_off_at(), it.arrives_at())
+    :stalled(_) => {}
+  }
 }

@@ -36,7 +36,7 @@ pub fn toggle() {
   run(from, F64(desk.shift.minutes), minutes_a_second)
 }
 
-// Plays a journey quickly, and stops as its job begins.
+// Plays a journey quickly, and stops as its job begins or its move arrives.
 pub fn show_journey(start: Int, end: Int) {
   if Window.matches_media("(prefers-reduced-motion: reduce)") { return go_to(end) }
   run(F64(start), F64(end), max(F64(end - start) / journey_seconds, minutes_a_second))
