@@ -4,9 +4,9 @@ import ./opening { open_with }
 import ./rules/bent_mine { down, east_road, interrupted_hour }
 import ./rules/downtime { Downtime }
 import ./rules/example
-import ./rules/mine { Machine, MachineId, PassageId, Place }
+import ./rules/mine { Machine, MachineId, PassageId, Place, PlaceId }
 import ./rules/shift { Shift }
-import ./rules/small_mine { bolter, miner, north, sheet_of, south }
+import ./rules/small_mine { bolter, miner, move, north, sheet_of, south }
 import ./rules/worksheet { Worksheet }
 
 with test_tabs
@@ -66,6 +66,9 @@ fn named_after(stem: Str) -> Worksheet {
   for id, machine in copy sheet.mine.machines {
     sheet.mine.set_machine(id, Machine { ..machine, name: "{stem}{Int(id)}" })
   }
+
+  // The second is flagged, since its machine is there already.
+  sheet.orders.extend([move(MachineId(3), PlaceId(0)), move(MachineId(3), PlaceId(0))])
 
   // A reason can be any length.
   reason = stem.repeat(3)

@@ -68,6 +68,15 @@ test "a save from before there were stops opens with none" {
   expect tab.texts(css(".what small")) == ["Miner, 06:25–07:25", "Bolter, 06:45–07:15"]
 }
 
+test "a save from before there were moves opens with its jobs" {
+  text = json.encode(crossing(bent_mine())).replace(`,"is_move":false`, "")
+  expect text.contains(`"orders":[{"machine":1,"heading":4},{"machine":2,"heading":6}]`)
+  tab = open_tab("/")
+  tab.store(:local, "worksheet", each(text, as_first_version(text)))
+  tab.reload()
+  expect tab.texts(css(".what")) == ["Cut W1 Miner, 06:25–07:25", "Secure E1 Bolter, 06:45–07:15"]
+}
+
 test "a file that isn't a valid plan changes nothing" {
   tab = open_with(sheet_of([]))
   open_plan(tab, each("tons", json.encode(sheet_of([])).replace(`"speed":10`, `"speed":0`)).bytes)

@@ -4,6 +4,7 @@ import ../figures { Figures, StalledNotice }
 import ./board { Board }
 import ./choices { Choices }
 import ./live_map { LiveMap }
+import ./move_form { MoveForm }
 import ./orders { Orders }
 import ./timeline { Timeline }
 
@@ -13,7 +14,7 @@ pub view PlanningScreen() {
       <Figures/>
       <StalledNotice/>
       <Board/>
-      <div class="details"><Choices/><Orders/></div>
+      <div class="details"><Choices/><MoveForm/><Orders/></div>
     </div>
     <div class="side watch">
       <LiveMap/>

@@ -1,0 +1,207 @@
+import json
+import test_tabs { BrowserTab, css, open_tab, role, wait }
+import ../opening { enter, open_with }
+import ../rules/bent_mine { bent_sheet }
+import ../rules/example
+import ../rules/small_mine { followed_by, fork, miner, move, north, rig, sheet_of }
+
+with test_tabs
+
+fn order_move(tab: BrowserTab, machine: Str, junction: Str) {
+  tab.type("Machine to move", machine)
+  tab.type("Junction to move it to", junction)
+  tab.click("Order the move")
+}
+
+fn listed(tab: BrowserTab) -> List<Text> { tab.texts(css(".what")) }
+
+fn tons(tab: BrowserTab) -> Text { tab.texts(css(".figures .main dd"))[0] }
+
+// The lines of a machine's run sheet, after which the page is back on the Plan screen.
+fn run_sheet(tab: BrowserTab, number: Int) -> List<Text> {
+  tab.click("Handover")
+  lines = tab.texts(css(".run-sheet:nth-child({number}) :is(li, p)"))
+  tab.click("Plan")
+  lines
+}
+
+fn add_stop(tab: BrowserTab, subject: Str, start: Str, minutes: Str, reason: Str) {
+  tab.click("Mine")
+  tab.click("Add a stop")
+  tab.type("What stop 1 is for", subject)
+  enter(tab, "Start of stop 1", start)
+  enter(tab, "Minutes of stop 1", minutes)
+  enter(tab, "Reason for stop 1", reason)
+  tab.click("Plan")
+}
+
+fn open_cleared() -> BrowserTab {
+  tab = open_tab("/")
+  tab.click("Clear the plan")
+  tab
+}
+
+test "a move goes after the example's jobs, is saved, and leaves its machine for the next shift" {
+  set_time_limit(5m)
+  tab = open_tab("/")
+  (jobs, cards) = (listed(tab), tab.texts(css(".stage h3, .stage .count")))
+  order_move(tab, "Miner 1", "Workshop")
+  expect listed(tab) == jobs + ["Move to Workshop Miner 1, 07:30–08:00"]
+  expect tons(tab) == "1,100 t" and tab.texts(css(".stage h3, .stage .count")) == cards
+  expect run_sheet(tab, 1)[2..] == [
+    "06:20–07:30 Cut North 1",
+    "07:30–07:37 Drive from North 1 to North split narrow",
+    "07:37–07:50 Drive from North split to Belt tip narrow",
+    "07:50–08:00 Drive from Belt tip to Workshop",
+    "Ends the shift at Workshop.",
+  ]
+
+  tab.reload()
+  expect listed(tab) == jobs + ["Move to Workshop Miner 1, 07:30–08:00"]
+  tab.click("Save to a file")
+  other = open_tab("/", browser: "office")
+  other.add_file("plan.json", "application/json", tab.downloads()[0].body)
+  other.type(css("input[type=file]"), "plan.json")
+  other.click("Replace")
+  expect listed(other) == listed(tab)
+
+  tab.click("Handover")
+  tab.click("Start the next shift")
+  tab.click("Start the shift")
+  expect listed(tab).is_empty()
+  order_move(tab, "Miner 1", "Belt tip")
+  expect run_sheet(tab, 1)[0] == "14:00–14:10 Drive from Workshop to Belt tip"
+}
+
+test "a machine is serviced where it was moved to, and sets off from there" {
+  set_time_limit(5m)
+  tab = open_tab("/")
+  order_move(tab, "Miner 1", "Workshop")
+  add_stop(tab, "Miner 1", "08:00", "120", "Service")
+  tab.click("Send Miner 1 to South 1")
+  expect tons(tab) == "1,480 t"
+    and run_sheet(tab, 1)[5..] == [
+      "07:50–08:00 Drive from Belt tip to Workshop",
+      "08:00–10:00 Stop at Workshop: Service",
+      "10:00–10:10 Drive from Workshop to Belt tip",
+      "10:10–10:23 Drive from Belt tip to South split narrow",
+      "10:23–10:30 Drive from South split to South 1 narrow",
+      "10:30–11:40 Cut South 1",
+      "Ends the shift at South 1.",
+    ]
+}
+
+test "a move outlasts the job before it, and waits for a stop" {
+  set_time_limit(5m)
+  tab = open_tab("/")
+  order_move(tab, "Miner 1", "Workshop")
+  tab.click("Cancel Cut North 1")
+  expect listed(tab)[3..] == ["Move to Workshop Miner 1, 06:00–06:10"] and tons(tab) == "680 t"
+  add_stop(tab, "All machines", "06:05", "30", "")
+  expect listed(tab)[3..] == ["Move to Workshop Miner 1, 06:35–06:45"]
+}
+
+test "of two moves through one narrow passage, the one that's higher up goes first" {
+  set_time_limit(5m)
+  tab = open_cleared()
+  order_move(tab, "Miner 1", "South bay")
+  order_move(tab, "Bolter 1", "Workshop")
+  expect listed(tab)
+    == ["Move to South bay Miner 1, 06:00–06:30", "Move to Workshop Bolter 1, 06:13–06:27"]
+  expect run_sheet(tab, 3)[0] == "06:00–06:13 Wait at South split for Miner 1"
+
+  tab.press_in("Move Move to Workshop, Bolter 1", "space")
+  tab.press("up")
+  tab.press("space")
+  wait(1s)
+  expect listed(tab)
+    == ["Move to Workshop Bolter 1, 06:00–06:14", "Move to South bay Miner 1, 06:08–06:38"]
+}
+
+test "a machine isn't moved to where it is, and a canceled move leaves another to that junction" {
+  set_time_limit(5m)
+  tab = open_cleared()
+  order_move(tab, "Rig 1", "Workshop")
+  expect tab.is_visible("Rig 1 would already be at Workshop.") and listed(tab).is_empty()
+  order_move(tab, "Miner 1", "Workshop")
+  order_move(tab, "Bolter 1", "Workshop")
+  tab.click("Cancel Move to Workshop, Miner 1")
+  expect listed(tab) == ["Move to Workshop Bolter 1, 06:00–06:14"]
+}
+
+test "a move is flagged while its way is closed, and goes with its machine" {
+  set_time_limit(5m)
+  tab = open_cleared()
+  order_move(tab, "Miner 1", "Workshop")
+  tab.click("Mine")
+  tab.press_in(role(:button, "Workshop – Belt tip"), "enter")
+  tab.type(css("aside select"), "Closed")
+  tab.click("Plan")
+  expect listed(tab) == ["Move to Workshop Not planned: Miner 1 has no open route to Workshop."]
+  expect run_sheet(tab, 1) == ["Ends the shift at Belt tip."]
+
+  tab.click("Undo")
+  expect listed(tab) == ["Move to Workshop Miner 1, 06:00–06:10"]
+  tab.click("Mine")
+  tab.click("Remove Miner 1")
+  tab.click("Plan")
+  expect listed(tab).is_empty()
+}
+
+test "every junction is offered, but a bend or a late arrival is refused with the reason" {
+  tab = open_with(bent_sheet([(miner, bent_mine.w1)], [], minutes: 60))
+  expect tab.texts(css("[aria-label='Junction to move it to'] option"))
+    == ["West", "Corner", "East"]
+  order_move(tab, "Rig", "Corner")
+  expect tab.is_visible("Corner is a bend, so Rig can't stay there.")
+  order_move(tab, "Miner", "West")
+  expect tab.is_visible("Miner couldn't reach West by the end of the shift.")
+  expect tab.is_disabled("Undo")
+}
+
+test "a new move is played on the map, drawn on the timeline, and undone in one step" {
+  tab = open_with(sheet_of([]))
+  order_move(tab, "Miner", "Fork")
+  wait(3s)
+  expect tab.texts(css(".clock")) == ["06:10"]
+  expect tab.attribute(css(".machine[data-stage=cut]"), "transform") == "translate(500 300)"
+  expect tab.name_of(css(".track .bar")) == "Miner: Drive from Shop to Fork, 06:00–06:10"
+  tab.click("Undo")
+  expect listed(tab).is_empty() and tab.is_disabled("Undo")
+}
+
+test "the choices and the rest of the plan go on from a move, and add none" {
+  tab = open_with(followed_by(sheet_of([], minutes: 60), [move(miner, fork)]))
+  expect tab.texts(css(".choices .job")) == ["Cut North Miner, 50 m", "Secure South Bolter, 200 m"]
+  tab.click("Plan the rest")
+  wait(1s)
+  expect listed(tab) == [
+    "Move to Fork Miner, 06:00–06:10",
+    "Cut North Miner, 06:15–07:15",
+    "Secure South Bolter, 06:18–06:58",
+  ]
+}
+
+test "the form orders what it shows, even after the machine that was picked has gone" {
+  tab = open_with(sheet_of([]))
+  tab.type("Machine to move", "Rig")
+  tab.type("Junction to move it to", "Fork")
+  var newer = sheet_of([])
+  newer.mine.remove_machine(rig)
+  tab.store(:local, "worksheet", json.encode(newer))
+  expect tab.value("Machine to move") == "{Int(miner)}"
+  tab.click("Order the move")
+  expect listed(tab) == ["Move to Fork Miner, 06:00–06:10"]
+}
+
+test "a move from a tab that hasn't yet heard of a change is turned down" {
+  tab = open_with(sheet_of([]))
+  tab.store(:local, "worksheet", json.encode(sheet_of([(miner, north)])), is_heard: false)
+  order_move(tab, "Rig", "Fork")
+  expect tab.is_visible("That wasn't done, because the plan was changed in another tab.")
+  expect listed(tab) == ["Cut North Miner, 06:15–07:15"]
+}
+
+test "a mine with no machines has none to move" {
+  expect not open_with(example.blank()).is_visible("Order the move")
+}
