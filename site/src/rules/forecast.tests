@@ -18,7 +18,7 @@ test "nothing is offered once the shift is full" {
 }
 
 test "the soonest job is the one that trying every candidate finds" (seed: u32) {
-  plan = random_plan(seed, 5, has_downtime: each(false, true))
+  plan = random_plan(seed, 5, has_downtime: each(false, true), has_moves: each(false, true))
   starts = plan.candidates()
     .filter_map(order => some(plan.adding(order).last_assignment().job.start) catch _ { none })
   expect with_soonest(plan).map(it => it.last_assignment().job.start) == starts.min()

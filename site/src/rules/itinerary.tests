@@ -1,7 +1,7 @@
 import ./random_mine { is_a_bend, is_stopped_at, random_plan, stretch_of }
 
 test "an itinerary has no gaps, and each wait is for another machine" (seed: u32) {
-  schedule = random_plan(seed, 20).schedule
+  schedule = random_plan(seed, 20, has_moves: each(false, true)).schedule
   for id, machine in schedule.mine.machines {
     var minute: Int = machine.delay
     for leg in itinerary(schedule, id) {
@@ -15,7 +15,7 @@ test "an itinerary has no gaps, and each wait is for another machine" (seed: u32
 }
 
 test "a wait names a machine that was in the stretch or the heading ahead until then" (seed: u32) {
-  schedule = random_plan(seed, 20).schedule
+  schedule = random_plan(seed, 20, has_moves: each(false, true)).schedule
   for id, _ in schedule.mine.machines {
     legs = itinerary(schedule, id)
     for at, leg in legs {
@@ -38,7 +38,7 @@ test "a wait names a machine that was in the stretch or the heading ahead until 
 }
 
 test "with stops, an itinerary accounts for each minute once, and is in order" (seed: u32) {
-  schedule = random_plan(seed, 20, has_downtime: true).schedule
+  schedule = random_plan(seed, 20, has_downtime: true, has_moves: each(false, true)).schedule
   for id, machine in schedule.mine.machines {
     legs = itinerary(schedule, id)
     expect legs == legs.sorted_by(leg => leg.start())
@@ -61,7 +61,7 @@ test "with stops, an itinerary accounts for each minute once, and is in order" (
 }
 
 test "a wait is only put down to a stop or a closure that the drive would run into" (seed: u32) {
-  schedule = random_plan(seed, 20, has_downtime: true).schedule
+  schedule = random_plan(seed, 20, has_downtime: true, has_moves: each(false, true)).schedule
   for id, _ in schedule.mine.machines {
     legs = itinerary(schedule, id)
     for at, leg in legs {

@@ -60,7 +60,7 @@ fn Walk.work_a_minute(edit self, job: Step) {
 }
 
 test "playing a plan a minute at a time breaks no rule, and ends as the outcome says" (seed: u32) {
-  plan = random_plan(seed, 25, has_downtime: each(false, true))
+  plan = random_plan(seed, 25, has_downtime: each(false, true), has_moves: each(false, true))
   (mine, downtime) = (plan.schedule.mine, plan.schedule.downtime)
   var walk = Walk {}
   for id in mine.headings() { walk.faces[id] = mine.face(id) else panic("it's a heading") }

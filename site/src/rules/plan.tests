@@ -1,7 +1,9 @@
 import json
 import ./bent_mine { bent_mine, corner, down, e1, east, west }
 import ./mine { Machine, Passage, Place, Spot }
-import ./random_mine { held_from, is_a_bend, minutes_in_service, random_plan }
+import ./random_mine {
+  all_moves, held_from, is_a_bend, minutes_in_service, random_orders, random_plan,
+}
 import ./small_mine {
   bolter, fork, main_road, miner, move, moved, north, north_road, planned, rig, shop, small_mine,
   south, with_width,
@@ -206,14 +208,10 @@ fn starts_too_late(longer: Plan, order: Order, minutes: Int) -> Bool {
 
 // The proofs would all hold of a plan that refused everything.
 test "an order that's in turn is only refused if there's no way, or no time" (seed: u32) {
-  plan = random_plan(seed, 8, has_downtime: each(false, true))
+  (plan, taken) = random_orders(seed, 8, each(false, true), each(false, true))
   (schedule, mine) = (plan.schedule, plan.schedule.mine)
-  longer = planned(
-    mine,
-    plan.assignments().map(it => (it.job.machine, it.job.to)),
-    minutes: 720,
-    downtime: schedule.downtime,
-  )
+  var longer = Plan(mine, 720, schedule.downtime)
+  for order in taken { longer = longer.adding(order) }
   parked = parked_machines(schedule)
   stops = mine.junctions().filter(place => not is_a_bend(mine, place))
   for order in plan.candidates() {
@@ -232,6 +230,19 @@ test "an order that's in turn is only refused if there's no way, or no time" (se
       expect plan.adding(order) fails Refusal.too_late
     } else {
       expect plan.adding(order).schedule == longer.adding(order).schedule
+    }
+  }
+}
+
+test "a move that has no way says whether a machine at a bend is why" (seed: u32) {
+  plan = random_plan(seed, 4, has_moves: true)
+  schedule = plan.schedule
+  for order in all_moves(schedule.mine) {
+    if is_a_bend(schedule.mine, order.place) { continue }
+    if not has_way(schedule, order.machine, [order.place], []) {
+      expect plan.adding(order) fails Refusal.no_way_there
+    } else if not has_way(schedule, order.machine, [order.place], parked_machines(schedule)) {
+      expect_blocked(plan, order, order.machine, [order.place])
     }
   }
 }

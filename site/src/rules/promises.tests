@@ -14,7 +14,8 @@ fn held_at(schedule: Schedule, machine: MachineId, minute: Int) -> List<PassageI
 }
 
 test "at no minute does a machine drive in a stretch that has another in it" (seed: u32) {
-  schedule = random_plan(seed, 25, has_downtime: each(false, true)).schedule
+  schedule =
+    random_plan(seed, 25, has_downtime: each(false, true), has_moves: each(false, true)).schedule
   for step in schedule.steps {
     :drive(passage) = step.action else continue
     for other, _ in schedule.mine.machines {
@@ -27,7 +28,7 @@ test "at no minute does a machine drive in a stretch that has another in it" (se
 }
 
 test "no run sheet has a wait at a bend, or ends with a drive to one" (seed: u32) {
-  schedule = random_plan(seed, 25).schedule
+  schedule = random_plan(seed, 25, has_moves: each(false, true)).schedule
   for id, _ in schedule.mine.machines {
     legs = itinerary(schedule, id)
     expect not legs.any(leg => leg is :waiting(wait) and is_a_bend(schedule.mine, wait.place))
@@ -36,7 +37,7 @@ test "no run sheet has a wait at a bend, or ends with a drive to one" (seed: u32
 }
 
 test "a machine only waits or stops at a bend if it hasn't yet moved" (seed: u32) {
-  schedule = random_plan(seed, 25, has_downtime: true).schedule
+  schedule = random_plan(seed, 25, has_downtime: true, has_moves: each(false, true)).schedule
   for id, _ in schedule.mine.machines {
     legs = itinerary(schedule, id)
     for leg in legs[(legs.find_where(it => it is :doing(_)) else legs.size)..] {

@@ -156,31 +156,61 @@ pub fn is_shut_at(downtime: [Downtime], stretch: [PassageId], minute: Int) -> Bo
   )
 }
 
-// A plan of up to `tries` orders that were picked blindly.
-pub fn random_plan(seed: u32, tries: Int, has_downtime: Bool = false) -> Plan {
+pub fn all_moves(mine: Mine) -> List<Order> {
+  mine.machines.keys()
+    .flat_map(machine => mine.junctions().map(place => Order { machine, place, is_move: true }))
+}
+
+// A plan of up to `tries` orders that were picked blindly, and the orders that it took.
+pub fn random_orders(
+  seed: u32,
+  tries: Int,
+  has_downtime: Bool,
+  has_moves: Bool,
+) -> (Plan, List<Order>) {
   mine = random_mine(seed)
-  var dice = random.new(seed)
+  var dice = random.new(seed), taken = List<Order>()
   var so_far = Plan(mine, 240, if has_downtime { random_downtime(seed, mine) } else { [] })
   for _ in 0..tries {
-    orders = so_far.candidates()
-    if orders.is_empty() { break }
-    so_far = so_far.adding(orders[dice.below(orders.size)]) catch _ { continue }
+    orders = if has_moves and dice.below(2) == 0 { all_moves(mine) } else { so_far.candidates() }
+    if orders.is_empty() { continue }
+    order = orders[dice.below(orders.size)]
+    so_far = so_far.adding(order) catch _ { continue }
+    taken.push(order)
   }
 
-  so_far
+  (so_far, taken)
+}
+
+pub fn random_plan(
+  seed: u32,
+  tries: Int,
+  has_downtime: Bool = false,
+  has_moves: Bool = false,
+) -> Plan {
+  random_orders(seed, tries, has_downtime, has_moves).0
 }
 
 // A worksheet with the orders of such a plan, and a few more slipped in that may well stall.
-pub fn random_sheet(seed: u32, tries: Int, has_downtime: Bool = false) -> Worksheet {
-  plan = random_plan(seed, tries, has_downtime)
+pub fn random_sheet(
+  seed: u32,
+  tries: Int,
+  has_downtime: Bool = false,
+  has_moves: Bool = false,
+) -> Worksheet {
+  (plan, taken) = random_orders(seed, tries, has_downtime, has_moves)
   mine = plan.schedule.mine
-  var dice = random.new(seed)
-  var orders = plan.assignments().map(it => Order { machine: it.job.machine, place: it.job.to })
+  var dice = random.new(seed), orders = copy taken
   for _ in 0..dice.below(3) {
     orders.insert(dice.below(orders.size + 1), Order {
       machine: mine.machines.key_at(dice.below(mine.machines.size)),
       place: mine.headings()[dice.below(mine.headings().size)],
     })
+  }
+
+  if has_moves {
+    moves = all_moves(mine)
+    orders.insert(dice.below(orders.size + 1), moves[dice.below(moves.size)])
   }
 
   Worksheet {

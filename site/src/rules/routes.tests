@@ -1,4 +1,7 @@
-import ./random_mine { held_from, is_a_bend, is_shut_at, is_stopped_at, random_plan, stretch_of }
+import ./plan { Refusal }
+import ./random_mine {
+  all_moves, held_from, is_a_bend, is_shut_at, is_stopped_at, random_plan, stretch_of,
+}
 
 // Tries every route that doesn't double back, by really driving it. A machine that starts at a bend
 // may pass it again, since it can't wait there.
@@ -121,6 +124,28 @@ test "a machine arrives just as soon as the traffic, its stops and the closures 
       })
 
       expect arrival == soonest.get(goal)
+    }
+  }
+}
+
+// The proofs would all hold of a plan that refused every move.
+test "a move arrives as soon as it could, and is only refused if it can't be made" (seed: u32) {
+  plan = random_plan(seed, each(0, 12), has_downtime: each(false, true), has_moves: true)
+  mine = plan.schedule.mine
+  soonest = Map.of(mine.machines.keys(), id => (id, arrivals(plan.schedule, id)))
+  for order in all_moves(mine) {
+    if plan.schedule.place_of(order.machine) == order.place {
+      expect plan.adding(order) fails Refusal.already_there
+    } else if is_a_bend(mine, order.place) {
+      expect plan.adding(order) fails Refusal.to_a_bend
+    } else if soonest[order.machine].get(order.place) is some(minute) {
+      if minute > plan.minutes {
+        expect plan.adding(order) fails Refusal.too_late
+      } else {
+        expect plan.adding(order).last_move().arrives_at() == minute
+      }
+    } else {
+      expect plan.adding(order) fails Refusal.no_way_there | Refusal.blocked(_)
     }
   }
 }

@@ -23,9 +23,30 @@ test "closing a passage stalls the orders behind it, and the others move up" {
 }
 
 test "an order that's added to a worksheet leaves every earlier entry as it was" (seed: u32) {
-  var sheet = random_sheet(seed, 12, has_downtime: each(false, true))
+  var sheet = random_sheet(seed, 12, has_downtime: each(false, true), has_moves: each(false, true))
   all = sheet.replay().entries
   while sheet.orders.pop() is not none { expect sheet.replay().entries == all[..sheet.orders.size] }
+}
+
+test "the entries have each of the plan's steps once, under the order that it's for" (seed: u32) {
+  replay = random_sheet(seed, 12, has_downtime: each(false, true), has_moves: true).replay()
+  var steps = List<Step>()
+  for entry in replay.entries {
+    own = match entry.progress {
+      :planned(it) => {
+        steps.extend(it.making_way)
+        it.journey + [it.job]
+      }
+      :moved(it) => it.journey
+      :stalled(_) => continue
+    }
+
+    expect own.all(step => step.machine == entry.order.machine)
+      and own.last()?.to == entry.order.place
+    steps.extend(own)
+  }
+
+  expect steps == replay.plan.schedule.steps
 }
 
 test "canceling a job cancels what follows it at that heading, and nothing else" {
@@ -116,7 +137,7 @@ test "the next shift starts when this one ends, with the unfinished jobs" {
 test "each job that's left running goes on at the next shift's first minute, to its end" (
   seed: u32,
 ) {
-  var sheet = random_sheet(seed, 20)
+  var sheet = random_sheet(seed, 20, has_moves: each(false, true))
   sheet.shift.minutes = 60
   running = sheet.replay().plan.assignments().map(it => it.job).filter(job => job.end > 60)
   expect sheet.next_shift().replay().plan.schedule.steps
