@@ -106,6 +106,10 @@ pub fn Plan.adding(self, order: Order) -> Plan {
     carries_out_move(@schedule, order, result.schedule.steps[@schedule.steps.size..])
   }
 
+  claim if succeeds {
+    result.last_steps() == result.schedule.steps[@schedule.steps.size..]
+  }
+
   var schedule = copy @schedule
   if order.is_move { add_move(edit schedule, order) } else { add_job(edit schedule, order) }
   first = @schedule.steps.size

@@ -4,10 +4,11 @@ import ./carryover { is_handed_on }
 import ./cycle { Face, Stage }
 import ./downtime { Downtime }
 import ./mine { MachineId, Mine, PassageId, PlaceId }
-import ./plan { Plan }
+import ./plan { Order, Plan }
 import ./safety { is_job }
 import ./schedule { Schedule }
 import ./step { Step }
+import ./tonnage
 
 spec fn is_under_way(step: Step, minute: Int) -> Bool { step.start <= minute < step.end }
 
@@ -323,4 +324,64 @@ pub proof fn no_stop_lost_at_handover(
   }
 
   claim safety.is_stopped(next, machine, minute)
+}
+
+// A move yields no tons, leaves every heading needing the job that it did, and changes no step
+// that was planned before it.
+pub proof fn no_gain_or_delay_from_a_move(plan: Plan, move: Order, moved: Plan) {
+  require move.is_move and plan.adding(move) returns it and identical(it, moved)
+  claim moved.schedule.steps[..plan.schedule.steps.size] == plan.schedule.steps
+  claim tonnage.from_mine(moved) == tonnage.from_mine(plan)
+  claim every heading: PlaceId {
+    moved.schedule.due_at(heading) == plan.schedule.due_at(heading)
+  }
+
+  (before, after) = (plan.schedule, moved.schedule)
+  added = after.steps[before.steps.size..]
+  prove after.steps == before.steps + added
+  prove every step in added { tonnage.cut_by(after, step, plan.minutes) == 0 }
+  prove added.sum(step => tonnage.cut_by(after, step, plan.minutes)) == 0
+  prove every step in before.steps {
+    tonnage.cut_by(after, step, plan.minutes) == tonnage.cut_by(before, step, plan.minutes)
+  }
+
+  prove before.steps.sum(step => tonnage.cut_by(after, step, plan.minutes))
+    == tonnage.from_mine(plan)
+}
+
+// Whatever is planned after a move, its machine's next step starts at the junction, once it has
+// arrived. If there's no such step, that's where the next shift finds it.
+pub proof fn no_straying_after_a_move(
+  plan: Plan,
+  move: Order,
+  moved: Plan,
+  later: Plan,
+  next: Mine,
+) {
+  require move.is_move and plan.adding(move) returns it and identical(it, moved)
+
+  spec count = moved.schedule.steps.size
+
+  require later.schedule.steps.size >= count
+    and later.schedule.steps[..count] == moved.schedule.steps
+  require is_handed_on(later, next)
+
+  claim if later.schedule.steps[count..].first_where(step => step.machine == move.machine)
+      is some(step) {
+    step.from == move.place and step.start >= moved.schedule.steps[count - 1].end
+  } else {
+    next.machines.get(move.machine)?.place == move.place
+  }
+
+  (mine, steps) = (later.schedule.mine, later.schedule.steps)
+  prove count > 0 and steps[count - 1].machine == move.machine and steps[count - 1].to == move.place
+  prove safety.is_possible(mine, steps[..count - 1], steps[count - 1])
+  if steps[count..].find_where(step => step.machine == move.machine) is some(offset) {
+    following = count + offset
+    prove safety.place_after(mine, steps[..following], move.machine) == move.place
+    prove safety.is_possible(mine, steps[..following], steps[following])
+    prove safety.keeps_clear(mine, steps[count - 1], steps[following])
+  } else {
+    prove safety.place_after(mine, steps, move.machine) == move.place
+  }
 }

@@ -33,6 +33,17 @@ spec fn planned_jobs(entries: [Entry]) -> [Step] {
   entries.flat_map(entry => if entry.progress is :planned(it) { [it.job] } else { [] })
 }
 
+// A move is listed as one, with drives by its machine that end at its junction.
+spec fn is_listed_as_ordered(entry: Entry) -> Bool {
+  match entry.progress {
+    :planned(_) => not entry.order.is_move
+    :moved(it) => entry.order.is_move
+      and it.journey.last()?.to == entry.order.place
+      and every drive in it.journey { drive.machine == entry.order.machine }
+    :stalled(_) => true
+  }
+}
+
 pub fn Worksheet.replay(self) -> Replay {
   claim identical(result.plan.schedule.mine, @mine) and result.plan.minutes == @shift.minutes
   claim result.plan.schedule.downtime == @downtime.filter(it => it.start < @shift.minutes)
@@ -47,10 +58,13 @@ pub fn Worksheet.replay(self) -> Replay {
     }
   }
 
+  claim every entry in result.entries { is_listed_as_ordered(entry) }
+
   var plan = Plan(@mine, @shift.minutes, @downtime), entries = List<Entry>()
   for at, order in @orders {
     // The prover only finds this by a long search.
     invariant plan.schedule.steps.filter(step => step.action is :work(_)) == planned_jobs(entries)
+    invariant every entry in entries { is_listed_as_ordered(entry) }
 
     progress = {
       plan = plan.adding(order)
@@ -118,6 +132,15 @@ pub fn Worksheet.move_order(edit self, from: Int, to: Int) {
 
 // Drops the orders, stops and closures for machines, places and passages that have been removed.
 pub fn Worksheet.drop_unknown(edit self) {
+  claim every order: Order {
+    if order.is_move {
+      @orders.has(order)
+        == ((old @orders).has(order)
+          and @mine.machines.has(order.machine)
+          and @mine.junctions().has(order.place))
+    }
+  }
+
   @downtime = @downtime.filter(it => it.belongs_in(@mine))
   @orders = @orders.filter(order => order.belongs_in(@mine))
 }
