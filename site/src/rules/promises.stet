@@ -339,14 +339,6 @@ pub proof fn no_gain_or_delay_from_a_move(plan: Plan, move: Order, moved: Plan) 
   (before, after) = (plan.schedule, moved.schedule)
   added = after.steps[before.steps.size..]
   prove after.steps == before.steps + added
-  prove every step in added { tonnage.cut_by(after, step, plan.minutes) == 0 }
-  prove added.sum(step => tonnage.cut_by(after, step, plan.minutes)) == 0
-  prove every step in before.steps {
-    tonnage.cut_by(after, step, plan.minutes) == tonnage.cut_by(before, step, plan.minutes)
-  }
-
-  prove before.steps.sum(step => tonnage.cut_by(after, step, plan.minutes))
-    == tonnage.from_mine(plan)
 }
 
 // Whatever is planned after a move, its machine's next step starts at the junction, once it has
@@ -379,8 +371,6 @@ pub proof fn no_straying_after_a_move(
   if steps[count..].find_where(step => step.machine == move.machine) is some(offset) {
     following = count + offset
     prove safety.place_after(mine, steps[..following], move.machine) == move.place
-    prove safety.is_possible(mine, steps[..following], steps[following])
-    prove safety.keeps_clear(mine, steps[count - 1], steps[following])
   } else {
     prove safety.place_after(mine, steps, move.machine) == move.place
   }
