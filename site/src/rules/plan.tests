@@ -1,5 +1,5 @@
 import json
-import ./bent_mine { bent_mine, corner, down, e1, east, west }
+import ./bent_mine { bent_mine, bent_sheet, corner, down, e1, east, w1, west }
 import ./mine { Machine, Passage, Place, Spot }
 import ./random_mine {
   all_moves, held_from, is_a_bend, minutes_in_service, random_orders, random_plan,
@@ -206,9 +206,8 @@ fn starts_too_late(longer: Plan, order: Order, minutes: Int) -> Bool {
   tried.last_assignment().job.start >= minutes
 }
 
-// The proofs would all hold of a plan that refused everything.
-test "an order that's in turn is only refused if there's no way, or no time" (seed: u32) {
-  (plan, taken) = random_orders(seed, 8, each(false, true), each(false, true))
+// `taken` has the orders that the plan was made from.
+fn expect_no_needless_refusal(plan: Plan, taken: [Order]) {
   (schedule, mine) = (plan.schedule, plan.schedule.mine)
   var longer = Plan(mine, 720, schedule.downtime)
   for order in taken { longer = longer.adding(order) }
@@ -232,6 +231,20 @@ test "an order that's in turn is only refused if there's no way, or no time" (se
       expect plan.adding(order).schedule == longer.adding(order).schedule
     }
   }
+}
+
+// The proofs would all hold of a plan that refused everything.
+test "an order that's in turn is only refused if there's no way, or no time" (seed: u32) {
+  (plan, taken) = random_orders(seed, 8, each(false, true), each(false, true))
+  expect_no_needless_refusal(plan, taken)
+}
+
+// Generated mines seldom have this.
+test "a part-done job isn't refused for being paused all shift, even after another's move" {
+  sheet = bent_sheet([(miner, w1)], [down(:machine(miner), 45, 150)], minutes: 60).next_shift()
+  plan = Plan(sheet.mine, 60, sheet.downtime)
+  expect_no_needless_refusal(plan, [])
+  expect_no_needless_refusal(plan.adding(move(rig, east)), [move(rig, east)])
 }
 
 test "a move that has no way says whether a machine at a bend is why" (seed: u32) {
