@@ -35,3 +35,32 @@ Each follows README.md as it stands, and each starts from the example. The worst
 ### What's called proved
 
 README rules 6 and 15 said more about moves than the claims do. No claim ties a listed move to the plan that the run sheets and the next shift come from, or covers the times that are listed for it. In a scratch copy, `Worksheet.replay` was made to list each move and leave its drives out of the plan, and `Move.arrives_at` to give the end of the first drive. All 166 claims were still proved. The committed code does both rightly, and has tests for them. The README now says so.
+
+## 2027-01-09, a second review, of what the first didn't try
+
+**No wrong plan, wrong figure, lost data or panic was found.** One message is false, and there are more gaps for the owner to decide.
+
+### What was tried
+
+All of it was on the built page, in Chromium.
+
+- 516 generated mines, with bends, stops, closures and moves, for what the README calls only tested. A checker that shares no code with the page compared the run sheets with the cause given for each of 3,773 waits, the place of each stop, all three timelines and 14,028 positions on the map. It sent 1,413 choices from *What next?*, for their times, tons and forecasts, and checked that *Plan the rest* yields at least the best. It flagged one wait, which was right when read by hand.
+- About 5,400 random clicks, keys and drags in two tabs, with Undo and the other tab's changes arriving in the middle of a drag.
+- Times typed key by key, numbers such as "1,200" and "12,5", Undo's key inside a field, blocked storage, and a browser save that can't be read.
+- Files with a byte order mark, a repeated id, a newer version, or a passage between two headings.
+- Printing up to 120 headings and 120 stops from three sizes of window, and 60-letter names on A4. The shortest and longest jobs, and the longest passage.
+
+### A false message
+
+**The page blames another tab when only one is open.** In a mine where *Plan the rest* takes a while, such as 16 headings and 9 machines, press it, go to *Handover* and press *Start the next shift*. Wait for the planning to end, and press *Start the shift*. It's right to refuse, and it should say that the planning changed the plan. It says "That wasn't done, because the plan was changed in another tab."
+
+### For the owner to decide
+
+README.md rules out none of these. The worst is first.
+
+1. **Forecasts can fall far short when headings differ in tons.** Take eight junctions in a row, joined by 60 m of double width, each with two headings 80 m off by single width. Jobs take 80, 40 and 30 minutes, and the headings need cutting, securing and extending in turn. The farthest four yield 900 t, and the rest 450. A miner, a bolter and a rig, twice over, start at the first six junctions, and go 20 m a minute. For 8 hours, *What next?* marks 5,669 t as "best", and *Plan the rest* gives 7,171 t. Working only the farthest four gives 9,472 t, though it leaves less ready to cut. The example is much closer: a search found 4,397 t, against 4,256.
+2. **The handover calls a heading ready when it can't be reached.** In the example, set the width of South split – South 1 to closed. The sheet still counts South 1's 380 t as ready to cut. It never mentions the closed passage, and under *Stops and closures* it says "This shift has none."
+3. **A service can vanish at the handover.** In the example, stop Miner 1 at 13:00 for "Service", and shorten the shift to 360 minutes. The stop is flagged only under *Mine*. Start the next shift, 12:00–18:00, and it's gone, though 13:00 is in that shift. Neither the sheet nor the question mentions it.
+4. **With the arrow keys, declining a change of *Needs first* still changes it.** Make the example's shift 60 minutes, and start the next, so that North 1 has 40 minutes of its cut done. Press Down twice in its *Needs first*, to reach Extending, and decline. The first press has already saved Securing and wiped the 40 minutes. The cut is flagged, and the shift falls from 588 t to 408. Undo brings it back.
+5. **A part-done job outlasts a whole shift's stop, but not a whole shift's *Minutes out at the start*.** In that same second shift, put Miner 1 out for 90 minutes. Its cut is flagged, and the next handover drops the order. The 40 minutes done are kept.
+6. **A long *Plan the rest* is easy to lose or to miss.** *Stop planning (28)* throws away all 28 jobs without a word. Meanwhile, *Handover* shows the old plan, with no sign that planning is under way. Short jobs make the wait longer: with jobs of 30, 20 and 15 minutes, 16 headings, 9 machines and 12 hours took 101 seconds, where the README gives about 11 for that size.
