@@ -1,5 +1,5 @@
-import test_tabs { css, open_tab }
-import ../opening { open_setup }
+import test_tabs { BrowserTab, css, open_tab }
+import ../opening { enter, open_setup }
 import ../rules/small_mine { north, sheet_of }
 
 with test_tabs
@@ -65,4 +65,57 @@ test "a yes doesn't cover a job that another tab has added since the question" {
   tab.click("Take as done")
   expect tab.value("First job at East 2") == "secure"
   expect tab.is_visible("That wasn't done, because the plan was changed in another tab.")
+}
+
+fn open_example() -> BrowserTab {
+  tab = open_tab("/")
+  tab.click("Mine")
+  tab
+}
+
+// The example's job at this position as Plan lists it, and the shift's tons.
+fn job_and_tons(tab: BrowserTab, at: Int) -> (Text, Text) {
+  tab.click("Plan")
+  shown = (copy tab.texts(css(".what"))[at], copy tab.texts(css(".figures .main dd"))[0])
+  tab.click("Mine")
+  shown
+}
+
+test "raising the minutes of securing that are done asks first, and lowering them doesn't" {
+  set_time_limit(120s)
+  (tab, field) = (open_example(), "Minutes already done at North 2")
+  enter(tab, field, "64")
+  expect tab.is_visible("Take 64 minutes of securing as done at North 2?")
+  tab.click("Cancel")
+  expect tab.value(field) == "0" and tab.is_disabled("Undo")
+  expect job_and_tons(tab, 2).0 == "Secure North 2 Bolter 1, 06:23–07:28"
+
+  enter(tab, field, "64")
+  tab.click("Take as done")
+  expect tab.value(field) == "64"
+  expect job_and_tons(tab, 2).0 == "Secure North 2 Bolter 1, 06:23–06:24"
+
+  enter(tab, field, "20")
+  expect tab.count(css("dialog")) == 0
+  expect job_and_tons(tab, 2).0 == "Secure North 2 Bolter 1, 06:23–07:08"
+
+  for (button, shown) in [("Undo", "64"), ("Undo", "0"), ("Redo", "64")] {
+    tab.click(button)
+    expect tab.value(field) == shown and tab.count(css("dialog")) == 0
+  }
+}
+
+test "leaving the minutes of extending asks once, and a cut's minutes ask nothing" {
+  set_time_limit(120s)
+  tab = open_example()
+  tab.type("Minutes already done at East 2", "10")
+  if each(true, false) { tab.press("tab") } else { tab.click(css("h2", text: "Headings")) }
+  expect tab.is_visible("Take 10 minutes of extending as done at East 2?")
+  tab.click("Take as done")
+  expect tab.count(css("dialog")) == 0
+  expect job_and_tons(tab, 3).0 == "Extend East 2 Rig 1, 06:21–06:51"
+
+  enter(tab, "Minutes already done at North 1", "10")
+  expect tab.count(css("dialog")) == 0
+  expect job_and_tons(tab, 0) == ("Cut North 1 Miner 1, 06:20–07:20", "1,040 t")
 }
