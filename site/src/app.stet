@@ -9,14 +9,19 @@ import ./files { FileButtons }
 import ./handover/handover { HandoverScreen }
 import ./handover/printer { BrowserPrinter, Printer }
 import ./planning/planning { PlanningScreen }
-import ./setup/headings { save_first_job }
+import ./rules/cycle
+import ./setup/headings { save_face }
 import ./setup/setup { SetupScreen }
 import ./state/desk
 
 with Printer = BrowserPrinter {}
 
-// No change of a heading's first job skips securing or extending without the planner's yes.
-claim before save_first_job(_, _, _, due) { due == :secure or dialog.confirm returned true }
+// No edit of a heading takes securing or extending as done without the planner's yes.
+claim before save_face(seen, id, face) {
+  if seen.mine.face(id) is some(was) and cycle.skips_work(was, face) {
+    dialog.confirm returned true
+  }
+}
 
 table Screen | label: Str {
   plan       | "Plan"

@@ -24,9 +24,7 @@ const columns = [
   data_table.column("done", "Minutes done", sortable: false, has_data: false),
 ]
 
-fn save(id: PlaceId, face: Face) {
-  edits.change_mine(site => site.set_place(id, Place { ..site.places[id], face }))
-}
+fn save(id: PlaceId, face: Face) { save_face(copy desk.sheet, id, face) }
 
 // The jobs that a heading goes through to get from needing one to needing another.
 fn jobs_between(from: Stage, to: Stage) -> Text {
@@ -34,11 +32,12 @@ fn jobs_between(from: Stage, to: Stage) -> Text {
   jobs.map(job => job.doing.lower_ascii()).join(" and ")
 }
 
-// A yes is about the worksheet that was `seen`, which another tab may have changed since.
-pub fn save_first_job(seen: Worksheet, id: PlaceId, face: Face, due: Stage) {
-  place = Place { ..seen.mine.places[id], face: Face { ..face, due, minutes_done: 0 } }
+// Every edit of a face is saved here, so that app.stet can claim which of them need a yes. A yes is
+// about the worksheet that was `seen`, which may have changed since.
+pub fn save_face(seen: Worksheet, id: PlaceId, face: Face) {
+  place = Place { ..seen.mine.places[id], face }
   _ = desk.change_from(seen, sheet => sheet.mine.set_place(id, place)) catch _ {
-    panic("a heading can need any job")
+    panic("a heading can have any face")
   }
 }
 
@@ -53,7 +52,7 @@ fn change_first_job(id: PlaceId, face: Face, due: Stage) {
       accept: "Take as done",
       is_destructive: true,
     )
-  if is_sure { save_first_job(seen, id, face, due) }
+  if is_sure { save_face(seen, id, Face { ..face, due, minutes_done: 0 }) }
 }
 
 pub view HeadingsTable() {

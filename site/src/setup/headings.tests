@@ -1,5 +1,6 @@
 import test_tabs { BrowserTab, css, open_tab }
 import ../opening { enter, open_setup }
+import ../rules/cycle { MinutesDone }
 import ../rules/small_mine { north, sheet_of }
 
 with test_tabs
@@ -118,4 +119,38 @@ test "leaving the minutes of extending asks once, and a cut's minutes ask nothin
   enter(tab, "Minutes already done at North 1", "10")
   expect tab.count(css("dialog")) == 0
   expect job_and_tons(tab, 0) == ("Cut North 1 Miner 1, 06:20–07:20", "1,040 t")
+}
+
+fn open_north(due: Stage, minutes_done: MinutesDone) -> BrowserTab {
+  var sheet = sheet_of([])
+  face = Face { ..(sheet.mine.face(north) else panic("it's a heading")), due, minutes_done }
+  sheet.mine.set_place(north, Place { ..sheet.mine.places[north], face })
+  open_setup(sheet)
+}
+
+test "of a heading's numbers, only more minutes of securing or extending ask, and a no saves nothing" {
+  set_time_limit(5m)
+  due = Stage.all[each(0..3)]
+  tab = open_north(due, 12)
+  for (field, typed, is_more_done) in [
+    ("Minutes already done at North", "13", true),
+    ("Minutes already done at North", "0", false),
+    ("Minutes already done at North", "14", true),
+    ("Minutes to {due.name} North", "15", false),
+    ("Minutes to {due.next().name} North", "10", false),
+    ("Tons from a cut of North", "900", false),
+  ] {
+    (saved, shown) = (tab.stored(:local, "worksheet"), tab.value(field))
+    enter(tab, field, typed)
+    if is_more_done and due != :cut {
+      expect tab.is_visible("Take {typed} minutes of {due.doing.lower_ascii()} as done at North?")
+      tab.press("escape")
+      expect tab.stored(:local, "worksheet") == saved and tab.value(field) == shown
+      enter(tab, field, typed)
+      tab.click("Take as done")
+    }
+
+    expect tab.count(css("dialog")) == 0
+    expect tab.stored(:local, "worksheet") != saved and tab.value(field) == typed
+  }
 }
