@@ -24,8 +24,6 @@ const columns = [
   data_table.column("done", "Minutes done", sortable: false, has_data: false),
 ]
 
-fn save(id: PlaceId, face: Face) { save_face(copy desk.sheet, id, face) }
-
 // The jobs that a heading goes through to get from needing one to needing another.
 fn jobs_between(from: Stage, to: Stage) -> Text {
   jobs: List<Stage> = if from.next() == to { [from] } else { [from, from.next()] }
@@ -41,18 +39,44 @@ pub fn save_face(seen: Worksheet, id: PlaceId, face: Face) {
   }
 }
 
-// Securing needs no question, since the roof and the services are then both done before any cut.
-fn change_first_job(id: PlaceId, face: Face, due: Stage) {
-  if due == face.due { return }
+data Question { title: Text, detail: Text }
+
+// Going to securing needs none, since the roof and the services are then both done before any cut.
+fn question_for(name: Str, was: Face, face: Face) -> Question? {
+  job = face.due.doing.lower_ascii()
+  if face.due != was.due and face.due != :secure {
+    return Question {
+      title: "Take {jobs_between(was.due, face.due)} as done at {name}?",
+      detail: "The plan will go straight to {job} there.",
+    }
+  }
+
+  done_before = if face.due == was.due { was.minutes_done } else { 0 }
+  if face.due == :cut or face.minutes_done <= done_before { return none }
+  length = face.lengths.of_stage(face.due)
+  Question {
+    title: "Take {face.minutes_done.with_noun("minute", "minutes")} of {job} as done at {name}?",
+    detail: "The plan will allow only {length - face.minutes_done} of its {length} minutes.",
+  }
+}
+
+// As an action, this keeps its question open even if the field was left for another screen.
+action change_face(id: PlaceId, face: Face) {
+  skip if running
+
   seen = copy desk.sheet
-  is_sure = due == :secure
-    or await dialog.confirm(
-      "Take {jobs_between(face.due, due)} as done at {place_name(seen.mine, id)}?",
-      detail: "The plan will go straight to {due.doing.lower_ascii()} there.",
+  was = seen.mine.face(id) else return
+  if question_for(place_name(seen.mine, id), was, face) is some(question) {
+    is_sure = await dialog.confirm(
+      question.title,
+      detail: question.detail,
       accept: "Take as done",
       is_destructive: true,
     )
-  if is_sure { save_face(seen, id, Face { ..face, due, minutes_done: 0 }) }
+    if not is_sure { return }
+  }
+
+  save_face(seen, id, face)
 }
 
 pub view HeadingsTable() {
@@ -86,7 +110,7 @@ view Cell(id: PlaceId, name: Str, field: Str) {
       least={max(10, done + 1)}
       most={1440}
       reason={if done >= 10 { "The job already has {done} minutes done." } else { "" }}
-      on.enter={save(id, Face { ..face, lengths: face.lengths.changing(stage, value) })}
+      on.enter={change_face(id, Face { ..face, lengths: face.lengths.changing(stage, value) })}
     />
     return
   }
@@ -102,12 +126,12 @@ view Cell(id: PlaceId, name: Str, field: Str) {
       number={face.tons}
       least={1}
       most={100_000}
-      on.enter={save(id, Face { ..face, tons: value })}
+      on.enter={change_face(id, Face { ..face, tons: value })}
     />
     "due" => <select
       aria-label="First job at {name}"
       value={face.due}
-      on.change={await change_first_job(id, face, value)}
+      on.change={change_face(id, Face { ..face, due: value, minutes_done: 0 })}
     >
       for stage in Stage.all { <option value={stage.name}>{stage.doing}</option> }
     </select>
@@ -116,7 +140,7 @@ view Cell(id: PlaceId, name: Str, field: Str) {
       number={face.minutes_done}
       least={0}
       most={face.lengths.of_stage(face.due) - 1}
-      on.enter={save(id, Face { ..face, minutes_done: value })}
+      on.enter={change_face(id, Face { ..face, minutes_done: value })}
     />
   }
 }

@@ -154,3 +154,14 @@ test "of a heading's numbers, only more minutes of securing or extending ask, an
     expect tab.stored(:local, "worksheet") != saved and tab.value(field) == typed
   }
 }
+
+test "the question about minutes stays open if the field is left for another screen" {
+  tab = open_north(:secure, 0)
+  tab.type("Minutes already done at North", "1")
+  if each(true, false) { tab.tap("Plan") } else { tab.click("Plan") }
+  expect tab.is_visible("Take 1 minute of securing as done at North?")
+  expect tab.is_visible("The plan will allow only 29 of its 30 minutes.")
+  tab.click("Take as done")
+  tab.click("Mine")
+  expect tab.value("Minutes already done at North") == "1"
+}

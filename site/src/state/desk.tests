@@ -39,6 +39,7 @@ fn every_change() -> List<Change> {
     on_mine(:fill("First job at North", "secure")),
     on_mine(:fill_and_confirm("First job at North", "extend", "Take as done")),
     on_mine(:fill("Minutes already done at North", "5")),
+    on_mine(:fill_and_confirm("Minutes already done at South", "5", "Take as done")),
     on_mine(:fill("Name of Rig", "Bertha")),
     on_mine(:fill("Where Rig starts", "Fork")),
     on_mine(:fill("Speed of Rig", "5")),
@@ -71,6 +72,7 @@ fn make(tab: BrowserTab, gesture: Gesture) {
     }
     :fill_and_confirm(field, text, answer) => {
       tab.type(field, text)
+      if not tab.is_visible(answer) { tab.press("enter") }
       tab.click(answer)
     }
     :keys(target, keys) => {
