@@ -165,3 +165,60 @@ test "the question about minutes stays open if the field is left for another scr
   tab.click("Mine")
   expect tab.value("Minutes already done at North") == "1"
 }
+
+fn choose(tab: BrowserTab, name: Str, due: Stage) { tab.type("First job at {name}", due.name) }
+
+fn first_job(tab: BrowserTab, name: Str) -> Stage? {
+  Stage.from_name(tab.value("First job at {name}"))
+}
+
+// Goes to the foot of the list with the arrow keys, past Securing, and then chooses Extending.
+fn go_down_to_extending(tab: BrowserTab) {
+  saved = tab.stored(:local, "worksheet")
+  tab.focus("First job at North 1")
+  for key in ["down", "down", "down", "enter"] {
+    tab.press(key)
+    expect tab.stored(:local, "worksheet") == saved
+  }
+
+  expect tab.is_visible("Take cutting and securing as done at North 1?")
+}
+
+test "declining a first job that the keys chose leaves the heading as it was" {
+  set_time_limit(120s)
+  tab = open_example()
+  go_down_to_extending(tab)
+  tab.click("Cancel")
+  expect first_job(tab, "North 1") == :cut and tab.is_disabled("Undo")
+  expect job_and_tons(tab, 0).1 == "1,100 t"
+
+  if each(true, false) {
+    choose(tab, "North 1", :secure)
+  } else {
+    tab.focus("First job at North 1")
+    for key in ["down", "down", "enter"] { tab.press(key) }
+  }
+
+  expect tab.count(css("dialog")) == 0 and job_and_tons(tab, 0).1 == "680 t"
+}
+
+test "a part-done cut loses its minutes only after a yes, even for securing" {
+  set_time_limit(120s)
+  (tab, field) = (open_example(), "Minutes already done at North 1")
+  enter(tab, "Minutes long", "60")
+  for button in ["Handover", "Start the next shift", "Start the shift", "Mine"] {
+    tab.click(button)
+  }
+
+  go_down_to_extending(tab)
+  tab.click("Cancel")
+  expect first_job(tab, "North 1") == :cut and tab.value(field) == "40"
+  expect job_and_tons(tab, 0) == ("Cut North 1 Miner 1, 07:00–07:30", "588 t")
+
+  choose(tab, "North 1", :secure)
+  expect tab.has_text(css("dialog"), "The 40 minutes done of cutting will be lost.")
+  tab.click("Change the job")
+  expect tab.value(field) == "0" and job_and_tons(tab, 0).1 == "408 t"
+  tab.click("Undo")
+  expect tab.value(field) == "40" and job_and_tons(tab, 0).1 == "588 t"
+}
