@@ -57,11 +57,19 @@ pub fn Face.tons_after(self, minutes: Int) -> Int {
   @tons * minutes / @lengths.cut
 }
 
-// Entering `face` for one that `was` takes some securing or extending as done. Going to the start of
-// securing doesn't, since the roof and the services are then both done before any cut.
+// Entering `face` for one that `was` takes some securing or extending as done. Going to the start
+// of securing doesn't, since the roof and the services are then both done before any cut.
 pub spec fn skips_work(was: Face, face: Face) -> Bool {
-  if face.due == was.due { return face.due != :cut and face.minutes_done > was.minutes_done }
+  if face.due == was.due {
+    return face.due != :cut and face.minutes_done > was.minutes_done
+  }
+
   face.due != :secure or face.minutes_done > 0
+}
+
+// The minutes done belong to the job that's due, so they go when that's changed.
+pub spec fn wipes_minutes(was: Face, face: Face) -> Bool {
+  face.due != was.due and was.minutes_done > 0
 }
 
 expect Stage.all.map(stage => stage.next()) == [:secure, :extend, :cut]

@@ -222,3 +222,16 @@ test "a part-done cut loses its minutes only after a yes, even for securing" {
   tab.click("Undo")
   expect tab.value(field) == "40" and job_and_tons(tab, 0).1 == "588 t"
 }
+
+test "no key that only moves through the first jobs saves one, however the list is left" {
+  set_time_limit(5m)
+  (due, way_out) = (Stage.all[each(0..3)], each("escape", "tab"))
+  tab = open_north(due, 0)
+  saved = tab.stored(:local, "worksheet")
+  for key in ["down", "up", "home", "end", "c", "s", "e"] {
+    tab.focus("First job at North")
+    for pressed in [key, key, way_out] { tab.press(pressed) }
+    expect tab.stored(:local, "worksheet") == saved and tab.count(css("dialog")) == 0
+    expect first_job(tab, "North") == due
+  }
+}
