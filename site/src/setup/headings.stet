@@ -2,6 +2,7 @@
 import fields
 import extra/data_table
 import widgets/dialog
+import widgets/menus
 import ../rules/cycle { Face, Stage }
 import ../rules/mine { Place, PlaceId }
 import ../rules/worksheet { Worksheet }
@@ -39,23 +40,39 @@ pub fn save_face(seen: Worksheet, id: PlaceId, face: Face) {
   }
 }
 
-data Question { title: Text, detail: Text }
+fn minutes(count: Int) -> Text { count.with_noun("minute", "minutes") }
 
-// Going to securing needs none, since the roof and the services are then both done before any cut.
+data Question { title: Text, detail: Text, accept: Text = "Take as done" }
+
 fn question_for(name: Str, was: Face, face: Face) -> Question? {
   job = face.due.doing.lower_ascii()
-  if face.due != was.due and face.due != :secure {
+  is_new_job = face.due != was.due
+  loss = if is_new_job and was.minutes_done > 0 {
+    " The {minutes(was.minutes_done)} of {was.due.doing.lower_ascii()} already done will be lost."
+  } else {
+    ""
+  }
+
+  // Going to securing skips nothing, since the roof and the services are then done before any cut.
+  if is_new_job and face.due != :secure {
     return Question {
       title: "Take {jobs_between(was.due, face.due)} as done at {name}?",
-      detail: "The plan will go straight to {job} there.",
+      detail: "The plan will go straight to {job} there.{loss}",
     }
   }
 
-  done_before = if face.due == was.due { was.minutes_done } else { 0 }
-  if face.due == :cut or face.minutes_done <= done_before { return none }
+  if is_new_job and was.minutes_done > 0 {
+    return Question {
+      title: "Change {name} to {job}?",
+      detail: loss.trim(),
+      accept: "Change the job",
+    }
+  }
+
+  if face.due == :cut or face.minutes_done <= was.minutes_done { return none }
   length = face.lengths.of_stage(face.due)
   Question {
-    title: "Take {face.minutes_done.with_noun("minute", "minutes")} of {job} as done at {name}?",
+    title: "Take {minutes(face.minutes_done)} of {job} as done at {name}?",
     detail: "The plan will allow only {length - face.minutes_done} of its {length} minutes.",
   }
 }
@@ -70,7 +87,7 @@ action change_face(id: PlaceId, face: Face) {
     is_sure = await dialog.confirm(
       question.title,
       detail: question.detail,
-      accept: "Take as done",
+      accept: question.accept,
       is_destructive: true,
     )
     if not is_sure { return }
@@ -128,13 +145,18 @@ view Cell(id: PlaceId, name: Str, field: Str) {
       most={100_000}
       on.enter={change_face(id, Face { ..face, tons: value })}
     />
-    "due" => <select
-      aria-label="First job at {name}"
-      value={face.due}
-      on.change={change_face(id, Face { ..face, due: value, minutes_done: 0 })}
-    >
-      for stage in Stage.all { <option value={stage.name}>{stage.doing}</option> }
-    </select>
+    // A plain select would make a change of each choice that the arrow keys pass over.
+    "due" => <menus.Select aria-label="First job at {name}">
+      view label() { {face.due.doing} }
+      for due in Stage.all {
+        <menus.Option
+          selected={due == face.due}
+          on.click={if due != face.due { change_face(id, Face { ..face, due, minutes_done: 0 }) }}
+        >
+          {due.doing}
+        </menus.Option>
+      }
+    </menus.Select>
     else => <NumberField
       label="Minutes already done at {name}"
       number={face.minutes_done}

@@ -1,5 +1,5 @@
 import test_tabs { BrowserTab, css, open_tab }
-import ../opening { enter, open_setup }
+import ../opening { choose, enter, open_setup }
 import ../rules/cycle { MinutesDone }
 import ../rules/small_mine { north, sheet_of }
 
@@ -8,16 +8,16 @@ with test_tabs
 test "skipping an unsecured heading on to its cut asks first" {
   tab = open_tab("/")
   tab.click("Mine")
-  tab.type("First job at North 2", "cut")
+  choose(tab, "First job at North 2", "Cutting")
   expect tab.is_visible("Take securing and extending as done at North 2?")
   tab.click("Cancel")
-  expect tab.value("First job at North 2") == "secure" and tab.is_disabled("Undo")
+  expect tab.texts("First job at North 2") == ["Securing"] and tab.is_disabled("Undo")
 
-  tab.type("First job at North 2", "cut")
+  choose(tab, "First job at North 2", "Cutting")
   tab.click("Take as done")
-  expect tab.value("First job at North 2") == "cut" and tab.count(css("dialog")) == 0
+  expect tab.texts("First job at North 2") == ["Cutting"] and tab.count(css("dialog")) == 0
   tab.click("Undo")
-  expect tab.value("First job at North 2") == "secure" and tab.is_disabled("Undo")
+  expect tab.texts("First job at North 2") == ["Securing"] and tab.is_disabled("Undo")
 }
 
 table taken_as_done(from: Stage, to: Stage) -> Str? {
@@ -28,31 +28,39 @@ table taken_as_done(from: Stage, to: Stage) -> Str? {
   _       | _       => none
 }
 
-test "any change of the first job, except to securing, is saved only after a yes" {
-  set_time_limit(5m)
-  from = Stage.all[each(0..3)]
-  to = each(from.next(), from.next().next())
+fn open_north(due: Stage, minutes_done: MinutesDone) -> BrowserTab {
   var sheet = sheet_of([])
-  face = Face { ..(try sheet.mine.face(north)), due: from, minutes_done: 5 }
+  face = Face { ..(sheet.mine.face(north) else panic("it's a heading")), due, minutes_done }
   sheet.mine.set_place(north, Place { ..sheet.mine.places[north], face })
-  tab = open_setup(sheet)
+  open_setup(sheet)
+}
+
+test "a change of the first job that skips work or wipes minutes is saved only after a yes" {
+  set_time_limit(5m)
+  (from, done) = (Stage.all[each(0..3)], each(MinutesDone(0), MinutesDone(5)))
+  to = each(from.next(), from.next().next())
+  tab = open_north(from, done)
   saved = tab.stored(:local, "worksheet")
 
-  tab.type("First job at North", to.name)
-  if taken_as_done(from, to) is some(jobs) {
+  choose(tab, "First job at North", from.doing)
+  choose(tab, "First job at North", to.doing)
+  jobs = taken_as_done(from, to)
+  if jobs is not none or done > 0 {
+    question = jobs.map(it => "Take {it} as done at North?") else "Change North to securing?"
+    loss = "The 5 minutes of {from.doing.lower_ascii()} already done will be lost."
     for by_key in [true, false] {
-      expect tab.is_visible("Take {jobs} as done at North?")
+      expect tab.is_visible(question) and tab.has_text(css("dialog"), loss) == (done > 0)
       if by_key { tab.press("escape") } else { tab.click("Cancel") }
       expect tab.stored(:local, "worksheet") == saved and tab.is_disabled("Undo")
-      expect tab.value("First job at North") == from.name
-      tab.type("First job at North", to.name)
+      expect tab.texts("First job at North") == [from.doing]
+      choose(tab, "First job at North", to.doing)
     }
 
-    tab.click("Take as done")
+    tab.click(if jobs is none { "Change the job" } else { "Take as done" })
   }
 
   expect tab.count(css("dialog")) == 0 and tab.stored(:local, "worksheet") != saved
-  expect tab.value("First job at North") == to.name
+  expect tab.texts("First job at North") == [to.doing]
   expect tab.value("Minutes already done at North") == "0"
 }
 
@@ -60,11 +68,11 @@ test "a yes doesn't cover a job that another tab has added since the question" {
   (tab, other) = (open_tab("/"), open_tab("/"))
   tab.click("Mine")
   other.click("Mine")
-  tab.type("First job at East 2", "cut")
+  choose(tab, "First job at East 2", "Cutting")
   expect tab.is_visible("Take extending as done at East 2?")
-  other.type("First job at East 2", "secure")
+  choose(other, "First job at East 2", "Securing")
   tab.click("Take as done")
-  expect tab.value("First job at East 2") == "secure"
+  expect tab.texts("First job at East 2") == ["Securing"]
   expect tab.is_visible("That wasn't done, because the plan was changed in another tab.")
 }
 
@@ -121,13 +129,6 @@ test "leaving the minutes of extending asks once, and a cut's minutes ask nothin
   expect job_and_tons(tab, 0) == ("Cut North 1 Miner 1, 06:20–07:20", "1,040 t")
 }
 
-fn open_north(due: Stage, minutes_done: MinutesDone) -> BrowserTab {
-  var sheet = sheet_of([])
-  face = Face { ..(sheet.mine.face(north) else panic("it's a heading")), due, minutes_done }
-  sheet.mine.set_place(north, Place { ..sheet.mine.places[north], face })
-  open_setup(sheet)
-}
-
 test "of a heading's numbers, only more minutes of securing or extending ask, and a no saves nothing" {
   set_time_limit(5m)
   due = Stage.all[each(0..3)]
@@ -166,12 +167,6 @@ test "the question about minutes stays open if the field is left for another scr
   expect tab.value("Minutes already done at North") == "1"
 }
 
-fn choose(tab: BrowserTab, name: Str, due: Stage) { tab.type("First job at {name}", due.name) }
-
-fn first_job(tab: BrowserTab, name: Str) -> Stage? {
-  Stage.from_name(tab.value("First job at {name}"))
-}
-
 // Goes to the foot of the list with the arrow keys, past Securing, and then chooses Extending.
 fn go_down_to_extending(tab: BrowserTab) {
   saved = tab.stored(:local, "worksheet")
@@ -189,14 +184,15 @@ test "declining a first job that the keys chose leaves the heading as it was" {
   tab = open_example()
   go_down_to_extending(tab)
   tab.click("Cancel")
-  expect first_job(tab, "North 1") == :cut and tab.is_disabled("Undo")
+  expect tab.texts("First job at North 1") == ["Cutting"] and tab.is_disabled("Undo")
   expect job_and_tons(tab, 0).1 == "1,100 t"
 
-  if each(true, false) {
-    choose(tab, "North 1", :secure)
+  chosen_by = each("mouse", "enter", "space")
+  if chosen_by == "mouse" {
+    choose(tab, "First job at North 1", "Securing")
   } else {
     tab.focus("First job at North 1")
-    for key in ["down", "down", "enter"] { tab.press(key) }
+    for key in ["down", "down", chosen_by] { tab.press(key) }
   }
 
   expect tab.count(css("dialog")) == 0 and job_and_tons(tab, 0).1 == "680 t"
@@ -212,11 +208,11 @@ test "a part-done cut loses its minutes only after a yes, even for securing" {
 
   go_down_to_extending(tab)
   tab.click("Cancel")
-  expect first_job(tab, "North 1") == :cut and tab.value(field) == "40"
+  expect tab.texts("First job at North 1") == ["Cutting"] and tab.value(field) == "40"
   expect job_and_tons(tab, 0) == ("Cut North 1 Miner 1, 07:00–07:30", "588 t")
 
-  choose(tab, "North 1", :secure)
-  expect tab.has_text(css("dialog"), "The 40 minutes done of cutting will be lost.")
+  choose(tab, "First job at North 1", "Securing")
+  expect tab.has_text(css("dialog"), "The 40 minutes of cutting already done will be lost.")
   tab.click("Change the job")
   expect tab.value(field) == "0" and job_and_tons(tab, 0).1 == "408 t"
   tab.click("Undo")
@@ -232,6 +228,6 @@ test "no key that only moves through the first jobs saves one, however the list 
     tab.focus("First job at North")
     for pressed in [key, key, way_out] { tab.press(pressed) }
     expect tab.stored(:local, "worksheet") == saved and tab.count(css("dialog")) == 0
-    expect first_job(tab, "North") == due
+    expect tab.texts("First job at North") == [due.doing]
   }
 }

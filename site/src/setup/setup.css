@@ -6,7 +6,7 @@
 }
 
 .setup :global(.entries td) { padding-block: 0.3rem }
-.setup :global(.entries :is(input:not([type="checkbox"]), select)) { width: 100%; min-width: 0 }
+.setup :global(.entries :is(input:not([type="checkbox"]), select, [role="combobox"])) { width: 100%; min-width: 0 }
 .shift { display: grid; grid-template-columns: repeat(2, minmax(0, 1fr)); gap: 0.6rem }
 .shift h2 { grid-column: 1 / -1; margin: 0; font-size: 1.1rem }
 .shift input { width: 100%; min-width: 0 }

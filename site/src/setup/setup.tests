@@ -1,5 +1,5 @@
 import test_tabs { css, role }
-import ../opening { enter, open_setup }
+import ../opening { choose, enter, open_setup }
 import ../rules/example
 import ../rules/small_mine { bolter, miner, north, rig, sheet_of, south }
 
@@ -35,7 +35,7 @@ test "a waiting job can't have all of its minutes done, and a new first job has 
   expect tab.is_visible(
     "Minutes to cut North: enter a whole number from 41 to 1440. The job already has 40 minutes done."
   )
-  tab.type("First job at North", "extend")
+  choose(tab, "First job at North", "Extending")
   tab.click("Take as done")
   expect tab.value("Minutes already done at North") == "0"
 }

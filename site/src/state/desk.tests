@@ -1,6 +1,6 @@
 import json
 import test_tabs { BrowserTab, css, role, wait }
-import ../opening { open_with }
+import ../opening { choose, enter, open_with }
 import ../rules/small_mine { bolter, miner, north, sheet_of, south }
 import ../rules/worksheet { Worksheet }
 
@@ -12,6 +12,8 @@ type Gesture =
   | confirm(Text, Text)
   | fill(Text, Text)
   | fill_and_confirm(Text, Text, Text)
+  | choose(Text, Text)
+  | choose_and_confirm(Text, Text, Text)
   | keys(Text, Text)
 
 data Change { screen: Text, picked: Text? = none, gesture: Gesture }
@@ -36,8 +38,8 @@ fn every_change() -> List<Change> {
     on_mine(:fill("Name of North", "East")),
     on_mine(:fill("Minutes to cut North", "90")),
     on_mine(:fill("Tons from a cut of North", "900")),
-    on_mine(:fill("First job at North", "secure")),
-    on_mine(:fill_and_confirm("First job at North", "extend", "Take as done")),
+    on_mine(:choose("First job at North", "Securing")),
+    on_mine(:choose_and_confirm("First job at North", "Extending", "Take as done")),
     on_mine(:fill("Minutes already done at North", "5")),
     on_mine(:fill_and_confirm("Minutes already done at South", "5", "Take as done")),
     on_mine(:fill("Name of Rig", "Bertha")),
@@ -71,8 +73,12 @@ fn make(tab: BrowserTab, gesture: Gesture) {
       tab.focus("Save to a file")
     }
     :fill_and_confirm(field, text, answer) => {
-      tab.type(field, text)
-      if not tab.is_visible(answer) { tab.press("enter") }
+      enter(tab, field, text)
+      tab.click(answer)
+    }
+    :choose(field, option) => choose(tab, field, option)
+    :choose_and_confirm(field, option, answer) => {
+      choose(tab, field, option)
       tab.click(answer)
     }
     :keys(target, keys) => {
