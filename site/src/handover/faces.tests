@@ -1,0 +1,76 @@
+import test_tabs { BrowserTab, css, open_tab, role }
+import ../opening { enter }
+
+with test_tabs
+
+fn set_width(tab: BrowserTab, passage: Str, width: Str) {
+  tab.click("Mine")
+  tab.press_in(role(:button, passage), "enter")
+  tab.type("Width", width)
+}
+
+// The headings whose rows on the handover say that they have no way in.
+fn marked(tab: BrowserTab) -> List<Text> {
+  names = tab.texts(css(".faces td:first-child"))
+  rows = tab.texts(css(".faces tbody tr"))
+  var found = List<Text>()
+  for at, row in rows {
+    if row.contains("No way in") { found.push(names[at]) }
+  }
+
+  found
+}
+
+test "headings behind closed passages are still counted, and the sheet says that they've no way in" {
+  set_time_limit(120s)
+  tab = open_tab("/")
+  passages = ["South split – South 1", "South bay – South 2"]
+  for passage in passages { set_width(tab, passage, "closed") }
+  for screen in ["Plan", "Handover"] {
+    tab.click(screen)
+    expect tab.texts(css(".figures dd"))
+      == ["1,100 t", "2 headings 1,020 t 1 with no way in, 380 t", "3 1 with no way in", "1"]
+  }
+
+  for is_printing in [true, false] {
+    tab.set_printing(is_printing)
+    expect marked(tab) == ["South 1", "South 2"]
+    expect tab.texts(css(".downtime td")) == [
+      "South split – South 1 closed", "All shift", "Its width is set to closed", "Still closed",
+      "South bay – South 2 closed", "All shift", "Its width is set to closed", "Still closed",
+    ]
+    expect not tab.is_visible("This shift has none.")
+  }
+
+  for passage in passages { set_width(tab, passage, "single") }
+  tab.click("Add a closure")
+  tab.type("What closure 1 is for", passages[0])
+  enter(tab, "Start of closure 1", "06:00")
+  enter(tab, "Minutes of closure 1", "1440")
+  tab.click("Handover")
+  expect tab.texts(css(".downtime td:first-child")) == ["South split – South 1 closed"]
+  expect marked(tab).is_empty() and not tab.has_text(css(".figures"), "no way in")
+}
+
+test "a heading has a way in while its machine is there, and needs none if there's no such machine" {
+  set_time_limit(120s)
+  tab = open_tab("/")
+  tab.click("Clear the plan")
+  tab.click("Mine")
+  tab.type("Where Miner 1 starts", "South 1")
+  set_width(tab, "South split – South 1", "closed")
+  tab.click("Handover")
+  expect tab.texts(css(".downtime td:first-child")) == ["South split – South 1 closed"]
+  expect marked(tab).is_empty()
+
+  tab.click("Plan")
+  tab.click("Send Miner 1 to South 1")
+  expect tab.texts(css(".what")) == ["Cut South 1 Miner 1, 06:00–07:10"]
+  tab.click("Handover")
+  expect marked(tab) == ["South 1"] and tab.texts(css(".figures dd"))[2] == "3 1 with no way in"
+
+  tab.click("Mine")
+  tab.click("Remove Bolter 1")
+  tab.click("Handover")
+  expect marked(tab).is_empty() and tab.texts(css(".figures dd"))[2] == "3"
+}
