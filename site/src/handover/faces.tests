@@ -1,5 +1,9 @@
 import test_tabs { BrowserTab, css, open_tab, role }
-import ../opening { enter }
+import ../opening { enter, open_with }
+import ../rules/cycle { Stage }
+import ../rules/mine { Mine, PlaceId }
+import ../rules/random_mine { random_sheet }
+import ../rules/small_mine { with_width }
 
 with test_tabs
 
@@ -73,4 +77,55 @@ test "a heading has a way in while its machine is there, and needs none if there
   tab.click("Remove Bolter 1")
   tab.click("Handover")
   expect marked(tab).is_empty() and tab.texts(css(".figures dd"))[2] == "3"
+}
+
+// A plain model, which spreads out from the heading until nothing more is added.
+fn is_cut_off(mine: Mine, heading: PlaceId) -> Bool {
+  var linked = Set.of([heading])
+  for _ in 0..mine.places.size {
+    for _, passage in mine.passages {
+      for (near, far) in [(passage.a, passage.b), (passage.b, passage.a)] {
+        is_on_the_way = near == heading or linked.has(near) and mine.face(near) is none
+        if is_on_the_way and passage.width != :closed { linked.add(far) }
+      }
+    }
+  }
+
+  crew = mine.machines.values().filter(it => it.stage == mine.face(heading)?.due)
+  not crew.is_empty() and not crew.any(it => linked.has(it.place))
+}
+
+test "in any mine, the sheet owns up to each closed passage and each heading that's cut off" {
+  set_time_limit(5m)
+  seed = each(0..16)
+  var sheet = random_sheet(u32(seed), 6, has_downtime: true, has_moves: true)
+  sheet.shift.minutes = 60
+  for at in 0..seed % 3 {
+    id = copy sheet.mine.passages.key_at((seed + 2 * at) % sheet.mine.passages.size)
+    sheet.mine = with_width(sheet.mine, id, :closed)
+  }
+
+  next = sheet.next_shift().mine
+  cut_off = next.headings().filter(id => is_cut_off(next, id))
+  tab = open_with(sheet)
+  tab.click("Handover")
+  expect marked(tab) == cut_off.map(id => Text(next.places[id].name))
+  for at, stage in Stage.all {
+    faces = cut_off.filter_map(id => next.face(id)).filter(face => face.due == stage)
+    tons = faces.sum(face => face.tons - face.tons * face.minutes_done / face.lengths.cut)
+    note = "{faces.size} with no way in"
+      + if stage == :cut { ", {tons.with_commas()} t" } else { "" }
+    figure = tab.texts(css(".figures dd"))[at + 1]
+    expect if faces.is_empty() {
+      not figure.contains("way in")
+    } else {
+      figure.ends_with(" {note}")
+    }
+  }
+
+  closed = next.passages.values().filter(it => it.width == :closed)
+  expect tab.texts(css(".downtime tbody tr"))
+      .filter(row => row.contains("All shift"))
+      .map(row => Text(row.cut_text(" closed").0))
+    == closed.map(it => "{next.places[it.a].name} – {next.places[it.b].name}")
 }
