@@ -17,21 +17,29 @@ pub view Figures() {
       <dd>
         "{@totals.to_cut.with_noun("heading", "headings")} "
         <small>"{@totals.tons_ready.with_commas()} t"</small>
-        <Running stage={:cut}/>
+        <Caveats stage={:cut}/>
       </dd>
     </div>
-    <div><dt>"Left to secure"</dt><dd>"{@totals.to_secure}" <Running stage={:secure}/></dd></div>
-    <div><dt>"Left to extend"</dt><dd>"{@totals.to_extend}" <Running stage={:extend}/></dd></div>
+    <div><dt>"Left to secure"</dt><dd>"{@totals.to_secure}" <Caveats stage={:secure}/></dd></div>
+    <div><dt>"Left to extend"</dt><dd>"{@totals.to_extend}" <Caveats stage={:extend}/></dd></div>
   </dl>
 }
 
-// Such a job is still left to do, though its card has moved on to the next column.
-view Running(stage: Stage) {
-  live count = outcome.still_running(desk.plan, stage)
+// A job that's running is still left to do, though its card has moved on to the next column. A
+// heading that has no way in is counted too.
+view Caveats(stage: Stage) {
+  live running = outcome.still_running(desk.plan, stage)
+  live cut_off = outcome.cut_off(desk.plan, stage)
 
   <small class="running">
-    if @count > 0 { " {@count} still running" }
+    if @running > 0 { " {@running} still running" }
   </small>
+  if @cut_off.headings > 0 {
+    <strong class="cut-off danger">
+      " {@cut_off.headings} with no way in"
+      if stage == :cut { ", {@cut_off.tons_ready.with_commas()} t" }
+    </strong>
+  }
 }
 
 // Stalled orders add no tons, so the planner has to hear of them wherever the figures are shown.

@@ -1,9 +1,11 @@
-// This shift's stops and closures, and what of each runs on into the next.
+// The passages whose width is closed, this shift's stops and closures, and what of each runs on into
+// the next.
 import fields
 import extra/data_table
 import ../rules/downtime { Downtime }
+import ../rules/mine { Passage }
 import ../state/desk
-import ../wording { subject_name }
+import ../wording { passage_name, subject_name }
 
 data Row { at: Int, what: Text, when: Text, reason: Text, next: Text }
 Row is fields.Fields
@@ -26,6 +28,16 @@ fn row_of(at: Int, it: Downtime) -> Row {
   }
 }
 
+fn closed_row(at: Int, passage: Passage) -> Row {
+  Row {
+    at,
+    what: "{passage_name(desk.mine, passage)} closed",
+    when: "All shift",
+    reason: "Its width is set to closed",
+    next: "Still closed",
+  }
+}
+
 fn in_next_shift(it: Downtime) -> Text {
   next = desk.shift.next()
   var sentences = List<Text>()
@@ -38,8 +50,10 @@ fn in_next_shift(it: Downtime) -> Text {
 }
 
 pub view DowntimeList() {
+  live closed = desk.mine.passages.values().filter(passage => passage.width == :closed)
   live in_order = desk.plan.schedule.downtime.sorted_by(it => it.start)
-  live rows = List.filled_by(@in_order.size, at => row_of(at, @in_order[at]))
+  live rows = List.filled_by(@closed.size, at => closed_row(at, @closed[at]))
+    + List.filled_by(@in_order.size, at => row_of(@closed.size + at, @in_order[at]))
   live table = data_table.table(@rows, row => "{row.at}", columns, is_paged: false)
 
   if @rows.is_empty() {

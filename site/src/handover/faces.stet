@@ -15,6 +15,7 @@ data Row {
   due: Stage,
   minutes: Int,
   is_begun: Bool,
+  has_no_way_in: Bool,
   ready: Int,
   machine: Text,
 }
@@ -31,6 +32,7 @@ fn row_of(heading: PlaceId) -> Row {
     due: face.due,
     minutes: face.lengths.of_stage(face.due) - face.minutes_done,
     is_begun: face.minutes_done > 0,
+    has_no_way_in: outcome.has_no_way_in(desk.plan, heading),
     ready: outcome.tons_ready(face),
     machine: schedule.machine_at(heading).map(id => machine_name(desk.mine, id)) else "–",
   }
@@ -60,11 +62,14 @@ pub view FacesTable() {
         "tons" => <span>"{row.tons.with_commas()} t"</span>
         "due" => <span class="due">
           <StageChip stage={row.due}/>
-          if row.is_begun {
-            "Finish {row.due.doing.lower_ascii()}, {row.minutes} min left"
-          } else {
-            "{row.due.verb}, {row.minutes} min"
-          }
+          <span>
+            if row.is_begun {
+              "Finish {row.due.doing.lower_ascii()}, {row.minutes} min left"
+            } else {
+              "{row.due.verb}, {row.minutes} min"
+            }
+            if row.has_no_way_in { <strong class="cut-off danger">" No way in"</strong> }
+          </span>
         </span>
         "ready" => <span>
           if row.due == :cut { "{row.ready.with_commas()} t" } else { "–" }

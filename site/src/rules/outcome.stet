@@ -3,6 +3,7 @@ import ./carryover
 import ./cycle { Face, Stage }
 import ./mine { Machine, MachineId, Mine, PassageId, Place, PlaceId }
 import ./plan { Order, Plan }
+import ./routes
 import ./safety
 import ./schedule { Schedule, has_a_place_of_its_own }
 import ./step { Step }
@@ -141,6 +142,23 @@ pub fn tons_ready(face: Face) -> Int {
 // began doesn't count, unless this one has taken it up.
 pub fn still_running(plan: Plan, stage: Stage) -> Int {
   plan.schedule.steps.count(step => step.action == :work(stage) and step.end > plan.minutes)
+}
+
+// The mine has machines for the heading's next job, and the shift leaves none that can get to it.
+pub fn has_no_way_in(plan: Plan, heading: PlaceId) -> Bool {
+  require plan.schedule.mine.is_heading(heading)
+
+  crew = plan.schedule.mine.machines_for(face_at_end(plan, heading).due)
+  not crew.is_empty() and not crew.any(machine => routes.can_reach(plan.schedule, machine, heading))
+}
+
+// The part of a figure of work left that has no way in.
+pub data CutOff { headings: Int, tons_ready: Int }
+
+pub fn cut_off(plan: Plan, stage: Stage) -> CutOff {
+  headings = plan.schedule.mine.headings()
+    .filter(id => face_at_end(plan, id).due == stage and has_no_way_in(plan, id))
+  CutOff { headings: headings.size, tons_ready: headings.sum(id => tons_ready(face_at_end(plan, id))) }
 }
 
 // The jobs that are still running when the shift ends, as orders for the next.

@@ -104,6 +104,13 @@ fn is_within_reach(
   false
 }
 
+// Whether the machine is left at the goal, or with an open route to it. Other machines, stops and
+// timed closures make no difference.
+pub fn can_reach(schedule: Schedule, machine: MachineId, goal: PlaceId) -> Bool {
+  origin = schedule.place_of(machine)
+  origin == goal or is_within_reach(schedule, origin, place => place == goal, [])
+}
+
 // The machine that's parked at a bend and leaves this one no way, if that's why it has none. Their
 // stretches are shut one by one, so as not to blame a machine that there's a way round.
 pub fn blocker(schedule: Schedule, machine: MachineId, is_goal: fn(PlaceId) -> Bool) -> MachineId? {
