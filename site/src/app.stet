@@ -18,7 +18,8 @@ with Printer = BrowserPrinter {}
 
 // No edit of a heading takes securing or extending as done, or wipes minutes done, without a yes.
 claim before save_face(seen, id, face) {
-  if seen.mine.face(id) is some(was) and (cycle.skips_work(was, face) or cycle.wipes_minutes(was, face)) {
+  if seen.mine.face(id) is some(was)
+      and (cycle.skips_work(was, face) or cycle.wipes_minutes(was, face)) {
     dialog.confirm returned true
   }
 }

@@ -1,5 +1,5 @@
-// The passages whose width is closed, this shift's stops and closures, and what of each runs on into
-// the next.
+// The passages whose width is closed, this shift's stops and closures, and what of each runs on
+// into the next.
 import fields
 import extra/data_table
 import ../rules/downtime { Downtime }

@@ -1,4 +1,5 @@
 // What a plan comes to by the end of its shift, and what it leaves for the next.
+import ./access
 import ./carryover
 import ./cycle { Face, Stage }
 import ./mine { Machine, MachineId, Mine, PassageId, Place, PlaceId }
@@ -147,6 +148,7 @@ pub fn still_running(plan: Plan, stage: Stage) -> Int {
 // The mine has machines for the heading's next job, and the shift leaves none that can get to it.
 pub fn has_no_way_in(plan: Plan, heading: PlaceId) -> Bool {
   require plan.schedule.mine.is_heading(heading)
+  claim result == access.is_cut_off(plan.schedule, heading, face_at_end(plan, heading).due)
 
   crew = plan.schedule.mine.machines_for(face_at_end(plan, heading).due)
   not crew.is_empty() and not crew.any(machine => routes.can_reach(plan.schedule, machine, heading))
@@ -156,9 +158,24 @@ pub fn has_no_way_in(plan: Plan, heading: PlaceId) -> Bool {
 pub data CutOff { headings: Int, tons_ready: Int }
 
 pub fn cut_off(plan: Plan, stage: Stage) -> CutOff {
+  spec counted = plan.schedule.mine.headings().filter(
+    id => face_at_end(plan, id).due == stage and access.is_cut_off(plan.schedule, id, stage)
+  )
+  claim result.headings == counted.size
+  claim result.tons_ready == counted.sum(id => tonnage.ready(face_at_end(plan, id)))
+
   headings = plan.schedule.mine.headings()
     .filter(id => face_at_end(plan, id).due == stage and has_no_way_in(plan, id))
-  CutOff { headings: headings.size, tons_ready: headings.sum(id => tons_ready(face_at_end(plan, id))) }
+  prove headings == counted
+  proof sum_same(
+    headings,
+    id => tons_ready(face_at_end(plan, id)),
+    id => tonnage.ready(face_at_end(plan, id)),
+  )
+  CutOff {
+    headings: headings.size,
+    tons_ready: headings.sum(id => tons_ready(face_at_end(plan, id))),
+  }
 }
 
 // The jobs that are still running when the shift ends, as orders for the next.
