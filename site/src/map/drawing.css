@@ -38,7 +38,8 @@ text { text-anchor: middle; fill: #f7efe9; font-size: 19px }
 .glow { fill: var(--stage); opacity: 0; transition: opacity 0.3s }
 .worked .glow { opacity: 0.18 }
 
-.machine { pointer-events: none }
+.machine, .tethers { pointer-events: none }
+.tethers line { stroke: #cdbdb388; stroke-width: 2; stroke-linecap: round }
 .aside { transition: translate 0.2s }
 .machine rect { fill: var(--stage); stroke: var(--wall); stroke-width: 3 }
 .machine text { fill: var(--on-stage); font-size: 16px; font-weight: 700 }

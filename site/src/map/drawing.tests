@@ -3,7 +3,6 @@ import ../opening { open_with }
 import ../rules/bent_mine { bent_mine, corner, down }
 import ../rules/example
 import ../rules/mine { Machine, Place, Spot }
-import ../rules/plan { Order }
 import ../rules/random_mine { large_mine }
 import ../rules/small_mine { fork, move, sheet_of, shop, small_mine, with_width, main_road }
 import ../rules/worksheet { Worksheet }
@@ -115,4 +114,11 @@ test "each of a crowd is on the map, clear of other marks and names, and nearest
       expect places.all(place => middle(mark).distance_to(place) >= distance)
     }
   }
+}
+
+test "a machine that has set off is drawn under those that are still standing" {
+  tab = open_with(Worksheet { ..sheet_of([]), orders: [move(small_mine.rig, fork)] })
+  expect tab.texts(css(".machine")) == ["M", "B", "R"] and tab.count(css(".tethers line")) == 3
+  tab.type("Time in the shift", "1")
+  expect tab.texts(css(".machine")) == ["R", "M", "B"] and tab.count(css(".tethers line")) == 2
 }

@@ -1,7 +1,7 @@
 // The map of the mine at the minute that the planner is looking at.
 import icons { Icon }
 import extra/zoomable { Zoomable }
-import ../map/drawing { Canvas, MachineMark, PlaceMark, Route, Tunnel }
+import ../map/drawing { Canvas, Machines, PlaceMark, Route, Tunnel }
 import ../rules/outcome
 import ../rules/snapshot
 import ../state/desk
@@ -32,9 +32,7 @@ pub view LiveMap() {
             is_lit={preview.assignment?.job.to == id}
           />
         }
-        for id, _ in desk.mine.machines key id {
-          <MachineMark schedule={@schedule} id={id} minute={playback.exact_minute}/>
-        }
+        <Machines schedule={@schedule} minute={playback.exact_minute}/>
       </Canvas>
     </Zoomable>
     <Player/>

@@ -1,5 +1,5 @@
 // The map on which places and passages are picked, and places are dragged about.
-import ../map/drawing { Canvas, MachineMark, PlaceMark, Tunnel }
+import ../map/drawing { Canvas, Machines, PlaceMark, Tunnel }
 import ../map/geometry { Point, point_of }
 import ../rules/mine { Mine, Place, PlaceId, Spot }
 import ../rules/schedule { Schedule }
@@ -92,9 +92,7 @@ pub view LayoutMap() {
           />
         </Pickable>
       }
-      for id, _ in @site.machines key id {
-        <MachineMark schedule={@schedule} id={id} minute={0.0}/>
-      }
+      <Machines schedule={@schedule} minute={0.0}/>
     </Canvas>
   </div>
 }
