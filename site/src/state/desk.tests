@@ -1,6 +1,7 @@
 import json
-import test_tabs { BrowserTab, css, role, wait }
+import test_tabs { BrowserTab, becomes_true, css, role, wait }
 import ../opening { choose, enter, open_with }
+import ../rules/random_mine { large_mine }
 import ../rules/small_mine { bolter, miner, north, sheet_of, south }
 import ../rules/worksheet { Worksheet }
 
@@ -117,4 +118,26 @@ test "a save that fails isn't taken for another tab's change" {
   tab.click("Send Bolter to South")
   expect tab.texts(css(".what strong")) == ["Cut North", "Secure South"]
   expect tab.is_visible("Your changes couldn't be saved on this device.")
+}
+
+const other_tab_message = "That wasn't done, because the plan was changed in another tab."
+const question_message = "That wasn't done, because the plan changed while the question was open."
+
+test "planning that ends while the next shift is being asked about isn't blamed on another tab" {
+  set_time_limit(5m)
+  tab = open_with(Worksheet { ..sheet_of([], minutes: 120), mine: large_mine() })
+  wait(1s)
+  before = tab.stored(:local, "worksheet")
+  for button in ["Plan the rest", "Handover", "Start the next shift"] { tab.click(button) }
+  expect tab.stored(:local, "worksheet") == before
+  expect becomes_true(60s, () => tab.stored(:local, "worksheet") != before)
+
+  planned = tab.stored(:local, "worksheet")
+  tab.click("Start the shift")
+  expect tab.stored(:local, "worksheet") == planned and tab.is_visible("Shift 06:00–08:00")
+  expect tab.is_visible(question_message) and not tab.has_text(css("body"), "another tab")
+
+  tab.click("Start the next shift")
+  tab.click("Start the shift")
+  expect tab.is_visible("Shift 08:00–10:00")
 }
