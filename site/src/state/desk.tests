@@ -141,3 +141,43 @@ test "planning that ends while the next shift is being asked about isn't blamed 
   tab.click("Start the shift")
   expect tab.is_visible("Shift 08:00–10:00")
 }
+
+type Cause = planning | other_tab | unheard_tab | clearing
+
+table message_for(cause: Cause) -> Str {
+  :planning                  => question_message
+  :other_tab or :unheard_tab => other_tab_message
+  :clearing                  => "That wasn't done, because what this browser had saved is gone."
+}
+
+test "whatever overtakes a question, the yes is refused, and a tab is blamed only if it was one" {
+  set_time_limit(5m)
+  (cause, asked) = (Cause.all[each(0..4)], each("shift", "job", "minutes"))
+  shown = sheet_of([], minutes: 720)
+  tab = open_with(sheet_of([]))
+
+  // This was heard before the question, so it's not to blame.
+  tab.store(:local, "worksheet", json.encode(shown))
+  wait(1s)
+  if cause == :planning { tab.click("Plan the rest") }
+  tab.click(if asked == "shift" { "Handover" } else { "Mine" })
+  match asked {
+    "shift" => tab.click("Start the next shift")
+    "job" => choose(tab, "First job at North", "Extending")
+    else => enter(tab, "Minutes already done at South", "5")
+  }
+
+  newer = json.encode(Worksheet { ..shown, card_order: [south] })
+  expect tab.stored(:local, "worksheet") == json.encode(shown)
+  match cause {
+    :planning => wait(1s)
+    :other_tab => tab.store(:local, "worksheet", newer)
+    :unheard_tab => tab.store(:local, "worksheet", newer, is_heard: false)
+    :clearing => tab.store(:local, "worksheet", none, is_heard: false)
+  }
+
+  overtaken = tab.stored(:local, "worksheet")
+  tab.click(if asked == "shift" { "Start the shift" } else { "Take as done" })
+  expect tab.stored(:local, "worksheet") == overtaken and tab.is_visible(message_for(cause))
+  expect tab.has_text(css("body"), "another tab") == (cause is :other_tab | :unheard_tab)
+}
