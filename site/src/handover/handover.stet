@@ -18,7 +18,7 @@ pub view HandoverScreen(on.next_shift) {
       accept: "Start the shift",
     )
 
-    // Another tab may have started it while the question was open.
+    // While the question was open, planning may have ended, or another tab may have started it.
     if not is_sure or not desk.change_from(sheet, it => it = sheet.next_shift()) { return }
     playback.go_to(0)
     await on.next_shift()

@@ -42,16 +42,17 @@ pub action plan_the_rest() {
     }
 
     choices = await ranked_choices(plan, orders)
-    best = choices.first() else break
-    plan = plan.adding(best.order) catch _ { panic("a choice can be carried out") }
-    @proposed.push(best.order)
     await sleep(1ms)
     if not desk.is_still(sheet) {
       return toasts.show("Planning stopped, because the plan was changed.")
     }
+
+    best = choices.first() else break
+    plan = plan.adding(best.order) catch _ { panic("a choice can be carried out") }
+    @proposed.push(best.order)
   }
 
-  if not desk.change_from(sheet, it => it.orders.extend(@proposed)) { return }
+  if not desk.change(it => it.orders.extend(@proposed)) { return }
   toasts.show(
     "Added {@proposed.size.with_noun("job", "jobs")}, for {outcome.tons(plan).with_commas()} t in all.",
     kind: :success,

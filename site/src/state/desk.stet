@@ -7,9 +7,9 @@ import ../rules/outcome
 import ../rules/worksheet { Worksheet }
 
 var history = undo.History<Worksheet>.new(200)
+var was_last_changed_here = false
 
-// Undoing after another tab has saved would erase that tab's work.
-live saved = storage.slot("worksheet", example.panel(), on.outside_change: @history.clear())
+live saved = storage.slot("worksheet", example.panel(), on.outside_change: hear_of_change())
 
 pub live sheet = @saved.value
 pub live mine = @sheet.mine
@@ -21,6 +21,24 @@ pub live is_unreadable = @saved.is_unreadable
 pub live can_undo = @history.can_undo()
 pub live can_redo = @history.can_redo()
 
+// Undoing after another tab has saved would erase that tab's work.
+fn hear_of_change() {
+  @history.clear()
+  @was_last_changed_here = false
+}
+
+fn save(changed: Worksheet) {
+  @saved.set(changed)
+  @was_last_changed_here = true
+}
+
+// Only a question leaves time for this tab to overtake a change of its own.
+fn why_overtaken() -> Str {
+  if @was_last_changed_here { return "the plan changed while the question was open" }
+  if @saved.found is none { return "what this browser had saved is gone" }
+  "the plan was changed in another tab"
+}
+
 // False if the worksheet has changed since it was `seen`, even in a tab that this one hasn't yet
 // heard from.
 pub fn is_still(seen: Worksheet) -> Bool {
@@ -30,11 +48,12 @@ pub fn is_still(seen: Worksheet) -> Bool {
 
 // Makes a change as one step of Undo. If it fails, nothing is saved.
 //
-// A handler's values and ids come from the worksheet that the planner had `seen`, and may mean
-// something else in a newer one. So if there's a newer one, this says so and returns false.
+// A handler's values and ids, and a yes to its question, come from the worksheet that the planner
+// had `seen`, and may mean something else in a newer one. So if there's a newer one, this says so
+// and returns false.
 pub fn change_from<E>(seen: Worksheet, make_change: fn(edit Worksheet) fails E) -> Bool fails E {
   if not is_still(seen) {
-    toasts.show("That wasn't done, because the plan was changed in another tab.", kind: :warning)
+    toasts.show("That wasn't done, because {why_overtaken()}.", kind: :warning)
     return false
   }
 
@@ -42,7 +61,7 @@ pub fn change_from<E>(seen: Worksheet, make_change: fn(edit Worksheet) fails E) 
   make_change(edit next)
   if next != @sheet {
     @history.record(@sheet)
-    @saved.set(next)
+    save(next)
   }
 
   true
@@ -57,11 +76,11 @@ pub fn change<E>(make_change: fn(edit Worksheet) fails E) -> ignorable Bool fail
 pub fn step_back() {
   @saved.read_again()
   var earlier = copy @sheet
-  if @history.undo(edit earlier) { @saved.set(earlier) }
+  if @history.undo(edit earlier) { save(earlier) }
 }
 
 pub fn step_forward() {
   @saved.read_again()
   var later = copy @sheet
-  if @history.redo(edit later) { @saved.set(later) }
+  if @history.redo(edit later) { save(later) }
 }

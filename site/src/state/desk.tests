@@ -181,3 +181,12 @@ test "whatever overtakes a question, the yes is refused, and a tab is blamed onl
   expect tab.stored(:local, "worksheet") == overtaken and tab.is_visible(message_for(cause))
   expect tab.has_text(css("body"), "another tab") == (cause is :other_tab | :unheard_tab)
 }
+
+test "a tab that made the last change it knows of still names the other that it hasn't heard from" {
+  tab = open_with(sheet_of([]))
+  tab.click("Send Miner to North")
+  if each(false, true) { tab.click("Undo") }
+  tab.store(:local, "worksheet", json.encode(sheet_of([], minutes: 300)), is_heard: false)
+  tab.click("Send Bolter to South")
+  expect tab.is_visible(other_tab_message) and tab.count(css(".what")) == 0
+}
