@@ -1,13 +1,14 @@
 import json
 import test_tabs { BrowserTab, css, open_tab, role }
-import ./opening { open_with }
-import ./rules/bent_mine { down, east_road, interrupted_hour }
 import ./rules/downtime { Downtime }
 import ./rules/example
 import ./rules/mine { Machine, MachineId, PassageId, Place, PlaceId }
 import ./rules/shift { Shift }
-import ./rules/small_mine { bolter, miner, move, north, sheet_of, south }
 import ./rules/worksheet { Worksheet }
+import ./testing/bent_mine { east_road, interrupted_hour }
+import ./testing/building { down, move }
+import ./testing/opening { open_with }
+import ./testing/small_mine { bolter, miner, north, sheet_of, south }
 
 with test_tabs
 

@@ -1,9 +1,10 @@
 import test_tabs { becomes_true, css, open_tab }
-import ./opening { open_with }
 import ./rules/cycle { Stage }
-import ./rules/random_mine { large_mine, random_sheet }
-import ./rules/small_mine { bolter, miner, north, rig, sheet_of, south }
 import ./rules/worksheet { Worksheet }
+import ./testing/large_mine { large_sheet }
+import ./testing/opening { open_with }
+import ./testing/random_mine { random_sheet }
+import ./testing/small_mine { bolter, miner, north, rig, sheet_of, south }
 
 test "the figures give the tons, and what's left for the next shift" with test_tabs {
   tab = open_with(sheet_of([(miner, north), (bolter, south), (rig, south)]))
@@ -11,7 +12,7 @@ test "the figures give the tons, and what's left for the next shift" with test_t
 }
 
 test "each stage has its own count of the headings that are left" with test_tabs {
-  tab = open_with(Worksheet { ..sheet_of([], minutes: 60), mine: large_mine() })
+  tab = open_with(large_sheet(60))
   expect tab.texts(css(".figures dd")) == ["0 t", "6 headings 3,075 t", "5", "5"]
 }
 

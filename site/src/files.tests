@@ -1,9 +1,10 @@
 import test_tabs { BrowserTab, css, open_tab }
-import ./opening { open_with }
-import ./rules/bent_mine { bent_mine, corner, crossing, down, east_road, interrupted_hour }
 import ./rules/example
 import ./rules/mine { MachineId, Place }
-import ./rules/small_mine { miner, north, sheet_of }
+import ./testing/bent_mine { bent_mine, corner, crossing, east_road, interrupted_hour }
+import ./testing/building { down }
+import ./testing/opening { open_with }
+import ./testing/small_mine { miner, north, sheet_of }
 
 with test_tabs
 

@@ -1,9 +1,10 @@
 import test_tabs { BrowserTab, css, open_tab, role }
-import ../opening { enter, open_with }
 import ../rules/cycle { Stage }
 import ../rules/mine { Mine, PlaceId }
-import ../rules/random_mine { random_sheet }
-import ../rules/small_mine { with_width }
+import ../testing/building { with_width }
+import ../testing/gestures { enter }
+import ../testing/opening { open_with }
+import ../testing/random_mine { random_sheet }
 
 with test_tabs
 

@@ -1,17 +1,16 @@
 import json
 import test_tabs { BrowserTab, css }
-import ../opening { open_with }
-import ../rules/bent_mine {
-  bent_mine, bent_sheet, crossing, down, e1, east_road, interrupted_hour, w1, w1_road,
-}
 import ../rules/cycle { Face, JobLengths, Stage }
 import ../rules/downtime { Downtime }
 import ../rules/mine { Machine, Place }
 import ../rules/plan { ShiftMinutes }
-import ../rules/small_mine {
-  bolter, main_road, miner, north, north_road, rig, sheet_of, south, with_width,
-}
 import ../rules/worksheet { Worksheet }
+import ../testing/bent_mine {
+  bent_mine, bent_sheet, crossing, e1, east_road, interrupted_hour, w1, w1_road,
+}
+import ../testing/building { down, with_width }
+import ../testing/opening { open_with }
+import ../testing/small_mine { bolter, main_road, miner, north, north_road, rig, sheet_of, south }
 
 with test_tabs
 

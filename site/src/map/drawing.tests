@@ -1,11 +1,12 @@
 import test_tabs { BoundingBox, BrowserTab, css, open_tab, wait }
-import ../opening { open_with }
-import ../rules/bent_mine { bent_mine, corner, down }
 import ../rules/example
 import ../rules/mine { Machine, Place, Spot }
-import ../rules/random_mine { large_mine }
-import ../rules/small_mine { fork, move, sheet_of, shop, small_mine, with_width, main_road }
 import ../rules/worksheet { Worksheet }
+import ../testing/bent_mine { bent_mine, corner }
+import ../testing/building { down, move, with_width }
+import ../testing/large_mine { large_mine }
+import ../testing/opening { open_with }
+import ../testing/small_mine { fork, main_road, rig, sheet_of, shop, small_mine }
 
 with test_tabs
 
@@ -117,7 +118,7 @@ test "each of a crowd is on the map, clear of other marks and names, and nearest
 }
 
 test "a machine that has set off is drawn under those that are still standing" {
-  tab = open_with(Worksheet { ..sheet_of([]), orders: [move(small_mine.rig, fork)] })
+  tab = open_with(Worksheet { ..sheet_of([]), orders: [move(rig, fork)] })
   expect tab.texts(css(".machine")) == ["M", "B", "R"] and tab.count(css(".tethers line")) == 3
   tab.type("Time in the shift", "1")
   expect tab.texts(css(".machine")) == ["R", "M", "B"] and tab.count(css(".tethers line")) == 2

@@ -1,6 +1,6 @@
 import random
 import ../rules/mine { Place, Spot }
-import ../rules/random_mine { random_mine }
+import ../testing/random_mine { random_mine }
 
 test "twelve marks stay on the map and apart, however close their junctions are drawn" (seed: u32) {
   var dice = random.new(seed), site = random_mine(seed)

@@ -1,10 +1,11 @@
 import test_tabs { BrowserTab, css, wait }
-import ../opening { open_with }
-import ../rules/bent_mine { bent_mine, corner, e1 }
-import ../rules/random_mine { large_mine }
-import ../rules/small_mine { bolter, miner, moved, north, north_road, rig, sheet_of, with_width }
 import ../rules/mine { Machine, MachineId }
 import ../rules/worksheet { Worksheet }
+import ../testing/bent_mine { bent_mine, corner, e1 }
+import ../testing/building { starting_at, with_width }
+import ../testing/large_mine { large_sheet }
+import ../testing/opening { open_with }
+import ../testing/small_mine { bolter, miner, north, north_road, rig, sheet_of }
 
 with test_tabs
 
@@ -142,7 +143,7 @@ test "a card shows a job that ends just as the shift does, and one that the last
 }
 
 test "a machine that's trapped in a heading is named" {
-  mine = with_width(moved(sheet_of([]).mine, rig, north), north_road, :closed)
+  mine = with_width(starting_at(sheet_of([]).mine, rig, north), north_road, :closed)
   tab = open_with(Worksheet { ..sheet_of([]), mine })
   tab.click("Send Miner to North")
   expect tab.is_visible("Rig is in North, and has no way out.")
@@ -168,7 +169,7 @@ test "a card that's dragged across the buttons of others keeps its own preview" 
 }
 
 test "a machine that starts at a bend is named until it has been sent out of the way" {
-  tab = open_with(Worksheet { ..sheet_of([]), mine: moved(bent_mine(), miner, corner) })
+  tab = open_with(Worksheet { ..sheet_of([]), mine: starting_at(bent_mine(), miner, corner) })
   tab.click("Send Bolter to E1")
   expect tab.is_visible("Miner starts at a bend, and blocks the way until it has driven out.")
   expect tab.is_disabled("Undo")
@@ -178,16 +179,16 @@ test "a machine that starts at a bend is named until it has been sent out of the
 }
 
 test "an order that was given before a machine was put at a bend is flagged with its name" {
-  tab = open_with(Worksheet { ..sheet_of([(bolter, e1)]), mine: moved(bent_mine(), miner, corner) })
+  tab = open_with(Worksheet {
+    ..sheet_of([(bolter, e1)]),
+    mine: starting_at(bent_mine(), miner, corner),
+  })
+
   expect tab.has_text(css(".what"), "Miner starts at a bend")
 }
 
-fn open_large_mine() -> BrowserTab {
-  open_with(Worksheet { ..sheet_of([], minutes: 60), mine: large_mine() })
-}
-
 test "a long column gives its count, and says that it has more to scroll to" {
-  tab = open_large_mine()
+  tab = open_with(large_sheet(60))
   tab.resize(1440, 900)
   expect tab.texts(css(".stage .count")) == ["6", "5", "5"]
   expect tab.texts(css(".stage .more")) == ["3 more below", "2 more below", "2 more below"]
@@ -211,7 +212,7 @@ fn expect_hidden_cards_are_counted(tab: BrowserTab) {
 
 test "a column counts the cards that are out of sight, as it's scrolled, resized and changed" {
   set_time_limit(120s)
-  tab = open_large_mine()
+  tab = open_with(large_sheet(60))
   for (width, height) in [(1440, 2000), (390, 800), (1024, 700), (1440, 900)] {
     tab.resize(width, height)
     expect_hidden_cards_are_counted(tab)

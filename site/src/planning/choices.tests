@@ -1,11 +1,11 @@
 import json
 import test_tabs { css, wait }
-import ../opening { open_with }
-import ../rules/bent_mine { interrupted_hour }
 import ../rules/example
-import ../rules/random_mine { large_mine }
 import ../rules/worksheet { Worksheet }
-import ../rules/small_mine { bolter, miner, north, rig, sheet_of, south }
+import ../testing/bent_mine { interrupted_hour }
+import ../testing/large_mine { large_sheet }
+import ../testing/opening { open_with }
+import ../testing/small_mine { bolter, miner, north, rig, sheet_of, south }
 
 with test_tabs
 
@@ -102,7 +102,7 @@ test "pointing at a choice shows its route and its bars, without planning it" {
 
 test "a large mine is compared, and planned for at least the best forecast" {
   set_time_limit(120s)
-  tab = open_with(Worksheet { ..sheet_of([], minutes: 240), mine: large_mine() })
+  tab = open_with(large_sheet(240))
   wait(1s)
   promised = tons_in(tab.texts(css(".choices .total strong"))[0])
   tab.click("Plan the rest")

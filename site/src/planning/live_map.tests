@@ -1,10 +1,11 @@
 import test_tabs { css, wait }
-import ../opening { open_with }
-import ../rules/bent_mine { bent_mine, bent_sheet, corner, down, east_road, w1 }
 import ../rules/mine { Machine, Place, Spot }
-import ../rules/random_mine { large_mine }
-import ../rules/small_mine { bolter, miner, moved, north, rig, sheet_of, south }
 import ../rules/worksheet { Worksheet }
+import ../testing/bent_mine { bent_mine, bent_sheet, corner, east_road, w1 }
+import ../testing/building { down, starting_at }
+import ../testing/large_mine { large_mine }
+import ../testing/opening { open_with }
+import ../testing/small_mine { bolter, miner, north, rig, sheet_of, south }
 
 with test_tabs
 
@@ -91,7 +92,7 @@ test "no button is over any part of the map, and no heading's name is above or b
 }
 
 test "two machines that start at one bend can both be seen" {
-  mine = moved(moved(bent_mine(), miner, corner), bolter, corner)
+  mine = starting_at(starting_at(bent_mine(), miner, corner), bolter, corner)
   marks = open_with(Worksheet { ..sheet_of([]), mine }).bounding_boxes(css(".machine text"))
   expect not marks[0].overlaps(marks[1])
 }

@@ -1,9 +1,11 @@
 import json
 import test_tabs { BrowserTab, css, open_tab, role, wait }
-import ../opening { enter, open_with }
-import ../rules/bent_mine { bent_sheet }
 import ../rules/example
-import ../rules/small_mine { followed_by, fork, miner, move, north, rig, sheet_of }
+import ../testing/bent_mine { bent_sheet, w1 }
+import ../testing/building { followed_by, move }
+import ../testing/gestures { enter }
+import ../testing/opening { open_with }
+import ../testing/small_mine { fork, miner, north, rig, sheet_of }
 
 with test_tabs
 
@@ -149,7 +151,7 @@ test "a move is flagged while its way is closed, and goes with its machine" {
 }
 
 test "every junction is offered, but a bend or a late arrival is refused with the reason" {
-  tab = open_with(bent_sheet([(miner, bent_mine.w1)], [], minutes: 60))
+  tab = open_with(bent_sheet([(miner, w1)], [], minutes: 60))
   expect tab.texts(css("[aria-label='Junction to move it to'] option"))
     == ["West", "Corner", "East"]
   order_move(tab, "Rig", "Corner")

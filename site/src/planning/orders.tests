@@ -1,9 +1,9 @@
 import json
 import test_tabs { BrowserTab, css, wait }
-import ../opening { open_with }
-import ../rules/small_mine {
-  bolter, followed_by, fork, main_road, miner, move, north, north_road, rig, sheet_of, shop, south,
-  with_width,
+import ../testing/building { followed_by, move, with_width }
+import ../testing/opening { open_with }
+import ../testing/small_mine {
+  bolter, fork, main_road, miner, north, north_road, rig, sheet_of, shop, south,
 }
 
 with test_tabs

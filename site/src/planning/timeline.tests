@@ -1,9 +1,10 @@
 import test_tabs { BrowserTab, css }
-import ../opening { open_with }
-import ../rules/bent_mine { bent_sheet, down, east_road, interrupted_hour, w1 }
 import ../rules/downtime { Downtime }
 import ../rules/mine { Machine }
-import ../rules/small_mine { bolter, main_road, miner, north, rig, sheet_of, with_width }
+import ../testing/bent_mine { bent_sheet, east_road, interrupted_hour, w1 }
+import ../testing/building { down, with_width }
+import ../testing/opening { open_with }
+import ../testing/small_mine { bolter, main_road, miner, north, rig, sheet_of }
 
 with test_tabs
 

@@ -1,13 +1,11 @@
 // The shift starts at 06:00, so minute 60 is 07:00. With no stops, the miner cuts W1 from 25 to 85.
-import ./bent_mine { bent_mine, corner, down, e1, east, east_road, w1, w1_road, west }
 import ./mine { Passage }
 import ./outcome
 import ./plan { Plan, Refusal }
-import ./small_mine { bolter, miner, moved, planned, with_width }
-
-fn job_times(plan: Plan) -> List<(Int, Int)> {
-  plan.assignments().map(it => (it.job.start, it.job.end))
-}
+import ../testing/bent_mine { bent_mine, corner, e1, east, east_road, w1, w1_road, west }
+import ../testing/building { down, starting_at, with_width }
+import ../testing/plans { job_times, planned }
+import ../testing/small_mine { bolter, miner }
 
 fn cut_and_secure(downtime: [Downtime]) -> Plan {
   planned(bent_mine(), [(miner, w1), (bolter, w1)], downtime: downtime)
@@ -95,7 +93,7 @@ test "work goes on in a heading whose passage is closed" {
 
 test "a machine that starts at a bend holds its stretch until it can drive right out" {
   subject = each(Subject.machine(miner), Subject.passage(east_road))
-  mine = moved(bent_mine(), miner, corner)
+  mine = starting_at(bent_mine(), miner, corner)
   plan = planned(mine, [(miner, w1), (bolter, e1)], downtime: [down(subject, 5, 30)])
   expect drive_starts(plan, miner)[0] == 35 and drive_starts(plan, bolter)[0] == 45
   expect job_times(plan) == [(50, 110), (70, 100)]

@@ -1,5 +1,6 @@
-import ./random_mine { random_plan }
-import ./small_mine { bolter, miner, north, planned, rig, small_mine, south }
+import ../testing/plans { planned }
+import ../testing/random_mine { random_plan }
+import ../testing/small_mine { bolter, miner, north, rig, small_mine, south }
 
 fn choices(plan: Plan) -> List<Choice> {
   best_first(plan.candidates().filter_map(order => some(weigh(plan, order)) catch _ { none }))

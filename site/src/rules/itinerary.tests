@@ -1,4 +1,5 @@
-import ./random_mine { is_a_bend, is_stopped_at, random_plan, stretch_of }
+import ../testing/models { is_a_bend, is_stopped_at, stretch_of }
+import ../testing/random_mine { random_plan }
 
 test "an itinerary has no gaps, and each wait is for another machine" (seed: u32) {
   schedule = random_plan(seed, 20, has_moves: each(false, true)).schedule

@@ -1,4 +1,5 @@
-import ./small_mine { bolter, fork, main_road, miner, moved, north, shop, small_mine, south }
+import ../testing/building { starting_at }
+import ../testing/small_mine { bolter, fork, main_road, miner, north, shop, small_mine, south }
 
 test "a mine lists its headings, its junctions and the machines for each stage" {
   mine = small_mine()
@@ -7,10 +8,10 @@ test "a mine lists its headings, its junctions and the machines for each stage" 
 }
 
 test "a heading has room for one machine, and a junction for any number" {
-  mine = moved(small_mine(), miner, north)
-  expect moved(mine, bolter, north) fails LayoutError.heading_taken
-  expect moved(mine, miner, north) == mine
-  expect moved(moved(mine, miner, fork), bolter, fork).machines[bolter].place == fork
+  mine = starting_at(small_mine(), miner, north)
+  expect starting_at(mine, bolter, north) fails LayoutError.heading_taken
+  expect starting_at(mine, miner, north) == mine
+  expect starting_at(starting_at(mine, miner, fork), bolter, fork).machines[bolter].place == fork
 }
 
 test "a passage joins two different places that exist" {
@@ -51,7 +52,7 @@ test "a place goes with its passages, but not from under a machine" {
 }
 
 test "a saved mine reads back, unless it has two machines in one heading" {
-  mine = moved(small_mine(), miner, north)
+  mine = starting_at(small_mine(), miner, north)
   expect json.try_decode<Mine>(json.encode(mine)) == mine
   expect json.try_decode<Mine>(json.encode(mine).replace(`"place":1`, `"place":3`)) is none
 }

@@ -1,5 +1,6 @@
 import ./mine { Machine, MachineId, Place, Spot }
-import ./small_mine { miner, north, planned, small_mine }
+import ../testing/plans { planned }
+import ../testing/small_mine { miner, north, small_mine }
 
 fn sent(drop: Drop) -> MachineId? {
   if drop is :sends(offer) { offer.order.machine } else { none }

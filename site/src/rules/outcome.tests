@@ -1,6 +1,8 @@
 import ./mine { MachineId }
-import ./random_mine { is_shut_at, is_stopped_at, random_plan, stretch_of }
-import ./small_mine { bolter, fork, miner, north, planned, rig, small_mine, south }
+import ../testing/models { is_shut_at, is_stopped_at, stretch_of }
+import ../testing/plans { planned }
+import ../testing/random_mine { random_plan }
+import ../testing/small_mine { bolter, fork, miner, north, rig, small_mine, south }
 
 test "with nothing planned, the next shift finds what this one did" {
   plan = planned(small_mine(), [])

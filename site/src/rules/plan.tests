@@ -1,16 +1,12 @@
 import json
-import ./bent_mine { bent_mine, bent_sheet, corner, down, e1, east, w1, west }
 import ./mine { Machine, Passage, Place, Spot }
-import ./random_mine {
-  all_moves, held_from, is_a_bend, minutes_in_service, random_orders, random_plan,
-}
-import ./small_mine {
-  bolter, fork, main_road, miner, move, moved, north, north_road, planned, rig, shop, small_mine,
-  south, with_width,
-}
-
-fn job_times(plan: Plan) -> List<(Int, Int)> {
-  plan.assignments().map(it => (it.job.start, it.job.end))
+import ../testing/bent_mine { bent_mine, bent_sheet, corner, e1, east, w1, west }
+import ../testing/building { down, move, starting_at, with_width }
+import ../testing/models { held_from, is_a_bend, minutes_in_service }
+import ../testing/plans { job_times, planned }
+import ../testing/random_mine { all_moves, random_orders, random_plan }
+import ../testing/small_mine {
+  bolter, fork, main_road, miner, north, north_road, rig, shop, small_mine, south,
 }
 
 test "a whole cycle, with each machine backing out for the next" {
@@ -74,11 +70,11 @@ test "a heading is never used as a way through" {
 }
 
 test "a machine that's already at the face starts at once" {
-  expect job_times(planned(moved(small_mine(), miner, north), [(miner, north)])) == [(0, 60)]
+  expect job_times(planned(starting_at(small_mine(), miner, north), [(miner, north)])) == [(0, 60)]
 }
 
 test "a machine that can't get out keeps the heading from the next" {
-  mine = with_width(moved(small_mine(), rig, north), north_road, :closed)
+  mine = with_width(starting_at(small_mine(), rig, north), north_road, :closed)
   expect planned(mine, [(miner, north)]) fails Refusal.trapped(rig)
 }
 
@@ -132,7 +128,7 @@ test "a move needs a machine, a junction that isn't a bend, and an open way" {
 }
 
 test "a machine that starts at a bend blocks a move, until it has been moved itself" {
-  plan = planned(moved(bent_mine(), rig, corner), [])
+  plan = planned(starting_at(bent_mine(), rig, corner), [])
   expect plan.adding(move(bolter, east)) fails Refusal.blocked(rig)
   cleared = plan.adding(move(rig, west))
   expect drives(cleared.adding(move(bolter, east)).last_move().journey)

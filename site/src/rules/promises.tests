@@ -1,5 +1,6 @@
 import ./itinerary { itinerary }
-import ./random_mine { held_from, is_a_bend, random_plan, stretch_of }
+import ../testing/models { held_from, is_a_bend, stretch_of }
+import ../testing/random_mine { random_plan }
 
 // The single-width passages that a machine needs to itself, whether it's driving or standing.
 fn held_at(schedule: Schedule, machine: MachineId, minute: Int) -> List<PassageId> {

@@ -1,7 +1,6 @@
 import ./plan { Refusal }
-import ./random_mine {
-  all_moves, held_from, is_a_bend, is_shut_at, is_stopped_at, random_plan, stretch_of,
-}
+import ../testing/models { held_from, is_a_bend, is_shut_at, is_stopped_at, stretch_of }
+import ../testing/random_mine { all_moves, random_plan }
 
 // Tries every route that doesn't double back, by really driving it. A machine that starts at a bend
 // may pass it again, since it can't wait there.

@@ -1,8 +1,8 @@
 import ./cycle { Face }
 import ./mine { Machine, Passage, Place }
-import ./small_mine {
-  bolter, fork, main_road, miner, moved, north, north_road, rig, shop, small_mine, south,
-  south_road,
+import ../testing/building { starting_at }
+import ../testing/small_mine {
+  bolter, fork, main_road, miner, north, north_road, rig, shop, small_mine, south, south_road,
 }
 
 fn times(schedule: Schedule) -> List<(Int, Int)> {
@@ -19,7 +19,7 @@ test "a job starts when the last passage of its journey has been driven" {
 }
 
 test "a machine waits for one that's coming the other way, unless the passage is double-width" {
-  var mine = moved(small_mine(), bolter, fork)
+  var mine = starting_at(small_mine(), bolter, fork)
   var schedule = Schedule(mine)
   expect schedule.drive(miner, main_road) and schedule.drive(bolter, main_road)
   expect times(schedule) == [(0, 10), (10, 14)]
@@ -40,7 +40,7 @@ test "a machine slips through ahead of another only if it will be out in time" {
 }
 
 test "nobody drives into a heading until the machine in it has come out" {
-  var schedule = Schedule(moved(moved(small_mine(), miner, north), bolter, fork))
+  var schedule = Schedule(starting_at(starting_at(small_mine(), miner, north), bolter, fork))
   expect schedule.work(miner) is not none
   expect not schedule.drive(bolter, north_road)
   expect schedule.drive(miner, north_road) and schedule.drive(bolter, north_road)
@@ -56,7 +56,7 @@ test "a passage that's closed or starts elsewhere can't be driven" {
 }
 
 test "a job that the last shift began takes only the minutes that are left" {
-  var mine = moved(small_mine(), bolter, south)
+  var mine = starting_at(small_mine(), bolter, south)
   face = Face { ..(mine.face(south) else panic("South is a heading")), minutes_done: 15 }
   mine.set_place(south, Place { ..mine.places[south], face })
   var schedule = Schedule(mine)

@@ -1,6 +1,7 @@
 import ./mine { Machine }
 import ./outcome
-import ./small_mine { bolter, fork, miner, north, planned, shop, small_mine }
+import ../testing/plans { planned }
+import ../testing/small_mine { bolter, fork, miner, north, shop, small_mine }
 
 test "a machine is held, drives, works and is then left idle" {
   schedule = planned(small_mine(), [(miner, north), (bolter, north)]).schedule

@@ -1,8 +1,11 @@
-import ./bent_mine { bent_mine, corner, e1, e2, east, narrow, w1, w2, west }
 import ./mine { Machine, Meters, Passage, Place, Spot }
 import ./plan { Plan, Refusal }
-import ./random_mine { is_a_bend, random_mine, stretch_of }
-import ./small_mine { bolter, miner, moved, planned, rig, with_width }
+import ../testing/bent_mine { bent_mine, corner, e1, e2, east, w1, w2, west }
+import ../testing/building { narrow, starting_at, with_width }
+import ../testing/models { is_a_bend, stretch_of }
+import ../testing/plans { planned }
+import ../testing/random_mine { random_mine }
+import ../testing/small_mine { bolter, miner, rig }
 
 const yard = PlaceId(9)
 
@@ -45,7 +48,7 @@ test "each passage of a stretch is rounded up by itself" {
 }
 
 test "a machine backs out past every bend" {
-  var mine = moved(bent_mine(), miner, west)
+  var mine = starting_at(bent_mine(), miner, west)
   mine.remove_place(e2)
   plan = planned(mine, [(bolter, e1), (rig, e1)])
   expect plan.assignments().map(it => (it.job.start, it.job.end)) == [(25, 55), (105, 125)]
@@ -55,7 +58,7 @@ test "a machine backs out past every bend" {
 }
 
 test "a machine that starts at a bend holds its stretch until it has driven out" {
-  mine = moved(bent_mine(), miner, corner)
+  mine = starting_at(bent_mine(), miner, corner)
   expect planned(mine, [(bolter, e1)]) fails Refusal.blocked(miner)
   expect times(planned(mine, [(miner, w1)])) == (0, 15, 75)
   expect times(planned(mine, [(miner, w1), (bolter, e1)])) == (10, 35, 65)
@@ -68,34 +71,34 @@ test "nobody slips through while the machine at the bend is out of service" {
 }
 
 test "two machines that start in one stretch block each other" {
-  mine = moved(moved(bent_mine(), miner, corner), bolter, corner)
+  mine = starting_at(starting_at(bent_mine(), miner, corner), bolter, corner)
   expect planned(mine, [(miner, w1)]) fails Refusal.blocked(bolter)
   expect planned(mine, [(bolter, e1)]) fails Refusal.blocked(miner)
 }
 
 test "a machine at a bend blocks the one that would have to back out for it" {
-  var mine = moved(moved(bent_mine(), miner, e1), bolter, corner)
+  var mine = starting_at(starting_at(bent_mine(), miner, e1), bolter, corner)
   mine.remove_place(e2)
   expect planned(mine, [(bolter, e1)]) fails Refusal.blocked(bolter)
 }
 
 test "a machine that there's a way round isn't blamed" {
-  var mine = with_yard(moved(bent_mine(), miner, corner), narrow(yard, e1, 50))
+  var mine = with_yard(starting_at(bent_mine(), miner, corner), narrow(yard, e1, 50))
   mine.set_passage(PassageId(5), narrow(east, yard, 50))
   mine.set_passage(PassageId(8), narrow(west, east, 900))
-  expect planned(moved(mine, rig, yard), [(bolter, e1)]) fails Refusal.blocked(rig)
+  expect planned(starting_at(mine, rig, yard), [(bolter, e1)]) fails Refusal.blocked(rig)
   expect times(planned(mine, [(bolter, e1)])) == (0, 100, 130)
 }
 
 test "a machine with only bends to back out to is trapped" {
-  var mine = moved(moved(bent_mine(), miner, e1), bolter, w1)
+  var mine = starting_at(starting_at(bent_mine(), miner, e1), bolter, w1)
   mine.remove_machine(rig)
   for heading in [w2, e2] { mine.remove_place(heading) }
   expect planned(mine, [(bolter, e1)]) fails Refusal.trapped(miner)
 }
 
 test "a ring of bends leads nowhere" {
-  var mine = moved(moved(bent_mine(), bolter, e1), rig, e2)
+  var mine = starting_at(starting_at(bent_mine(), bolter, e1), rig, e2)
   for id in 3..=6 { mine.remove_passage(PassageId(id)) }
   mine.set_passage(PassageId(3), narrow(west, east, 100))
   expect planned(mine, [(miner, w1)]) fails Refusal.no_way_there
@@ -104,19 +107,19 @@ test "a ring of bends leads nowhere" {
 // E1 is at the end of the stretch, and has a second way in from the Yard, as only a file can give
 // it.
 fn with_back_door(meters: Meters) -> Mine {
-  var mine = with_yard(moved(bent_mine(), miner, west), narrow(yard, e1, meters))
+  var mine = with_yard(starting_at(bent_mine(), miner, west), narrow(yard, e1, meters))
   mine.remove_place(e2)
   mine
 }
 
 test "a machine that starts at a bend does its waiting at a junction" {
-  mine = moved(moved(with_back_door(10), bolter, yard), rig, corner)
+  mine = starting_at(starting_at(with_back_door(10), bolter, yard), rig, corner)
   journey = planned(mine, [(bolter, e1), (rig, e1)]).last_assignment().journey
   expect journey.map(it => (it.to, it.start)) == [(west, 0), (corner, 12), (east, 22), (e1, 32)]
 }
 
 test "the shift's end leaves no machine backing out through a stretch" {
-  var mine = moved(with_back_door(1000), miner, e1)
+  var mine = starting_at(with_back_door(1000), miner, e1)
   mine.set_machine(bolter, Machine { ..mine.machines[bolter], place: yard, speed: 1000 })
   mine.set_machine(miner, Machine { ..mine.machines[miner], delay: 40 })
   expect times(planned(mine, [(bolter, e1)], minutes: 66)) == (45, 46, 76)

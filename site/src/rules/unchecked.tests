@@ -1,5 +1,5 @@
-import ./random_mine { random_mine }
-import ./small_mine { fork, miner, shop, small_mine, south }
+import ../testing/random_mine { random_mine }
+import ../testing/small_mine { fork, miner, shop, small_mine, south }
 
 fn unchecked_of(mine: Mine) -> UncheckedMine {
   UncheckedMine { places: mine.places, passages: mine.passages, machines: mine.machines }

@@ -1,8 +1,8 @@
-import ./bent_mine { bent_sheet, down, east, east_road, interrupted_hour, w1, w1_road, w2 }
-import ./random_mine { minutes_in_service, random_sheet }
-import ./small_mine {
-  bolter, followed_by, fork, miner, move, north, north_road, rig, sheet_of, shop, south, with_width,
-}
+import ../testing/bent_mine { bent_sheet, east, east_road, interrupted_hour, w1, w1_road, w2 }
+import ../testing/building { down, followed_by, move, starting_at, with_width }
+import ../testing/models { minutes_in_service }
+import ../testing/random_mine { random_sheet }
+import ../testing/small_mine { bolter, fork, miner, north, north_road, rig, sheet_of, shop, south }
 
 fn pairs(sheet: Worksheet) -> List<(mine.MachineId, PlaceId)> {
   sheet.orders.map(order => (order.machine, order.place))
@@ -188,7 +188,7 @@ test "a job that's paused for whole shifts is still running, and goes on afterwa
 
 test "a job that hasn't been begun is flagged if its machine is stopped for the whole shift" {
   var sheet = bent_sheet([(miner, w2)], [down(:machine(miner), 0, 480)])
-  sheet.mine = small_mine.moved(sheet.mine, miner, w2)
+  sheet.mine = starting_at(sheet.mine, miner, w2)
   expect sheet.replay().entries[0].progress == :stalled(:too_late)
 }
 

@@ -1,4 +1,4 @@
-import ../rules/small_mine { fork, north, north_road, shop, small_mine }
+import ../testing/small_mine { fork, north, north_road, shop, small_mine }
 
 test "a new heading goes where there's room, at the end of a passage of its own" {
   var site = small_mine()

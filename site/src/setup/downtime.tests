@@ -1,8 +1,10 @@
 import test_tabs { BrowserTab, css, open_tab, role }
-import ../opening { enter, open_setup }
-import ../rules/bent_mine { bent_sheet, down, east_road, w1 }
 import ../rules/example
-import ../rules/small_mine { miner }
+import ../testing/bent_mine { bent_sheet, east_road, w1 }
+import ../testing/building { down }
+import ../testing/gestures { enter }
+import ../testing/opening { open_setup }
+import ../testing/small_mine { miner }
 
 with test_tabs
 

@@ -1,7 +1,8 @@
 import test_tabs { BrowserTab, css, open_tab }
-import ../opening { choose, enter, open_setup }
 import ../rules/cycle { MinutesDone }
-import ../rules/small_mine { north, sheet_of }
+import ../testing/gestures { choose, enter }
+import ../testing/opening { open_setup }
+import ../testing/small_mine { north, sheet_of }
 
 with test_tabs
 

@@ -1,9 +1,11 @@
 import json
 import test_tabs { BrowserTab, css, role }
-import ../opening { enter, open_setup }
-import ../rules/bent_mine { bent_mine, crossing }
 import ../rules/example
-import ../rules/small_mine { bolter, main_road, miner, north, sheet_of, south, with_width }
+import ../testing/bent_mine { bent_mine, crossing }
+import ../testing/building { with_width }
+import ../testing/gestures { enter }
+import ../testing/opening { open_setup }
+import ../testing/small_mine { bolter, main_road, miner, north, sheet_of, south }
 
 with test_tabs
 

@@ -1,6 +1,6 @@
 import test_tabs { BrowserTab, css, role }
-import ../opening { open_setup }
-import ../rules/small_mine { sheet_of }
+import ../testing/opening { open_setup }
+import ../testing/small_mine { sheet_of }
 
 with test_tabs
 

@@ -1,7 +1,8 @@
 import test_tabs { css, role }
-import ../opening { choose, enter, open_setup }
 import ../rules/example
-import ../rules/small_mine { bolter, miner, north, rig, sheet_of, south }
+import ../testing/gestures { choose, enter }
+import ../testing/opening { open_setup }
+import ../testing/small_mine { bolter, miner, north, rig, sheet_of, south }
 
 with test_tabs
 

@@ -1,9 +1,10 @@
 import json
 import test_tabs { BrowserTab, becomes_true, css, role, wait }
-import ../opening { choose, enter, open_with }
-import ../rules/random_mine { large_mine }
-import ../rules/small_mine { bolter, miner, north, sheet_of, south }
 import ../rules/worksheet { Worksheet }
+import ../testing/gestures { choose, enter }
+import ../testing/large_mine { large_sheet }
+import ../testing/opening { open_with }
+import ../testing/small_mine { bolter, miner, north, sheet_of, south }
 
 with test_tabs
 
@@ -125,7 +126,7 @@ const question_message = "That wasn't done, because the plan changed while the q
 
 test "planning that ends while the next shift is being asked about isn't blamed on another tab" {
   set_time_limit(5m)
-  tab = open_with(Worksheet { ..sheet_of([], minutes: 120), mine: large_mine() })
+  tab = open_with(large_sheet(120))
   wait(1s)
   before = tab.stored(:local, "worksheet")
   for button in ["Plan the rest", "Handover", "Start the next shift"] { tab.click(button) }

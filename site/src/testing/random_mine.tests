@@ -1,12 +1,12 @@
 // Mines and plans of any shape, built from generated numbers. They're small, so that machines often
 // want the same passage.
 import random
-import ./cycle { Face, JobLengths, Stage }
-import ./downtime { Downtime, Subject }
-import ./mine { Machine, MachineId, Mine, Passage, PassageId, Place, PlaceId, Spot, Width }
-import ./plan { Order, Plan }
-import ./shift { Shift }
-import ./worksheet { Worksheet }
+import ../rules/cycle { Face, JobLengths, Stage }
+import ../rules/downtime { Downtime, Subject }
+import ../rules/mine { Machine, MachineId, Mine, Passage, PassageId, Place, PlaceId, Spot, Width }
+import ../rules/plan { Order, Plan }
+import ../rules/shift { Shift }
+import ../rules/worksheet { Worksheet }
 
 const widths = [Width.single, :single, :single, :single, :single, :double, :double, :closed]
 
@@ -84,40 +84,6 @@ pub fn random_mine(seed: u32) -> Mine {
   built
 }
 
-// This and `stretch_of` are plain models, which share no code with the planner.
-pub fn is_a_bend(mine: Mine, id: PlaceId) -> Bool {
-  own = mine.passages.values().filter(passage => passage.a == id or passage.b == id)
-  mine.places[id].face is none
-    and not mine.places[id].is_bay
-    and own.map(passage => passage.width) == [:single, :single]
-}
-
-// The passage, and all those that bends join it to.
-pub fn stretch_of(mine: Mine, first: PassageId) -> List<PassageId> {
-  var found: List<PassageId> = [first], at = 0
-  while at < found.size {
-    known = mine.passages[found[at]]
-    for end in [known.a, known.b] {
-      for id, passage in mine.passages {
-        if passage.touches(end) and not found.has(id) and is_a_bend(mine, end) { found.push(id) }
-      }
-    }
-
-    at += 1
-  }
-
-  found
-}
-
-// The passages that a machine would hold by standing at this place.
-pub fn held_from(mine: Mine, place: PlaceId) -> List<PassageId> {
-  for id, passage in mine.passages {
-    if passage.touches(place) and is_a_bend(mine, place) { return stretch_of(mine, id) }
-  }
-
-  []
-}
-
 // Stops and closures for a shift of 240 minutes. Most come early, while machines are on the move,
 // and a few outlast the shift.
 fn random_downtime(seed: u32, mine: Mine) -> List<Downtime> {
@@ -136,24 +102,6 @@ fn random_downtime(seed: u32, mine: Mine) -> List<Downtime> {
       is_every_shift: dice.below(4) == 0,
     }
   })
-}
-
-// The next three are plain models too.
-pub fn is_stopped_at(downtime: [Downtime], machine: MachineId, minute: Int) -> Bool {
-  downtime.any(
-    it => [Subject.all_machines, :machine(machine)].has(it.subject)
-      and 0 <= minute - it.start < it.minutes
-  )
-}
-
-pub fn minutes_in_service(downtime: [Downtime], machine: MachineId, until: Int) -> Int {
-  List.filled_by(until, minute => is_stopped_at(downtime, machine, minute)).count(it => not it)
-}
-
-pub fn is_shut_at(downtime: [Downtime], stretch: [PassageId], minute: Int) -> Bool {
-  downtime.any(
-    it => it.subject is :passage(id) and stretch.has(id) and 0 <= minute - it.start < it.minutes
-  )
 }
 
 pub fn all_moves(mine: Mine) -> List<Order> {
@@ -219,51 +167,4 @@ pub fn random_sheet(
     orders,
     downtime: plan.schedule.downtime,
   }
-}
-
-// Two roads of eight junctions with a crosscut at each, sixteen headings, and nine machines.
-pub fn large_mine() -> Mine {
-  var built = Mine()
-  for number in 0..16 {
-    (column, row) = (number / 2, number % 2)
-    lengths = JobLengths { cut: 70 + number * 2, secure: 55 - number, extend: 30 + column }
-    face = Face { lengths, tons: 400 + number * 15, due: Stage.all[number % 3] }
-    (junction, heading) = (PlaceId(number), PlaceId(100 + number))
-    x = 60 + column * 125
-    built.set_place(junction, Place { name: "J{number}", spot: Spot { x, y: 220 + row * 160 } })
-    built.set_place(heading, Place {
-      name: "Room {number}",
-      spot: Spot { x, y: 70 + row * 460 },
-      face,
-    })
-
-    built.set_passage(PassageId(number), Passage {
-      a: junction,
-      b: heading,
-      meters: 80,
-      width: :single,
-    })
-
-    for back in [2, 1] {
-      if number < back or back == 1 and row == 0 { continue }
-      built.set_passage(PassageId(100 * back + number), Passage {
-        a: junction,
-        b: PlaceId(number - back),
-        meters: 60,
-        width: :single,
-      })
-    }
-  }
-
-  for number in 0..9 {
-    stage = Stage.all[number % 3]
-    built.set_machine(MachineId(number), Machine {
-      name: "{stage.machine} {number / 3 + 1}",
-      stage,
-      speed: 12 + number % 3 * 8,
-      place: PlaceId(number),
-    })
-  }
-
-  built
 }

@@ -6,12 +6,15 @@
 //
 // W1 and W2 need cutting, and E1 and E2 securing. The miner starts at East, and the bolter and the
 // rig at West. All three go 10 m a minute.
-import ./cycle { Face, JobLengths, Stage }
-import ./downtime { DownMinutes, Downtime, MinuteOfShift, Subject }
-import ./mine { Machine, MachineId, Meters, Mine, Name, Passage, PassageId, Place, PlaceId, Spot }
-import ./plan { ShiftMinutes }
+import ../rules/cycle { Face, JobLengths, Stage }
+import ../rules/downtime { DownMinutes, Downtime, MinuteOfShift, Subject }
+import ../rules/mine {
+  Machine, MachineId, Meters, Mine, Name, Passage, PassageId, Place, PlaceId, Spot,
+}
+import ../rules/plan { ShiftMinutes }
+import ../rules/worksheet { Worksheet }
+import ./building { down, narrow }
 import ./small_mine { bolter, miner, rig, sheet_of }
-import ./worksheet { Worksheet }
 
 pub const west = PlaceId(1)
 pub const corner = PlaceId(2)
@@ -27,10 +30,6 @@ pub const w1_road = PassageId(3)
 fn heading(name: Name, x: Int, y: Int, due: Stage) -> Place {
   lengths = JobLengths { cut: 60, secure: 30, extend: 20 }
   Place { name, spot: Spot { x, y }, face: Face { lengths, tons: 300, due } }
-}
-
-pub fn narrow(a: PlaceId, b: PlaceId, meters: Meters) -> Passage {
-  Passage { a, b, meters, width: :single }
 }
 
 pub fn bent_mine() -> Mine {
@@ -71,8 +70,4 @@ pub fn interrupted_hour() -> Worksheet {
 // A day shift from 06:00, in which the miner and the bolter are sent toward each other.
 pub fn crossing(mine: Mine) -> Worksheet {
   Worksheet { ..sheet_of([(miner, w1), (bolter, e1)]), mine }
-}
-
-pub fn down(subject: Subject, start: MinuteOfShift, minutes: DownMinutes) -> Downtime {
-  Downtime { subject, start, minutes }
 }

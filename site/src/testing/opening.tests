@@ -1,7 +1,7 @@
 // Opens the page on a worksheet of the test's own.
 import json
 import test_tabs { BrowserTab, open_tab, role }
-import ./rules/worksheet { Worksheet }
+import ../rules/worksheet { Worksheet }
 
 pub fn open_with(sheet: Worksheet) -> BrowserTab {
   tab = open_tab("/")
@@ -14,15 +14,4 @@ pub fn open_setup(sheet: Worksheet) -> BrowserTab {
   tab = open_with(sheet)
   tab.click("Mine")
   tab
-}
-
-pub fn enter(tab: BrowserTab, field: Str, text: Str) {
-  tab.type(field, text)
-  tab.press("enter")
-}
-
-// For a list that isn't the browser's own, which `type` can't pick from.
-pub fn choose(tab: BrowserTab, field: Str, option: Str) {
-  tab.click(field)
-  tab.click(role(:option, option))
 }

@@ -4,12 +4,11 @@
 //                    \---100 m-- South (heading, due to be secured)
 //
 // All three machines start at the Shop. The miner goes 10 m a minute, the bolter 25 and the rig 50.
-import ./cycle { Face, JobLengths }
-import ./downtime { Downtime }
-import ./mine { Machine, MachineId, Mine, Passage, PassageId, Place, PlaceId, Spot, Width }
-import ./plan { Order, Plan, ShiftMinutes }
-import ./shift { Shift }
-import ./worksheet { Worksheet }
+import ../rules/cycle { Face, JobLengths }
+import ../rules/mine { Machine, MachineId, Mine, Passage, PassageId, Place, PlaceId, Spot, Width }
+import ../rules/plan { Order, Plan, ShiftMinutes }
+import ../rules/shift { Shift }
+import ../rules/worksheet { Worksheet }
 
 pub const shop = PlaceId(1)
 pub const fork = PlaceId(2)
@@ -51,31 +50,6 @@ pub fn small_mine() -> Mine {
   built
 }
 
-pub fn moved(take built: Mine, machine: MachineId, place: PlaceId) -> Mine {
-  built.set_machine(machine, Machine { ..built.machines[machine], place })
-  built
-}
-
-pub fn with_width(take built: Mine, passage: PassageId, width: Width) -> Mine {
-  built.set_passage(passage, Passage { ..built.passages[passage], width })
-  built
-}
-
-pub fn planned(
-  built: Mine,
-  orders: [(MachineId, PlaceId)],
-  minutes: ShiftMinutes = 480,
-  downtime: [Downtime] = [],
-) -> Plan {
-  var so_far = Plan(built, minutes, downtime)
-  for (machine, heading) in orders { so_far = so_far.adding(Order { machine, place: heading }) }
-  so_far
-}
-
-pub fn move(machine: MachineId, junction: PlaceId) -> Order {
-  Order { machine, place: junction, is_move: true }
-}
-
 // A day shift in the small mine, from 06:00.
 pub fn sheet_of(orders: [(MachineId, PlaceId)], minutes: ShiftMinutes = 480) -> Worksheet {
   Worksheet {
@@ -83,9 +57,4 @@ pub fn sheet_of(orders: [(MachineId, PlaceId)], minutes: ShiftMinutes = 480) -> 
     shift: Shift { starts_at: 6 * 60, minutes },
     orders: orders.map(((machine, heading)) => Order { machine, place: heading }),
   }
-}
-
-pub fn followed_by(take sheet: Worksheet, orders: [Order]) -> Worksheet {
-  sheet.orders.extend(orders)
-  sheet
 }
