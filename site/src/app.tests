@@ -8,19 +8,20 @@ import ./rules/worksheet { Worksheet }
 import ./testing/bent_mine { east_road, interrupted_hour }
 import ./testing/building { down, move }
 import ./testing/opening { open_with }
+import ./testing/reading { figures, listed, listed_titles }
 import ./testing/small_mine { bolter, miner, north, sheet_of, south }
 
 with test_tabs
 
 test "a first visit shows the example, with each machine's first job" {
   tab = open_tab("/")
-  expect tab.texts(css(".what")) == [
+  expect listed(tab) == [
     "Cut North 1 Miner 1, 06:20–07:30",
     "Cut East 1 Miner 2, 06:22–08:02",
     "Secure North 2 Bolter 1, 06:23–07:28",
     "Extend East 2 Rig 1, 06:21–07:01",
   ]
-  expect tab.texts(css(".figures dd")) == ["1,100 t", "2 headings 1,020 t", "3", "1"]
+  expect figures(tab) == ["1,100 t", "2 headings 1,020 t", "3", "1"]
 }
 
 test "the planner is told if what was saved can't be read" {
@@ -37,7 +38,7 @@ test "two tabs that give orders in turn keep both" {
   second = open_tab("/")
   first.click("Send Miner to North")
   second.click("Send Bolter to South")
-  expect first.texts(css(".what strong")) == ["Cut North", "Secure South"]
+  expect listed_titles(first) == ["Cut North", "Secure South"]
 }
 
 test "an order from a tab that hasn't yet heard of a change is turned down" {
@@ -45,7 +46,7 @@ test "an order from a tab that hasn't yet heard of a change is turned down" {
   tab.store(:local, "worksheet", json.encode(sheet_of([(miner, north)])), is_heard: false)
   tab.click("Send Miner to North")
   expect tab.is_visible("That wasn't done, because the plan was changed in another tab.")
-  expect tab.texts(css(".what strong")) == ["Cut North"]
+  expect listed_titles(tab) == ["Cut North"]
 }
 
 test "every screen fits a phone" {

@@ -4,6 +4,7 @@ import ./rules/mine { MachineId, Place }
 import ./testing/bent_mine { bent_mine, corner, crossing, east_road, interrupted_hour }
 import ./testing/building { down }
 import ./testing/opening { open_with }
+import ./testing/reading { listed, listed_times, listed_titles, tons }
 import ./testing/small_mine { miner, north, sheet_of }
 
 with test_tabs
@@ -22,7 +23,7 @@ test "a plan that's saved to a file opens in another browser" {
   other = open_tab("/", browser: "office")
   open_plan(other, saved.body)
   other.click("Replace")
-  expect other.texts(css(".what")) == ["Cut North Miner, 06:15–07:15"]
+  expect listed(other) == ["Cut North Miner, 06:15–07:15"]
 }
 
 test "a passing bay is saved in a file" {
@@ -33,7 +34,7 @@ test "a passing bay is saved in a file" {
   other = open_tab("/", browser: "office")
   open_plan(other, tab.downloads()[0].body)
   other.click("Replace")
-  expect other.texts(css(".what"))[1] == "Secure E1 Bolter, 06:25–06:55"
+  expect listed(other)[1] == "Secure E1 Bolter, 06:25–06:55"
 }
 
 test "a save from before there were passing bays opens with none" {
@@ -43,7 +44,7 @@ test "a save from before there were passing bays opens with none" {
   tab.store(:local, "worksheet", each(text, as_first_version(text)))
   tab.reload()
   expect tab.texts(css(".room")) == ["bend"]
-  expect tab.texts(css(".what"))[1] == "Secure E1 Bolter, 06:45–07:15"
+  expect listed(tab)[1] == "Secure E1 Bolter, 06:45–07:15"
 }
 
 test "stops and closures are saved in a file, which loses only those for things that it lacks" {
@@ -56,7 +57,7 @@ test "stops and closures are saved in a file, which loses only those for things 
   other = open_tab("/", browser: "office")
   open_plan(other, tab.downloads()[0].body)
   other.click("Replace")
-  expect other.texts(css(".what")) == ["Cut W1 Miner, 06:30–08:00"]
+  expect listed(other) == ["Cut W1 Miner, 06:30–08:00"]
   expect other.stored(:local, "worksheet") == kept
 }
 
@@ -66,7 +67,7 @@ test "a save from before there were stops opens with none" {
   tab = open_tab("/")
   tab.store(:local, "worksheet", each(text, as_first_version(text)))
   tab.reload()
-  expect tab.texts(css(".what small")) == ["Miner, 06:25–07:25", "Bolter, 06:45–07:15"]
+  expect listed_times(tab) == ["Miner, 06:25–07:25", "Bolter, 06:45–07:15"]
 }
 
 test "a save from before there were moves opens with its jobs" {
@@ -75,7 +76,7 @@ test "a save from before there were moves opens with its jobs" {
   tab = open_tab("/")
   tab.store(:local, "worksheet", each(text, as_first_version(text)))
   tab.reload()
-  expect tab.texts(css(".what")) == ["Cut W1 Miner, 06:25–07:25", "Secure E1 Bolter, 06:45–07:15"]
+  expect listed(tab) == ["Cut W1 Miner, 06:25–07:25", "Secure E1 Bolter, 06:45–07:15"]
 }
 
 test "a file that isn't a valid plan changes nothing" {
@@ -121,14 +122,14 @@ test "a file from before the names were checked still opens" {
   open_plan(tab, as_first_version(edited_example("East 1", "East 9")).bytes)
   expect tab.is_visible("Open this plan?")
   tab.click("Replace")
-  expect tab.texts(css(".what"))[1] == "Cut East 9 Miner 2, 06:22–08:02"
+  expect listed(tab)[1] == "Cut East 9 Miner 2, 06:22–08:02"
 }
 
 test "a browser that had already saved such a file keeps its plan, with the names told apart" {
   tab = open_tab("/")
   tab.store(:local, "worksheet", as_first_version(edited_example("East 1", "North 1")))
   tab.reload()
-  expect tab.texts(css(".what"))[..2]
+  expect listed(tab)[..2]
     == ["Cut North 1 Miner 1, 06:20–07:30", "Cut North 1 (2) Miner 2, 06:22–08:02"]
 }
 
@@ -136,8 +137,7 @@ test "a file's orders for a machine that it doesn't have are dropped" {
   tab = open_with(sheet_of([]))
   open_plan(tab, json.encode(sheet_of([(MachineId(9), north), (miner, north)])).bytes)
   tab.click("Replace")
-  expect tab.texts(css(".what")) == ["Cut North Miner, 06:15–07:15"]
-    and tab.count(css(".alert")) == 0
+  expect listed(tab) == ["Cut North Miner, 06:15–07:15"] and tab.count(css(".alert")) == 0
 }
 
 test "a page that's behind another tab doesn't replace a plan that it never showed" {
@@ -146,7 +146,7 @@ test "a page that's behind another tab doesn't replace a plan that it never show
   tab.click("New")
   tab.click("An empty mine")
   tab.click("Replace")
-  expect tab.texts(css(".what strong")) == ["Cut North"]
+  expect listed_titles(tab) == ["Cut North"]
 }
 
 test "the example can be loaded again" {
@@ -154,7 +154,7 @@ test "the example can be loaded again" {
   tab.click("New")
   tab.click("The example")
   tab.click("Replace")
-  expect tab.texts(css(".figures .main dd")) == ["1,100 t"]
+  expect tons(tab) == "1,100 t"
 }
 
 test "starting an empty mine asks first, opens the editor, and can be undone" {

@@ -5,6 +5,7 @@ import ../testing/building { with_width }
 import ../testing/gestures { enter }
 import ../testing/opening { open_with }
 import ../testing/random_mine { random_sheet }
+import ../testing/reading { figures, listed, marked_with_no_way_in }
 
 with test_tabs
 
@@ -14,18 +15,6 @@ fn set_width(tab: BrowserTab, passage: Str, width: Str) {
   tab.type("Width", width)
 }
 
-// The headings whose rows on the handover say that they have no way in.
-fn marked(tab: BrowserTab) -> List<Text> {
-  names = tab.texts(css(".faces td:first-child"))
-  rows = tab.texts(css(".faces tbody tr"))
-  var found = List<Text>()
-  for at, row in rows {
-    if row.contains("No way in") { found.push(names[at]) }
-  }
-
-  found
-}
-
 test "headings behind closed passages are still counted, and the sheet says that they've no way in" {
   set_time_limit(120s)
   tab = open_tab("/")
@@ -33,13 +22,13 @@ test "headings behind closed passages are still counted, and the sheet says that
   for passage in passages { set_width(tab, passage, "closed") }
   for screen in ["Plan", "Handover"] {
     tab.click(screen)
-    expect tab.texts(css(".figures dd"))
+    expect figures(tab)
       == ["1,100 t", "2 headings 1,020 t 1 with no way in, 380 t", "3 1 with no way in", "1"]
   }
 
   for is_printing in [true, false] {
     tab.set_printing(is_printing)
-    expect marked(tab) == ["South 1", "South 2"]
+    expect marked_with_no_way_in(tab) == ["South 1", "South 2"]
     expect tab.texts(css(".downtime td")) == [
       "South split – South 1 closed", "All shift", "Its width is set to closed", "Still closed",
       "South bay – South 2 closed", "All shift", "Its width is set to closed", "Still closed",
@@ -54,7 +43,7 @@ test "headings behind closed passages are still counted, and the sheet says that
   enter(tab, "Minutes of closure 1", "1440")
   tab.click("Handover")
   expect tab.texts(css(".downtime td:first-child")) == ["South split – South 1 closed"]
-  expect marked(tab).is_empty() and not tab.has_text(css(".figures"), "no way in")
+  expect marked_with_no_way_in(tab).is_empty() and not tab.has_text(css(".figures"), "no way in")
 }
 
 test "a heading has a way in while its machine is there, and needs none if there's no such machine" {
@@ -66,18 +55,18 @@ test "a heading has a way in while its machine is there, and needs none if there
   set_width(tab, "South split – South 1", "closed")
   tab.click("Handover")
   expect tab.texts(css(".downtime td:first-child")) == ["South split – South 1 closed"]
-  expect marked(tab).is_empty()
+  expect marked_with_no_way_in(tab).is_empty()
 
   tab.click("Plan")
   tab.click("Send Miner 1 to South 1")
-  expect tab.texts(css(".what")) == ["Cut South 1 Miner 1, 06:00–07:10"]
+  expect listed(tab) == ["Cut South 1 Miner 1, 06:00–07:10"]
   tab.click("Handover")
-  expect marked(tab) == ["South 1"] and tab.texts(css(".figures dd"))[2] == "3 1 with no way in"
+  expect marked_with_no_way_in(tab) == ["South 1"] and figures(tab)[2] == "3 1 with no way in"
 
   tab.click("Mine")
   tab.click("Remove Bolter 1")
   tab.click("Handover")
-  expect marked(tab).is_empty() and tab.texts(css(".figures dd"))[2] == "3"
+  expect marked_with_no_way_in(tab).is_empty() and figures(tab)[2] == "3"
 }
 
 // A plain model, which spreads out from the heading until nothing more is added.
@@ -110,13 +99,13 @@ test "in any mine, the sheet owns up to each closed passage and each heading tha
   cut_off = next.headings().filter(id => is_cut_off(next, id))
   tab = open_with(sheet)
   tab.click("Handover")
-  expect marked(tab) == cut_off.map(id => Text(next.places[id].name))
+  expect marked_with_no_way_in(tab) == cut_off.map(id => Text(next.places[id].name))
   for at, stage in Stage.all {
     faces = cut_off.filter_map(id => next.face(id)).filter(face => face.due == stage)
     tons = faces.sum(face => face.tons - face.tons * face.minutes_done / face.lengths.cut)
     note = "{faces.size} with no way in"
       + if stage == :cut { ", {tons.with_commas()} t" } else { "" }
-    figure = tab.texts(css(".figures dd"))[at + 1]
+    figure = figures(tab)[at + 1]
     expect if faces.is_empty() {
       not figure.contains("way in")
     } else {

@@ -10,6 +10,7 @@ import ../testing/bent_mine {
 }
 import ../testing/building { down, with_width }
 import ../testing/opening { open_with }
+import ../testing/reading { figures, listed, listed_titles, tons }
 import ../testing/small_mine { bolter, main_road, miner, north, north_road, rig, sheet_of, south }
 
 with test_tabs
@@ -23,8 +24,7 @@ fn open_handover() -> BrowserTab {
 
 test "the sheet gives each heading's tons, and the work that's left there" {
   tab = open_handover()
-  expect tab.texts(css(".figures dd"))
-    == ["275 t", "1 heading 25 t 1 still running", "0", "1 1 still running"]
+  expect figures(tab) == ["275 t", "1 heading 25 t 1 still running", "0", "1 1 still running"]
   expect tab.texts(css(".faces td")) == [
     "North", "275 t", "Finish cutting, 5 min left", "25 t", "Miner",
     "South", "0 t", "Finish extending, 19 min left", "–", "Rig",
@@ -186,9 +186,8 @@ test "the next shift picks up the unfinished jobs, once the planner has agreed" 
   tab.click("Start the next shift")
   tab.click("Start the shift")
   expect tab.is_visible("Shift 07:10–08:20")
-  expect tab.texts(css(".what"))
-    == ["Cut North Miner, 07:10–07:15", "Extend South Rig, 07:10–07:29"]
-  expect tab.texts(css(".figures .main dd")) == ["25 t"]
+  expect listed(tab) == ["Cut North Miner, 07:10–07:15", "Extend South Rig, 07:10–07:29"]
+  expect tons(tab) == "25 t"
   expect tab.texts(css(".clock")) == ["07:10"]
   expect tab.texts(css(".since")) == ["Extending until 07:29", "Cutting until 07:15"]
 }
@@ -206,7 +205,7 @@ test "a cut that three shifts share adds up to its tons, and then has to be secu
   ] {
     tab.click("Handover")
     expect tab.texts(css(".faces td"))[..5] == ["North", cut, due, ready, "Miner"]
-    expect tab.texts(css(".figures .main dd")) == [cut]
+    expect tons(tab) == cut
     tab.click("Start the next shift")
     tab.click("Start the shift")
   }
@@ -231,8 +230,7 @@ test "two tabs that both start the next shift start it once, and keep what was d
   other.click("Start the shift")
   other.click("Cancel Cut North")
   tab.click("Start the shift")
-  expect tab.is_visible("Shift 07:10–08:20")
-    and other.texts(css(".what strong")) == ["Extend South"]
+  expect tab.is_visible("Shift 07:10–08:20") and listed_titles(other) == ["Extend South"]
 }
 
 test "the next shift isn't started from a plan that another tab has changed, though unheard" {
@@ -327,7 +325,7 @@ test "a sheet with no stops or closures says so" {
 test "a cut that stops and shifts both split gets all its minutes and its tons" {
   set_time_limit(120s)
   tab = open_with(interrupted_hour())
-  for (job, figures, due, stops) in [
+  for (job, totals, due, stops) in [
     (
       "06:30–08:00",
       "75 t, 2 headings 525 t 1 still running",
@@ -342,10 +340,9 @@ test "a cut that stops and shifts both split gets all its minutes and its tons" 
     ),
     ("08:00–08:05", "25 t, 1 heading 300 t", "Secure, 30 min", "08:25–08:30"),
   ] {
-    expect tab.texts(css(".what")) == ["Cut W1 Miner, {job}"]
+    expect listed(tab) == ["Cut W1 Miner, {job}"]
     tab.click("Handover")
-    expect tab.texts(css(".figures dd"))[..2].join(", ") == figures
-      and tab.texts(css(".faces td"))[2] == due
+    expect figures(tab)[..2].join(", ") == totals and tab.texts(css(".faces td"))[2] == due
     expect tab.texts(css(".downtime td:nth-child(2)")).join(" ") == stops
     tab.click("Start the next shift")
     tab.click("Start the shift")

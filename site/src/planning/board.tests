@@ -5,6 +5,7 @@ import ../testing/bent_mine { bent_mine, corner, e1 }
 import ../testing/building { starting_at, with_width }
 import ../testing/large_mine { large_sheet }
 import ../testing/opening { open_with }
+import ../testing/reading { listed, tons }
 import ../testing/small_mine { bolter, miner, north, north_road, rig, sheet_of }
 
 with test_tabs
@@ -26,7 +27,7 @@ test "a card is dragged all the way round its cycle" {
   drag_card(tab, "North 300 t", :cut)
   expect columns(tab) == [["North 300 t"], ["South 500 t"], []]
   expect tab.texts(css(".since")) == ["Extending until 08:15", "Waiting since 06:00"]
-  expect tab.texts(css(".figures .main dd")) == ["300 t"]
+  expect tons(tab) == "300 t"
 }
 
 test "a card can't be dragged back to be cut before its cycle is complete" {
@@ -155,7 +156,7 @@ test "cards can be arranged within a column, which plans nothing" {
   tab.press("up")
   tab.press("space")
   tab.reload()
-  expect columns(tab) == [[], ["South 500 t", "North 300 t"], []] and tab.count(css(".what")) == 1
+  expect columns(tab) == [[], ["South 500 t", "North 300 t"], []] and listed(tab).size == 1
 }
 
 test "a card that's dragged across the buttons of others keeps its own preview" {
@@ -175,7 +176,7 @@ test "a machine that starts at a bend is named until it has been sent out of the
   expect tab.is_disabled("Undo")
   tab.click("Send Miner to W1")
   tab.click("Send Bolter to E1")
-  expect tab.texts(css(".what")) == ["Cut W1 Miner, 06:15–07:15", "Secure E1 Bolter, 06:35–07:05"]
+  expect listed(tab) == ["Cut W1 Miner, 06:15–07:15", "Secure E1 Bolter, 06:35–07:05"]
 }
 
 test "an order that was given before a machine was put at a bend is flagged with its name" {

@@ -5,6 +5,7 @@ import ../rules/worksheet { Worksheet }
 import ../testing/bent_mine { interrupted_hour }
 import ../testing/large_mine { large_sheet }
 import ../testing/opening { open_with }
+import ../testing/reading { listed_titles, tons }
 import ../testing/small_mine { bolter, miner, north, rig, sheet_of, south }
 
 with test_tabs
@@ -53,7 +54,7 @@ test "planning the rest fills the shift, as one step of Undo" {
   expect tab.is_visible("No other job can start in this shift.")
     and tab.is_disabled("Plan the rest")
   tab.click("Undo")
-  expect tab.texts(css(".figures .main dd")) == ["0 t"] and tab.is_disabled("Undo")
+  expect tons(tab) == "0 t" and tab.is_disabled("Undo")
 }
 
 test "planning the rest gives way if the plan is changed meanwhile" {
@@ -62,7 +63,7 @@ test "planning the rest gives way if the plan is changed meanwhile" {
   tab.click("Send Bolter to South")
   wait(1s)
   expect tab.is_visible("Planning stopped, because the plan was changed.")
-  expect tab.texts(css(".figures .main dd")) == ["300 t"]
+  expect tons(tab) == "300 t"
 }
 
 test "planning the rest gives way to a change in another tab that hasn't been heard" {
@@ -71,7 +72,7 @@ test "planning the rest gives way to a change in another tab that hasn't been he
   tab.store(:local, "worksheet", json.encode(sheet_of([(bolter, south)])), is_heard: false)
   wait(1s)
   expect tab.is_visible("Planning stopped, because the plan was changed.")
-  expect tab.texts(css(".what strong")) == ["Secure South"]
+  expect listed_titles(tab) == ["Secure South"]
 }
 
 test "planning the rest can be stopped, and then adds nothing" {
@@ -107,7 +108,7 @@ test "a large mine is compared, and planned for at least the best forecast" {
   promised = tons_in(tab.texts(css(".choices .total strong"))[0])
   tab.click("Plan the rest")
   expect test_tabs.becomes_true(60s, () => tab.is_enabled("Undo"))
-  expect tons_in(tab.texts(css(".figures .main dd"))[0]) >= promised > 0
+  expect tons_in(tons(tab)) >= promised > 0
 }
 
 test "the cards, the choices and Plan the rest all allow for stops" {
@@ -117,5 +118,5 @@ test "the cards, the choices and Plan the rest all allow for stops" {
   expect tab.texts(css(".choices tbody tr:first-child td"))[..4]
     == ["Cut W1 Miner, 250 m", "06:30–08:00", "75 t", "75 t best"]
   tab.click("Plan the rest")
-  expect test_tabs.becomes_true(60s, () => tab.texts(css(".figures .main dd")) == ["75 t"])
+  expect test_tabs.becomes_true(60s, () => tons(tab) == "75 t")
 }

@@ -5,6 +5,7 @@ import ../testing/bent_mine { bent_mine, bent_sheet, corner, east_road, w1 }
 import ../testing/building { down, starting_at }
 import ../testing/large_mine { large_mine }
 import ../testing/opening { open_with }
+import ../testing/reading { tons }
 import ../testing/small_mine { bolter, miner, north, rig, sheet_of, south }
 
 with test_tabs
@@ -114,5 +115,5 @@ test "the map marks a stopped machine and a closed stretch, and counts no tons i
     expect tab.texts(css(".tunnel"))[..2].count(it => it == "closed") == closed
   }
 
-  expect tab.texts(css(".figures .main dd")) == ["300 t"]
+  expect tons(tab) == "300 t"
 }

@@ -5,6 +5,7 @@ import ../testing/bent_mine { bent_sheet, w1 }
 import ../testing/building { followed_by, move }
 import ../testing/gestures { enter }
 import ../testing/opening { open_with }
+import ../testing/reading { listed, run_sheet, tons }
 import ../testing/small_mine { fork, miner, north, rig, sheet_of }
 
 with test_tabs
@@ -13,18 +14,6 @@ fn order_move(tab: BrowserTab, machine: Str, junction: Str) {
   tab.type("Machine to move", machine)
   tab.type("Junction to move it to", junction)
   tab.click("Order the move")
-}
-
-fn listed(tab: BrowserTab) -> List<Text> { tab.texts(css(".what")) }
-
-fn tons(tab: BrowserTab) -> Text { tab.texts(css(".figures .main dd"))[0] }
-
-// The lines of a machine's run sheet, after which the page is back on the Plan screen.
-fn run_sheet(tab: BrowserTab, number: Int) -> List<Text> {
-  tab.click("Handover")
-  lines = tab.texts(css(".run-sheet:nth-child({number}) :is(li, p)"))
-  tab.click("Plan")
-  lines
 }
 
 fn add_stop(tab: BrowserTab, subject: Str, start: Str, minutes: Str, reason: Str) {

@@ -2,6 +2,7 @@ import json
 import test_tabs { BrowserTab, css, wait }
 import ../testing/building { followed_by, move, with_width }
 import ../testing/opening { open_with }
+import ../testing/reading { listed, listed_times, listed_titles, tons }
 import ../testing/small_mine {
   bolter, fork, main_road, miner, north, north_road, rig, sheet_of, shop, south,
 }
@@ -17,11 +18,9 @@ fn move_up(tab: BrowserTab, job: Str) {
 
 test "moving a job up gives it the narrow passage first" {
   tab = open_with(sheet_of([(miner, north), (bolter, south)]))
-  expect tab.texts(css(".what"))
-    == ["Cut North Miner, 06:15–07:15", "Secure South Bolter, 06:18–06:58"]
+  expect listed(tab) == ["Cut North Miner, 06:15–07:15", "Secure South Bolter, 06:18–06:58"]
   move_up(tab, "Secure South")
-  expect tab.texts(css(".what"))
-    == ["Secure South Bolter, 06:08–06:48", "Cut North Miner, 06:19–07:19"]
+  expect listed(tab) == ["Secure South Bolter, 06:08–06:48", "Cut North Miner, 06:19–07:19"]
 }
 
 test "a job can't be moved ahead of its turn in the cycle" {
@@ -30,27 +29,27 @@ test "a job can't be moved ahead of its turn in the cycle" {
   expect tab.is_visible(
     "That order wouldn't work. South needs its conveyor and air extended first."
   )
-  expect tab.texts(css(".what strong")) == ["Secure South", "Extend South", "Cut South"]
+  expect listed_titles(tab) == ["Secure South", "Extend South", "Cut South"]
 }
 
 test "canceling a job takes the heading's later jobs too, and says so" {
   tab = open_with(sheet_of([(miner, north), (bolter, south), (bolter, north)]))
   tab.click("Cancel Cut North")
   expect tab.is_visible("Also canceled 1 later job at North.")
-  expect tab.texts(css(".what")) == ["Secure South Bolter, 06:08–06:48"]
+  expect listed(tab) == ["Secure South Bolter, 06:08–06:48"]
   tab.click("Clear the plan")
-  expect tab.count(css(".what")) == 0 and tab.is_disabled("Clear the plan")
+  expect listed(tab).is_empty() and tab.is_disabled("Clear the plan")
 }
 
 test "a job that can no longer be done is flagged, and adds no tons" {
   var sheet = sheet_of([(miner, north)])
   sheet.mine = with_width(sheet.mine, north_road, :closed)
   tab = open_with(sheet)
-  expect tab.texts(css(".what")) == ["Cut North Not planned: Miner has no open route to North."]
+  expect listed(tab) == ["Cut North Not planned: Miner has no open route to North."]
   expect tab.is_visible(
     "Left out of the figures: 1 job that can no longer be done. See Planned jobs."
   )
-  expect tab.texts(css(".figures .main dd")) == ["0 t"]
+  expect tons(tab) == "0 t"
 }
 
 test "a planned journey can be watched again" {
@@ -65,45 +64,45 @@ test "a tab that hasn't heard of a change doesn't cancel or move another job by 
   newer = sheet_of([(bolter, south), (miner, north)])
   tab.store(:local, "worksheet", json.encode(newer), is_heard: false)
   if each(true, false) { tab.click("Cancel Cut North") } else { move_up(tab, "Secure South") }
-  expect tab.texts(css(".what strong")) == ["Secure South", "Cut North"]
+  expect listed_titles(tab) == ["Secure South", "Cut North"]
 }
 
 test "a move is listed from when it sets off, and can be watched, canceled and brought back" {
   tab = open_with(followed_by(sheet_of([(miner, north)]), [move(bolter, fork), move(rig, fork)]))
-  listed: List<Text> = [
+  expected: List<Text> = [
     "Cut North Miner, 06:15–07:15",
     "Move to Fork Bolter, 06:10–06:14",
     "Move to Fork Rig, 06:14–06:16",
   ]
 
-  expect tab.texts(css(".what")) == listed
+  expect listed(tab) == expected
   tab.click("Watch Move to Fork, Bolter")
   expect tab.texts(css(".clock")) == ["06:10"]
   wait(3s)
   expect tab.texts(css(".clock")) == ["06:14"]
 
   tab.click("Cancel Move to Fork, Bolter")
-  expect tab.texts(css(".what")) == [listed[0], "Move to Fork Rig, 06:10–06:12"]
+  expect listed(tab) == [expected[0], "Move to Fork Rig, 06:10–06:12"]
   tab.click("Undo")
-  expect tab.texts(css(".what")) == listed
+  expect listed(tab) == expected
 }
 
 test "a move that's moved up keeps the focus, and isn't put where it couldn't be made" {
   tab = open_with(followed_by(sheet_of([]), [move(miner, fork), move(rig, fork), move(rig, shop)]))
   move_up(tab, "Move to Fork, Rig")
-  listed: List<Text> = ["Rig, 06:00–06:02", "Miner, 06:02–06:12", "Rig, 06:12–06:14"]
-  expect tab.texts(css(".what small")) == listed and tab.is_focused("Move Move to Fork, Rig")
+  expected: List<Text> = ["Rig, 06:00–06:02", "Miner, 06:02–06:12", "Rig, 06:12–06:14"]
+  expect listed_times(tab) == expected and tab.is_focused("Move Move to Fork, Rig")
   move_up(tab, "Move to Shop, Rig")
   move_up(tab, "Move to Shop, Rig")
   expect tab.is_visible("That order wouldn't work. Rig would already be at Shop.")
-  expect tab.texts(css(".what strong")) == ["Move to Fork", "Move to Shop", "Move to Fork"]
+  expect listed_titles(tab) == ["Move to Fork", "Move to Shop", "Move to Fork"]
 }
 
 test "a move that can no longer be made is flagged, and counted apart from the jobs" {
   var sheet = followed_by(sheet_of([(miner, north)]), [move(rig, fork), move(bolter, shop)])
   sheet.mine = with_width(sheet.mine, main_road, :closed)
   tab = open_with(sheet)
-  expect tab.texts(css(".what"))[1..] == [
+  expect listed(tab)[1..] == [
     "Move to Fork Not planned: Rig has no open route to Fork.",
     "Move to Shop Not planned: Bolter would already be at Shop.",
   ]

@@ -4,17 +4,10 @@ import ../testing/bent_mine { bent_sheet, east_road, w1 }
 import ../testing/building { down }
 import ../testing/gestures { enter }
 import ../testing/opening { open_setup }
+import ../testing/reading { listed_times, on_plan, tons }
 import ../testing/small_mine { miner }
 
 with test_tabs
-
-// The times of the planned jobs, after which the page is back on the Mine screen.
-fn jobs(tab: BrowserTab) -> List<Text> {
-  tab.click("Plan")
-  shown = tab.texts(css(".what small"))
-  tab.click("Mine")
-  shown
-}
 
 test "a stop is added, edited and removed, and each change replans and can be undone" {
   set_time_limit(120s)
@@ -23,17 +16,17 @@ test "a stop is added, edited and removed, and each change replans and can be un
   expect (tab.value("Start of stop 1"), tab.value("Minutes of stop 1")) == ("10:00", "30")
   enter(tab, "Start of stop 1", "07:00")
   enter(tab, "Minutes of stop 1", "20")
-  expect jobs(tab) == ["Miner, 06:25–07:45"]
+  expect on_plan(tab, listed_times) == ["Miner, 06:25–07:45"]
   tab.type("What stop 1 is for", "Bolter")
-  expect jobs(tab) == ["Miner, 06:25–07:25"]
+  expect on_plan(tab, listed_times) == ["Miner, 06:25–07:25"]
   tab.type("What stop 1 is for", "Miner")
   enter(tab, "Reason for stop 1", " Picks ")
   tab.click("Repeat stop 1 every shift")
 
   tab.click("Remove stop 1")
-  expect jobs(tab) == ["Miner, 06:25–07:25"]
+  expect on_plan(tab, listed_times) == ["Miner, 06:25–07:25"]
   tab.click("Undo")
-  expect jobs(tab) == ["Miner, 06:25–07:45"]
+  expect on_plan(tab, listed_times) == ["Miner, 06:25–07:45"]
   expect tab.value("Reason for stop 1") == "Picks" and tab.is_checked("Repeat stop 1 every shift")
 }
 
@@ -43,9 +36,9 @@ test "a closure is for the passage that's picked, and a time is taken as its fie
   tab.type("Start of closure 1", "06:15")
   enter(tab, "Minutes of closure 1", "45")
   tab.type("What closure 1 is for", "Corner – East")
-  expect jobs(tab) == ["Miner, 07:25–08:25"]
+  expect on_plan(tab, listed_times) == ["Miner, 07:25–08:25"]
   tab.type("What closure 1 is for", "West – W2")
-  expect jobs(tab) == ["Miner, 06:25–07:25"]
+  expect on_plan(tab, listed_times) == ["Miner, 06:25–07:25"]
 }
 
 test "a start outside the shift or a bad length is refused, with what's accepted" {
@@ -83,8 +76,9 @@ test "in the example, a stop is saved, moves with the shift, and is ignored outs
   tab.click("Add a stop")
   enter(tab, "Start of stop 1", "07:00")
   tab.reload()
-  expect tab.texts(css(".figures .main dd")) == ["1,100 t"]
-  expect jobs(tab).map(it => it.cut_text("–").1) == ["08:00", "08:32", "07:58", "07:31"]
+  expect tons(tab) == "1,100 t"
+  expect on_plan(tab, listed_times).map(it => it.cut_text("–").1)
+    == ["08:00", "08:32", "07:58", "07:31"]
 
   enter(tab, "Starts at", "22:00")
   expect tab.value("Start of stop 1") == "23:00"
@@ -94,15 +88,15 @@ test "in the example, a stop is saved, moves with the shift, and is ignored outs
   expect not tab.is_visible(flag)
   enter(tab, "Minutes long", "60")
   expect tab.is_visible(flag) and tab.value("Start of stop 1") == "23:00"
-  expect jobs(tab)[0] == "Miner 1, 22:20–23:30"
+  expect on_plan(tab, listed_times)[0] == "Miner 1, 22:20–23:30"
 
   enter(tab, "Minutes long", "480")
-  expect not tab.is_visible(flag) and jobs(tab)[0] == "Miner 1, 22:20–00:00"
+  expect not tab.is_visible(flag) and on_plan(tab, listed_times)[0] == "Miner 1, 22:20–00:00"
   enter(tab, "Starts at", "06:00")
   tab.click("Remove stop 1")
   tab.click("Plan")
   tab.click("Plan the rest")
-  expect test_tabs.becomes_true(60s, () => tab.texts(css(".figures .main dd")) == ["4,256 t"])
+  expect test_tabs.becomes_true(60s, () => tons(tab) == "4,256 t")
 }
 
 test "a removed machine or passage takes its own, and a stop for all covers a new machine" {

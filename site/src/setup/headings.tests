@@ -2,6 +2,7 @@ import test_tabs { BrowserTab, css, open_tab }
 import ../rules/cycle { MinutesDone }
 import ../testing/gestures { choose, enter }
 import ../testing/opening { open_setup }
+import ../testing/reading { listed, on_plan, tons }
 import ../testing/small_mine { north, sheet_of }
 
 with test_tabs
@@ -83,14 +84,6 @@ fn open_example() -> BrowserTab {
   tab
 }
 
-// The example's job at this position as Plan lists it, and the shift's tons.
-fn job_and_tons(tab: BrowserTab, at: Int) -> (Text, Text) {
-  tab.click("Plan")
-  shown = (copy tab.texts(css(".what"))[at], copy tab.texts(css(".figures .main dd"))[0])
-  tab.click("Mine")
-  shown
-}
-
 test "raising the minutes of securing that are done asks first, and lowering them doesn't" {
   set_time_limit(120s)
   (tab, field) = (open_example(), "Minutes already done at North 2")
@@ -98,16 +91,16 @@ test "raising the minutes of securing that are done asks first, and lowering the
   expect tab.is_visible("Take 64 minutes of securing as done at North 2?")
   tab.click("Cancel")
   expect tab.value(field) == "0" and tab.is_disabled("Undo")
-  expect job_and_tons(tab, 2).0 == "Secure North 2 Bolter 1, 06:23–07:28"
+  expect on_plan(tab, listed)[2] == "Secure North 2 Bolter 1, 06:23–07:28"
 
   enter(tab, field, "64")
   tab.click("Take as done")
   expect tab.value(field) == "64"
-  expect job_and_tons(tab, 2).0 == "Secure North 2 Bolter 1, 06:23–06:24"
+  expect on_plan(tab, listed)[2] == "Secure North 2 Bolter 1, 06:23–06:24"
 
   enter(tab, field, "20")
   expect tab.count(css("dialog")) == 0
-  expect job_and_tons(tab, 2).0 == "Secure North 2 Bolter 1, 06:23–07:08"
+  expect on_plan(tab, listed)[2] == "Secure North 2 Bolter 1, 06:23–07:08"
 
   for (button, shown) in [("Undo", "64"), ("Undo", "0"), ("Redo", "64")] {
     tab.click(button)
@@ -123,11 +116,12 @@ test "leaving the minutes of extending asks once, and a cut's minutes ask nothin
   expect tab.is_visible("Take 10 minutes of extending as done at East 2?")
   tab.click("Take as done")
   expect tab.count(css("dialog")) == 0
-  expect job_and_tons(tab, 3).0 == "Extend East 2 Rig 1, 06:21–06:51"
+  expect on_plan(tab, listed)[3] == "Extend East 2 Rig 1, 06:21–06:51"
 
   enter(tab, "Minutes already done at North 1", "10")
   expect tab.count(css("dialog")) == 0
-  expect job_and_tons(tab, 0) == ("Cut North 1 Miner 1, 06:20–07:20", "1,040 t")
+  expect on_plan(tab, listed)[0] == "Cut North 1 Miner 1, 06:20–07:20"
+  expect on_plan(tab, tons) == "1,040 t"
 }
 
 test "of a heading's numbers, only more minutes of securing or extending ask, and a no saves nothing" {
@@ -186,7 +180,7 @@ test "declining a first job that the keys chose leaves the heading as it was" {
   go_down_to_extending(tab)
   tab.click("Cancel")
   expect tab.texts("First job at North 1") == ["Cutting"] and tab.is_disabled("Undo")
-  expect job_and_tons(tab, 0).1 == "1,100 t"
+  expect on_plan(tab, tons) == "1,100 t"
 
   chosen_by = each("mouse", "enter", "space")
   if chosen_by == "mouse" {
@@ -196,7 +190,7 @@ test "declining a first job that the keys chose leaves the heading as it was" {
     for key in ["down", "down", chosen_by] { tab.press(key) }
   }
 
-  expect tab.count(css("dialog")) == 0 and job_and_tons(tab, 0).1 == "680 t"
+  expect tab.count(css("dialog")) == 0 and on_plan(tab, tons) == "680 t"
 }
 
 test "a part-done cut loses its minutes only after a yes, even for securing" {
@@ -210,14 +204,15 @@ test "a part-done cut loses its minutes only after a yes, even for securing" {
   go_down_to_extending(tab)
   tab.click("Cancel")
   expect tab.texts("First job at North 1") == ["Cutting"] and tab.value(field) == "40"
-  expect job_and_tons(tab, 0) == ("Cut North 1 Miner 1, 07:00–07:30", "588 t")
+  expect on_plan(tab, listed)[0] == "Cut North 1 Miner 1, 07:00–07:30"
+  expect on_plan(tab, tons) == "588 t"
 
   choose(tab, "First job at North 1", "Securing")
   expect tab.has_text(css("dialog"), "The 40 minutes of cutting already done will be lost.")
   tab.click("Change the job")
-  expect tab.value(field) == "0" and job_and_tons(tab, 0).1 == "408 t"
+  expect tab.value(field) == "0" and on_plan(tab, tons) == "408 t"
   tab.click("Undo")
-  expect tab.value(field) == "40" and job_and_tons(tab, 0).1 == "588 t"
+  expect tab.value(field) == "40" and on_plan(tab, tons) == "588 t"
 }
 
 test "no key that only moves through the first jobs saves one, however the list is left" {

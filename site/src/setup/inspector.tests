@@ -5,6 +5,7 @@ import ../testing/bent_mine { bent_mine, crossing }
 import ../testing/building { with_width }
 import ../testing/gestures { enter }
 import ../testing/opening { open_setup }
+import ../testing/reading { listed }
 import ../testing/small_mine { bolter, main_road, miner, north, sheet_of, south }
 
 with test_tabs
@@ -17,8 +18,7 @@ test "changing a passage changes the times of the plan" {
   enter(tab, "Length in meters", "200")
   tab.type("Width", "double")
   tab.click("Plan")
-  expect tab.texts(css(".what"))
-    == ["Cut North Miner, 06:25–07:25", "Secure South Bolter, 06:12–06:52"]
+  expect listed(tab) == ["Cut North Miner, 06:25–07:25", "Secure South Bolter, 06:12–06:52"]
 }
 
 test "a length that makes no sense isn't saved" {
@@ -83,7 +83,7 @@ test "a removed heading takes its jobs with it, and a place with a machine stays
   tab.click("Remove North")
   expect tab.texts(css("aside h2")) == ["Tunnel layout"]
   tab.click("Plan")
-  expect tab.texts(css(".what")) == ["Secure South Bolter, 06:08–06:48"]
+  expect listed(tab) == ["Secure South Bolter, 06:08–06:48"]
 }
 
 test "machines pass at a bend that's marked as a bay, which lasts a reload and a shift" {
@@ -96,7 +96,7 @@ test "machines pass at a bend that's marked as a bay, which lasts a reload and a
   expect not tab.is_visible(warning) and tab.count(css(".chamber.bend")) == 0
 
   tab.reload()
-  expect tab.texts(css(".what")) == ["Cut W1 Miner, 06:25–07:25", "Secure E1 Bolter, 06:25–06:55"]
+  expect listed(tab) == ["Cut W1 Miner, 06:25–07:25", "Secure E1 Bolter, 06:25–06:55"]
   tab.click("Handover")
   tab.click("Start the next shift")
   tab.click("Start the shift")
@@ -125,5 +125,5 @@ test "a new mine's Workshop is a bay, so its machines aren't stuck between two h
 
   tab.click("Plan")
   tab.click("Send Miner 1 to Heading 2")
-  expect tab.texts(css(".what")) == ["Cut Heading 2 Miner 1, 06:14–07:34"]
+  expect listed(tab) == ["Cut Heading 2 Miner 1, 06:14–07:34"]
 }

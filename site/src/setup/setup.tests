@@ -2,6 +2,7 @@ import test_tabs { css, role }
 import ../rules/example
 import ../testing/gestures { choose, enter }
 import ../testing/opening { open_setup }
+import ../testing/reading { listed, tons }
 import ../testing/small_mine { bolter, miner, north, rig, sheet_of, south }
 
 with test_tabs
@@ -13,17 +14,15 @@ test "job lengths, tons and work already done all reach the plan" {
   enter(tab, "Minutes already done at North", "25")
   enter(tab, "Minutes to secure South", "50")
   tab.click("Plan")
-  expect tab.texts(css(".what"))
-    == ["Cut North Miner, 06:15–07:30", "Secure South Bolter, 06:18–07:08"]
-  expect tab.texts(css(".figures .main dd")) == ["750 t"]
+  expect listed(tab) == ["Cut North Miner, 06:15–07:30", "Secure South Bolter, 06:18–07:08"]
+  expect tons(tab) == "750 t"
 }
 
 test "the minutes to extend reach the plan, and change no other job" {
   tab = open_setup(sheet_of([(bolter, south), (rig, south)]))
   enter(tab, "Minutes to extend South", "15")
   tab.click("Plan")
-  expect tab.texts(css(".what"))
-    == ["Secure South Bolter, 06:08–06:48", "Extend South Rig, 06:54–07:09"]
+  expect listed(tab) == ["Secure South Bolter, 06:08–06:48", "Extend South Rig, 06:54–07:09"]
 }
 
 test "a waiting job can't have all of its minutes done, and a new first job has none" {
@@ -48,7 +47,7 @@ test "a machine's name, place, speed and late start all reach the plan" {
   enter(tab, "Minutes that Miner is out", "30")
   enter(tab, "Name of Miner", "Bertha")
   tab.click("Plan")
-  expect tab.texts(css(".what")) == ["Cut North Bertha, 06:40–07:40"]
+  expect listed(tab) == ["Cut North Bertha, 06:40–07:40"]
 }
 
 test "two machines can't start in one heading" {
@@ -64,7 +63,7 @@ test "a machine that's added after one was removed doesn't inherit its jobs" {
   tab.click("Remove Miner")
   tab.click("Add a miner")
   tab.click("Plan")
-  expect tab.count(css(".what")) == 0 and tab.is_visible("Send Miner 1 to North")
+  expect listed(tab).is_empty() and tab.is_visible("Send Miner 1 to North")
 }
 
 test "the shift can be moved and shortened" {
@@ -72,7 +71,7 @@ test "the shift can be moved and shortened" {
   enter(tab, "Starts at", "23:30")
   enter(tab, "Minutes long", "60")
   tab.click("Plan")
-  expect tab.is_visible("Shift 23:30–00:30") and tab.texts(css(".figures .main dd")) == ["225 t"]
+  expect tab.is_visible("Shift 23:30–00:30") and tons(tab) == "225 t"
 }
 
 test "a mine is built up from nothing at all" {
@@ -87,7 +86,7 @@ test "a mine is built up from nothing at all" {
   tab.click("Add a miner")
   tab.click("Plan")
   tab.click("Send Miner 1 to Heading 1")
-  expect tab.texts(css(".what")) == ["Cut Heading 1 Miner 1, 06:14–07:34"]
+  expect listed(tab) == ["Cut Heading 1 Miner 1, 06:14–07:34"]
 }
 
 test "a number that's refused gets the range that its field accepts" {

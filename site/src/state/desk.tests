@@ -4,6 +4,7 @@ import ../rules/worksheet { Worksheet }
 import ../testing/gestures { choose, enter }
 import ../testing/large_mine { large_sheet }
 import ../testing/opening { open_with }
+import ../testing/reading { listed, listed_titles }
 import ../testing/small_mine { bolter, miner, north, sheet_of, south }
 
 with test_tabs
@@ -117,7 +118,7 @@ test "a save that fails isn't taken for another tab's change" {
   tab.set_storage_full(true)
   tab.click("Send Miner to North")
   tab.click("Send Bolter to South")
-  expect tab.texts(css(".what strong")) == ["Cut North", "Secure South"]
+  expect listed_titles(tab) == ["Cut North", "Secure South"]
   expect tab.is_visible("Your changes couldn't be saved on this device.")
 }
 
@@ -189,5 +190,5 @@ test "a tab that made the last change it knows of still names the other that it 
   if each(false, true) { tab.click("Undo") }
   tab.store(:local, "worksheet", json.encode(sheet_of([], minutes: 300)), is_heard: false)
   tab.click("Send Bolter to South")
-  expect tab.is_visible(other_tab_message) and tab.count(css(".what")) == 0
+  expect tab.is_visible(other_tab_message) and listed(tab).is_empty()
 }
