@@ -1,4 +1,3 @@
-import json
 import test_tabs { BrowserTab, css, open_tab, role }
 import ./rules/downtime { Downtime }
 import ./rules/example
@@ -7,8 +6,10 @@ import ./rules/shift { Shift }
 import ./rules/worksheet { Worksheet }
 import ./testing/bent_mine { east_road, interrupted_hour }
 import ./testing/building { down, move }
-import ./testing/opening { open_with }
+import ./testing/gestures { pick }
+import ./testing/opening { open_saved, open_with }
 import ./testing/reading { figures, listed, listed_titles }
+import ./testing/saves { save_in_unheard_tab }
 import ./testing/small_mine { bolter, miner, north, sheet_of, south }
 
 with test_tabs
@@ -25,9 +26,7 @@ test "a first visit shows the example, with each machine's first job" {
 }
 
 test "the planner is told if what was saved can't be read" {
-  tab = open_tab("/")
-  tab.store(:local, "worksheet", "damaged")
-  tab.reload()
+  tab = open_saved("damaged")
   expect tab.is_visible(
     "What this browser had saved couldn't be read, so this is the example mine."
   )
@@ -43,7 +42,7 @@ test "two tabs that give orders in turn keep both" {
 
 test "an order from a tab that hasn't yet heard of a change is turned down" {
   tab = open_with(sheet_of([]))
-  tab.store(:local, "worksheet", json.encode(sheet_of([(miner, north)])), is_heard: false)
+  save_in_unheard_tab(tab, sheet_of([(miner, north)]))
   tab.click("Send Miner to North")
   expect tab.is_visible("That wasn't done, because the plan was changed in another tab.")
   expect listed_titles(tab) == ["Cut North"]
@@ -102,7 +101,7 @@ test "no name in a card, a list or a button is cut off, on any screen or on pape
     }
 
     tab.click("Mine")
-    tab.press_in(role(:button, "{stem}11"), "enter")
+    pick(tab, "{stem}11")
     expect_all_text_shows(tab)
     tab.click("Handover")
     expect_all_text_shows(tab)

@@ -3,16 +3,13 @@ import ./rules/example
 import ./rules/mine { MachineId, Place }
 import ./testing/bent_mine { bent_mine, corner, crossing, east_road, interrupted_hour }
 import ./testing/building { down }
-import ./testing/opening { open_with }
+import ./testing/gestures { upload }
+import ./testing/opening { open_saved, open_with }
 import ./testing/reading { listed, listed_times, listed_titles, tons }
+import ./testing/saves { save_in_unheard_tab, stored }
 import ./testing/small_mine { miner, north, sheet_of }
 
 with test_tabs
-
-fn open_plan(tab: BrowserTab, contents: [u8]) {
-  tab.add_file("plan.json", "application/json", contents)
-  tab.type(css("input[type=file]"), "plan.json")
-}
 
 test "a plan that's saved to a file opens in another browser" {
   tab = open_with(sheet_of([(miner, north)]))
@@ -21,7 +18,7 @@ test "a plan that's saved to a file opens in another browser" {
   expect saved.name == "shift-0600.json"
 
   other = open_tab("/", browser: "office")
-  open_plan(other, saved.body)
+  upload(other, saved.body)
   other.click("Replace")
   expect listed(other) == ["Cut North Miner, 06:15–07:15"]
 }
@@ -32,7 +29,7 @@ test "a passing bay is saved in a file" {
   tab = open_with(crossing(mine))
   tab.click("Save to a file")
   other = open_tab("/", browser: "office")
-  open_plan(other, tab.downloads()[0].body)
+  upload(other, tab.downloads()[0].body)
   other.click("Replace")
   expect listed(other)[1] == "Secure E1 Bolter, 06:25–06:55"
 }
@@ -40,9 +37,7 @@ test "a passing bay is saved in a file" {
 test "a save from before there were passing bays opens with none" {
   text = json.encode(crossing(bent_mine())).replace(`,"is_bay":false`, "")
   expect not text.contains("is_bay")
-  tab = open_tab("/")
-  tab.store(:local, "worksheet", each(text, as_first_version(text)))
-  tab.reload()
+  tab = open_saved(each(text, as_first_version(text)))
   expect tab.texts(css(".room")) == ["bend"]
   expect listed(tab)[1] == "Secure E1 Bolter, 06:45–07:15"
 }
@@ -55,33 +50,29 @@ test "stops and closures are saved in a file, which loses only those for things 
   tab = open_with(sheet)
   tab.click("Save to a file")
   other = open_tab("/", browser: "office")
-  open_plan(other, tab.downloads()[0].body)
+  upload(other, tab.downloads()[0].body)
   other.click("Replace")
   expect listed(other) == ["Cut W1 Miner, 06:30–08:00"]
-  expect other.stored(:local, "worksheet") == kept
+  expect stored(other) == kept
 }
 
 test "a save from before there were stops opens with none" {
   text = json.encode(crossing(bent_mine())).replace(`,"downtime":[]`, "")
   expect not text.contains("downtime")
-  tab = open_tab("/")
-  tab.store(:local, "worksheet", each(text, as_first_version(text)))
-  tab.reload()
+  tab = open_saved(each(text, as_first_version(text)))
   expect listed_times(tab) == ["Miner, 06:25–07:25", "Bolter, 06:45–07:15"]
 }
 
 test "a save from before there were moves opens with its jobs" {
   text = json.encode(crossing(bent_mine())).replace(`,"is_move":false`, "")
   expect text.contains(`"orders":[{"machine":1,"heading":4},{"machine":2,"heading":6}]`)
-  tab = open_tab("/")
-  tab.store(:local, "worksheet", each(text, as_first_version(text)))
-  tab.reload()
+  tab = open_saved(each(text, as_first_version(text)))
   expect listed(tab) == ["Cut W1 Miner, 06:25–07:25", "Secure E1 Bolter, 06:45–07:15"]
 }
 
 test "a file that isn't a valid plan changes nothing" {
   tab = open_with(sheet_of([]))
-  open_plan(tab, each("tons", json.encode(sheet_of([])).replace(`"speed":10`, `"speed":0`)).bytes)
+  upload(tab, each("tons", json.encode(sheet_of([])).replace(`"speed":10`, `"speed":0`)).bytes)
   expect tab.is_visible("That isn't a plan that was saved from this page.")
     and tab.is_disabled("Undo")
 }
@@ -111,7 +102,7 @@ test "a file with a name or a passage that a run sheet couldn't tell apart is re
   text = edited_example(from, to)
   for contents in [text, as_first_version(text)] {
     tab.reload()
-    open_plan(tab, contents.bytes)
+    upload(tab, contents.bytes)
     expect tab.is_visible("That plan can't be opened. {fault}")
     expect not tab.is_visible("Open this plan?") and tab.is_disabled("Undo")
   }
@@ -119,30 +110,28 @@ test "a file with a name or a passage that a run sheet couldn't tell apart is re
 
 test "a file from before the names were checked still opens" {
   tab = open_with(sheet_of([]))
-  open_plan(tab, as_first_version(edited_example("East 1", "East 9")).bytes)
+  upload(tab, as_first_version(edited_example("East 1", "East 9")).bytes)
   expect tab.is_visible("Open this plan?")
   tab.click("Replace")
   expect listed(tab)[1] == "Cut East 9 Miner 2, 06:22–08:02"
 }
 
 test "a browser that had already saved such a file keeps its plan, with the names told apart" {
-  tab = open_tab("/")
-  tab.store(:local, "worksheet", as_first_version(edited_example("East 1", "North 1")))
-  tab.reload()
+  tab = open_saved(as_first_version(edited_example("East 1", "North 1")))
   expect listed(tab)[..2]
     == ["Cut North 1 Miner 1, 06:20–07:30", "Cut North 1 (2) Miner 2, 06:22–08:02"]
 }
 
 test "a file's orders for a machine that it doesn't have are dropped" {
   tab = open_with(sheet_of([]))
-  open_plan(tab, json.encode(sheet_of([(MachineId(9), north), (miner, north)])).bytes)
+  upload(tab, json.encode(sheet_of([(MachineId(9), north), (miner, north)])).bytes)
   tab.click("Replace")
   expect listed(tab) == ["Cut North Miner, 06:15–07:15"] and tab.count(css(".alert")) == 0
 }
 
 test "a page that's behind another tab doesn't replace a plan that it never showed" {
   tab = open_with(sheet_of([]))
-  tab.store(:local, "worksheet", json.encode(sheet_of([(miner, north)])), is_heard: false)
+  save_in_unheard_tab(tab, sheet_of([(miner, north)]))
   tab.click("New")
   tab.click("An empty mine")
   tab.click("Replace")

@@ -2,18 +2,12 @@ import test_tabs { BrowserTab, css, open_tab, role }
 import ../rules/cycle { Stage }
 import ../rules/mine { Mine, PlaceId }
 import ../testing/building { with_width }
-import ../testing/gestures { enter }
+import ../testing/gestures { enter, set_width }
 import ../testing/opening { open_with }
 import ../testing/random_mine { random_sheet }
 import ../testing/reading { figures, listed, marked_with_no_way_in }
 
 with test_tabs
-
-fn set_width(tab: BrowserTab, passage: Str, width: Str) {
-  tab.click("Mine")
-  tab.press_in(role(:button, passage), "enter")
-  tab.type("Width", width)
-}
 
 test "headings behind closed passages are still counted, and the sheet says that they've no way in" {
   set_time_limit(120s)

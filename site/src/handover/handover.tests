@@ -1,4 +1,3 @@
-import json
 import test_tabs { BrowserTab, css }
 import ../rules/cycle { Face, JobLengths, Stage }
 import ../rules/downtime { Downtime }
@@ -9,8 +8,10 @@ import ../testing/bent_mine {
   bent_mine, bent_sheet, crossing, e1, east_road, interrupted_hour, w1, w1_road,
 }
 import ../testing/building { down, with_width }
+import ../testing/gestures { start_next_shift }
 import ../testing/opening { open_with }
 import ../testing/reading { figures, listed, listed_titles, tons }
+import ../testing/saves { save_in_unheard_tab }
 import ../testing/small_mine { bolter, main_road, miner, north, north_road, rig, sheet_of, south }
 
 with test_tabs
@@ -183,8 +184,7 @@ test "the next shift picks up the unfinished jobs, once the planner has agreed" 
   tab.click("Cancel")
   expect tab.is_visible("Shift 06:00–07:10")
 
-  tab.click("Start the next shift")
-  tab.click("Start the shift")
+  start_next_shift(tab)
   expect tab.is_visible("Shift 07:10–08:20")
   expect listed(tab) == ["Cut North Miner, 07:10–07:15", "Extend South Rig, 07:10–07:29"]
   expect tons(tab) == "25 t"
@@ -206,8 +206,7 @@ test "a cut that three shifts share adds up to its tons, and then has to be secu
     tab.click("Handover")
     expect tab.texts(css(".faces td"))[..5] == ["North", cut, due, ready, "Miner"]
     expect tons(tab) == cut
-    tab.click("Start the next shift")
-    tab.click("Start the shift")
+    start_next_shift(tab)
   }
 
   expect tab.is_visible("Send Bolter to North") and not tab.is_visible("Send Miner to North")
@@ -226,8 +225,7 @@ test "two tabs that both start the next shift start it once, and keep what was d
   (tab, other) = (open_handover(), test_tabs.open_tab("/"))
   other.click("Handover")
   tab.click("Start the next shift")
-  other.click("Start the next shift")
-  other.click("Start the shift")
+  start_next_shift(other)
   other.click("Cancel Cut North")
   tab.click("Start the shift")
   expect tab.is_visible("Shift 07:10–08:20") and listed_titles(other) == ["Extend South"]
@@ -236,7 +234,7 @@ test "two tabs that both start the next shift start it once, and keep what was d
 test "the next shift isn't started from a plan that another tab has changed, though unheard" {
   tab = open_handover()
   tab.click("Start the next shift")
-  tab.store(:local, "worksheet", json.encode(sheet_of([(bolter, south)])), is_heard: false)
+  save_in_unheard_tab(tab, sheet_of([(bolter, south)]))
   tab.click("Start the shift")
   expect tab.is_visible("Shift 06:00–14:00")
     and tab.texts(css(".run-sheet .job")) == ["06:08–06:48 Secure South"]
@@ -344,7 +342,6 @@ test "a cut that stops and shifts both split gets all its minutes and its tons" 
     tab.click("Handover")
     expect figures(tab)[..2].join(", ") == totals and tab.texts(css(".faces td"))[2] == due
     expect tab.texts(css(".downtime td:nth-child(2)")).join(" ") == stops
-    tab.click("Start the next shift")
-    tab.click("Start the shift")
+    start_next_shift(tab)
   }
 }

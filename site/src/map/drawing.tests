@@ -4,6 +4,7 @@ import ../rules/mine { Machine, Place, Spot }
 import ../rules/worksheet { Worksheet }
 import ../testing/bent_mine { bent_mine, corner }
 import ../testing/building { down, move, with_width }
+import ../testing/gestures { order_move }
 import ../testing/large_mine { large_mine }
 import ../testing/opening { open_with }
 import ../testing/small_mine { fork, main_road, rig, sheet_of, shop, small_mine }
@@ -21,11 +22,7 @@ test "three machines that moves bring to one junction can all be read" {
   set_time_limit(120s)
   tab = open_tab("/")
   tab.click("Clear the plan")
-  for machine in ["Miner 2", "Bolter 1"] {
-    tab.type("Machine to move", machine)
-    tab.type("Junction to move it to", "Belt tip")
-    tab.click("Order the move")
-  }
+  for machine in ["Miner 2", "Bolter 1"] { order_move(tab, machine, "Belt tip") }
 
   tab.type("Time in the shift", "60")
   expect_marks_apart(tab, 4)

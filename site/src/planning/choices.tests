@@ -1,4 +1,3 @@
-import json
 import test_tabs { css, wait }
 import ../rules/example
 import ../rules/worksheet { Worksheet }
@@ -6,6 +5,7 @@ import ../testing/bent_mine { interrupted_hour }
 import ../testing/large_mine { large_sheet }
 import ../testing/opening { open_with }
 import ../testing/reading { listed_titles, tons }
+import ../testing/saves { save_in_unheard_tab }
 import ../testing/small_mine { bolter, miner, north, rig, sheet_of, south }
 
 with test_tabs
@@ -69,7 +69,7 @@ test "planning the rest gives way if the plan is changed meanwhile" {
 test "planning the rest gives way to a change in another tab that hasn't been heard" {
   tab = open_with(sheet_of([(miner, north)]))
   tab.click("Plan the rest")
-  tab.store(:local, "worksheet", json.encode(sheet_of([(bolter, south)])), is_heard: false)
+  save_in_unheard_tab(tab, sheet_of([(bolter, south)]))
   wait(1s)
   expect tab.is_visible("Planning stopped, because the plan was changed.")
   expect listed_titles(tab) == ["Secure South"]

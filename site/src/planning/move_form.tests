@@ -1,30 +1,14 @@
-import json
 import test_tabs { BrowserTab, css, open_tab, role, wait }
 import ../rules/example
 import ../testing/bent_mine { bent_sheet, w1 }
 import ../testing/building { followed_by, move }
-import ../testing/gestures { enter }
+import ../testing/gestures { add_stop, order_move, reorder_up, set_width, start_next_shift, upload }
 import ../testing/opening { open_with }
 import ../testing/reading { listed, run_sheet, tons }
+import ../testing/saves { save_in_other_tab, save_in_unheard_tab }
 import ../testing/small_mine { fork, miner, north, rig, sheet_of }
 
 with test_tabs
-
-fn order_move(tab: BrowserTab, machine: Str, junction: Str) {
-  tab.type("Machine to move", machine)
-  tab.type("Junction to move it to", junction)
-  tab.click("Order the move")
-}
-
-fn add_stop(tab: BrowserTab, subject: Str, start: Str, minutes: Str, reason: Str) {
-  tab.click("Mine")
-  tab.click("Add a stop")
-  tab.type("What stop 1 is for", subject)
-  enter(tab, "Start of stop 1", start)
-  enter(tab, "Minutes of stop 1", minutes)
-  enter(tab, "Reason for stop 1", reason)
-  tab.click("Plan")
-}
 
 fn open_cleared() -> BrowserTab {
   tab = open_tab("/")
@@ -51,14 +35,12 @@ test "a move goes after the example's jobs, is saved, and leaves its machine for
   expect listed(tab) == jobs + ["Move to Workshop Miner 1, 07:30–08:00"]
   tab.click("Save to a file")
   other = open_tab("/", browser: "office")
-  other.add_file("plan.json", "application/json", tab.downloads()[0].body)
-  other.type(css("input[type=file]"), "plan.json")
+  upload(other, tab.downloads()[0].body)
   other.click("Replace")
   expect listed(other) == listed(tab)
 
   tab.click("Handover")
-  tab.click("Start the next shift")
-  tab.click("Start the shift")
+  start_next_shift(tab)
   expect listed(tab).is_empty()
   order_move(tab, "Miner 1", "Belt tip")
   expect run_sheet(tab, 1)[0] == "14:00–14:10 Drive from Workshop to Belt tip"
@@ -101,10 +83,7 @@ test "of two moves through one narrow passage, the one that's higher up goes fir
     == ["Move to South bay Miner 1, 06:00–06:30", "Move to Workshop Bolter 1, 06:13–06:27"]
   expect run_sheet(tab, 3)[0] == "06:00–06:13 Wait at South split for Miner 1"
 
-  tab.press_in("Move Move to Workshop, Bolter 1", "space")
-  tab.press("up")
-  tab.press("space")
-  wait(1s)
+  reorder_up(tab, "Move to Workshop, Bolter 1")
   expect listed(tab)
     == ["Move to Workshop Bolter 1, 06:00–06:14", "Move to South bay Miner 1, 06:08–06:38"]
 }
@@ -124,9 +103,7 @@ test "a move is flagged while its way is closed, and goes with its machine" {
   set_time_limit(5m)
   tab = open_cleared()
   order_move(tab, "Miner 1", "Workshop")
-  tab.click("Mine")
-  tab.press_in(role(:button, "Workshop – Belt tip"), "enter")
-  tab.type(css("aside select"), "Closed")
+  set_width(tab, "Workshop – Belt tip", "closed")
   tab.click("Plan")
   expect listed(tab) == ["Move to Workshop Not planned: Miner 1 has no open route to Workshop."]
   expect run_sheet(tab, 1) == ["Ends the shift at Belt tip."]
@@ -179,7 +156,7 @@ test "the form orders what it shows, even after the machine that was picked has 
   tab.type("Junction to move it to", "Fork")
   var newer = sheet_of([])
   newer.mine.remove_machine(rig)
-  tab.store(:local, "worksheet", json.encode(newer))
+  save_in_other_tab(tab, newer)
   expect tab.value("Machine to move") == "{Int(miner)}"
   tab.click("Order the move")
   expect listed(tab) == ["Move to Fork Miner, 06:00–06:10"]
@@ -187,7 +164,7 @@ test "the form orders what it shows, even after the machine that was picked has 
 
 test "a move from a tab that hasn't yet heard of a change is turned down" {
   tab = open_with(sheet_of([]))
-  tab.store(:local, "worksheet", json.encode(sheet_of([(miner, north)])), is_heard: false)
+  save_in_unheard_tab(tab, sheet_of([(miner, north)]))
   order_move(tab, "Rig", "Fork")
   expect tab.is_visible("That wasn't done, because the plan was changed in another tab.")
   expect listed(tab) == ["Cut North Miner, 06:15–07:15"]

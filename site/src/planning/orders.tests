@@ -1,31 +1,25 @@
-import json
 import test_tabs { BrowserTab, css, wait }
 import ../testing/building { followed_by, move, with_width }
+import ../testing/gestures { reorder_up }
 import ../testing/opening { open_with }
 import ../testing/reading { listed, listed_times, listed_titles, tons }
+import ../testing/saves { save_in_unheard_tab }
 import ../testing/small_mine {
   bolter, fork, main_road, miner, north, north_road, rig, sheet_of, shop, south,
 }
 
 with test_tabs
 
-fn move_up(tab: BrowserTab, job: Str) {
-  tab.press_in("Move {job}", "space")
-  tab.press("up")
-  tab.press("space")
-  wait(1s)
-}
-
 test "moving a job up gives it the narrow passage first" {
   tab = open_with(sheet_of([(miner, north), (bolter, south)]))
   expect listed(tab) == ["Cut North Miner, 06:15–07:15", "Secure South Bolter, 06:18–06:58"]
-  move_up(tab, "Secure South")
+  reorder_up(tab, "Secure South")
   expect listed(tab) == ["Secure South Bolter, 06:08–06:48", "Cut North Miner, 06:19–07:19"]
 }
 
 test "a job can't be moved ahead of its turn in the cycle" {
   tab = open_with(sheet_of([(bolter, south), (rig, south), (miner, south)]))
-  move_up(tab, "Cut South")
+  reorder_up(tab, "Cut South")
   expect tab.is_visible(
     "That order wouldn't work. South needs its conveyor and air extended first."
   )
@@ -62,8 +56,8 @@ test "a planned journey can be watched again" {
 test "a tab that hasn't heard of a change doesn't cancel or move another job by mistake" {
   tab = open_with(sheet_of([(miner, north), (bolter, south)]))
   newer = sheet_of([(bolter, south), (miner, north)])
-  tab.store(:local, "worksheet", json.encode(newer), is_heard: false)
-  if each(true, false) { tab.click("Cancel Cut North") } else { move_up(tab, "Secure South") }
+  save_in_unheard_tab(tab, newer)
+  if each(true, false) { tab.click("Cancel Cut North") } else { reorder_up(tab, "Secure South") }
   expect listed_titles(tab) == ["Secure South", "Cut North"]
 }
 
@@ -89,11 +83,11 @@ test "a move is listed from when it sets off, and can be watched, canceled and b
 
 test "a move that's moved up keeps the focus, and isn't put where it couldn't be made" {
   tab = open_with(followed_by(sheet_of([]), [move(miner, fork), move(rig, fork), move(rig, shop)]))
-  move_up(tab, "Move to Fork, Rig")
+  reorder_up(tab, "Move to Fork, Rig")
   expected: List<Text> = ["Rig, 06:00–06:02", "Miner, 06:02–06:12", "Rig, 06:12–06:14"]
   expect listed_times(tab) == expected and tab.is_focused("Move Move to Fork, Rig")
-  move_up(tab, "Move to Shop, Rig")
-  move_up(tab, "Move to Shop, Rig")
+  reorder_up(tab, "Move to Shop, Rig")
+  reorder_up(tab, "Move to Shop, Rig")
   expect tab.is_visible("That order wouldn't work. Rig would already be at Shop.")
   expect listed_titles(tab) == ["Move to Fork", "Move to Shop", "Move to Fork"]
 }

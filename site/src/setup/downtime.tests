@@ -2,7 +2,7 @@ import test_tabs { BrowserTab, css, open_tab, role }
 import ../rules/example
 import ../testing/bent_mine { bent_sheet, east_road, w1 }
 import ../testing/building { down }
-import ../testing/gestures { enter }
+import ../testing/gestures { enter, pick }
 import ../testing/opening { open_setup }
 import ../testing/reading { listed_times, on_plan, tons }
 import ../testing/small_mine { miner }
@@ -108,7 +108,7 @@ test "a removed machine or passage takes its own, and a stop for all covers a ne
   tab = open_setup(bent_sheet([], downtime))
   tab.click("Remove Miner")
   expect tab.texts(css(".kind")) == ["Close", "Stop"]
-  tab.press_in(role(:button, "Corner – East"), "enter")
+  pick(tab, "Corner – East")
   tab.click("Remove this passage")
   expect tab.texts(css(".kind")) == ["Stop"] and tab.value("Minutes of stop 1") == "7"
 

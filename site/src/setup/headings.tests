@@ -1,8 +1,9 @@
 import test_tabs { BrowserTab, css, open_tab }
 import ../rules/cycle { MinutesDone }
-import ../testing/gestures { choose, enter }
+import ../testing/gestures { choose, enter, start_next_shift }
 import ../testing/opening { open_setup }
 import ../testing/reading { listed, on_plan, tons }
+import ../testing/saves { stored }
 import ../testing/small_mine { north, sheet_of }
 
 with test_tabs
@@ -42,7 +43,7 @@ test "a change of the first job that skips work or wipes minutes is saved only a
   (from, done) = (Stage.all[each(0..3)], each(MinutesDone(0), MinutesDone(5)))
   to = each(from.next(), from.next().next())
   tab = open_north(from, done)
-  saved = tab.stored(:local, "worksheet")
+  saved = stored(tab)
 
   choose(tab, "First job at North", from.doing)
   choose(tab, "First job at North", to.doing)
@@ -53,7 +54,7 @@ test "a change of the first job that skips work or wipes minutes is saved only a
     for by_key in [true, false] {
       expect tab.is_visible(question) and tab.has_text(css("dialog"), loss) == (done > 0)
       if by_key { tab.press("escape") } else { tab.click("Cancel") }
-      expect tab.stored(:local, "worksheet") == saved and tab.is_disabled("Undo")
+      expect stored(tab) == saved and tab.is_disabled("Undo")
       expect tab.texts("First job at North") == [from.doing]
       choose(tab, "First job at North", to.doing)
     }
@@ -61,7 +62,7 @@ test "a change of the first job that skips work or wipes minutes is saved only a
     tab.click(if jobs is none { "Change the job" } else { "Take as done" })
   }
 
-  expect tab.count(css("dialog")) == 0 and tab.stored(:local, "worksheet") != saved
+  expect tab.count(css("dialog")) == 0 and stored(tab) != saved
   expect tab.texts("First job at North") == [to.doing]
   expect tab.value("Minutes already done at North") == "0"
 }
@@ -136,18 +137,18 @@ test "of a heading's numbers, only more minutes of securing or extending ask, an
     ("Minutes to {due.next().name} North", "10", false),
     ("Tons from a cut of North", "900", false),
   ] {
-    (saved, shown) = (tab.stored(:local, "worksheet"), tab.value(field))
+    (saved, shown) = (stored(tab), tab.value(field))
     enter(tab, field, typed)
     if is_more_done and due != :cut {
       expect tab.is_visible("Take {typed} minutes of {due.doing.lower_ascii()} as done at North?")
       tab.press("escape")
-      expect tab.stored(:local, "worksheet") == saved and tab.value(field) == shown
+      expect stored(tab) == saved and tab.value(field) == shown
       enter(tab, field, typed)
       tab.click("Take as done")
     }
 
     expect tab.count(css("dialog")) == 0
-    expect tab.stored(:local, "worksheet") != saved and tab.value(field) == typed
+    expect stored(tab) != saved and tab.value(field) == typed
   }
 }
 
@@ -164,11 +165,11 @@ test "the question about minutes stays open if the field is left for another scr
 
 // Goes to the foot of the list with the arrow keys, past Securing, and then chooses Extending.
 fn go_down_to_extending(tab: BrowserTab) {
-  saved = tab.stored(:local, "worksheet")
+  saved = stored(tab)
   tab.focus("First job at North 1")
   for key in ["down", "down", "down", "enter"] {
     tab.press(key)
-    expect tab.stored(:local, "worksheet") == saved
+    expect stored(tab) == saved
   }
 
   expect tab.is_visible("Take cutting and securing as done at North 1?")
@@ -197,9 +198,9 @@ test "a part-done cut loses its minutes only after a yes, even for securing" {
   set_time_limit(120s)
   (tab, field) = (open_example(), "Minutes already done at North 1")
   enter(tab, "Minutes long", "60")
-  for button in ["Handover", "Start the next shift", "Start the shift", "Mine"] {
-    tab.click(button)
-  }
+  tab.click("Handover")
+  start_next_shift(tab)
+  tab.click("Mine")
 
   go_down_to_extending(tab)
   tab.click("Cancel")
@@ -219,11 +220,11 @@ test "no key that only moves through the first jobs saves one, however the list 
   set_time_limit(5m)
   (due, way_out) = (Stage.all[each(0..3)], each("escape", "tab"))
   tab = open_north(due, 0)
-  saved = tab.stored(:local, "worksheet")
+  saved = stored(tab)
   for key in ["down", "up", "home", "end", "c", "s", "e"] {
     tab.focus("First job at North")
     for pressed in [key, key, way_out] { tab.press(pressed) }
-    expect tab.stored(:local, "worksheet") == saved and tab.count(css("dialog")) == 0
+    expect stored(tab) == saved and tab.count(css("dialog")) == 0
     expect tab.texts("First job at North") == [due.doing]
   }
 }

@@ -1,16 +1,14 @@
-import json
 import test_tabs { BrowserTab, css, role }
 import ../rules/example
 import ../testing/bent_mine { bent_mine, crossing }
 import ../testing/building { with_width }
-import ../testing/gestures { enter }
+import ../testing/gestures { enter, pick, start_next_shift }
 import ../testing/opening { open_setup }
 import ../testing/reading { listed }
+import ../testing/saves { save_in_unheard_tab }
 import ../testing/small_mine { bolter, main_road, miner, north, sheet_of, south }
 
 with test_tabs
-
-fn pick(tab: BrowserTab, name: Str) { tab.press_in(role(:button, name), "enter") }
 
 test "changing a passage changes the times of the plan" {
   tab = open_setup(sheet_of([(miner, north), (bolter, south)]))
@@ -54,8 +52,9 @@ test "a name that's blank or taken is turned down" {
 test "a name that another tab has just used is turned down, though this one hasn't heard" {
   tab = open_setup(sheet_of([]))
   pick(tab, "Fork")
-  newer = json.encode(sheet_of([])).replace("South", "Crosscut")
-  tab.store(:local, "worksheet", newer, is_heard: false)
+  var newer = sheet_of([])
+  newer.mine.set_place(south, Place { ..newer.mine.places[south], name: "Crosscut" })
+  save_in_unheard_tab(tab, newer)
   enter(tab, "Name", "Crosscut")
   expect tab.is_visible("That wasn't done, because the plan was changed in another tab.")
     and tab.value("Name") == "Fork"
@@ -69,7 +68,7 @@ test "a passage that another tab has narrowed isn't widened again by a change to
   wide.mine = with_width(wide.mine, main_road, :double)
   tab = open_setup(wide)
   pick(tab, "Shop – Fork")
-  tab.store(:local, "worksheet", json.encode(sheet_of([])), is_heard: false)
+  save_in_unheard_tab(tab, sheet_of([]))
   enter(tab, "Length in meters", "200")
   expect tab.value("Width") == "single"
 }
@@ -98,8 +97,7 @@ test "machines pass at a bend that's marked as a bay, which lasts a reload and a
   tab.reload()
   expect listed(tab) == ["Cut W1 Miner, 06:25–07:25", "Secure E1 Bolter, 06:25–06:55"]
   tab.click("Handover")
-  tab.click("Start the next shift")
-  tab.click("Start the shift")
+  start_next_shift(tab)
   expect tab.is_visible("Shift 14:00–22:00") and tab.texts(css(".room")) == ["passing bay"]
 
   tab.click("Mine")

@@ -1,4 +1,5 @@
 import test_tabs { BrowserTab, css, role }
+import ../testing/gestures { pick }
 import ../testing/opening { open_setup }
 import ../testing/small_mine { sheet_of }
 
@@ -35,7 +36,7 @@ test "Escape abandons a drag" {
 
 test "the keys pick a place and move it" {
   tab = open_setup(sheet_of([]))
-  tab.press_in(role(:button, "Fork"), "enter")
+  pick(tab, "Fork")
   tab.press("up")
   expect tab.value("Name") == "Fork" and fork_is_at(tab, "500 280")
 }

@@ -1,8 +1,9 @@
 import test_tabs { css, role }
 import ../rules/example
-import ../testing/gestures { choose, enter }
+import ../testing/gestures { choose, enter, pick }
 import ../testing/opening { open_setup }
 import ../testing/reading { listed, tons }
+import ../testing/saves { stored }
 import ../testing/small_mine { bolter, miner, north, rig, sheet_of, south }
 
 with test_tabs
@@ -76,7 +77,7 @@ test "the shift can be moved and shortened" {
 
 test "a mine is built up from nothing at all" {
   tab = open_setup(example.blank())
-  tab.press_in(role(:button, "Workshop"), "enter")
+  pick(tab, "Workshop")
   tab.click("Remove Workshop")
   tab.click("Add a miner")
   expect tab.is_visible("That needs a junction, and the mine has none.")
@@ -119,7 +120,7 @@ test "every number field says what it accepts, and accepts just that" {
   sheet.mine.remove_place(south)
   for machine in [bolter, rig] { sheet.mine.remove_machine(machine) }
   tab = open_setup(sheet)
-  tab.press_in(role(:button, "Shop – Fork"), "enter")
+  pick(tab, "Shop – Fork")
   expect tab.count(css("input[inputmode], input[type=number]")) == number_fields.size
 
   (field, least, most) = number_fields[each(0..number_fields.size)]
@@ -135,9 +136,9 @@ test "every number field says what it accepts, and accepts just that" {
   }
 
   for number in [most, least] {
-    saved = tab.stored(:local, "worksheet")
+    saved = stored(tab)
     enter(tab, field, number.with_commas())
-    expect tab.stored(:local, "worksheet") != saved and not tab.is_visible(message)
+    expect stored(tab) != saved and not tab.is_visible(message)
   }
 
   tab.click("Undo")

@@ -1,10 +1,11 @@
 import json
 import test_tabs { BrowserTab, becomes_true, css, role, wait }
 import ../rules/worksheet { Worksheet }
-import ../testing/gestures { choose, enter }
+import ../testing/gestures { choose, enter, pick, start_next_shift }
 import ../testing/large_mine { large_sheet }
 import ../testing/opening { open_with }
 import ../testing/reading { listed, listed_titles }
+import ../testing/saves { clear_unheard, save_in_other_tab, save_in_unheard_tab, stored }
 import ../testing/small_mine { bolter, miner, north, sheet_of, south }
 
 with test_tabs
@@ -100,17 +101,17 @@ test "a change is saved only from a page that shows the newest save, or else the
   shown = sheet_of([(miner, north), (bolter, south)], minutes: 120)
   tab = open_with(shown)
   tab.click(change.screen)
-  if change.picked is some(part) { tab.press_in(role(:button, part), "enter") }
+  if change.picked is some(part) { pick(tab, part) }
 
-  newer = json.encode(Worksheet { ..shown, card_order: [south] })
-  tab.store(:local, "worksheet", newer, is_heard: false)
+  newer = Worksheet { ..shown, card_order: [south] }
+  save_in_unheard_tab(tab, newer)
   make(tab, change.gesture)
-  expect tab.stored(:local, "worksheet") == newer
+  expect stored(tab) == json.encode(newer)
   expect tab.has_text(css("body"), "because the plan was changed")
 
   // The page has caught up now, so the same thing works the second time.
   make(tab, change.gesture)
-  expect tab.stored(:local, "worksheet") != newer
+  expect stored(tab) != json.encode(newer)
 }
 
 test "a save that fails isn't taken for another tab's change" {
@@ -129,18 +130,17 @@ test "planning that ends while the next shift is being asked about isn't blamed 
   set_time_limit(5m)
   tab = open_with(large_sheet(120))
   wait(1s)
-  before = tab.stored(:local, "worksheet")
+  before = stored(tab)
   for button in ["Plan the rest", "Handover", "Start the next shift"] { tab.click(button) }
-  expect tab.stored(:local, "worksheet") == before
-  expect becomes_true(60s, () => tab.stored(:local, "worksheet") != before)
+  expect stored(tab) == before
+  expect becomes_true(60s, () => stored(tab) != before)
 
-  planned = tab.stored(:local, "worksheet")
+  planned = stored(tab)
   tab.click("Start the shift")
-  expect tab.stored(:local, "worksheet") == planned and tab.is_visible("Shift 06:00–08:00")
+  expect stored(tab) == planned and tab.is_visible("Shift 06:00–08:00")
   expect tab.is_visible(question_message) and not tab.has_text(css("body"), "another tab")
 
-  tab.click("Start the next shift")
-  tab.click("Start the shift")
+  start_next_shift(tab)
   expect tab.is_visible("Shift 08:00–10:00")
 }
 
@@ -159,7 +159,7 @@ test "whatever overtakes a question, the yes is refused, and a tab is blamed onl
   tab = open_with(sheet_of([]))
 
   // This was heard before the question, so it's not to blame.
-  tab.store(:local, "worksheet", json.encode(shown))
+  save_in_other_tab(tab, shown)
   wait(1s)
   if cause == :planning { tab.click("Plan the rest") }
   tab.click(if asked == "shift" { "Handover" } else { "Mine" })
@@ -169,18 +169,18 @@ test "whatever overtakes a question, the yes is refused, and a tab is blamed onl
     else => enter(tab, "Minutes already done at South", "5")
   }
 
-  newer = json.encode(Worksheet { ..shown, card_order: [south] })
-  expect tab.stored(:local, "worksheet") == json.encode(shown)
+  newer = Worksheet { ..shown, card_order: [south] }
+  expect stored(tab) == json.encode(shown)
   match cause {
     :planning => wait(1s)
-    :other_tab => tab.store(:local, "worksheet", newer)
-    :unheard_tab => tab.store(:local, "worksheet", newer, is_heard: false)
-    :clearing => tab.store(:local, "worksheet", none, is_heard: false)
+    :other_tab => save_in_other_tab(tab, newer)
+    :unheard_tab => save_in_unheard_tab(tab, newer)
+    :clearing => clear_unheard(tab)
   }
 
-  overtaken = tab.stored(:local, "worksheet")
+  overtaken = stored(tab)
   tab.click(if asked == "shift" { "Start the shift" } else { "Take as done" })
-  expect tab.stored(:local, "worksheet") == overtaken and tab.is_visible(message_for(cause))
+  expect stored(tab) == overtaken and tab.is_visible(message_for(cause))
   expect tab.has_text(css("body"), "another tab") == (cause is :other_tab | :unheard_tab)
 }
 
@@ -188,7 +188,7 @@ test "a tab that made the last change it knows of still names the other that it 
   tab = open_with(sheet_of([]))
   tab.click("Send Miner to North")
   if each(false, true) { tab.click("Undo") }
-  tab.store(:local, "worksheet", json.encode(sheet_of([], minutes: 300)), is_heard: false)
+  save_in_unheard_tab(tab, sheet_of([], minutes: 300))
   tab.click("Send Bolter to South")
   expect tab.is_visible(other_tab_message) and listed(tab).is_empty()
 }
