@@ -5,7 +5,7 @@ import ./testing/bent_mine { bent_mine, corner, crossing, east_road, interrupted
 import ./testing/building { down }
 import ./testing/gestures { upload }
 import ./testing/opening { open_saved, open_with }
-import ./testing/reading { listed, listed_times, listed_titles, tons }
+import ./testing/reading { listed, listed_titles, tons }
 import ./testing/saves { save_in_unheard_tab, stored }
 import ./testing/small_mine { miner, north, sheet_of }
 
@@ -34,14 +34,6 @@ test "a passing bay is saved in a file" {
   expect listed(other)[1] == "Secure E1 Bolter, 06:25–06:55"
 }
 
-test "a save from before there were passing bays opens with none" {
-  text = json.encode(crossing(bent_mine())).replace(`,"is_bay":false`, "")
-  expect not text.contains("is_bay")
-  tab = open_saved(each(text, as_first_version(text)))
-  expect tab.texts(css(".room")) == ["bend"]
-  expect listed(tab)[1] == "Secure E1 Bolter, 06:45–07:15"
-}
-
 test "stops and closures are saved in a file, which loses only those for things that it lacks" {
   var sheet = interrupted_hour()
   sheet.downtime.push(down(:passage(east_road), 300, 60))
@@ -56,17 +48,17 @@ test "stops and closures are saved in a file, which loses only those for things 
   expect stored(other) == kept
 }
 
-test "a save from before there were stops opens with none" {
-  text = json.encode(crossing(bent_mine())).replace(`,"downtime":[]`, "")
-  expect not text.contains("downtime")
-  tab = open_saved(each(text, as_first_version(text)))
-  expect listed_times(tab) == ["Miner, 06:25–07:25", "Bolter, 06:45–07:15"]
-}
+test "a save from before there were bays, stops or moves opens with its jobs, and none of those" {
+  (field, when_unused) = each(("is_bay", "false"), ("downtime", "[]"), ("is_move", "false"))
+  today = json.encode(crossing(bent_mine()))
+  expect today.contains(
+    `"orders":[{"machine":1,"heading":4,"is_move":false},{"machine":2,"heading":6,"is_move":false}]`
+  )
+  text = today.replace(",\"{field}\":{when_unused}", "")
+  expect text != today and not text.contains(field)
 
-test "a save from before there were moves opens with its jobs" {
-  text = json.encode(crossing(bent_mine())).replace(`,"is_move":false`, "")
-  expect text.contains(`"orders":[{"machine":1,"heading":4},{"machine":2,"heading":6}]`)
   tab = open_saved(each(text, as_first_version(text)))
+  expect tab.texts(css(".room")) == ["bend"]
   expect listed(tab) == ["Cut W1 Miner, 06:25–07:25", "Secure E1 Bolter, 06:45–07:15"]
 }
 

@@ -10,87 +10,73 @@ import ../testing/small_mine { bolter, miner, north, sheet_of, south }
 
 with test_tabs
 
-// Something that's done on the page, once a part of the layout has been picked if it needs one.
-type Gesture =
-  | press(Text)
-  | confirm(Text, Text)
-  | fill(Text, Text)
-  | fill_and_confirm(Text, Text, Text)
-  | choose(Text, Text)
-  | choose_and_confirm(Text, Text, Text)
-  | keys(Text, Text)
+type Gesture = press(Text) | fill(Text, Text) | choose(Text, Text) | keys(Text, Text)
 
-data Change { screen: Text, picked: Text? = none, gesture: Gesture }
+// A gesture, with any part of the layout that's `picked` first, and the `answer` to any question.
+data Change { screen: Text, gesture: Gesture, picked: Text? = none, answer: Text? = none }
 
-fn on_plan(gesture: Gesture) -> Change { Change { screen: "Plan", gesture } }
+fn in_plan(gesture: Gesture) -> Change { Change { screen: "Plan", gesture } }
 
-fn on_mine(gesture: Gesture, picked: Text? = none) -> Change {
-  Change { screen: "Mine", picked, gesture }
+fn in_mine(gesture: Gesture, picked: Text? = none, answer: Text? = none) -> Change {
+  Change { screen: "Mine", gesture, picked, answer }
 }
 
 fn every_change() -> List<Change> {
   [
-    on_plan(:press("Send Bolter to North")),
-    on_plan(:press("Extend South with Rig")),
-    on_plan(:press("Plan the rest")),
-    on_plan(:press("Cancel Secure South")),
-    on_plan(:press("Clear the plan")),
-    on_plan(:keys("Move Secure South", "space up space")),
-    on_plan(:keys("Move North", "space right space")),
-    on_mine(:fill("Starts at", "07:00")),
-    on_mine(:fill("Minutes long", "300")),
-    on_mine(:fill("Name of North", "East")),
-    on_mine(:fill("Minutes to cut North", "90")),
-    on_mine(:fill("Tons from a cut of North", "900")),
-    on_mine(:choose("First job at North", "Securing")),
-    on_mine(:choose_and_confirm("First job at North", "Extending", "Take as done")),
-    on_mine(:fill("Minutes already done at North", "5")),
-    on_mine(:fill_and_confirm("Minutes already done at South", "5", "Take as done")),
-    on_mine(:fill("Name of Rig", "Bertha")),
-    on_mine(:fill("Where Rig starts", "Fork")),
-    on_mine(:fill("Speed of Rig", "5")),
-    on_mine(:fill("Minutes that Rig is out", "5")),
-    on_mine(:press("Remove Rig")),
-    on_mine(:press("Add a miner")),
-    on_mine(:keys(role(:button, "Fork"), "up")),
-    on_mine(:fill("Name", "Crosscut"), picked: "Fork"),
-    on_mine(:press("Passing bay"), picked: "Fork"),
-    on_mine(:press("Add a heading from here"), picked: "Fork"),
-    on_mine(:press("Add a junction from here"), picked: "Fork"),
-    on_mine(:press("Remove Fork"), picked: "Fork"),
-    on_mine(:fill("Length in meters", "200"), picked: "Shop – Fork"),
-    on_mine(:fill("Width", "double"), picked: "Shop – Fork"),
-    on_mine(:press("Remove this passage"), picked: "Shop – Fork"),
-    Change { screen: "Handover", gesture: :confirm("Start the next shift", "Start the shift") },
+    in_plan(:press("Send Bolter to North")),
+    in_plan(:press("Extend South with Rig")),
+    in_plan(:press("Plan the rest")),
+    in_plan(:press("Cancel Secure South")),
+    in_plan(:press("Clear the plan")),
+    in_plan(:keys("Move Secure South", "space up space")),
+    in_plan(:keys("Move North", "space right space")),
+    in_mine(:fill("Starts at", "07:00")),
+    in_mine(:fill("Minutes long", "300")),
+    in_mine(:fill("Name of North", "East")),
+    in_mine(:fill("Minutes to cut North", "90")),
+    in_mine(:fill("Tons from a cut of North", "900")),
+    in_mine(:choose("First job at North", "Securing")),
+    in_mine(:choose("First job at North", "Extending"), answer: "Take as done"),
+    in_mine(:fill("Minutes already done at North", "5")),
+    in_mine(:fill("Minutes already done at South", "5"), answer: "Take as done"),
+    in_mine(:fill("Name of Rig", "Bertha")),
+    in_mine(:fill("Where Rig starts", "Fork")),
+    in_mine(:fill("Speed of Rig", "5")),
+    in_mine(:fill("Minutes that Rig is out", "5")),
+    in_mine(:press("Remove Rig")),
+    in_mine(:press("Add a miner")),
+    in_mine(:keys(role(:button, "Fork"), "up")),
+    in_mine(:fill("Name", "Crosscut"), picked: "Fork"),
+    in_mine(:press("Passing bay"), picked: "Fork"),
+    in_mine(:press("Add a heading from here"), picked: "Fork"),
+    in_mine(:press("Add a junction from here"), picked: "Fork"),
+    in_mine(:press("Remove Fork"), picked: "Fork"),
+    in_mine(:fill("Length in meters", "200"), picked: "Shop – Fork"),
+    in_mine(:fill("Width", "double"), picked: "Shop – Fork"),
+    in_mine(:press("Remove this passage"), picked: "Shop – Fork"),
+    Change {
+      screen: "Handover",
+      gesture: :press("Start the next shift"),
+      answer: "Start the shift",
+    },
   ]
 }
 
-fn make(tab: BrowserTab, gesture: Gesture) {
-  match gesture {
+fn make(tab: BrowserTab, change: Change) {
+  match change.gesture {
     :press(button) => tab.click(button)
-    :confirm(button, answer) => {
-      tab.click(button)
-      tab.click(answer)
-    }
     :fill(field, text) => {
       tab.type(field, text)
       tab.focus("Save to a file")
     }
-    :fill_and_confirm(field, text, answer) => {
-      enter(tab, field, text)
-      tab.click(answer)
-    }
     :choose(field, option) => choose(tab, field, option)
-    :choose_and_confirm(field, option, answer) => {
-      choose(tab, field, option)
-      tab.click(answer)
-    }
     :keys(target, keys) => {
       tab.focus(target)
       for key in keys.words() { tab.press(key) }
     }
   }
 
+  if change.answer is some(button) { tab.click(button) }
   wait(1s)
 }
 
@@ -105,12 +91,12 @@ test "a change is saved only from a page that shows the newest save, or else the
 
   newer = Worksheet { ..shown, card_order: [south] }
   save_in_unheard_tab(tab, newer)
-  make(tab, change.gesture)
+  make(tab, change)
   expect stored(tab) == json.encode(newer)
   expect tab.has_text(css("body"), "because the plan was changed")
 
   // The page has caught up now, so the same thing works the second time.
-  make(tab, change.gesture)
+  make(tab, change)
   expect stored(tab) != json.encode(newer)
 }
 
