@@ -3,7 +3,7 @@ import ./rules/example
 import ./rules/mine { MachineId, Place }
 import ./testing/bent_mine { bent_mine, corner, crossing, east_road, interrupted_hour }
 import ./testing/building { down }
-import ./testing/gestures { upload }
+import ./testing/gestures { order_move, upload }
 import ./testing/opening { open_saved, open_with }
 import ./testing/reading { listed, listed_titles, tons }
 import ./testing/saves { save_in_unheard_tab, stored }
@@ -46,6 +46,23 @@ test "stops and closures are saved in a file, which loses only those for things 
   other.click("Replace")
   expect listed(other) == ["Cut W1 Miner, 06:30–08:00"]
   expect stored(other) == kept
+}
+
+test "a file gives a move's junction as its heading, with a flag, and is read back that way" {
+  set_time_limit(120s)
+  tab = open_tab("/")
+  jobs = listed(tab)
+  order_move(tab, "Miner 1", "Workshop")
+  tab.click("Save to a file")
+  saved = tab.downloads()[0].body
+  expect saved.contains(
+    `{"machine":3,"heading":9,"is_move":false},{"machine":0,"heading":0,"is_move":true}]`
+  )
+
+  other = open_tab("/", browser: "office")
+  upload(other, saved)
+  other.click("Replace")
+  expect jobs.size == 4 and listed(other) == jobs + ["Move to Workshop Miner 1, 07:30–08:00"]
 }
 
 test "a save from before there were bays, stops or moves opens with its jobs, and none of those" {

@@ -2,10 +2,10 @@ import test_tabs { BrowserTab, css, open_tab, role }
 import ../rules/cycle { Stage }
 import ../rules/mine { Mine, PlaceId }
 import ../testing/building { with_width }
-import ../testing/gestures { enter, set_width }
+import ../testing/gestures { enter, pick, set_width }
 import ../testing/opening { open_with }
 import ../testing/random_mine { random_sheet }
-import ../testing/reading { figures, listed, marked_with_no_way_in }
+import ../testing/reading { figures, listed, marked_with_no_way_in, on_plan }
 
 with test_tabs
 
@@ -61,6 +61,38 @@ test "a heading has a way in while its machine is there, and needs none if there
   tab.click("Remove Bolter 1")
   tab.click("Handover")
   expect marked_with_no_way_in(tab).is_empty() and figures(tab)[2] == "3"
+}
+
+test "a closed passage is listed ahead of the stops, and marks only the heading behind it" {
+  set_time_limit(120s)
+  tab = open_tab("/")
+  tab.click("Mine")
+  tab.click("Add a stop")
+  set_width(tab, "South bay – East 2", "closed")
+  expect on_plan(tab, listed)[3] == "Extend East 2 Not planned: Rig 1 has no open route to East 2."
+  tab.click("Handover")
+  expect figures(tab)[3] == "2 1 with no way in" and marked_with_no_way_in(tab) == ["East 2"]
+  expect tab.texts(css(".downtime td")) == [
+    "South bay – East 2 closed", "All shift", "Its width is set to closed", "Still closed",
+    "All machines stopped", "10:00–10:30", "–", "–",
+  ]
+}
+
+test "a machine at a bend blocks an order, but leaves no heading without a way in" {
+  set_time_limit(120s)
+  tab = open_tab("/")
+  tab.click("Clear the plan")
+  tab.click("Mine")
+  tab.click("Remove Miner 2")
+  pick(tab, "North 1")
+  tab.click("Remove North 1")
+  tab.type("Where Rig 1 starts", "North split")
+  set_width(tab, "Belt tip – South split", "closed")
+  tab.click("Plan")
+  tab.click("Send Miner 1 to East 1")
+  expect tab.is_visible("Rig 1 starts at a bend, and blocks the way until it has driven out.")
+  tab.click("Handover")
+  expect figures(tab)[1] == "2 headings 1,060 t" and marked_with_no_way_in(tab).is_empty()
 }
 
 // A plain model, which spreads out from the heading until nothing more is added.

@@ -1,4 +1,4 @@
-import test_tabs { BrowserTab, css, open_tab, role, wait }
+import test_tabs { BrowserTab, becomes_true, css, open_tab, role, wait }
 import ../rules/example
 import ../testing/bent_mine { bent_sheet, w1 }
 import ../testing/building { followed_by, move }
@@ -172,4 +172,38 @@ test "a move from a tab that hasn't yet heard of a change is turned down" {
 
 test "a mine with no machines has none to move" {
   expect not open_with(example.blank()).is_visible("Order the move")
+}
+
+test "a move doesn't hold a machine at the junction for its stop, and nothing warns of that" {
+  set_time_limit(5m)
+  tab = open_tab("/")
+  order_move(tab, "Miner 1", "Workshop")
+  add_stop(tab, "Miner 1", "09:00", "60", "")
+  tab.click("Send Miner 1 to South 1")
+  expect listed(tab)[4] == "Move to Workshop Miner 1, 07:30–08:00"
+  expect tons(tab) == "1,480 t" and tab.count(css(".alert, .toast")) == 0
+  expect run_sheet(tab, 1)[6..] == [
+    "08:00–08:10 Drive from Workshop to Belt tip",
+    "08:10–08:23 Drive from Belt tip to South split narrow",
+    "08:23–08:30 Drive from South split to South 1 narrow",
+    "08:30–09:00 Cut South 1",
+    "09:00–10:00 Stop at South 1",
+    "10:00–10:40 Cut South 1 continued",
+    "Ends the shift at South 1.",
+  ]
+}
+
+test "Plan the rest leaves most machines no time for a last move" {
+  set_time_limit(5m)
+  tab = open_tab("/")
+  tab.click("Plan the rest")
+  expect becomes_true(60s, () => tons(tab) == "4,256 t")
+  jobs = listed(tab)
+  for machine in ["Miner 1", "Miner 2", "Rig 1"] {
+    order_move(tab, machine, "Workshop")
+    expect tab.is_visible("{machine} couldn't reach Workshop by the end of the shift.")
+  }
+
+  order_move(tab, "Bolter 1", "Workshop")
+  expect listed(tab) == jobs + ["Move to Workshop Bolter 1, 13:44–13:58"] and tons(tab) == "4,256 t"
 }

@@ -163,6 +163,43 @@ test "the question about minutes stays open if the field is left for another scr
   expect tab.value("Minutes already done at North") == "1"
 }
 
+// The example's second shift of 60 minutes, which finds 40 minutes of North 1's cut done.
+fn open_second_hour() -> BrowserTab {
+  tab = open_example()
+  enter(tab, "Minutes long", "60")
+  tab.click("Handover")
+  start_next_shift(tab)
+  tab.click("Mine")
+  tab
+}
+
+test "a part-done cut that's made longer asks nothing, and yields the rest by its new length" {
+  set_time_limit(120s)
+  tab = open_second_hour()
+  enter(tab, "Minutes to cut North 1", "100")
+  expect tab.count(css("dialog")) == 0
+  expect on_plan(tab, listed)[0] == "Cut North 1 Miner 1, 07:00–08:00"
+  tab.click("Handover")
+  expect tab.texts(css(".faces td"))[..3] == ["North 1", "252 t", "Secure, 35 min"]
+  expect tons(tab) == "660 t"
+}
+
+test "a machine that's out for a whole shift loses its part-done job's order, but not its minutes" {
+  set_time_limit(120s)
+  tab = open_second_hour()
+  enter(tab, "Minutes that Miner 1 is out", "60")
+  tab.click("Plan")
+  expect listed(tab)[0]
+    == "Cut North 1 Not planned: Miner 1 couldn't start at North 1 before the shift ends."
+  expect tons(tab) == "408 t"
+
+  tab.click("Handover")
+  start_next_shift(tab)
+  expect listed(tab) == ["Cut East 1 Miner 2, 08:00–08:02"]
+  expect tab.texts(css(".heading-card h3"))[0] == "North 1 420 t"
+  expect tab.texts(css(".since"))[0] == "40 min already done"
+}
+
 // Goes to the foot of the list with the arrow keys, past Securing, and then chooses Extending.
 fn go_down_to_extending(tab: BrowserTab) {
   saved = stored(tab)
@@ -196,12 +233,7 @@ test "declining a first job that the keys chose leaves the heading as it was" {
 
 test "a part-done cut loses its minutes only after a yes, even for securing" {
   set_time_limit(120s)
-  (tab, field) = (open_example(), "Minutes already done at North 1")
-  enter(tab, "Minutes long", "60")
-  tab.click("Handover")
-  start_next_shift(tab)
-  tab.click("Mine")
-
+  (tab, field) = (open_second_hour(), "Minutes already done at North 1")
   go_down_to_extending(tab)
   tab.click("Cancel")
   expect tab.texts("First job at North 1") == ["Cutting"] and tab.value(field) == "40"

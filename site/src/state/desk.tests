@@ -3,7 +3,7 @@ import test_tabs { BrowserTab, becomes_true, css, role, wait }
 import ../rules/worksheet { Worksheet }
 import ../testing/gestures { choose, enter, pick, start_next_shift }
 import ../testing/large_mine { large_sheet }
-import ../testing/opening { open_with }
+import ../testing/opening { open_setup, open_with }
 import ../testing/reading { listed, listed_titles }
 import ../testing/saves { clear_unheard, save_in_other_tab, save_in_unheard_tab, stored }
 import ../testing/small_mine { bolter, miner, north, sheet_of, south }
@@ -98,6 +98,17 @@ test "a change is saved only from a page that shows the newest save, or else the
   // The page has caught up now, so the same thing works the second time.
   make(tab, change)
   expect stored(tab) != json.encode(newer)
+}
+
+test "just the last 200 changes can be undone" {
+  set_time_limit(10m)
+  var bare = sheet_of([], minutes: 60)
+  bare.mine.remove_place(south)
+  for machine in bare.mine.machines.keys() { bare.mine.remove_machine(machine) }
+  (tab, field) = (open_setup(bare), "Tons from a cut of North")
+  for amount in 1..=201 { enter(tab, field, "{amount}") }
+  for _ in 0..200 { tab.click("Undo") }
+  expect tab.value(field) == "1" and tab.is_disabled("Undo")
 }
 
 test "a save that fails isn't taken for another tab's change" {
