@@ -54,7 +54,7 @@ pub view StalledNotice() {
 }
 
 fn jobs_and_moves(entries: [Entry]) -> Text {
-  moves = entries.count(entry => entry.order.is_move)
+  moves = entries.count(entry => entry.order.errand is :move(_))
   jobs = entries.size - moves
   var counts = List<Text>()
   if jobs > 0 { counts.push(jobs.with_noun("job", "jobs")) }

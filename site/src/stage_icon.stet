@@ -12,9 +12,11 @@ pub view StageIcon(stage: Stage, ...svg) {
   <Icon name={@drawing} .../>
 }
 
+pub view StageChip(stage: Stage) {
+  <span class="stage-chip" data-stage={stage.name}><StageIcon stage={stage}/></span>
+}
+
 // A move has its machine's color, but not the picture of its job.
-pub view StageChip(stage: Stage, is_move: Bool = false) {
-  <span class="stage-chip" data-stage={stage.name}>
-    if is_move { <Icon name={icons.map_pin}/> } else { <StageIcon stage={stage}/> }
-  </span>
+pub view MoveChip(stage: Stage) {
+  <span class="stage-chip" data-stage={stage.name}><Icon name={icons.map_pin}/></span>
 }

@@ -3,7 +3,8 @@ import ./rules/cycle { Stage }
 import ./rules/downtime { Downtime, Subject }
 import ./rules/itinerary { Leg }
 import ./rules/mine { MachineId, Mine, Passage, PlaceId }
-import ./rules/plan { Assignment, Order, Refusal }
+import ./rules/order { Order }
+import ./rules/plan { Assignment, Refusal }
 import ./rules/shift { Shift }
 import ./rules/waits { Cause }
 
@@ -24,16 +25,17 @@ pub table need(stage: Stage) -> Str {
 
 pub fn explain(mine: Mine, order: Order, refusal: Refusal) -> Text {
   machine = machine_name(mine, order.machine)
-  place = place_name(mine, order.place)
+  place = place_name(mine, order.place())
   match refusal {
-    :unknown if order.is_move => "That machine or junction isn't in the mine."
+    :unknown if order.errand is :move(_) => "That machine or junction isn't in the mine."
     :unknown => "That machine or heading isn't in the mine."
     :out_of_turn(due) => "{place} {need(due)}."
     :trapped(other) => "{machine_name(mine, other)} is in {place}, and has no way out."
     :blocked(other) =>
       "{machine_name(mine, other)} starts at a bend, and blocks the way until it has driven out."
     :no_way_there => "{machine} has no open route to {place}."
-    :too_late if order.is_move => "{machine} couldn't reach {place} by the end of the shift."
+    :too_late if order.errand is :move(_) =>
+      "{machine} couldn't reach {place} by the end of the shift."
     :too_late => "{machine} couldn't start at {place} before the shift ends."
     :already_there => "{machine} would already be at {place}."
     :to_a_bend => "{place} is a bend, so {machine} can't stay there."

@@ -45,7 +45,7 @@ view OfferButton(offer: Offer) {
 
   // The button goes with its card, so the focus follows the card to its new column.
   fn send() {
-    heading = offer.order.place
+    heading = offer.order.place()
     dispatch.send(offer.order)
     Window.focus("card-{Int(heading)}")
   }
@@ -53,7 +53,7 @@ view OfferButton(offer: Offer) {
   <button
     class="offer"
     class.stalled={offer.progress is :stalled(_)}
-    aria-label="Send {@machine} to {place_name(desk.mine, offer.order.place)}"
+    aria-label="Send {@machine} to {place_name(desk.mine, offer.order.place())}"
     on.click={send()}
     on.pointerenter={preview.show(offer.order)}
     on.pointerleave={preview.show(none)}

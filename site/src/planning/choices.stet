@@ -6,7 +6,7 @@ import ../rules/cycle { Stage }
 import ../rules/forecast { Choice }
 import ../rules/mine { MachineId, PlaceId }
 import ../rules/outcome
-import ../rules/plan { Order }
+import ../rules/order { Order }
 import ../stage_icon { StageChip }
 import ../state/advice
 import ../state/desk
@@ -31,17 +31,17 @@ data Row {
 Row is fields.Fields
 
 fn Row.order(self) -> Order {
-  Order { machine: MachineId(@machine_id), place: PlaceId(@heading_id) }
+  Order { machine: MachineId(@machine_id), errand: :job(PlaceId(@heading_id)) }
 }
 
 fn row_of(choice: Choice) -> Row {
   assignment = choice.assignment
   Row {
-    job: "{assignment.stage.verb} {place_name(desk.mine, choice.order.place)}",
+    job: "{assignment.stage.verb} {place_name(desk.mine, choice.order.place())}",
     machine: machine_name(desk.mine, choice.order.machine),
     stage: assignment.stage,
     machine_id: Int(choice.order.machine),
-    heading_id: Int(choice.order.place),
+    heading_id: Int(choice.order.place()),
     meters: assignment.meters(desk.mine),
     start: assignment.job.start,
     end: assignment.job.end,

@@ -1,6 +1,6 @@
 // The form that sends a machine to a junction.
 import ../rules/mine { MachineId, PlaceId }
-import ../rules/plan { Order }
+import ../rules/order { Order }
 import ../state/desk
 import ../state/dispatch
 import ../wording { machine_name, place_name }
@@ -21,7 +21,7 @@ pub view MoveForm() {
 
   <section class="panel" aria-label="Move a machine">
     <h2>"Move a machine"</h2>
-    <form on.submit={dispatch.send(Order { machine, place: junction, is_move: true })}>
+    <form on.submit={dispatch.send(Order { machine, errand: :move(junction) })}>
       <select
         aria-label="Machine to move"
         value={Int(machine)}

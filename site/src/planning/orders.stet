@@ -2,22 +2,28 @@
 import icons { Icon }
 import extra/sortable { Sortable }
 import widgets/toasts
+import ../rules/order { Order }
 import ../rules/worksheet { Entry }
-import ../stage_icon { StageChip }
+import ../stage_icon { MoveChip, StageChip }
 import ../state/desk
 import ../state/dispatch
 import ../wording { explain, machine_name, place_name }
 
-fn title(entry: Entry) -> Text {
-  if entry.order.is_move { return "Move to {place_name(desk.mine, entry.order.place)}" }
-  verb = desk.mine.machines.get(entry.order.machine)?.stage.verb else "Work at"
-  "{verb} {place_name(desk.mine, entry.order.place)}"
+fn title(order: Order) -> Text {
+  verb = match order.errand {
+    :job(_) => desk.mine.machines.get(order.machine)?.stage.verb else "Work at"
+    :move(_) => "Move to"
+  }
+
+  "{verb} {place_name(desk.mine, order.place())}"
 }
 
 // What a row's buttons call it. Several machines are often moved to one junction.
-fn label(entry: Entry) -> Text {
-  if not entry.order.is_move { return title(entry) }
-  "{title(entry)}, {machine_name(desk.mine, entry.order.machine)}"
+fn label(order: Order) -> Text {
+  match order.errand {
+    :job(_) => title(order)
+    :move(_) => "{title(order)}, {machine_name(desk.mine, order.machine)}"
+  }
 }
 
 fn reorder(from: Int, to: Int) {
@@ -36,7 +42,7 @@ fn cancel(entry: Entry) {
   later = count_before - desk.sheet.orders.size - 1
   if later > 0 {
     toasts.show(
-      "Also canceled {later.with_noun("later job", "later jobs")} at {place_name(desk.mine, entry.order.place)}."
+      "Also canceled {later.with_noun("later job", "later jobs")} at {place_name(desk.mine, entry.order.place())}."
     )
   }
 }
@@ -62,7 +68,7 @@ pub view Orders() {
       <Sortable
         items={desk.replay.entries}
         id={entry => (entry.order, entry.turn)}
-        name={entry => label(entry)}
+        name={entry => label(entry.order)}
         label="Jobs in order"
         class="orders"
         on.move={reorder(value.from.index, value.to.index)}
@@ -77,9 +83,12 @@ view OrderRow(entry: Entry) {
   machine = desk.mine.machines.get(entry.order.machine) else return
 
   <div class="order">
-    <StageChip stage={machine.stage} is_move={entry.order.is_move}/>
+    match entry.order.errand {
+      :job(_) => <StageChip stage={machine.stage}/>
+      :move(_) => <MoveChip stage={machine.stage}/>
+    }
     <div class="what">
-      <strong>{title(entry)}</strong>
+      <strong>{title(entry.order)}</strong>
       " "
       match entry.progress {
         :planned(it) => <small>"{machine.name}, {desk.shift.span(it.job.start, it.job.end)}"</small>
@@ -94,7 +103,7 @@ view OrderRow(entry: Entry) {
     if entry.progress is not :stalled(_) {
       <button
         class="ghost icon"
-        aria-label="Watch {label(entry)}"
+        aria-label="Watch {label(entry.order)}"
         data-tip="Watch the journey"
         on.click={dispatch.watch(entry.progress)}
       >
@@ -103,7 +112,7 @@ view OrderRow(entry: Entry) {
     }
     <button
       class="ghost icon"
-      aria-label="Cancel {label(entry)}"
+      aria-label="Cancel {label(entry.order)}"
       data-tip="Cancel"
       on.click={cancel(entry)}
     >

@@ -1,7 +1,7 @@
 // The mines that a planner can start from.
 import ./cycle { Face, JobLengths, Stage, Tons }
 import ./mine { Machine, MachineId, Meters, Mine, Passage, PassageId, Place, PlaceId, Spot, Width }
-import ./plan { Order }
+import ./order { Order }
 import ./shift { Shift }
 import ./worksheet { Worksheet }
 
@@ -76,7 +76,7 @@ fn build(all_places: [Place], all_passages: [Passage], all_machines: [Machine]) 
 pub fn panel() -> Worksheet {
   orders = [(0, 6), (1, 8), (2, 7), (3, 9)].map(((machine, place)) => Order {
     machine: MachineId(machine),
-    place: PlaceId(place),
+    errand: :job(PlaceId(place)),
   })
 
   Worksheet { mine: build(places, passages, machines), shift: day_shift, orders }

@@ -1,6 +1,7 @@
 // Compares the assignments that could be made next, by playing the shift out from each of them.
 import ./outcome { Outcome, outcome_of }
-import ./plan { Assignment, Order, Plan }
+import ./order { Order }
+import ./plan { Assignment, Plan }
 
 // `outcome` is how the shift ends if this is chosen, and after it always the job that can start
 // soonest. It's a plan that could really be worked, though a better one may exist.
@@ -13,7 +14,7 @@ pub fn Choice.rank(self) -> (Int, Int, Int) {
 
 // No job can start before its machine and its heading are free.
 fn earliest_hope(plan: Plan, order: Order) -> Int {
-  max(plan.schedule.machine_free_at(order.machine), plan.schedule.place_free_at(order.place))
+  max(plan.schedule.machine_free_at(order.machine), plan.schedule.place_free_at(order.place()))
 }
 
 // The plan with one more job, the one that can start soonest. It's none if no more fit in the

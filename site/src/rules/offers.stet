@@ -1,14 +1,15 @@
 // What each machine could do for a heading, and what it means to drop the heading's card somewhere.
 import ./cycle { Stage }
 import ./mine { PlaceId }
-import ./plan { Assignment, Order, Plan, Refusal }
+import ./order { Order }
+import ./plan { Assignment, Plan, Refusal }
 
 pub type Prospect = planned(Assignment) | stalled(Refusal)
 
 pub data Offer { order: Order, progress: Prospect }
 
 pub fn offers_for(plan: Plan, heading: PlaceId) -> List<Offer> {
-  plan.candidates().filter(order => order.place == heading).map(order => {
+  plan.candidates().filter(order => order.errand == :job(heading)).map(order => {
     progress = Prospect.planned(plan.adding(order).last_assignment()) catch refusal {
       Prospect.stalled(refusal)
     }

@@ -3,7 +3,8 @@ import ./access
 import ./carryover
 import ./cycle { Face, Stage }
 import ./mine { Machine, MachineId, Mine, PassageId, Place, PlaceId }
-import ./plan { Order, Plan }
+import ./order { Order }
+import ./plan { Plan }
 import ./routes
 import ./safety
 import ./schedule { Schedule, has_a_place_of_its_own }
@@ -182,7 +183,7 @@ pub fn cut_off(plan: Plan, stage: Stage) -> CutOff {
 pub fn unfinished_orders(plan: Plan) -> List<Order> {
   plan.schedule.steps
     .filter(step => step.action is :work(_) and step.end > plan.minutes)
-    .map(job => Order { machine: job.machine, place: job.to })
+    .map(job => Order { machine: job.machine, errand: :job(job.to) })
 }
 
 pub fn mine_at_end(plan: Plan) -> Mine {

@@ -1,4 +1,5 @@
 import ./mine { MachineId }
+import ../testing/building { job }
 import ../testing/models { is_shut_at, is_stopped_at, stretch_of }
 import ../testing/plans { planned }
 import ../testing/random_mine { random_plan }
@@ -22,7 +23,7 @@ test "a cut that the shift's end interrupts is shared with the next shift" {
   // The cut runs from 15 to 75, so this shift has 45 of its 60 minutes.
   first = planned(small_mine(), [(miner, north)], minutes: 60)
   expect tons(first) == 225 and outcome_of(first).tons_ready == 75
-  expect unfinished_orders(first) == [Order { machine: miner, place: north }]
+  expect unfinished_orders(first) == [job(miner, north)]
 
   second = planned(mine_at_end(first), [(miner, north)])
   expect tons(second) == 75 and second.schedule.steps.map(it => (it.start, it.end)) == [(0, 15)]

@@ -1,23 +1,14 @@
 // Turns a planner's orders into journeys and jobs.
-import json { Json }
 import ./cycle { Stage }
 import ./downtime { Downtime }
 import ./mine { MachineId, Mine, PassageId, PlaceId }
+import ./order { Errand, Order }
 import ./routes
 import ./safety
 import ./schedule { Schedule }
 import ./step { Step }
 
 pub type ShiftMinutes = Int where 60 <= it <= 720, "A shift lasts from 60 to 720 minutes."
-
-// Sends a machine to do its stage of the cycle at a heading, or if it's a move, to stay at a
-// junction.
-pub data Order { machine: MachineId, place: PlaceId, is_move: Bool = false }
-pub Order is Json { place as "heading" }
-
-pub fn Order.belongs_in(self, mine: Mine) -> Bool {
-  mine.machines.has(@machine) and mine.places.has(@place) and mine.is_heading(@place) != @is_move
-}
 
 // The machine that's `trapped` is in the heading, and the one that has `blocked` the way is at a
 // bend. The last two are only for a move.
@@ -66,24 +57,35 @@ pub fn Plan.new(take mine: Mine, minutes: ShiftMinutes, downtime: [Downtime] = [
 
 // These steps end with the job that was ordered. The rest are drives, by its machine or by one that
 // was standing in its heading, and they're over before the shift is.
-spec fn carries_out_job(before: Schedule, order: Order, added: [Step], minutes: Int) -> Bool {
+spec fn carries_out_job(
+  before: Schedule,
+  machine: MachineId,
+  heading: PlaceId,
+  added: [Step],
+  minutes: Int,
+) -> Bool {
   job = added.last() else return false
-  job.machine == order.machine
-    and safety.is_job(job, order.place, before.mine.machines[order.machine].stage)
+  job.machine == machine
+    and safety.is_job(job, heading, before.mine.machines[machine].stage)
     and every drive in added[..added.size - 1] {
       drive.action is :drive(_)
         and drive.end < minutes
-        and (drive.machine == order.machine
-          or safety.place_after(before.mine, before.steps, drive.machine) == order.place)
+        and (drive.machine == machine
+          or safety.place_after(before.mine, before.steps, drive.machine) == heading)
     }
 }
 
 // These steps are all drives by the machine, and take it to the junction from somewhere else.
-spec fn carries_out_move(before: Schedule, order: Order, added: [Step]) -> Bool {
-  added.last()?.to == order.place
-    and not before.mine.is_heading(order.place)
-    and safety.place_after(before.mine, before.steps, order.machine) != order.place
-    and every drive in added { drive.action is :drive(_) and drive.machine == order.machine }
+spec fn carries_out_move(
+  before: Schedule,
+  machine: MachineId,
+  junction: PlaceId,
+  added: [Step],
+) -> Bool {
+  added.last()?.to == junction
+    and not before.mine.is_heading(junction)
+    and safety.place_after(before.mine, before.steps, machine) != junction
+    and every drive in added { drive.action is :drive(_) and drive.machine == machine }
 }
 
 // This plan, with the order carried out as soon as it can be. What's already planned doesn't move.
@@ -98,34 +100,50 @@ pub fn Plan.adding(self, order: Order) -> Plan {
     result.schedule.steps[..@schedule.steps.size] == @schedule.steps
   }
 
-  claim if succeeds and not order.is_move {
-    carries_out_job(@schedule, order, result.schedule.steps[@schedule.steps.size..], @minutes)
+  claim if succeeds and order.errand is :job(heading) {
+    carries_out_job(
+      @schedule,
+      order.machine,
+      heading,
+      result.schedule.steps[@schedule.steps.size..],
+      @minutes,
+    )
   }
 
-  claim if succeeds and order.is_move {
-    carries_out_move(@schedule, order, result.schedule.steps[@schedule.steps.size..])
+  claim if succeeds and order.errand is :move(junction) {
+    carries_out_move(
+      @schedule,
+      order.machine,
+      junction,
+      result.schedule.steps[@schedule.steps.size..],
+    )
   }
 
   claim if succeeds {
     result.last_steps() == result.schedule.steps[@schedule.steps.size..]
   }
 
+  if not order.belongs_in(@schedule.mine) { fail Refusal.unknown }
+
   var schedule = copy @schedule
-  if order.is_move { add_move(edit schedule, order) } else { add_job(edit schedule, order) }
+  match order.errand {
+    :job(heading) => add_job(edit schedule, order.machine, heading)
+    :move(junction) => add_move(edit schedule, order.machine, junction)
+  }
+
   first = @schedule.steps.size
   for at in first..schedule.steps.size {
-    if is_too_late(schedule, at, @minutes, order.is_move) { fail Refusal.too_late }
+    if is_too_late(schedule, at, @minutes, order.errand) { fail Refusal.too_late }
   }
 
   Plan { schedule, minutes: @minutes, firsts: (copy @firsts) + [first] }
 }
 
-fn add_job(edit schedule: Schedule, order: Order) {
-  machine = schedule.mine.machines.get(order.machine) else fail Refusal.unknown
-  due = schedule.due_at(order.place) else fail Refusal.unknown
-  if machine.stage != due { fail Refusal.out_of_turn(due) }
+fn add_job(edit schedule: Schedule, machine: MachineId, heading: PlaceId) {
+  due = schedule.due_at(heading) else panic("it's a heading")
+  if schedule.mine.machines[machine].stage != due { fail Refusal.out_of_turn(due) }
 
-  if schedule.machine_at(order.place) is some(other) and other != order.machine {
+  if schedule.machine_at(heading) is some(other) and other != machine {
     way_out = route_for(
       schedule,
       other,
@@ -134,24 +152,23 @@ fn add_job(edit schedule: Schedule, order: Order) {
     follow(edit schedule, other, way_out else fail Refusal.trapped(other))
   }
 
-  way_in = route_for(schedule, order.machine, place => place == order.place)
-  follow(edit schedule, order.machine, way_in else fail Refusal.no_way_there)
-  if schedule.work(order.machine) is none { panic("the machine is at a heading that needs it") }
+  way_in = route_for(schedule, machine, place => place == heading)
+  follow(edit schedule, machine, way_in else fail Refusal.no_way_there)
+  if schedule.work(machine) is none { panic("the machine is at a heading that needs it") }
 }
 
-fn add_move(edit schedule: Schedule, order: Order) {
-  if not order.belongs_in(schedule.mine) { fail Refusal.unknown }
-  if schedule.place_of(order.machine) == order.place { fail Refusal.already_there }
-  if schedule.stretches.has_bend_at(order.place) { fail Refusal.to_a_bend }
+fn add_move(edit schedule: Schedule, machine: MachineId, junction: PlaceId) {
+  if schedule.place_of(machine) == junction { fail Refusal.already_there }
+  if schedule.stretches.has_bend_at(junction) { fail Refusal.to_a_bend }
 
-  route = route_for(schedule, order.machine, place => place == order.place)
-  follow(edit schedule, order.machine, route else fail Refusal.no_way_there)
+  route = route_for(schedule, machine, place => place == junction)
+  follow(edit schedule, machine, route else fail Refusal.no_way_there)
 }
 
 // A move may arrive just as the shift ends, since no job has to start after it.
-fn is_too_late(schedule: Schedule, at: Int, minutes: Int, is_move: Bool) -> Bool {
+fn is_too_late(schedule: Schedule, at: Int, minutes: Int, errand: Errand) -> Bool {
   step = schedule.steps[at]
-  if is_move { return step.end > minutes }
+  if errand is :move(_) { return step.end > minutes }
   if step.action is :drive(_) { return step.end >= minutes }
   step.start >= minutes and not is_paused_throughout(schedule, at, minutes)
 }
@@ -260,13 +277,13 @@ pub fn Assignment.meters(self, mine: Mine) -> Int {
 
 // Every order whose machine does the job that its heading needs next. Some may still be refused.
 pub fn Plan.candidates(self) -> List<Order> {
-  claim every order in result { not order.is_move }
+  claim every order in result { order.errand is :job(_) }
 
   var orders = List<Order>()
   for heading, _ in @schedule.mine.places {
     due = @schedule.due_at(heading) else continue
     for id, machine in @schedule.mine.machines {
-      if machine.stage == due { orders.push(Order { machine: id, place: heading }) }
+      if machine.stage == due { orders.push(Order { machine: id, errand: :job(heading) }) }
     }
   }
 

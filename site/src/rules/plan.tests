@@ -1,7 +1,6 @@
-import json
 import ./mine { Machine, Passage, Place, Spot }
 import ../testing/bent_mine { bent_mine, bent_sheet, corner, e1, east, w1, west }
-import ../testing/building { down, move, starting_at, with_width }
+import ../testing/building { down, job, move, starting_at, with_width }
 import ../testing/models { held_from, is_a_bend, minutes_in_service }
 import ../testing/plans { job_times, planned }
 import ../testing/random_mine { all_moves, random_orders, random_plan }
@@ -91,7 +90,7 @@ test "an order needs a machine and a heading that exist" {
 
 test "the candidates pair each heading with the machines for its next job" {
   orders = planned(small_mine(), [(bolter, south)]).candidates()
-  expect orders == [Order { machine: miner, place: north }, Order { machine: rig, place: south }]
+  expect orders == [job(miner, north), job(rig, south)]
 }
 
 fn drives(steps: [Step]) -> List<(PlaceId, Int, Int)> { steps.map(it => (it.to, it.start, it.end)) }
@@ -102,10 +101,10 @@ test "a move sets off once its machine's job is over, and the next journey start
   expect drives(away.last_move().journey) == [(fork, 75, 80), (shop, 80, 90)]
 
   // The move's drives are no part of the next job's journey, whichever machine that's for.
-  plan = away.adding(Order { machine: miner, place: south })
+  plan = away.adding(job(miner, south))
   expect drives(plan.last_assignment().journey) == [(fork, 90, 100), (south, 100, 110)]
   expect plan.assignments() == away.assignments() + [plan.last_assignment()]
-  secure = away.adding(Order { machine: bolter, place: north }).last_assignment()
+  secure = away.adding(job(bolter, north)).last_assignment()
   expect secure.making_way.is_empty() and drives(secure.journey) == [(north, 80, 82)]
 }
 
@@ -133,7 +132,7 @@ test "a machine that starts at a bend blocks a move, until it has been moved its
   cleared = plan.adding(move(rig, west))
   expect drives(cleared.adding(move(bolter, east)).last_move().journey)
     == [(corner, 10, 20), (east, 20, 30)]
-  expect cleared.adding(Order { machine: bolter, place: e1 }).last_assignment().job.start == 35
+  expect cleared.adding(job(bolter, e1)).last_assignment().job.start == 35
 }
 
 test "a move can arrive just as the shift ends, but no later, and other jobs can follow it" {
@@ -141,7 +140,7 @@ test "a move can arrive just as the shift ends, but no later, and other jobs can
     .adding(move(miner, shop)) fails Refusal.too_late
   plan = planned(small_mine(), [(miner, north)], minutes: 90).adding(move(miner, shop))
   expect plan.last_move().arrives_at() == 90
-  expect job_times(plan.adding(Order { machine: bolter, place: south }))[1] == (18, 58)
+  expect job_times(plan.adding(job(bolter, south)))[1] == (18, 58)
 }
 
 test "a machine can't be moved after a job that's still running, or while it's stopped all shift" {
@@ -191,8 +190,8 @@ fn expect_blocked(plan: Plan, order: Order, mover: MachineId, goals: [PlaceId]) 
 
 fn is_resumed_after_a_whole_shift(plan: Plan, order: Order) -> Bool {
   schedule = plan.schedule
-  schedule.mine.machines[order.machine].place == order.place
-    and (schedule.mine.face(order.place)?.minutes_done else 0) > 0
+  schedule.mine.machines[order.machine].place == order.place()
+    and (schedule.mine.face(order.place())?.minutes_done else 0) > 0
     and minutes_in_service(schedule.downtime, order.machine, plan.minutes) == 0
 }
 
@@ -210,15 +209,15 @@ fn expect_no_needless_refusal(plan: Plan, taken: [Order]) {
   parked = parked_machines(schedule)
   stops = mine.junctions().filter(place => not is_a_bend(mine, place))
   for order in plan.candidates() {
-    occupant = schedule.machine_at(order.place) else order.machine
+    occupant = schedule.machine_at(order.place()) else order.machine
     if occupant != order.machine and not has_way(schedule, occupant, stops, []) {
       expect plan.adding(order) fails Refusal.trapped(occupant)
     } else if occupant != order.machine and not has_way(schedule, occupant, stops, parked) {
       expect_blocked(plan, order, occupant, stops)
-    } else if not has_way(schedule, order.machine, [order.place], []) {
+    } else if not has_way(schedule, order.machine, [order.place()], []) {
       expect plan.adding(order) fails Refusal.no_way_there
-    } else if not has_way(schedule, order.machine, [order.place], parked) {
-      expect_blocked(plan, order, order.machine, [order.place])
+    } else if not has_way(schedule, order.machine, [order.place()], parked) {
+      expect_blocked(plan, order, order.machine, [order.place()])
     } else if is_resumed_after_a_whole_shift(plan, order) {
       expect plan.adding(order).last_assignment().journey.is_empty()
     } else if starts_too_late(longer, order, plan.minutes) {
@@ -247,15 +246,11 @@ test "a move that has no way says whether a machine at a bend is why" (seed: u32
   plan = random_plan(seed, 4, has_moves: true)
   schedule = plan.schedule
   for order in all_moves(schedule.mine) {
-    if is_a_bend(schedule.mine, order.place) { continue }
-    if not has_way(schedule, order.machine, [order.place], []) {
+    if is_a_bend(schedule.mine, order.place()) { continue }
+    if not has_way(schedule, order.machine, [order.place()], []) {
       expect plan.adding(order) fails Refusal.no_way_there
-    } else if not has_way(schedule, order.machine, [order.place], parked_machines(schedule)) {
-      expect_blocked(plan, order, order.machine, [order.place])
+    } else if not has_way(schedule, order.machine, [order.place()], parked_machines(schedule)) {
+      expect_blocked(plan, order, order.machine, [order.place()])
     }
   }
-}
-
-test "an order that an earlier version saved, with a heading, is still read" {
-  expect json.decode<Order>(`{"machine":1,"heading":3}`) == Order { machine: miner, place: north }
 }

@@ -4,7 +4,8 @@ import ./carryover { is_handed_on }
 import ./cycle { Face, Stage }
 import ./downtime { Downtime }
 import ./mine { MachineId, Mine, PassageId, PlaceId }
-import ./plan { Order, Plan }
+import ./order { Order }
+import ./plan { Plan }
 import ./safety { is_job }
 import ./schedule { Schedule }
 import ./step { Step }
@@ -329,7 +330,7 @@ pub proof fn no_stop_lost_at_handover(
 // A move yields no tons, leaves every heading needing the job that it did, and changes no step
 // that was planned before it.
 pub proof fn no_gain_or_delay_from_a_move(plan: Plan, move: Order, moved: Plan) {
-  require move.is_move and plan.adding(move) returns it and identical(it, moved)
+  require move.errand is :move(_) and plan.adding(move) returns it and identical(it, moved)
   claim moved.schedule.steps[..plan.schedule.steps.size] == plan.schedule.steps
   claim tonnage.from_mine(moved) == tonnage.from_mine(plan)
   claim every heading: PlaceId {
@@ -350,7 +351,7 @@ pub proof fn no_straying_after_a_move(
   later: Plan,
   next: Mine,
 ) {
-  require move.is_move and plan.adding(move) returns it and identical(it, moved)
+  require move.errand is :move(_) and plan.adding(move) returns it and identical(it, moved)
 
   spec count = moved.schedule.steps.size
 
@@ -360,18 +361,20 @@ pub proof fn no_straying_after_a_move(
 
   claim if later.schedule.steps[count..].first_where(step => step.machine == move.machine)
       is some(step) {
-    step.from == move.place and step.start >= moved.schedule.steps[count - 1].end
+    step.from == move.place() and step.start >= moved.schedule.steps[count - 1].end
   } else {
-    next.machines.get(move.machine)?.place == move.place
+    next.machines.get(move.machine)?.place == move.place()
   }
 
   (mine, steps) = (later.schedule.mine, later.schedule.steps)
-  prove count > 0 and steps[count - 1].machine == move.machine and steps[count - 1].to == move.place
+  prove count > 0
+    and steps[count - 1].machine == move.machine
+    and steps[count - 1].to == move.place()
   prove safety.is_possible(mine, steps[..count - 1], steps[count - 1])
   if steps[count..].find_where(step => step.machine == move.machine) is some(offset) {
     following = count + offset
-    prove safety.place_after(mine, steps[..following], move.machine) == move.place
+    prove safety.place_after(mine, steps[..following], move.machine) == move.place()
   } else {
-    prove safety.place_after(mine, steps, move.machine) == move.place
+    prove safety.place_after(mine, steps, move.machine) == move.place()
   }
 }

@@ -133,11 +133,11 @@ test "a move arrives as soon as it could, and is only refused if it can't be mad
   mine = plan.schedule.mine
   soonest = Map.of(mine.machines.keys(), id => (id, arrivals(plan.schedule, id)))
   for order in all_moves(mine) {
-    if plan.schedule.place_of(order.machine) == order.place {
+    if plan.schedule.place_of(order.machine) == order.place() {
       expect plan.adding(order) fails Refusal.already_there
-    } else if is_a_bend(mine, order.place) {
+    } else if is_a_bend(mine, order.place()) {
       expect plan.adding(order) fails Refusal.to_a_bend
-    } else if soonest[order.machine].get(order.place) is some(minute) {
+    } else if soonest[order.machine].get(order.place()) is some(minute) {
       if minute > plan.minutes {
         expect plan.adding(order) fails Refusal.too_late
       } else {

@@ -5,7 +5,8 @@ import ./carryover
 import ./downtime { Downtime }
 import ./mine { Mine, PlaceId }
 import ./outcome
-import ./plan { Assignment, Move, Order, Plan, Refusal }
+import ./order { Order }
+import ./plan { Assignment, Move, Plan, Refusal }
 import ./shift { Shift }
 import ./step { Step }
 
@@ -36,9 +37,9 @@ spec fn planned_jobs(entries: [Entry]) -> [Step] {
 // A move is listed as one, with drives by its machine that end at its junction.
 spec fn is_listed_as_ordered(entry: Entry) -> Bool {
   match entry.progress {
-    :planned(_) => not entry.order.is_move
-    :moved(it) => entry.order.is_move
-      and it.journey.last()?.to == entry.order.place
+    :planned(_) => entry.order.errand is :job(_)
+    :moved(it) => entry.order.errand is :move(_)
+      and it.journey.last()?.to == entry.order.place()
       and every drive in it.journey { drive.machine == entry.order.machine }
     :stalled(_) => true
   }
@@ -54,7 +55,7 @@ pub fn Worksheet.replay(self) -> Replay {
     == planned_jobs(result.entries)
   claim every entry in result.entries {
     if entry.progress is :planned(it) {
-      it.job.machine == entry.order.machine and it.job.to == entry.order.place
+      it.job.machine == entry.order.machine and it.job.to == entry.order.place()
     }
   }
 
@@ -68,7 +69,7 @@ pub fn Worksheet.replay(self) -> Replay {
 
     progress = {
       plan = plan.adding(order)
-      if order.is_move {
+      if order.errand is :move(_) {
         Progress.moved(plan.last_move())
       } else {
         Progress.planned(plan.last_assignment())
@@ -89,23 +90,22 @@ pub fn Worksheet.replay(self) -> Replay {
 pub fn Worksheet.cancel_order(edit self, at: Int) {
   require 0 <= at < @orders.size
   spec later = (old @orders)[at + 1..]
-  spec elsewhere = later.filter(order => order.is_move or order.place != old @orders[at].place)
   claim identical(self, Worksheet { ..old self, orders: @orders })
   claim if (old self).replay() returns replay {
     @orders
       == (old @orders)[..at]
-        + if old @orders[at].is_move or replay.entries[at].progress is :stalled(_) {
-          later
-        } else {
-          elsewhere
-        }
+        + if (old @orders)[at].errand is :job(heading)
+            and replay.entries[at].progress is not :stalled(_) {
+              later.filter(order => order.errand != :job(heading))
+            } else {
+              later
+            }
   }
 
   is_stalled = @replay().entries[at].progress is :stalled(_)
-  canceled = @orders.remove(at)
-  if is_stalled or canceled.is_move { return }
-  @orders =
-    @orders[..at] + @orders[at..].filter(order => order.is_move or order.place != canceled.place)
+  :job(heading) = @orders.remove(at).errand else return
+  if is_stalled { return }
+  @orders = @orders[..at] + @orders[at..].filter(order => order.errand != :job(heading))
 }
 
 pub data WouldStall { order: Order, refusal: Refusal }
@@ -133,12 +133,20 @@ pub fn Worksheet.move_order(edit self, from: Int, to: Int) {
 // Drops the orders, stops and closures for machines, places and passages that have been removed.
 pub fn Worksheet.drop_unknown(edit self) {
   claim every order: Order {
-    if order.is_move {
-      @orders.has(order)
-        == ((old @orders).has(order)
-          and @mine.machines.has(order.machine)
-          and @mine.junctions().has(order.place))
-    }
+    @orders.has(order)
+      == ((old @orders).has(order) and @mine.machines.has(order.machine) and match order.errand {
+        :job(heading) => @mine.headings().has(heading)
+        :move(junction) => @mine.junctions().has(junction)
+      })
+  }
+
+  claim every it: Downtime {
+    @downtime.has(it)
+      == ((old @downtime).has(it) and match it.subject {
+        :all_machines => true
+        :machine(id) => @mine.machines.has(id)
+        :passage(id) => @mine.passages.has(id)
+      })
   }
 
   @downtime = @downtime.filter(it => it.belongs_in(@mine))
@@ -156,7 +164,7 @@ pub fn Worksheet.next_shift(self) -> Worksheet {
     result.orders
       == replay.plan.schedule.steps
         .filter(step => step.action is :work(_) and step.end > @shift.minutes)
-        .map(job => Order { machine: job.machine, place: job.to })
+        .map(job => Order { machine: job.machine, errand: :job(job.to) })
   }
 
   claim carryover.is_downtime_handed_on(@downtime, @shift.minutes, result.downtime)

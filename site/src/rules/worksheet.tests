@@ -1,11 +1,11 @@
 import ../testing/bent_mine { bent_sheet, east, east_road, interrupted_hour, w1, w1_road, w2 }
-import ../testing/building { down, followed_by, move, starting_at, with_width }
+import ../testing/building { down, followed_by, job, move, starting_at, with_width }
 import ../testing/models { minutes_in_service }
 import ../testing/random_mine { random_sheet }
 import ../testing/small_mine { bolter, fork, miner, north, north_road, rig, sheet_of, shop, south }
 
 fn pairs(sheet: Worksheet) -> List<(mine.MachineId, PlaceId)> {
-  sheet.orders.map(order => (order.machine, order.place))
+  sheet.orders.map(order => (order.machine, order.place()))
 }
 
 fn starts(sheet: Worksheet) -> List<Int?> {
@@ -42,7 +42,7 @@ test "the entries have each of the plan's steps once, under the order that it's 
     }
 
     expect own.all(step => step.machine == entry.order.machine)
-      and own.last()?.to == entry.order.place
+      and own.last()?.to == entry.order.place()
     steps.extend(own)
   }
 
@@ -90,8 +90,7 @@ test "a removed machine takes its orders with it" {
 
 test "canceling a move cancels nothing else, and canceling a job cancels no move" {
   moves = [move(rig, fork), move(rig, shop), move(rig, fork), move(miner, fork)]
-  var sheet =
-    followed_by(sheet_of([(miner, north)]), moves + [Order { machine: bolter, place: north }])
+  var sheet = followed_by(sheet_of([(miner, north)]), moves + [job(bolter, north)])
   expect sheet.replay().entries.map(entry => entry.turn) == [0, 0, 0, 1, 0, 0]
   sheet.cancel_order(1)
   expect sheet.orders[1..4] == moves[1..] and sheet.orders.size == 5
@@ -210,8 +209,8 @@ test "however stops and shifts split a job, it gets all its minutes and its tons
   var sheet = random_sheet(seed, 20, has_downtime: true)
   sheet.shift.minutes = 60
   first = sheet.replay().plan
-  for job in first.assignments().map(it => it.job).filter(it => it.end > 60) {
-    face = outcome.face_at_end(first, job.to)
+  for running in first.assignments().map(it => it.job).filter(it => it.end > 60) {
+    face = outcome.face_at_end(first, running.to)
     var left = face.lengths.of_stage(face.due) - face.minutes_done, tons = 0
     var later = sheet.next_shift()
 
@@ -219,11 +218,11 @@ test "however stops and shifts split a job, it gets all its minutes and its tons
     for _ in 0..12 {
       if left <= 0 { break }
       plan = later.replay().plan
-      left -= minutes_in_service(later.downtime, job.machine, 60)
-      tons += outcome.tons_from(plan, job.to)
+      left -= minutes_in_service(later.downtime, running.machine, 60)
+      tons += outcome.tons_from(plan, running.to)
       later = later.next_shift()
-      expect later.orders.has(Order { machine: job.machine, place: job.to }) == (left > 0)
-      now = later.mine.face(job.to) else panic("it's a heading")
+      expect later.orders.has(job(running.machine, running.to)) == (left > 0)
+      now = later.mine.face(running.to) else panic("it's a heading")
       if left > 0 {
         expect now.due == face.due and now.lengths.of_stage(now.due) - now.minutes_done == left
       } else {

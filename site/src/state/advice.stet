@@ -3,7 +3,8 @@
 import widgets/toasts
 import ../rules/forecast { Choice }
 import ../rules/outcome
-import ../rules/plan { Order, Plan }
+import ../rules/order { Order }
+import ../rules/plan { Plan }
 import ./desk
 
 const longest_stretch = 40ms

@@ -1,7 +1,7 @@
 // Gives out an order, or says why it can't be carried out.
 import widgets/toasts
 import ../rules/mine { PlaceId }
-import ../rules/plan { Order }
+import ../rules/order { Order }
 import ../rules/worksheet { Progress }
 import ../wording
 import ./desk

@@ -1,5 +1,6 @@
 // The order that the planner is pointing at, which the map and the timeline show before it's given.
-import ../rules/plan { Order, Plan }
+import ../rules/order { Order }
+import ../rules/plan { Plan }
 import ./desk
 
 var pointed_at: Order? = none

@@ -1,7 +1,7 @@
 // Short ways to write the parts of a worksheet, and to vary one.
 import ../rules/downtime { DownMinutes, Downtime, MinuteOfShift, Subject }
 import ../rules/mine { Machine, MachineId, Meters, Mine, Passage, PassageId, PlaceId, Width }
-import ../rules/plan { Order }
+import ../rules/order { Order }
 import ../rules/worksheet { Worksheet }
 
 pub fn narrow(a: PlaceId, b: PlaceId, meters: Meters) -> Passage {
@@ -13,8 +13,12 @@ pub fn down(subject: Subject, start: MinuteOfShift, minutes: DownMinutes) -> Dow
   Downtime { subject, start, minutes }
 }
 
+pub fn job(machine: MachineId, heading: PlaceId) -> Order {
+  Order { machine, errand: :job(heading) }
+}
+
 pub fn move(machine: MachineId, junction: PlaceId) -> Order {
-  Order { machine, place: junction, is_move: true }
+  Order { machine, errand: :move(junction) }
 }
 
 pub fn starting_at(take built: Mine, machine: MachineId, place: PlaceId) -> Mine {

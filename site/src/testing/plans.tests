@@ -1,7 +1,8 @@
 // Makes a plan without the page, and reads it back.
 import ../rules/downtime { Downtime }
 import ../rules/mine { MachineId, Mine, PlaceId }
-import ../rules/plan { Order, Plan, ShiftMinutes }
+import ../rules/plan { Plan, ShiftMinutes }
+import ./building { job }
 
 pub fn planned(
   built: Mine,
@@ -10,7 +11,7 @@ pub fn planned(
   downtime: [Downtime] = [],
 ) -> Plan {
   var so_far = Plan(built, minutes, downtime)
-  for (machine, heading) in orders { so_far = so_far.adding(Order { machine, place: heading }) }
+  for (machine, heading) in orders { so_far = so_far.adding(job(machine, heading)) }
   so_far
 }
 

@@ -4,9 +4,11 @@ import random
 import ../rules/cycle { Face, JobLengths, Stage }
 import ../rules/downtime { Downtime, Subject }
 import ../rules/mine { Machine, MachineId, Mine, Passage, PassageId, Place, PlaceId, Spot, Width }
-import ../rules/plan { Order, Plan }
+import ../rules/order { Order }
+import ../rules/plan { Plan }
 import ../rules/shift { Shift }
 import ../rules/worksheet { Worksheet }
+import ./building { job, move }
 
 const widths = [Width.single, :single, :single, :single, :single, :double, :double, :closed]
 
@@ -105,8 +107,7 @@ fn random_downtime(seed: u32, mine: Mine) -> List<Downtime> {
 }
 
 pub fn all_moves(mine: Mine) -> List<Order> {
-  mine.machines.keys()
-    .flat_map(machine => mine.junctions().map(place => Order { machine, place, is_move: true }))
+  mine.machines.keys().flat_map(machine => mine.junctions().map(place => move(machine, place)))
 }
 
 // A plan of up to `tries` orders that were picked blindly, and the orders that it took.
@@ -150,10 +151,13 @@ pub fn random_sheet(
   mine = plan.schedule.mine
   var dice = random.new(seed), orders = copy taken
   for _ in 0..dice.below(3) {
-    orders.insert(dice.below(orders.size + 1), Order {
-      machine: mine.machines.key_at(dice.below(mine.machines.size)),
-      place: mine.headings()[dice.below(mine.headings().size)],
-    })
+    orders.insert(
+      dice.below(orders.size + 1),
+      job(
+        mine.machines.key_at(dice.below(mine.machines.size)),
+        mine.headings()[dice.below(mine.headings().size)],
+      ),
+    )
   }
 
   if has_moves {

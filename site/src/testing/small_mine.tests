@@ -6,9 +6,10 @@
 // All three machines start at the Shop. The miner goes 10 m a minute, the bolter 25 and the rig 50.
 import ../rules/cycle { Face, JobLengths }
 import ../rules/mine { Machine, MachineId, Mine, Passage, PassageId, Place, PlaceId, Spot, Width }
-import ../rules/plan { Order, Plan, ShiftMinutes }
+import ../rules/plan { Plan, ShiftMinutes }
 import ../rules/shift { Shift }
 import ../rules/worksheet { Worksheet }
+import ./building { job }
 
 pub const shop = PlaceId(1)
 pub const fork = PlaceId(2)
@@ -55,6 +56,6 @@ pub fn sheet_of(orders: [(MachineId, PlaceId)], minutes: ShiftMinutes = 480) -> 
   Worksheet {
     mine: small_mine(),
     shift: Shift { starts_at: 6 * 60, minutes },
-    orders: orders.map(((machine, heading)) => Order { machine, place: heading }),
+    orders: orders.map(((machine, heading)) => job(machine, heading)),
   }
 }
