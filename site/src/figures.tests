@@ -3,6 +3,7 @@ import ./rules/cycle { Stage }
 import ./rules/worksheet { Worksheet }
 import ./testing/large_mine { large_sheet }
 import ./testing/opening { open_with }
+import ./testing/plans { jobs_in }
 import ./testing/random_mine { random_sheet }
 import ./testing/reading { figures, tons }
 import ./testing/small_mine { bolter, miner, north, rig, sheet_of, south }
@@ -39,12 +40,12 @@ test "the jobs that are still running are all that a figure and its column diffe
   set_time_limit(5m)
   var sheet = random_sheet(u32(each(0..8)), 12)
   sheet.shift.minutes = 60
-  jobs = sheet.replay().plan.assignments().filter(it => it.job.end > 60)
+  jobs = jobs_in(sheet.replay().plan).filter(it => it.end > 60)
   tab = open_with(sheet)
   for at, stage in Stage.all {
-    running = jobs.count(it => it.stage == stage)
+    running = jobs.count(it => it.stage() == stage)
     cards = tab.count(css(".stage[data-stage={stage.name}] h3"))
-    left = cards + running - jobs.count(it => it.stage.next() == stage)
+    left = cards + running - jobs.count(it => it.stage()?.next() == stage)
     figure = figures(tab)[at + 1]
     expect figure.cut(' ').0 == "{left}"
     expect if running == 0 {

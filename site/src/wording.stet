@@ -1,10 +1,11 @@
 // Sentences that more than one screen uses.
+import ./rules/assignment { Assignment }
 import ./rules/cycle { Stage }
 import ./rules/downtime { Downtime, Subject }
 import ./rules/itinerary { Leg }
 import ./rules/mine { MachineId, Mine, Passage, PlaceId }
 import ./rules/order { Order }
-import ./rules/plan { Assignment, Refusal }
+import ./rules/plan { Refusal }
 import ./rules/shift { Shift }
 import ./rules/waits { Cause }
 
@@ -42,8 +43,8 @@ pub fn explain(mine: Mine, order: Order, refusal: Refusal) -> Text {
   }
 }
 
-pub fn describe(mine: Mine, shift: Shift, assignment: Assignment) -> Text {
-  job = assignment.job
+pub fn describe_job(mine: Mine, shift: Shift, assignment: Assignment) -> Text {
+  job = assignment.last_step()
   "{machine_name(mine, job.machine)} {assignment.stage.name}s {place_name(mine, job.to)}, {shift.span(job.start, job.end)}"
 }
 

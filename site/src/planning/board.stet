@@ -37,7 +37,7 @@ fn describe_drop(heading: PlaceId, drop: Drop) -> Text {
     :skips_ahead(due) => "{place_name(desk.mine, heading)} {wording.need(due)}."
     :no_machine(due) => "There's no {due.machine.lower_ascii()}. Add one under Mine."
     :sends(offer) => match offer.progress {
-      :planned(assignment) => "{wording.describe(desk.mine, desk.shift, assignment)}."
+      :planned(assignment) => "{wording.describe_job(desk.mine, desk.shift, assignment)}."
       :stalled(refusal) => wording.explain(desk.mine, offer.order, refusal)
     }
   }

@@ -64,7 +64,7 @@ view OfferButton(offer: Offer) {
     " "
     <small>
       match offer.progress {
-        :planned(assignment) => "{desk.shift.clock(assignment.job.start)}"
+        :planned(assignment) => "{desk.shift.clock(assignment.start())}"
         :stalled(:too_late) => "too late"
         :stalled(_) => "no route"
       }

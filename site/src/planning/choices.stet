@@ -43,9 +43,9 @@ fn row_of(choice: Choice) -> Row {
     machine_id: Int(choice.order.machine),
     heading_id: Int(choice.order.place()),
     meters: assignment.meters(desk.mine),
-    start: assignment.job.start,
-    end: assignment.job.end,
-    cuts: outcome.tons_by(desk.plan.schedule, assignment.job, desk.shift.minutes),
+    start: assignment.start(),
+    end: assignment.end(),
+    cuts: outcome.tons_by(desk.plan.schedule, assignment.last_step(), desk.shift.minutes),
     forecast: choice.outcome.tons,
     ready: choice.outcome.tons_ready,
   }

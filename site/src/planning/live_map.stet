@@ -21,15 +21,19 @@ pub view LiveMap() {
             is_shut={snapshot.is_closed(@schedule, id, playback.minute)}
           />
         }
-        if preview.assignment is some(it) {
-          <Route mine={desk.mine} journey={it.journey} stage={it.stage}/>
+        if preview.trial is some(trial) {
+          <Route
+            mine={desk.mine}
+            journey={trial.assignment.journey()}
+            stage={trial.assignment.stage}
+          />
         }
         for id, _ in desk.mine.places key id {
           <PlaceMark
             schedule={@schedule}
             place={id}
             minute={playback.minute}
-            is_lit={preview.assignment?.job.to == id}
+            is_lit={preview.trial?.assignment.last_step().to == id}
           />
         }
         <Machines schedule={@schedule} minute={playback.exact_minute}/>

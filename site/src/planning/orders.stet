@@ -91,21 +91,18 @@ view OrderRow(entry: Entry) {
       <strong>{title(entry.order)}</strong>
       " "
       match entry.progress {
-        :planned(it) => <small>"{machine.name}, {desk.shift.span(it.job.start, it.job.end)}"</small>
-        :moved(it) => <small>
-          "{machine.name}, {desk.shift.span(it.sets_off_at(), it.arrives_at())}"
-        </small>
+        :planned(it) => <small>"{machine.name}, {desk.shift.span(it.start(), it.end())}"</small>
         :stalled(refusal) => <small class="danger">
           "Not planned: {explain(desk.mine, entry.order, refusal)}"
         </small>
       }
     </div>
-    if entry.progress is not :stalled(_) {
+    if entry.progress is :planned(it) {
       <button
         class="ghost icon"
         aria-label="Watch {label(entry.order)}"
         data-tip="Watch the journey"
-        on.click={dispatch.watch(entry.progress)}
+        on.click={dispatch.watch(it)}
       >
         <Icon name={icons.route}/>
       </button>

@@ -11,7 +11,11 @@ fn percent(minutes: Int) -> F64 { (100.0 * F64(minutes) / F64(desk.shift.minutes
 pub view Timeline() {
   var grouping = Grouping.machines
   live planned = lanes(desk.plan.schedule, @grouping)
-  live shown = if preview.plan is some(trial) { lanes(trial.schedule, @grouping) } else { @planned }
+  live shown = if preview.trial is some(trial) {
+    lanes(trial.plan.schedule, @grouping)
+  } else {
+    @planned
+  }
 
   <section class="panel" aria-label="Timeline">
     <header>

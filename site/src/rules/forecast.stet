@@ -1,7 +1,8 @@
 // Compares the assignments that could be made next, by playing the shift out from each of them.
+import ./assignment { Assignment }
 import ./outcome { Outcome, outcome_of }
 import ./order { Order }
-import ./plan { Assignment, Plan }
+import ./plan { Assigned, Plan }
 
 // `outcome` is how the shift ends if this is chosen, and after it always the job that can start
 // soonest. It's a plan that could really be worked, though a better one may exist.
@@ -9,7 +10,7 @@ pub data Choice { order: Order, assignment: Assignment, outcome: Outcome }
 
 // Lower is better: most tons, then most left ready to cut, then the earliest start.
 pub fn Choice.rank(self) -> (Int, Int, Int) {
-  (-@outcome.tons, -@outcome.tons_ready, @assignment.job.start)
+  (-@outcome.tons, -@outcome.tons_ready, @assignment.start())
 }
 
 // No job can start before its machine and its heading are free.
@@ -25,8 +26,8 @@ pub fn with_soonest(plan: Plan) -> Plan? {
     // Finding a route is the slow part, and none of the rest could win.
     if earliest_hope(plan, order) >= min(best_start, plan.minutes) { break }
 
-    tried = plan.adding(order) catch _ { continue }
-    start = tried.last_assignment().job.start
+    Assigned { plan: tried, assignment } = plan.assigning(order) catch _ { continue }
+    start = assignment.start()
     if start < best_start { (best, best_start) = (tried, start) }
   }
 
@@ -38,8 +39,8 @@ pub fn with_soonest(plan: Plan) -> Plan? {
 pub fn shortlist(plan: Plan, count: Size) -> List<Order> {
   var starts = List<(Int, Order)>()
   for order in plan.candidates().sorted_by(order => earliest_hope(plan, order)) {
-    tried = plan.adding(order) catch _ { continue }
-    starts.push((tried.last_assignment().job.start, order))
+    tried = plan.assigning(order) catch _ { continue }
+    starts.push((tried.assignment.start(), order))
   }
 
   starts.sort_by(((start, _)) => start)
@@ -48,8 +49,8 @@ pub fn shortlist(plan: Plan, count: Size) -> List<Order> {
 
 // Fails with the plan's Refusal if the order can't be carried out.
 pub fn weigh(plan: Plan, order: Order) -> Choice {
-  var played = plan.adding(order)
-  assignment = played.last_assignment()
+  Assigned { plan: chosen, assignment } = plan.assigning(order)
+  var played = chosen
   while with_soonest(played) is some(further) { played = further }
   Choice { order, assignment, outcome: outcome_of(played) }
 }
@@ -61,7 +62,7 @@ spec fn is_no_worse(one: Choice, other: Choice) -> Bool {
     return one.outcome.tons_ready > other.outcome.tons_ready
   }
 
-  one.assignment.job.start <= other.assignment.job.start
+  one.assignment.start() <= other.assignment.start()
 }
 
 pub fn best_first(choices: [Choice]) -> List<Choice> {

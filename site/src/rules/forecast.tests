@@ -1,4 +1,4 @@
-import ../testing/plans { planned }
+import ../testing/plans { job_times, jobs_in, planned }
 import ../testing/random_mine { random_plan }
 import ../testing/small_mine { bolter, miner, north, rig, small_mine, south }
 
@@ -9,7 +9,7 @@ fn choices(plan: Plan) -> List<Choice> {
 test "the forecast shows what it costs to let the bolter into the main road first" {
   // The miner starts North at 15 if it leads, and at 19 if it follows. A cut is 5 tons a minute.
   ranked = choices(planned(small_mine(), [], minutes: 60))
-  expect ranked.map(it => (it.order.machine, it.assignment.job.start, it.outcome.tons))
+  expect ranked.map(it => (it.order.machine, it.assignment.start(), it.outcome.tons))
     == [(miner, 15, 225), (bolter, 8, 205)]
 }
 
@@ -21,8 +21,8 @@ test "nothing is offered once the shift is full" {
 test "the soonest job is the one that trying every candidate finds" (seed: u32) {
   plan = random_plan(seed, 5, has_downtime: each(false, true), has_moves: each(false, true))
   starts = plan.candidates()
-    .filter_map(order => some(plan.adding(order).last_assignment().job.start) catch _ { none })
-  expect with_soonest(plan).map(it => it.last_assignment().job.start) == starts.min()
+    .filter_map(order => some(plan.assigning(order).assignment.start()) catch _ { none })
+  expect with_soonest(plan).map(it => job_times(it)[jobs_in(plan).size].0) == starts.min()
 }
 
 test "always taking the best choice yields at least the tons that were forecast" (seed: u32) {
@@ -57,6 +57,6 @@ test "of two choices that come to the same, the one that starts first is better"
   var mine = small_mine()
   mine.remove_machine(rig)
   ranked = choices(planned(mine, []))
-  expect ranked.map(it => (it.order.machine, it.assignment.job.start)) == [(bolter, 8), (miner, 15)]
+  expect ranked.map(it => (it.order.machine, it.assignment.start())) == [(bolter, 8), (miner, 15)]
   expect ranked[0].outcome == ranked[1].outcome
 }

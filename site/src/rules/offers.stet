@@ -2,16 +2,14 @@
 import ./cycle { Stage }
 import ./mine { PlaceId }
 import ./order { Order }
-import ./plan { Assignment, Plan, Refusal }
+import ./plan { Plan, Progress }
 
-pub type Prospect = planned(Assignment) | stalled(Refusal)
-
-pub data Offer { order: Order, progress: Prospect }
+pub data Offer { order: Order, progress: Progress }
 
 pub fn offers_for(plan: Plan, heading: PlaceId) -> List<Offer> {
   plan.candidates().filter(order => order.errand == :job(heading)).map(order => {
-    progress = Prospect.planned(plan.adding(order).last_assignment()) catch refusal {
-      Prospect.stalled(refusal)
+    progress = Progress.planned(plan.assigning(order).assignment) catch refusal {
+      Progress.stalled(refusal)
     }
 
     Offer { order, progress }
@@ -29,7 +27,7 @@ pub fn drop_on(plan: Plan, heading: PlaceId, column: Stage) -> Drop {
 
   offers = offers_for(plan, heading)
   soonest = offers.min_by(offer => match offer.progress {
-    :planned(assignment) => (0, assignment.job.start)
+    :planned(assignment) => (0, assignment.start())
     :stalled(:too_late) => (1, 0)
     :stalled(_) => (2, 0)
   }) else return :no_machine(due)

@@ -1,4 +1,5 @@
 // Turns a planner's orders into journeys and jobs.
+import ./assignment { Assignment }
 import ./cycle { Stage }
 import ./downtime { Downtime }
 import ./mine { MachineId, Mine, PassageId, PlaceId }
@@ -22,19 +23,11 @@ pub type Refusal =
   | already_there
   | to_a_bend
 
-// What came of an order for a job. `making_way` is the drive out of any machine that was in the
-// heading.
-pub data Assignment { making_way: List<Step>, journey: List<Step>, job: Step, stage: Stage }
-
-pub data Move { journey: List<Step> }
+pub type Progress = planned(Assignment) | stalled(Refusal)
 
 // A job may run on into the next shift, but it has to start in this one, unless it's paused for all
-// of it. `firsts` has the position of each order's first step.
-pub type Plan {
-  pub readonly schedule: Schedule,
-  pub readonly minutes: ShiftMinutes,
-  firsts: List<Int> = [],
-}
+// of it.
+pub type Plan { pub readonly schedule: Schedule, pub readonly minutes: ShiftMinutes }
   claim every at in 0..@schedule.steps.size {
     @schedule.steps[at].start < @minutes or is_left_paused(@schedule, at, @minutes)
   }
@@ -119,10 +112,6 @@ pub fn Plan.adding(self, order: Order) -> Plan {
     )
   }
 
-  claim if succeeds {
-    result.last_steps() == result.schedule.steps[@schedule.steps.size..]
-  }
-
   if not order.belongs_in(@schedule.mine) { fail Refusal.unknown }
 
   var schedule = copy @schedule
@@ -131,12 +120,32 @@ pub fn Plan.adding(self, order: Order) -> Plan {
     :move(junction) => add_move(edit schedule, order.machine, junction)
   }
 
-  first = @schedule.steps.size
-  for at in first..schedule.steps.size {
+  for at in @schedule.steps.size..schedule.steps.size {
     if is_too_late(schedule, at, @minutes, order.errand) { fail Refusal.too_late }
   }
 
-  Plan { schedule, minutes: @minutes, firsts: (copy @firsts) + [first] }
+  Plan { schedule, minutes: @minutes }
+}
+
+pub data Assigned { plan: Plan, assignment: Assignment }
+
+// The same, with what the order came to.
+pub fn Plan.assigning(self, order: Order) -> Assigned {
+  claim if succeeds {
+    result.plan.schedule.steps == @schedule.steps + result.assignment.steps
+  }
+
+  claim if succeeds {
+    result.assignment.stage == @schedule.mine.machines[order.machine].stage
+  }
+
+  longer = @adding(order)
+  assignment = Assignment {
+    stage: @schedule.mine.machines[order.machine].stage,
+    steps: longer.schedule.steps[@schedule.steps.size..],
+  }
+
+  Assigned { plan: longer, assignment }
 }
 
 fn add_job(edit schedule: Schedule, machine: MachineId, heading: PlaceId) {
@@ -225,54 +234,6 @@ fn follow(edit schedule: Schedule, machine: MachineId, route: [PassageId]) {
 
     if not schedule.drive(machine, passage) { panic("a route can be driven") }
   }
-}
-
-// What came of the order that added these steps.
-fn assignment_of(steps: [Step]) -> Assignment {
-  (drives, job) = (steps[..steps.size - 1], steps[steps.size - 1])
-  Assignment {
-    making_way: drives.filter(drive => drive.machine != job.machine),
-    journey: drives.filter(drive => drive.machine == job.machine),
-    job,
-    stage: job.stage() else panic("the order was for a job"),
-  }
-}
-
-pub fn Plan.assignments(self) -> List<Assignment> {
-  var found = List<Assignment>()
-  for at, first in @firsts {
-    steps = @schedule.steps[first..(@firsts.get(at + 1) else @schedule.steps.size)]
-    if steps[steps.size - 1].action is :work(_) { found.push(assignment_of(steps)) }
-  }
-
-  found
-}
-
-fn Plan.last_steps(self) -> [Step] { @schedule.steps[@firsts[@firsts.size - 1]..] }
-
-// The latest order has to have been for a job.
-pub fn Plan.last_assignment(self) -> Assignment {
-  require not @schedule.steps.is_empty()
-  claim result.job == @schedule.steps[@schedule.steps.size - 1]
-    and result.job.action == :work(result.stage)
-
-  assignment_of(@last_steps())
-}
-
-// The latest order has to have been a move.
-pub fn Plan.last_move(self) -> Move { Move { journey: @last_steps() } }
-
-pub fn Move.sets_off_at(self) -> Int { @journey[0].start }
-
-pub fn Move.arrives_at(self) -> Int { @journey[@journey.size - 1].end }
-
-// When the first of its machines moves, or the job starts if none has to.
-pub fn Assignment.sets_off_at(self) -> Int {
-  (@making_way + @journey).map(drive => drive.start).min() else @job.start
-}
-
-pub fn Assignment.meters(self, mine: Mine) -> Int {
-  @journey.sum(drive => if drive.action is :drive(id) { Int(mine.passages[id].meters) } else { 0 })
 }
 
 // Every order whose machine does the job that its heading needs next. Some may still be refused.

@@ -2,20 +2,21 @@ import ./mine { Machine, Passage, Place, Spot }
 import ../testing/bent_mine { bent_mine, bent_sheet, corner, e1, east, w1, west }
 import ../testing/building { down, job, move, starting_at, with_width }
 import ../testing/models { held_from, is_a_bend, minutes_in_service }
-import ../testing/plans { job_times, planned }
+import ../testing/plans { assignments, job_times, making_way, planned }
 import ../testing/random_mine { all_moves, random_orders, random_plan }
 import ../testing/small_mine {
   bolter, fork, main_road, miner, north, north_road, rig, shop, small_mine, south,
 }
 
 test "a whole cycle, with each machine backing out for the next" {
-  plan = planned(small_mine(), [(miner, north), (bolter, north), (rig, north), (miner, north)])
+  orders = [(miner, north), (bolter, north), (rig, north), (miner, north)]
+  plan = planned(small_mine(), orders)
 
   // The miner is out at 80 and the bolter in at 82, then out at 114 and the rig in at 115.
   expect job_times(plan) == [(15, 75), (82, 112), (115, 135), (141, 201)]
-  second = plan.assignments()[1]
-  expect second.making_way.map(it => (it.machine, it.to, it.start)) == [(miner, fork, 75)]
-  expect second.journey.map(it => (it.to, it.start, it.end)) == [(fork, 10, 14), (north, 80, 82)]
+  second = assignments(small_mine(), orders)[1]
+  expect making_way(second).map(it => (it.machine, it.to, it.start)) == [(miner, fork, 75)]
+  expect second.journey().map(it => (it.to, it.start, it.end)) == [(fork, 10, 14), (north, 80, 82)]
   expect second.meters(plan.schedule.mine) == 150
 }
 
@@ -40,7 +41,7 @@ test "a machine goes the long way round only if that beats waiting" {
   mine.set_passage(PassageId(9), Passage { a: bend, b: fork, meters: meters / 2, width: :single })
 
   // By the main road, the bolter would wait for the miner and reach the fork at 14.
-  journey = planned(mine, [(miner, north), (bolter, south)]).assignments()[1].journey
+  journey = assignments(mine, [(miner, north), (bolter, south)])[1].journey()
   at_fork = journey.first_where(drive => drive.to == fork)?.end
   expect (journey[0].start, at_fork) == if meters == 300 { (0, some(12)) } else { (10, some(14)) }
 }
@@ -51,15 +52,14 @@ test "of two routes that arrive together, the shorter is taken" {
   mine.set_place(bend, Place { name: "Bend", spot: Spot { x: 300, y: 400 } })
   mine.set_passage(PassageId(8), Passage { a: shop, b: bend, meters: 45, width: :single })
   mine.set_passage(PassageId(9), Passage { a: bend, b: fork, meters: 45, width: :single })
-  cut = planned(mine, [(miner, north)]).last_assignment()
-  expect cut.job.start == 15 and cut.meters(mine) == 140
+  cut = assignments(mine, [(miner, north)])[0]
+  expect cut.start() == 15 and cut.meters(mine) == 140
 }
 
 test "an assignment begins when the machine in the way backs out, if that comes first" {
   var mine = small_mine()
   mine.set_machine(bolter, Machine { ..mine.machines[bolter], delay: 100 })
-  plan = planned(mine, [(miner, north), (bolter, north)])
-  expect plan.assignments().map(it => it.sets_off_at()) == [0, 75]
+  expect assignments(mine, [(miner, north), (bolter, north)]).map(it => it.sets_off_at()) == [0, 75]
 }
 
 test "a heading is never used as a way through" {
@@ -96,16 +96,16 @@ test "the candidates pair each heading with the machines for its next job" {
 fn drives(steps: [Step]) -> List<(PlaceId, Int, Int)> { steps.map(it => (it.to, it.start, it.end)) }
 
 test "a move sets off once its machine's job is over, and the next journey starts where it ends" {
-  away =
-    planned(small_mine(), [(miner, north), (bolter, south), (rig, south)]).adding(move(miner, shop))
-  expect drives(away.last_move().journey) == [(fork, 75, 80), (shop, 80, 90)]
+  before = planned(small_mine(), [(miner, north), (bolter, south), (rig, south)])
+  away = before.assigning(move(miner, shop))
+  expect drives(away.assignment.journey()) == [(fork, 75, 80), (shop, 80, 90)]
 
   // The move's drives are no part of the next job's journey, whichever machine that's for.
-  plan = away.adding(job(miner, south))
-  expect drives(plan.last_assignment().journey) == [(fork, 90, 100), (south, 100, 110)]
-  expect plan.assignments() == away.assignments() + [plan.last_assignment()]
-  secure = away.adding(job(bolter, north)).last_assignment()
-  expect secure.making_way.is_empty() and drives(secure.journey) == [(north, 80, 82)]
+  cut = away.plan.assigning(job(miner, south))
+  expect drives(cut.assignment.journey()) == [(fork, 90, 100), (south, 100, 110)]
+  expect cut.plan.schedule.steps == away.plan.schedule.steps + cut.assignment.steps
+  secure = away.plan.assigning(job(bolter, north)).assignment
+  expect making_way(secure).is_empty() and drives(secure.journey()) == [(north, 80, 82)]
 }
 
 test "a move to where the machine would be is refused, even if it only backed out to there" {
@@ -113,7 +113,7 @@ test "a move to where the machine would be is refused, even if it only backed ou
   expect plan.adding(move(rig, shop)) fails Refusal.already_there
   expect plan.adding(move(miner, fork)) fails Refusal.already_there
   expect plan.adding(move(rig, fork)).adding(move(rig, fork)) fails Refusal.already_there
-  expect plan.adding(move(miner, shop)).last_move().arrives_at() == 90
+  expect plan.assigning(move(miner, shop)).assignment.end() == 90
 }
 
 test "a move needs a machine, a junction that isn't a bend, and an open way" {
@@ -130,17 +130,17 @@ test "a machine that starts at a bend blocks a move, until it has been moved its
   plan = planned(starting_at(bent_mine(), rig, corner), [])
   expect plan.adding(move(bolter, east)) fails Refusal.blocked(rig)
   cleared = plan.adding(move(rig, west))
-  expect drives(cleared.adding(move(bolter, east)).last_move().journey)
+  expect drives(cleared.assigning(move(bolter, east)).assignment.journey())
     == [(corner, 10, 20), (east, 20, 30)]
-  expect cleared.adding(job(bolter, e1)).last_assignment().job.start == 35
+  expect cleared.assigning(job(bolter, e1)).assignment.start() == 35
 }
 
 test "a move can arrive just as the shift ends, but no later, and other jobs can follow it" {
   expect planned(small_mine(), [(miner, north)], minutes: 89)
     .adding(move(miner, shop)) fails Refusal.too_late
-  plan = planned(small_mine(), [(miner, north)], minutes: 90).adding(move(miner, shop))
-  expect plan.last_move().arrives_at() == 90
-  expect job_times(plan.adding(job(bolter, south)))[1] == (18, 58)
+  away = planned(small_mine(), [(miner, north)], minutes: 90).assigning(move(miner, shop))
+  expect away.assignment.end() == 90
+  expect job_times(away.plan.adding(job(bolter, south)))[1] == (18, 58)
 }
 
 test "a machine can't be moved after a job that's still running, or while it's stopped all shift" {
@@ -197,8 +197,8 @@ fn is_resumed_after_a_whole_shift(plan: Plan, order: Order) -> Bool {
 
 // A long stop or closure can push the job out of even the longer shift.
 fn starts_too_late(longer: Plan, order: Order, minutes: Int) -> Bool {
-  tried = longer.adding(order) catch :too_late { return not longer.schedule.downtime.is_empty() }
-  tried.last_assignment().job.start >= minutes
+  tried = longer.assigning(order) catch :too_late { return not longer.schedule.downtime.is_empty() }
+  tried.assignment.start() >= minutes
 }
 
 // `taken` has the orders that the plan was made from.
@@ -219,7 +219,7 @@ fn expect_no_needless_refusal(plan: Plan, taken: [Order]) {
     } else if not has_way(schedule, order.machine, [order.place()], parked) {
       expect_blocked(plan, order, order.machine, [order.place()])
     } else if is_resumed_after_a_whole_shift(plan, order) {
-      expect plan.adding(order).last_assignment().journey.is_empty()
+      expect plan.assigning(order).assignment.journey().is_empty()
     } else if starts_too_late(longer, order, plan.minutes) {
       expect plan.adding(order) fails Refusal.too_late
     } else {

@@ -141,7 +141,7 @@ test "a move arrives as soon as it could, and is only refused if it can't be mad
       if minute > plan.minutes {
         expect plan.adding(order) fails Refusal.too_late
       } else {
-        expect plan.adding(order).last_move().arrives_at() == minute
+        expect plan.assigning(order).assignment.end() == minute
       }
     } else {
       expect plan.adding(order) fails Refusal.no_way_there | Refusal.blocked(_)

@@ -6,7 +6,7 @@ import ./downtime { Downtime }
 import ./mine { Mine, PlaceId }
 import ./outcome
 import ./order { Order }
-import ./plan { Assignment, Move, Plan, Refusal }
+import ./plan { Assigned, Plan, Progress, Refusal }
 import ./shift { Shift }
 import ./step { Step }
 
@@ -21,8 +21,6 @@ pub data Worksheet {
 
 pub Worksheet is Json { is_saved = true }
 
-pub type Progress = planned(Assignment) | moved(Move) | stalled(Refusal)
-
 // A change to the mine can leave an order stalled. It's kept, in case the change is reversed.
 // `turn` counts the earlier orders that are just the same.
 pub data Entry { order: Order, turn: Int, progress: Progress }
@@ -30,18 +28,19 @@ pub data Entry { order: Order, turn: Int, progress: Progress }
 // The plan that the orders come to, and an entry for each of them.
 pub data Replay { plan: Plan, entries: List<Entry> }
 
-spec fn planned_jobs(entries: [Entry]) -> [Step] {
-  entries.flat_map(entry => if entry.progress is :planned(it) { [it.job] } else { [] })
+spec fn listed_steps(entries: [Entry]) -> [Step] {
+  entries.flat_map(entry => if entry.progress is :planned(it) { it.steps[..] } else { [] })
 }
 
-// A move is listed as one, with drives by its machine that end at its junction.
-spec fn is_listed_as_ordered(entry: Entry) -> Bool {
-  match entry.progress {
-    :planned(_) => entry.order.errand is :job(_)
-    :moved(it) => entry.order.errand is :move(_)
-      and it.journey.last()?.to == entry.order.place()
-      and every drive in it.journey { drive.machine == entry.order.machine }
-    :stalled(_) => true
+// The steps end with the order's machine at its place. A job's are drives and then that job, and a
+// move's are only drives by its machine.
+spec fn is_as_ordered(order: Order, steps: [Step]) -> Bool {
+  last = steps.last() else return false
+  last.machine == order.machine and match order.errand {
+    :job(heading) => last.is_job_at(heading)
+      and every drive in steps[..steps.size - 1] { drive.action is :drive(_) }
+    :move(junction) => last.to == junction
+      and every drive in steps { drive.action is :drive(_) and drive.machine == order.machine }
   }
 }
 
@@ -50,30 +49,24 @@ pub fn Worksheet.replay(self) -> Replay {
   claim result.plan.schedule.downtime == @downtime.filter(it => it.start < @shift.minutes)
   claim result.entries.map(entry => entry.order) == @orders
 
-  // The plan's jobs are those that are listed as planned, and each is the one that was ordered.
-  claim result.plan.schedule.steps.filter(step => step.action is :work(_))
-    == planned_jobs(result.entries)
+  // The plan has just the steps of the entries that are listed as planned, and each of those is
+  // what was ordered.
+  claim result.plan.schedule.steps == listed_steps(result.entries)
   claim every entry in result.entries {
-    if entry.progress is :planned(it) {
-      it.job.machine == entry.order.machine and it.job.to == entry.order.place()
-    }
+    if entry.progress is :planned(it) { is_as_ordered(entry.order, it.steps) }
   }
-
-  claim every entry in result.entries { is_listed_as_ordered(entry) }
 
   var plan = Plan(@mine, @shift.minutes, @downtime), entries = List<Entry>()
   for at, order in @orders {
-    // The prover only finds this by a long search.
-    invariant plan.schedule.steps.filter(step => step.action is :work(_)) == planned_jobs(entries)
-    invariant every entry in entries { is_listed_as_ordered(entry) }
+    invariant plan.schedule.steps == listed_steps(entries)
+    invariant every entry in entries {
+      if entry.progress is :planned(it) { is_as_ordered(entry.order, it.steps) }
+    }
 
     progress = {
-      plan = plan.adding(order)
-      if order.errand is :move(_) {
-        Progress.moved(plan.last_move())
-      } else {
-        Progress.planned(plan.last_assignment())
-      }
+      Assigned { plan: longer, assignment } = plan.assigning(order)
+      plan = longer
+      Progress.planned(assignment)
     } catch refusal {
       Progress.stalled(refusal)
     }

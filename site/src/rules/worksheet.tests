@@ -1,6 +1,7 @@
 import ../testing/bent_mine { bent_sheet, east, east_road, interrupted_hour, w1, w1_road, w2 }
 import ../testing/building { down, followed_by, job, move, starting_at, with_width }
 import ../testing/models { minutes_in_service }
+import ../testing/plans { job_times, jobs_in, making_way }
 import ../testing/random_mine { random_sheet }
 import ../testing/small_mine { bolter, fork, miner, north, north_road, rig, sheet_of, shop, south }
 
@@ -10,7 +11,7 @@ fn pairs(sheet: Worksheet) -> List<(mine.MachineId, PlaceId)> {
 
 fn starts(sheet: Worksheet) -> List<Int?> {
   sheet.replay().entries
-    .map(entry => if entry.progress is :planned(it) { some(it.job.start) } else { none })
+    .map(entry => if entry.progress is :planned(it) { some(it.start()) } else { none })
 }
 
 test "closing a passage stalls the orders behind it, and the others move up" {
@@ -32,15 +33,9 @@ test "the entries have each of the plan's steps once, under the order that it's 
   replay = random_sheet(seed, 12, has_downtime: each(false, true), has_moves: true).replay()
   var steps = List<Step>()
   for entry in replay.entries {
-    own = match entry.progress {
-      :planned(it) => {
-        steps.extend(it.making_way)
-        it.journey + [it.job]
-      }
-      :moved(it) => it.journey
-      :stalled(_) => continue
-    }
-
+    :planned(it) = entry.progress else continue
+    steps.extend(making_way(it))
+    own = it.journey() + if entry.order.errand is :job(_) { [it.last_step()][..] } else { [] }
     expect own.all(step => step.machine == entry.order.machine)
       and own.last()?.to == entry.order.place()
     steps.extend(own)
@@ -138,7 +133,7 @@ test "each job that's left running goes on at the next shift's first minute, to 
 ) {
   var sheet = random_sheet(seed, 20, has_moves: each(false, true))
   sheet.shift.minutes = 60
-  running = sheet.replay().plan.assignments().map(it => it.job).filter(job => job.end > 60)
+  running = jobs_in(sheet.replay().plan).filter(job => job.end > 60)
   expect sheet.next_shift().replay().plan.schedule.steps
     == running.map(job => Step { ..job, start: 0, end: job.end - 60 })
 }
@@ -158,7 +153,7 @@ test "what's left of a stop opens the next shift, and one for every shift comes 
   expect spans(second) == ["07:00–07:15", "07:25–07:30"] and spans(third) == ["08:25–08:30"]
   expect second.downtime[0] == down(:machine(miner), 0, 15)
   expect [first, second, third].map(it => outcome.tons(it.replay().plan)) == [75, 200, 25]
-  expect third.replay().plan.last_assignment().job.end == 5
+  expect job_times(third.replay().plan) == [(0, 5)]
 }
 
 test "a closure for every shift that runs over is handed on twice, once as a one-off" {
@@ -209,7 +204,7 @@ test "however stops and shifts split a job, it gets all its minutes and its tons
   var sheet = random_sheet(seed, 20, has_downtime: true)
   sheet.shift.minutes = 60
   first = sheet.replay().plan
-  for running in first.assignments().map(it => it.job).filter(it => it.end > 60) {
+  for running in jobs_in(first).filter(it => it.end > 60) {
     face = outcome.face_at_end(first, running.to)
     var left = face.lengths.of_stage(face.due) - face.minutes_done, tons = 0
     var later = sheet.next_shift()

@@ -1,8 +1,8 @@
 // Gives out an order, or says why it can't be carried out.
 import widgets/toasts
+import ../rules/assignment { Assignment }
 import ../rules/mine { PlaceId }
 import ../rules/order { Order }
-import ../rules/worksheet { Progress }
 import ../wording
 import ./desk
 import ./playback
@@ -17,14 +17,10 @@ pub fn send(order: Order, card_order: [PlaceId]? = none) {
     return toasts.show(wording.explain(desk.mine, order, refusal), kind: :warning)
   }
 
-  if is_sent and desk.replay.entries.last() is some(entry) { watch(entry.progress) }
+  if is_sent and desk.replay.entries.last()?.progress is some(:planned(it)) { watch(it) }
 }
 
 // Plays an order's journey on the map.
-pub fn watch(progress: Progress) {
-  match progress {
-    :planned(it) => playback.show_journey(it.sets_off_at(), it.job.start)
-    :moved(it) => playback.show_journey(it.sets_off_at(), it.arrives_at())
-    :stalled(_) => {}
-  }
+pub fn watch(assignment: Assignment) {
+  playback.show_journey(assignment.sets_off_at(), assignment.settles_at())
 }
