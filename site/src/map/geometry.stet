@@ -77,14 +77,14 @@ pub const canvas = Area {
 }.grown(F64(margin))
 
 pub fn Area.around(middle: Point, across: F64, down: F64) -> Area {
-  Area { left: -across, top: -down, right: across, bottom: down }.moved(middle)
+  Area { left: -across, top: -down, right: across, bottom: down }.offset_by(middle)
 }
 
 pub fn Area.width(self) -> F64 { @right - @left }
 
 pub fn Area.height(self) -> F64 { @bottom - @top }
 
-pub fn Area.moved(self, offset: Point) -> Area {
+pub fn Area.offset_by(self, offset: Point) -> Area {
   Area {
     left: @left + offset.x,
     top: @top + offset.y,
@@ -143,7 +143,7 @@ pub fn label_area(mine: Mine, place: PlaceId) -> Area {
   left = label.x
     - if label.is_leftward() { width } else if label.is_rightward() { 0.0 } else { width / 2.0 }
   bottom = label.y + if label.has_second_line { 25.0 } else { 4.0 }
-  Area { left, top: label.y - 16.0, right: left + width, bottom }.moved(point_of(mine, place))
+  Area { left, top: label.y - 16.0, right: left + width, bottom }.offset_by(point_of(mine, place))
 }
 
 // The angle at which text along a passage isn't upside down.

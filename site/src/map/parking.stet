@@ -59,7 +59,8 @@ fn Scenery.flaw(self, home: Point, spot: Point, area: Area, taken: [Area]) -> Fl
 pub fn spread(mine: Mine, marks: [Mark]) -> Map<MachineId, Point> {
   scenery = Scenery(mine)
   var offsets = Map<MachineId, Point>()
-  var taken = marks.filter(it => it.stays_put).map(it => it.area.moved(point_of(mine, it.place)))
+  var taken =
+    marks.filter(it => it.stays_put).map(it => it.area.offset_by(point_of(mine, it.place)))
   for junction, _ in mine.places {
     crowd = marks.filter(it => it.place == junction and not it.stays_put)
     var cell = crowd.first()?.area else continue
@@ -75,7 +76,7 @@ pub fn spread(mine: Mine, marks: [Mark]) -> Map<MachineId, Point> {
         }
 
         spot = home.plus(offset)
-        flaw = scenery.flaw(home, spot, cell.moved(spot).grown(gap / 2.0), taken)
+        flaw = scenery.flaw(home, spot, cell.offset_by(spot).grown(gap / 2.0), taken)
         ranked.push(((spot.distance_to(home) + flaw.detour).to_int_clamped(), offset))
       }
     }
@@ -84,7 +85,7 @@ pub fn spread(mine: Mine, marks: [Mark]) -> Map<MachineId, Point> {
     for at, mark in crowd {
       offset = ranked[at % ranked.size].1
       offsets[mark.machine] = offset
-      taken.push(mark.area.moved(home.plus(offset)).grown(gap / 2.0))
+      taken.push(mark.area.offset_by(home.plus(offset)).grown(gap / 2.0))
     }
   }
 

@@ -21,9 +21,9 @@ test "twelve marks stay on the map and apart, however close their junctions are 
   offsets = spread(site, marks)
   var drawn = List<Area>()
   for mark in marks {
-    var area = mark.area.moved(point_of(site, mark.place))
+    var area = mark.area.offset_by(point_of(site, mark.place))
     if not mark.stays_put {
-      area = area.moved(offsets[mark.machine])
+      area = area.offset_by(offsets[mark.machine])
       expect -40.0 <= area.left
         and area.right <= 1040.0
         and -40.0 <= area.top

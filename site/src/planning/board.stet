@@ -19,8 +19,8 @@ table title(stage: Stage) -> Str {
   :extend => "To extend"
 }
 
-fn drop_of(move: sortable.Move<PlaceId>) -> Drop {
-  offers.drop_on(desk.plan, move.id, Stage.all[move.to.list])
+fn drop_of(drag: sortable.Move<PlaceId>) -> Drop {
+  offers.drop_on(desk.plan, drag.id, Stage.all[drag.to.list])
 }
 
 fn is_refused(drop: Drop) -> Bool {
@@ -43,14 +43,14 @@ fn describe_drop(heading: PlaceId, drop: Drop) -> Text {
   }
 }
 
-fn move_card(move: sortable.Move<PlaceId>) {
-  drop = drop_of(move)
+fn drop_card(drag: sortable.Move<PlaceId>) {
+  drop = drop_of(drag)
   if is_refused(drop) {
-    return toasts.show(describe_drop(move.id, drop), kind: :warning)
+    return toasts.show(describe_drop(drag.id, drop), kind: :warning)
   }
 
   var cards = desk.sheet.cards()
-  move.apply(edit cards, heading => heading)
+  drag.apply(edit cards, heading => heading)
   if drop is :sends(offer) {
     dispatch.send(offer.order, card_order: cards)
   } else {
@@ -66,9 +66,9 @@ pub view Board() {
     @columns,
     heading => heading,
     heading => place_name(desk.mine, heading),
-    on.move: move_card(value),
+    on.move: drop_card(value),
   )
-  live drop = @board.planned.map(move => drop_of(move)) else :stays
+  live drop = @board.planned.map(drag => drop_of(drag)) else :stays
 
   task preview_drop {
     restart on @drop
@@ -78,8 +78,8 @@ pub view Board() {
 
   <section class="panel" aria-label="Cycle board">
     <p class="hint" class.active={@drop != :stays} class.refused={is_refused(@drop)}>
-      if @board.planned is some(move) {
-        {describe_drop(move.id, @drop)}
+      if @board.planned is some(drag) {
+        {describe_drop(drag.id, @drop)}
       } else {
         "Drag a card on to its next stage to plan the job, or pick its machine."
       }

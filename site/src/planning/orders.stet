@@ -27,7 +27,7 @@ fn label(order: Order) -> Text {
 }
 
 fn reorder(from: Int, to: Int) {
-  desk.change(sheet => sheet.move_order(from, to)) catch stall {
+  desk.change(sheet => sheet.reorder(from, to)) catch stall {
     toasts.show(
       "That order wouldn't work. {explain(desk.mine, stall.order, stall.refusal)}",
       kind: :warning,

@@ -39,7 +39,7 @@ pub fn Passage.far_end(self, from: PlaceId) -> PlaceId {
   if from == @a { @b } else { @a }
 }
 
-// A machine does one stage of the cycle. It can't move or work for the shift's first `delay`
+// A machine does one stage of the cycle. It can't drive or work for the shift's first `delay`
 // minutes.
 pub data Machine { name: Name, stage: Stage, speed: Speed, place: PlaceId, delay: Delay = 0 }
 

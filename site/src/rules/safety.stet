@@ -169,7 +169,7 @@ pub spec fn goes_straight_on(
   opaque
   if mine.is_bend(step.from) {
     step.start == free_after(mine, earlier, step.machine)
-      or (every move in earlier { move.machine != step.machine })
+      or (every it in earlier { it.machine != step.machine })
         and (any it in downtime { step.start == it.start + it.minutes })
   }
 }
@@ -180,12 +180,12 @@ pub spec fn gives_way(mine: Mine, earlier: [Step], step: Step) -> Bool {
   :drive(passage) = step.action else return true
   every other, parked in mine.machines {
     if other != step.machine and is_bend_in_stretch(mine, parked.place, passage) {
-      any move in earlier { move.machine == other and move.end <= step.start }
+      any it in earlier { it.machine == other and it.end <= step.start }
     }
   }
 }
 
-// These steps leave no machine at a bend, unless it began there and hasn't moved.
+// These steps leave no machine at a bend, unless it began there and hasn't set off.
 pub spec fn stop_at_no_bend(mine: Mine, steps: [Step]) -> Bool {
   opaque
   every machine: MachineId {

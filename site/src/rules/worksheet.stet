@@ -104,7 +104,7 @@ pub fn Worksheet.cancel_order(edit self, at: Int) {
 pub data WouldStall { order: Order, refusal: Refusal }
 
 // An earlier order has the first claim on its machine and on the passages.
-pub fn Worksheet.move_order(edit self, from: Int, to: Int) {
+pub fn Worksheet.reorder(edit self, from: Int, to: Int) {
   claim if fails { @orders == old @orders }
   claim identical(self, Worksheet { ..old self, orders: @orders })
   claim if succeeds {
@@ -113,14 +113,14 @@ pub fn Worksheet.move_order(edit self, from: Int, to: Int) {
 
   var before = @replay().entries
   before.insert(to, before.remove(from))
-  moved = Worksheet { ..self, orders: before.map(entry => entry.order) }
-  for at, entry in moved.replay().entries {
+  reordered = Worksheet { ..self, orders: before.map(entry => entry.order) }
+  for at, entry in reordered.replay().entries {
     if entry.progress is :stalled(refusal) and before[at].progress is not :stalled(_) {
       fail WouldStall { order: entry.order, refusal }
     }
   }
 
-  self = moved
+  self = reordered
 }
 
 // Drops the orders, stops and closures for machines, places and passages that have been removed.

@@ -59,20 +59,20 @@ test "canceling a stalled order leaves the heading's other jobs" {
 
 test "an order that's moved up gets the passage first, but can't jump its cycle" {
   var sheet = sheet_of([(miner, north), (bolter, south), (bolter, north)])
-  sheet.move_order(1, 0)
+  sheet.reorder(1, 0)
   expect starts(sheet) == [8, 19, 86]
-  expect sheet.move_order(2, 0) fails WouldStall { refusal: :out_of_turn(:cut), .. }
+  expect sheet.reorder(2, 0) fails WouldStall { refusal: :out_of_turn(:cut), .. }
 }
 
 test "an order can't be moved up if that would push another out of the shift" {
   var sheet = sheet_of([(miner, north), (bolter, north), (bolter, south)], minutes: 83)
-  expect sheet.move_order(2, 0) fails WouldStall { refusal: :too_late, .. }
+  expect sheet.reorder(2, 0) fails WouldStall { refusal: :too_late, .. }
   expect starts(sheet) == [15, 82, none]
 }
 
 test "an order that was stalled anyway doesn't stop others from being moved" {
   var sheet = sheet_of([(rig, north), (miner, north), (bolter, south)])
-  sheet.move_order(2, 1)
+  sheet.reorder(2, 1)
   expect starts(sheet) == [none, 8, 19]
 }
 
@@ -97,7 +97,7 @@ test "canceling a move cancels nothing else, and canceling a job cancels no move
 test "orders can't be put in an order that would stall a move" {
   var sheet = followed_by(sheet_of([(miner, north)]), [move(miner, shop)])
   (from, to) = each((1, 0), (0, 1))
-  expect sheet.move_order(from, to) fails WouldStall { refusal: :already_there, .. }
+  expect sheet.reorder(from, to) fails WouldStall { refusal: :already_there, .. }
 }
 
 test "a removed machine or junction takes its moves with it, and no others" {

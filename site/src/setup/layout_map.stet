@@ -19,7 +19,7 @@ fn with_spot(take site: Mine, id: PlaceId, spot: Spot) -> Mine {
   site
 }
 
-fn move_place(id: PlaceId, point: Point) {
+fn redraw_place(id: PlaceId, point: Point) {
   edits.change_mine(site => site = with_spot(site, id, spot_near(point)))
 }
 
@@ -51,7 +51,7 @@ pub view LayoutMap() {
   fn drop() {
     held = replace(edit @drag, none) else return
     if desk.mine.places.has(held.place) and held.point != point_of(desk.mine, held.place) {
-      move_place(held.place, held.point)
+      redraw_place(held.place, held.point)
     }
   }
 
@@ -81,7 +81,7 @@ pub view LayoutMap() {
           on.keydown={
             step = nudge(event.key) else return
             event.prevent_default()
-            move_place(id, point_of(desk.mine, id).plus(step))
+            redraw_place(id, point_of(desk.mine, id).plus(step))
           }
         >
           <PlaceMark
