@@ -1,6 +1,6 @@
 // What it is for a heading to have no way in. Nothing here runs, and as with safety.stet, it's kept
 // apart from the code that has to meet it.
-import ./mine { Mine, PlaceId }
+import ./mine { Mine, Passage, PlaceId }
 import ./cycle { Stage }
 import ./safety
 import ./schedule { Schedule }
@@ -37,9 +37,12 @@ pub spec fn is_cut_off(schedule: Schedule, heading: PlaceId, job: Stage) -> Bool
 
 // The rest is for proving a search. No route goes on from this place to one that hasn't been seen.
 pub spec fn is_explored(mine: Mine, origin: PlaceId, seen: Set<PlaceId>, place: PlaceId) -> Bool {
-  place != origin and mine.is_heading(place) or every _, passage in mine.passages {
-    passage.width == :closed or not passage.touches(place) or seen.has(passage.far_end(place))
-  }
+  place != origin and mine.is_heading(place)
+    or every _, passage in mine.passages { leads_nowhere_new(passage, place, seen) }
+}
+
+pub spec fn leads_nowhere_new(passage: Passage, from: PlaceId, seen: Set<PlaceId>) -> Bool {
+  passage.width == :closed or not passage.touches(from) or seen.has(passage.far_end(from))
 }
 
 pub proof fn all_were_seen(mine: Mine, origin: PlaceId, seen: Set<PlaceId>) {

@@ -5,7 +5,7 @@ import ./cycle { Face, Stage }
 import ./mine { Machine, MachineId, Mine, PassageId, Place, PlaceId }
 import ./order { Order }
 import ./plan { Plan }
-import ./routes
+import ./reach
 import ./safety
 import ./schedule { Schedule, has_a_place_of_its_own }
 import ./step { Step }
@@ -152,7 +152,7 @@ pub fn has_no_way_in(plan: Plan, heading: PlaceId) -> Bool {
   claim result == access.is_cut_off(plan.schedule, heading, face_at_end(plan, heading).due)
 
   crew = plan.schedule.mine.machines_for(face_at_end(plan, heading).due)
-  not crew.is_empty() and not crew.any(machine => routes.can_reach(plan.schedule, machine, heading))
+  not crew.is_empty() and not crew.any(machine => reach.can_reach(plan.schedule, machine, heading))
 }
 
 // The part of a figure of work left that has no way in.

@@ -1,6 +1,5 @@
 // Finds the way for a machine through the traffic that's already planned. This only proposes a
 // route. The Schedule decides when each passage of it is driven.
-import ./access
 import ./mine { MachineId, Mine, PassageId, PlaceId }
 import ./schedule { Schedule }
 
@@ -81,102 +80,4 @@ pub fn quickest(
       reached[there] = way
     }
   }
-}
-
-// Whether open passages lead to a goal, keeping out of the stretches that have these bends.
-fn is_within_reach(
-  schedule: Schedule,
-  origin: PlaceId,
-  is_goal: fn(PlaceId) -> Bool,
-  shut: [PlaceId],
-) -> Bool {
-  spec mine = schedule.mine
-  claim if shut.is_empty() {
-    result == any goal: PlaceId {
-      goal != origin and is_goal(goal) and access.has_open_route(mine, origin, goal)
-    }
-  }
-
-  var ahead: List<PlaceId> = [origin], seen = Set.of([origin])
-  proof access.found_route(mine, origin, origin, access.Route { places: [origin] })
-  while ahead.pop() is some(here) {
-    invariant seen.has(origin)
-    invariant every place in seen {
-      access.has_open_route(mine, origin, place) and (place == origin or not is_goal(place))
-    }
-
-    invariant every place in ahead {
-      seen.has(place) and (place == origin or not mine.is_heading(place))
-    }
-
-    invariant every place in seen {
-      not shut.is_empty() or ahead.has(place) or access.is_explored(mine, origin, seen, place)
-    }
-
-    for id, passage in schedule.mine.passages {
-      invariant seen.has(origin) and seen.has(here)
-      invariant every place in seen {
-        access.has_open_route(mine, origin, place) and (place == origin or not is_goal(place))
-      }
-
-      invariant every place in ahead {
-        seen.has(place) and (place == origin or not mine.is_heading(place))
-      }
-
-      invariant every place in seen {
-        not shut.is_empty()
-          or place == here
-          or ahead.has(place)
-          or access.is_explored(mine, origin, seen, place)
-      }
-
-      invariant every done, it in mine.passages {
-        not shut.is_empty()
-          or _rest.has(done)
-          or it.width == :closed
-          or not it.touches(here)
-          or seen.has(it.far_end(here))
-      }
-
-      if passage.width == :closed or not passage.touches(here) { continue }
-      there = passage.far_end(here)
-      if seen.has(there) or shut.any(bend => schedule.stretches.is_within(bend, id)) { continue }
-      proof access.leads_on(mine, origin, here, there)
-      if is_goal(there) { return true }
-      seen.add(there)
-      if not schedule.mine.is_heading(there) { ahead.push(there) }
-    }
-  }
-
-  if shut.is_empty() {
-    proof access.all_were_seen(mine, origin, seen)
-  }
-
-  false
-}
-
-// Whether the machine is left at the goal, or with an open route to it. Other machines, stops and
-// timed closures make no difference.
-pub fn can_reach(schedule: Schedule, machine: MachineId, goal: PlaceId) -> Bool {
-  require schedule.mine.machines.has(machine)
-  claim result == access.has_open_route(schedule.mine, schedule.place_of(machine), goal)
-
-  origin = schedule.place_of(machine)
-  proof access.found_route(schedule.mine, origin, origin, access.Route { places: [origin] })
-  origin == goal or is_within_reach(schedule, origin, place => place == goal, [])
-}
-
-// The machine that's parked at a bend and leaves this one no way, if that's why it has none. Their
-// stretches are shut one by one, so as not to blame a machine that there's a way round.
-pub fn blocker(schedule: Schedule, machine: MachineId, is_goal: fn(PlaceId) -> Bool) -> MachineId? {
-  origin = schedule.place_of(machine)
-  var shut = List<PlaceId>()
-  if not is_within_reach(schedule, origin, is_goal, shut) { return none }
-  for other, parked in schedule.mine.machines {
-    if other == machine or not schedule.is_parked(other) { continue }
-    shut.push(parked.place)
-    if not is_within_reach(schedule, origin, is_goal, shut) { return other }
-  }
-
-  none
 }
