@@ -1,5 +1,6 @@
 // The figures that sum up the plan, for the top of the board and of the handover sheet.
 import ./rules/cycle { Stage }
+import ./rules/no_way_in { with_no_way_in }
 import ./rules/outcome
 import ./rules/worksheet { Entry }
 import ./state/desk
@@ -29,15 +30,15 @@ pub view Figures() {
 // heading that has no way in is counted too.
 view Caveats(stage: Stage) {
   live running = outcome.still_running(desk.plan, stage)
-  live cut_off = outcome.cut_off(desk.plan, stage)
+  live share = with_no_way_in(desk.plan, stage)
 
   <small class="running">
     if @running > 0 { " {@running} still running" }
   </small>
-  if @cut_off.headings > 0 {
-    <strong class="cut-off danger">
-      " {@cut_off.headings} with no way in"
-      if stage == :cut { ", {@cut_off.tons_ready.with_commas()} t" }
+  if @share.headings > 0 {
+    <strong class="no-way-in danger">
+      " {@share.headings} with no way in"
+      if stage == :cut { ", {@share.tons_ready.with_commas()} t" }
     </strong>
   }
 }

@@ -1,3 +1,3 @@
 .due { display: inline-flex; align-items: center; gap: 0.5rem }
 .name { display: block; min-width: 5rem; overflow-wrap: anywhere; white-space: normal }
-.cut-off { display: block }
+.no-way-in { display: block }

@@ -1,8 +1,11 @@
 // What each heading gave this shift, and what it needs from the next.
 import fields
 import extra/data_table
+import ../rules/next_shift
+import ../rules/yields
 import ../rules/cycle { Stage }
 import ../rules/mine { PlaceId }
+import ../rules/no_way_in { has_no_way_in }
 import ../rules/outcome
 import ../stage_icon { StageChip }
 import ../state/desk
@@ -23,17 +26,17 @@ data Row {
 Row is fields.Fields
 
 fn row_of(heading: PlaceId) -> Row {
-  face = outcome.face_at_end(desk.plan, heading)
+  face = next_shift.face_at_end(desk.plan, heading)
   schedule = desk.plan.schedule
   Row {
     id: Int(heading),
     heading: place_name(desk.mine, heading),
-    tons: outcome.tons_from(desk.plan, heading),
+    tons: yields.tons_from(desk.plan, heading),
     due: face.due,
     minutes: face.lengths.of_stage(face.due) - face.minutes_done,
     is_begun: face.minutes_done > 0,
-    has_no_way_in: outcome.has_no_way_in(desk.plan, heading),
-    ready: outcome.tons_ready(face),
+    has_no_way_in: has_no_way_in(desk.plan, heading),
+    ready: yields.tons_ready(face),
     machine: schedule.machine_at(heading).map(id => machine_name(desk.mine, id)) else "–",
   }
 }
@@ -68,7 +71,7 @@ pub view FacesTable() {
             } else {
               "{row.due.verb}, {row.minutes} min"
             }
-            if row.has_no_way_in { <strong class="cut-off danger">" No way in"</strong> }
+            if row.has_no_way_in { <strong class="no-way-in danger">" No way in"</strong> }
           </span>
         </span>
         "ready" => <span>

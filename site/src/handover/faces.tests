@@ -96,7 +96,7 @@ test "a machine at a bend blocks an order, but leaves no heading without a way i
 }
 
 // A plain model, which spreads out from the heading until nothing more is added.
-fn is_cut_off(mine: Mine, heading: PlaceId) -> Bool {
+fn lacks_a_way_in(mine: Mine, heading: PlaceId) -> Bool {
   var linked = Set.of([heading])
   for _ in 0..mine.places.size {
     for _, passage in mine.passages {
@@ -111,7 +111,7 @@ fn is_cut_off(mine: Mine, heading: PlaceId) -> Bool {
   not crew.is_empty() and not crew.any(it => linked.has(it.place))
 }
 
-test "in any mine, the sheet owns up to each closed passage and each heading that's cut off" {
+test "in any mine, the sheet owns up to each closed passage and each heading with no way in" {
   set_time_limit(5m)
   seed = each(0..16)
   var sheet = random_sheet(u32(seed), 6, has_downtime: true, has_moves: true)
@@ -122,12 +122,12 @@ test "in any mine, the sheet owns up to each closed passage and each heading tha
   }
 
   next = sheet.next_shift().mine
-  cut_off = next.headings().filter(id => is_cut_off(next, id))
+  expected = next.headings().filter(id => lacks_a_way_in(next, id))
   tab = open_with(sheet)
   tab.click("Handover")
-  expect marked_with_no_way_in(tab) == cut_off.map(id => Text(next.places[id].name))
+  expect marked_with_no_way_in(tab) == expected.map(id => Text(next.places[id].name))
   for at, stage in Stage.all {
-    faces = cut_off.filter_map(id => next.face(id)).filter(face => face.due == stage)
+    faces = expected.filter_map(id => next.face(id)).filter(face => face.due == stage)
     tons = faces.sum(face => face.tons - face.tons * face.minutes_done / face.lengths.cut)
     note = "{faces.size} with no way in"
       + if stage == :cut { ", {tons.with_commas()} t" } else { "" }

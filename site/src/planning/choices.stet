@@ -2,6 +2,7 @@
 import fields
 import icons { Icon }
 import extra/data_table
+import ../rules/yields
 import ../rules/cycle { Stage }
 import ../rules/forecast { Choice }
 import ../rules/mine { MachineId, PlaceId }
@@ -45,7 +46,7 @@ fn row_of(choice: Choice) -> Row {
     meters: assignment.meters(desk.mine),
     start: assignment.start(),
     end: assignment.end(),
-    cuts: outcome.tons_by(desk.plan.schedule, assignment.last_step(), desk.shift.minutes),
+    cuts: yields.tons_by(desk.plan.schedule, assignment.last_step(), desk.shift.minutes),
     forecast: choice.outcome.tons,
     ready: choice.outcome.tons_ready,
   }

@@ -1,6 +1,7 @@
 // The map of the mine at the minute that the planner is looking at.
 import icons { Icon }
 import extra/zoomable { Zoomable }
+import ../rules/yields
 import ../map/drawing { Canvas, Machines, PlaceMark, Route, Tunnel }
 import ../rules/outcome
 import ../rules/snapshot
@@ -65,7 +66,7 @@ view Player() {
       on.input={playback.go_to(value)}
     />
     <span class="so-far">
-      "{outcome.tons_until(desk.plan, playback.minute).with_commas()} t so far"
+      "{yields.tons_until(desk.plan, playback.minute).with_commas()} t so far"
     </span>
   </div>
 }

@@ -1,7 +1,7 @@
 // What it is for a heading to have no way in. Nothing here runs, and as with safety.stet, it's kept
 // apart from the code that has to meet it.
-import ./mine { Mine, Passage, PlaceId }
 import ./cycle { Stage }
+import ./mine { Mine, Passage, PlaceId }
 import ./safety
 import ./schedule { Schedule }
 
@@ -26,7 +26,7 @@ pub spec fn has_open_route(mine: Mine, from: PlaceId, to: PlaceId) -> Bool {
 }
 
 // The mine has machines for the job, and none is left in the heading or with an open route to it.
-pub spec fn is_cut_off(schedule: Schedule, heading: PlaceId, job: Stage) -> Bool {
+pub spec fn has_no_way_in(schedule: Schedule, heading: PlaceId, job: Stage) -> Bool {
   mine = schedule.mine
   (any _, machine in mine.machines { machine.stage == job })
     and every id, machine in mine.machines {

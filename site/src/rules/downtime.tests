@@ -1,7 +1,9 @@
 // The shift starts at 06:00, so minute 60 is 07:00. With no stops, the miner cuts W1 from 25 to 85.
 import ./mine { Passage }
+import ./next_shift
 import ./outcome
 import ./plan { Plan, Refusal }
+import ./yields
 import ../testing/bent_mine { bent_mine, corner, e1, east, east_road, w1, w1_road, west }
 import ../testing/building { down, starting_at, with_width }
 import ../testing/plans { job_times, planned }
@@ -14,7 +16,7 @@ fn cut_and_secure(downtime: [Downtime]) -> Plan {
 test "a job pauses for a stop, and yields nothing meanwhile" {
   plan = cut_and_secure([down(:machine(miner), 60, 30)])
   expect job_times(plan) == [(25, 115), (125, 155)]
-  expect [60, 75, 90, 91, 480].map(it => outcome.tons_until(plan, it)) == [175, 175, 175, 180, 300]
+  expect [60, 75, 90, 91, 480].map(it => yields.tons_until(plan, it)) == [175, 175, 175, 180, 300]
 }
 
 test "a minute in which two stops overlap counts once" {
@@ -31,8 +33,9 @@ test "a job doesn't start during a stop, and is finished if it ends just as one 
 test "a job that's paused at the shift's end is still running, with just its minutes done" {
   downtime = [down(:all_machines, 25, 5), down(:machine(miner), 45, 30)]
   plan = planned(bent_mine(), [(miner, w1)], minutes: 60, downtime: downtime)
-  expect job_times(plan) == [(30, 120)] and outcome.tons(plan) == 75
-  expect outcome.face_at_end(plan, w1).minutes_done == 15 and outcome.still_running(plan, :cut) == 1
+  expect job_times(plan) == [(30, 120)] and yields.tons(plan) == 75
+  expect next_shift.face_at_end(plan, w1).minutes_done == 15
+    and outcome.still_running(plan, :cut) == 1
 }
 
 test "a stop that starts after the shift is ignored, even by a job that runs over" {

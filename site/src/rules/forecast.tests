@@ -1,3 +1,4 @@
+import ./yields
 import ../testing/plans { job_times, jobs_in, planned }
 import ../testing/random_mine { random_plan }
 import ../testing/small_mine { bolter, miner, north, rig, small_mine, south }
@@ -33,7 +34,7 @@ test "always taking the best choice yields at least the tons that were forecast"
     plan = plan.adding(best.order)
   }
 
-  expect outcome.tons(plan) >= promised
+  expect yields.tons(plan) >= promised
 }
 
 test "a shortlist starts with the soonest job, so keeping to it keeps the forecast" (seed: u32) {

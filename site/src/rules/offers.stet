@@ -18,8 +18,8 @@ pub fn offers_for(plan: Plan, heading: PlaceId) -> List<Offer> {
 
 pub type Drop = stays | skips_ahead(due: Stage) | no_machine(due: Stage) | sends(Offer)
 
-// A card waits in the column of the job that it needs. Dragging it on one column plans that job, for
-// the machine that can start it soonest.
+// A card waits in the column of the job that it needs. Dragging it on one column plans that job,
+// for the machine that can start it soonest.
 pub fn drop_on(plan: Plan, heading: PlaceId, column: Stage) -> Drop {
   due = plan.schedule.due_at(heading) else return :stays
   if column == due { return :stays }

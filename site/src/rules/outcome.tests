@@ -1,5 +1,7 @@
 import ./mine { MachineId }
-import ../testing/building { job }
+import ./next_shift { mine_at_end }
+import ./step { Step }
+import ./yields { tons_until }
 import ../testing/models { is_shut_at, is_stopped_at, stretch_of }
 import ../testing/plans { planned }
 import ../testing/random_mine { random_plan }
@@ -17,27 +19,6 @@ test "only cuts yield tons, and a finished cycle leaves its heading ready" {
   expect outcome_of(plan)
     == Outcome { tons: 300, to_cut: 1, to_secure: 0, to_extend: 1, tons_ready: 500 }
   expect mine_at_end(plan).machines.values().map(it => it.place) == [fork, north, south]
-}
-
-test "a cut that the shift's end interrupts is shared with the next shift" {
-  // The cut runs from 15 to 75, so this shift has 45 of its 60 minutes.
-  first = planned(small_mine(), [(miner, north)], minutes: 60)
-  expect tons(first) == 225 and outcome_of(first).tons_ready == 75
-  expect unfinished_orders(first) == [job(miner, north)]
-
-  second = planned(mine_at_end(first), [(miner, north)])
-  expect tons(second) == 75 and second.schedule.steps.map(it => (it.start, it.end)) == [(0, 15)]
-}
-
-test "a job that ends just as the shift does is finished" {
-  plan = planned(small_mine(), [(miner, north)], minutes: 75)
-  expect face_at_end(plan, north).due == :secure and unfinished_orders(plan).is_empty()
-}
-
-test "a machine that's out for longer than the shift is still out in the next" {
-  var mine = small_mine()
-  mine.set_machine(rig, Machine { ..mine.machines[rig], delay: 500 })
-  expect mine_at_end(planned(mine, [])).machines[rig].delay == 20
 }
 
 // What a walk round the mine would find, kept without any of the planner's own bookkeeping.

@@ -15,7 +15,9 @@ fn is_within_reach(mine: Mine, origin: PlaceId, is_goal: fn(PlaceId) -> Bool) ->
   while ahead.pop() is some(here) {
     invariant is_search_from(mine, origin, seen, ahead)
     invariant every place in seen { place == origin or not is_goal(place) }
-    invariant every place in seen { ahead.has(place) or access.is_explored(mine, origin, seen, place) }
+    invariant every place in seen {
+      ahead.has(place) or access.is_explored(mine, origin, seen, place)
+    }
 
     for _, passage in mine.passages {
       invariant is_search_from(mine, origin, seen, ahead) and seen.has(here)
@@ -46,7 +48,9 @@ fn is_within_reach(mine: Mine, origin: PlaceId, is_goal: fn(PlaceId) -> Bool) ->
 spec fn is_search_from(mine: Mine, origin: PlaceId, seen: Set<PlaceId>, ahead: [PlaceId]) -> Bool {
   seen.has(origin)
     and (every place in seen { access.has_open_route(mine, origin, place) })
-    and (every place in ahead { seen.has(place) and (place == origin or not mine.is_heading(place)) })
+    and (every place in ahead {
+      seen.has(place) and (place == origin or not mine.is_heading(place))
+    })
 }
 
 // Whether the machine is left at the goal, or with an open route to it, wherever the others are.

@@ -1,5 +1,5 @@
 import ./mine { Machine }
-import ./outcome
+import ./next_shift
 import ../testing/plans { planned }
 import ../testing/small_mine { bolter, fork, miner, north, shop, small_mine }
 
@@ -32,7 +32,7 @@ test "a face moves on to its next stage as its job ends" {
 }
 
 test "a face that the last shift left part cut shows how far it got" {
-  mine = outcome.mine_at_end(planned(small_mine(), [(miner, north)], minutes: 60))
+  mine = next_shift.mine_at_end(planned(small_mine(), [(miner, north)], minutes: 60))
   expect face_state(Schedule(mine), north, 0) == FaceState { due: :cut, percent_done: 75 }
   expect face_state(planned(mine, [(miner, north)]).schedule, north, 3)?.percent_done == 80
 }

@@ -1,6 +1,7 @@
 // All that the planner has entered, which is what's saved. Times and routes are never saved.
 // They're worked out again from the orders, so they follow any change to the mine.
 import json { Json }
+import ./next_shift
 import ./carryover
 import ./downtime { Downtime }
 import ./mine { Mine, PlaceId }
@@ -167,9 +168,9 @@ pub fn Worksheet.next_shift(self) -> Worksheet {
   plan = @replay().plan
   Worksheet {
     ..self,
-    mine: outcome.mine_at_end(plan),
+    mine: next_shift.mine_at_end(plan),
     shift: @shift.next(),
-    orders: outcome.unfinished_orders(plan),
+    orders: next_shift.unfinished_orders(plan),
     downtime: downtime.for_next_shift(@downtime, @shift.minutes),
   }
 }

@@ -1,3 +1,4 @@
+import ./yields
 import ../testing/bent_mine { bent_sheet, east, east_road, interrupted_hour, w1, w1_road, w2 }
 import ../testing/building { down, followed_by, job, move, starting_at, with_width }
 import ../testing/models { minutes_in_service }
@@ -152,7 +153,7 @@ test "what's left of a stop opens the next shift, and one for every shift comes 
   third = second.next_shift()
   expect spans(second) == ["07:00–07:15", "07:25–07:30"] and spans(third) == ["08:25–08:30"]
   expect second.downtime[0] == down(:machine(miner), 0, 15)
-  expect [first, second, third].map(it => outcome.tons(it.replay().plan)) == [75, 200, 25]
+  expect [first, second, third].map(it => yields.tons(it.replay().plan)) == [75, 200, 25]
   expect job_times(third.replay().plan) == [(0, 5)]
 }
 
@@ -173,7 +174,7 @@ test "a job that's paused for whole shifts is still running, and goes on afterwa
   var sheet = bent_sheet([(miner, w1)], [down(:machine(miner), 45, 150)], minutes: 60)
   for (tons, running) in [(100, 1), (0, 1), (0, 1), (200, 0)] {
     plan = sheet.replay().plan
-    expect outcome.tons(plan) == tons and outcome.still_running(plan, :cut) == running
+    expect yields.tons(plan) == tons and outcome.still_running(plan, :cut) == running
     sheet = sheet.next_shift()
   }
 
@@ -205,7 +206,7 @@ test "however stops and shifts split a job, it gets all its minutes and its tons
   sheet.shift.minutes = 60
   first = sheet.replay().plan
   for running in jobs_in(first).filter(it => it.end > 60) {
-    face = outcome.face_at_end(first, running.to)
+    face = next_shift.face_at_end(first, running.to)
     var left = face.lengths.of_stage(face.due) - face.minutes_done, tons = 0
     var later = sheet.next_shift()
 
@@ -214,14 +215,14 @@ test "however stops and shifts split a job, it gets all its minutes and its tons
       if left <= 0 { break }
       plan = later.replay().plan
       left -= minutes_in_service(later.downtime, running.machine, 60)
-      tons += outcome.tons_from(plan, running.to)
+      tons += yields.tons_from(plan, running.to)
       later = later.next_shift()
       expect later.orders.has(job(running.machine, running.to)) == (left > 0)
       now = later.mine.face(running.to) else panic("it's a heading")
       if left > 0 {
         expect now.due == face.due and now.lengths.of_stage(now.due) - now.minutes_done == left
       } else {
-        expect now.due == face.due.next() and tons == outcome.tons_ready(face)
+        expect now.due == face.due.next() and tons == yields.tons_ready(face)
       }
     }
   }

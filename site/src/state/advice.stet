@@ -1,6 +1,7 @@
 // Runs the forecasts. They can take a while in a large mine, so they give the page a turn now and
 // then.
 import widgets/toasts
+import ../rules/yields
 import ../rules/forecast { Choice }
 import ../rules/outcome
 import ../rules/order { Order }
@@ -55,7 +56,7 @@ pub action plan_the_rest() {
 
   if not desk.change(it => it.orders.extend(@proposed)) { return }
   toasts.show(
-    "Added {@proposed.size.with_noun("job", "jobs")}, for {outcome.tons(plan).with_commas()} t in all.",
+    "Added {@proposed.size.with_noun("job", "jobs")}, for {yields.tons(plan).with_commas()} t in all.",
     kind: :success,
   )
 }
