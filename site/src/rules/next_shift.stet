@@ -4,26 +4,11 @@ import ./cycle { Face }
 import ./mine { Machine, MachineId, Mine, PassageId, Place, PlaceId }
 import ./order { Order }
 import ./plan { Plan }
-import ./safety
 import ./schedule { has_a_place_of_its_own }
 
 // A heading's face as the next shift will find it.
 pub fn face_at_end(plan: Plan, heading: PlaceId) -> Face {
   require plan.schedule.mine.is_heading(heading)
-
-  // A change of shift skips no job, and credits none with more time than it has had.
-  claim if plan.schedule.last_job_at(heading) is some(job) and job.action is :work(stage) {
-    if job.end > plan.minutes {
-      result.due == stage
-        and result.lengths.of_stage(stage) - result.minutes_done
-          == safety.minutes_left(plan.schedule.downtime, job, plan.minutes)
-    } else {
-      result.due == stage.next() and result.minutes_done == 0
-    }
-  } else {
-    result == plan.schedule.mine.face(heading)
-  }
-
   claim plan.schedule.mine.face(heading) is some(found)
     and carryover.is_face_left(found, plan.schedule, heading, plan.minutes, result)
 

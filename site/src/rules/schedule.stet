@@ -20,7 +20,6 @@ pub type Schedule {
     every earlier in 0..later { safety.keeps_clear(@mine, @steps[earlier], @steps[later]) }
   }
   claim every count in 0..=@steps.size { safety.has_room(@mine, @steps[..count]) }
-  claim safety.has_room(@mine, @steps)
   claim every at in 0..@steps.size {
     safety.goes_straight_on(@mine, @downtime, @steps[..at], @steps[at])
   }
@@ -249,8 +248,7 @@ fn Schedule.first_gap(
 }
 
 // The first drive along a passage that's open to a machine which is at `from` by `earliest`. It
-// enters a stretch only when it can go right through, and leaves a bend at once or not at all,
-// unless it's parked there and has to sit out a stop or a closure.
+// enters a stretch only when it can go right through. There's none if it would be held at a bend.
 pub fn Schedule.first_drive(
   self,
   machine: MachineId,
@@ -283,29 +281,42 @@ pub fn Schedule.first_drive(
   passage = try @mine.passages.get(id)
   if passage.width == :closed or not passage.touches(from) { return none }
 
+  released = try @released_at(machine, id)
   to = passage.far_end(from)
   speed = @mine.machines[machine].speed
   minutes = passage.meters.ceil_div(speed)
-  released = try @released_at(machine, id)
-  ready = max(max(earliest, released), max(@place_free_at(from), @place_free_at(to)))
-  var through = minutes
-  start = if @stretches.has_bend_at(to) {
-    run = @run_from(from, id, speed)
-    through = run.minutes
-    @first_gap(machine, id, max(ready, @place_free_at(run.exit) - run.lead), through)
-  } else if passage.width == :single {
-    @first_gap(machine, id, ready, through)
+  run = if @stretches.has_bend_at(to) {
+    @run_from(from, id, speed)
   } else {
-    @first_opening(machine, id, ready, through)
+    Run { exit: to, lead: 0, minutes }
   }
 
-  if start > earliest and @stretches.has_bend_at(from) {
-    if not @is_parked(machine) or start != @first_opening(machine, id, earliest, through) {
-      return none
-    }
+  // A heading at the run's exit only has to be free by the time that its last passage is entered.
+  ends_free = max(@place_free_at(from), @place_free_at(run.exit) - run.lead)
+  ready = max(max(earliest, released), ends_free)
+  start = if passage.width == :single {
+    @first_gap(machine, id, ready, run.minutes)
+  } else {
+    @first_opening(machine, id, ready, run.minutes)
   }
+
+  waits_at_a_bend = start > earliest and @stretches.has_bend_at(from)
+  if waits_at_a_bend and start != @leaves_bend_at(machine, id, earliest, run) { return none }
 
   Step { machine, action: :drive(id), from, to, start, end: start + minutes }
+}
+
+// When a machine that's ready at a bend by `earliest` has to leave it. That's at once, unless it's
+// parked there, when it first sits out any stop or closure. It never waits there for traffic.
+fn Schedule.leaves_bend_at(
+  self,
+  machine: MachineId,
+  id: PassageId,
+  earliest: Int,
+  run: Run,
+) -> Int {
+  if not @is_parked(machine) { return earliest }
+  @first_opening(machine, id, earliest, run.minutes)
 }
 
 // This is the one place where a step is added, and each caller has to prove that its step is safe.
