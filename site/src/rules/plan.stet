@@ -4,7 +4,6 @@ import ./cycle { Stage }
 import ./downtime { Downtime }
 import ./mine { MachineId, Mine, PassageId, PlaceId }
 import ./order { Errand, Order }
-import ./reach
 import ./routes
 import ./safety
 import ./schedule { Schedule }
@@ -201,7 +200,7 @@ fn route_for(
   is_goal: fn(PlaceId) -> Bool,
 ) -> List<PassageId>? {
   route = routes.quickest(schedule, machine, is_goal)
-  if route is none and reach.blocker(schedule, machine, is_goal) is some(other) {
+  if route is none and routes.blocker(schedule, machine, is_goal) is some(other) {
     fail Refusal.blocked(other)
   }
 

@@ -5,7 +5,7 @@ import ./mine { MachineId, Mine, PlaceId }
 import ./schedule { Schedule }
 
 // Whether open passages lead from `origin` to some other place that's a goal.
-fn is_within_reach(mine: Mine, origin: PlaceId, is_goal: fn(PlaceId) -> Bool) -> Bool {
+pub fn is_within_reach(mine: Mine, origin: PlaceId, is_goal: fn(PlaceId) -> Bool) -> Bool {
   claim result == any goal: PlaceId {
     goal != origin and is_goal(goal) and access.has_open_route(mine, origin, goal)
   }
@@ -61,24 +61,4 @@ pub fn can_reach(schedule: Schedule, machine: MachineId, goal: PlaceId) -> Bool 
   origin = schedule.place_of(machine)
   proof access.found_route(schedule.mine, origin, origin, access.Route { places: [origin] })
   origin == goal or is_within_reach(schedule.mine, origin, place => place == goal)
-}
-
-// The machine that's parked at a bend and leaves this one no way, if that's why it has none. Their
-// stretches are taken out of the mine one by one, so as not to blame a machine that there's a way
-// round.
-pub fn blocker(schedule: Schedule, machine: MachineId, is_goal: fn(PlaceId) -> Bool) -> MachineId? {
-  origin = schedule.place_of(machine)
-  if not is_within_reach(schedule.mine, origin, is_goal) { return none }
-
-  var clear = copy schedule.mine
-  for other, parked in schedule.mine.machines {
-    if other == machine or not schedule.is_parked(other) { continue }
-    for id, _ in schedule.mine.passages {
-      if schedule.stretches.is_within(parked.place, id) { clear.remove_passage(id) }
-    }
-
-    if not is_within_reach(clear, origin, is_goal) { return other }
-  }
-
-  none
 }

@@ -1,6 +1,7 @@
 // Finds the way for a machine through the traffic that's already planned. This only proposes a
 // route. The Schedule decides when each passage of it is driven.
 import ./mine { MachineId, Mine, PassageId, PlaceId }
+import ./reach
 import ./schedule { Schedule }
 
 // The best way to a place that has been found so far.
@@ -80,4 +81,42 @@ pub fn quickest(
       reached[there] = way
     }
   }
+}
+
+// The machine that's parked at a bend and leaves this one no way, if that's why it has none. Their
+// stretches are shut one by one, so as not to blame a machine that there's a way round.
+pub fn blocker(schedule: Schedule, machine: MachineId, is_goal: fn(PlaceId) -> Bool) -> MachineId? {
+  origin = schedule.place_of(machine)
+  if not reach.is_within_reach(schedule.mine, origin, is_goal) { return none }
+
+  var bends = List<PlaceId>()
+  for other, parked in schedule.mine.machines {
+    if other == machine or not schedule.is_parked(other) { continue }
+    bends.push(parked.place)
+    if not has_way_round(schedule, origin, is_goal, bends) { return other }
+  }
+
+  none
+}
+
+// Whether open passages lead to a goal, keeping out of the stretches that have these bends.
+fn has_way_round(
+  schedule: Schedule,
+  origin: PlaceId,
+  is_goal: fn(PlaceId) -> Bool,
+  bends: [PlaceId],
+) -> Bool {
+  var ahead: List<PlaceId> = [origin], seen = Set.of([origin])
+  while ahead.pop() is some(here) {
+    for id, passage in schedule.mine.passages {
+      if passage.width == :closed or not passage.touches(here) { continue }
+      there = passage.far_end(here)
+      if seen.has(there) or bends.any(bend => schedule.stretches.is_within(bend, id)) { continue }
+      if is_goal(there) { return true }
+      seen.add(there)
+      if not schedule.mine.is_heading(there) { ahead.push(there) }
+    }
+  }
+
+  false
 }
