@@ -1,13 +1,13 @@
 // The parts of a map, which the plan and the layout editor both draw.
 import ../rules/cycle { Stage }
-import ../rules/mine { MachineId, Mine, Passage, PlaceId }
+import ../rules/mine { Mine, Passage, PlaceId }
 import ../rules/schedule { Schedule }
 import ../rules/snapshot { FaceState }
 import ../rules/step { Step }
 import ../stage_icon { StageIcon }
-import ../wording { initials }
-import ./geometry { Area, Label, Point, at_angle, margin, point_of }
-import ./parking { Mark }
+import ./badges { Badge, badges_at, half_height, marks_at_places, sign_radius }
+import ./geometry { Label, Point, margin, point_of }
+import ./parking
 
 pub const view_width = mine.map_width + 2 * margin
 
@@ -100,9 +100,9 @@ view HeadingMark(name: Str, face: FaceState, label: Label) {
   </g>
 }
 
-// `minute` has a fraction, so that a machine glides when the shift is played.
 pub view Machines(schedule: Schedule, minute: F64) {
-  live marks = marks_at_places(schedule, minute)
+  live all = badges_at(schedule, minute)
+  live marks = marks_at_places(schedule, @all)
   live offsets = parking.spread(schedule.mine, @marks)
 
   <g class="tethers">
@@ -114,84 +114,38 @@ pub view Machines(schedule: Schedule, minute: F64) {
   </g>
 
   // One that's driving by goes under those that are standing.
-  for id in schedule.mine.machines.keys().sorted_by(it => @offsets.has(it)) key id {
-    <MachineMark schedule={schedule} id={id} minute={minute} parked={@offsets.get(id)}/>
+  for badge in @all.sorted_by(it => @offsets.has(it.machine)) key badge.machine {
+    <MachineMark
+      badge={badge}
+      here={badge.position(schedule.mine, minute)}
+      aside={@offsets.get(badge.machine) else badge.lane_offset(schedule.mine)}
+    />
   }
 }
 
-const half_height = 14.0
-const sign_radius = 12.0
-
-fn half_width_of(label: Str) -> F64 { F64(max(19, 4 + 5 * label.char_count())) }
-
-// The machines that are standing, or are just setting off and so haven't yet left their place.
-fn marks_at_places(schedule: Schedule, minute: F64) -> List<Mark> {
-  states = schedule.mine.machines
-    .map((id, _) => (id, snapshot.machine_state(schedule, id, minute.floor().to_int_clamped())))
-    .filter(((_, state)) => not (state.activity is :driving(drive) and minute > F64(drive.start)))
-
-  states.map(((machine, state)) => {
-    half_width = half_width_of(initials(schedule.mine.machines[machine].name))
-    sign = if state.activity == :stopped { sign_radius } else { 0.0 }
-    area = Area {
-      left: -half_width,
-      top: -half_height - sign,
-      right: half_width + sign,
-      bottom: half_height,
-    }
-
-    // One that's alone doesn't pull aside if it's setting off, or has no room to.
-    is_alone = states.count(((_, other)) => other.place == state.place) == 1
-    is_in_the_road = state.activity is :driving(_) or schedule.stretches.has_bend_at(state.place)
-    stays_put = schedule.mine.is_heading(state.place) or is_alone and is_in_the_road
-    Mark { machine, place: state.place, area, stays_put }
-  })
-}
-
-view MachineMark(schedule: Schedule, id: MachineId, minute: F64, parked: Point?) {
-  live machine = schedule.mine.machines[id]
-  live state = snapshot.machine_state(schedule, id, minute.floor().to_int_clamped())
-  live here = position(schedule.mine, @state, minute)
-  live aside = parked else lane_offset(schedule.mine, @state)
-  live label = initials(@machine.name)
-  live half_width = half_width_of(@label)
-
+view MachineMark(badge: Badge, here: Point, aside: Point) {
   <g
     class="machine"
-    class.resting={@state.activity is :idle | :out_of_service | :stopped}
-    class.held={@state.activity is :held(_)}
-    data-stage={@machine.stage.name}
-    transform="translate({@here.x} {@here.y})"
+    class.resting={badge.state.activity is :idle | :out_of_service | :stopped}
+    class.held={badge.state.activity is :held(_)}
+    data-stage={badge.stage.name}
+    transform="translate({here.x} {here.y})"
   >
-    <g class="aside" style.translate="{@aside.x}px {@aside.y}px">
+    <g class="aside" style.translate="{aside.x}px {aside.y}px">
       <rect
-        x={-@half_width}
+        x={-badge.half_width}
         y={-half_height}
-        width={2.0 * @half_width}
+        width={2.0 * badge.half_width}
         height={2.0 * half_height}
         rx="8"
       />
-      <text y="6">{@label}</text>
-      if @state.activity == :stopped {
-        <g class="stopped" transform="translate({@half_width} {-half_height})">
+      <text y="6">{badge.label}</text>
+      if badge.has_sign() {
+        <g class="stopped" transform="translate({badge.half_width} {-half_height})">
           <circle r={sign_radius}/>
           <path d="M-3.5 -6v12M3.5 -6v12"/>
         </g>
       }
     </g>
   </g>
-}
-
-fn position(mine: Mine, state: snapshot.MachineState, minute: F64) -> Point {
-  :driving(drive) = state.activity else return point_of(mine, state.place)
-  share = (minute - F64(drive.start)) / F64(drive.minutes())
-  point_of(mine, drive.from).toward(point_of(mine, drive.to), share)
-}
-
-// A machine keeps to the right in a double-width passage.
-fn lane_offset(mine: Mine, state: snapshot.MachineState) -> Point {
-  :driving(drive) = state.activity else return Point { x: 0.0, y: 0.0 }
-  is_wide = drive.action is :drive(passage) and mine.passages[passage].width == :double
-  bearing = point_of(mine, drive.from).angle_to(point_of(mine, drive.to))
-  at_angle(bearing + 90.0, if is_wide { 15.0 } else { 0.0 })
 }

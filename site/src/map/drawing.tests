@@ -1,6 +1,6 @@
 import test_tabs { BoundingBox, BrowserTab, css, open_tab, wait }
 import ../rules/example
-import ../rules/mine { Machine, Place, Spot }
+import ../rules/mine { Machine, MachineId, Place, Spot }
 import ../rules/worksheet { Worksheet }
 import ../testing/bent_mine { bent_mine, corner }
 import ../testing/building { down, move, with_width }
