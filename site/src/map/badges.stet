@@ -7,7 +7,11 @@ import ../wording { initials }
 import ./geometry { Area, Point, at_angle, point_of }
 import ./parking { Mark }
 
+// A badge has room for its initials in this size, at about 10 for a letter and 4 at each end.
+pub const font_size = 16
 pub const half_height = 14.0
+
+fn half_width_of(label: Str) -> F64 { F64(max(19, 4 + 5 * label.char_count())) }
 
 // A stopped machine has a sign on its badge's top right corner.
 pub const sign_radius = 12.0
@@ -33,7 +37,7 @@ pub fn badges_at(schedule: Schedule, minute: F64) -> List<Badge> {
       stage: machine.stage,
       is_at_place: not (state.activity is :driving(drive) and minute > F64(drive.start)),
       state,
-      half_width: F64(max(19, 4 + 5 * label.char_count())),
+      half_width: half_width_of(label),
       label,
     }
   })
@@ -43,7 +47,12 @@ pub fn Badge.has_sign(self) -> Bool { @state.activity == :stopped }
 
 fn Badge.area(self) -> Area {
   sign = if @has_sign() { sign_radius } else { 0.0 }
-  Area { left: -@half_width, top: -half_height - sign, right: @half_width + sign, bottom: half_height }
+  Area {
+    left: -@half_width,
+    top: -half_height - sign,
+    right: @half_width + sign,
+    bottom: half_height,
+  }
 }
 
 // The badges that are at places, as marks to be spread.

@@ -9,14 +9,15 @@
   --wall: #0f0b09;
 }
 
-text { text-anchor: middle; fill: #f7efe9; font-size: 19px }
+/* The sizes of text are in labels.stet and badges.stet, with the room that's kept for it. */
+text { text-anchor: middle; fill: #f7efe9 }
 .leftward text { text-anchor: end }
 .rightward text { text-anchor: start }
 .name { font-weight: 700 }
-.name.junction { fill: #cdbdb3; font-weight: 400; font-size: 17px }
-.room { fill: #cdbdb3; font-size: 15px; font-style: italic }
-.length { fill: #a8968b; font-size: 15px }
-.state { fill: var(--stage); font-size: 17px }
+.name.junction { fill: #cdbdb3; font-weight: 400 }
+.room { fill: #cdbdb3; font-style: italic }
+.length { fill: #a8968b }
+.state { fill: var(--stage) }
 
 .wall { stroke: var(--wall); stroke-width: 26 }
 .floor { stroke: var(--floor); stroke-width: 18; transition: stroke 0.2s }
@@ -42,7 +43,7 @@ text { text-anchor: middle; fill: #f7efe9; font-size: 19px }
 .tethers line { stroke: #cdbdb388; stroke-width: 2; stroke-linecap: round }
 .aside { transition: translate 0.2s }
 .machine rect { fill: var(--stage); stroke: var(--wall); stroke-width: 3 }
-.machine text { fill: var(--on-stage); font-size: 16px; font-weight: 700 }
+.machine text { fill: var(--on-stage); font-weight: 700 }
 .held rect { stroke: #fff; stroke-dasharray: 5 4 }
 .resting rect { fill: var(--rock); stroke: var(--stage) }
 .resting text { fill: var(--stage) }

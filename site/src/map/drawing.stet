@@ -6,7 +6,8 @@ import ../rules/snapshot { FaceState }
 import ../rules/step { Step }
 import ../stage_icon { StageIcon }
 import ./badges { Badge, badges_at, half_height, marks_at_places, sign_radius }
-import ./geometry { Label, Point, margin, point_of }
+import ./geometry { Point, margin, point_of }
+import ./labels { Label }
 import ./parking
 
 pub const view_width = mine.map_width + 2 * margin
@@ -22,7 +23,7 @@ pub view Tunnel(mine: Mine, passage: Passage, is_lit: Bool = false, is_shut: Boo
   live a = point_of(mine, passage.a)
   live b = point_of(mine, passage.b)
   live middle = @a.toward(@b, 0.5)
-  live slope = geometry.slope_between(@a, @b)
+  live slope = labels.slope_between(@a, @b)
 
   <g class="tunnel" class.lit={is_lit} class.shut={is_shut} data-width={passage.width.name}>
     <line class="wall" x1={@a.x} y1={@a.y} x2={@b.x} y2={@b.y}/>
@@ -31,7 +32,7 @@ pub view Tunnel(mine: Mine, passage: Passage, is_lit: Bool = false, is_shut: Boo
       <line class="lanes" x1={@a.x} y1={@a.y} x2={@b.x} y2={@b.y}/>
     }
     <g transform="translate({@middle.x} {@middle.y}) rotate({@slope})">
-      <text class="length" y={-geometry.length_rise(passage)}>
+      <text class="length" font-size={labels.length_size} y={-labels.length_rise(passage)}>
         if passage.width == :closed or is_shut { "closed" } else { "{passage.meters} m" }
       </text>
     </g>
@@ -50,7 +51,7 @@ pub view Route(mine: Mine, journey: [Step], stage: Stage) {
 
 pub view PlaceMark(schedule: Schedule, place: PlaceId, minute: Int, is_lit: Bool = false) {
   live here = point_of(schedule.mine, place)
-  live label = geometry.label_of(schedule.mine, place)
+  live label = labels.label_of(schedule.mine, place)
   live name = schedule.mine.places[place].name
 
   <g class="place" class.lit={is_lit} transform="translate({@here.x} {@here.y})">
@@ -66,9 +67,11 @@ pub view PlaceMark(schedule: Schedule, place: PlaceId, minute: Int, is_lit: Bool
 view JunctionMark(name: Str, label: Label, is_bend: Bool) {
   <circle class="chamber" class.bend={is_bend} r={if is_bend { 9 } else { 28 }}/>
   <g class.leftward={label.is_leftward()} class.rightward={label.is_rightward()}>
-    <text class="name junction" x={label.x} y={label.y}>{name}</text>
-    if label.has_second_line {
-      <text class="room" x={label.x} y={label.y + 17.0}>
+    <text class="name junction" font-size={label.lettering.name_size} x={label.x} y={label.y}>
+      {name}
+    </text>
+    if label.has_note {
+      <text class="room" font-size={label.lettering.note_size} x={label.x} y={label.note_y()}>
         if is_bend { "bend" } else { "passing bay" }
       </text>
     }
@@ -87,8 +90,8 @@ view HeadingMark(name: Str, face: FaceState, label: Label) {
       transform="rotate(-90)"
     />
     <StageIcon class="tool" stage={face.due} x="-13" y="-13" width="26" height="26"/>
-    <text class="name" y={label.y}>{name}</text>
-    <text class="state" y={label.y + 21.0}>
+    <text class="name" font-size={label.lettering.name_size} y={label.y}>{name}</text>
+    <text class="state" font-size={label.lettering.note_size} y={label.note_y()}>
       if face.is_being_worked {
         "{face.due.doing} {face.percent_done}%"
       } else if face.is_paused {
@@ -139,7 +142,7 @@ view MachineMark(badge: Badge, here: Point, aside: Point) {
         height={2.0 * half_height}
         rx="8"
       />
-      <text y="6">{badge.label}</text>
+      <text font-size={badges.font_size} y="6">{badge.label}</text>
       if badge.has_sign() {
         <g class="stopped" transform="translate({badge.half_width} {-half_height})">
           <circle r={sign_radius}/>

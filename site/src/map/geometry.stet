@@ -1,11 +1,8 @@
 // Where things go on the map, in its own units.
-import ../rules/mine { Mine, Passage, PlaceId }
+import ../rules/mine { Mine, PlaceId }
 
 // The margin leaves room for the labels of places at the very edge.
 pub const margin = 40
-
-// How far above or below its middle a heading's label goes.
-const label_reach = 80.0
 
 pub data Point { x: F64, y: F64 }
 
@@ -110,54 +107,4 @@ pub fn Area.holds(self, other: Area) -> Bool { @including(other) == self }
 
 pub fn Area.overlaps(self, other: Area) -> Bool {
   @left < other.right and other.left < @right and @top < other.bottom and other.top < @bottom
-}
-
-// The first line of a place's label, from the place's middle. One that's off to a side starts or
-// ends there, and any other is centered.
-pub data Label { x: F64, y: F64, has_second_line: Bool }
-
-pub fn Label.is_leftward(self) -> Bool { @x < -15.0 }
-
-pub fn Label.is_rightward(self) -> Bool { @x > 15.0 }
-
-pub fn label_of(mine: Mine, place: PlaceId) -> Label {
-  angle = open_angles(mine, place, 1)[0]
-  if mine.is_heading(place) {
-    y = point_of(mine, place).y
-    is_below =
-      y + label_reach <= canvas.bottom and (0.0 < angle < 180.0 or y - label_reach < canvas.top)
-    return Label { x: 0.0, y: if is_below { 54.0 } else { -60.0 }, has_second_line: true }
-  }
-
-  toward = at_angle(angle, 42.0)
-  has_note = mine.is_bend(place) or mine.places[place].is_bay
-  y = toward.y * 1.1 + if has_note and toward.y < 0.0 { -11.0 } else { 6.0 }
-  Label { x: toward.x, y, has_second_line: has_note }
-}
-
-// Roughly what a place's label covers, since text can't be measured here.
-pub fn label_area(mine: Mine, place: PlaceId) -> Area {
-  label = label_of(mine, place)
-  letters = max(mine.places[place].name.char_count(), if label.has_second_line { 10 } else { 3 })
-  width = F64(letters) * if mine.is_heading(place) { 12.0 } else { 10.0 }
-  left = label.x
-    - if label.is_leftward() { width } else if label.is_rightward() { 0.0 } else { width / 2.0 }
-  bottom = label.y + if label.has_second_line { 25.0 } else { 4.0 }
-  Area { left, top: label.y - 16.0, right: left + width, bottom }.offset_by(point_of(mine, place))
-}
-
-// The angle at which text along a passage isn't upside down.
-pub fn slope_between(a: Point, b: Point) -> F64 { (a.angle_to(b) + 90.0).floor_mod(180.0) - 90.0 }
-
-// How far from a passage's middle its length is written.
-pub fn length_rise(passage: Passage) -> F64 {
-  if passage.width == :double { 30.0 } else { 19.0 }
-}
-
-pub fn length_area(mine: Mine, passage: Passage) -> Area {
-  (a, b) = (point_of(mine, passage.a), point_of(mine, passage.b))
-  slope = slope_between(a, b)
-  middle = a.toward(b, 0.5).plus(at_angle(slope - 90.0, length_rise(passage) + 5.0))
-  end = at_angle(slope, 16.0)
-  Area.around(middle, end.x.abs() + 6.0, end.y.abs() + 6.0)
 }

@@ -1,6 +1,7 @@
 // Where the machines that are at junctions are drawn, so that each can be read.
 import ../rules/mine { MachineId, Mine, PlaceId }
-import ./geometry { Area, Point, canvas, label_area, length_area, point_of }
+import ./geometry { Area, Point, canvas, point_of }
+import ./labels { label_area, length_area }
 
 // `area` is what the mark covers, from its own middle. One that `stays_put` is only kept clear of.
 pub data Mark { machine: MachineId, place: PlaceId, area: Area, stays_put: Bool }
