@@ -55,6 +55,35 @@ fn Scenery.flaw(self, home: Point, spot: Point, area: Area, taken: [Area]) -> Fl
   if is_in_the_road { :in_a_passage } else { :nothing }
 }
 
+// The offsets from a junction to the middles of a grid's cells, each with room for `cell`.
+fn grid_for(cell: Area) -> List<Point> {
+  var offsets = List<Point>()
+  for row in -reach..=reach {
+    for column in -reach..=reach {
+      offsets.push(Point {
+        x: F64(column) * (cell.width() + gap),
+        y: F64(row) * (cell.height() + gap),
+      })
+    }
+  }
+
+  offsets
+}
+
+// That grid round `home`, best first: the nearest, once each cell has the detour for its flaw.
+fn Scenery.ranked_cells(self, home: Point, cell: Area, taken: [Area]) -> List<Point> {
+  costed = grid_for(cell).map(offset => {
+    spot = home.plus(offset)
+    flaw = @flaw(home, spot, room_for(cell, spot), taken)
+    ((spot.distance_to(home) + flaw.detour).to_int_clamped(), offset)
+  })
+
+  costed.sorted_by(((cost, _)) => cost).map(((_, offset)) => offset)
+}
+
+// What a mark at `spot` covers, with its half of the gap to the next.
+fn room_for(area: Area, spot: Point) -> Area { area.offset_by(spot).grown(gap / 2.0) }
+
 // How far from its junction each mark goes, unless it stays put. A junction's marks take the best
 // cells of a grid that's centered on it, so they can't cover each other.
 pub fn spread(mine: Mine, marks: [Mark]) -> Map<MachineId, Point> {
@@ -68,25 +97,13 @@ pub fn spread(mine: Mine, marks: [Mark]) -> Map<MachineId, Point> {
     for mark in crowd { cell = cell.including(mark.area) }
 
     home = point_of(mine, junction)
-    var ranked = List<(Int, Point)>()
-    for row in -reach..=reach {
-      for column in -reach..=reach {
-        offset = Point {
-          x: F64(column) * (cell.width() + gap),
-          y: F64(row) * (cell.height() + gap),
-        }
-
-        spot = home.plus(offset)
-        flaw = scenery.flaw(home, spot, cell.offset_by(spot).grown(gap / 2.0), taken)
-        ranked.push(((spot.distance_to(home) + flaw.detour).to_int_clamped(), offset))
-      }
-    }
-
-    ranked.sort_by(it => it.0)
+    ranked = scenery.ranked_cells(home, cell, taken)
     for at, mark in crowd {
-      offset = ranked[at % ranked.size].1
+      // Nothing limits how many machines a junction has, so a crowd that's larger than the grid
+      // starts on its cells again.
+      offset = ranked[at % ranked.size]
       offsets[mark.machine] = offset
-      taken.push(mark.area.offset_by(home.plus(offset)).grown(gap / 2.0))
+      taken.push(room_for(mark.area, home.plus(offset)))
     }
   }
 

@@ -1,6 +1,7 @@
 import random
 import ../rules/mine { Place, Spot }
 import ../testing/random_mine { random_mine }
+import ../testing/small_mine { fork, small_mine }
 
 test "twelve marks stay on the map and apart, however close their junctions are drawn" (seed: u32) {
   var dice = random.new(seed), site = random_mine(seed)
@@ -38,4 +39,13 @@ test "twelve marks stay on the map and apart, however close their junctions are 
     )
     drawn.push(area)
   }
+}
+
+test "a crowd that's larger than the grid gets each cell before it gets any twice" {
+  area = Area.around(Point { x: 0.0, y: 0.0 }, 19.0, 14.0)
+  marks =
+    List.filled_by(626, at => Mark { machine: MachineId(at), place: fork, area, stays_put: false })
+  offsets = spread(small_mine(), marks).values()
+  expect offsets.size == 626 and offsets[625] == offsets[0]
+  for at in 0..625 { expect not offsets[..at].has(offsets[at]) }
 }
