@@ -17,9 +17,9 @@ pub fn Stage.next(self) -> Stage {
   }
 }
 
-pub type JobMinutes = Int where 10 <= it <= 1440, "A job takes from 10 to 1440 minutes."
-pub type MinutesDone = Int where 0 <= it < 1440, "Enter from 0 to 1439 minutes."
-pub type Tons = Int where 1 <= it <= 100_000, "A cut yields from 1 to 100000 tons."
+pub type JobMinutes = Int where 10 <= it <= 1440
+pub type MinutesDone = Int where 0 <= it < 1440
+pub type Tons = Int where 1 <= it <= 100_000
 
 pub data JobLengths { cut: JobMinutes, secure: JobMinutes, extend: JobMinutes }
 

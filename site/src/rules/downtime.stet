@@ -6,7 +6,7 @@ import ./mine { MachineId, Mine, PassageId }
 pub type Subject = all_machines | machine(MachineId) | passage(PassageId)
 
 pub type MinuteOfShift = Int where 0 <= it < 720, "A stop or a closure starts within the shift."
-pub type DownMinutes = Int where 1 <= it <= 1440, "A stop or a closure takes 1 to 1440 minutes."
+pub type DownMinutes = Int where 1 <= it <= 1440
 
 // `start` counts from the shift's start, and so moves with it.
 pub data Downtime {

@@ -12,9 +12,9 @@ pub const map_width = 1000
 pub const map_height = 600
 
 pub type Name = Text where 1 <= it.size <= 60, "Enter a short name."
-pub type Meters = Int where 1 <= it <= 50_000, "A passage is from 1 to 50000 meters long."
-pub type Speed = Int where 1 <= it <= 1000, "Enter from 1 to 1000 meters a minute."
-pub type Delay = Int where 0 <= it <= 1440, "Enter from 0 to 1440 minutes."
+pub type Meters = Int where 1 <= it <= 50_000
+pub type Speed = Int where 1 <= it <= 1000
+pub type Delay = Int where 0 <= it <= 1440
 
 // Where a place is drawn. The map is a diagram, so this has no effect on any journey.
 pub data Spot { x: Int, y: Int } where 0 <= x <= map_width and 0 <= y <= map_height

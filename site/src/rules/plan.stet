@@ -9,7 +9,7 @@ import ./safety
 import ./schedule { Schedule }
 import ./step { Step }
 
-pub type ShiftMinutes = Int where 60 <= it <= 720, "A shift lasts from 60 to 720 minutes."
+pub type ShiftMinutes = Int where 60 <= it <= 720
 
 // The machine that's `trapped` is in the heading, and the one that has `blocked` the way is at a
 // bend. The last two are only for a move.

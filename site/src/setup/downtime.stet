@@ -9,6 +9,7 @@ import ../rules/downtime { DownMinutes, Downtime, Subject }
 import ../state/desk
 import ../wording { subject_name }
 import ./number_field { NumberField }
+import ./ranges
 
 // A row is called "stop 1" or "closure 2" in the labels of its fields.
 data Row { at: Int, name: Text }
@@ -111,8 +112,7 @@ view Cell(at: Int, name: Str, field: Str) {
     "minutes" => <NumberField
       label="Minutes of {name}"
       number={entry.minutes}
-      least={1}
-      most={1440}
+      range={ranges.down_minutes}
       on.enter={save(Downtime { ..entry, minutes: value })}
     />
     "reason" => <input

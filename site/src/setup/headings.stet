@@ -10,6 +10,7 @@ import ../state/desk
 import ../wording { place_name }
 import ./edits
 import ./number_field { NumberField }
+import ./ranges { Range }
 
 data Row { id: Int, name: Text }
 Row is fields.Fields
@@ -121,12 +122,12 @@ view Cell(id: PlaceId, name: Str, field: Str) {
   if Stage.from_name(field) is some(stage) {
     // A job that has had all its minutes would be over, so its length has to be more than that.
     done = if stage == face.due { face.minutes_done } else { 0 }
+    least = max(ranges.job_minutes.least, done + 1)
     <NumberField
       label="Minutes to {stage.name} {name}"
       number={face.lengths.of_stage(stage)}
-      least={max(10, done + 1)}
-      most={1440}
-      reason={if done >= 10 { "The job already has {done} minutes done." } else { "" }}
+      range={Range { ..ranges.job_minutes, least }}
+      reason={if least > ranges.job_minutes.least { "The job already has {done} minutes done." } else { "" }}
       on.enter={change_face(id, Face { ..face, lengths: face.lengths.changing(stage, value) })}
     />
     return
@@ -141,8 +142,7 @@ view Cell(id: PlaceId, name: Str, field: Str) {
     "tons" => <NumberField
       label="Tons from a cut of {name}"
       number={face.tons}
-      least={1}
-      most={100_000}
+      range={ranges.tons}
       on.enter={change_face(id, Face { ..face, tons: value })}
     />
     // A plain select would make a change of each choice that the arrow keys pass over.
@@ -160,8 +160,7 @@ view Cell(id: PlaceId, name: Str, field: Str) {
     else => <NumberField
       label="Minutes already done at {name}"
       number={face.minutes_done}
-      least={0}
-      most={face.lengths.of_stage(face.due) - 1}
+      range={Range { ..ranges.minutes_done, most: face.lengths.of_stage(face.due) - 1 }}
       on.enter={change_face(id, Face { ..face, minutes_done: value })}
     />
   }

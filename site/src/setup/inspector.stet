@@ -7,6 +7,7 @@ import ../wording { passage_name, place_name }
 import ./additions
 import ./edits { change_mine, select }
 import ./number_field { NumberField }
+import ./ranges
 
 table describe(width: Width) -> Str {
   :single => "Single: one machine at a time"
@@ -101,8 +102,7 @@ view PassageFields(id: PassageId) {
     <NumberField
       label="Length in meters"
       number={passage.meters}
-      least={1}
-      most={50_000}
+      range={ranges.meters}
       on.enter={save(Passage { ..passage, meters: value })}
     />
   </label>

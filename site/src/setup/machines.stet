@@ -9,6 +9,7 @@ import ../state/desk
 import ./additions
 import ./edits { change_mine }
 import ./number_field { NumberField }
+import ./ranges
 
 data Row { id: Int, name: Text }
 Row is fields.Fields
@@ -78,15 +79,13 @@ view Cell(id: MachineId, field: Str) {
     "speed" => <NumberField
       label="Speed of {machine.name}"
       number={machine.speed}
-      least={1}
-      most={1000}
+      range={ranges.speed}
       on.enter={save(Machine { ..machine, speed: value })}
     />
     "delay" => <NumberField
       label="Minutes that {machine.name} is out"
       number={machine.delay}
-      least={0}
-      most={1440}
+      range={ranges.delay}
       on.enter={save(Machine { ..machine, delay: value })}
     />
     else => <button

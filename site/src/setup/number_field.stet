@@ -1,12 +1,12 @@
 // A field for a whole number, which says what it accepts when it turns an entry down.
 import widgets/toasts
+import ./ranges { Range }
 
 // `reason` explains a limit that comes from another field.
 pub view NumberField(
   label: Str,
   number: Int,
-  least: Int,
-  most: Int,
+  range: Range,
   reason: Str = "",
   on.enter: Int,
 ) {
@@ -21,12 +21,12 @@ pub view NumberField(
   }
 
   fn finish() {
-    if replace(edit @typed, number) is some(entry) and least <= entry <= most {
+    if replace(edit @typed, number) is some(entry) and range.least <= entry <= range.most {
       return on.enter(entry)
     }
 
     toasts.show(
-      "{label}: enter a whole number from {least} to {most}. {reason}".trim(),
+      "{label}: enter a whole number from {range.least} to {range.most}. {reason}".trim(),
       kind: :warning,
     )
   }

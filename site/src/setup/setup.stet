@@ -8,6 +8,7 @@ import ./machines { MachinesTable }
 import ./inspector { Inspector }
 import ./layout_map { LayoutMap }
 import ./number_field { NumberField }
+import ./ranges
 
 pub view SetupScreen() {
   <div class="setup">
@@ -38,8 +39,7 @@ view ShiftFields() {
       <NumberField
         label="Minutes long"
         number={desk.shift.minutes}
-        least={60}
-        most={720}
+        range={ranges.shift_minutes}
         on.enter={desk.change(sheet => sheet.shift.minutes = value)}
       />
     </label>
