@@ -1,7 +1,6 @@
 // The table of the shift's stops and closures.
 import fields
 import icons { Icon }
-import time
 import unicode
 import extra/data_table
 import widgets/toasts
@@ -10,6 +9,7 @@ import ../state/desk
 import ../wording { subject_name }
 import ./number_field { NumberField }
 import ./ranges
+import ./start_field { StartField }
 
 // A row is called "stop 1" or "closure 2" in the labels of its fields.
 data Row { at: Int, name: Text }
@@ -136,39 +136,4 @@ view Cell(at: Int, name: Str, field: Str) {
       <Icon name={icons.trash_2}/>
     </button>
   }
-}
-
-// A field for a time of day within the shift, which it gives as a minute of the shift.
-view StartField(label: Str, minute: Int, on.enter: Int) {
-  live shown = time.TimeOfDay.parse(desk.shift.clock(minute))
-  var typed: time.TimeOfDay? = @shown
-
-  task follow {
-    restart on @shown
-
-    @typed = @shown
-  }
-
-  // A time changes at each key, and is often outside the shift when it's half typed. So it isn't
-  // looked at until Enter is pressed or the field is left.
-  fn finish() {
-    entry = replace(edit @typed, @shown)
-    if entry == @shown { return }
-    if entry is some(it) and desk.shift.minute_at(it.hour * 60 + it.minute) is some(start) {
-      return on.enter(start)
-    }
-
-    toasts.show(
-      "{label}: enter a time within the shift, from {desk.shift.clock(0)} to {desk.shift.clock(desk.shift.minutes - 1)}.",
-      kind: :warning,
-    )
-  }
-
-  <input
-    type="time"
-    aria-label={label}
-    value={edit @typed}
-    on.blur={finish()}
-    on.keydown.enter={finish()}
-  />
 }

@@ -127,7 +127,13 @@ view Cell(id: PlaceId, name: Str, field: Str) {
       label="Minutes to {stage.name} {name}"
       number={face.lengths.of_stage(stage)}
       range={Range { ..ranges.job_minutes, least }}
-      reason={if least > ranges.job_minutes.least { "The job already has {done} minutes done." } else { "" }}
+      reason={
+        if least > ranges.job_minutes.least {
+          "The job already has {done} minutes done."
+        } else {
+          ""
+        }
+      }
       on.enter={change_face(id, Face { ..face, lengths: face.lengths.changing(stage, value) })}
     />
     return
