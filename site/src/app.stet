@@ -10,7 +10,7 @@ import ./handover/handover { HandoverScreen }
 import ./handover/printer { BrowserPrinter, Printer }
 import ./planning/planning { PlanningScreen }
 import ./rules/cycle
-import ./setup/headings { save_face }
+import ./setup/face_edits { save_face }
 import ./setup/setup { SetupScreen }
 import ./state/desk
 

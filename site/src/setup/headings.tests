@@ -1,5 +1,6 @@
 import test_tabs { BrowserTab, css, open_tab }
 import ../rules/cycle { MinutesDone }
+import ../rules/mine { Place }
 import ../testing/gestures { choose, enter, start_next_shift }
 import ../testing/opening { open_setup }
 import ../testing/reading { listed, on_plan, tons }
