@@ -10,7 +10,8 @@ pub fn risk_of(was: Face, face: Face) -> Risk? {
   claim (result is not none) == (cycle.skips_work(was, face) or cycle.wipes_minutes(was, face))
 
   if face.due != was.due {
-    // Going to securing skips nothing, since the roof and the services are then done before any cut.
+    // Going to securing skips nothing, since the roof and the services are then done before any
+    // cut.
     if face.due != :secure { return :passes_jobs }
     if was.minutes_done > 0 { return :loses_minutes }
   }

@@ -5,6 +5,7 @@ import ./mine { PlaceId }
 import ./next_shift { face_at_end }
 import ./plan { Plan }
 import ./reach
+import ./schedule { Schedule }
 import ./tonnage
 import ./yields { tons_ready }
 
@@ -13,8 +14,14 @@ pub fn has_no_way_in(plan: Plan, heading: PlaceId) -> Bool {
   require plan.schedule.mine.is_heading(heading)
   claim result == access.has_no_way_in(plan.schedule, heading, face_at_end(plan, heading).due)
 
-  crew = plan.schedule.mine.machines_for(face_at_end(plan, heading).due)
-  not crew.is_empty() and not crew.any(machine => reach.can_reach(plan.schedule, machine, heading))
+  is_beyond_its_crew(plan.schedule, heading, face_at_end(plan, heading).due)
+}
+
+fn is_beyond_its_crew(schedule: Schedule, heading: PlaceId, job: Stage) -> Bool {
+  claim result == access.has_no_way_in(schedule, heading, job)
+
+  crew = schedule.mine.machines_for(job)
+  not crew.is_empty() and not crew.any(machine => reach.can_reach(schedule, machine, heading))
 }
 
 // The part of a figure of work left that has no way in.
@@ -30,13 +37,12 @@ pub fn with_no_way_in(plan: Plan, stage: Stage) -> Share {
   headings = plan.schedule.mine.headings()
     .filter(id => face_at_end(plan, id).due == stage and has_no_way_in(plan, id))
   prove headings == counted
+  tons = headings.sum(id => tons_ready(face_at_end(plan, id)))
   proof sum_same(
-    headings,
+    counted,
     id => tons_ready(face_at_end(plan, id)),
     id => tonnage.ready(face_at_end(plan, id)),
   )
-  Share {
-    headings: headings.size,
-    tons_ready: headings.sum(id => tons_ready(face_at_end(plan, id))),
-  }
+  prove tons == counted.sum(id => tons_ready(face_at_end(plan, id)))
+  Share { headings: headings.size, tons_ready: tons }
 }

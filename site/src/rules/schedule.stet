@@ -19,7 +19,10 @@ pub type Schedule {
   claim every later in 0..@steps.size {
     every earlier in 0..later { safety.keeps_clear(@mine, @steps[earlier], @steps[later]) }
   }
-  claim every count in 0..=@steps.size { safety.has_room(@mine, @steps[..count]) }
+  // No heading has two machines in it, before any step or after the last. The prover doesn't find
+  // the second if it's only one more case of the first.
+  claim every at in 0..@steps.size { safety.has_room(@mine, @steps[..at]) }
+  claim safety.has_room(@mine, @steps)
   claim every at in 0..@steps.size {
     safety.goes_straight_on(@mine, @downtime, @steps[..at], @steps[at])
   }

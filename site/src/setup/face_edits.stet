@@ -36,4 +36,3 @@ pub fn save_face(seen: Worksheet, id: PlaceId, face: Face) {
     panic("a heading can have any face")
   }
 }
-

@@ -38,4 +38,3 @@ fn loss(was: Face) -> Text {
 }
 
 fn minutes(count: Int) -> Text { count.with_noun("minute", "minutes") }
-

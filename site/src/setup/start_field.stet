@@ -32,4 +32,3 @@ pub view StartField(label: Str, minute: Int, on.enter: Int) {
     on.keydown.enter={finish()}
   />
 }
-
