@@ -1,4 +1,4 @@
-import test_tabs { BrowserTab, css, open_tab, role }
+import test_tabs { BrowserTab, becomes_true, css, open_tab, role, wait }
 import ./rules/downtime { Downtime }
 import ./rules/example
 import ./rules/mine { Machine, MachineId, PassageId, Place, PlaceId }
@@ -6,9 +6,9 @@ import ./rules/shift { Shift }
 import ./rules/worksheet { Worksheet }
 import ./testing/bent_mine { east_road, interrupted_hour }
 import ./testing/building { down, move }
-import ./testing/gestures { pick }
+import ./testing/gestures { pick, start_next_shift }
 import ./testing/opening { open_saved, open_with }
-import ./testing/reading { figures, listed, listed_titles }
+import ./testing/reading { figures, listed, listed_titles, run_sheet, tons }
 import ./testing/saves { save_in_unheard_tab }
 import ./testing/small_mine { bolter, miner, north, sheet_of, south }
 
@@ -23,6 +23,33 @@ test "a first visit shows the example, with each machine's first job" {
     "Extend East 2 Rig 1, 06:21–07:01",
   ]
   expect figures(tab) == ["1,100 t", "2 headings 1,020 t", "3", "1"]
+}
+
+test "the shift that README.md plans comes out as it says" {
+  set_time_limit(5m)
+  tab = open_tab("/")
+  expect listed(tab)[0] == "Cut North 1 Miner 1, 06:20–07:30" and tons(tab) == "1,100 t"
+
+  for button in ["Mine", "Add a stop", "Plan"] { tab.click(button) }
+  wait(2s)
+  expect tab.texts(css(".choices .job"))[0] == "Cut East 2 Miner 1, 590 m"
+  expect tab.texts(css(".choices .total"))[0] == "3,982 t best"
+
+  tab.click("Send Miner 1 to South 1")
+  expect listed(tab)[4] == "Cut South 1 Miner 1, 08:10–09:20" and tons(tab) == "1,480 t"
+  expect tab.texts(css(".stage[data-stage=secure] h3")).has("South 1 380 t")
+
+  wait(2s)
+  tab.click("Plan the rest")
+  expect becomes_true(60s, () => tab.is_visible("Added 15 jobs, for 4,008 t in all."))
+  expect run_sheet(tab, 1)[11..14]
+    == ["09:56–10:00 Cut East 2", "10:00–10:30 Stop at East 2", "10:30–12:06 Cut East 2 continued"]
+
+  tab.click("Handover")
+  expect figures(tab)[..2] == ["4,008 t", "2 headings 512 t 1 still running"]
+  start_next_shift(tab)
+  expect listed(tab) == ["Cut South 2 Miner 2, 14:00–14:21", "Secure East 2 Bolter 1, 14:00–14:22"]
+  expect tons(tab) == "132 t"
 }
 
 test "the planner is told if what was saved can't be read" {
