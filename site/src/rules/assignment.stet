@@ -8,7 +8,11 @@ import ./step { Step }
 pub data Assignment { stage: Stage, steps: List<Step> } where steps.size > 0
 
 // This is always by the order's machine, and ends at its place.
-pub fn Assignment.last_step(self) -> Step { @steps[@steps.size - 1] }
+pub fn Assignment.last_step(self) -> Step {
+  claim result == @steps.last()
+
+  @steps[@steps.size - 1]
+}
 
 fn Assignment.job(self) -> Step? {
   last = @last_step()
